@@ -1,0 +1,40 @@
+# Notes
+
+## Open questions
+The brief leaves these open. Each says what the app does until the owner decides otherwise.
+
+- **What is the first night checked against?** Sea level. Since visitors fly in to high towns, the policy has an entry altitude that anyone may reach in one day. Someone who lives high up gets no credit for it.
+- **When is a rest required?** Once the climbs since the last rest add up to the manager's figure. Only height above a floor, which the manager also sets, counts. A rest is the required number of nights in a row, none higher than the night before. Going down counts as a rest night, but doesn't cancel what was climbed.
+- **What does a change of policy or stops do to approvals?** It withdraws those that no longer pass, unless the arrival day is already behind. The others stand.
+- **May a manager approve their own itinerary?** No, so a site's only manager can't have an approved one.
+
+## Rules that always hold
+Who may see and do what:
+- Someone who isn't signed in sees nothing, and can only join, sign in or reset a password.
+- A visitor sees the stops, the policy and their own itineraries, and learns nothing of anyone else's.
+- Only its visitor can register, edit or cancel an itinerary. Not even a manager can.
+- A manager sees every itinerary, and who is expected each day.
+- Only a manager can change the stops or the policy, approve an itinerary or send one back.
+- An admin is a manager who also gives out roles.
+
+The check:
+- Every night is checked against the one before it, and so is the first night at the observatory.
+- A missing night makes an itinerary incomplete.
+- The night that's marked is the first that breaks the policy.
+- The earliest arrival can be reached within the policy by the listed stops, and no earlier day can.
+
+Approval:
+- Only a complete itinerary that meets the policy is approved.
+- Any edit removes approval.
+- A manager never approves a version that they weren't shown, even if it was edited while they were reading.
+- Nobody approves their own itinerary.
+- Nobody who has yet to arrive holds an approval that today's stops and policy wouldn't allow.
+- Once a visit is over, nobody can change its itinerary.
+
+## Other rules
+- "Today" is the date at the observatory, whose time zone the manager picks.
+- A night has the date of its evening. The arrival day is the date of the first night at the observatory.
+- An itinerary can be saved while it's incomplete or breaks the policy. One that passes goes to the manager with no further step.
+- No date can be set in the past. A visitor who is on the way can still correct where they slept.
+- Saving an itinerary without changing it isn't an edit.
+- A night at a stop that has been taken off the list is a missing night.
