@@ -1,0 +1,60 @@
+// What the manager enters: the observatory, the stops on the way up, and the ascent policy. A form
+// shows the message that follows each `where`.
+import json { Json }
+import time
+import unicode
+
+// Every height is in meters.
+pub type Altitude = Int where 0 <= it <= 9_000, "Enter whole meters, from 0 to 9,000."
+pub type Climb = Int where 1 <= it <= 9_000, "Enter whole meters, from 1 to 9,000."
+pub type RestNights = Int where 0 <= it <= 7, "Enter from 0 to 7 nights."
+
+pub type PlaceName = Text
+  where not it.is_blank() and it.char_count() <= 60, "Enter a name of up to 60 characters."
+
+pub data Policy {
+  entry_altitude: Altitude,  // Anyone may come this high in one day.
+  nightly_climb: Climb,      // Above that, a night may be this much higher than the one before.
+  rest_after: Climb,         // This much climbing calls for a rest.
+  rest_floor: Altitude,      // Climbing below this height doesn't count toward a rest.
+  rest_nights: RestNights,   // A rest is this many nights in a row without going higher.
+}
+
+pub type StopId = Int
+pub data Stop { key id: StopId, name: PlaceName, altitude: Altitude }
+
+pub const max_stops = 30
+
+pub type Stops = List<Stop>
+  where it.size <= max_stops and are_distinct(it), "List up to 30 stops, each with its own name."
+
+fn are_distinct(stops: [Stop]) -> Bool {
+  Set.of(stops.map(stop => stop.id)).size == stops.size
+    and Set.of(stops.map(stop => unicode.name_key(stop.name))).size == stops.size
+}
+
+// No country in the Himalaya moves its clocks in summer.
+pub table TimeZone | label: Str         | minutes_ahead: Int {
+  india            | "India (UTC+5:30)" | 330
+  nepal            | "Nepal (UTC+5:45)" | 345
+  bhutan           | "Bhutan (UTC+6)"   | 360
+  china            | "China (UTC+8)"    | 480
+  pakistan         | "Pakistan (UTC+5)" | 300
+}
+
+// `name` and `altitude` are the observatory's.
+pub data Mountain {
+  name: PlaceName,
+  altitude: Altitude,
+  time_zone: TimeZone = :india,
+  policy: Policy,
+  stops: Stops = [],
+}
+
+pub Mountain is Json
+
+pub fn Mountain.today(self, now: Moment) -> time.Date {
+  time.date(now + 1m * @time_zone.minutes_ahead)
+}
+
+pub fn Mountain.stops_upward(self) -> List<Stop> { @stops.sorted_by(stop => stop.altitude) }

@@ -1,0 +1,33 @@
+// The mountain that the tests share.
+import ../share/mountain { Mountain, Policy, Stop }
+
+pub const delhi = 1
+pub const leh = 2
+pub const upshi = 3
+pub const chumathang = 4
+pub const nyoma = 5
+pub const village = 6
+
+// The stops are out of order on purpose. The fastest way up takes five nights: one at Leh and two
+// more to rest there, one at Chumathang, and one at Nyoma or the village.
+pub fn hanle() -> Mountain {
+  Mountain {
+    name: "Hanle Observatory",
+    altitude: 4_500,
+    policy: Policy {
+      entry_altitude: 3_500,
+      nightly_climb: 500,
+      rest_after: 1_000,
+      rest_floor: 2_500,
+      rest_nights: 2,
+    },
+    stops: [
+      Stop { id: nyoma, name: "Nyoma", altitude: 4_180 },
+      Stop { id: leh, name: "Leh", altitude: 3_500 },
+      Stop { id: village, name: "Hanle village", altitude: 4_300 },
+      Stop { id: delhi, name: "Delhi", altitude: 220 },
+      Stop { id: chumathang, name: "Chumathang", altitude: 3_950 },
+      Stop { id: upshi, name: "Upshi", altitude: 3_400 },
+    ],
+  }
+}
