@@ -1,0 +1,119 @@
+// The ascent policy, applied to the altitudes of a run of nights.
+import ./mountain { Altitude, Policy }
+
+// Someone's progress after a night. Before the first one they're at sea level.
+pub data Pace {
+  altitude: Altitude = 0,
+  climbed: Int = 0,  // The meters that count toward the next rest.
+  resting: Int = 0,  // The nights in a row on which they've gone no higher.
+}
+
+pub type Fault = too_high(limit: Int) | rest_due(nights: Int)
+
+// A night is `unchecked` if the one before it is missing.
+pub type Finding = fine | missing | unchecked | breaks(Fault)
+
+// Returns how many more nights someone has to spend before they go higher.
+pub fn rest_owed(policy: Policy, pace: Pace) -> Int {
+  if pace.climbed >= policy.rest_after { max(0, policy.rest_nights - pace.resting) } else { 0 }
+}
+
+// Returns what's wrong with spending the next night at `altitude`, if anything is.
+pub fn fault(policy: Policy, pace: Pace, altitude: Altitude) -> Fault? {
+  if altitude <= pace.altitude { return none }
+  owed = rest_owed(policy, pace)
+  if owed > 0 { return :rest_due(owed) }
+  limit = max(Int(policy.entry_altitude), pace.altitude + policy.nightly_climb)
+  if altitude > limit { :too_high(limit) } else { none }
+}
+
+pub fn after_night(policy: Policy, pace: Pace, altitude: Altitude) -> Pace {
+  if altitude > pace.altitude {
+    counted = max(0, altitude - max(pace.altitude, policy.rest_floor))
+    return Pace { altitude, climbed: pace.climbed + counted }
+  }
+
+  resting = pace.resting + 1
+  Pace { altitude, climbed: if resting >= policy.rest_nights { 0 } else { pace.climbed }, resting }
+}
+
+// Judges each night, where none is a missing one. After a gap it assumes that they're rested, so a
+// later night is only blamed if it would break the policy whatever filled the gap.
+pub fn check(policy: Policy, nights: [Altitude?]) -> List<Finding> {
+  claim result.size == nights.size
+  claim every i in 0..nights.size { is_right(policy, nights, i, result[i]) }
+
+  var findings = List<Finding>(), pace = Pace {}, follows_gap = false
+  for at, night in nights {
+    invariant findings.size == at and follows_gap == (at > 0 and nights[at - 1] is none)
+    invariant every i in 0..at { is_right(policy, nights, i, findings[i]) }
+    invariant pace.altitude == (height(nights, at - 1) else 0)
+    invariant pace.climbed == climbed_since_rest(policy, nights, at - 1)
+    invariant pace.resting == nights_resting(nights, at - 1)
+
+    if night is some(altitude) and not follows_gap {
+      findings.push(if fault(policy, pace, altitude) is some(why) { :breaks(why) } else { :fine })
+      pace = after_night(policy, pace, altitude)
+    } else {
+      findings.push(if night is none { :missing } else { :unchecked })
+      pace = Pace { altitude: night else 0 }
+    }
+
+    follows_gap = night is none
+  }
+
+  findings
+}
+
+// ## The policy as the notes word it
+// These look back from each night, and share no code with `check`.
+
+spec fn is_right(policy: Policy, nights: [Altitude?], i: Int, finding: Finding) -> Bool {
+  tonight = height(nights, i) else return finding is :missing
+  last_night = height(nights, i - 1) else return finding is :unchecked
+  is_too_steep = tonight > policy.entry_altitude and tonight - last_night > policy.nightly_climb
+  skips_rest = tonight > last_night
+    and climbed_since_rest(policy, nights, i - 1) >= policy.rest_after
+    and nights_resting(nights, i - 1) < policy.rest_nights
+  if is_too_steep or skips_rest { finding is :breaks(_) } else { finding is :fine }
+}
+
+spec fn height(nights: [Altitude?], i: Int) -> Altitude? {
+  if 0 <= i < nights.size { nights[i] } else { some(0) }
+}
+
+spec fn nights_resting(nights: [Altitude?], i: Int) -> Int {
+  decreases i + 1
+
+  if i < 0 { return 0 }
+  (some(last_night), some(tonight)) = (height(nights, i - 1), height(nights, i)) else return 0
+  if tonight > last_night { 0 } else { nights_resting(nights, i - 1) + 1 }
+}
+
+spec fn climbed_since_rest(policy: Policy, nights: [Altitude?], i: Int) -> Int {
+  decreases i + 1
+
+  if i < 0 { return 0 }
+  (some(last_night), some(tonight)) = (height(nights, i - 1), height(nights, i)) else return 0
+  if tonight <= last_night and nights_resting(nights, i) >= policy.rest_nights { return 0 }
+  gain = max(tonight, policy.rest_floor) - max(last_night, policy.rest_floor)
+  climbed_since_rest(policy, nights, i - 1) + max(gain, 0)
+}
+
+// The harm: nights that pass never hide a gap, or a leap into thin air.
+pub proof fn passing_nights_are_safe(policy: Policy, nights: [Altitude?], i: Int) {
+  require 0 <= i < nights.size and check(policy, nights).all(finding => finding is :fine)
+  claim nights[i] is some(tonight)
+    and height(nights, i - 1) is some(last_night)
+    and (tonight <= policy.entry_altitude or tonight <= last_night + policy.nightly_climb)
+}
+
+// The other harm: nobody is told off for staying put or going down.
+pub proof fn going_down_is_allowed(policy: Policy, nights: [Altitude?], i: Int) {
+  require 1 <= i < nights.size
+  claim if nights[i - 1] is some(last_night)
+      and nights[i] is some(tonight)
+      and tonight <= last_night {
+    check(policy, nights)[i] is :fine
+  }
+}
