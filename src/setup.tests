@@ -1,7 +1,7 @@
 import test_tabs { css }
 import server/scenarios { TestClient, anonymous }
 import ./account { joined }
-import ./examples { hanle }
+import ../share/examples { hanle }
 import ./main { play }
 import ./people { invited }
 

@@ -1,5 +1,7 @@
-// The mountain that the tests share.
-import ../share/mountain { Mountain, Policy, Stop }
+// The mountain and the plans that the tests share.
+import time { Date }
+import ./mountain { Mountain, Policy, Stop }
+import ./plan { Nights, Plan }
 
 pub const delhi = 1
 pub const leh = 2
@@ -30,4 +32,14 @@ pub fn hanle() -> Mountain {
       Stop { id: upshi, name: "Upshi", altitude: 3_400 },
     ],
   }
+}
+
+// A scene starts on Monday, March 1.
+pub fn march(day: Int) -> Date { Date { year: 2027, month: 3, day } }
+
+pub const safe_way: Nights = [leh, leh, leh, chumathang, nyoma]
+
+// By default this sets off on March 10, arrives on the 15th, and leaves on the 18th.
+pub fn plan_by(nights: Nights = safe_way, from: Int = 10) -> Plan {
+  Plan { purpose: "Quasars", first_night: march(from), nights, nights_on_site: 3 }
 }

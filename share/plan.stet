@@ -1,0 +1,76 @@
+// What a visitor enters, and how it fares on a mountain.
+import json { Json }
+import time { Date }
+import ./ascent { Finding }
+import ./mountain { Altitude, Mountain, Stop, StopId }
+
+// The bounds leave room to count days forward and back.
+pub type Day = Date where 2000 <= it.year <= 2199, "Check the year."
+
+pub const max_nights = 30
+
+// None is a night for which no stop has been chosen.
+pub type Nights = List<StopId?>
+  where it.size <= max_nights, "The way up can take 30 nights at most."
+
+pub type Stay = Int where 1 <= it <= 90, "Enter from 1 to 90 nights."
+pub type Purpose = Text where it.char_count() <= 120, "Keep this to 120 characters."
+
+// `nights` are those on the way up, one for each date from `first_night`. The stay at the
+// observatory follows the last of them, so no date can be skipped or listed twice.
+pub data Plan { purpose: Purpose = "", first_night: Day, nights: Nights = [], nights_on_site: Stay }
+
+pub Plan is Json
+
+pub fn days_after(day: Date, count: Int) -> Date {
+  day.plus_days(count) else panic("a Day is far from the calendar's ends")
+}
+
+// Nights are numbered from 0 here, and from 1 on the screen.
+pub fn Plan.date_of(self, night: Int) -> Date { days_after(@first_night, night) }
+pub fn Plan.arrival(self) -> Date { @date_of(@nights.size) }
+pub fn Plan.last_night(self) -> Date { @date_of(@nights.size + @nights_on_site - 1) }
+pub fn Plan.departure(self) -> Date { @date_of(@nights.size + @nights_on_site) }
+
+// Returns none if no stop is chosen, or if it's no longer listed.
+pub fn stop_for(mountain: Mountain, night: StopId?) -> Stop? {
+  claim if result is some(stop) {
+    mountain.stops.has(stop) and night == stop.id
+  } else {
+    every stop in mountain.stops { night != stop.id }
+  }
+
+  mountain.stops.first_where(stop => night == stop.id)
+}
+
+// The altitude of each night on the way up, and then of the first night at the observatory.
+pub fn Plan.altitudes(self, mountain: Mountain) -> List<Altitude?> {
+  claim result.size == @nights.size + 1 and result[@nights.size] == mountain.altitude
+  claim every i in 0..@nights.size { result[i] == stop_for(mountain, @nights[i])?.altitude }
+
+  var altitudes = @nights.map(night => stop_for(mountain, night)?.altitude)
+  altitudes.push(mountain.altitude)
+  altitudes
+}
+
+pub fn Plan.findings(self, mountain: Mountain) -> List<Finding> {
+  ascent.check(mountain.policy, @altitudes(mountain))
+}
+
+pub fn first_break(findings: [Finding]) -> Int? {
+  claim if result is some(night) { 0 <= night < findings.size and findings[night] is :breaks(_) }
+  claim every i in 0..(result else findings.size) { findings[i] is not :breaks(_) }
+
+  findings.find_where(finding => finding is :breaks(_))
+}
+
+pub type Verdict = passes | incomplete | breaks_policy
+
+pub fn Plan.verdict(self, mountain: Mountain) -> Verdict {
+  claim (result is :incomplete) == @nights.any(night => stop_for(mountain, night) is none)
+  claim (result is :passes) == @findings(mountain).all(finding => finding is :fine)
+
+  findings = @findings(mountain)
+  if findings.has(:missing) { return :incomplete }
+  if findings.all(finding => finding is :fine) { :passes } else { :breaks_policy }
+}
