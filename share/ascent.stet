@@ -1,11 +1,12 @@
 // The ascent policy, applied to the altitudes of a run of nights.
-import ./mountain { Altitude, Policy }
+import ./mountain { Altitude, Policy, RestNights }
 
-// Someone's progress after a night. Before the first one they're at sea level.
+// Someone's progress after a night. Before the first one they're at sea level. The two counts stop
+// at the policy's figures, since more would make no difference.
 pub data Pace {
   altitude: Altitude = 0,
-  climbed: Int = 0,  // The meters that count toward the next rest.
-  resting: Int = 0,  // The nights in a row on which they've gone no higher.
+  climbed: Altitude = 0,    // The meters that count toward the next rest.
+  resting: RestNights = 0,  // The nights in a row on which they've gone no higher.
 }
 
 pub type Fault = too_high(limit: Int) | rest_due(nights: Int)
@@ -30,10 +31,10 @@ pub fn fault(policy: Policy, pace: Pace, altitude: Altitude) -> Fault? {
 pub fn after_night(policy: Policy, pace: Pace, altitude: Altitude) -> Pace {
   if altitude > pace.altitude {
     counted = max(0, altitude - max(pace.altitude, policy.rest_floor))
-    return Pace { altitude, climbed: pace.climbed + counted }
+    return Pace { altitude, climbed: min(pace.climbed + counted, policy.rest_after) }
   }
 
-  resting = pace.resting + 1
+  resting = min(pace.resting + 1, policy.rest_nights)
   Pace { altitude, climbed: if resting >= policy.rest_nights { 0 } else { pace.climbed }, resting }
 }
 
@@ -48,8 +49,8 @@ pub fn check(policy: Policy, nights: [Altitude?]) -> List<Finding> {
     invariant findings.size == at and follows_gap == (at > 0 and nights[at - 1] is none)
     invariant every i in 0..at { is_right(policy, nights, i, findings[i]) }
     invariant pace.altitude == (height(nights, at - 1) else 0)
-    invariant pace.climbed == climbed_since_rest(policy, nights, at - 1)
-    invariant pace.resting == nights_resting(nights, at - 1)
+    invariant pace.climbed == min(climbed_since_rest(policy, nights, at - 1), policy.rest_after)
+    invariant pace.resting == min(nights_resting(nights, at - 1), policy.rest_nights)
 
     if night is some(altitude) and not follows_gap {
       findings.push(if fault(policy, pace, altitude) is some(why) { :breaks(why) } else { :fine })

@@ -1,0 +1,182 @@
+// The fastest way up that the policy allows. Climbing as high as possible each night doesn't find
+// it, since that can bring on a rest which a lower stop would have put off. So this tries every
+// route, a night at a time, and drops one only when another has done at least as well.
+import ./ascent { Pace, after_night, fault }
+import ./mountain { Altitude, Mountain, Policy, Stop }
+import ./plan { Nights, Plan, max_nights, stop_for }
+
+data Route { stops: List<Stop>, pace: Pace }
+
+// Keeps the plan's first `kept` nights, and goes on from there by the fastest way. Returns none if
+// one of those is missing or at fault, or if there's no way on.
+pub fn finish(mountain: Mountain, plan: Plan, kept: Size) -> Plan? {
+  require kept <= plan.nights.size
+
+  var pace = Pace {}
+  for night in plan.nights[..kept] {
+    stop = try stop_for(mountain, night)
+    if not may_go(mountain, pace, stop.altitude) { return none }
+    pace = after_night(mountain.policy, pace, stop.altitude)
+  }
+
+  way_on = try search(mountain, pace, max_nights - kept)
+  Plan { ..plan, nights: try Nights.of(plan.nights[..kept] + way_on.map(stop => some(stop.id))) }
+}
+
+// Returns the fewest stops, up to `room` of them, that lead from `start` to the observatory.
+fn search(mountain: Mountain, start: Pace, room: Size) -> List<Stop>? {
+  claim if result is some(stops) { stops.size <= room and leads_up(mountain, start, stops) }
+  claim every other: List<Stop> {
+    if other.size <= room and leads_up(mountain, start, other) {
+      result is some(stops) and stops.size <= other.size
+    }
+  }
+
+  var routes: List<Route> = [Route { stops: [], pace: start }]
+  for nights in 0..=room {
+    invariant every route in routes {
+      route.stops.size == nights and is_real(mountain, start, route)
+    }
+
+    invariant every other: List<Stop> {
+      if other.size == nights and pace_after(mountain, start, other) is some(pace) {
+        is_matched(routes, pace)
+      }
+    }
+
+    invariant every other: List<Stop> {
+      other.size >= nights or not leads_up(mountain, start, other)
+    }
+
+    if routes.first_where(route => may_go(mountain, route.pace, mountain.altitude)) is some(best) {
+      return best.stops
+    }
+
+    longer = one_night_on(mountain, routes)
+    prove every other: List<Stop> {
+      if other.size == nights + 1 and pace_after(mountain, start, other) is some(pace) {
+        is_matched(longer, pace)
+      }
+    } by {
+      stays_matched(mountain, start, routes, longer, other)
+    }
+
+    routes = longer
+  }
+
+  none
+}
+
+fn one_night_on(mountain: Mountain, routes: [Route]) -> List<Route> {
+  claim every longer in result {
+    any route in routes { continues(mountain, route, longer) }
+  }
+
+  claim every route in routes { are_tried(mountain, route, mountain.stops, result) }
+
+  var best = List<Route>()
+  for done, route in routes {
+    invariant every longer in best {
+      any shorter in routes { continues(mountain, shorter, longer) }
+    }
+
+    invariant every earlier in routes[..done] { are_tried(mountain, earlier, mountain.stops, best) }
+
+    for tried, stop in mountain.stops {
+      invariant every longer in best {
+        any shorter in routes { continues(mountain, shorter, longer) }
+      }
+
+      invariant every earlier in routes[..done] {
+        are_tried(mountain, earlier, mountain.stops, best)
+      }
+
+      invariant are_tried(mountain, route, mountain.stops[..tried], best)
+
+      if not may_go(mountain, route.pace, stop.altitude) { continue }
+      pace = after_night(mountain.policy, route.pace, stop.altitude)
+      keep_best(edit best, Route { stops: route.stops + [stop], pace })
+    }
+  }
+
+  best
+}
+
+fn keep_best(edit routes: List<Route>, take route: Route) {
+  claim every kept in routes { kept == route or (old routes).has(kept) }
+  claim is_matched(routes, route.pace)
+  claim every pace: Pace {
+    if is_matched(old routes, pace) { is_matched(routes, pace) }
+  }
+
+  if is_matched(routes, route.pace) { return }
+  routes.retain(other => not is_as_good(route.pace, other.pace))
+  routes.push(route)
+}
+
+fn may_go(mountain: Mountain, pace: Pace, altitude: Altitude) -> Bool {
+  fault(mountain.policy, pace, altitude) is none
+}
+
+fn is_matched(routes: [Route], pace: Pace) -> Bool {
+  routes.any(route => is_as_good(route.pace, pace))
+}
+
+// Whatever the policy allows after `other`, it allows after `pace` too.
+fn is_as_good(pace: Pace, other: Pace) -> Bool {
+  pace.altitude == other.altitude
+    and pace.climbed <= other.climbed
+    and pace.resting >= other.resting
+}
+
+// ## For the proofs
+
+spec fn leads_up(mountain: Mountain, start: Pace, stops: [Stop]) -> Bool {
+  pace_after(mountain, start, stops) is some(pace) and may_go(mountain, pace, mountain.altitude)
+}
+
+// This is none if one of the stops isn't listed, or a night there would be at fault.
+spec fn pace_after(mountain: Mountain, start: Pace, stops: [Stop]) -> Pace? {
+  stop = stops.last() else return start
+  pace = try pace_after(mountain, start, stops[..stops.size - 1])
+  if not mountain.stops.has(stop) or not may_go(mountain, pace, stop.altitude) { return none }
+
+  after_night(mountain.policy, pace, stop.altitude)
+}
+
+spec fn is_real(mountain: Mountain, start: Pace, route: Route) -> Bool {
+  pace_after(mountain, start, route.stops) == route.pace
+}
+
+spec fn continues(mountain: Mountain, route: Route, longer: Route) -> Bool {
+  longer.stops.last() is some(stop)
+    and longer.stops[..longer.stops.size - 1] == route.stops
+    and mountain.stops.has(stop)
+    and may_go(mountain, route.pace, stop.altitude)
+    and longer.pace == after_night(mountain.policy, route.pace, stop.altitude)
+}
+
+spec fn are_tried(mountain: Mountain, route: Route, stops: [Stop], found: [Route]) -> Bool {
+  every stop in stops {
+    if may_go(mountain, route.pace, stop.altitude) {
+      is_matched(found, after_night(mountain.policy, route.pace, stop.altitude))
+    }
+  }
+}
+
+// Nothing is lost by dropping a route, since the one that matched it can copy its next night.
+proof fn stays_matched(
+  mountain: Mountain,
+  start: Pace,
+  routes: [Route],
+  longer: [Route],
+  other: [Stop],
+) {
+  require every route in routes { are_tried(mountain, route, mountain.stops, longer) }
+  claim if other.size > 0
+      and pace_after(mountain, start, other[..other.size - 1]) is some(before)
+      and is_matched(routes, before)
+      and pace_after(mountain, start, other) is some(pace) {
+    is_matched(longer, pace)
+  }
+}

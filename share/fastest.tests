@@ -1,0 +1,74 @@
+import ./examples { chumathang, delhi, hanle, leh, march, nyoma, plan_by, upshi, village }
+import ./mountain { StopId }
+
+test "the fastest way up rests at Leh, and keeps the rest of the plan" {
+  expect finish(hanle(), plan_by([delhi, village]), 0)
+    == plan_by([leh, leh, leh, chumathang, nyoma])
+}
+
+test "nights that are kept are built on, even half way through a rest" {
+  plan = plan_by([delhi, leh, upshi, village])
+  expect finish(hanle(), plan, 3)?.arrival() == march(17)
+}
+
+test "there's no going on from a night that's missing or at fault" {
+  expect finish(hanle(), plan_by([leh, each(none, some(nyoma))]), 2) is none
+}
+
+test "there's no way up across a gap that's wider than a night's climb" {
+  stops = hanle().stops.filter(stop => stop.id != chumathang)
+  expect finish(Mountain { ..hanle(), stops }, plan_by([]), 0) is none
+  expect finish(Mountain { ..hanle(), stops: [] }, plan_by([]), 0) is none
+}
+
+test "an observatory below the entry altitude needs no stop" {
+  expect finish(Mountain { ..hanle(), altitude: 3_500 }, plan_by(), 0) == plan_by([])
+}
+
+// Each stop's id is its altitude.
+fn mountain_of(policy: Policy, altitudes: [Altitude], top: Altitude) -> Mountain {
+  stops = altitudes.map(altitude => Stop { id: altitude, name: "Camp {altitude}", altitude })
+  Mountain { name: "Top", altitude: top, policy, stops }
+}
+
+test "a lower stop wins when the highest would bring on a rest" {
+  mountain = mountain_of(hanle().policy, [3_500, 3_400], 3_900)
+  expect finish(mountain, plan_by([]), 0) == plan_by([3_400])
+}
+
+test "a way up may take thirty nights, but no more" {
+  policy = Policy { ..hanle().policy, entry_altitude: 0, nightly_climb: 100, rest_nights: 0 }
+  ladder = mountain_of(policy, List.filled_by(30, i => Altitude(100 * (i + 1))), 3_100)
+  expect finish(ladder, plan_by([]), 0)?.nights.size == 30
+  expect finish(ladder, plan_by([100, 100]), 2) is none
+}
+
+type Few = Int where 1 <= it <= 4
+
+// This tries every plan of up to `room` more nights, and judges each as a saved one is judged.
+fn can_arrive(mountain: Mountain, nights: List<StopId?>, room: Int) -> Bool {
+  if room < 0 { return false }
+  plan_by(nights).verdict(mountain) is :passes
+    or mountain.stops.any(stop => can_arrive(mountain, nights + [some(stop.id)], room - 1))
+}
+
+test "the way that's found passes the check, and no shorter one does" (
+  gaps: [Few; 4],
+  climb: Few,
+  rest_after: Few,
+  rest: Few,
+) {
+  policy = Policy {
+    entry_altitude: 300,
+    nightly_climb: 100 * (climb + 2),
+    rest_after: 200 * rest_after,
+    rest_floor: 100,
+    rest_nights: rest - 1,
+  }
+
+  heights = List.filled_by(4, i => Altitude(100 * gaps[..=i].sum()))
+  mountain = mountain_of(policy, heights[..3], heights[3])
+  found = finish(mountain, plan_by([]), 0)
+  if found is some(plan) { expect plan.verdict(mountain) is :passes }
+  expect not can_arrive(mountain, [], min(found?.nights.size else 7, 7) - 1)
+}
