@@ -1,22 +1,39 @@
 // What the server saves, and the rules that it follows. Rows are held in memory, and each change is
 // synced to a log on disk before the reply is sent.
+import time { Date }
 import server/members
+import server/private_rows { Private }
 import server/saved_state
 import server/store
 import ../share/mountain { Mountain }
+import ./change { Change }
+import ./itinerary { Itinerary }
 import ./roles { Role }
 
 // A form shows the message that follows each `where`.
 pub type UserName = Text
   where not it.is_blank() and it.char_count() <= 100, "Enter a name of up to 100 characters."
 
+// An itinerary's owner is its visitor.
+pub type ItineraryRow = Private<Itinerary>
+
+pub data ItineraryIndexes { visitor: store.Index<Text> }
+
+pub ItineraryIndexes is store.Indexes<Text, ItineraryRow> {
+  fn add_keys(edit self, _id: Text, row: ItineraryRow) { @visitor.add(row.owner) }
+}
+
 pub type State {
   // By user id. Show these to others, and not email addresses.
   pub names: store.Table<Text, UserName> = store.Table(),
   pub mountain: Mountain? = none,
+  pub itineraries: store.Table<Text, ItineraryRow, store.InMemory, ItineraryIndexes> =
+    store.Table(),
 }
 
 pub State is store.Tables
+
+pub fn State.today(self, now: Moment) -> Date { @mountain?.today(now) else time.date(now) }
 
 pub const database = saved_state.Database<State>.new()
 
@@ -40,18 +57,80 @@ pub State is saved_state.Stored {
   // nothing is saved.
   fn rules(before: State, after: State, edit tx: saved_state.Tx) {
     // A new table won't compile until it's listed here. Give it a rule, or write `name: _`.
-    State { names, mountain: _ } = after
+    State { names, mountain, itineraries } = after
+    is_manager = tx.role >= Role.manager.rank()
+    today = after.today(tx.now)
 
     only_own_name = names.all_changes(before.names, (member_id, _, _) => member_id == tx.user_id)
-    tx.guard_rule(
-      "only a manager can set someone else's name",
-      only_own_name or tx.role >= Role.manager.rank(),
-    )
+    tx.guard_rule("only a manager can set someone else's name", only_own_name or is_manager)
 
     kept_mountain = tx.keeps_rule(
       "only a manager can change the stops or the policy",
-      tx.role >= Role.manager.rank() or after.mountain == before.mountain,
+      is_manager or mountain == before.mountain,
     )
     proved require kept_mountain
+
+    same_visitor = itineraries.all_changes(before.itineraries, (_, old_row, new_row) => {
+      old_row is none or new_row is none or old_row?.owner == new_row?.owner
+    })
+
+    kept_same_visitor = tx.keeps_rule("an itinerary never changes hands", same_visitor)
+    proved require kept_same_visitor
+
+    own_plans = all_changes(before, after, private_rows.read_as, change => {
+      change.visitor_id == tx.user_id or change.keeps_plan()
+    })
+
+    kept_own_plans =
+      tx.keeps_rule("only its visitor can register, edit or cancel an itinerary", own_plans)
+    proved require kept_own_plans
+
+    deciders = all_changes(before, after, private_rows.read_as, change => {
+      not change.decides() or (is_manager and change.visitor_id != tx.user_id)
+    })
+
+    kept_deciders =
+      tx.keeps_rule("only a manager decides, and never on their own itinerary", deciders)
+    proved require kept_deciders
+
+    edits = all_changes(before, after, private_rows.read_as, change => {
+      change.keeps_plan() or not change.ends_approved()
+    })
+
+    kept_edits = tx.keeps_rule("any edit removes approval", edits)
+    proved require kept_edits
+
+    approvals = all_changes(before, after, private_rows.read_as, change => {
+      change.earns_any_approval(mountain)
+    })
+
+    kept_approvals =
+      tx.keeps_rule("only a complete itinerary that meets the policy is approved", approvals)
+    proved require kept_approvals
+
+    revisions =
+      all_changes(before, after, private_rows.read_as, change => change.advances_revision())
+    kept_revisions = tx.keeps_rule("every change makes a new revision", revisions)
+    proved require kept_revisions
+
+    past_visits =
+      all_changes(before, after, private_rows.read_as, change => change.spares_the_past(today))
+    kept_past_visits = tx.keeps_rule("a visit that's over can't be changed", past_visits)
+    proved require kept_past_visits
   }
+}
+
+// Tests each itinerary that has changed. The rules hand this their way of reading a row, so that
+// no other caller could use it to look inside one.
+fn all_changes(
+  before: State,
+  after: State,
+  read_as: fn(Str) -> private_rows.Reader,
+  holds: fn(Change) -> Bool,
+) -> Bool {
+  after.itineraries.all_changes(before.itineraries, (_, old_row, new_row) => {
+    visitor_id = old_row?.owner else new_row?.owner else return true
+    reader = read_as(visitor_id)
+    holds(Change { visitor_id, was: old_row?.read(reader), now: new_row?.read(reader) })
+  })
 }

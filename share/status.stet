@@ -1,0 +1,21 @@
+// Where an itinerary stands, and how it got there.
+
+// `tone` is the class of its badge.
+pub table Status | label: Str          | tone: Literal {
+  awaiting       | "Awaiting approval" | "primary"
+  approved       | "Approved"          | "success"
+  sent_back      | "Sent back"         | "warning"
+  incomplete     | "Incomplete"        | "warning"
+  breaks_policy  | "Breaks the policy" | "danger"
+  completed      | "Completed"         | "muted"
+  expired        | "Ended unapproved"  | "muted"
+}
+
+pub table Happening | label: Str {
+  registered        | "Registered"
+  edited            | "Edited"
+  unapproved        | "Edited, which removed the approval"
+  approved          | "Approved"
+  sent_back         | "Sent back"
+  withdrawn         | "Approval withdrawn, since the stops or the policy changed"
+}

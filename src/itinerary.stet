@@ -1,0 +1,54 @@
+// A saved itinerary, and the things that can happen to one.
+import time { Date }
+import ../share/mountain { Mountain }
+import ../share/plan { Plan }
+import ../share/status { Happening, Status }
+
+// An approval keeps the mountain as it was, so that a later policy doesn't rewrite a past visit.
+pub type Decision = undecided | approved(Mountain) | sent_back
+
+pub data Event { happening: Happening, user_id: Text, at: Moment, note: Text = "" }
+
+// `revision` goes up with every change, and is how a manager says which version they read.
+pub data Itinerary {
+  plan: Plan,
+  decision: Decision = :undecided,
+  revision: Int = 0,
+  history: List<Event> = [],
+}
+
+pub fn Itinerary.is_approved(self) -> Bool { @decision is :approved(_) }
+pub fn Itinerary.has_arrived(self, today: Date) -> Bool { @plan.arrival() < today }
+pub fn Itinerary.is_over(self, today: Date) -> Bool { @plan.last_night() < today }
+
+// Returns the mountain that this itinerary is shown against.
+pub fn Itinerary.mountain(self, current: Mountain, today: Date) -> Mountain {
+  if @decision is :approved(as_approved) and @has_arrived(today) { as_approved } else { current }
+}
+
+pub fn Itinerary.loses_approval(self, mountain: Mountain, today: Date) -> Bool {
+  @is_approved() and not @has_arrived(today) and @plan.verdict(mountain) is not :passes
+}
+
+pub fn Itinerary.status(self, mountain: Mountain, today: Date) -> Status {
+  status_for(@is_over(today), @decision, @plan.verdict(mountain))
+}
+
+table status_for(is_over: Bool, decision: Decision, verdict: plan.Verdict) -> Status {
+  true  | :approved(_) | _              => :completed
+  true  | _            | _              => :expired
+  false | :approved(_) | _              => :approved
+  false | :sent_back   | _              => :sent_back
+  false | :undecided   | :incomplete    => :incomplete
+  false | :undecided   | :breaks_policy => :breaks_policy
+  false | :undecided   | :passes        => :awaiting
+}
+
+// Every change goes through here.
+pub fn Itinerary.record(edit self, take decision: Decision, take event: Event) {
+  // A run of edits is one entry, so a visitor can't grow the history without end.
+  if event.happening is :edited and @history.last()?.happening == :edited { _ = @history.pop() }
+  @history.push(event)
+  @decision = decision
+  @revision += 1
+}
