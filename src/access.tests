@@ -1,9 +1,13 @@
+import calls { Edit }
 import server/access_test { Customer }
 import server/scenarios { anonymous }
 import server/two_worlds
+import ../share/examples { hanle, plan_by }
 import ./account { joined, signed_in }
+import ./itineraries { registered, replan }
 import ./main { play }
 import ./people { invited }
+import ./setup { open_site }
 
 // This fails if a user can see or change what's another's, or use what's only for staff. It finds
 // each export by itself.
@@ -31,6 +35,18 @@ test "only staff can tell what a member's email address is" with scenarios {
   })
 }
 
+test "Bo can't tell whether Ann has an itinerary" with scenarios {
+  set_time_limit(5m)
+  two_worlds.run(play, worlds => {
+    (_, ann, bo) = (open_site(), joined("Ann"), joined("Bo"))
+    _ = worlds.secretly(owner: ann, outsiders: [bo, anonymous()], () => {
+      ann.post_call(Server.itineraries.register(plan_by()))
+    })
+
+    replan(bo, registered(bo), plan_by(from: 11))
+  })
+}
+
 // List what a lower role may use after `except`, so that a route that's added later is refused too.
 const only_for_admins = """
   /_calls/people/* except /_calls/people/list /_calls/people/invite /_calls/people/withdraw
@@ -44,6 +60,8 @@ fn set_up_users(name: Str) -> Customer {
   expect signed_out.post("/_calls/sign_out", "").status() == 204
   ((clerk, _), (leaver, leaver_id)) =
     (invited("clerk-{name}", :manager), invited("left-{name}", :manager))
+  _ = admin.send(Server.setup.save(Edit.of(admin.send(Server.setup.current()), some(hanle()))))
+  _ = registered(user)
   Customer {
     people: [user],
     staff: [copy admin, copy clerk],  // They may see every user's data.

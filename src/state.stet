@@ -1,5 +1,6 @@
 // What the server saves, and the rules that it follows. Rows are held in memory, and each change is
 // synced to a log on disk before the reply is sent.
+import calls
 import time { Date }
 import server/members
 import server/private_rows { Private }
@@ -34,6 +35,10 @@ pub type State {
 pub State is store.Tables
 
 pub fn State.today(self, now: Moment) -> Date { @mountain?.today(now) else time.date(now) }
+
+pub fn State.listed_mountain(self) -> Mountain {
+  @mountain else fail calls.invalid("The manager hasn't listed the stops or set the policy yet.")
+}
 
 pub const database = saved_state.Database<State>.new()
 

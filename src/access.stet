@@ -1,0 +1,56 @@
+// Who may see and do what. Queries and mutations get their itineraries from these functions, and
+// don't test the user themselves.
+import calls
+import time { Date }
+import server/backend { User }
+import server/private_rows
+import ./itinerary { Itinerary }
+import ./roles { Role }
+import ./state { ItineraryRow, State }
+
+pub fn is_manager(user: User) -> Bool { user.role >= Role.manager.rank() }
+
+// This is the only way for an export to look inside a saved itinerary.
+pub fn open(user: User, row: ItineraryRow) -> read Itinerary? {
+  from row
+
+  claim (result is not none) == (row.owner == user.id or user.role >= Role.manager.rank())
+
+  row.read(private_rows.read_as(if is_manager(user) { row.owner } else { user.id }))
+}
+
+pub data Found { id: Text, visitor_id: Text, itinerary: Itinerary }
+
+fn find(db: State, user: User, id: Str) -> Found? {
+  row = try db.itineraries.get(id)
+  Found { id, visitor_id: row.owner, itinerary: try open(user, row) }
+}
+
+pub fn own_itineraries(db: State, user: User) -> List<Found> {
+  db.itineraries.all_with_key(it => it.visitor, user.id).keys().filter_map(id => find(db, user, id))
+}
+
+pub type Action = see | change | decide
+
+// Someone else's itinerary gets the same answer as one that doesn't exist.
+pub fn itinerary(db: State, user: User, id: Str, action: Action, now: Moment) -> Found {
+  found = find(db, user, id)
+    else fail calls.not_found("That itinerary can't be found. It may have been canceled.")
+  if refusal(user, found, action, db.today(now)) is some(reason) { fail calls.forbidden(reason) }
+  found
+}
+
+// Returns why `user` may not do this to an itinerary that they can see. The page's buttons follow
+// it too.
+pub fn refusal(user: User, found: Found, action: Action, today: Date) -> Str? {
+  refusal_for(action, found.visitor_id == user.id, found.itinerary.is_over(today))
+}
+
+// Only a manager can see an itinerary that isn't their own.
+table refusal_for(action: Action, is_own: Bool, is_over: Bool) -> Str? {
+  :see    | _     | _     => none
+  :change | false | _     => "Only its visitor can change an itinerary."
+  :decide | true  | _     => "You can't decide on your own itinerary."
+  _       | _     | true  => "This visit is over, so its itinerary can't be changed."
+  _       | _     | false => none
+}

@@ -1,0 +1,127 @@
+// Registering, reading, editing and canceling an itinerary.
+import calls { Edit, Seen }
+import codec
+import time { Date }
+import server/backend { After, Now, Tx, User }
+import server/private_rows { Private }
+import ../share/mountain { Mountain }
+import ../share/plan { Plan }
+import ../share/status { Happening, Status }
+import ./access { Found }
+import ./account
+import ./itinerary { Event, Itinerary }
+import ./state { State }
+
+// The page sends this back with a decision, to say which version the person was reading.
+pub data Version { id: Text, revision: Int }
+
+pub data HistoryEntry { happening: Happening, name: Text, at: Moment, note: Text }
+
+pub data ShownItinerary {
+  version: Version,
+  visitor: Text,
+  plan: Plan,
+  status: Status,
+  mountain: Mountain,
+  history: List<HistoryEntry>,
+  may_change: Bool,
+  may_decide: Bool,
+}
+
+fn shown(db: State, user: User, found: Found, today: Date) -> ShownItinerary {
+  saved = found.itinerary
+  mountain = saved.mountain(db.listed_mountain(), today)
+  ShownItinerary {
+    version: Version { id: found.id, revision: saved.revision },
+    visitor: account.name_of(db, found.visitor_id),
+    plan: saved.plan,
+    status: saved.status(mountain, today),
+    mountain,
+    history: saved.history.map(event => HistoryEntry {
+      happening: event.happening,
+      name: account.name_of(db, event.user_id),
+      at: event.at,
+      note: event.note,
+    }),
+    may_change: access.refusal(user, found, :change, today) is none,
+    may_decide: access.refusal(user, found, :decide, today) is none,
+  }
+}
+
+// These are in the order of their arrivals.
+export query mine(user: User, db: State, now: Now) -> List<ShownItinerary> {
+  own = access.own_itineraries(db, user).map(found => shown(db, user, found, db.today(now)))
+  own.sorted_by(it => it.plan.arrival())
+}
+
+export query one(user: User, db: State, now: Now, id: Text) -> ShownItinerary {
+  shown(db, user, access.itinerary(db, user, id, :see, now), db.today(now))
+}
+
+// The id is random, since a counter would tell a visitor how many others have registered.
+// allow(mass-assignment): a visitor may set every field of their Plan.
+export mutation register(_user: User, plan: Plan) -> After<Registration, Text> {
+  After(Registration { id: codec.hex(Random.bytes(12)), plan })
+}
+
+data Registration { id: Text, plan: Plan }
+
+const max_upcoming = 20
+
+Registration is backend.Change {
+  fn save(self, user: User, edit db: State, edit tx: Tx) -> Text {
+    _ = db.listed_mountain()
+    today = db.today(tx.now)
+    check_dates(@plan, none, today)
+    if access.own_itineraries(db, user).count(it => not it.itinerary.is_over(today))
+        >= max_upcoming {
+      fail calls.invalid("You have {max_upcoming} visits ahead already. Cancel one to add another.")
+    }
+
+    var itinerary = Itinerary { plan: @plan }
+    itinerary.record(:undecided, Event { happening: :registered, user_id: user.id, at: tx.now })
+    db.itineraries.insert(@id, Private(user.id, itinerary))
+    @id
+  }
+}
+
+// allow(mass-assignment): a visitor may set every field of their Plan.
+export mutation update(
+  user: User,
+  edit db: State,
+  edit tx: Tx,
+  id: Text,
+  change: Edit<Plan>,
+) -> Plan {
+  var itinerary = access.itinerary(db, user, id, :change, tx.now).itinerary
+  plan = change.over(itinerary.plan)
+  if plan == itinerary.plan { return plan }
+  check_dates(plan, itinerary.plan, db.today(tx.now))
+
+  happening = if itinerary.is_approved() { Happening.unapproved } else { Happening.edited }
+  itinerary.plan = plan
+  itinerary.record(:undecided, Event { happening, user_id: user.id, at: tx.now })
+  db.itineraries.put(id, Private(user.id, itinerary))
+  plan
+}
+
+export mutation cancel(user: User, edit db: State, edit tx: Tx, seen: Seen<Version>) {
+  found = access.itinerary(db, user, seen.value.id, :change, tx.now)
+  seen.check_unchanged(Version { id: found.id, revision: found.itinerary.revision })
+  db.itineraries.remove(found.id)
+}
+
+// Someone who is on the way has dates behind them, so only a date that moves has to be ahead.
+fn check_dates(plan: Plan, saved: Plan?, today: Date) {
+  if plan.first_night < today and plan.first_night != saved?.first_night {
+    fail calls.invalid("That night has already passed at the observatory.", field: "first_night")
+  }
+
+  if plan.arrival() < today and plan.arrival() != saved?.arrival() {
+    fail calls.invalid("That would move your arrival to a day that has passed.")
+  }
+
+  if plan.last_night() < today {
+    fail calls.invalid("That would end your stay before tonight.", field: "nights_on_site")
+  }
+}
