@@ -10,6 +10,12 @@ import ./state { ItineraryRow, State }
 
 pub fn is_manager(user: User) -> Bool { user.role >= Role.manager.rank() }
 
+pub fn check_manager(user: User) {
+  if not is_manager(user) {
+    fail calls.forbidden("That's only for the observatory's managers.")
+  }
+}
+
 // This is the only way for an export to look inside a saved itinerary.
 pub fn open(user: User, row: ItineraryRow) -> read Itinerary? {
   from row
@@ -28,6 +34,11 @@ fn find(db: State, user: User, id: Str) -> Found? {
 
 pub fn own_itineraries(db: State, user: User) -> List<Found> {
   db.itineraries.all_with_key(it => it.visitor, user.id).keys().filter_map(id => find(db, user, id))
+}
+
+pub fn all_itineraries(db: State, user: User) -> List<Found> {
+  check_manager(user)
+  db.itineraries.all().keys().filter_map(id => find(db, user, id))
 }
 
 pub type Action = see | change | decide

@@ -46,6 +46,8 @@ table status_for(is_over: Bool, decision: Decision, verdict: plan.Verdict) -> St
 
 // Every change goes through here.
 pub fn Itinerary.record(edit self, take decision: Decision, take event: Event) {
+  claim @decision == decision and @revision == old @revision + 1 and @plan == old @plan
+
   // A run of edits is one entry, so a visitor can't grow the history without end.
   if event.happening is :edited and @history.last()?.happening == :edited { _ = @history.pop() }
   @history.push(event)
