@@ -48,7 +48,7 @@ pub data Mountain {
   altitude: Altitude,
   time_zone: TimeZone = :india,
   policy: Policy,
-  stops: Stops = [],
+  stops: Stops,
 }
 
 pub Mountain is Json

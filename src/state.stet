@@ -82,7 +82,7 @@ pub State is saved_state.Stored {
     kept_same_visitor = tx.keeps_rule("an itinerary never changes hands", same_visitor)
     proved require kept_same_visitor
 
-    own_plans = all_changes(before, after, private_rows.read_as, change => {
+    own_plans = all_changes(before, after, change => {
       change.visitor_id == tx.user_id or change.keeps_plan()
     })
 
@@ -90,7 +90,7 @@ pub State is saved_state.Stored {
       tx.keeps_rule("only its visitor can register, edit or cancel an itinerary", own_plans)
     proved require kept_own_plans
 
-    deciders = all_changes(before, after, private_rows.read_as, change => {
+    deciders = all_changes(before, after, change => {
       not change.decides() or (is_manager and change.visitor_id != tx.user_id)
     })
 
@@ -98,44 +98,37 @@ pub State is saved_state.Stored {
       tx.keeps_rule("only a manager decides, and never on their own itinerary", deciders)
     proved require kept_deciders
 
-    edits = all_changes(before, after, private_rows.read_as, change => {
-      change.keeps_plan() or not change.ends_approved()
-    })
+    edits =
+      all_changes(before, after, change => { change.keeps_plan() or not change.ends_approved() })
 
     kept_edits = tx.keeps_rule("any edit removes approval", edits)
     proved require kept_edits
 
-    approvals = all_changes(before, after, private_rows.read_as, change => {
-      change.earns_any_approval(mountain)
-    })
+    approvals = all_changes(before, after, change => { change.earns_any_approval(mountain) })
 
     kept_approvals =
       tx.keeps_rule("only a complete itinerary that meets the policy is approved", approvals)
     proved require kept_approvals
 
-    revisions =
-      all_changes(before, after, private_rows.read_as, change => change.advances_revision())
+    revisions = all_changes(before, after, change => change.advances_revision())
     kept_revisions = tx.keeps_rule("every change makes a new revision", revisions)
     proved require kept_revisions
 
-    past_visits =
-      all_changes(before, after, private_rows.read_as, change => change.spares_the_past(today))
+    past_visits = all_changes(before, after, change => change.spares_the_past(today))
     kept_past_visits = tx.keeps_rule("a visit that's over can't be changed", past_visits)
     proved require kept_past_visits
   }
 }
 
-// Tests each itinerary that has changed. The rules hand this their way of reading a row, so that
-// no other caller could use it to look inside one.
-fn all_changes(
-  before: State,
-  after: State,
-  read_as: fn(Str) -> private_rows.Reader,
-  holds: fn(Change) -> Bool,
-) -> Bool {
+// Tests each itinerary that has changed. By the claim in main.stet, only the rules can call this.
+fn all_changes(before: State, after: State, holds: fn(Change) -> Bool) -> Bool {
   after.itineraries.all_changes(before.itineraries, (_, old_row, new_row) => {
     visitor_id = old_row?.owner else new_row?.owner else return true
-    reader = read_as(visitor_id)
-    holds(Change { visitor_id, was: old_row?.read(reader), now: new_row?.read(reader) })
+    holds(Change { visitor_id, was: contents(old_row), now: contents(new_row) })
   })
+}
+
+fn contents(row: ItineraryRow?) -> Itinerary? {
+  stored = try row
+  try stored.read(private_rows.read_as(stored.owner))
 }
