@@ -1,4 +1,3 @@
-import calls { Edit }
 import server/access_test { Customer }
 import server/scenarios { anonymous }
 import server/two_worlds
@@ -7,7 +6,7 @@ import ./account { joined, signed_in }
 import ./itineraries { registered, replan }
 import ./main { play }
 import ./people { invited }
-import ./setup { open_site }
+import ./setup { open_site, set_mountain }
 
 // This fails if a user can see or change what's another's, or use what's only for staff. It finds
 // each export by itself.
@@ -17,6 +16,7 @@ test "each route keeps users apart" with scenarios {
     :shared("/_calls/account/join"),
     :shared("/_calls/reset/*"),
     :shared("/_calls/setup/current"),
+    :shared("/_calls/setup/today"),
   ])
 }
 
@@ -60,12 +60,15 @@ fn set_up_users(name: Str) -> Customer {
   expect signed_out.post("/_calls/sign_out", "").status() == 204
   ((clerk, _), (leaver, leaver_id)) =
     (invited("clerk-{name}", :manager), invited("left-{name}", :manager))
-  _ = admin.send(Server.setup.save(Edit.of(admin.send(Server.setup.current()), some(hanle()))))
+  set_mountain(admin, hanle())
+  _ = admin.send(Server.setup.at_risk(hanle()))
   _ = registered(user)
   Customer {
     people: [user],
     staff: [copy admin, copy clerk],  // They may see every user's data.
-    staff_only: ["/_calls/approvals/*", "/_calls/people/*", "/_calls/setup/save"],
+    staff_only: [
+      "/_calls/approvals/*", "/_calls/people/*", "/_calls/setup/save", "/_calls/setup/at_risk",
+    ],
     refused: [(signed_out, "/_calls/account/my_name"), (clerk, only_for_admins)],
     leavers: [(leaver, admin.new_call(Server.people.set_disabled(leaver_id, true)))],
   }

@@ -1,15 +1,83 @@
 // The observatory, its stops and its policy, which everyone reads and a manager sets.
 import calls { Edit }
-import server/backend { Staff, User }
+import time { Date }
+import server/backend { Now, Tx, User }
+import server/private_rows { Private }
 import ../share/mountain { Mountain }
-import ./state { State }
+import ./access
+import ./approvals { Listing }
+import ./itinerary { Event }
+import ./state { Itineraries, ItineraryRow, State }
 
 // This is none until a manager has set the site up.
 export query current(_user: User, db: State) -> Mountain? { db.mountain }
 
+export query today(_user: User, db: State, now: Now) -> Date { db.today(now) }
+
+// Returns the itineraries that would lose their approval if this were saved.
+// allow(mass-assignment): nothing is saved.
+export query at_risk(user: User, db: State, now: Now, proposed: Mountain?) -> List<Listing> {
+  everything = access.all_itineraries(db, user)
+  mountain = proposed else return []
+  everything
+    .filter(found => found.itinerary.loses_approval(mountain, mountain.today(now)))
+    .map(found => approvals.listing(db, found, db.today(now)))
+}
+
 // allow(mass-assignment): a manager may set every field of the Mountain.
-export mutation save(_manager: Staff, edit db: State, change: Edit<Mountain?>) -> Mountain? {
-  changed = change.over(db.mountain) else fail calls.invalid("Describe the observatory first.")
-  db.mountain = changed
+export mutation save(
+  user: User,
+  edit db: State,
+  edit tx: Tx,
+  change: Edit<Mountain?>,
+) -> Mountain? {
+  access.check_manager(user)
+  mountain = change.over(db.mountain) else fail calls.invalid("Describe the observatory first.")
+  db.mountain = mountain
+  withdraw_approvals(user, edit db.itineraries, mountain, tx.now)
   db.mountain
+}
+
+fn withdraw_approvals(user: User, edit rows: Itineraries, mountain: Mountain, now: Moment) {
+  require access.is_manager(user)
+  claim every id: Text {
+    is_rechecked(user, (old rows).row(id), rows.row(id), mountain, now)
+  }
+
+  ids = rows.all().keys()
+  for done, id in ids {
+    invariant every other: Text {
+      if ids[..done].has(other) {
+        is_rechecked(user, (old rows).row(other), rows.row(other), mountain, now)
+      } else {
+        identical(rows.row(other), (old rows).row(other))
+      }
+    }
+
+    row = rows.get(id) else panic("the id came from this table")
+    var itinerary = copy (access.open(user, row) else panic("a manager can open any itinerary"))
+    if itinerary.loses_approval(mountain, mountain.today(now)) {
+      itinerary.record(:undecided, Event { happening: :withdrawn, user_id: user.id, at: now })
+      rows.put(id, Private(row.owner, itinerary))
+    }
+  }
+}
+
+// An itinerary that has to lose its approval loses just that, and any other is left alone.
+spec fn is_rechecked(
+  user: User,
+  before: ItineraryRow?,
+  after: ItineraryRow?,
+  mountain: Mountain,
+  now: Moment,
+) -> Bool {
+  old_row = before else return after is none
+  new_row = after else return false
+  was = access.open(user, old_row) else return false
+  if not was.loses_approval(mountain, mountain.today(now)) { return identical(new_row, old_row) }
+  new_row.owner == old_row.owner
+    and access.open(user, new_row) is some(left)
+    and left.decision is :undecided
+    and left.plan == was.plan
+    and left.revision > was.revision
 }

@@ -1,7 +1,9 @@
 import test_tabs { css }
-import server/scenarios { TestClient, anonymous }
-import ./account { joined }
-import ../share/examples { hanle }
+import server/scenarios { TestClient, anonymous, wait }
+import ./account { joined, signed_in }
+import ../share/examples { chumathang, hanle, leh, nyoma, plan_by, village }
+import ./approvals { approved }
+import ./itineraries { fetched, registered, seen_by }
 import ./main { play }
 import ./people { invited }
 
@@ -10,8 +12,16 @@ with scenarios
 // Returns Dolma, a manager who has set the site up.
 pub fn open_site() -> TestClient {
   (dolma, _) = invited("Dolma", :manager)
-  _ = dolma.send(Server.setup.save(Edit.of(none, some(hanle()))))
+  set_mountain(dolma, hanle())
   dolma
+}
+
+pub fn set_mountain(manager: TestClient, mountain: Mountain) {
+  _ = manager.send(Server.setup.save(Edit.of(manager.send(Server.setup.current()), some(mountain))))
+}
+
+pub fn without_nyoma() -> Mountain {
+  Mountain { ..hanle(), stops: hanle().stops.filter(stop => stop.id != nyoma) }
 }
 
 test "a visitor reads the policy, and the stops from the top down" with test_tabs {
@@ -34,5 +44,55 @@ test "a visitor can't change the site, and a stranger can't read it" {
     saving = Server.setup.save(Edit.of(none, some(hanle())))
     expect joined("Ann").send(saving) fails e and e.kind is :forbidden
     expect anonymous().send(Server.setup.current()) fails e and e.kind is :signed_out
+  })
+}
+
+test "one manager's save doesn't overwrite another's" {
+  play(() => {
+    set_mountain(open_site(), without_nyoma())
+    late = Edit.of(some(hanle()), some(Mountain { ..hanle(), altitude: 4_400 }))
+    expect signed_in("admin").send(Server.setup.save(late)) fails e
+      and e.code == "changed_elsewhere"
+  })
+}
+
+test "removing a stop withdraws just the approvals that used it, for good" {
+  play(() => {
+    (dolma, ann) = (open_site(), joined("Ann"))
+    by_nyoma = approved(dolma, ann)
+    by_village = approved(dolma, ann, plan_by([leh, leh, leh, chumathang, village]))
+    expect dolma.send(Server.setup.at_risk(without_nyoma())).map(it => it.id) == [by_nyoma]
+
+    set_mountain(dolma, without_nyoma())
+    expect fetched(ann, by_nyoma).status is :incomplete
+    expect fetched(ann, by_village).status is :approved
+    set_mountain(dolma, hanle())
+    expect fetched(ann, by_nyoma).status is :awaiting
+  })
+}
+
+test "a stricter policy reaches those on the way, but not those who have arrived" {
+  play(() => {
+    (dolma, ann) = (open_site(), joined("Ann"))
+    (arrived, due_today) =
+      (approved(dolma, ann, plan_by(from: 1)), approved(dolma, ann, plan_by(from: 2)))
+    wait(24h * 6)
+    var stricter = hanle()
+    stricter.policy.nightly_climb = 300
+    set_mountain(dolma, stricter)
+    expect fetched(ann, due_today).status is :breaks_policy
+    expect fetched(ann, arrived).status is :approved and fetched(ann, arrived).mountain == hanle()
+    wait(48h)
+    expect fetched(ann, arrived).status is :completed
+  })
+}
+
+test "an approval goes by the policy at that moment, and not the one that was on the screen" {
+  play(() => {
+    dolma = open_site()
+    seen = seen_by(dolma, registered(joined("Ann")))
+    set_mountain(signed_in("admin"), Mountain { ..hanle(), altitude: 5_000 })
+    expect dolma.send(Server.approvals.approve(seen)) fails e
+      and e.message.contains("breaks the policy")
   })
 }

@@ -24,12 +24,13 @@ pub ItineraryIndexes is store.Indexes<Text, ItineraryRow> {
   fn add_keys(edit self, _id: Text, row: ItineraryRow) { @visitor.add(row.owner) }
 }
 
+pub type Itineraries = store.Table<Text, ItineraryRow, store.InMemory, ItineraryIndexes>
+
 pub type State {
   // By user id. Show these to others, and not email addresses.
   pub names: store.Table<Text, UserName> = store.Table(),
   pub mountain: Mountain? = none,
-  pub itineraries: store.Table<Text, ItineraryRow, store.InMemory, ItineraryIndexes> =
-    store.Table(),
+  pub itineraries: Itineraries = store.Table(),  // by id
 }
 
 pub State is store.Tables
@@ -117,6 +118,11 @@ pub State is saved_state.Stored {
     past_visits = all_changes(before, after, change => change.spares_the_past(today))
     kept_past_visits = tx.keeps_rule("a visit that's over can't be changed", past_visits)
     proved require kept_past_visits
+
+    none_outdated = mountain == before.mountain or approvals_stand(after, today)
+    kept_none_outdated =
+      tx.keeps_rule("a new policy withdraws the approvals that break it", none_outdated)
+    proved require kept_none_outdated
   }
 }
 
@@ -126,6 +132,17 @@ fn all_changes(before: State, after: State, holds: fn(Change) -> Bool) -> Bool {
     visitor_id = old_row?.owner else new_row?.owner else return true
     holds(Change { visitor_id, was: contents(old_row), now: contents(new_row) })
   })
+}
+
+fn approvals_stand(state: State, today: Date) -> Bool {
+  claim result
+    == (state.mountain is some(current) and every id: Text {
+      contents(state.itineraries.row(id))?.loses_approval(current, today) != true
+    })
+
+  mountain = state.mountain else return false
+  ids = state.itineraries.all().keys()
+  ids.all(id => contents(state.itineraries.get(id))?.loses_approval(mountain, today) != true)
 }
 
 fn contents(row: ItineraryRow?) -> Itinerary? {

@@ -85,3 +85,11 @@ test "a visit that's over can't be changed" {
   expect is_allowed("ann", day: 17, db => db.itineraries.remove("1"))
   expect not is_allowed("ann", day: 18, db => db.itineraries.remove("1"))
 }
+
+test "a new policy withdraws the approvals that break it" {
+  (higher, lower) =
+    (Mountain { ..hanle(), altitude: 5_000 }, Mountain { ..hanle(), altitude: 4_400 })
+  expect not is_allowed("dolma", saved: approved, day: 15, db => { db.mountain = higher })
+  expect is_allowed("dolma", saved: approved, day: 16, db => { db.mountain = higher })
+  expect is_allowed("dolma", saved: approved, db => { db.mountain = lower })
+}
