@@ -12,3 +12,18 @@
 fieldset[name=code] { display: contents }
 
 .short-form { max-width: 28rem }
+
+/* A night has the same color in the chart and in the lists. */
+.fine { --mark: var(--primary-text) }
+.unchecked { --mark: var(--muted-foreground) }
+.missing { --mark: light-dark(#9a5b00, #f5c26b) }
+.first_break { --mark: light-dark(#c62828, #ff8a80) }
+.later_break { --mark: light-dark(#94605f, #c9a09d) }
+
+/* Something to read or fill in, with what follows from it alongside. */
+.workbench { display: grid; grid-template-columns: minmax(0, 1fr); gap: 1.5rem; align-items: start }
+@media (min-width: 62rem) {
+  .workbench { grid-template-columns: repeat(2, minmax(0, 1fr)) }
+  .workbench > aside { position: sticky; top: 5rem }
+}
+.fields { display: grid; grid-template-columns: repeat(auto-fit, minmax(8.5rem, 1fr)); gap: .75rem; align-items: start }

@@ -12,6 +12,11 @@ import ./state { Itineraries, ItineraryRow, State }
 // This is none until a manager has set the site up.
 export query current(_user: User, db: State) -> Mountain? { db.mountain }
 
+export query to_edit(user: User, db: State) -> Mountain? {
+  access.check_manager(user)
+  db.mountain
+}
+
 export query today(_user: User, db: State, now: Now) -> Date { db.today(now) }
 
 // Returns the itineraries that would lose their approval if this were saved.

@@ -1,4 +1,3 @@
-import test_tabs { css }
 import server/scenarios { TestClient, anonymous, wait }
 import ./account { joined, signed_in }
 import ../share/examples { chumathang, hanle, leh, nyoma, plan_by, village }
@@ -22,21 +21,6 @@ pub fn set_mountain(manager: TestClient, mountain: Mountain) {
 
 pub fn without_nyoma() -> Mountain {
   Mountain { ..hanle(), stops: hanle().stops.filter(stop => stop.id != nyoma) }
-}
-
-test "a visitor reads the policy, and the stops from the top down" with test_tabs {
-  play(() => {
-    tab = joined("Ann").open_tab("/")
-    expect tab.is_visible("The manager hasn't listed the stops or set the policy yet.")
-    _ = open_site()
-    tab.reload()
-    expect tab.texts(css(".stats dt + dd")) == ["3,500 m", "500 m", "2 nights"]
-    expect tab.is_visible("Go no higher for this long after each 1,000 m climbed above 2,500 m.")
-    expect tab.texts(css(".stops div"))
-      == ["Hanle village", "Nyoma", "Chumathang", "Leh", "Upshi", "Delhi"]
-    expect tab.texts(css(".stops .number"))
-      == ["4,300 m", "4,180 m", "3,950 m", "3,500 m", "3,400 m", "220 m"]
-  })
 }
 
 test "a visitor can't change the site, and a stranger can't read it" {

@@ -1,16 +1,22 @@
 // The page. Each screen is a view with an address. To add one, write it in a file of its own and
 // import that file here.
 import calls { CallError }
+import router
 import site
-import ./layout { Doorway, Layout }
+import ./layout { Doorway, Layout, Shell }
 import ./account_screen
 import ./people_screen
 import ./reset_screens
+import ./route_editor
 import ./route_screen
 import ./sign_in { SignInForm }
 
 // The page's settings, which an ordinary app leaves as they are.
 const config = site.Config {}
+
+view Home() at "/" in Shell {
+  task go_on { router.replace("/route") }
+}
 
 // This takes a screen's place if there's no such address, or if a query that the screen awaits is
 // refused.
