@@ -1,11 +1,18 @@
 // The fastest way up that the policy allows. Climbing as high as possible each night doesn't find
 // it, since that can bring on a rest which a lower stop would have put off. So this tries every
 // route, a night at a time, and drops one only when another has done at least as well.
+import time { Date }
 import ./ascent { Pace, after_night, fault }
 import ./mountain { Altitude, Mountain, Policy, Stop }
 import ./plan { Nights, Plan, max_nights, stop_for }
 
 data Route { stops: List<Stop>, pace: Pace }
+
+// Returns the plan that sets off when this one does and arrives soonest. Nights that have passed
+// stay as they are.
+pub fn earliest(mountain: Mountain, plan: Plan, today: Date) -> Plan? {
+  finish(mountain, plan, time.days_between(plan.first_night, today).clamp(0, plan.nights.size))
+}
 
 // Keeps the plan's first `kept` nights, and goes on from there by the fastest way. Returns none if
 // one of those is missing or at fault, or if there's no way on.

@@ -11,6 +11,12 @@ test "nights that are kept are built on, even half way through a rest" {
   expect finish(hanle(), plan, 3)?.arrival() == march(17)
 }
 
+test "the earliest arrival can't take back a night that has passed" {
+  plan = plan_by([delhi, delhi, delhi, leh])
+  expect earliest(hanle(), plan, march(each(1, 10)))?.arrival() == march(15)
+  expect earliest(hanle(), plan, march(12))?.arrival() == march(17)
+}
+
 test "there's no going on from a night that's missing or at fault" {
   expect finish(hanle(), plan_by([leh, each(none, some(nyoma))]), 2) is none
 }

@@ -27,3 +27,4 @@ fieldset[name=code] { display: contents }
   .workbench > aside { position: sticky; top: 5rem }
 }
 .fields { display: grid; grid-template-columns: repeat(auto-fit, minmax(8.5rem, 1fr)); gap: .75rem; align-items: start }
+.nights { display: grid; gap: .15rem; margin-inline: -.6rem; padding: 0; list-style: none }

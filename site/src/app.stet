@@ -5,6 +5,8 @@ import router
 import site
 import ./layout { Doorway, Layout, Shell }
 import ./account_screen
+import ./itineraries_screen
+import ./itinerary_screen
 import ./people_screen
 import ./reset_screens
 import ./route_editor
@@ -15,7 +17,7 @@ import ./sign_in { SignInForm }
 const config = site.Config {}
 
 view Home() at "/" in Shell {
-  task go_on { router.replace("/route") }
+  task go_on { router.replace("/itineraries") }
 }
 
 // This takes a screen's place if there's no such address, or if a query that the screen awaits is

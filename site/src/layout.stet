@@ -2,6 +2,7 @@
 import avatar { Avatar }
 import icons { Icon }
 import router
+import widgets/dialog
 import widgets/toasts
 import ../../src/account
 import ./sign_in { SignInAgain }
@@ -29,6 +30,7 @@ pub view Shell(children: view()) in Layout {
     <header>
       <a class="brand" href="/"><Icon name={icons.mountain_snow}/>"Route Up the Mountain"</a>
       <nav>
+        <NavLink section="itineraries"><Icon name={icons.tent}/>"My itineraries"</NavLink>
         <NavLink section="route"><Icon name={icons.signpost}/>"Route"</NavLink>
         if @is_manager {
           <NavLink section="people"><Icon name={icons.users}/>"People"</NavLink>
@@ -46,6 +48,7 @@ pub view Shell(children: view()) in Layout {
     </header>
     <main class="flow">children()</main>
   </div>
+  <dialog.ConfirmDialog/>
   <toasts.ToastList/>
 }
 

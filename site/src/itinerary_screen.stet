@@ -1,0 +1,106 @@
+// One itinerary, as its visitor or a manager reads it.
+import calls
+import locale
+import router
+import widgets/dialog
+import ../../src/itineraries { HistoryEntry, ShownItinerary }
+import ../../src/setup
+import ./layout { Shell }
+import ./nights
+import ./outlook { Arrivals, NightRow, Place, StatusBadge, Verdict }
+import ./profile { Profile }
+import ./wording
+
+view ItineraryScreen(id: Text) at "/itineraries/{id}" in Shell {
+  live itinerary = await Server.itineraries.one(id)
+  live today = await Server.setup.today()
+  live plan = @itinerary.plan
+  live route = nights.of(@plan, @itinerary.mountain)
+
+  <title>"{@itinerary.visitor}'s itinerary"</title>
+  <header>
+    <hgroup>
+      <h1>"{@itinerary.visitor} " <StatusBadge status={@itinerary.status}/></h1>
+      <p>
+        if not @plan.purpose.is_blank() { "{@plan.purpose} · " }
+        "{wording.nights(@plan.nights_on_site)} on site, leaving {wording.day(@plan.departure())}"
+      </p>
+    </hgroup>
+    if @itinerary.may_change { <VisitorButtons itinerary={@itinerary}/> }
+  </header>
+  if @itinerary.history.last() is some(latest) { <Notice latest={latest}/> }
+  <Verdict nights={@route}/>
+  <div class="workbench">
+    <div class="stack">
+      <section class="card stack">
+        <Profile nights={@route}/>
+        <Arrivals plan={@plan} mountain={@itinerary.mountain} today={@today}/>
+      </section>
+      <History entries={@itinerary.history}/>
+    </div>
+    <section class="card stack">
+      <h2>"Night by night"</h2>
+      <ol class="nights">
+        for night in @route {
+          <NightRow night={night}><Place night={night}/></NightRow>
+        }
+      </ol>
+    </section>
+  </div>
+}
+
+view VisitorButtons(itinerary: ShownItinerary) {
+  live decision = calls.deciding_on(itinerary.version)
+
+  <button
+    class="ghost"
+    on.click={
+      is_sure = await dialog.confirm(
+        "Cancel this visit?",
+        detail: "Its itinerary is deleted, and the observatory stops expecting you.",
+        accept: "Yes, cancel it",
+        decline: "Keep it",
+        is_destructive: true,
+      )
+      if is_sure {
+        await Server.itineraries.cancel(@decision.seen)
+        router.replace("/itineraries")
+      }
+    }
+  >
+    "Cancel visit"
+  </button>
+}
+
+// Says why an itinerary has lost its approval, or didn't get one.
+view Notice(latest: HistoryEntry) {
+  match latest.happening {
+    :sent_back => <p class="alert warning notice">
+      "{latest.name} sent this back: “{latest.note}”"
+    </p>
+    :withdrawn => <p class="alert warning notice">
+      "The stops or the policy changed, so this itinerary lost its approval."
+    </p>
+    :unapproved => <p class="alert notice">
+      "This itinerary was edited after it was approved, so it needs approving again."
+    </p>
+    else => {}
+  }
+}
+
+view History(entries: List<HistoryEntry>) {
+  <section class="card stack">
+    <h2>"History"</h2>
+    <ol class="list history">
+      for i, entry in entries key i {
+        <li>
+          <div>
+            <span>{entry.happening.label}</span>
+            if not entry.note.is_empty() { <p>"“{entry.note}”"</p> }
+            <small>"{entry.name}, {locale.date_time(entry.at)}"</small>
+          </div>
+        </li>
+      }
+    </ol>
+  </section>
+}

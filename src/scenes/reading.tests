@@ -1,0 +1,97 @@
+// A visitor reads their itineraries, through the page.
+import test_tabs { css }
+import server/scenarios { wait }
+import ../../share/examples { chumathang, delhi, leh, nyoma, plan_by, upshi, village }
+import ../account { joined }
+import ../approvals { approved }
+import ../itineraries { registered }
+import ../main { play }
+import ../setup { open_site, set_mountain, without_nyoma }
+
+with scenarios, test_tabs
+
+test "an itinerary shows each night, marks the first to break the policy, and gives the earliest arrival" {
+  play(() => {
+    (_, ann) = (open_site(), joined("Ann"))
+    tab = ann.open_tab(
+      "/itineraries/{registered(ann, plan_by([delhi, leh, upshi, leh, nyoma, nyoma, nyoma]))}"
+    )
+    expect tab.texts(css("h1 .badge")) == ["Breaks the policy"]
+    expect tab.is_visible("Quasars · 3 nights on site, leaving Sat, Mar 20")
+    expect tab.texts(css(".verdict strong")) == ["Night 4 is the first to break the policy."]
+    expect tab.texts(css(".night.first_break time")) == ["Sat, Mar 13"]
+    expect tab.texts(css(".remark")) == [
+      "First night",
+      "Up 3,280 m",
+      "Down 100 m, a rest night",
+      "Rest first: 1 more night before going higher.",
+      "Rest first: 2 more nights before going higher.",
+      "Rest night",
+      "Rest night",
+      "Up 320 m",
+    ]
+    expect tab.texts(css(".planned dd")) == ["Wed, Mar 17, 2027", "After 7 nights on the way"]
+    expect tab.texts(css(".earliest dt + dd")) == ["Mon, Mar 15, 2027"]
+  })
+}
+
+test "the chart puts each night at its height, and draws the limit that was passed" {
+  play(() => {
+    (_, ann) = (open_site(), joined("Ann"))
+    tab = ann.open_tab("/itineraries/{registered(ann, plan_by([leh, leh, leh, village]))}")
+    expect tab.texts(css(".dot")) == ["3,500", "3,500", "3,500", "4,300", "4,500"]
+    expect tab.texts(css(".column small")) == ["Mar 10", "Mar 11", "Mar 12", "Mar 13", "Mar 14"]
+    expect tab.texts(css(".column.first_break b")) == ["Hanle village"]
+
+    // The scale runs from 3,500 m at 15% to 4,500 m at 85%.
+    expect tab.attribute(css(".first_break .dot"), "style")?.contains("71%") == true
+    expect tab.attribute(css(".limit"), "style")?.contains("50%") == true
+    expect tab.attribute(css(".first_break polygon"), "points") == "5,100 5,85 7,29 7,100"
+  })
+}
+
+test "the list has only one's own itineraries, by arrival, with the past ones last" {
+  play(() => {
+    (dolma, ann, bo) = (open_site(), joined("Ann"), joined("Bo"))
+    expect ann.open_tab("/").has_text(css(".empty"), "You have no visit ahead.")
+    _ = registered(ann, plan_by([leh, none, chumathang], from: 20))
+    _ = (approved(dolma, ann, plan_by(from: 1)), approved(dolma, ann))
+    bos = registered(bo)
+    wait(24h * 8)
+
+    tab = ann.open_tab("/")
+    expect tab.texts(css("h2")) == [
+      "Arriving Mon, Mar 15, 2027",
+      "Arriving Tue, Mar 23, 2027",
+      "Past visits",
+      "Arriving Sat, Mar 6, 2027",
+    ]
+    expect tab.texts(css(".badge")) == ["Approved", "Incomplete", "Completed"]
+    tab.visit("/itineraries/{bos}")
+    expect tab.is_visible("That itinerary can't be found. It may have been canceled.")
+  })
+}
+
+test "an open itinerary shows at once that its stop has been taken off the list" {
+  play(() => {
+    (dolma, ann) = (open_site(), joined("Ann"))
+    tab = ann.open_tab("/itineraries/{approved(dolma, ann)}")
+    set_mountain(dolma, without_nyoma())
+    wait(15s)
+    expect tab.has_text(css(".notice"), "lost its approval")
+    expect tab.texts(css(".verdict strong")) == ["Incomplete: there's no stop for night 5."]
+    expect tab.texts(css(".night.missing .place")) == ["No longer listed"]
+  })
+}
+
+test "a visit is only canceled once its visitor confirms" {
+  play(() => {
+    (_, ann) = (open_site(), joined("Ann"))
+    tab = ann.open_tab("/itineraries/{registered(ann)}")
+    tab.click("Cancel visit")
+    tab.click("Keep it")
+    tab.click("Cancel visit")
+    tab.click("Yes, cancel it")
+    expect tab.address() == "/itineraries" and tab.count(css(".itinerary")) == 0
+  })
+}
