@@ -58,6 +58,12 @@ export query one(user: User, db: State, now: Now, id: Text) -> ShownItinerary {
   shown(db, user, access.itinerary(db, user, id, :see, now), db.today(now))
 }
 
+// An edit is judged by the mountain as it is now, whatever the itinerary was approved under.
+export query to_edit(user: User, db: State, now: Now, id: Text) -> ShownItinerary {
+  found = access.itinerary(db, user, id, :change, now)
+  ShownItinerary { ..shown(db, user, found, db.today(now)), mountain: db.listed_mountain() }
+}
+
 // The id is random, since a counter would tell a visitor how many others have registered.
 // allow(mass-assignment): a visitor may set every field of their Plan.
 export mutation register(_user: User, plan: Plan) -> After<Registration, Text> {

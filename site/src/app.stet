@@ -8,6 +8,7 @@ import ./account_screen
 import ./itineraries_screen
 import ./itinerary_screen
 import ./people_screen
+import ./planner_screens
 import ./reset_screens
 import ./route_editor
 import ./route_screen

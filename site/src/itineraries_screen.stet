@@ -20,6 +20,9 @@ view ItinerariesScreen() at "/itineraries" in Shell {
   <title>"My itineraries"</title>
   <header>
     <h1>"My itineraries"</h1>
+    if @mountain is not none {
+      <a class="button primary" href="/itineraries/new"><Icon name={icons.plus}/>"Plan a visit"</a>
+    }
   </header>
   if @mountain is none {
     <NotSetUp is_manager={@is_manager}/>

@@ -70,6 +70,7 @@ view VisitorButtons(itinerary: ShownItinerary) {
   >
     "Cancel visit"
   </button>
+  <a class="button primary" href="/itineraries/{itinerary.version.id}/edit">"Edit"</a>
 }
 
 // Says why an itinerary has lost its approval, or didn't get one.

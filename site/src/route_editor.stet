@@ -12,7 +12,7 @@ import ./wording
 view RouteEditor() at "/route/edit" in Shell {
   live saved = await Server.setup.to_edit()
   var draft = Draft.of(@saved)
-  live proposed = @draft.value() else none
+  live proposed = @draft.value()
   live at_risk = Server.setup.at_risk(@proposed)
 
   <title>"Edit the route and policy"</title>

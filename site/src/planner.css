@@ -1,0 +1,1 @@
+select { flex: 1; min-width: 0 }

@@ -1,0 +1,147 @@
+// A plan's fields, beside a check that follows them as they're filled in.
+import editing { Draft }
+import icons { Icon }
+import time { Date }
+import ../../share/fastest
+import ../../share/mountain { Mountain }
+import ../../share/plan { Day, Nights, Plan, max_nights, stop_for }
+import ./layout { Field }
+import ./nights
+import ./outlook { Arrivals, NightRow, Place, Verdict }
+import ./profile { Profile }
+import ./wording { meters }
+
+// `children` has the form's buttons.
+pub view Planner(edit draft: Draft<Plan>, mountain: Mountain, today: Date, children: view()) {
+  // The check needs only the nights, so it doesn't wait for the other fields.
+  live plan = Plan {
+    first_night: @draft.first_night.value() else today,
+    nights: @draft.nights.value() else [],
+    nights_on_site: 1,
+  }
+
+  live route = nights.of(@plan, mountain)
+
+  <div class="workbench">
+    <div class="stack">
+      <VisitFields draft={edit @draft}/>
+      <section class="card stack">
+        <h2>"Where you'll sleep"</h2>
+        <ol class="nights">
+          for night in @route {
+            <NightRow night={night}>
+              if night.is_arrival {
+                <Place night={night}/>
+              } else {
+                <StopPicker stops={edit @draft.nights} index={night.index} mountain={mountain}/>
+              }
+            </NightRow>
+          }
+        </ol>
+        <div class="row">
+          <button
+            type="button"
+            disabled={@plan.nights.size >= max_nights}
+            on.click={_ = @draft.nights.add()}
+          >
+            <Icon name={icons.plus}/>"Add a night"
+          </button>
+          <Suggestions
+            plan={@plan}
+            mountain={mountain}
+            today={today}
+            on.pick={@draft.nights.set(value)}
+          />
+        </div>
+      </section>
+    </div>
+    <aside class="stack">
+      <Verdict nights={@route}/>
+      <section class="card stack">
+        <Profile nights={@route}/>
+        <Arrivals plan={@plan} mountain={mountain} today={today}/>
+      </section>
+      children()
+    </aside>
+  </div>
+}
+
+view VisitFields(edit draft: Draft<Plan>) {
+  // Telescope time is usually fixed, so it's the first night that has to move.
+  var fixed_arrival: Date? = none
+
+  task count_back {
+    restart on @fixed_arrival, @draft.nights.size
+
+    first_night = (@fixed_arrival else return).plus_days(-@draft.nights.size) else return
+    @draft.first_night.set(Day.of(first_night) else return)
+  }
+
+  <section class="card stack">
+    <h2>"Your visit"</h2>
+    <Field label="Observing program or purpose (optional)" value={edit @draft.purpose}/>
+    <div class="fields">
+      <Field
+        label="First night"
+        type="date"
+        value={edit @draft.first_night}
+        on.change={@fixed_arrival = none}
+        required
+      />
+      <Field label="Or count back from arrival" type="date" value={edit @fixed_arrival}/>
+      <Field label="Nights on site" type="number" value={edit @draft.nights_on_site} required/>
+    </div>
+  </section>
+}
+
+view StopPicker(edit stops: Draft<Nights>, index: Int, mountain: Mountain) {
+  live number = index + 1
+
+  <select aria-label="Stop for night {@number}" value={edit @stops[index]}>
+    <option value="">"Choose a stop…"</option>
+    if @stops[index].value() is some(id) and stop_for(mountain, id) is none {
+      <option value={id}>"No longer listed"</option>
+    }
+    for stop in mountain.stops_upward() {
+      <option value={stop.id}>"{stop.name}, {meters(stop.altitude)}"</option>
+    }
+  </select>
+  <button
+    type="button"
+    class="ghost icon"
+    aria-label="Repeat night {@number}"
+    data-tip="Stay here another night"
+    disabled={@stops.size >= max_nights}
+    on.click={@stops.insert(index, copy @stops[index])}
+  >
+    <Icon name={icons.copy_plus}/>
+  </button>
+  <button
+    type="button"
+    class="ghost icon"
+    aria-label="Remove night {@number}"
+    data-tip="Remove this night"
+    on.click={_ = @stops.remove(index)}
+  >
+    <Icon name={icons.x}/>
+  </button>
+}
+
+view Suggestions(plan: Plan, mountain: Mountain, today: Date, on.pick: Nights) {
+  live first_problem = plan.findings(mountain).find_where(finding => finding is not :fine) else 0
+
+  if @first_problem > 0 and fastest.finish(mountain, plan, @first_problem) is some(mended) {
+    <button
+      type="button"
+      data-tip="Keep the nights before it, and go on by the fastest way"
+      on.click={on.pick(mended.nights)}
+    >
+      <Icon name={icons.wrench}/>"Fix from night {@first_problem + 1}"
+    </button>
+  }
+  if fastest.earliest(mountain, plan, today) is some(best) and best.nights != plan.nights {
+    <button type="button" on.click={on.pick(best.nights)}>
+      <Icon name={icons.route}/>"Use the fastest route"
+    </button>
+  }
+}

@@ -1,0 +1,114 @@
+// A visitor plans a way up, through the page.
+import test_tabs { BrowserTab, css }
+import server/scenarios { TestClient, wait }
+import ../../share/examples { chumathang, delhi, leh, march, nyoma, plan_by }
+import ../account { joined }
+import ../approvals { approved }
+import ../itineraries { fetched, registered, seen_by }
+import ../main { play }
+import ../setup { open_site, set_mountain, without_nyoma }
+
+with scenarios, test_tabs
+
+fn start_planning(visitor: TestClient) -> BrowserTab {
+  tab = visitor.open_tab("/")
+  tab.click("Plan a visit")
+  tab.type("First night", "2027-03-10")
+  tab.type("Nights on site", "3")
+  tab
+}
+
+fn verdict(tab: BrowserTab) -> List<Text> { tab.texts(css(".verdict strong")) }
+
+test "the check follows each change, and a fix keeps the good nights" {
+  play(() => {
+    (_, ann) = (open_site(), joined("Ann"))
+    tab = start_planning(ann)
+    expect verdict(tab) == ["Incomplete: there's no stop for night 1."]
+    expect tab.texts(css(".earliest dt + dd")) == ["Mon, Mar 15, 2027"]
+
+    tab.type("Stop for night 1", "Delhi, 220 m")
+    expect verdict(tab) == ["Night 2 is the first to break the policy."]
+    tab.click("Add a night")
+    tab.click("Add a night")
+    expect verdict(tab) == ["Incomplete: there's no stop for nights 2 and 3."]
+    tab.type("Stop for night 3", "Leh, 3,500 m")
+    tab.click("Remove night 2")
+    tab.click("Repeat night 2")
+    expect tab.texts(css(".column b")) == ["Delhi", "Leh", "Leh", "Hanle Observatory"]
+
+    tab.click("Fix from night 4")
+    expect verdict(tab) == ["Every night meets the policy."]
+    tab.click("Register")
+    expect tab.texts(css("h1 .badge")) == ["Awaiting approval"]
+    expect ann.send(Server.itineraries.mine())[0].plan.nights
+      == plan_by([delhi, leh, leh, leh, chumathang, nyoma]).nights
+  })
+}
+
+test "with a fixed arrival, the first night moves to make room" {
+  play(() => {
+    (_, ann) = (open_site(), joined("Ann"))
+    tab = start_planning(ann)
+    tab.type("Or count back from arrival", "2027-03-20")
+    tab.click("Use the fastest route")
+    expect tab.value("First night") == "2027-03-15"
+    tab.click("Repeat night 1")
+    tab.click("Register")
+    saved = copy ann.send(Server.itineraries.mine())[0].plan
+    expect saved.first_night == march(14) and saved.arrival() == march(20)
+  })
+}
+
+test "a date that has passed is explained, and an incomplete itinerary is saved once" {
+  play(() => {
+    (_, ann) = (open_site(), joined("Ann"))
+    tab = start_planning(ann)
+    tab.type("First night", "2027-02-28")
+    tab.click("Register")
+    expect tab.is_visible("That night has already passed at the observatory.")
+
+    tab.type("First night", "2027-03-01")
+    tab.set_network(:lost_reply(1))
+    tab.click("Register")
+    wait(45s)
+    expect tab.texts(css("h1 .badge")) == ["Incomplete"]
+    expect ann.send(Server.itineraries.mine()).size == 1
+  })
+}
+
+test "an edit removes an approval that came while the form was open" {
+  play(() => {
+    (dolma, ann) = (open_site(), joined("Ann"))
+    id = registered(ann)
+    tab = ann.open_tab("/itineraries/{id}")
+    tab.click("Edit")
+    tab.click("Repeat night 5")
+    dolma.send(Server.approvals.approve(seen_by(dolma, id)))
+    wait(15s)
+    expect tab.is_visible("This itinerary is approved. Saving any change removes that.")
+
+    tab.click("Save")
+    expect tab.texts(css("h1 .badge")) == ["Awaiting approval"]
+    expect tab.texts(css(".history span"))
+      == ["Registered", "Approved", "Edited, which removed the approval"]
+  })
+}
+
+test "a night at a stop that's no longer listed can be kept or moved" {
+  play(() => {
+    (dolma, ann) = (open_site(), joined("Ann"))
+    id = approved(dolma, ann)
+    set_mountain(dolma, without_nyoma())
+    tab = ann.open_tab("/itineraries/{id}/edit")
+    tab.type("Nights on site", "4")
+    tab.click("Save")
+    expect fetched(ann, id).status is :incomplete
+    tab.click("Edit")
+    tab.type("Stop for night 5", "Hanle village, 4,300 m")
+    tab.click("Save")
+    expect fetched(ann, id).status is :awaiting
+    expect dolma.open_tab("/itineraries/{id}/edit")
+      .is_visible("Only its visitor can change an itinerary.")
+  })
+}
