@@ -26,10 +26,13 @@ pub data Listing {
 
 pub Listing is fields.Fields
 
-// Whoever sets off soonest comes first.
 export query list(user: User, db: State, now: Now) -> List<Listing> {
-  listings = access.all_itineraries(db, user).map(found => listing(db, found, db.today(now)))
-  listings.sorted_by(it => it.first_night)
+  access.all_itineraries(db, user).map(found => listing(db, found, db.today(now)))
+}
+
+export query count_waiting(user: User, db: State, now: Now) -> Int {
+  access.all_itineraries(db, user)
+    .count(found => listing(db, found, db.today(now)).status is :awaiting)
 }
 
 pub fn listing(db: State, found: Found, today: Date) -> Listing {

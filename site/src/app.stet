@@ -5,6 +5,7 @@ import router
 import site
 import ./layout { Doorway, Layout, Shell }
 import ./account_screen
+import ./approvals_screen
 import ./itineraries_screen
 import ./itinerary_screen
 import ./people_screen

@@ -5,6 +5,7 @@ import router
 import widgets/dialog
 import ../../src/itineraries { HistoryEntry, ShownItinerary }
 import ../../src/setup
+import ./decision { DecisionButtons }
 import ./layout { Shell }
 import ./nights
 import ./outlook { Arrivals, NightRow, Place, StatusBadge, Verdict }
@@ -27,6 +28,7 @@ view ItineraryScreen(id: Text) at "/itineraries/{id}" in Shell {
       </p>
     </hgroup>
     if @itinerary.may_change { <VisitorButtons itinerary={@itinerary}/> }
+    if @itinerary.may_decide { <DecisionButtons itinerary={@itinerary}/> }
   </header>
   if @itinerary.history.last() is some(latest) { <Notice latest={latest}/> }
   <Verdict nights={@route}/>

@@ -6,6 +6,7 @@ import widgets/dialog
 import widgets/toasts
 import widgets/tooltips
 import ../../src/account
+import ../../src/approvals
 import ./sign_in { SignInAgain }
 
 // Goes around every screen.
@@ -31,6 +32,7 @@ pub view Shell(children: view()) in Layout {
     <header>
       <a class="brand" href="/"><Icon name={icons.mountain_snow}/>"Route Up the Mountain"</a>
       <nav>
+        if @is_manager { <ManagerLinks/> }
         <NavLink section="itineraries"><Icon name={icons.tent}/>"My itineraries"</NavLink>
         <NavLink section="route"><Icon name={icons.signpost}/>"Route"</NavLink>
         if @is_manager {
@@ -57,6 +59,20 @@ pub view Shell(children: view()) in Layout {
   <dialog.ConfirmDialog/>
   <toasts.ToastList/>
   <tooltips.Tooltips/>
+}
+
+view ManagerLinks() {
+  live waiting = Server.approvals.count_waiting()
+
+  <NavLink section="approvals">
+    <Icon name={icons.clipboard_check}/>
+    <span>
+      "Approvals"
+      if @waiting is some(count) and count > 0 {
+        " " <span class="badge primary waiting">{count}</span>
+      }
+    </span>
+  </NavLink>
 }
 
 view NavLink(section: Str, children: view()) {

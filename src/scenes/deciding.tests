@@ -1,0 +1,80 @@
+// A manager decides on itineraries, through the page.
+import test_tabs { css }
+import server/scenarios { wait }
+import ../../share/examples { leh, plan_by }
+import ../account { joined }
+import ../approvals { approved }
+import ../itineraries { fetched, registered, replan }
+import ../main { play }
+import ../setup { open_site }
+
+with scenarios, test_tabs
+
+test "itineraries are in piles, with whoever sets off first on top" {
+  play(() => {
+    (dolma, ann, bo) = (open_site(), joined("Ann"), joined("Bo"))
+    expect dolma.open_tab("/approvals").is_visible("Nothing is waiting for approval.")
+    _ = (registered(ann, plan_by(from: 12)), registered(bo), approved(dolma, ann))
+    _ = registered(ann, plan_by([leh]))
+
+    tab = dolma.open_tab("/approvals")
+    expect tab.texts(css("[role=tab]"))
+      == ["To approve (2)", "With visitor (1)", "Approved (1)", "Past (0)"]
+    expect tab.texts(css(".waiting")) == ["2"] and tab.texts(css(".row-link")) == ["Bo", "Ann"]
+    expect tab.texts(css("td"))[1..5] == ["Quasars", "Mar 10, 2027", "Mar 15, 2027", "Mar 18, 2027"]
+
+    tab.click("Bo")
+    expect not tab.is_visible("Edit") and not tab.is_visible("Cancel visit")
+    tab.click("Approve")
+    expect tab.texts(css("h1 .badge")) == ["Approved"] and tab.texts(css(".waiting")) == ["1"]
+
+    tab.visit("/approvals?pile=with_visitor")
+    tab.click("Ann")
+    expect tab.is_disabled("Approve")
+  })
+}
+
+test "an edit that appears while the manager is reading stops their first press" {
+  play(() => {
+    (dolma, ann) = (open_site(), joined("Ann"))
+    id = registered(ann, if each(true, false) { plan_by() } else { plan_by([leh]) })
+    tab = dolma.open_tab("/itineraries/{id}")
+    replan(ann, id, plan_by(from: 11))
+    wait(15s)
+    expect tab.texts(css(".planned dt + dd")) == ["Tue, Mar 16, 2027"]
+
+    tab.click("Approve")
+    expect tab.has_text(css("body"), "has changed since") and fetched(ann, id).status is :awaiting
+    tab.click("Approve")
+    expect fetched(ann, id).status is :approved
+  })
+}
+
+test "an edit that overtakes a slow approval isn't approved" {
+  play(() => {
+    (dolma, ann) = (open_site(), joined("Ann"))
+    id = registered(ann)
+    tab = dolma.open_tab("/itineraries/{id}")
+    tab.set_network(:late_request(5s))
+    tab.click("Approve")
+    replan(ann, id, plan_by(from: 11))
+    wait(6s)
+    expect tab.has_text(css("body"), "This itinerary changed while you were reading it.")
+    expect fetched(ann, id).status is :awaiting
+  })
+}
+
+test "a visitor reads why their itinerary was sent back" {
+  play(() => {
+    (dolma, ann) = (open_site(), joined("Ann"))
+    address = "/itineraries/{approved(dolma, ann)}"
+    office = dolma.open_tab(address)
+    office.click("Send back…")
+    office.type("What should Ann change?", "Nyoma is full.")
+    office.click("Send back")
+
+    tab = ann.open_tab(address)
+    expect tab.is_visible("Dolma sent this back: “Nyoma is full.”")
+    expect tab.texts(css("h1 .badge")) == ["Sent back"] and not tab.is_visible("Approve")
+  })
+}
