@@ -11,6 +11,7 @@ pub table Status | label: Str          | tone: Literal {
   expired        | "Ended unapproved"  | "muted"
 }
 
+pub fn Status.is_approved(self) -> Bool { self is :approved | :completed }
 pub fn Status.is_over(self) -> Bool { self is :completed | :expired }
 
 pub table Happening | label: Str {

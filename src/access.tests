@@ -67,8 +67,8 @@ fn set_up_users(name: Str) -> Customer {
     people: [user],
     staff: [copy admin, copy clerk],  // They may see every user's data.
     staff_only: [
-      "/_calls/approvals/*", "/_calls/people/*", "/_calls/setup/save", "/_calls/setup/to_edit",
-      "/_calls/setup/at_risk",
+      "/_calls/approvals/*", "/_calls/expected/*", "/_calls/people/*", "/_calls/setup/save",
+      "/_calls/setup/to_edit", "/_calls/setup/at_risk",
     ],
     refused: [(signed_out, "/_calls/account/my_name"), (clerk, only_for_admins)],
     leavers: [(leaver, admin.new_call(Server.people.set_disabled(leaver_id, true)))],

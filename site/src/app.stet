@@ -3,9 +3,11 @@
 import calls { CallError }
 import router
 import site
+import ../../src/account
 import ./layout { Doorway, Layout, Shell }
 import ./account_screen
 import ./approvals_screen
+import ./expected_screen
 import ./itineraries_screen
 import ./itinerary_screen
 import ./people_screen
@@ -19,7 +21,11 @@ import ./sign_in { SignInForm }
 const config = site.Config {}
 
 view Home() at "/" in Shell {
-  task go_on { router.replace("/itineraries") }
+  live is_manager = await Server.account.is_manager()
+
+  task go_on {
+    router.replace(if @is_manager { "/expected" } else { "/itineraries" })
+  }
 }
 
 // This takes a screen's place if there's no such address, or if a query that the screen awaits is

@@ -64,6 +64,7 @@ pub view Shell(children: view()) in Layout {
 view ManagerLinks() {
   live waiting = Server.approvals.count_waiting()
 
+  <NavLink section="expected"><Icon name={icons.calendar_days}/>"Expected"</NavLink>
   <NavLink section="approvals">
     <Icon name={icons.clipboard_check}/>
     <span>
