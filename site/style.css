@@ -11,7 +11,11 @@
 .sign-in-again::backdrop { background: var(--background) }
 fieldset[name=code] { display: contents }
 
+body { background: color-mix(in srgb, var(--primary) 4%, var(--background)) }
+h1 .badge { margin-inline-start: .25rem; letter-spacing: normal; vertical-align: middle }
+.list small { white-space: normal }
 .short-form { max-width: 28rem }
+.full-width { max-width: none }
 
 /* A night has the same color in the chart and in the lists. */
 .fine { --mark: var(--primary-text) }

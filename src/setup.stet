@@ -27,6 +27,7 @@ export query at_risk(user: User, db: State, now: Now, proposed: Mountain?) -> Li
   everything
     .filter(found => found.itinerary.loses_approval(mountain, mountain.today(now)))
     .map(found => approvals.listing(db, found, db.today(now)))
+    .sorted_by(it => it.arrival)
 }
 
 // allow(mass-assignment): a manager may set every field of the Mountain.

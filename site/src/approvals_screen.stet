@@ -42,7 +42,7 @@ view ApprovalsScreen(edit pile: Pile = :waiting) at "/approvals" in Shell {
       "{tab.label} ({@listings.count(it => pile_of(it.status) == tab)})"
     }
   </tabs.Tabs>
-  <tabs.Panel id="piles">
+  <tabs.Panel id="piles" class="card">
     <Listings
       key={@pile}
       pile={@pile}

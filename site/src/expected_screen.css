@@ -1,4 +1,4 @@
-.week { display: grid; grid-template-columns: repeat(7, minmax(0, 1fr)); gap: .5rem }
+.week { display: grid; grid-template-columns: repeat(7, minmax(7.5rem, 1fr)); gap: .5rem; padding: 1px; overflow-x: auto }
 
 .day { display: grid; grid-template-rows: auto 1fr auto; gap: .6rem; min-height: 11rem; padding: .75rem; color: inherit; text-decoration: none }
 .day:hover { border-color: var(--primary) }
@@ -9,10 +9,5 @@
 .names { display: grid; gap: .25rem; align-content: start }
 .name { overflow: hidden; padding: .15rem .45rem; border-radius: .35rem; background: var(--primary); color: var(--primary-foreground); font-size: .82rem; text-overflow: ellipsis; white-space: nowrap }
 
-.groups { --gap: 1rem; align-items: start }
-
-@media (max-width: 56rem) {
-  .week { grid-template-columns: minmax(0, 1fr); gap: .35rem }
-  .day { grid-template: auto / 4rem minmax(0, 1fr) auto; align-items: center; min-height: 0; padding-block: .4rem }
-  .counts { text-align: end }
-}
+.groups { --gap: 1rem; margin-top: 0; align-items: start }
+.groups .stack { --gap: .25rem }

@@ -1,4 +1,5 @@
-.itinerary { --profile-height: 8.5rem; --gap: .4rem; position: relative; display: grid; gap: 1rem 2rem; align-items: center }
+.itinerary { --profile-height: 8.5rem; position: relative; display: grid; gap: 1rem 2rem; align-items: center }
+.itinerary .stack { --gap: .4rem }
 .itinerary:hover { border-color: var(--primary) }
 .itinerary a { color: inherit; text-decoration: none }
 .itinerary a::after { content: ""; position: absolute; inset: 0; z-index: 1 }

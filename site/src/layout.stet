@@ -29,7 +29,7 @@ pub view Shell(children: view()) in Layout {
   task live { await Server.follow_changes() }
 
   <div class="shell">
-    <header>
+    <header class="dark">
       <a class="brand" href="/"><Icon name={icons.mountain_snow}/>"Route Up the Mountain"</a>
       <nav>
         if @is_manager { <ManagerLinks/> }
@@ -70,14 +70,14 @@ view ManagerLinks() {
     <span>
       "Approvals"
       if @waiting is some(count) and count > 0 {
-        " " <span class="badge primary waiting">{count}</span>
+        " " <span class="waiting">{count}</span>
       }
     </span>
   </NavLink>
 }
 
 view NavLink(section: Str, children: view()) {
-  <a href="/{section}" aria-current={if router.segments().first() == section { "page" }}>
+  <a href="/{section}" aria-current={if router.segments() == [section] { "page" }}>
     children()
   </a>
 }

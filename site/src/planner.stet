@@ -88,7 +88,7 @@ view VisitFields(edit draft: Draft<Plan>) {
         on.change={@fixed_arrival = none}
         required
       />
-      <Field label="Or count back from arrival" type="date" value={edit @fixed_arrival}/>
+      <Field label="Or must arrive on" type="date" value={edit @fixed_arrival}/>
       <Field label="Nights on site" type="number" value={edit @draft.nights_on_site} required/>
     </div>
   </section>

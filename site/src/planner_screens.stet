@@ -23,6 +23,7 @@ view NewItinerary() at "/itineraries/new" in Shell {
   <h1>"Plan a visit"</h1>
   if @current is some(mountain) {
     <form
+      class="full-width"
       edits={edit @draft}
       key={1}
       on.submit={
@@ -51,6 +52,7 @@ view EditItinerary(id: Text) at "/itineraries/{id}/edit" in Shell {
   <title>"Edit your itinerary"</title>
   <h1>"Edit your itinerary"</h1>
   <form
+    class="full-width"
     edits={edit @draft}
     key={id}
     on.submit={

@@ -53,11 +53,11 @@ view Column(night: Night, scale: Scale, shows_date: Bool) {
         <span class="dot" style.bottom="{scale.place(altitude)}%">{altitude.with_commas()}</span>
       }
     </div>
-    <b>
-      if night.altitude is none { "Missing" } else { {night.place} }
-    </b>
     <small>
       if shows_date { {locale.date(night.date, :month_and_day)} } else { "Night {night.index + 1}" }
     </small>
+    <b>
+      if night.altitude is none { "Missing" } else { {night.place} }
+    </b>
   </div>
 }

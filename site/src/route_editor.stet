@@ -18,7 +18,7 @@ view RouteEditor() at "/route/edit" in Shell {
   <title>"Edit the route and policy"</title>
   <h1>"Edit the route and policy"</h1>
   <form
-    class="workbench"
+    class="workbench full-width"
     edits={edit @draft}
     key={1}
     on.submit={

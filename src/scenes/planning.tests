@@ -50,7 +50,7 @@ test "with a fixed arrival, the first night moves to make room" {
   play(() => {
     (_, ann) = (open_site(), joined("Ann"))
     tab = start_planning(ann)
-    tab.type("Or count back from arrival", "2027-03-20")
+    tab.type("Or must arrive on", "2027-03-20")
     tab.click("Use the fastest route")
     expect tab.value("First night") == "2027-03-15"
     tab.click("Repeat night 1")
