@@ -9,6 +9,7 @@ import ./access { Found }
 import ./account
 import ./itineraries { Version }
 import ./itinerary { Event }
+import ./notices
 import ./state { State }
 
 pub type Note = Text
@@ -61,6 +62,7 @@ export mutation approve(user: User, edit db: State, edit tx: Tx, seen: Seen<Vers
 
   event = Event { happening: :approved, user_id: user.id, at: tx.now }
   found.itinerary.record(:approved(mountain), event)
+  notices.tell(edit tx, found, :approved)
   db.itineraries.put(found.id, Private(found.visitor_id, found.itinerary))
 }
 
@@ -75,6 +77,7 @@ export mutation send_back(
   var found = as_it_was_read(db, user, seen, tx.now)
   event = Event { happening: :sent_back, user_id: user.id, at: tx.now, note }
   found.itinerary.record(:sent_back, event)
+  notices.tell(edit tx, found, :sent_back)
   db.itineraries.put(found.id, Private(found.visitor_id, found.itinerary))
 }
 

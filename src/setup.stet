@@ -7,6 +7,7 @@ import ../share/mountain { Mountain }
 import ./access
 import ./approvals { Listing }
 import ./itinerary { Event }
+import ./notices
 import ./state { Itineraries, ItineraryRow, State }
 
 // This is none until a manager has set the site up.
@@ -22,12 +23,14 @@ export query today(_user: User, db: State, now: Now) -> Date { db.today(now) }
 // Returns the itineraries that would lose their approval if this were saved.
 // allow(mass-assignment): nothing is saved.
 export query at_risk(user: User, db: State, now: Now, proposed: Mountain?) -> List<Listing> {
-  everything = access.all_itineraries(db, user)
-  mountain = proposed else return []
-  everything
-    .filter(found => found.itinerary.loses_approval(mountain, mountain.today(now)))
-    .map(found => approvals.listing(db, found, db.today(now)))
-    .sorted_by(it => it.arrival)
+  access.check_manager(user)
+  losers = losing_approval(db, user, proposed else return [], now)
+  losers.map(found => approvals.listing(db, found, db.today(now))).sorted_by(it => it.arrival)
+}
+
+fn losing_approval(db: State, user: User, mountain: Mountain, now: Moment) -> List<access.Found> {
+  day = mountain.today(now)
+  access.all_itineraries(db, user).filter(found => found.itinerary.loses_approval(mountain, day))
 }
 
 // allow(mass-assignment): a manager may set every field of the Mountain.
@@ -39,6 +42,10 @@ export mutation save(
 ) -> Mountain? {
   access.check_manager(user)
   mountain = change.over(db.mountain) else fail calls.invalid("Describe the observatory first.")
+  for found in losing_approval(db, user, mountain, tx.now) {
+    notices.tell(edit tx, found, :withdrawn)
+  }
+
   db.mountain = mountain
   withdraw_approvals(user, edit db.itineraries, mountain, tx.now)
   db.mountain
