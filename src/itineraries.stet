@@ -10,7 +10,7 @@ import ../share/status { Happening, Status }
 import ./access { Found }
 import ./account
 import ./itinerary { Event, Itinerary }
-import ./state { State }
+import ./state { database, State }
 
 // The page sends this back with a decision, to say which version the person was reading.
 pub data Version { id: Text, revision: Int }
@@ -56,6 +56,12 @@ export query mine(user: User, db: State, now: Now) -> List<ShownItinerary> {
 
 export query one(user: User, db: State, now: Now, id: Text) -> ShownItinerary {
   shown(db, user, access.itinerary(db, user, id, :see, now), db.today(now))
+}
+
+// Anyone can join under any name, but they've shown that this address is theirs.
+export query visitor_email(user: User, now: Now, id: Text) -> Text {
+  visitor_id = access.itinerary(database.state(), user, id, :see, now).visitor_id
+  database.members().get(visitor_id)?.name else ""
 }
 
 // An edit is judged by the mountain as it is now, whatever the itinerary was approved under.

@@ -14,6 +14,7 @@ import ./wording
 
 view ItineraryScreen(id: Text) at "/itineraries/{id}" in Shell {
   live itinerary = await Server.itineraries.one(id)
+  live email = await Server.itineraries.visitor_email(id)
   live today = await Server.setup.today()
   live plan = @itinerary.plan
   live route = nights.of(@plan, @itinerary.mountain)
@@ -22,6 +23,7 @@ view ItineraryScreen(id: Text) at "/itineraries/{id}" in Shell {
   <header>
     <hgroup>
       <h1>"{@itinerary.visitor} " <StatusBadge status={@itinerary.status}/></h1>
+      <p class="email">{@email}</p>
       <p>
         if not @plan.purpose.is_blank() { "{@plan.purpose} · " }
         "{wording.nights(@plan.nights_on_site)} on site, leaving {wording.day(@plan.departure())}"

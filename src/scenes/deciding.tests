@@ -24,6 +24,7 @@ test "itineraries are in piles, with whoever sets off first on top" {
     expect tab.texts(css("td"))[1..5] == ["Quasars", "Mar 10, 2027", "Mar 15, 2027", "Mar 18, 2027"]
 
     tab.click("Bo")
+    expect tab.texts(css(".email")).map(it => it.lower_ascii()) == ["bo@example.com"]
     expect not tab.is_visible("Edit") and not tab.is_visible("Cancel visit")
     tab.click("Approve")
     expect tab.texts(css("h1 .badge")) == ["Approved"] and tab.texts(css(".waiting")) == ["1"]
