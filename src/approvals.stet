@@ -3,14 +3,13 @@ import calls { Seen }
 import fields
 import time { Date }
 import server/backend { Now, Tx, User }
-import server/private_rows { Private }
 import ../share/status { Status }
 import ./access { Found }
 import ./account
 import ./itineraries { Version }
 import ./itinerary { Event }
 import ./notices
-import ./state { State }
+import ./state { State, row_for }
 
 pub type Note = Text
   where not it.is_blank() and it.char_count() <= 500, "Say what to change, in up to 500 characters."
@@ -63,7 +62,7 @@ export mutation approve(user: User, edit db: State, edit tx: Tx, seen: Seen<Vers
   event = Event { happening: :approved, user_id: user.id, at: tx.now }
   found.itinerary.record(:approved(mountain), event)
   notices.tell(edit tx, found, :approved)
-  db.itineraries.put(found.id, Private(found.visitor_id, found.itinerary))
+  db.itineraries.put(found.id, row_for(found.visitor_id, found.itinerary))
 }
 
 // This also takes back an approval.
@@ -78,7 +77,7 @@ export mutation send_back(
   event = Event { happening: :sent_back, user_id: user.id, at: tx.now, note }
   found.itinerary.record(:sent_back, event)
   notices.tell(edit tx, found, :sent_back)
-  db.itineraries.put(found.id, Private(found.visitor_id, found.itinerary))
+  db.itineraries.put(found.id, row_for(found.visitor_id, found.itinerary))
 }
 
 fn as_it_was_read(db: State, user: User, seen: Seen<Version>, now: Moment) -> Found {

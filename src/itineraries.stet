@@ -3,14 +3,13 @@ import calls { Edit, Seen }
 import codec
 import time { Date }
 import server/backend { After, Now, Tx, User }
-import server/private_rows { Private }
 import ../share/mountain { Mountain }
 import ../share/plan { Plan }
 import ../share/status { Happening, Status }
 import ./access { Found }
 import ./account
 import ./itinerary { Event, Itinerary }
-import ./state { database, State }
+import ./state { database, State, row_for }
 
 // The page sends this back with a decision, to say which version the person was reading.
 pub data Version { id: Text, revision: Int }
@@ -92,7 +91,7 @@ Registration is backend.Change {
 
     var itinerary = Itinerary { plan: @plan }
     itinerary.record(:undecided, Event { happening: :registered, user_id: user.id, at: tx.now })
-    db.itineraries.insert(@id, Private(user.id, itinerary))
+    db.itineraries.insert(@id, row_for(user.id, itinerary))
     @id
   }
 }
@@ -113,7 +112,7 @@ export mutation update(
   happening = if itinerary.is_approved() { Happening.unapproved } else { Happening.edited }
   itinerary.plan = plan
   itinerary.record(:undecided, Event { happening, user_id: user.id, at: tx.now })
-  db.itineraries.put(id, Private(user.id, itinerary))
+  db.itineraries.put(id, row_for(user.id, itinerary))
   plan
 }
 

@@ -2,13 +2,12 @@
 import calls { Edit }
 import time { Date }
 import server/backend { Now, Tx, User }
-import server/private_rows { Private }
 import ../share/mountain { Mountain }
 import ./access
 import ./approvals { Listing }
 import ./itinerary { Event }
 import ./notices
-import ./state { Itineraries, ItineraryRow, State }
+import ./state { Itineraries, ItineraryRow, State, row_for }
 
 // This is none until a manager has set the site up.
 export query current(_user: User, db: State) -> Mountain? { db.mountain }
@@ -71,7 +70,7 @@ fn withdraw_approvals(user: User, edit rows: Itineraries, mountain: Mountain, no
     var itinerary = copy (access.open(user, row) else panic("a manager can open any itinerary"))
     if itinerary.loses_approval(mountain, mountain.today(now)) {
       itinerary.record(:undecided, Event { happening: :withdrawn, user_id: user.id, at: now })
-      rows.put(id, Private(row.owner, itinerary))
+      rows.put(id, row_for(row.owner, itinerary))
     }
   }
 }

@@ -18,6 +18,13 @@ pub type UserName = Text
 // An itinerary's owner is its visitor.
 pub type ItineraryRow = Private<Itinerary>
 
+pub fn row_for(visitor_id: Str, take itinerary: Itinerary) -> ItineraryRow {
+  claim result.owner == visitor_id
+  claim contents(result) is some(stored) and identical(stored, old itinerary)
+
+  Private(visitor_id, itinerary)
+}
+
 pub data ItineraryIndexes { visitor: store.Index<Text> }
 
 pub ItineraryIndexes is store.Indexes<Text, ItineraryRow> {

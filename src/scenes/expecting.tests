@@ -75,3 +75,10 @@ test "a visitor can't see who is expected" {
     expect ann.send(Server.expected.week(none)) fails e and e.kind is :forbidden
   })
 }
+
+test "a week can run past the first or the last day that a visit may have" {
+  play(() => {
+    tab = signed_in("admin").open_tab("/expected?day={each("2000-01-01", "2199-12-31")}")
+    expect tab.count(css(".day")) == 7
+  })
+}
