@@ -47,7 +47,6 @@ pub fn check(policy: Policy, nights: [Altitude?]) -> List<Finding> {
   var findings = List<Finding>(), pace = Pace {}, follows_gap = false
   for at, night in nights {
     invariant findings.size == at and follows_gap == (at > 0 and nights[at - 1] is none)
-    invariant every i in 0..at { is_right(policy, nights, i, findings[i]) }
     invariant pace.altitude == (height(nights, at - 1) else 0)
     invariant pace.climbed == min(climbed_since_rest(policy, nights, at - 1), policy.rest_after)
     invariant pace.resting == min(nights_resting(nights, at - 1), policy.rest_nights)

@@ -45,14 +45,11 @@ fn search(mountain: Mountain, start: Pace, room: Size) -> List<Stop>? {
       route.stops.size == nights and is_real(mountain, start, route)
     }
 
+    // Every route of this length that the policy allows is matched by one that was kept.
     invariant every other: List<Stop> {
       if other.size == nights and pace_after(mountain, start, other) is some(pace) {
         is_matched(routes, pace)
       }
-    }
-
-    invariant every other: List<Stop> {
-      other.size >= nights or not leads_up(mountain, start, other)
     }
 
     if routes.first_where(route => may_go(mountain, route.pace, mountain.altitude)) is some(best) {
@@ -83,22 +80,10 @@ fn one_night_on(mountain: Mountain, routes: [Route]) -> List<Route> {
 
   var best = List<Route>()
   for done, route in routes {
-    invariant every longer in best {
-      any shorter in routes { continues(mountain, shorter, longer) }
-    }
-
-    invariant every earlier in routes[..done] { are_tried(mountain, earlier, mountain.stops, best) }
-
-    for tried, stop in mountain.stops {
-      invariant every longer in best {
-        any shorter in routes { continues(mountain, shorter, longer) }
-      }
-
+    for stop in mountain.stops {
       invariant every earlier in routes[..done] {
         are_tried(mountain, earlier, mountain.stops, best)
       }
-
-      invariant are_tried(mountain, route, mountain.stops[..tried], best)
 
       if not may_go(mountain, route.pace, stop.altitude) { continue }
       pace = after_night(mountain.policy, route.pace, stop.altitude)
