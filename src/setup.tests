@@ -66,6 +66,7 @@ test "a stricter policy reaches those on the way, but not those who have arrived
     set_mountain(dolma, stricter)
     expect fetched(ann, due_today).status is :breaks_policy
     expect fetched(ann, arrived).status is :approved and fetched(ann, arrived).mountain == hanle()
+    expect ann.send(Server.itineraries.to_edit(arrived)).mountain == stricter
     wait(48h)
     expect fetched(ann, arrived).status is :completed
   })

@@ -7,7 +7,7 @@ import ../approvals { approved }
 import ../expected
 import ../itineraries { registered, replan }
 import ../main { play }
-import ../setup { open_site }
+import ../setup { open_site, set_mountain, without_nyoma }
 
 with scenarios, test_tabs
 
@@ -80,5 +80,18 @@ test "a week can run past the first or the last day that a visit may have" {
   play(() => {
     tab = signed_in("admin").open_tab("/expected?day={each("2000-01-01", "2199-12-31")}")
     expect tab.count(css(".day")) == 7
+  })
+}
+
+test "a visit stays as it was approved, though its stop is later taken off the list" {
+  play(() => {
+    dolma = open_site()
+    _ = approved(dolma, joined("Ann"), plan_by(from: 1))
+    wait(24h * 8)
+    set_mountain(dolma, without_nyoma())
+    tab = dolma.open_tab("/expected?day=2027-03-06")
+    expect tab.texts(css("#on-site small")) == ["Arriving from Nyoma"]
+    tab.visit("/approvals?pile=past")
+    expect tab.texts(css("td .badge")) == ["Completed"]
   })
 }

@@ -1,6 +1,6 @@
 // A visitor reads their itineraries, through the page.
 import test_tabs { css }
-import server/scenarios { wait }
+import server/scenarios { TestClient, wait }
 import ../../share/examples { chumathang, delhi, leh, nyoma, plan_by, upshi, village }
 import ../account { joined }
 import ../approvals { approved }
@@ -67,6 +67,7 @@ test "the list has only one's own itineraries, by arrival, with the past ones la
       "Arriving Sat, Mar 6, 2027",
     ]
     expect tab.texts(css(".badge")) == ["Approved", "Incomplete", "Completed"]
+    expect tab.is_visible("First night Mon, Mar 1 · 3 nights on site")
     tab.visit("/itineraries/{bos}")
     expect tab.is_visible("That itinerary can't be found. It may have been canceled.")
   })
@@ -94,4 +95,24 @@ test "a visit is only canceled once its visitor confirms" {
     tab.click("Yes, cancel it")
     expect tab.address() == "/itineraries" and tab.count(css(".itinerary")) == 0
   })
+}
+
+test "on the way, the earliest arrival keeps the nights that have passed, until arrival day" {
+  play(() => {
+    (_, ann) = (open_site(), joined("Ann"))
+    id = registered(ann, plan_by([delhi, delhi, leh, leh, leh, chumathang, nyoma], from: 1))
+    wait(24h)
+    expect earliest_shown(ann, id) == ["Sun, Mar 7, 2027"]
+    wait(24h * 6)
+    expect earliest_shown(ann, id) == ["Mon, Mar 8, 2027"]
+    wait(24h)
+    expect earliest_shown(ann, id).is_empty()
+  })
+}
+
+fn earliest_shown(visitor: TestClient, id: Str) -> List<Text> {
+  tab = visitor.open_tab("/itineraries/{id}")
+  shown = tab.texts(css(".earliest dt + dd"))
+  tab.close()
+  shown
 }
