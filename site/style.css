@@ -12,6 +12,7 @@
 fieldset[name=code] { display: contents }
 
 body { background: color-mix(in srgb, var(--primary) 4%, var(--background)) }
+main > header :is(button, .button):not(.primary, .ghost) { box-shadow: inset 0 0 0 1px var(--border) }
 h1 .badge { margin-inline-start: .25rem; letter-spacing: normal; vertical-align: middle }
 .list small { white-space: normal }
 .short-form { max-width: 28rem }

@@ -8,8 +8,8 @@ import ./main { play }
 import ./people { invited }
 import ./setup { open_site, set_mountain }
 
-// This fails if a user can see or change what's another's, or use what's only for staff. It finds
-// each export by itself.
+// This fails if a user can see or change what's another's, or use what's only for managers. It
+// finds each export by itself.
 test "each route keeps users apart" with scenarios {
   set_time_limit(5m)
   access_test.run(play, set_up_users, [
@@ -22,7 +22,7 @@ test "each route keeps users apart" with scenarios {
 
 // The test above lets a `:shared` route send anything. This one plays a scene twice, changing only
 // a secret, and fails if any route then sends an outsider something different.
-test "only staff can tell what a member's email address is" with scenarios {
+test "only a manager can tell what another's email address is" with scenarios {
   set_time_limit(5m)
   two_worlds.run(play, worlds => {
     (admin, (bo, _)) = (signed_in("admin"), invited("bo"))

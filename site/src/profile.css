@@ -9,7 +9,7 @@ line { stroke: var(--mark); stroke-width: 2.5; vector-effect: non-scaling-stroke
 .column b { display: block; max-height: 2.5em; padding-inline: .1rem; overflow: hidden; font-weight: 500; line-height: 1.25; text-overflow: ellipsis; overflow-wrap: normal }
 .column small { display: block; margin-top: .3rem; color: var(--muted-foreground); font-size: inherit }
 .sky { position: relative; height: var(--sky-height); border-bottom: 1px solid var(--border) }
-.missing .sky { background: repeating-linear-gradient(135deg, transparent 0 6px, color-mix(in srgb, var(--mark) 22%, transparent) 6px 8px) center / 60% 100% no-repeat }
+.missing .sky { background: repeating-linear-gradient(135deg, transparent 0 6px, color-mix(in srgb, var(--mark) 22%, transparent) 6px 8px) center / min(60%, 3rem) 100% no-repeat }
 .missing b, .first_break b, .first_break .dot { color: var(--mark) }
 
 .dot { position: absolute; inset-inline: 0; padding-bottom: .6rem; font-weight: 600; font-variant-numeric: tabular-nums; paint-order: stroke; -webkit-text-stroke: 4px var(--card) }

@@ -12,7 +12,7 @@ fn Scale.new(nights: [Night]) -> Scale {
 }
 
 // The margins leave room for ground below the lowest dot, and a label above the highest.
-fn Scale.place(self, altitude: Int) -> Int { 15 + 70 * (altitude - @low) / max(1, @high - @low) }
+fn Scale.place(self, altitude: Int) -> Int { 85 - 70 * (@high - altitude) / max(1, @high - @low) }
 
 fn limit_of(night: Night) -> Int? {
   if night.finding is :breaks(:too_high(limit)) { limit } else { none }
