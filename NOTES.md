@@ -6,6 +6,7 @@ The brief leaves these open. Each says what the app does until the owner decides
 - **What is the first night checked against?** Sea level. Since visitors fly in to high towns, the policy has an entry altitude that anyone may reach in one day. Someone who lives high up gets no credit for it.
 - **When is a rest required?** Once the climbs since the last rest add up to the manager's figure. Only height above a floor, which the manager also sets, counts. A rest is the required number of nights in a row, none higher than the night before. Going down counts as a rest night, but doesn't cancel what was climbed.
 - **What does a change of policy or stops do to approvals?** It withdraws those that no longer pass, unless the arrival day is already behind. The others stand.
+- **Can a manager make an exception?** No. So if a night that someone has already spent breaks the policy, even a policy that came later, their itinerary can't be approved. The manager still sees them each day, as not approved.
 - **May a manager approve their own itinerary?** No, so a site's only manager can't have an approved one.
 
 ## Rules that always hold
@@ -38,3 +39,13 @@ Approval:
 - No date can be set in the past. A visitor who is on the way can still correct where they slept.
 - Saving an itinerary without changing it isn't an edit.
 - A night at a stop that has been taken off the list is a missing night.
+- The night after a missing one isn't checked. Later ones are, as if the visitor were rested, so an itinerary can be incomplete and also have a night marked.
+- The earliest arrival is counted from the itinerary's own first night, and keeps the nights that have passed.
+- A manager can send an itinerary back with a note, which also removes any approval. The visitor's next edit asks again.
+- A withdrawn approval doesn't return if the policy is changed back.
+- After its arrival day, an approved itinerary is shown against the stops and the policy that it was approved under.
+- Only approved visitors are counted as expected. The others are listed apart.
+- A visit is over the day after its last night on site. Until then its visitor can cancel it, which deletes it.
+- A visitor is mailed when their itinerary is approved, sent back, or loses its approval to a change of stops or policy. Managers aren't mailed.
+- Disabling an account leaves its itineraries as they are.
+- There can be 30 stops. A visit has up to 30 nights on the way and 90 on site, and a visitor can have 20 visits ahead.
