@@ -68,6 +68,7 @@ pub fn check(policy: Policy, nights: [Altitude?]) -> List<Finding> {
 // ## The policy as the notes word it
 // These look back from each night, and share no code with `check`.
 
+// A night that has both faults is blamed for the rest, since no lower climb would mend it.
 spec fn is_right(policy: Policy, nights: [Altitude?], i: Int, finding: Finding) -> Bool {
   tonight = height(nights, i) else return finding is :missing
   last_night = height(nights, i - 1) else return finding is :unchecked
@@ -75,7 +76,15 @@ spec fn is_right(policy: Policy, nights: [Altitude?], i: Int, finding: Finding) 
   skips_rest = tonight > last_night
     and climbed_since_rest(policy, nights, i - 1) >= policy.rest_after
     and nights_resting(nights, i - 1) < policy.rest_nights
-  if is_too_steep or skips_rest { finding is :breaks(_) } else { finding is :fine }
+  match finding {
+    :fine => not is_too_steep and not skips_rest
+    :breaks(:rest_due(owed)) =>
+      skips_rest and nights_resting(nights, i - 1) + owed == policy.rest_nights
+    :breaks(:too_high(limit)) => is_too_steep
+      and not skips_rest
+      and limit == max(Int(policy.entry_altitude), last_night + policy.nightly_climb)
+    :missing | :unchecked => false
+  }
 }
 
 spec fn height(nights: [Altitude?], i: Int) -> Altitude? {
@@ -116,4 +125,73 @@ pub proof fn going_down_is_allowed(policy: Policy, nights: [Altitude?], i: Int) 
       and tonight <= last_night {
     check(policy, nights)[i] is :fine
   }
+}
+
+// Someone who replans by the limit isn't misled: with the same nights before it, that night passes
+// at any altitude up to the limit, and at none above.
+pub proof fn the_limit_can_be_trusted(
+  policy: Policy,
+  nights: [Altitude?],
+  replanned: [Altitude?],
+  i: Int,
+) {
+  require 0 <= i < nights.size and i < replanned.size and replanned[..i] == nights[..i]
+  claim if check(policy, nights)[i] is :breaks(:too_high(limit)) and replanned[i] is some(tonight) {
+    (check(policy, replanned)[i] is :fine) == (tonight <= limit)
+  }
+
+  only_looks_back(policy, nights, replanned, i - 1)
+}
+
+// Nor by the rest: if they put in `stayed` nights without going higher and then climb, they're
+// asked for just the nights that are left, and for none once they've stayed as long as was said.
+pub proof fn the_rest_can_be_trusted(
+  policy: Policy,
+  nights: [Altitude?],
+  replanned: [Altitude?],
+  i: Int,
+  stayed: Size,
+) {
+  require 0 <= i < nights.size and i + stayed < replanned.size and replanned[..i] == nights[..i]
+  require every j in i..i + stayed { goes_no_higher(replanned, j) }
+  require replanned[i + stayed] is not none and not goes_no_higher(replanned, i + stayed)
+  claim if check(policy, nights)[i] is :breaks(:rest_due(owed)) {
+    match check(policy, replanned)[i + stayed] {
+      :breaks(:rest_due(left)) => left > 0 and stayed + left == owed
+      else => stayed >= owed
+    }
+  }
+
+  only_looks_back(policy, nights, replanned, i - 1)
+  rest_adds_up(policy, replanned, i, stayed)
+}
+
+spec fn goes_no_higher(nights: [Altitude?], i: Int) -> Bool {
+  height(nights, i - 1) is some(last_night)
+    and height(nights, i) is some(tonight)
+    and tonight <= last_night
+}
+
+proof fn only_looks_back(policy: Policy, nights: [Altitude?], other: [Altitude?], i: Int) {
+  require -1 <= i < nights.size and i < other.size
+  require every j in 0..=i { nights[j] == other[j] }
+  claim nights_resting(nights, i) == nights_resting(other, i)
+  claim climbed_since_rest(policy, nights, i) == climbed_since_rest(policy, other, i)
+  decreases i + 1
+
+  if i >= 0 { only_looks_back(policy, nights, other, i - 1) }
+}
+
+proof fn rest_adds_up(policy: Policy, nights: [Altitude?], from: Size, stayed: Size) {
+  require from + stayed <= nights.size
+  require every j in from..from + stayed { goes_no_higher(nights, j) }
+  claim nights_resting(nights, from + stayed - 1) == nights_resting(nights, from - 1) + stayed
+  claim if nights_resting(nights, from + stayed - 1) < policy.rest_nights {
+    climbed_since_rest(policy, nights, from + stayed - 1)
+      == climbed_since_rest(policy, nights, from - 1)
+  }
+
+  decreases stayed
+
+  if stayed > 0 { rest_adds_up(policy, nights, from, stayed - 1) }
 }

@@ -36,6 +36,11 @@ test "a rest is due at exactly the figure, counting from the floor" {
   expect last_of([3_000, 3_500, 3_500, 3_500, 3_600]) == :fine
 }
 
+test "a night that's too high and skips a rest is blamed for the rest, and then for its height" {
+  expect last_of([3_000, 3_500, 4_001]) == :breaks(:rest_due(2))
+  expect last_of([3_000, 3_500, 3_500, 3_500, 4_001]) == :breaks(:too_high(4_000))
+}
+
 test "rest nights have to be in a row" {
   expect last_of([3_000, 3_000, 3_500, 3_500, 3_600]) == :breaks(:rest_due(1))
 }
