@@ -54,6 +54,10 @@ pub data Mountain {
 pub Mountain is Json
 
 pub fn Mountain.today(self, now: Moment) -> time.Date {
+  // It's less than a day since that date began there, in any year that a Date can have.
+  spec minutes = now.ms().floor_div(60_000) + @time_zone.minutes_ahead
+  claim if 0 <= minutes < 2_932_897 * 1_440 { 0 <= minutes - 1_440 * result.day_number() < 1_440 }
+
   time.date(now + 1m * @time_zone.minutes_ahead)
 }
 

@@ -23,14 +23,35 @@ pub data Plan { purpose: Purpose = "", first_night: Day, nights: Nights = [], ni
 pub Plan is Json
 
 pub fn days_after(day: Date, count: Int) -> Date {
+  claim time.days_between(day, result) == count
+
   day.plus_days(count) else panic("a Day is far from the calendar's ends")
 }
 
 // Nights are numbered from 0 here, and from 1 on the screen.
-pub fn Plan.date_of(self, night: Int) -> Date { days_after(@first_night, night) }
-pub fn Plan.arrival(self) -> Date { @date_of(@nights.size) }
-pub fn Plan.last_night(self) -> Date { @date_of(@nights.size + @nights_on_site - 1) }
-pub fn Plan.departure(self) -> Date { @date_of(@nights.size + @nights_on_site) }
+pub fn Plan.date_of(self, night: Int) -> Date {
+  claim time.days_between(@first_night, result) == night
+
+  days_after(@first_night, night)
+}
+
+pub fn Plan.arrival(self) -> Date {
+  claim time.days_between(@first_night, result) == @nights.size
+
+  @date_of(@nights.size)
+}
+
+pub fn Plan.last_night(self) -> Date {
+  claim time.days_between(@first_night, result) + 1 == @nights.size + @nights_on_site
+
+  @date_of(@nights.size + @nights_on_site - 1)
+}
+
+pub fn Plan.departure(self) -> Date {
+  claim time.days_between(@first_night, result) == @nights.size + @nights_on_site
+
+  @date_of(@nights.size + @nights_on_site)
+}
 
 // Returns none if no stop is chosen, or if it's no longer listed.
 pub fn stop_for(mountain: Mountain, night: StopId?) -> Stop? {

@@ -18,8 +18,26 @@ pub data Itinerary {
 }
 
 pub fn Itinerary.is_approved(self) -> Bool { @decision is :approved(_) }
-pub fn Itinerary.has_arrived(self, today: Date) -> Bool { @plan.arrival() < today }
-pub fn Itinerary.is_over(self, today: Date) -> Bool { @plan.last_night() < today }
+
+// `State.rules` asks the same questions as the mutations do, so a slip in an answer would fool
+// both. Each therefore has a claim, which counts nights and uses none of a Plan's dates.
+pub spec fn nights_behind(plan: Plan, today: Date) -> Int {
+  time.days_between(plan.first_night, today)
+}
+
+// This is true from the morning after the first night at the observatory.
+pub fn Itinerary.has_arrived(self, today: Date) -> Bool {
+  claim result == (nights_behind(@plan, today) >= @plan.nights.size + 1)
+
+  @plan.arrival() < today
+}
+
+// This is true once every night is behind them.
+pub fn Itinerary.is_over(self, today: Date) -> Bool {
+  claim result == (nights_behind(@plan, today) >= @plan.nights.size + @plan.nights_on_site)
+
+  @plan.last_night() < today
+}
 
 // Returns the mountain that this itinerary is shown against.
 pub fn Itinerary.mountain(self, current: Mountain, today: Date) -> Mountain {
@@ -27,10 +45,25 @@ pub fn Itinerary.mountain(self, current: Mountain, today: Date) -> Mountain {
 }
 
 pub fn Itinerary.loses_approval(self, mountain: Mountain, today: Date) -> Bool {
+  claim result
+    == (@decision is :approved(_)
+      and nights_behind(@plan, today) <= @plan.nights.size
+      and @plan.findings(mountain).any(finding => finding is not :fine))
+  claim never panics
+
   @is_approved() and not @has_arrived(today) and @plan.verdict(mountain) is not :passes
 }
 
 pub fn Itinerary.status(self, mountain: Mountain, today: Date) -> Status {
+  spec is_over = nights_behind(@plan, today) >= @plan.nights.size + @plan.nights_on_site
+  claim (result is :completed | :expired) == is_over
+
+  // Nobody is wrongly told that they're approved, and no plan that's ready is kept from the
+  // manager.
+  claim (result is :approved | :completed) == (@decision is :approved(_))
+  claim (result is :awaiting)
+    == (@decision is :undecided and not is_over and @plan.verdict(mountain) is :passes)
+
   status_for(@is_over(today), @decision, @plan.verdict(mountain))
 }
 

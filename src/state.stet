@@ -42,7 +42,11 @@ pub type State {
 
 pub State is store.Tables
 
-pub fn State.today(self, now: Moment) -> Date { @mountain?.today(now) else time.date(now) }
+pub fn State.today(self, now: Moment) -> Date {
+  claim if @mountain is some(listed) { result == listed.today(now) }
+
+  @mountain?.today(now) else time.date(now)
+}
 
 pub fn State.listed_mountain(self) -> Mountain {
   @mountain else fail calls.invalid("The manager hasn't listed the stops or set the policy yet.")
