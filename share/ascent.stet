@@ -44,12 +44,20 @@ pub fn check(policy: Policy, nights: [Altitude?]) -> List<Finding> {
   claim result.size == nights.size
   claim every i in 0..nights.size { is_right(policy, nights, i, result[i]) }
 
+  // The search takes a night at a time, so this is how it knows that its routes pass.
+  claim result.all(finding => finding is :fine) == (walk(policy, nights, nights.size) is not none)
+
   var findings = List<Finding>(), pace = Pace {}, follows_gap = false
   for at, night in nights {
     invariant findings.size == at and follows_gap == (at > 0 and nights[at - 1] is none)
     invariant pace.altitude == (height(nights, at - 1) else 0)
     invariant pace.climbed == min(climbed_since_rest(policy, nights, at - 1), policy.rest_after)
     invariant pace.resting == min(nights_resting(nights, at - 1), policy.rest_nights)
+    invariant if findings.all(finding => finding is :fine) {
+      not follows_gap and walk(policy, nights, at) == pace
+    } else {
+      walk(policy, nights, at) is none
+    }
 
     if night is some(altitude) and not follows_gap {
       findings.push(if fault(policy, pace, altitude) is some(why) { :breaks(why) } else { :fine })
@@ -63,6 +71,16 @@ pub fn check(policy: Policy, nights: [Altitude?]) -> List<Finding> {
   }
 
   findings
+}
+
+// Returns the pace after the first `count` nights, or none if one of them is missing or at fault.
+pub spec fn walk(policy: Policy, nights: [Altitude?], count: Int) -> Pace? {
+  decreases count
+
+  if count <= 0 { return Pace {} }
+  pace = try walk(policy, nights, count - 1)
+  altitude = try (try nights.get(count - 1))
+  if fault(policy, pace, altitude) is none { after_night(policy, pace, altitude) } else { none }
 }
 
 // ## The policy as the notes word it

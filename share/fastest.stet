@@ -3,31 +3,79 @@
 // route, a night at a time, and drops one only when another has done at least as well.
 import time { Date }
 import ./ascent { Pace, after_night, fault }
-import ./mountain { Altitude, Mountain, Policy, Stop }
+import ./mountain { Altitude, Mountain, Policy, Stop, StopId }
 import ./plan { Nights, Plan, max_nights, stop_for }
+
+part proofs/fastest
 
 data Route { stops: List<Stop>, pace: Pace }
 
 // Returns the plan that sets off when this one does and arrives soonest. Nights that have passed
 // stay as they are.
 pub fn earliest(mountain: Mountain, plan: Plan, today: Date) -> Plan? {
-  finish(mountain, plan, time.days_between(plan.first_night, today).clamp(0, plan.nights.size))
+  claim if result is some(best) {
+    is_open_to(mountain, plan, today, best) and best == Plan { ..plan, nights: best.nights }
+  }
+
+  claim every other: Plan {
+    if is_open_to(mountain, plan, today, other) {
+      result is some(best) and best.nights.size <= other.nights.size
+    }
+  }
+
+  // The harms: someone whose plan passes is told that they can't make it, or someone on the way is
+  // promised a day that has gone.
+  claim if plan.verdict(mountain) is :passes {
+    result is some(best) and best.arrival() <= plan.arrival()
+  }
+
+  claim if result is some(best) and plan.arrival() >= today { best.arrival() >= today }
+
+  passed = time.days_between(plan.first_night, today).clamp(0, plan.nights.size)
+  prove every other: Plan {
+    if is_open_to(mountain, plan, today, other) { carries_on(mountain, plan, passed, other) }
+  } by {
+    prove if passed > 0 { other.nights[passed - 1] == plan.nights[passed - 1] }
+  }
+
+  finish(mountain, plan, passed)
 }
 
 // Keeps the plan's first `kept` nights, and goes on from there by the fastest way. Returns none if
 // one of those is missing or at fault, or if there's no way on.
 pub fn finish(mountain: Mountain, plan: Plan, kept: Size) -> Plan? {
   require kept <= plan.nights.size
+  claim if result is some(best) {
+    carries_on(mountain, plan, kept, best) and best == Plan { ..plan, nights: best.nights }
+  }
+
+  claim every other: Plan {
+    if carries_on(mountain, plan, kept, other) {
+      result is some(best) and best.nights.size <= other.nights.size
+    }
+  }
+
+  prove every other: Plan {
+    if carries_on(mountain, plan, kept, other) { can_be_found(mountain, plan, kept, other) }
+  } by {
+    passing_plans_can_be_found(mountain, plan, kept, other)
+  }
 
   var pace = Pace {}
-  for night in plan.nights[..kept] {
+  for at, night in plan.nights[..kept] {
+    invariant pace_on(mountain, plan.nights, at) == pace
+
+    proof a_bad_night_is_final(mountain, plan.nights, at + 1, kept)
     stop = try stop_for(mountain, night)
     if not may_go(mountain, pace, stop.altitude) { return none }
     pace = after_night(mountain.policy, pace, stop.altitude)
   }
 
   way_on = try search(mountain, pace, max_nights - kept)
-  Plan { ..plan, nights: try Nights.of(plan.nights[..kept] + way_on.map(stop => some(stop.id))) }
+  nights = try Nights.of(plan.nights[..kept] + way_on.map(stop => some(stop.id)))
+  best = Plan { ..plan, nights }
+  proof found_plans_pass(mountain, plan, kept, pace, way_on, best)
+  best
 }
 
 // Returns the fewest stops, up to `room` of them, that lead from `start` to the observatory.
@@ -122,6 +170,26 @@ fn is_as_good(pace: Pace, other: Pace) -> Bool {
 }
 
 // ## For the proofs
+
+// `other` passes the check, sets off with `plan`, and has each of its nights that's before today.
+spec fn is_open_to(mountain: Mountain, plan: Plan, today: Date, other: Plan) -> Bool {
+  other.verdict(mountain) is :passes
+    and other.first_night == plan.first_night
+    and every i in 0..plan.nights.size {
+      if i < time.days_between(plan.first_night, today) {
+        i < other.nights.size and other.nights[i] == plan.nights[i]
+      }
+    }
+}
+
+// `other` passes the check, and begins with the plan's first `kept` nights.
+spec fn carries_on(mountain: Mountain, plan: Plan, kept: Size, other: Plan) -> Bool {
+  other.verdict(mountain) is :passes and begin_alike(plan.nights, other.nights, kept)
+}
+
+spec fn begin_alike(nights: [StopId?], other: [StopId?], count: Int) -> Bool {
+  count <= nights.size and count <= other.size and every i in 0..count { nights[i] == other[i] }
+}
 
 spec fn leads_up(mountain: Mountain, start: Pace, stops: [Stop]) -> Bool {
   pace_after(mountain, start, stops) is some(pace) and may_go(mountain, pace, mountain.altitude)

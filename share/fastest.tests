@@ -58,12 +58,7 @@ fn can_arrive(mountain: Mountain, nights: List<StopId?>, room: Int) -> Bool {
     or mountain.stops.any(stop => can_arrive(mountain, nights + [some(stop.id)], room - 1))
 }
 
-test "the way that's found passes the check, and no shorter one does" (
-  gaps: [Few; 4],
-  climb: Few,
-  rest_after: Few,
-  rest: Few,
-) {
+fn small_mountain(gaps: [Few; 4], climb: Few, rest_after: Few, rest: Few) -> Mountain {
   policy = Policy {
     entry_altitude: 300,
     nightly_climb: 100 * (climb + 2),
@@ -73,8 +68,52 @@ test "the way that's found passes the check, and no shorter one does" (
   }
 
   heights = List.filled_by(4, i => Altitude(100 * gaps[..=i].sum()))
-  mountain = mountain_of(policy, heights[..3], heights[3])
+  mountain_of(policy, heights[..3], heights[3])
+}
+
+test "the way that's found passes the check, and no shorter one does" (
+  gaps: [Few; 4],
+  climb: Few,
+  rest_after: Few,
+  rest: Few,
+) {
+  mountain = small_mountain(gaps, climb, rest_after, rest)
   found = finish(mountain, plan_by([]), 0)
   if found is some(plan) { expect plan.verdict(mountain) is :passes }
   expect not can_arrive(mountain, [], min(found?.nights.size else 7, 7) - 1)
+}
+
+type Move = stay | up | down | blank
+type Moves = List<Move> where it.size <= 6
+
+// Nights that are drawn one by one seldom pass, so these start low and go from stop to stop.
+fn nights_after(mountain: Mountain, moves: [Move]) -> List<StopId?> {
+  var nights = List<StopId?>(), level = 0
+  for move in moves {
+    if move is :down { level = max(level - 1, 0) }
+    if move is :up and not nights.is_empty() { level = min(level + 1, 2) }
+    nights.push(if move is :blank { none } else { mountain.stops[level].id })
+  }
+
+  nights
+}
+
+test "someone on the way keeps the nights that have passed, and can't arrive any sooner" (
+  gaps: [Few; 4],
+  climb: Few,
+  rest_after: Few,
+  rest: Few,
+  passed: Moves,
+  ahead: Moves,
+) {
+  mountain = small_mountain(gaps, climb, rest_after, rest)
+  slept = nights_after(mountain, passed)
+  plan = plan_by(nights_after(mountain, passed + ahead), from: 10)
+  found = earliest(mountain, plan, march(10 + passed.size))
+  if found is some(best) {
+    expect best.verdict(mountain) is :passes and best.nights[..slept.size] == slept
+  }
+
+  nights_to_go = found.map(best => best.nights.size - slept.size) else 6
+  expect not can_arrive(mountain, slept, min(nights_to_go, 6) - 1)
 }

@@ -37,6 +37,7 @@ pub fn Plan.date_of(self, night: Int) -> Date {
 
 pub fn Plan.arrival(self) -> Date {
   claim time.days_between(@first_night, result) == @nights.size
+  claim never panics
 
   @date_of(@nights.size)
 }
