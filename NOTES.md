@@ -40,7 +40,7 @@ Approval:
 - Saving an itinerary without changing it isn't an edit.
 - A night at a stop that has been taken off the list is a missing night.
 - The night after a missing one isn't checked. Later ones are, as if the visitor were rested, so an itinerary can be incomplete and also have a night marked.
-- The earliest arrival is counted from the itinerary's own first night, and keeps the nights that have passed.
+- The earliest arrival is counted from the itinerary's own first night, and keeps the nights that have passed. The planner offers no route that would move the arrival to a day that has passed.
 - A manager can send an itinerary back with a note, which also removes any approval. The visitor's next edit asks again.
 - A withdrawn approval doesn't return if the policy is changed back.
 - After its arrival day, an approved itinerary is shown against the stops and the policy that it was approved under.

@@ -130,7 +130,9 @@ view StopPicker(edit stops: Draft<Nights>, index: Int, mountain: Mountain) {
 view Suggestions(plan: Plan, mountain: Mountain, today: Date, on.pick: Nights) {
   live first_problem = plan.findings(mountain).find_where(finding => finding is not :fine) else 0
 
-  if @first_problem > 0 and fastest.finish(mountain, plan, @first_problem) is some(mended) {
+  if @first_problem > 0
+      and fastest.finish(mountain, plan, @first_problem) is some(mended)
+      and is_in_time(mended, plan, today) {
     <button
       type="button"
       data-tip="Keep the nights before it, and go on by the fastest way"
@@ -139,9 +141,16 @@ view Suggestions(plan: Plan, mountain: Mountain, today: Date, on.pick: Nights) {
       <Icon name={icons.wrench}/>"Fix from night {@first_problem + 1}"
     </button>
   }
-  if fastest.earliest(mountain, plan, today) is some(best) and best.nights != plan.nights {
+  if fastest.earliest(mountain, plan, today) is some(best)
+      and best.nights != plan.nights
+      and is_in_time(best, plan, today) {
     <button type="button" on.click={on.pick(best.nights)}>
       <Icon name={icons.route}/>"Use the fastest route"
     </button>
   }
+}
+
+// The server refuses to move an arrival to a day that has passed.
+fn is_in_time(suggested: Plan, plan: Plan, today: Date) -> Bool {
+  suggested.arrival() >= today or suggested.arrival() == plan.arrival()
 }

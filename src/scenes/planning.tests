@@ -112,3 +112,30 @@ test "a night at a stop that's no longer listed can be kept or moved" {
       .is_visible("Only its visitor can change an itinerary.")
   })
 }
+
+test "no route is offered that would move the arrival to a day that has passed" {
+  play(() => {
+    (_, ann) = (open_site(), joined("Ann"))
+    id = registered(ann, plan_by([leh, leh, leh, chumathang], from: 1))
+    wait(24h * 5)
+    tab = ann.open_tab("/itineraries/{id}/edit")
+    expect tab.is_visible("Use the fastest route") and tab.is_visible("Fix from night 5")
+
+    // Both of those routes arrive on the 6th, which is now yesterday.
+    wait(24h)
+    tab.reload()
+    expect not tab.is_visible("Use the fastest route") and not tab.is_visible("Fix from night 5")
+  })
+}
+
+test "someone who has arrived can still fix a night, if that leaves their arrival as it is" {
+  play(() => {
+    (_, ann) = (open_site(), joined("Ann"))
+    id = registered(ann, plan_by([leh, leh, leh, none, nyoma], from: 1))
+    wait(24h * 6)
+    tab = ann.open_tab("/itineraries/{id}/edit")
+    tab.click("Fix from night 4")
+    tab.click("Save")
+    expect fetched(ann, id).plan == plan_by(from: 1)
+  })
+}
