@@ -25,6 +25,11 @@ pub fn open(user: User, row: ItineraryRow) -> read Itinerary? {
   row.read(private_rows.read_as(if is_manager(user) { row.owner } else { user.id }))
 }
 
+// For claims: what's saved under `id`, if `user` may see it.
+pub spec fn saved(db: State, user: User, id: Str) -> Itinerary? {
+  try open(user, try db.itineraries.row(id))
+}
+
 pub data Found { id: Text, visitor_id: Text, itinerary: Itinerary }
 
 fn find(db: State, user: User, id: Str) -> Found? {

@@ -3,12 +3,14 @@ import calls { Seen }
 import fields
 import time { Date }
 import server/backend { Now, Tx, User }
+import ../share/plan { Plan }
 import ../share/status { Status }
-import ./access { Found }
+import ./access { Found, saved }
 import ./account
 import ./itineraries { Version }
 import ./itinerary { Event }
 import ./notices
+import ./roles { Role }
 import ./state { State, row_for }
 
 pub type Note = Text
@@ -49,6 +51,17 @@ pub fn listing(db: State, found: Found, today: Date) -> Listing {
 }
 
 export mutation approve(user: User, edit db: State, edit tx: Tx, seen: Seen<Version>) {
+  spec id = seen.value.id
+  claim succeeds
+    == (may_decide(old db, user, seen.value, old tx.now) and can_be_approved(old db, user, id))
+  claim if succeeds {
+    saved(db, user, id) is some(left)
+      and left.plan == saved(old db, user, id)?.plan
+      and left.decision is :approved(_)
+  }
+
+  claim db.itineraries.differs_only_at(old db.itineraries, id)
+
   var found = as_it_was_read(db, user, seen, tx.now)
   if found.itinerary.is_approved() { return }
   mountain = db.listed_mountain()
@@ -73,6 +86,16 @@ export mutation send_back(
   seen: Seen<Version>,
   note: Note,
 ) {
+  spec id = seen.value.id
+  claim succeeds == may_decide(old db, user, seen.value, old tx.now)
+  claim if succeeds {
+    saved(db, user, id) is some(left)
+      and left.plan == saved(old db, user, id)?.plan
+      and left.decision is :sent_back
+  }
+
+  claim db.itineraries.differs_only_at(old db.itineraries, id)
+
   var found = as_it_was_read(db, user, seen, tx.now)
   event = Event { happening: :sent_back, user_id: user.id, at: tx.now, note }
   found.itinerary.record(:sent_back, event)
@@ -89,4 +112,47 @@ fn as_it_was_read(db: State, user: User, seen: Seen<Version>, now: Moment) -> Fo
     message: "This itinerary changed while you were reading it. Read it again before you decide.",
   )
   found
+}
+
+// ## For the proofs
+
+// A manager has read the saved revision of someone else's itinerary, for a visit that isn't over.
+spec fn may_decide(db: State, user: User, read: Version, now: Moment) -> Bool {
+  user.role >= Role.manager.rank()
+    and db.itineraries.row(read.id)?.owner != user.id
+    and saved(db, user, read.id) is some(itinerary)
+    and itinerary.revision == read.revision
+    and not itinerary.is_over(db.today(now))
+}
+
+spec fn can_be_approved(db: State, user: User, id: Str) -> Bool {
+  itinerary = saved(db, user, id) else return false
+  itinerary.decision is :approved(_)
+    or (db.mountain is some(mountain) and itinerary.plan.verdict(mountain) is :passes)
+}
+
+// The brief's own case, from end to end: a manager opens an itinerary, its visitor edits it, and
+// the manager presses a button. Nothing calls this. It's here to be proved.
+pub fn an_edit_while_reading_stops_a_decision(
+  edit db: State,
+  edit tx: Tx,
+  manager: User,
+  visitor: User,
+  id: Text,
+  change: calls.Edit<Plan>,
+  note: Note?,
+) -> Bool fails nothing {
+  claim result
+
+  read = itineraries.one(manager, db, tx.now, id) catch _ { return true }
+  edited = itineraries.update(visitor, edit db, edit tx, id, change) catch _ { return true }
+  if edited == read.plan { return true }
+  seen = Seen.of(read.version)
+  if note is some(why) {
+    send_back(manager, edit db, edit tx, seen, why) catch _ { return true }
+  } else {
+    approve(manager, edit db, edit tx, seen) catch _ { return true }
+  }
+
+  false
 }

@@ -54,6 +54,13 @@ export query mine(user: User, db: State, now: Now) -> List<ShownItinerary> {
 }
 
 export query one(user: User, db: State, now: Now, id: Text) -> ShownItinerary {
+  // A decision names a revision, so the plan that's read beside it has to be that revision's.
+  claim if succeeds {
+    access.saved(db, user, id) is some(saved)
+      and result.plan == saved.plan
+      and result.version == Version { id, revision: saved.revision }
+  }
+
   shown(db, user, access.itinerary(db, user, id, :see, now), db.today(now))
 }
 
@@ -104,6 +111,19 @@ export mutation update(
   id: Text,
   change: Edit<Plan>,
 ) -> Plan {
+  claim if succeeds {
+    access.saved(old db, user, id) is some(was)
+      and access.saved(db, user, id) is some(left)
+      and left.plan == result
+      and if result == was.plan {
+        left == was
+      } else {
+        left.decision is :undecided and left.revision > was.revision
+      }
+  }
+
+  claim db.itineraries.differs_only_at(old db.itineraries, id)
+
   var itinerary = access.itinerary(db, user, id, :change, tx.now).itinerary
   plan = change.over(itinerary.plan)
   if plan == itinerary.plan { return plan }
@@ -117,6 +137,14 @@ export mutation update(
 }
 
 export mutation cancel(user: User, edit db: State, edit tx: Tx, seen: Seen<Version>) {
+  spec id = seen.value.id
+  claim if succeeds {
+    access.saved(old db, user, id)?.revision == seen.value.revision
+      and db.itineraries.row(id) is none
+  }
+
+  claim db.itineraries.differs_only_at(old db.itineraries, id)
+
   found = access.itinerary(db, user, seen.value.id, :change, tx.now)
   seen.check_unchanged(Version { id: found.id, revision: found.itinerary.revision })
   db.itineraries.remove(found.id)
