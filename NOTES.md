@@ -14,6 +14,7 @@ Who may see and do what:
 - Someone who isn't signed in sees nothing, and can only join, sign in or reset a password.
 - A visitor sees the stops, the policy and their own itineraries, and learns nothing of anyone else's.
 - Only its visitor can register, edit or cancel an itinerary. Not even a manager can.
+- Nobody but its visitor or a manager can change anything about an itinerary.
 - A manager sees every itinerary, and who is expected each day.
 - Only a manager can change the stops or the policy, approve an itinerary or send one back.
 - An admin is a manager who also gives out roles.
@@ -29,6 +30,8 @@ Approval:
 - Any edit removes approval.
 - A manager never approves a version that they weren't shown, even if it was edited while they were reading.
 - Nobody approves their own itinerary.
+- A decision stands until the visitor edits or cancels, a manager decides again, or a change of stops or policy withdraws an approval that it breaks.
+- An itinerary's history says truly what was done, by whom and when. No entry is rewritten or dropped, except that a run of edits is one entry.
 - Nobody who has yet to arrive holds an approval that today's stops and policy wouldn't allow.
 - Once a visit is over, nobody can change its itinerary.
 

@@ -1,6 +1,7 @@
 // The questions that `State.rules` asks about a change to an itinerary.
 import time { Date }
 import ../share/mountain { Mountain }
+import ../share/status { Happening }
 import ./itinerary { Itinerary }
 
 // `was` is none if it's being registered, and `now` is none if it's being canceled.
@@ -9,8 +10,18 @@ pub data Change { visitor_id: Text, was: Itinerary?, now: Itinerary? }
 pub fn Change.keeps_plan(self) -> Bool { @was?.plan == @now?.plan }
 pub fn Change.ends_approved(self) -> Bool { @now?.decision is some(:approved(_)) }
 
+// Sending an itinerary back a second time is a decision too.
 pub fn Change.decides(self) -> Bool {
-  @now is some(now) and now.decision != :undecided and now.decision != @was?.decision
+  @now is some(now) and now.decision != :undecided and now != @was
+}
+
+// This is true if a decision goes, though the plan that it was about stays.
+pub fn Change.undoes_decision(self) -> Bool {
+  @keeps_plan() and @was?.decision != :undecided and @now?.decision == :undecided
+}
+
+pub fn Change.is_called_for_by(self, current: Mountain?, today: Date) -> Bool {
+  current is some(mountain) and @was?.loses_approval(mountain, today) == true
 }
 
 pub fn Change.earns_any_approval(self, current: Mountain?) -> Bool {
@@ -28,4 +39,33 @@ pub fn Change.advances_revision(self) -> Bool {
 pub fn Change.spares_the_past(self, today: Date) -> Bool {
   was = @was else return true
   not was.is_over(today) or @now == was
+}
+
+// The history gains one entry, which says what was done, by whom and when. It loses none, except
+// that an edit may replace an edit that came just before it.
+pub fn Change.is_recorded(self, user_id: Str, at: Moment) -> Bool {
+  now = @now else return true
+  if now == @was { return true }
+  entry = now.history.last() else return false
+  (earlier, kept) = (@was?.history else [], now.history[..now.history.size - 1])
+  replaces_an_edit = entry.happening is :edited
+    and earlier.last()?.happening == :edited
+    and kept == earlier[..earlier.size - 1]
+  entry.user_id == user_id
+    and entry.at == at
+    and @is_described_by(entry.happening)
+    and (kept == earlier or replaces_an_edit)
+}
+
+fn Change.is_described_by(self, happening: Happening) -> Bool {
+  was = @was else return happening is :registered
+  was_approved = was.decision is :approved(_)
+  match happening {
+    :registered => false
+    :edited => not @keeps_plan() and not was_approved
+    :unapproved => not @keeps_plan() and was_approved
+    :approved => @keeps_plan() and @ends_approved()
+    :sent_back => @keeps_plan() and @now?.decision == :sent_back
+    :withdrawn => @undoes_decision()
+  }
 }

@@ -92,4 +92,5 @@ spec fn is_rechecked(
     and left.decision is :undecided
     and left.plan == was.plan
     and left.revision > was.revision
+    and left.history == was.history + [Event { happening: :withdrawn, user_id: user.id, at: now }]
 }

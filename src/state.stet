@@ -102,6 +102,20 @@ pub State is saved_state.Stored {
       tx.keeps_rule("only its visitor can register, edit or cancel an itinerary", own_plans)
     proved require kept_own_plans
 
+    no_strangers = all_changes(before, after, change => {
+      change.visitor_id == tx.user_id or is_manager or change.now == change.was
+    })
+
+    kept_no_strangers =
+      tx.keeps_rule("only its visitor or a manager can change an itinerary at all", no_strangers)
+    proved require kept_no_strangers
+
+    edits =
+      all_changes(before, after, change => { change.keeps_plan() or not change.ends_approved() })
+
+    kept_edits = tx.keeps_rule("any edit removes approval", edits)
+    proved require kept_edits
+
     deciders = all_changes(before, after, change => {
       not change.decides() or (is_manager and change.visitor_id != tx.user_id)
     })
@@ -110,11 +124,13 @@ pub State is saved_state.Stored {
       tx.keeps_rule("only a manager decides, and never on their own itinerary", deciders)
     proved require kept_deciders
 
-    edits =
-      all_changes(before, after, change => { change.keeps_plan() or not change.ends_approved() })
+    withdrawals = all_changes(before, after, change => {
+      not change.undoes_decision() or (is_manager and change.is_called_for_by(mountain, today))
+    })
 
-    kept_edits = tx.keeps_rule("any edit removes approval", edits)
-    proved require kept_edits
+    kept_withdrawals =
+      tx.keeps_rule("only an edit or a policy that it breaks undoes a decision", withdrawals)
+    proved require kept_withdrawals
 
     approvals = all_changes(before, after, change => { change.earns_any_approval(mountain) })
 
@@ -125,6 +141,10 @@ pub State is saved_state.Stored {
     revisions = all_changes(before, after, change => change.advances_revision())
     kept_revisions = tx.keeps_rule("every change makes a new revision", revisions)
     proved require kept_revisions
+
+    histories = all_changes(before, after, change => change.is_recorded(tx.user_id, tx.now))
+    kept_histories = tx.keeps_rule("every change is truly recorded in the history", histories)
+    proved require kept_histories
 
     past_visits = all_changes(before, after, change => change.spares_the_past(today))
     kept_past_visits = tx.keeps_rule("a visit that's over can't be changed", past_visits)

@@ -1,95 +1,259 @@
 // These tests break each rule in `State.rules` on purpose. The mutations never do, so nothing else
-// would notice if a rule were weakened or removed.
+// would notice if a rule were weakened or removed. A bad change often breaks several rules, so each
+// test says which one has to refuse it.
 import ../share/examples { hanle, leh, march, plan_by }
+import ../share/plan { Plan }
+import ../share/status { Happening }
+import ./itinerary { Decision, Event }
 
-const pending = Itinerary { plan: plan_by(), revision: 1 }
-const approved = Itinerary { ..pending, decision: :approved(hanle()), revision: 2 }
+fn entry(user_id: Str, happening: Happening, day: Int = 1) -> Event {
+  Event { happening, user_id, at: march(day).start_of_day() }
+}
 
-// Returns whether the rules let `user_id` make this edit, starting from a State in which Ann has
-// one itinerary. Dolma is a manager.
-fn is_allowed(
+// Returns the revision after `was`, with its entry in the history.
+fn next(was: Itinerary, take decision: Decision, event: Event) -> Itinerary {
+  Itinerary { plan: was.plan, decision, revision: was.revision + 1, history: was.history + [event] }
+}
+
+fn registered_by(user_id: Str, plan: Plan = plan_by()) -> Itinerary {
+  next(Itinerary { plan }, :undecided, entry(user_id, :registered))
+}
+
+fn edited_by(user_id: Str, was: Itinerary, plan: Plan = plan_by([]), day: Int = 1) -> Itinerary {
+  happening = if was.is_approved() { Happening.unapproved } else { Happening.edited }
+  Itinerary { ..next(was, :undecided, entry(user_id, happening, day: day)), plan }
+}
+
+fn approved_by(user_id: Str, was: Itinerary, mountain: Mountain = hanle()) -> Itinerary {
+  next(was, :approved(mountain), entry(user_id, :approved))
+}
+
+fn sent_back_by(user_id: Str, was: Itinerary) -> Itinerary {
+  next(was, :sent_back, entry(user_id, :sent_back))
+}
+
+fn withdrawn_by(user_id: Str, was: Itinerary, day: Int = 1) -> Itinerary {
+  next(was, :undecided, entry(user_id, :withdrawn, day: day))
+}
+
+const pending = registered_by("ann")
+const approved = approved_by("dolma", pending)
+const sent_back = sent_back_by("dolma", pending)
+const higher = Mountain { ..hanle(), altitude: 5_000 }
+
+const allowed = "allowed"
+
+// Returns `allowed` or the first rule that refuses it, when `user_id` makes this edit to a State in
+// which `owner` has one itinerary. Dolma is a manager.
+fn ruling(
   user_id: Str,
+  owner: Str = "ann",
   saved: Itinerary = pending,
   day: Int = 1,
   make_edit: fn(edit State),
-) -> Bool {
+) -> Text {
   var before = State { mountain: hanle() }
-  before.itineraries.insert("1", Private("ann", saved))
+  before.itineraries.insert("1", Private(owner, saved))
   role = if user_id == "dolma" { Role.manager } else { Role.visitor }
   var after = copy before, tx = saved_state.fake_tx(user_id, march(day).start_of_day(), role.rank())
   make_edit(edit after)
   saved_state.run_rules(before, after, edit tx)
-  tx.broken_rule is none
+  tx.broken_rule?.text() else allowed
 }
 
-fn may_replace(user_id: Str, saved: Itinerary, changed: Itinerary) -> Bool {
-  is_allowed(user_id, saved: saved, db => db.itineraries.put("1", Private("ann", changed)))
+fn replacing(
+  user_id: Str,
+  saved: Itinerary,
+  changed: Itinerary,
+  day: Int = 1,
+  mountain: Mountain = hanle(),
+) -> Text {
+  ruling(user_id, saved: saved, day: day, db => {
+    db.mountain = mountain
+    db.itineraries.put("1", Private("ann", changed))
+  })
 }
 
 test "only a manager can set someone else's name" {
-  expect is_allowed(each("ann", "dolma"), db => db.names.put("ann", "Ann"))
-  expect not is_allowed("bo", db => db.names.put("ann", "Ann"))
+  expect ruling(each("ann", "dolma"), db => db.names.put("ann", "Ann")) == allowed
+  expect ruling("bo", db => db.names.put("ann", "Ann"))
+    == "only a manager can set someone else's name"
 }
 
 test "only a manager can change the stops or the policy" {
-  higher = Mountain { ..hanle(), altitude: 5_000 }
-  expect is_allowed("dolma", db => { db.mountain = higher })
-  expect not is_allowed("ann", db => { db.mountain = higher })
+  expect ruling("dolma", db => { db.mountain = higher }) == allowed
+  expect ruling("ann", db => { db.mountain = higher })
+    == "only a manager can change the stops or the policy"
 }
 
 test "an itinerary never changes hands" {
-  expect not is_allowed("ann", db => db.itineraries.put("1", Private("bo", pending)))
+  expect ruling("ann", db => db.itineraries.put("1", Private("bo", pending)))
+    == "an itinerary never changes hands"
 }
 
 test "only its visitor can register, edit or cancel an itinerary" {
   user_id = each("ann", "bo", "dolma")
-  is_ann = user_id == "ann"
-  expect is_allowed(user_id, db => db.itineraries.put("2", Private("ann", pending))) == is_ann
-  expect may_replace(user_id, pending, Itinerary { plan: plan_by([]), revision: 2 }) == is_ann
-  expect is_allowed(user_id, db => db.itineraries.remove("1")) == is_ann
+  answer = if user_id == "ann" {
+    allowed
+  } else {
+    "only its visitor can register, edit or cancel an itinerary"
+  }
+
+  expect ruling(user_id, db => db.itineraries.put("2", Private("ann", registered_by(user_id))))
+    == answer
+  expect replacing(user_id, pending, edited_by(user_id, pending)) == answer
+  expect ruling(user_id, db => db.itineraries.remove("1")) == answer
 }
 
-test "only a manager decides, and never on their own itinerary" {
-  decided = each(approved, Itinerary { ..approved, decision: :sent_back })
-  expect may_replace("dolma", pending, decided)
-  expect not may_replace(each("ann", "bo"), pending, decided)
-  expect not is_allowed("dolma", db => db.itineraries.put("2", Private("dolma", decided)))
+test "a stranger can't change an itinerary in any way" {
+  user_id = each("bo", "")  // A job has no user.
+  for changed in [
+    withdrawn_by(user_id, approved),
+    sent_back_by(user_id, approved),
+    Itinerary { ..approved, revision: 9 },
+    Itinerary { ..approved, revision: 9, history: [] },
+  ] {
+    expect replacing(user_id, approved, changed)
+      == "only its visitor or a manager can change an itinerary at all"
+  }
+
+  expect replacing(user_id, pending, approved_by(user_id, pending))
+    == "only its visitor or a manager can change an itinerary at all"
 }
 
 test "any edit removes approval" {
-  var edited = Itinerary { ..approved, revision: 3 }
-  edited.plan.purpose = "Comets"
-  expect not may_replace("ann", approved, edited)
-  expect may_replace("ann", approved, Itinerary { ..edited, decision: :undecided })
+  edited = edited_by("ann", approved, Plan { ..plan_by(), purpose: "Comets" })
+  expect replacing("ann", approved, edited) == allowed
+  expect replacing("ann", approved, Itinerary { ..edited, decision: approved.decision })
+    == "any edit removes approval"
+}
+
+test "only a manager decides, and never on their own itinerary" {
+  rule = "only a manager decides, and never on their own itinerary"
+  was = each(pending, approved, sent_back)
+  for user_id in ["ann", "dolma"] {
+    for decided in [approved_by(user_id, was), sent_back_by(user_id, was)] {
+      expect replacing(user_id, was, decided) == if user_id == "dolma" { allowed } else { rule }
+    }
+  }
+
+  own = registered_by("dolma")
+  for decided in [approved_by("dolma", own), sent_back_by("dolma", own)] {
+    expect ruling(
+      "dolma",
+      owner: "dolma",
+      saved: own,
+      db => db.itineraries.put("1", Private("dolma", decided)),
+    ) == rule
+  }
+}
+
+test "only an edit or a policy that it breaks undoes a decision" {
+  rule = "only an edit or a policy that it breaks undoes a decision"
+  (user_id, was) = (each("ann", "dolma"), each(approved, sent_back))
+  expect replacing(user_id, was, withdrawn_by(user_id, was)) == rule
+  expect replacing("ann", was, edited_by("ann", was)) == allowed
+  expect replacing("dolma", sent_back, withdrawn_by("dolma", sent_back), mountain: higher) == rule
+
+  // She arrives on the 15th.
+  for (day, answer) in [(15, allowed), (16, rule)] {
+    withdrawn = withdrawn_by("dolma", approved, day: day)
+    expect replacing("dolma", approved, withdrawn, day: day, mountain: higher) == answer
+  }
+}
+
+test "a visitor can't withdraw an approval, even one that's due to go" {
+  outdated = approved_by("dolma", registered_by("ann", plan_by([])))
+  expect replacing("ann", outdated, withdrawn_by("ann", outdated))
+    == "only an edit or a policy that it breaks undoes a decision"
 }
 
 test "only a complete itinerary that meets the policy is approved" {
-  plan = if each(true, false) { plan_by([leh]) } else { plan_by([none]) }
-  expect not may_replace("dolma", Itinerary { plan }, Itinerary { ..approved, plan })
+  was = registered_by("ann", if each(true, false) { plan_by([leh]) } else { plan_by([none]) })
+  expect replacing("dolma", was, approved_by("dolma", was))
+    == "only a complete itinerary that meets the policy is approved"
 }
 
 test "an approval goes by the mountain as it is now" {
-  (plan, hill) = (plan_by([]), Mountain { ..hanle(), altitude: 100 })
-  expect not may_replace(
-    "dolma",
-    Itinerary { plan },
-    Itinerary { plan, decision: :approved(hill), revision: 1 },
-  )
+  (was, hill) = (registered_by("ann", plan_by([])), Mountain { ..hanle(), altitude: 100 })
+  expect replacing("dolma", was, approved_by("dolma", was, hill))
+    == "only a complete itinerary that meets the policy is approved"
 }
 
 test "every change makes a new revision" {
-  expect not may_replace("ann", pending, Itinerary { ..pending, plan: plan_by([]) })
+  edited = Itinerary { ..edited_by("ann", pending), revision: each(0, pending.revision) }
+  expect replacing("ann", pending, edited) == "every change makes a new revision"
+}
+
+const untrue = "every change is truly recorded in the history"
+
+test "a change adds one entry to the history, with its author and its time" {
+  for added in [
+    List<Event>(),
+    [entry("admin", :sent_back)],
+    [entry("dolma", :sent_back, day: 2)],
+    [entry("ann", :edited), entry("dolma", :sent_back)],
+  ] {
+    expect replacing("dolma", pending, Itinerary { ..sent_back, history: pending.history + added })
+      == untrue
+  }
+
+  forged = Itinerary { ..pending, history: approved.history + pending.history }
+  expect ruling("ann", db => db.itineraries.put("2", Private("ann", forged))) == untrue
+}
+
+test "an entry says what really happened" {
+  happening = Happening.all[each(0..6)]
+  for (user_id, was, changed, mountain) in [
+    ("ann", pending, edited_by("ann", pending), hanle()),
+    ("ann", approved, edited_by("ann", approved), hanle()),
+    ("dolma", pending, approved, hanle()),
+    ("dolma", pending, sent_back, hanle()),
+    ("dolma", approved, withdrawn_by("dolma", approved), higher),
+  ] {
+    told = Itinerary { ..changed, history: was.history + [entry(user_id, happening)] }
+    expect replacing(user_id, was, told, mountain: mountain)
+      == if told == changed { allowed } else { untrue }
+  }
+
+  expect replacing("ann", pending, next(pending, :undecided, entry("ann", happening))) == untrue
+  fresh = Itinerary { ..pending, history: [entry("ann", happening)] }
+  expect ruling("ann", db => db.itineraries.put("2", Private("ann", fresh)))
+    == if happening is :registered { allowed } else { untrue }
+}
+
+test "no entry is rewritten or dropped, except an edit by the next edit" {
+  edited = edited_by("ann", sent_back)
+  expect replacing("ann", sent_back, Itinerary {
+    ..edited,
+    history: pending.history + [entry("ann", :edited)],
+  }) == untrue
+
+  var reworded = copy edited
+  reworded.history[1].note = "Well done."
+  expect replacing("ann", sent_back, reworded) == untrue
+
+  again = edited_by("ann", edited, plan_by())
+  expect replacing("ann", edited, Itinerary { ..again, history: edited.history }) == allowed
+  expect replacing("ann", edited, Itinerary { ..again, history: reworded.history }) == untrue
+  hiding_the_edit = Itinerary {
+    ..sent_back_by("dolma", edited),
+    history: sent_back.history + [entry("dolma", :sent_back)],
+  }
+
+  expect replacing("dolma", edited, hiding_the_edit) == untrue
 }
 
 test "a visit that's over can't be changed" {
-  expect is_allowed("ann", day: 17, db => db.itineraries.remove("1"))
-  expect not is_allowed("ann", day: 18, db => db.itineraries.remove("1"))
+  expect ruling("ann", day: 17, db => db.itineraries.remove("1")) == allowed
+  expect ruling("ann", day: 18, db => db.itineraries.remove("1"))
+    == "a visit that's over can't be changed"
 }
 
 test "a new policy withdraws the approvals that break it" {
-  (higher, lower) =
-    (Mountain { ..hanle(), altitude: 5_000 }, Mountain { ..hanle(), altitude: 4_400 })
-  expect not is_allowed("dolma", saved: approved, day: 15, db => { db.mountain = higher })
-  expect is_allowed("dolma", saved: approved, day: 16, db => { db.mountain = higher })
-  expect is_allowed("dolma", saved: approved, db => { db.mountain = lower })
+  lower = Mountain { ..hanle(), altitude: 4_400 }
+  expect ruling("dolma", saved: approved, day: 15, db => { db.mountain = higher })
+    == "a new policy withdraws the approvals that break it"
+  expect ruling("dolma", saved: approved, day: 16, db => { db.mountain = higher }) == allowed
+  expect ruling("dolma", saved: approved, db => { db.mountain = lower }) == allowed
 }
