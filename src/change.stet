@@ -41,6 +41,15 @@ pub fn Change.spares_the_past(self, today: Date) -> Bool {
   not was.is_over(today) or @now == was
 }
 
+// Someone who is on the way has dates behind them, and may keep those as they are.
+pub fn Change.sets_no_past_date(self, today: Date) -> Bool {
+  plan = @now?.plan else return true
+  if @keeps_plan() { return true }
+  (plan.first_night >= today or plan.first_night == @was?.plan.first_night)
+    and (plan.arrival() >= today or plan.arrival() == @was?.plan.arrival())
+    and plan.last_night() >= today
+}
+
 // The history gains one entry, which says what was done, by whom and when. It loses none, except
 // that an edit may replace an edit that came just before it.
 pub fn Change.is_recorded(self, user_id: Str, at: Moment) -> Bool {

@@ -150,6 +150,10 @@ pub State is saved_state.Stored {
     kept_past_visits = tx.keeps_rule("a visit that's over can't be changed", past_visits)
     proved require kept_past_visits
 
+    dates = all_changes(before, after, change => change.sets_no_past_date(today))
+    kept_dates = tx.keeps_rule("no date is set in the past", dates)
+    proved require kept_dates
+
     none_outdated = mountain == before.mountain or approvals_stand(after, today)
     kept_none_outdated =
       tx.keeps_rule("a new policy withdraws the approvals that break it", none_outdated)

@@ -250,6 +250,30 @@ test "a visit that's over can't be changed" {
     == "a visit that's over can't be changed"
 }
 
+test "no date is set in the past" {
+  rule = "no date is set in the past"
+  for (from, answer) in [(9, rule), (10, allowed)] {
+    fresh = Itinerary {
+      ..registered_by("ann", plan_by(from: from)),
+      history: [entry("ann", :registered, day: 10)],
+    }
+
+    expect ruling("ann", day: 10, db => db.itineraries.put("2", Private("ann", fresh))) == answer
+  }
+
+  // She set off on the 10th, arrives on the 15th, and has her last night on the 17th.
+  for (day, plan, answer) in [
+    (12, plan_by(from: 11), rule),
+    (12, plan_by(from: 12), allowed),
+    (12, plan_by([leh]), rule),
+    (12, plan_by([leh, leh]), allowed),
+    (16, Plan { ..plan_by(), nights_on_site: 1 }, rule),
+    (16, Plan { ..plan_by(), nights_on_site: 2 }, allowed),
+  ] {
+    expect replacing("ann", pending, edited_by("ann", pending, plan, day: day), day: day) == answer
+  }
+}
+
 test "a new policy withdraws the approvals that break it" {
   lower = Mountain { ..hanle(), altitude: 4_400 }
   expect ruling("dolma", saved: approved, day: 15, db => { db.mountain = higher })
