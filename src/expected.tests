@@ -1,0 +1,354 @@
+// This plays drawn histories on the real server and on a plain model, and compares them after each
+// step. The model is written from NOTES.md, and numbers its days from March 1. The only rule that
+// it takes from the app is `Plan.verdict`, which is proved.
+import calls { Edit, Seen }
+import server/scenarios { TestClient, kill, start, wait }
+import ../share/examples { chumathang, delhi, hanle, leh, march, nyoma, village }
+import ../share/mountain { Mountain }
+import ../share/plan { Nights, Plan }
+import ../share/status { Status }
+import ./account { joined, signed_in }
+import ./itineraries { Version, registered, replan, seen_by }
+import ./main { play }
+import ./setup { open_site, set_mountain, without_nyoma }
+
+with scenarios
+
+// ## What can happen
+
+type Visitor = ann | bo
+type Way = by_nyoma | by_village | from_delhi | hasty | with_a_gap | direct
+type Site = usual | nyoma_shut | stricter | renamed | lenient | in_china
+
+table Way.nights(self) -> Nights {
+  :by_nyoma   => [leh, leh, leh, chumathang, nyoma]
+  :by_village => [leh, leh, leh, chumathang, village]
+  :from_delhi => [delhi, leh, leh, leh, chumathang, nyoma]
+  :hasty      => [leh, nyoma]
+  :with_a_gap => [leh, none, leh, chumathang, nyoma]
+  :direct     => []
+}
+
+fn Site.mountain(self) -> Mountain {
+  var mountain = hanle()
+  match self {
+    :usual => {}
+    :nyoma_shut => mountain = without_nyoma()
+    :stricter => mountain.policy.nightly_climb = 300
+    :renamed => for edit stop in mountain.stops { stop.name = "New {stop.name}" }
+    :lenient => mountain.policy.entry_altitude = 4_500
+    :in_china => mountain.time_zone = :china
+  }
+
+  mountain
+}
+
+type Pick = Int where 0 <= it <= 5   // Which of the visits a step is about.
+type Lead = Int where -1 <= it <= 3  // The days from today to the first night.
+type Length = Int where 1 <= it <= 3
+type Shifts = Int where 1 <= it <= 9  // Of eight hours, so that the time zone can decide the date.
+
+type Step =
+  | register(Visitor, Way, Lead, Length)
+  | reroute(Pick, Way, Length)
+  | move(Pick, Lead)
+  | cancel(Pick)
+  | approve(Pick)
+  | approve_all
+  | approve_as_last_read(Pick)
+  | send_back(Pick)
+  | set_site(Site)
+  | pass_time(Shifts)
+  | next_day
+  | restart
+
+// ## The model
+
+type Standing = undecided | sent_back | approved(Mountain)
+
+data Trip { first_day: Int, nights: Nights, stay: Length }
+
+data Visit {
+  id: Text,
+  visitor: Visitor,
+  trip: Trip,
+  standing: Standing = :undecided,
+  last_read: Seen<Version>,
+  has_changed_since: Bool = false,
+}
+
+data Model { mountain: Mountain, hours: Int = 9, visits: List<Visit> = [] }
+
+fn date(day: Int) -> Date { march(1).plus_days(day) else panic("the days are few") }
+
+fn Trip.arrival_day(self) -> Int { @first_day + @nights.size }
+fn Trip.leaving_day(self) -> Int { @arrival_day() + @stay }
+
+fn Trip.plan(self) -> Plan {
+  Plan { first_night: date(@first_day), nights: @nights, nights_on_site: @stay }
+}
+
+fn Model.today(self) -> Int {
+  (@hours * 60 + @mountain.time_zone.minutes_ahead) / (24 * 60)
+}
+
+fn Model.is_over(self, trip: Trip) -> Bool { trip.leaving_day() <= @today() }
+fn Model.allows(self, trip: Trip) -> Bool { trip.plan().verdict(@mountain) is :passes }
+
+fn Model.status(self, visit: Visit) -> Status {
+  is_over = @is_over(visit.trip)
+  if visit.standing is :approved(_) {
+    return if is_over { :completed } else { :approved }
+  }
+
+  if is_over { return :expired }
+  if visit.standing is :sent_back { return :sent_back }
+  match visit.trip.plan().verdict(@mountain) {
+    :passes => :awaiting
+    :incomplete => :incomplete
+    :breaks_policy => :breaks_policy
+  }
+}
+
+// Says where the visitor is on each day, from their first night to the day that they leave.
+fn Model.diary(self, visit: Visit) -> List<(Stage, Stop?)> {
+  var stops = copy @mountain.stops
+  if visit.standing is :approved(as_approved) and visit.trip.arrival_day() < @today() {
+    stops = as_approved.stops
+  }
+
+  var diary = List<(Stage, Stop?)>(), last_stop: Stop? = none
+  for night in visit.trip.nights {
+    last_stop = stops.first_where(stop => night == stop.id)
+    diary.push((:on_the_way, last_stop))
+  }
+
+  diary.push((:arriving, last_stop))
+  for _ in 1..visit.trip.stay { diary.push((:staying, none)) }
+  diary.push((:leaving, none))
+  diary
+}
+
+fn Model.listing(self, visit: Visit) -> Listing {
+  Listing {
+    id: visit.id,
+    visitor: visit.visitor.name,
+    purpose: "",
+    first_night: date(visit.trip.first_day),
+    arrival: date(visit.trip.arrival_day()),
+    departure: date(visit.trip.leaving_day()),
+    status: @status(visit),
+  }
+}
+
+fn Model.roster(self, day: Int) -> Roster {
+  var roster = Roster { date: date(day), expected: [], unapproved: [] }
+  for visit in @visits.sorted_by(it => (it.visitor.name, it.id[..])) {
+    (stage, stop) = @diary(visit).get(day - visit.trip.first_day) else continue
+    edit guests = if visit.standing is :approved(_) { roster.expected } else { roster.unapproved }
+    guests.push(Guest { visit: @listing(visit), stage, stop })
+  }
+
+  roster
+}
+
+fn Visit.set(edit self, take standing: Standing) {
+  @standing = standing
+  @has_changed_since = true
+}
+
+// ## Taking a step in both
+
+data People { manager: TestClient, visitors: List<TestClient> }
+
+fn is_accepted<E>(call: fn() fails E) -> Bool {
+  call() catch _ { return false }
+  true
+}
+
+fn take_step(edit model: Model, people: People, step: Step) {
+  match step {
+    :register(visitor, way, lead, stay) => register(edit model, people, visitor, Trip {
+      first_day: model.today() + lead,
+      nights: way.nights(),
+      stay,
+    })
+    :reroute(pick, way, stay) => if model.picked(pick) is some(i) {
+      edit_visit(edit model, people, i, Trip { ..model.visits[i].trip, nights: way.nights(), stay })
+    }
+    :move(pick, lead) => if model.picked(pick) is some(i) {
+      edit_visit(edit model, people, i, Trip {
+        ..model.visits[i].trip,
+        first_day: model.today() + lead,
+      })
+    }
+    :cancel(pick) => if model.picked(pick) is some(i) { cancel(edit model, people, i) }
+    :approve(pick) => if model.picked(pick) is some(i) {
+      read(edit model.visits[i], people)
+      approve(edit model, people, i)
+    }
+    :approve_all => for i in 0..model.visits.size {
+      read(edit model.visits[i], people)
+      approve(edit model, people, i)
+    }
+    :approve_as_last_read(pick) => if model.picked(pick) is some(i) {
+      approve(edit model, people, i)
+    }
+    :send_back(pick) => if model.picked(pick) is some(i) { send_back(edit model, people, i) }
+    :set_site(site) => set_site(edit model, people, site.mountain())
+    :pass_time(shifts) => pass(edit model, 8 * shifts)
+    :next_day => pass(edit model, 24)
+    :restart => {
+      kill()
+      start([])
+    }
+  }
+}
+
+fn Model.picked(self, pick: Pick) -> Int? {
+  if @visits.is_empty() { none } else { pick % @visits.size }
+}
+
+fn register(edit model: Model, people: People, visitor: Visitor, trip: Trip) {
+  client = people.visitors[Int(visitor)]
+  ahead = model.visits.count(it => it.visitor == visitor and not model.is_over(it.trip))
+  if trip.first_day < model.today() or ahead >= 20 {
+    expect registered(client, trip.plan()) fails e and e.kind is :invalid
+    return
+  }
+
+  id = registered(client, trip.plan())
+  model.visits.push(Visit { id, visitor, trip, last_read: seen_by(people.manager, id) })
+}
+
+fn edit_visit(edit model: Model, people: People, i: Int, trip: Trip) {
+  visit = copy model.visits[i]
+  may_edit = not model.is_over(visit.trip)
+    and not model.is_over(trip)
+    and (trip.first_day >= model.today() or trip.first_day == visit.trip.first_day)
+    and (trip.arrival_day() >= model.today() or trip.arrival_day() == visit.trip.arrival_day())
+  client = people.visitors[Int(visit.visitor)]
+  expect is_accepted(() => replan(client, visit.id, trip.plan())) == may_edit
+  if may_edit and trip != visit.trip {
+    model.visits[i].trip = trip
+    model.visits[i].set(:undecided)
+  }
+}
+
+fn cancel(edit model: Model, people: People, i: Int) {
+  visit = copy model.visits[i]
+  (client, may_cancel) = (people.visitors[Int(visit.visitor)], not model.is_over(visit.trip))
+  canceling = Server.itineraries.cancel(seen_by(client, visit.id))
+  expect is_accepted(() => client.send(canceling)) == may_cancel
+  if may_cancel { _ = model.visits.remove(i) }
+}
+
+fn read(edit visit: Visit, people: People) {
+  visit.last_read = seen_by(people.manager, visit.id)
+  visit.has_changed_since = false
+}
+
+fn approve(edit model: Model, people: People, i: Int) {
+  visit = copy model.visits[i]
+  is_approved = visit.standing is :approved(_)
+  may_approve = not visit.has_changed_since
+    and not model.is_over(visit.trip)
+    and (is_approved or model.allows(visit.trip))
+  approving = Server.approvals.approve(visit.last_read)
+  expect is_accepted(() => people.manager.send(approving)) == may_approve
+  if may_approve and not is_approved { model.visits[i].set(:approved(model.mountain)) }
+}
+
+fn send_back(edit model: Model, people: People, i: Int) {
+  read(edit model.visits[i], people)
+  may_send_back = not model.is_over(model.visits[i].trip)
+  sending = Server.approvals.send_back(model.visits[i].last_read, "Think again.")
+  expect is_accepted(() => people.manager.send(sending)) == may_send_back
+  if may_send_back { model.visits[i].set(:sent_back) }
+}
+
+// The manager's preview has to name just those who then lose their approval.
+fn set_site(edit model: Model, people: People, mountain: Mountain) {
+  previewed = people.manager.send(Server.setup.at_risk(mountain)).map(it => it.id)
+  set_mountain(people.manager, mountain)
+  model.mountain = mountain
+  var withdrawn = List<Text>()
+  for i in 0..model.visits.size {
+    visit = copy model.visits[i]
+    if visit.standing is :approved(_)
+        and visit.trip.arrival_day() >= model.today()
+        and not model.allows(visit.trip) {
+      model.visits[i].set(:undecided)
+      withdrawn.push(visit.id)
+    }
+  }
+
+  expect previewed.sorted() == withdrawn.sorted()
+}
+
+fn pass(edit model: Model, hours: Int) {
+  wait(1h * hours)
+  model.hours += hours
+}
+
+// ## Comparing them
+
+fn compare(model: Model, people: People) {
+  today = model.today()
+
+  // Last week is asked for by its last day, and next week by its first.
+  weeks: [(Day?, Int)] = [(date(today - 1), today - 7), (none, today), (date(today + 7), today + 7)]
+  for (asked, first_day) in weeks {
+    shown = people.manager.send(Server.expected.week(asked))
+    expect shown.today == date(today) and shown.days.size == 7
+    for i, shown_day in shown.days { expect shown_day == model.roster(first_day + i) }
+  }
+
+  listings = model.visits.map(visit => model.listing(visit)).sorted_by(it => it.id[..])
+  expect people.manager.send(Server.approvals.list()) == listings
+  expect people.manager.send(Server.approvals.count_waiting())
+    == listings.count(it => it.status is :awaiting)
+  for visitor in Visitor.all {
+    own = people.visitors[Int(visitor)].send(Server.itineraries.mine())
+    expect own.map(it => (it.version.id, it.plan, it.status)).sorted_by(it => it.0[..])
+      == model.visits
+        .filter(it => it.visitor == visitor)
+        .map(it => (it.id, it.trip.plan(), model.status(it)))
+        .sorted_by(it => it.0[..])
+  }
+}
+
+// Every history begins with people on the road, so that even a short one has something to upset.
+const opening: List<Step> = [
+  :register(:bo, :by_nyoma, 0, 1),
+  :register(:ann, :by_village, 1, 3),
+  :register(:ann, :by_nyoma, 3, 2),
+  :approve_all,
+  :pass_time(9),
+]
+
+fn play_history(steps: [Step]) {
+  play(() => {
+    var people = People { manager: open_site(), visitors: Visitor.all.map(it => joined(it.name)) }
+    var model = Model { mountain: hanle() }
+    for step in opening { take_step(edit model, people, step) }
+    for step in steps {
+      take_step(edit model, people, step)
+
+      // A long history would outlast their sessions.
+      if step is :pass_time(_) | :next_day {
+        people = People {
+          manager: signed_in("Dolma"),
+          visitors: Visitor.all.map(it => signed_in(it.name)),
+        }
+      }
+
+      compare(model, people)
+    }
+  })
+}
+
+test "who is expected, and where, agrees with a plain model" (steps: [Step; 30]) {
+  set_time_limit(5m)
+  play_history(steps)
+}
