@@ -42,6 +42,19 @@ pub fn own_itineraries(db: State, user: User) -> List<Found> {
 }
 
 pub fn all_itineraries(db: State, user: User) -> List<Found> {
+  claim succeeds == (user.role >= Role.manager.rank())
+  claim if succeeds {
+    every found in result { saved(db, user, found.id) == found.itinerary }
+  }
+
+  claim if succeeds {
+    every id: Text {
+      if db.itineraries.row(id) is not none {
+        any found in result { found.id == id }
+      }
+    }
+  }
+
   check_manager(user)
   db.itineraries.all().keys().filter_map(id => find(db, user, id))
 }

@@ -2,7 +2,7 @@
 import time { Date }
 import server/backend { Now, User }
 import ../share/mountain { Stop }
-import ../share/plan { Day, days_after, stop_for }
+import ../share/plan { Day, Plan, days_after, stop_for }
 import ./access { Found }
 import ./approvals { Listing }
 import ./state { State }
@@ -19,6 +19,22 @@ pub data Week { today: Date, days: List<Roster> }
 
 // Returns the seven days that include `day`, or today. Weeks are counted from today.
 export query week(user: User, db: State, now: Now, day: Day?) -> Week {
+  claim if succeeds {
+    result.days.size == 7 and result.days.any(it => it.date == (day else result.today))
+  }
+
+  claim if succeeds {
+    every shown in result.days { all_belong(db, user, shown.expected, shown.date, true) }
+  }
+
+  claim if succeeds {
+    every shown in result.days { all_belong(db, user, shown.unapproved, shown.date, false) }
+  }
+
+  claim if succeeds {
+    every shown in result.days { leaves_nobody_out(db, user, shown) }
+  }
+
   everyone = access.all_itineraries(db, user)
   today = db.today(now)
   start = days_after(today, time.days_between(today, day else today).floor_div(7) * 7)
@@ -26,9 +42,45 @@ export query week(user: User, db: State, now: Now, day: Day?) -> Week {
 }
 
 fn roster(db: State, everyone: [Found], date: Date, today: Date) -> Roster {
-  guests = everyone
-    .filter_map(found => guest(db, found, date, today))
-    .sorted_by(it => it.visit.visitor[..])
+  claim if succeeds { result.date == date }
+  claim if succeeds {
+    every it in result.expected {
+      any found in everyone {
+        stands_for(it, found, date) and found.itinerary.decision is :approved(_)
+      }
+    }
+  }
+
+  claim if succeeds {
+    every it in result.unapproved {
+      any found in everyone {
+        stands_for(it, found, date) and found.itinerary.decision is not :approved(_)
+      }
+    }
+  }
+
+  claim if succeeds {
+    every found in everyone {
+      if is_away(found.itinerary.plan, date) { is_on(result, found.id) }
+    }
+  }
+
+  var guests = List<Guest>()
+  for done, found in everyone {
+    invariant every it in guests {
+      any earlier in everyone { stands_for(it, earlier, date) }
+    }
+
+    invariant every earlier in everyone[..done] {
+      if is_away(earlier.itinerary.plan, date) {
+        any it in guests { it.visit.id == earlier.id }
+      }
+    }
+
+    if guest(db, found, date, today) is some(it) { guests.push(it) }
+  }
+
+  guests.sort_by(it => it.visit.visitor[..])
   Roster {
     date,
     expected: guests.filter(it => it.visit.status.is_approved()),
@@ -37,6 +89,14 @@ fn roster(db: State, everyone: [Found], date: Date, today: Date) -> Roster {
 }
 
 fn guest(db: State, found: Found, date: Date, today: Date) -> Guest? {
+  claim if succeeds {
+    if result is some(it) {
+      stands_for(it, found, date)
+    } else {
+      not is_away(found.itinerary.plan, date)
+    }
+  }
+
   plan = found.itinerary.plan
   if date < plan.first_night or date > plan.departure() { return none }
   stage: Stage = if date < plan.arrival() {
@@ -53,4 +113,51 @@ fn guest(db: State, found: Found, date: Date, today: Date) -> Guest? {
   mountain = found.itinerary.mountain(db.listed_mountain(), today)
   stop = if plan.nights.get(night) is some(choice) { stop_for(mountain, choice) } else { none }
   Guest { visit: approvals.listing(db, found, today), stage, stop }
+}
+
+// ## For the proofs
+
+spec fn all_belong(db: State, user: User, guests: [Guest], date: Date, are_approved: Bool) -> Bool {
+  every it in guests {
+    access.saved(db, user, it.visit.id) is some(saved)
+      and (saved.decision is :approved(_)) == are_approved
+      and is_placed(it, saved.plan, date)
+  }
+}
+
+spec fn leaves_nobody_out(db: State, user: User, roster: Roster) -> Bool {
+  every id: Text {
+    if access.saved(db, user, id) is some(saved) and is_away(saved.plan, roster.date) {
+      is_on(roster, id)
+    }
+  }
+}
+
+// This is true from the first night to the day that they leave.
+spec fn is_away(plan: Plan, date: Date) -> Bool {
+  0 <= time.days_between(plan.first_night, date) <= plan.nights.size + plan.nights_on_site
+}
+
+spec fn is_on(roster: Roster, id: Str) -> Bool {
+  (any it in roster.expected { it.visit.id == id })
+    or (any it in roster.unapproved { it.visit.id == id })
+}
+
+// The guest's stage is the plan's on that date, and so is any stop that they're shown at.
+spec fn is_placed(it: Guest, plan: Plan, date: Date) -> Bool {
+  (night, on_the_way) = (time.days_between(plan.first_night, date), plan.nights.size)
+  match it.stage {
+    :on_the_way =>
+      0 <= night < on_the_way and (it.stop is none or it.stop?.id == plan.nights[night])
+    :arriving => night == on_the_way
+      and (it.stop is none or (night > 0 and it.stop?.id == plan.nights[night - 1]))
+    :staying => on_the_way < night < on_the_way + plan.nights_on_site and it.stop is none
+    :leaving => night == on_the_way + plan.nights_on_site and it.stop is none
+  }
+}
+
+spec fn stands_for(it: Guest, found: Found, date: Date) -> Bool {
+  it.visit.id == found.id
+    and it.visit.status.is_approved() == (found.itinerary.decision is :approved(_))
+    and is_placed(it, found.itinerary.plan, date)
 }
