@@ -38,6 +38,16 @@ fn find(db: State, user: User, id: Str) -> Found? {
 }
 
 pub fn own_itineraries(db: State, user: User) -> List<Found> {
+  claim every found in result {
+    db.itineraries.row(found.id)?.owner == user.id and saved(db, user, found.id) == found.itinerary
+  }
+
+  claim every id: Text {
+    if db.itineraries.row(id)?.owner == user.id {
+      any found in result { found.id == id }
+    }
+  }
+
   db.itineraries.all_with_key(it => it.visitor, user.id).keys().filter_map(id => find(db, user, id))
 }
 

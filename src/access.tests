@@ -3,10 +3,11 @@ import server/scenarios { anonymous }
 import server/two_worlds
 import ../share/examples { hanle, plan_by }
 import ./account { joined, signed_in }
-import ./itineraries { registered, replan }
+import ./itineraries { registered, replan, seen_by }
 import ./main { play }
 import ./people { invited }
 import ./setup { open_site, set_mountain }
+import ./approvals
 
 // This fails if a user can see or change what's another's, or use what's only for managers. It
 // finds each export by itself.
@@ -44,6 +45,20 @@ test "Bo can't tell whether Ann has an itinerary" with scenarios {
     })
 
     replan(bo, registered(bo), plan_by(from: 11))
+  })
+}
+
+test "Bo can't tell what a manager has decided about Ann's itinerary" with scenarios {
+  set_time_limit(5m)
+  two_worlds.run(play, worlds => {
+    (dolma, ann, bo) = (open_site(), joined("Ann"), joined("Bo"))
+    (_, seen) = (registered(bo), seen_by(dolma, registered(ann)))
+    _ = worlds.secretly_either(
+      owner: dolma,
+      outsiders: [bo, anonymous()],
+      () => dolma.post_call(Server.approvals.approve(seen)),
+      () => dolma.post_call(Server.approvals.send_back(seen, "Nyoma is full.")),
+    )
   })
 }
 

@@ -49,6 +49,21 @@ fn shown(db: State, user: User, found: Found, today: Date) -> ShownItinerary {
 
 // These are in the order of their arrivals.
 export query mine(user: User, db: State, now: Now) -> List<ShownItinerary> {
+  claim if succeeds {
+    every it in result {
+      db.itineraries.row(it.version.id)?.owner == user.id
+        and access.saved(db, user, it.version.id)?.plan == it.plan
+    }
+  }
+
+  claim if succeeds {
+    every id: Text {
+      if db.itineraries.row(id)?.owner == user.id {
+        any it in result { it.version.id == id }
+      }
+    }
+  }
+
   own = access.own_itineraries(db, user).map(found => shown(db, user, found, db.today(now)))
   own.sorted_by(it => it.plan.arrival())
 }

@@ -1,6 +1,6 @@
 import server/scenarios { TestClient, anonymous, kill, start, wait }
 import ../share/examples { leh, plan_by }
-import ./account { joined }
+import ./account { joined, signed_in }
 import ./main { play }
 import ./setup { open_site }
 
@@ -101,11 +101,15 @@ test "someone who has set off can edit until the visit is over, but not into the
   })
 }
 
-test "a visitor may have twenty visits ahead" {
+test "a visitor may have twenty visits ahead, whatever is behind them or anyone else has" {
   play(() => {
     (_, ann) = (open_site(), joined("Ann"))
     for _ in 0..20 { _ = registered(ann) }
     expect registered(ann) fails e and e.message.contains("20 visits ahead")
+    _ = registered(joined("Bo"))
+
+    wait(24h * 17)
+    _ = registered(signed_in("Ann"), plan_by(from: 20))
   })
 }
 
