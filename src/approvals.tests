@@ -1,12 +1,12 @@
 import calls { Edit }
 import tasks
 import server/scenarios { TestClient, kill, start, wait }
-import ../share/examples { leh, plan_by }
+import ../share/examples { hanle, leh, plan_by }
 import ../share/plan { Plan }
 import ./account { joined, signed_in }
 import ./itineraries { fetched, registered, replan, seen_by }
 import ./main { play }
-import ./setup { open_site }
+import ./setup { open_site, without_nyoma }
 
 with scenarios
 
@@ -68,14 +68,45 @@ test "when an edit races an approval, the edited itinerary is never approved" {
     approving = Server.approvals.approve(seen_by(dolma, id))
     editing = Server.itineraries.update(id, Edit.of(plan_by(), plan_by(from: 11)))
     simulate(only: [], () => {
-      _ = tasks.map_index(2, i => if i == 0 {
-        dolma.post_call(approving)
+      statuses = tasks.map_index(2, i => if i == 0 {
+        dolma.post_call(approving).status()
       } else {
-        ann.post_call(editing)
+        ann.post_call(editing).status()
       })
+
+      history = fetched(ann, id).history.map(entry => entry.happening)
+      if history == [:registered, :edited] {
+        expect statuses == [400, 200]
+      } else {
+        expect statuses == [200, 200] and history == [:registered, :approved, :unapproved]
+      }
     })
 
     expect fetched(ann, id).plan == plan_by(from: 11) and fetched(ann, id).status is :awaiting
+  })
+}
+
+test "when a new policy races an approval, the approval is refused or withdrawn" {
+  play(() => {
+    (dolma, admin, ann) = (open_site(), signed_in("admin"), joined("Ann"))
+    id = registered(ann)
+    approving = Server.approvals.approve(seen_by(dolma, id))
+    saving = Server.setup.save(Edit.of(some(hanle()), some(without_nyoma())))
+    simulate(only: [], () => {
+      statuses = tasks.map_index(2, i => if i == 0 {
+        dolma.post_call(approving).status()
+      } else {
+        admin.post_call(saving).status()
+      })
+
+      expect fetched(ann, id).status is :incomplete
+      history = fetched(ann, id).history.map(entry => entry.happening)
+      if history == [:registered] {
+        expect statuses == [400, 200]
+      } else {
+        expect statuses == [200, 200] and history == [:registered, :approved, :withdrawn]
+      }
+    })
   })
 }
 
