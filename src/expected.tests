@@ -18,7 +18,7 @@ with scenarios
 
 type Visitor = ann | bo
 type Way = by_nyoma | by_village | from_delhi | hasty | with_a_gap | direct
-type Site = usual | nyoma_shut | stricter | renamed | lenient | in_china
+type Site = usual | nyoma_shut | stricter | renamed | lenient | in_china | stricter_in_china
 
 table Way.nights(self) -> Nights {
   :by_nyoma   => [leh, leh, leh, chumathang, nyoma]
@@ -38,6 +38,7 @@ fn Site.mountain(self) -> Mountain {
     :renamed => for edit stop in mountain.stops { stop.name = "New {stop.name}" }
     :lenient => mountain.policy.entry_altitude = 4_500
     :in_china => mountain.time_zone = :china
+    :stricter_in_china => mountain = Mountain { ..Site.stricter.mountain(), time_zone: :china }
   }
 
   mountain
@@ -351,4 +352,9 @@ fn play_history(steps: [Step]) {
 test "who is expected, and where, agrees with a plain model" (steps: [Step; 30]) {
   set_time_limit(5m)
   play_history(steps)
+}
+
+// Drawn histories seldom get here. It's 17:00 UTC on Bo's arrival day, so in China he has arrived.
+test "a new time zone decides who has arrived, in the same save that changes the policy" {
+  play_history([:pass_time(7), :set_site(:stricter_in_china), :set_site(:stricter)])
 }
