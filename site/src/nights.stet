@@ -21,6 +21,17 @@ pub data Night {
 
 // The last of these is the first night at the observatory.
 pub fn of(plan: Plan, mountain: Mountain) -> List<Night> {
+  spec found = plan.findings(mountain)
+  claim result.size == found.size
+  claim every i, night in result {
+    night.index == i
+      and night.finding == found[i]
+      and time.days_between(plan.first_night, night.date) == i
+      and (night.mark is :missing) == (found[i] is :missing)
+      and (night.mark is :first_break)
+        == (found[i] is :breaks(_) and every j in 0..i { found[j] is not :breaks(_) })
+  }
+
   (altitudes, findings) = (plan.altitudes(mountain), plan.findings(mountain))
   List.filled_by(altitudes.size, i => Night {
     index: i,
