@@ -38,7 +38,8 @@ pub fn Change.advances_revision(self) -> Bool {
 
 pub fn Change.spares_the_past(self, today: Date) -> Bool {
   was = @was else return true
-  not was.is_over(today) or @now == was
+  nights = was.plan.nights.size + was.plan.nights_on_site
+  time.days_between(was.plan.first_night, today) < nights or @now == was
 }
 
 // Someone who is on the way has dates behind them, and may keep those as they are.
