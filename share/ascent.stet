@@ -157,8 +157,6 @@ pub proof fn the_limit_can_be_trusted(
   claim if check(policy, nights)[i] is :breaks(:too_high(limit)) and replanned[i] is some(tonight) {
     (check(policy, replanned)[i] is :fine) == (tonight <= limit)
   }
-
-  only_looks_back(policy, nights, replanned, i - 1)
 }
 
 // Nor by the rest: if they put in `stayed` nights without going higher and then climb, they're

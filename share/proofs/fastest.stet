@@ -29,6 +29,8 @@ proof fn passing_plans_can_be_found(mountain: Mountain, plan: Plan, kept: Size, 
   same_nights_same_pace(mountain, plan.nights, other.nights, kept)
   if pace_on(mountain, other.nights, kept) is some(start) {
     nights_are_a_route(mountain, other.nights, kept, start, other.nights.size)
+
+    // Its nights after the kept ones are the route.
     prove leads_up(mountain, start, stops_of(mountain, other.nights, kept, other.nights.size))
   }
 }
@@ -46,6 +48,7 @@ proof fn found_plans_pass(
   require pace_on(mountain, plan.nights, kept) == start and leads_up(mountain, start, stops)
   claim found.verdict(mountain) is :passes
 
+  // The kept nights lead to `start`, and the route goes on from there.
   same_nights_same_pace(mountain, plan.nights, found.nights, kept)
   a_route_is_nights(mountain, found.nights, kept, start, stops)
   passes_by_pace(mountain, found)
