@@ -23,6 +23,7 @@ The check:
 - Every night is checked against the one before it, and so is the first night at the observatory.
 - A missing night makes an itinerary incomplete.
 - The night that's marked is the first that breaks the policy.
+- The limit, or the count of rest nights, that's given for a bad night is exactly what it takes to mend that fault.
 - The earliest arrival can be reached within the policy by the listed stops, and no earlier day can.
 
 Approval:
@@ -34,14 +35,16 @@ Approval:
 - An itinerary's history says truly what was done, by whom and when. No entry is rewritten or dropped, except that a run of edits is one entry.
 - Nobody who has yet to arrive holds an approval that today's stops and policy wouldn't allow.
 - Once a visit is over, nobody can change its itinerary.
+- No date can be set in the past.
 
 ## Other rules
-- "Today" is the date at the observatory, whose time zone the manager picks.
+- "Today" is the date at the observatory, whose time zone the manager picks. A new zone applies at once, so near midnight it can end a visit, or reopen one that has just ended.
 - A night has the date of its evening. The arrival day is the date of the first night at the observatory.
 - An itinerary can be saved while it's incomplete or breaks the policy. One that passes goes to the manager with no further step.
-- No date can be set in the past. A visitor who is on the way can still correct where they slept.
+- A visitor who is on the way can still correct where they slept.
 - Saving an itinerary without changing it isn't an edit.
 - A night at a stop that has been taken off the list is a missing night.
+- A night that's both too high and skips a rest is blamed for the rest first.
 - The night after a missing one isn't checked. Later ones are, as if the visitor were rested, so an itinerary can be incomplete and also have a night marked.
 - The earliest arrival is counted from the itinerary's own first night, and keeps the nights that have passed. The planner offers no route that would move the arrival to a day that has passed.
 - A manager can send an itinerary back with a note, which also removes any approval. The visitor's next edit asks again.

@@ -13,30 +13,56 @@ That needs Node 22.15 or later. Open http://127.0.0.1:8081, sign in, and press "
 `stet prove --thorough` and `stet test --thorough --scripts` check it. After changing a saved type, run `stet accept`.
 
 ## What's proved
-The proofs are about calls that return, and take Stet's store on trust.
+The proofs are about calls that return. They take Stet's store on trust, and that it says truly who is calling and when.
 
-Of every change that the server can make (src/state.stet):
+Of every change that the server can make, now or by a mutation that's added later (src/state.stet):
 - Any edit removes approval.
 - An itinerary is only approved if it's complete and meets the policy as it is then.
 - Only a manager approves or sends back, and never their own itinerary.
+- A decision isn't undone while the plan stays, unless it's an approval that the stops or the policy no longer allow and the visitor has yet to arrive.
 - Only a manager changes the stops or the policy, and afterward nobody who has yet to arrive holds an approval that they don't allow.
-- Only its visitor registers, edits or cancels an itinerary, and nobody can once the visit is over.
-- Every change to an itinerary gives it a new revision. The lookup that decisions use refuses any revision but the saved one. That each decision uses it, and that the page sends the revision which the manager read, is only tested.
+- Only its visitor registers, edits or cancels an itinerary, and nobody but they or a manager changes it in any way. Nobody can once the visit is over.
+- No first night, arrival or last night is moved to a day that has passed.
+- Each change to an itinerary raises its revision, and puts an entry in its history that says what was done, by whom and when. No entry is rewritten or dropped, except an edit by the next edit.
 
-Of the check (share/):
-- A night is blamed exactly when it's too high after the night before, or skips a rest that's due. The night after a missing one isn't judged. Which reason is given is only tested.
+Those rules are also checked on every change. They don't cover rows that another release saved. What they mean by today, arrived and losing an approval has claims of its own (share/mountain.stet, src/itinerary.stet).
+
+Of decisions (src/approvals.stet, src/itineraries.stet):
+- An itinerary is shown with the revision that its plan belongs to.
+- Approving and sending back succeed exactly when a manager names the saved revision of someone else's itinerary, for a visit that isn't over. To be approved it also has to pass, or be approved already. Each changes that itinerary alone, and leaves its plan as it was.
+- So if a visitor edits after a manager has opened an itinerary, neither decision succeeds on what was opened. That the page sends the revision which the manager read is only tested. A new mutation that decides would need these claims too, since the rules can't see a request.
+
+Of the check (share/ascent.stet, share/plan.stet):
+- A night is blamed exactly when it's too high after the night before, or skips a rest that's due. The night after a missing one isn't judged.
+- The reason is right, and so is its figure. After the same earlier nights, a night that's too high would pass at the limit and at nothing above it. A rest that's due ends after just the nights that it asks for, though the climb may then be too high.
 - An itinerary is incomplete exactly when a night has no listed stop.
-- The night that's picked for marking is the first that's blamed.
-- The search for the fastest way up gives a route by listed stops on which no night is at fault, and no such route is shorter. It finds one whenever there is one within 30 nights. Turning that route into a plan and a date is only tested, against trying every plan on small mountains.
+- The night that's picked for marking is the first that's blamed (site/src/nights.stet). Drawing it, and putting its reason in words, is only tested.
+- A plan's nights are on consecutive dates from its first, and its arrival and departure follow from them.
 
-Of privacy (src/access.stet):
-- Apart from the server's rules, only one function can look inside a saved itinerary, and it does so just for its visitor or a manager. That each export passes it the real caller, and that no reply hints at someone else's itinerary, is only tested.
+Of the earliest arrival (share/fastest.stet):
+- It comes with a plan that passes the check, sets off on the same day and keeps the nights that have passed. No other such plan arrives sooner, and if there's any within 30 nights, one is found.
+- It's never a day that has passed, unless the planned arrival is too.
+- "Fix from night N" likewise gives the shortest passing plan that keeps the nights before N. Picking N is only tested.
+
+Of who is expected (src/expected.stet):
+- Each day lists just those who are between their first night and the day that they leave, and counts as expected just the approved ones.
+- Each is rightly said to be on the way, arriving, staying or leaving, and any stop that's shown is their plan's for that night. That a stop is shown when there is one, with which name and altitude, and that nobody is listed twice, is only tested.
+
+Of privacy (src/access.stet, src/privacy.stet):
+- Apart from the server's rules, only one function can look inside a saved itinerary, and it does so just for its visitor or a manager.
+- A visitor's list has all of their own itineraries, and no others.
+- When a visitor opens, edits, cancels or tries to decide on an itinerary, or asks for a manager's lists, the reply or the refusal is the same whatever someone else's itinerary holds, and whether or not it exists. For their own list, registering, and looking up an email address, that's only tested. Nothing checks how long a reply takes.
+
+## What's checked at run time
+That only a manager sets someone else's name is checked on every change. The limits on what's entered, such as 30 stops or 90 nights on site, are checked as each request is read.
 
 ## What's only tested
-Everything on the page, who is expected each day, the arithmetic of dates and the refusal of past ones, mail, accounts, and that a fair request succeeds. The tests run the real page against the real server, with stale screens, races, lost replies and restarts.
+Everything else on the page, mail, accounts, the time zones' offsets, the limit of 20 visits, the preview of a policy's withdrawals, and that a fair registration, edit, cancellation or change of policy succeeds and saves what was sent.
+
+The tests run the real page against the real server, with stale screens, races, lost replies and restarts. Each race is tried in only about a dozen orders. src/expected.tests plays drawn histories of edits, decisions, new policies and passing days, and after each step compares the server's rosters and lists with a plain model's.
 
 ## Where things are
-- share/ has the policy, the check and the search, which both sides may use. Start at ascent.stet.
+- share/ has the policy, the check and the search, which both sides may use. Start at ascent.stet. share/proofs/ has the search's lemmas.
 - src/ is the server, and src/scenes/ has the tests that go through the page.
 - site/ is the page, which starts in site/src/app.stet.
 

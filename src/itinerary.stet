@@ -19,7 +19,7 @@ pub data Itinerary {
 
 pub fn Itinerary.is_approved(self) -> Bool { @decision is :approved(_) }
 
-// `State.rules` asks the same questions as the mutations do, so a slip in an answer would fool
+// `State.rules` asks some of the same questions as the mutations, so a slip in an answer would fool
 // both. Each therefore has a claim, which counts nights and uses none of a Plan's dates.
 pub spec fn nights_behind(plan: Plan, today: Date) -> Int {
   time.days_between(plan.first_night, today)
