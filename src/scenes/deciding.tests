@@ -1,11 +1,12 @@
 // A manager decides on itineraries, through the page.
-import test_tabs { css }
+import test_tabs { BrowserTab, css }
 import server/scenarios { wait }
 import ../../share/examples { leh, plan_by }
-import ../account { joined }
+import ../account { joined, sign_in_by_form, signed_in }
 import ../approvals { approved }
 import ../itineraries { fetched, registered, replan }
 import ../main { play }
+import ../people { invited }
 import ../setup { open_site }
 
 with scenarios, test_tabs
@@ -49,6 +50,49 @@ test "an edit that appears while the manager is reading stops their first press"
     tab.click("Approve")
     expect fetched(ann, id).status is :approved
   })
+}
+
+test "an edit that arrives after Back isn't approved unread" {
+  play(() => {
+    (dolma, ann) = (open_site(), joined("Ann"))
+    id = registered(ann)
+    tab = dolma.open_tab("/itineraries/{id}")
+    tab.click("Expected")
+    replan(ann, id, plan_by(from: 11))
+    tab.set_network(:offline)
+    tab.back()
+    expect tab.texts(css(".planned dt + dd")) == ["Mon, Mar 15, 2027"]
+
+    tab.set_network(:ok)
+    wait(20s)
+    try_to_approve(tab)
+    expect fetched(ann, id).status is :awaiting
+  })
+}
+
+test "an edit that arrives while the manager signs in again isn't approved unread" {
+  play(() => {
+    (_, ann, (_, pema_id)) = (open_site(), joined("Ann"), invited("pema", :manager))
+    id = registered(ann)
+    tab = signed_in("pema").open_tab("/itineraries/{id}")
+    end_sessions(pema_id)
+    replan(ann, id, plan_by(from: 11))
+    sign_in_by_form(tab, "pema", "a-password")
+    wait(15s)
+    try_to_approve(tab)
+    expect fetched(ann, id).status is :awaiting
+  })
+}
+
+pub fn try_to_approve(tab: BrowserTab) {
+  if tab.is_visible("Approve") and tab.is_enabled("Approve") { tab.click("Approve") }
+}
+
+// This waits for their open tabs to find out.
+pub fn end_sessions(user_id: Str) {
+  admin = signed_in("admin")
+  for is_disabled in [true, false] { admin.send(Server.people.set_disabled(user_id, is_disabled)) }
+  wait(40s)
 }
 
 test "an edit that overtakes a slow approval isn't approved" {
