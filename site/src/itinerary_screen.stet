@@ -2,10 +2,11 @@
 import calls
 import locale
 import router
+import time { Date }
 import widgets/dialog
 import ../../src/itineraries { HistoryEntry, ShownItinerary }
 import ../../src/setup
-import ./decision { DecisionButtons }
+import ./decision { AsLastRead, DecisionButtons }
 import ./layout { Shell }
 import ./nights
 import ./outlook { Arrivals, NightRow, Place, StatusBadge, Verdict }
@@ -16,31 +17,38 @@ view ItineraryScreen(id: Text) at "/itineraries/{id}" in Shell {
   live itinerary = await Server.itineraries.one(id)
   live email = await Server.itineraries.visitor_email(id)
   live today = await Server.setup.today()
-  live plan = @itinerary.plan
-  live route = nights.of(@plan, @itinerary.mountain)
 
   <title>"{@itinerary.visitor}'s itinerary"</title>
+  <AsLastRead itinerary={@itinerary}>
+    <Details itinerary={@itinerary} email={@email} today={@today}/>
+  </AsLastRead>
+}
+
+view Details(itinerary: ShownItinerary, email: Str, today: Date) {
+  live plan = itinerary.plan
+  live route = nights.of(@plan, itinerary.mountain)
+
   <header>
     <hgroup>
-      <h1>"{@itinerary.visitor} " <StatusBadge status={@itinerary.status}/></h1>
-      <p class="email">{@email}</p>
+      <h1>"{itinerary.visitor} " <StatusBadge status={itinerary.status}/></h1>
+      <p class="email">{email}</p>
       <p>
         if not @plan.purpose.is_blank() { "{@plan.purpose} · " }
         "{wording.nights(@plan.nights_on_site)} on site, leaving {wording.day(@plan.departure())}"
       </p>
     </hgroup>
-    if @itinerary.may_change { <VisitorButtons itinerary={@itinerary}/> }
-    if @itinerary.may_decide { <DecisionButtons itinerary={@itinerary}/> }
+    if itinerary.may_change { <VisitorButtons itinerary={itinerary}/> }
+    if itinerary.may_decide { <DecisionButtons itinerary={itinerary}/> }
   </header>
-  if @itinerary.history.last() is some(latest) { <Notice latest={latest}/> }
+  if itinerary.history.last() is some(latest) { <Notice latest={latest}/> }
   <Verdict nights={@route}/>
   <div class="workbench">
     <div class="stack">
       <section class="card stack">
         <Profile nights={@route}/>
-        <Arrivals plan={@plan} mountain={@itinerary.mountain} today={@today}/>
+        <Arrivals plan={@plan} mountain={itinerary.mountain} today={today}/>
       </section>
-      <History entries={@itinerary.history}/>
+      <History entries={itinerary.history}/>
     </div>
     <section class="card stack">
       <h2>"Night by night"</h2>

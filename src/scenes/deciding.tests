@@ -4,7 +4,7 @@ import server/scenarios { wait }
 import ../../share/examples { leh, plan_by }
 import ../account { joined, sign_in_by_form, signed_in }
 import ../approvals { approved }
-import ../itineraries { fetched, registered, replan }
+import ../itineraries { fetched, registered, replan, seen_by }
 import ../main { play }
 import ../people { invited }
 import ../setup { open_site }
@@ -36,17 +36,62 @@ test "itineraries are in piles, with whoever sets off first on top" {
   })
 }
 
-test "an edit that appears while the manager is reading stops their first press" {
+test "an edit that's made while the manager is reading has to be opened before a decision" {
   play(() => {
     (dolma, ann) = (open_site(), joined("Ann"))
     id = registered(ann, if each(true, false) { plan_by() } else { plan_by([leh]) })
-    tab = dolma.open_tab("/itineraries/{id}")
+    (tab, own_tab) = (dolma.open_tab("/itineraries/{id}"), ann.open_tab("/itineraries/{id}"))
     replan(ann, id, plan_by(from: 11))
     wait(15s)
-    expect tab.texts(css(".planned dt + dd")) == ["Tue, Mar 16, 2027"]
+    expect tab.is_visible("Ann has edited this itinerary since you opened it.")
+    expect not tab.is_visible("Approve") and not tab.is_visible("Send back…")
+    expect own_tab.texts(css(".planned dt + dd")) == ["Tue, Mar 16, 2027"]
 
+    tab.click("Read the new version")
+    expect tab.texts(css(".planned dt + dd")) == ["Tue, Mar 16, 2027"]
     tab.click("Approve")
-    expect tab.has_text(css("body"), "has changed since") and fetched(ann, id).status is :awaiting
+    expect fetched(ann, id).status is :approved
+  })
+}
+
+test "an edit is noticed though the browser can't store anything" {
+  play(() => {
+    (dolma, ann) = (open_site(), joined("Ann"))
+    id = registered(ann)
+    tab = dolma.open_tab("/approvals")
+    tab.set_storage_full(true)
+    tab.click("Ann")
+    replan(ann, id, plan_by(from: 11))
+    wait(15s)
+    expect not tab.is_visible("Approve")
+    tab.click("Read the new version")
+    tab.click("Approve")
+    expect fetched(ann, id).status is :approved
+  })
+}
+
+test "a note that was being written when an edit came isn't sent, and isn't lost" {
+  play(() => {
+    (dolma, ann) = (open_site(), joined("Ann"))
+    id = registered(ann)
+    tab = dolma.open_tab("/itineraries/{id}")
+    tab.click("Send back…")
+    tab.type("What should Ann change?", "Nyoma is full.")
+    replan(ann, id, plan_by(from: 11))
+    wait(15s)
+    expect tab.has_text(css("body"), "Nyoma is full.") and not tab.is_visible("Send back")
+  })
+}
+
+test "another manager's decision stops the first press" {
+  play(() => {
+    (dolma, ann) = (open_site(), joined("Ann"))
+    id = registered(ann)
+    tab = dolma.open_tab("/itineraries/{id}")
+    signed_in("admin").send(Server.approvals.send_back(seen_by(dolma, id), "The road is shut."))
+    wait(15s)
+    tab.click("Approve")
+    expect tab.has_text(css("body"), "has changed since") and fetched(ann, id).status is :sent_back
     tab.click("Approve")
     expect fetched(ann, id).status is :approved
   })
