@@ -60,6 +60,19 @@ test "with a fixed arrival, the first night moves to make room" {
   })
 }
 
+test "a fixed arrival that's too soon isn't called possible" {
+  play(() => {
+    (_, ann) = (open_site(), joined("Ann"))
+    tab = start_planning(ann)
+    tab.type("Or must arrive on", "2027-03-04")
+    tab.click("Use the fastest route")
+    expect tab.value("First night") == "2027-02-27"
+
+    // It's March 1, and the way up takes five nights.
+    expect tab.texts(css(".earliest dt + dd")) == ["Sat, Mar 6, 2027"]
+  })
+}
+
 test "a date that has passed is explained, and an incomplete itinerary is saved once" {
   play(() => {
     (_, ann) = (open_site(), joined("Ann"))
