@@ -73,6 +73,25 @@ test "a fixed arrival that's too soon isn't called possible" {
   })
 }
 
+test "whatever first night is typed, only a visitor who has set off gets credit for past nights" {
+  play(() => {
+    (_, ann) = (open_site(), joined("Ann"))
+    id = registered(ann, plan_by(from: 4))
+    wait(24h * 5)
+    (is_editing, has_route) = (each(false, true), each(false, true))
+    tab = ann.open_tab(if is_editing { "/itineraries/{id}/edit" } else { "/itineraries/new" })
+    if has_route and not is_editing { tab.click("Use the fastest route") }
+    if is_editing and not has_route { tab.type("Stop for night 5", "Choose a stop…") }
+
+    // It's March 6, and the way up takes five nights.
+    for typed in 1..=8 {
+      tab.type("First night", "{march(typed)}")
+      sets_off = if is_editing and typed == 4 { 4 } else { max(typed, 6) }
+      expect tab.texts(css(".earliest dt + dd")).any(it => it.contains("Mar {sets_off + 5},"))
+    }
+  })
+}
+
 test "a date that has passed is explained, and an incomplete itinerary is saved once" {
   play(() => {
     (_, ann) = (open_site(), joined("Ann"))
