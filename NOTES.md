@@ -46,7 +46,7 @@ Approval:
 - A night at a stop that has been taken off the list is a missing night.
 - A night that's both too high and skips a rest is blamed for the rest first.
 - The night after a missing one isn't checked. Later ones are, as if the visitor were rested, so an itinerary can be incomplete and also have a night marked.
-- The earliest arrival is counted from the itinerary's own first night, and keeps the nights that have passed. The planner offers no route that would move the arrival to a day that has passed.
+- The earliest arrival is counted from the itinerary's own first night, and keeps the nights that have passed. If a form's first night has passed and isn't the saved one, it's counted from today. The planner offers no route that would move the arrival to a day that has passed.
 - If an itinerary is edited after a manager has opened it, that tab says so in its place until they ask for the new version. A new tab starts with the latest.
 - A manager can send an itinerary back with a note, which also removes any approval. The visitor's next edit asks again.
 - A withdrawn approval doesn't return if the policy is changed back.

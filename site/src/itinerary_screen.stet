@@ -46,7 +46,7 @@ view Details(itinerary: ShownItinerary, email: Str, today: Date) {
     <div class="stack">
       <section class="card stack">
         <Profile nights={@route}/>
-        <Arrivals plan={@plan} mountain={itinerary.mountain} today={today}/>
+        <Arrivals plan={@plan} start={@plan} mountain={itinerary.mountain} today={today}/>
       </section>
       <History entries={itinerary.history}/>
     </div>

@@ -39,20 +39,22 @@ pub view Verdict(nights: List<Night>) {
   </div>
 }
 
-pub view Arrivals(plan: Plan, mountain: Mountain, today: Date) {
+// The earliest arrival is counted from `start`, which is the plan itself once that's saved.
+pub view Arrivals(plan: Plan, start: Plan, mountain: Mountain, today: Date) {
   <dl class="arrivals">
     <div class="planned">
       <dt>"Planned arrival"</dt>
       <dd>{wording.day_and_year(plan.arrival())}</dd>
       <dd>"After {wording.nights(plan.nights.size)} on the way"</dd>
     </div>
-    if plan.arrival() >= today {
+    if start.arrival() >= today {
       <div class="earliest">
         <dt>"Earliest possible arrival"</dt>
-        if fastest.earliest(mountain, plan, today) is some(best) {
+        if fastest.earliest(mountain, start, today) is some(best) {
           <dd>{wording.day_and_year(best.arrival())}</dd>
+          <dd>"With a first night on {wording.day(best.first_night)}"</dd>
           <dd>{nights.of(best, mountain).map(night => night.place).join(" → ")}</dd>
-        } else if plan.first_night < today {
+        } else if start.first_night < today {
           <dd>"None"</dd>
           <dd>"No route within the policy follows from the nights that have passed."</dd>
         } else {

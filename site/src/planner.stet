@@ -11,8 +11,8 @@ import ./outlook { Arrivals, NightRow, Place, Verdict }
 import ./profile { Profile }
 import ./wording { meters }
 
-// `children` has the form's buttons.
-pub view Planner(edit draft: Draft<Plan>, mountain: Mountain, today: Date, children: view()) {
+// `saved` is none for a new visit, and `children` has the form's buttons.
+pub view Planner(edit draft: Draft<Plan>, saved: Plan?, mountain: Mountain, today: Date, children: view()) {
   // The check needs only the nights, so it doesn't wait for the other fields.
   live plan = Plan {
     first_night: @draft.first_night.value() else today,
@@ -21,6 +21,7 @@ pub view Planner(edit draft: Draft<Plan>, mountain: Mountain, today: Date, child
   }
 
   live route = nights.of(@plan, mountain)
+  live start = @plan.within_reach(saved, today)
 
   <div class="workbench">
     <div class="stack">
@@ -47,7 +48,7 @@ pub view Planner(edit draft: Draft<Plan>, mountain: Mountain, today: Date, child
             <Icon name={icons.plus}/>"Add a night"
           </button>
           <Suggestions
-            plan={@plan}
+            plan={@start}
             mountain={mountain}
             today={today}
             on.pick={@draft.nights.set(value)}
@@ -59,7 +60,7 @@ pub view Planner(edit draft: Draft<Plan>, mountain: Mountain, today: Date, child
       <Verdict nights={@route}/>
       <section class="card stack">
         <Profile nights={@route}/>
-        <Arrivals plan={@plan} mountain={mountain} today={today}/>
+        <Arrivals plan={@plan} start={@start} mountain={mountain} today={today}/>
       </section>
       children()
     </aside>

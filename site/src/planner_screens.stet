@@ -32,7 +32,7 @@ view NewItinerary() at "/itineraries/new" in Shell {
         router.replace("/itineraries/{id}")
       }
     >
-      <Planner draft={edit @draft} mountain={mountain} today={@today}>
+      <Planner draft={edit @draft} saved={none} mountain={mountain} today={@today}>
         <div class="row">
           <button class="primary">"Register"</button>
           <button type="button" on.click={router.return_to("/itineraries")}>"Cancel"</button>
@@ -60,7 +60,7 @@ view EditItinerary(id: Text) at "/itineraries/{id}/edit" in Shell {
       router.return_to("/itineraries/{id}")
     }
   >
-    <Planner draft={edit @draft} mountain={@itinerary.mountain} today={@today}>
+    <Planner draft={edit @draft} saved={@itinerary.plan} mountain={@itinerary.mountain} today={@today}>
       if @itinerary.status is :approved {
         <p class="alert warning">"This itinerary is approved. Saving any change removes that."</p>
       }

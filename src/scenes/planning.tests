@@ -70,6 +70,7 @@ test "a fixed arrival that's too soon isn't called possible" {
 
     // It's March 1, and the way up takes five nights.
     expect tab.texts(css(".earliest dt + dd")) == ["Sat, Mar 6, 2027"]
+    expect tab.is_visible("With a first night on Mon, Mar 1")
   })
 }
 
