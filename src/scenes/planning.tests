@@ -172,3 +172,18 @@ test "someone who has arrived can still fix a night, if that leaves their arriva
     expect fetched(ann, id).plan == plan_by(from: 1)
   })
 }
+
+test "a fix isn't offered for a night that has been spent too high" {
+  play(() => {
+    (_, ann) = (open_site(), joined("Ann"))
+    id = registered(ann, plan_by([leh, nyoma, nyoma, nyoma, nyoma], from: 1))
+    wait(24h)
+    tab = ann.open_tab("/itineraries/{id}/edit")
+    expect tab.is_visible("Fix from night 2")
+
+    wait(24h)
+    tab.reload()
+    expect tab.is_visible("No route within the policy follows from the nights that have passed.")
+    expect not tab.is_visible("Fix from night 2")
+  })
+}
