@@ -187,3 +187,29 @@ test "a fix isn't offered for a night that has been spent too high" {
     expect not tab.is_visible("Fix from night 2")
   })
 }
+
+type Choice = Int where 0 <= it <= 6  // A stop's id, or 0 for none.
+type DaysGone = Int where 0 <= it <= 6
+
+test "no suggestion changes a stop at which the visitor has slept" (
+  later: [Choice; 4],
+  gone: DaysGone,
+) {
+  set_time_limit(2m)
+  play(() => {
+    (_, ann) = (open_site(), joined("Ann"))
+    entered = [some(leh)] + later.map(it => if it == 0 { none } else { some(Int(it)) })
+    id = registered(ann, plan_by(entered, from: 1))
+    wait(24h * gone)
+    tab = ann.open_tab("/itineraries/{id}/edit")
+    suggestion = tab.texts(css(".nights + .row button")).get(each(1, 2)) else return
+    tab.click(suggestion)
+    tab.click("Save")
+
+    saved = fetched(ann, id)
+    expect saved.status is :awaiting
+    for i, stop in entered {
+      if i < gone and stop is not none { expect saved.plan.nights.get(i) == some(stop) }
+    }
+  })
+}
