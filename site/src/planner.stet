@@ -133,7 +133,8 @@ view Suggestions(plan: Plan, mountain: Mountain, today: Date, on.pick: Nights) {
 
   if @first_problem > 0
       and fastest.finish(mountain, plan, @first_problem) is some(mended)
-      and is_in_time(mended, plan, today) {
+      and is_in_time(mended, plan, today)
+      and keeps_spent_nights(mended, plan, today) {
     <button
       type="button"
       data-tip="Keep the nights before it, and go on by the fastest way"
@@ -149,6 +150,17 @@ view Suggestions(plan: Plan, mountain: Mountain, today: Date, on.pick: Nights) {
       <Icon name={icons.route}/>"Use the fastest route"
     </button>
   }
+}
+
+// Only the visitor knows where they slept. A fix may fill a gap, but mustn't replace what they said.
+fn keeps_spent_nights(suggested: Plan, plan: Plan, today: Date) -> Bool {
+  for i, stop in plan.nights {
+    if plan.date_of(i) < today and stop is not none and suggested.nights.get(i) != some(stop) {
+      return false
+    }
+  }
+
+  true
 }
 
 // The server refuses to move an arrival to a day that has passed.
