@@ -1,4 +1,4 @@
-import server/scenarios { checkpoint, last_as_reply, wait }
+import server/scenarios { checkpoint, last_as_reply, set_peer, wait }
 import ../share/examples { chumathang, leh, plan_by, village }
 import ./account { joined }
 import ./approvals { approved }
@@ -21,6 +21,21 @@ test "a visitor is mailed each decision on their own itinerary, and no other" wi
     expect_mail(since, 3, "was sent back")
     expect_mail(since, 3, "https://app.example/itineraries/{id}")
     expect since.outgoing_calls("MAIL bo@example.com").is_empty()
+  })
+}
+
+test "an approval that the relay held up isn't mailed once it has been taken back" with scenarios {
+  play(() => {
+    (dolma, ann) = (open_site(), joined("ann"))
+    set_peer("smtp", :down)
+    id = approved(dolma, ann)
+    wait(30m)
+
+    since = checkpoint()
+    set_peer("smtp", :ok)
+    dolma.send(Server.approvals.send_back(seen_by(dolma, id), "The road is shut."))
+    wait(30m)
+    expect last_as_reply(since.outgoing_calls("MAIL ann@example.com")).body.contains("sent back")
   })
 }
 
