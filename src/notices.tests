@@ -1,8 +1,11 @@
-import server/scenarios { checkpoint, last_as_reply, set_peer, wait }
-import ../share/examples { chumathang, leh, plan_by, village }
+import calls { Seen }
+import server/scenarios { TestClient, checkpoint, last_as_reply, set_peer, wait }
+import ../share/examples { chumathang, hanle, leh, plan_by, village }
+import ../share/mountain { Mountain }
+import ../share/plan { Plan }
 import ./account { joined }
 import ./approvals { approved }
-import ./itineraries { seen_by }
+import ./itineraries { fetched, registered, replan, seen_by }
 import ./main { play }
 import ./setup { open_site, set_mountain, without_nyoma }
 
@@ -43,4 +46,80 @@ fn expect_mail(since: scenarios.Checkpoint, count: Int, in_latest: Str) {
   wait(20s)
   sent = since.outgoing_calls("MAIL ann@example.com")
   expect sent.size == count and last_as_reply(sent).body.contains(in_latest)
+}
+
+// ## A relay that comes and goes
+
+type Act = approve | send_back | withdraw | edit_plan | cancel
+type Visit = first | second
+
+// An act on one of Ann's two visits, and whether the relay is up for the half hour that follows.
+data Step { act: Act, visit: Visit, is_relay_up: Bool }
+
+// `news` is the words of the mail that would be true now, if any would.
+data Standing { id: Text, news: Text? = none, was_mailed: Bool = false }
+
+fn tell_of(edit standing: Standing, take news: Text?) {
+  standing = Standing { id: standing.id, news }
+}
+
+// Only the first visit goes by Nyoma.
+fn plan_for(visit: Visit) -> Plan {
+  if visit is :first { plan_by() } else { plan_by([leh, leh, leh, chumathang, village]) }
+}
+
+fn take_step(edit standings: List<Standing>, dolma: TestClient, ann: TestClient, step: Step) {
+  edit standing = standings[Int(step.visit)]
+  saved = fetched(ann, standing.id)
+  match step.act {
+    :approve => {
+      dolma.send(Server.approvals.approve(Seen.of(saved.version)))
+      if saved.status is not :approved { tell_of(edit standing, "was approved") }
+    }
+    :send_back => {
+      dolma.send(Server.approvals.send_back(Seen.of(saved.version), "No."))
+      tell_of(edit standing, "was sent back")
+    }
+    :withdraw => {
+      shut = saved.plan.nights.last() else panic("both plans have nights")
+      set_mountain(dolma, Mountain { ..hanle(), stops: hanle().stops.filter(it => shut != it.id) })
+      set_mountain(dolma, hanle())
+      if saved.status is :approved { tell_of(edit standing, "lost its approval") }
+    }
+    :edit_plan => {
+      replan(ann, standing.id, Plan { ..saved.plan, nights_on_site: saved.plan.nights_on_site + 1 })
+      tell_of(edit standing, none)
+    }
+    :cancel => {
+      ann.send(Server.itineraries.cancel(Seen.of(saved.version)))
+      standing = Standing { id: registered(ann, plan_for(step.visit)) }
+    }
+  }
+}
+
+test "each mail is true when it's sent, and the latest decision is always mailed" (steps: [Step; 8])
+    with scenarios {
+  set_time_limit(2m)
+  play(() => {
+    (dolma, ann) = (open_site(), joined("ann"))
+    var standings = Visit.all.map(visit => Standing { id: registered(ann, plan_for(visit)) })
+    for i, step in steps {
+      since = checkpoint()
+      take_step(edit standings, dolma, ann, step)
+      is_relay_up = step.is_relay_up or i == steps.size - 1
+      set_peer("smtp", if is_relay_up { :ok } else { :down }, optional: true)
+      wait(30m)
+      for sent in since.outgoing_calls("MAIL ann@example.com") {
+        at = standings.find_where(it => sent.body.contains(it.id))
+        expect at is some(visit)
+          and standings[visit].news is some(news)
+          and sent.body.contains(news)
+        standings[at else panic("it was found")].was_mailed = true
+      }
+
+      set_peer("smtp", :down, optional: true)
+    }
+
+    expect standings.all(it => it.was_mailed == (it.news is not none))
+  })
 }
