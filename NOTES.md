@@ -53,6 +53,6 @@ Approval:
 - After its arrival day, an approved itinerary is shown against the stops and the policy that it was approved under.
 - Only approved visitors are counted as expected. The others are listed apart.
 - A visit is over the day after its last night on site. Until then its visitor can cancel it, which deletes it.
-- A visitor is mailed when their itinerary is approved, sent back, or loses its approval to a change of stops or policy. Managers aren't mailed.
+- A visitor is mailed when their itinerary is approved, sent back, or loses its approval to a change of stops or policy. A mail that hasn't gone yet is dropped if the itinerary changes again. Managers aren't mailed.
 - Disabling an account leaves its itineraries as they are.
 - There can be 30 stops. A visit has up to 30 nights on the way and 90 on site, and a visitor can have 20 visits ahead.

@@ -9,6 +9,7 @@ import ../share/status { Happening, Status }
 import ./access { Found }
 import ./account
 import ./itinerary { Event, Itinerary }
+import ./notices
 import ./state { database, State, row_for }
 
 // The page sends this back with a decision, to say which version the person was reading.
@@ -147,6 +148,7 @@ export mutation update(
   happening = if itinerary.is_approved() { Happening.unapproved } else { Happening.edited }
   itinerary.plan = plan
   itinerary.record(:undecided, Event { happening, user_id: user.id, at: tx.now })
+  notices.drop_unsent(edit tx, id)
   db.itineraries.put(id, row_for(user.id, itinerary))
   plan
 }
@@ -162,6 +164,7 @@ export mutation cancel(user: User, edit db: State, edit tx: Tx, seen: Seen<Versi
 
   found = access.itinerary(db, user, seen.value.id, :change, tx.now)
   seen.check_unchanged(Version { id: found.id, revision: found.itinerary.revision })
+  notices.drop_unsent(edit tx, found.id)
   db.itineraries.remove(found.id)
 }
 

@@ -28,11 +28,17 @@ Notices is jobs.Queue {
   Value = Notice
 }
 
-// The mail is only sent if this change is saved.
+// The mail is only sent if this change is saved. A job's owner is its itinerary.
 pub fn tell(edit tx: Tx, found: Found, news: News) {
   arrival = found.itinerary.plan.arrival()
   notice = Notice { visitor_id: found.visitor_id, itinerary_id: found.id, arrival, news }
-  Notices {}.add(edit tx, found.visitor_id, notice)
+  drop_unsent(edit tx, found.id)
+  Notices {}.add(edit tx, found.id, notice)
+}
+
+// A mail can wait days for the relay, so call this at any change that would make it untrue.
+pub inline fn drop_unsent(edit tx: Tx, itinerary_id: Str) {
+  Notices {}.remove_for(edit tx, itinerary_id)
 }
 
 // Runs until the server stops. `account_mail.send_links` logs what's wrong with the settings.
@@ -41,7 +47,8 @@ pub fn send_all() {
   Notices {}.run_calls(database, :one_peer, job => send(mailer, site_url, job))
 }
 
-// Mail can come late or out of order, so each sends its reader to the page for the last word.
+// Mail can still be delayed after the relay has it, so each sends its reader to the page for the
+// last word.
 fn send(mailer: Mailer, site_url: Href, job: jobs.Job<Notice>) {
   notice = job.value
   visitor = database.members().get(notice.visitor_id) else return
