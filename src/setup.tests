@@ -81,3 +81,20 @@ test "an approval goes by the policy at that moment, and not the one that was on
       and e.message.contains("breaks the policy")
   })
 }
+
+test "a new time zone doesn't reopen a visit that's over" {
+  play(() => {
+    (dolma, ann) = (open_site(), joined("Ann"))
+    set_mountain(dolma, Mountain { ..hanle(), time_zone: :china })
+    id = approved(dolma, ann, plan_by(from: 1))
+
+    // Her last night was March 8. It's now 01:00 on the 9th in China, and 22:30 on the 8th in
+    // India.
+    wait(24h * 7 + 8h)
+    expect fetched(ann, id).status is :completed
+    _ = dolma.post_call(
+      Server.setup.save(Edit.of(dolma.send(Server.setup.current()), some(hanle())))
+    )
+    expect fetched(ann, id).status is :completed
+  })
+}
