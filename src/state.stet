@@ -87,6 +87,10 @@ pub State is saved_state.Stored {
     )
     proved require kept_mountain
 
+    // Otherwise a new time zone could reopen a visit that's over, or undo an arrival.
+    kept_date = tx.keeps_rule("the date never goes back", today >= before.today(tx.now))
+    proved require kept_date
+
     same_visitor = itineraries.all_changes(before.itineraries, (_, old_row, new_row) => {
       old_row is none or new_row is none or old_row?.owner == new_row?.owner
     })

@@ -2,6 +2,7 @@
 // would notice if a rule were weakened or removed. A bad change often breaks several rules, so each
 // test says which one has to refuse it.
 import ../share/examples { hanle, leh, march, plan_by }
+import ../share/mountain { TimeZone }
 import ../share/plan { Plan }
 import ../share/status { Happening }
 import ./itinerary { Decision, Event }
@@ -58,8 +59,10 @@ fn ruling(
   var after = copy before, tx = saved_state.fake_tx(user_id, march(day).start_of_day(), role.rank())
   make_edit(edit after)
   saved_state.run_rules(before, after, edit tx)
-  tx.broken_rule?.text() else allowed
+  ruling_in(tx)
 }
+
+fn ruling_in(tx: saved_state.Tx) -> Text { tx.broken_rule?.text() else allowed }
 
 fn replacing(
   user_id: Str,
@@ -85,6 +88,22 @@ test "only a manager can change the stops or the policy" {
   expect ruling("ann", db => { db.mountain = higher })
     == "only a manager can change the stops or the policy"
 }
+
+test "the date never goes back" {
+  // It's March 2 in China from 16:00 UTC, and in India from 18:30.
+  for (from, to, hour, answer) in [
+    (TimeZone.china, TimeZone.india, 15, allowed),
+    (TimeZone.china, TimeZone.india, 17, "the date never goes back"),
+    (TimeZone.china, TimeZone.india, 19, allowed),
+    (TimeZone.india, TimeZone.china, 17, allowed),
+  ] {
+    var tx = saved_state.fake_tx("dolma", march(1).start_of_day() + 1h * hour, Role.manager.rank())
+    saved_state.run_rules(in_zone(from), in_zone(to), edit tx)
+    expect ruling_in(tx) == answer
+  }
+}
+
+fn in_zone(time_zone: TimeZone) -> State { State { mountain: Mountain { ..hanle(), time_zone } } }
 
 test "an itinerary never changes hands" {
   expect ruling("ann", db => db.itineraries.put("1", Private("bo", pending)))
