@@ -35,10 +35,10 @@ Approval:
 - An itinerary's history says truly what was done, by whom and when. No entry is rewritten or dropped, except that a run of edits is one entry.
 - Nobody who has yet to arrive holds an approval that today's stops and policy wouldn't allow.
 - Once a visit is over, nobody can change its itinerary.
-- No date can be set in the past.
+- No date can be set in the past, and today's date never goes back.
 
 ## Other rules
-- "Today" is the date at the observatory, whose time zone the manager picks. A new zone applies at once, so near midnight it can end a visit, or reopen one that has just ended.
+- "Today" is the date at the observatory, whose time zone the manager picks. A new zone applies at once, so near midnight it can end a visit. One in which it's still yesterday is refused until midnight there.
 - A night has the date of its evening. The arrival day is the date of the first night at the observatory.
 - An itinerary can be saved while it's incomplete or breaks the policy. One that passes goes to the manager with no further step.
 - A visitor who is on the way can still correct where they slept. The planner may offer a stop for a past night that has none, but never replaces one that they entered.

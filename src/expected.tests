@@ -270,6 +270,11 @@ fn send_back(edit model: Model, people: People, i: Int) {
 
 // The manager's preview has to name just those who then lose their approval.
 fn set_site(edit model: Model, people: People, mountain: Mountain) {
+  if Model { ..model, mountain }.today() < model.today() {
+    expect set_mountain(people.manager, mountain) fails e and e.kind is :invalid
+    return
+  }
+
   previewed = people.manager.send(Server.setup.at_risk(mountain)).map(it => it.id)
   set_mountain(people.manager, mountain)
   model.mountain = mountain
@@ -355,6 +360,7 @@ test "who is expected, and where, agrees with a plain model" (steps: [Step; 30])
 }
 
 // Drawn histories seldom get here. It's 17:00 UTC on Bo's arrival day, so in China he has arrived.
+// Going back to India's time is then refused.
 test "a new time zone decides who has arrived, in the same save that changes the policy" {
   play_history([:pass_time(7), :set_site(:stricter_in_china), :set_site(:stricter)])
 }

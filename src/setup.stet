@@ -41,6 +41,10 @@ export mutation save(
 ) -> Mountain? {
   access.check_manager(user)
   mountain = change.over(db.mountain) else fail calls.invalid("Describe the observatory first.")
+  if mountain.today(tx.now) < db.today(tx.now) {
+    fail calls.invalid("It's still yesterday in that time zone. Choose it after midnight there.")
+  }
+
   for found in losing_approval(db, user, mountain, tx.now) {
     notices.tell(edit tx, found, :withdrawn)
   }

@@ -92,9 +92,11 @@ test "a new time zone doesn't reopen a visit that's over" {
     // India.
     wait(24h * 7 + 8h)
     expect fetched(ann, id).status is :completed
-    _ = dolma.post_call(
-      Server.setup.save(Edit.of(dolma.send(Server.setup.current()), some(hanle())))
-    )
+    expect set_mountain(dolma, hanle()) fails e and e.message.contains("still yesterday")
+    expect fetched(ann, id).status is :completed
+
+    wait(90m)
+    set_mountain(dolma, hanle())
     expect fetched(ann, id).status is :completed
   })
 }
