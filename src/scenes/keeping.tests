@@ -1,0 +1,74 @@
+// What's entered in a long form lasts until it's saved or canceled.
+import test_tabs { BrowserTab, css }
+import server/scenarios { wait }
+import ../../share/examples { chumathang, leh, plan_by, village }
+import ../../share/plan { Plan }
+import ../account { joined }
+import ../itineraries { fetched, registered }
+import ../main { play }
+import ../setup { open_site }
+
+with scenarios, test_tabs
+
+fn step_away(tab: BrowserTab) {
+  wait(2s)
+  if each(true, false) {
+    tab.click("Route")
+    tab.back()
+  } else {
+    tab.reload()
+  }
+
+  wait(2s)
+}
+
+test "a new itinerary's nights last through a look at the policy, or a reload" {
+  play(() => {
+    (_, ann) = (open_site(), joined("Ann"))
+    tab = ann.open_tab("/itineraries/new")
+    tab.type("First night", "2027-03-10")
+    tab.type("Nights on site", "3")
+    tab.click("Use the fastest route")
+    tab.type("Stop for night 5", "Hanle village, 4,300 m")
+    step_away(tab)
+    expect tab.count(css(".night select")) == 5
+
+    tab.click("Register")
+    expect ann.send(Server.itineraries.mine()).map(it => it.plan)
+      == [Plan { ..plan_by([leh, leh, leh, chumathang, village]), purpose: "" }]
+    tab.visit("/itineraries/new")
+    expect tab.count(css(".night select")) == 1
+  })
+}
+
+test "so do the changes to a saved itinerary" {
+  play(() => {
+    (_, ann) = (open_site(), joined("Ann"))
+    id = registered(ann)
+    tab = ann.open_tab("/itineraries/{id}/edit")
+    tab.click("Repeat night 2")
+    tab.type("Stop for night 6", "Hanle village, 4,300 m")
+    step_away(tab)
+    tab.click("Save")
+    expect fetched(ann, id).plan == plan_by([leh, leh, leh, leh, chumathang, village])
+  })
+}
+
+test "so do a manager's stops and policy" {
+  play(() => {
+    dolma = open_site()
+    tab = dolma.open_tab("/route/edit")
+    tab.type("Nightly climb (m)", "450")
+    tab.click("Add a stop")
+    tab.type("Name of stop 7", "Loma")
+    tab.type("Altitude of stop 7", "4150")
+    tab.click("Remove stop 1")
+    step_away(tab)
+    tab.click("Save")
+
+    saved = dolma.send(Server.setup.current()) else panic("the site is set up")
+    expect saved.policy.nightly_climb == 450
+    expect saved.stops.map(stop => stop.name)
+      == ["Leh", "Hanle village", "Delhi", "Chumathang", "Upshi", "Loma"]
+  })
+}
