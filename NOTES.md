@@ -42,6 +42,7 @@ Approval:
 - A night has the date of its evening. The arrival day is the date of the first night at the observatory.
 - An itinerary can be saved while it's incomplete or breaks the policy. One that passes goes to the manager with no further step.
 - A visitor who is on the way can still correct where they slept. The planner may offer a stop for a past night that has none, but never replaces one that they entered.
+- What's entered in the planner or the route's form stays in that browser, for that account, until it's saved or canceled.
 - Saving an itinerary without changing it isn't an edit.
 - A night at a stop that has been taken off the list is a missing night.
 - A night that's both too high and skips a rest is blamed for the rest first.

@@ -1,4 +1,5 @@
 // The forms that register an itinerary and edit one.
+import drafts
 import editing { Draft }
 import router
 import widgets/toasts
@@ -32,10 +33,11 @@ view NewItinerary() at "/itineraries/new" in Shell {
         router.replace("/itineraries/{id}")
       }
     >
+      <drafts.Autosave name="new itinerary"/>
       <Planner draft={edit @draft} saved={none} mountain={mountain} today={@today}>
         <div class="row">
           <button class="primary">"Register"</button>
-          <button type="button" on.click={router.return_to("/itineraries")}>"Cancel"</button>
+          <button type="button" on.click={form.reset(); router.return_to("/itineraries")}>"Cancel"</button>
         </div>
       </Planner>
     </form>
@@ -60,13 +62,14 @@ view EditItinerary(id: Text) at "/itineraries/{id}/edit" in Shell {
       router.return_to("/itineraries/{id}")
     }
   >
+    <drafts.Autosave name="itinerary"/>
     <Planner draft={edit @draft} saved={@itinerary.plan} mountain={@itinerary.mountain} today={@today}>
       if @itinerary.status is :approved {
         <p class="alert warning">"This itinerary is approved. Saving any change removes that."</p>
       }
       <div class="row">
         <button class="primary">"Save"</button>
-        <button type="button" on.click={router.return_to("/itineraries/{id}")}>"Cancel"</button>
+        <button type="button" on.click={form.reset(); router.return_to("/itineraries/{id}")}>"Cancel"</button>
       </div>
     </Planner>
   </form>

@@ -1,4 +1,5 @@
 // Where a manager describes the observatory, sets the policy and lists the stops.
+import drafts
 import editing { Draft }
 import icons { Icon }
 import router
@@ -28,6 +29,7 @@ view RouteEditor() at "/route/edit" in Shell {
     }
   >
     <div class="stack">
+      <drafts.Autosave name="route"/>
       <section class="card stack">
         <h2>"The observatory"</h2>
         <div class="fields">
@@ -62,7 +64,7 @@ view RouteEditor() at "/route/edit" in Shell {
       }
       <div class="row">
         <button class="primary">"Save"</button>
-        <button type="button" on.click={router.push("/route")}>"Cancel"</button>
+        <button type="button" on.click={form.reset(); router.push("/route")}>"Cancel"</button>
       </div>
     </aside>
   </form>

@@ -72,3 +72,36 @@ test "so do a manager's stops and policy" {
       == ["Leh", "Hanle village", "Delhi", "Chumathang", "Upshi", "Loma"]
   })
 }
+
+test "Cancel throws away what was entered" {
+  play(() => {
+    dolma = open_site()
+    (address, add_a_row) = each(
+      ("/itineraries/new", "Add a night"),
+      ("/itineraries/{registered(dolma)}/edit", "Add a night"),
+      ("/route/edit", "Add a stop"),
+    )
+    tab = dolma.open_tab(address)
+    at_first = tab.screen()
+    tab.click(add_a_row)
+    wait(2s)
+    tab.click("Cancel")
+    tab.visit(address)
+    expect tab.screen() == at_first
+  })
+}
+
+test "a new itinerary can be taken up again the next day" {
+  play(() => {
+    (_, ann) = (open_site(), joined("Ann"))
+    yesterdays = ann.open_tab("/itineraries/new")
+    yesterdays.click("Use the fastest route")
+    wait(2s)
+    yesterdays.close()
+    wait(24h)
+
+    tab = ann.open_tab("/itineraries/new")
+    tab.click("Continue here")
+    expect tab.count(css(".night select")) == 5
+  })
+}
