@@ -105,3 +105,16 @@ test "a new itinerary can be taken up again the next day" {
     expect tab.count(css(".night select")) == 5
   })
 }
+
+test "a double click removes one night or one stop" {
+  play(() => {
+    dolma = open_site()
+    office = dolma.open_tab("/route/edit")
+    office.double_click("Remove stop 2")
+    expect office.count(css(".stop")) == 5
+
+    tab = dolma.open_tab("/itineraries/{registered(dolma)}/edit")
+    tab.double_click("Remove night 4")
+    expect tab.texts(css(".column b")) == ["Leh", "Leh", "Leh", "Nyoma", "Hanle Observatory"]
+  })
+}
