@@ -117,7 +117,11 @@ view StopPicker(edit stops: Draft<Nights>, index: Int, mountain: Mountain) {
   >
     <Icon name={icons.copy_plus}/>
   </button>
+
+  // A night's row goes by its place. With the key, the page sees that the second half of a double
+  // click is on another night's button, and drops it.
   <button
+    key={@stops.size}
     type="button"
     class="ghost icon"
     aria-label="Remove night {@number}"
