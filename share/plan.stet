@@ -54,8 +54,8 @@ pub fn Plan.departure(self) -> Date {
   @date_of(@nights.size + @nights_on_site)
 }
 
-// A draft can name any first night, but only the saved one can be behind its visitor. With any other
-// that has passed, they have yet to set off, and the soonest that they can is today.
+// A draft can name any first night, but only the saved one can be behind its visitor. With any
+// other that has passed, they have yet to set off, and the soonest that they can is today.
 pub fn Plan.within_reach(self, saved: Plan?, today: Day) -> Plan {
   claim result.first_night >= today or result.first_night == saved?.first_night
 

@@ -12,7 +12,13 @@ import ./profile { Profile }
 import ./wording { meters }
 
 // `saved` is none for a new visit, and `children` has the form's buttons.
-pub view Planner(edit draft: Draft<Plan>, saved: Plan?, mountain: Mountain, today: Date, children: view()) {
+pub view Planner(
+  edit draft: Draft<Plan>,
+  saved: Plan?,
+  mountain: Mountain,
+  today: Date,
+  children: view(),
+) {
   // The check needs only the nights, so it doesn't wait for the other fields.
   live plan = Plan {
     first_night: @draft.first_night.value() else today,
@@ -156,7 +162,8 @@ view Suggestions(plan: Plan, mountain: Mountain, today: Date, on.pick: Nights) {
   }
 }
 
-// Only the visitor knows where they slept. A fix may fill a gap, but mustn't replace what they said.
+// Only the visitor knows where they slept. A fix may fill a gap, but mustn't replace what they
+// said.
 fn keeps_spent_nights(suggested: Plan, plan: Plan, today: Date) -> Bool {
   for i, stop in plan.nights {
     if plan.date_of(i) < today and stop is not none and suggested.nights.get(i) != some(stop) {

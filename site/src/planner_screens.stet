@@ -37,7 +37,15 @@ view NewItinerary() at "/itineraries/new" in Shell {
       <Planner draft={edit @draft} saved={none} mountain={mountain} today={@today}>
         <div class="row">
           <button class="primary">"Register"</button>
-          <button type="button" on.click={form.reset(); router.return_to("/itineraries")}>"Cancel"</button>
+          <button
+            type="button"
+            on.click={
+              form.reset()
+              router.return_to("/itineraries")
+            }
+          >
+            "Cancel"
+          </button>
         </div>
       </Planner>
     </form>
@@ -63,13 +71,26 @@ view EditItinerary(id: Text) at "/itineraries/{id}/edit" in Shell {
     }
   >
     <drafts.Autosave name="itinerary"/>
-    <Planner draft={edit @draft} saved={@itinerary.plan} mountain={@itinerary.mountain} today={@today}>
+    <Planner
+      draft={edit @draft}
+      saved={@itinerary.plan}
+      mountain={@itinerary.mountain}
+      today={@today}
+    >
       if @itinerary.status is :approved {
         <p class="alert warning">"This itinerary is approved. Saving any change removes that."</p>
       }
       <div class="row">
         <button class="primary">"Save"</button>
-        <button type="button" on.click={form.reset(); router.return_to("/itineraries/{id}")}>"Cancel"</button>
+        <button
+          type="button"
+          on.click={
+            form.reset()
+            router.return_to("/itineraries/{id}")
+          }
+        >
+          "Cancel"
+        </button>
       </div>
     </Planner>
   </form>

@@ -64,7 +64,15 @@ view RouteEditor() at "/route/edit" in Shell {
       }
       <div class="row">
         <button class="primary">"Save"</button>
-        <button type="button" on.click={form.reset(); router.push("/route")}>"Cancel"</button>
+        <button
+          type="button"
+          on.click={
+            form.reset()
+            router.push("/route")
+          }
+        >
+          "Cancel"
+        </button>
       </div>
     </aside>
   </form>
