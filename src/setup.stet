@@ -5,9 +5,10 @@ import server/backend { Now, Tx, User }
 import ../share/mountain { Mountain }
 import ./access
 import ./approvals { Listing }
+import ./change { Change }
 import ./itinerary { Event }
 import ./notices
-import ./state { Itineraries, ItineraryRow, State, row_for }
+import ./state { Itineraries, ItineraryRow, State, change_between, row_for }
 
 // This is none until a manager has set the site up.
 export query current(_user: User, db: State) -> Mountain? { db.mountain }
@@ -60,6 +61,12 @@ fn withdraw_approvals(user: User, edit rows: Itineraries, mountain: Mountain, no
     is_rechecked(user, (old rows).row(id), rows.row(id), mountain, now)
   }
 
+  claim every id: Text {
+    suits_the_rules(change_between((old rows).row(id), rows.row(id)), user, mountain, now)
+  } by {
+    rechecking_suits_the_rules(user, (old rows).row(id), rows.row(id), mountain, now)
+  }
+
   ids = rows.all().keys()
   for done, id in ids {
     invariant every other: Text {
@@ -77,6 +84,29 @@ fn withdraw_approvals(user: User, edit rows: Itineraries, mountain: Mountain, no
       rows.put(id, row_for(row.owner, itinerary))
     }
   }
+}
+
+// This is what `State.rules` asks of each row, in its own words. Proving that a row at a time
+// leaves little for the proof of `save`, which is otherwise at the limit of the prover's search.
+spec fn suits_the_rules(change: Change, user: User, mountain: Mountain, now: Moment) -> Bool {
+  today = mountain.today(now)
+  change.keeps_plan()
+    and not change.decides()
+    and change.advances_revision()
+    and change.is_recorded(user.id, now)
+    and change.spares_the_past(today)
+    and (not change.undoes_decision() or change.is_called_for_by(mountain, today))
+}
+
+proof fn rechecking_suits_the_rules(
+  user: User,
+  before: ItineraryRow?,
+  after: ItineraryRow?,
+  mountain: Mountain,
+  now: Moment,
+) {
+  require is_rechecked(user, before, after, mountain, now)
+  claim suits_the_rules(change_between(before, after), user, mountain, now)
 }
 
 // An itinerary that has to lose its approval loses just that, and any other is left alone.

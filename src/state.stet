@@ -168,9 +168,14 @@ pub State is saved_state.Stored {
 // Tests each itinerary that has changed. By the claim in main.stet, only the rules can call this.
 fn all_changes(before: State, after: State, holds: fn(Change) -> Bool) -> Bool {
   after.itineraries.all_changes(before.itineraries, (_, old_row, new_row) => {
-    visitor_id = old_row?.owner else new_row?.owner else return true
-    holds(Change { visitor_id, was: contents(old_row), now: contents(new_row) })
+    holds(change_between(old_row, new_row))
   })
+}
+
+// By the claim in main.stet, other modules can use this only in their own claims.
+pub fn change_between(old_row: ItineraryRow?, new_row: ItineraryRow?) -> Change {
+  visitor_id = old_row?.owner else new_row?.owner else ""
+  Change { visitor_id, was: contents(old_row), now: contents(new_row) }
 }
 
 fn approvals_stand(state: State, today: Date) -> Bool {
