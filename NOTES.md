@@ -7,6 +7,10 @@ The brief leaves these open. Each says what the app does until the owner decides
 - **When is a rest required?** Once the climbs since the last rest add up to the manager's figure. Only height above a floor, which the manager also sets, counts. A rest is the required number of nights in a row, none higher than the night before. Going down counts as a rest night, but doesn't cancel what was climbed.
 - **What does a change of policy or stops do to approvals?** It withdraws those that no longer pass, unless the arrival day is already behind. The others stand.
 - **Can a manager make an exception?** No. So if a night that someone has already spent breaks the policy, even a policy that came later, their itinerary can't be approved. The manager still sees them each day, as not approved.
+- **Should closing a stop affect those who have already slept there?** It does. Taking Leh off the list withdraws the approval of someone who left it days ago and arrives tonight, and they can't be approved again unless they name a stop where they didn't sleep. Adding Leh again doesn't help, since it's then a new stop. The alternative is to judge past nights by the stops as they were.
+- **May a visitor rewrite or delete a visit that has begun?** Yes. They can change past nights by hand, and the history says only "Edited". They can also cancel or postpone from the mountain itself, which takes them off each day's list and tells no manager. The alternative is to lock past nights, or to keep a record and mail the managers.
+- **May one visitor have two itineraries for the same days?** Yes, and nothing warns the manager. If both are approved, that person is counted twice, and may be listed at two stops on one night. The alternative is to refuse the second approval.
+- **Is someone whose account is disabled still expected?** Yes, until a manager sends their itinerary back.
 - **May a manager approve their own itinerary?** No, so a site's only manager can't have an approved one.
 
 ## Rules that always hold
@@ -55,5 +59,4 @@ Approval:
 - Only approved visitors are counted as expected. The others are listed apart.
 - A visit is over the day after its last night on site. Until then its visitor can cancel it, which deletes it.
 - A visitor is mailed when their itinerary is approved, sent back, or loses its approval to a change of stops or policy. A mail that hasn't gone yet is dropped if the itinerary changes again. Managers aren't mailed.
-- Disabling an account leaves its itineraries as they are.
 - There can be 30 stops. A visit has up to 30 nights on the way and 90 on site, and a visitor can have 20 visits ahead.

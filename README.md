@@ -22,8 +22,8 @@ Of every change that the server can make, now or by a mutation that's added late
 - A decision isn't undone while the plan stays, unless it's an approval that the stops or the policy no longer allow and the visitor has yet to arrive.
 - Only a manager changes the stops or the policy, and afterward nobody who has yet to arrive holds an approval that they don't allow.
 - Only its visitor registers, edits or cancels an itinerary, and nobody but they or a manager changes it in any way. Nobody can once the visit is over.
-- No first night, arrival or last night is moved to a day that has passed.
-- Each change to an itinerary raises its revision, and puts an entry in its history that says what was done, by whom and when. No entry is rewritten or dropped, except an edit by the next edit.
+- No first night, arrival or last night is moved to a day that has passed, and a new time zone never turns the date back.
+- Each change to an itinerary raises its revision, and puts an entry in its history that says what was done, by whom and when. No entry is rewritten or dropped, except an edit by the next edit. Canceling deletes the itinerary and its whole history.
 
 Those rules are also checked on every change. They don't cover rows that another release saved. What they mean by today, arrived and losing an approval has claims of its own (share/mountain.stet, src/itinerary.stet).
 
@@ -42,11 +42,12 @@ Of the check (share/ascent.stet, share/plan.stet):
 Of the earliest arrival (share/fastest.stet):
 - It comes with a plan that passes the check, sets off on the same day and keeps the nights that have passed. No other such plan arrives sooner, and if there's any within 30 nights, one is found.
 - It's never a day that has passed, unless the planned arrival is too.
-- "Fix from night N" likewise gives the shortest passing plan that keeps the nights before N. Picking N is only tested.
+- In a form, it's never counted from a night that has passed, unless that's the saved first night (share/plan.stet). That the page passes the right nights to the search is only tested.
+- "Fix from night N" likewise gives the shortest passing plan that keeps the nights before N. Picking N, and not offering a fix that replaces a night already spent, is only tested.
 
 Of who is expected (src/expected.stet):
-- Each day lists just those who are between their first night and the day that they leave, and counts as expected just the approved ones.
-- Each is rightly said to be on the way, arriving, staying or leaving, and any stop that's shown is their plan's for that night. That a stop is shown when there is one, with which name and altitude, and that nobody is listed twice, is only tested.
+- Each day lists just the itineraries that are between their first night and the day of leaving, and counts as expected just the approved ones. It counts itineraries, so someone who has two for the same day counts twice.
+- Each is rightly said to be on the way, arriving, staying or leaving, and any stop that's shown is their plan's for that night. That a stop is shown when there is one, with which name and altitude, and that no itinerary is listed twice, is only tested.
 
 Of privacy (src/access.stet, src/privacy.stet):
 - Apart from the server's rules, only one function can look inside a saved itinerary, and it does so just for its visitor or a manager.
@@ -57,16 +58,16 @@ Of privacy (src/access.stet, src/privacy.stet):
 That only a manager sets someone else's name is checked on every change. The limits on what's entered, such as 30 stops or 90 nights on site, are checked as each request is read.
 
 ## What's only tested
-Everything else on the page, mail, accounts, the time zones' offsets, the limit of 20 visits, the preview of a policy's withdrawals, and that a fair registration, edit, cancellation or change of policy succeeds and saves what was sent.
+That the list of approvals has every itinerary, and that each screen gets the right status, dates and version of the stops for one. Also everything else on the page, mail, accounts, the time zones' offsets, the limit of 20 visits, the preview of a policy's withdrawals, and that a fair registration, edit, cancellation or change of policy succeeds and saves what was sent.
 
-The tests run the real page against the real server, with stale screens, races, lost replies and restarts. Each race is tried in only about a dozen orders. src/expected.tests plays drawn histories of edits, decisions, new policies and passing days, and after each step compares the server's rosters and lists with a plain model's.
+The tests run the real page against the real server, with stale screens, races, lost replies and restarts. Each race is tried in only about a dozen orders. src/expected.tests plays drawn histories of edits, decisions, new policies and passing days, and after each step compares the server's rosters and lists with a plain model's. Other drawn tests interrupt a manager who is reading, press the planner's suggestions for someone on the way, and cut off the mail relay.
 
 ## Where things are
 - share/ has the policy, the check and the search, which both sides may use. Start at ascent.stet. share/proofs/ has the search's lemmas.
 - src/ is the server, and src/scenes/ has the tests that go through the page.
 - site/ is the page, which starts in site/src/app.stet.
 
-The page uses Stet's look, data table, tabs, dialogs, toasts, tooltips, avatars and icons. It leaves out two parts that might have fitted: combobox, since a plain select does for 30 stops, and extra/sortable, since a night's place in the list is its date. The nights and the stops are short lists in a fixed order, so they aren't data tables.
+The page uses Stet's look, data table, tabs, dialogs, drafts, toasts, tooltips, avatars and icons. It leaves out two parts that might have fitted: combobox, since a plain select does for 30 stops, and extra/sortable, since a night's place in the list is its date. The nights and the stops are short lists in a fixed order, so they aren't data tables.
 
 ## Putting it online
 Stet's pages are experimental, and `stet doc KNOWN.pages` lists their known bugs.
