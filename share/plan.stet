@@ -54,6 +54,15 @@ pub fn Plan.departure(self) -> Date {
   @date_of(@nights.size + @nights_on_site)
 }
 
+// This counts nights on the way and on site. The day of leaving isn't one.
+pub fn Plan.shares_a_night(self, other: Plan) -> Bool {
+  spec gap = time.days_between(@first_night, other.first_night)
+  claim result == (-(other.nights.size + other.nights_on_site) < gap < @nights.size + @nights_on_site)
+  claim never panics
+
+  @first_night <= other.last_night() and other.first_night <= @last_night()
+}
+
 // A draft can name any first night, but only the saved one can be behind its visitor. With any
 // other that has passed, they have yet to set off, and the soonest that they can is today.
 pub fn Plan.within_reach(self, saved: Plan?, today: Day) -> Plan {

@@ -142,6 +142,16 @@ pub State is saved_state.Stored {
       tx.keeps_rule("only a complete itinerary that meets the policy is approved", approvals)
     proved require kept_approvals
 
+    // Only a new approval is tested, so pairs that an earlier release approved can stay.
+    single_approvals = itineraries.all_changes(before.itineraries, (id, old_row, new_row) => {
+      change = change_between(old_row, new_row)
+      not (change.decides() and change.ends_approved()) or is_sole_approval(after, id)
+    })
+
+    kept_single_approvals =
+      tx.keeps_rule("no visitor is given a second approval for the same night", single_approvals)
+    proved require kept_single_approvals
+
     revisions = all_changes(before, after, change => change.advances_revision())
     kept_revisions = tx.keeps_rule("every change makes a new revision", revisions)
     proved require kept_revisions
@@ -187,6 +197,22 @@ fn approvals_stand(state: State, today: Date) -> Bool {
   mountain = state.mountain else return false
   ids = state.itineraries.all().keys()
   ids.all(id => contents(state.itineraries.get(id))?.loses_approval(mountain, today) != true)
+}
+
+fn is_sole_approval(state: State, id: Str) -> Bool {
+  claim result == every other: Text {
+    other == id or not takes_a_night(state.itineraries.row(other), state.itineraries.row(id))
+  }
+
+  row = state.itineraries.get(id) else return true
+  others = state.itineraries.all_with_key(it => it.visitor, row.owner).keys()
+  others.all(other => other == id or not takes_a_night(state.itineraries.get(other), row))
+}
+
+// This is true if `other` is the same visitor's, and is approved for one of `row`'s nights.
+fn takes_a_night(other: ItineraryRow?, row: ItineraryRow?) -> Bool {
+  (some(rival), some(itinerary)) = (contents(other), contents(row)) else return false
+  other?.owner == row?.owner and rival.is_approved() and rival.plan.shares_a_night(itinerary.plan)
 }
 
 fn contents(row: ItineraryRow?) -> Itinerary? {

@@ -199,6 +199,41 @@ test "an approval goes by the mountain as it is now" {
     == "only a complete itinerary that meets the policy is approved"
 }
 
+test "no visitor is given a second approval for the same night" {
+  rule = "no visitor is given a second approval for the same night"
+
+  // The saved one has the nights of the 10th to the 17th, and this one has eight nights too.
+  for (owner, saved, from, answer) in [
+    ("ann", approved, 2, allowed),
+    ("ann", approved, 3, rule),
+    ("ann", approved, 17, rule),
+    ("ann", approved, 18, allowed),
+    ("ann", pending, 10, allowed),
+    ("ann", sent_back, 10, allowed),
+    ("bo", approved, 10, allowed),
+  ] {
+    second = registered_by(owner, plan_by(from: from))
+    expect deciding_beside(saved, owner, second, approved_by("dolma", second)) == answer
+  }
+}
+
+test "a pair that's already approved holds up no other change" {
+  expect deciding_beside(approved, "ann", approved, each(approved, sent_back_by("dolma", approved)))
+    == allowed
+}
+
+// Ann has `saved`, and Dolma decides on another itinerary, which is `owner`'s.
+fn deciding_beside(saved: Itinerary, owner: Str, was: Itinerary, decided: Itinerary) -> Text {
+  var before = State { mountain: hanle() }
+  before.itineraries.insert("1", Private("ann", saved))
+  before.itineraries.insert("2", Private(owner, was))
+  var after = copy before
+  var tx = saved_state.fake_tx("dolma", march(1).start_of_day(), Role.manager.rank())
+  after.itineraries.put("2", Private(owner, decided))
+  saved_state.run_rules(before, after, edit tx)
+  ruling_in(tx)
+}
+
 test "every change makes a new revision" {
   edited = Itinerary { ..edited_by("ann", pending), revision: each(0, pending.revision) }
   expect replacing("ann", pending, edited) == "every change makes a new revision"
