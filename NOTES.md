@@ -9,7 +9,6 @@ The brief leaves these open. Each says what the app does until the owner decides
 - **Can a manager make an exception?** No. So if a night that someone has already spent breaks the policy, even a policy that came later, their itinerary can't be approved. The manager still sees them each day, as not approved.
 - **Should closing a stop affect those who have already slept there?** It does. Taking Leh off the list withdraws the approval of someone who left it days ago and arrives tonight, and they can't be approved again unless they name a stop where they didn't sleep. Adding Leh again doesn't help, since it's then a new stop. The alternative is to judge past nights by the stops as they were.
 - **May a visitor rewrite or delete a visit that has begun?** Yes. They can change past nights by hand, and the history says only "Edited". They can also cancel or postpone from the mountain itself, which takes them off each day's list and tells no manager. The alternative is to lock past nights, or to keep a record and mail the managers.
-- **May one visitor have two itineraries for the same days?** Yes, and nothing warns the manager. If both are approved, that person is counted twice, and may be listed at two stops on one night. The alternative is to refuse the second approval.
 - **Is someone whose account is disabled still expected?** Yes, until a manager sends their itinerary back.
 - **May a manager approve their own itinerary?** No, so a site's only manager can't have an approved one.
 
@@ -35,6 +34,7 @@ Approval:
 - Any edit removes approval.
 - A manager never approves a version that they weren't shown, even if it was edited while they were reading.
 - Nobody approves their own itinerary.
+- No visitor is given a second approval for the same night, on the way or on site.
 - A decision stands until the visitor edits or cancels, a manager decides again, or a change of stops or policy withdraws an approval that it breaks.
 - An itinerary's history says truly what was done, by whom and when. No entry is rewritten or dropped, except that a run of edits is one entry.
 - Nobody who has yet to arrive holds an approval that today's stops and policy wouldn't allow.
@@ -54,6 +54,7 @@ Approval:
 - The earliest arrival is counted from the itinerary's own first night, and keeps the nights that have passed. If a form's first night has passed and isn't the saved one, it's counted from today. The planner offers no route that would move the arrival to a day that has passed.
 - If an itinerary is edited after a manager has opened it, that tab says so in its place until they ask for the new version. A new tab starts with the latest.
 - A manager can send an itinerary back with a note, which also removes any approval. The visitor's next edit asks again.
+- An itinerary that shares a night with an approved one of the same visitor, even one that's over, can be saved and awaits approval. Its screen gives the other's dates. One may start on the day that another leaves, and pairs that an earlier release approved stay so.
 - A withdrawn approval doesn't return if the policy is changed back.
 - After its arrival day, an approved itinerary is shown against the stops and the policy that it was approved under.
 - Only approved visitors are counted as expected. The others are listed apart.

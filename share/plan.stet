@@ -57,7 +57,8 @@ pub fn Plan.departure(self) -> Date {
 // This counts nights on the way and on site. The day of leaving isn't one.
 pub fn Plan.shares_a_night(self, other: Plan) -> Bool {
   spec gap = time.days_between(@first_night, other.first_night)
-  claim result == (-(other.nights.size + other.nights_on_site) < gap < @nights.size + @nights_on_site)
+  claim result
+    == (-(other.nights.size + other.nights_on_site) < gap < @nights.size + @nights_on_site)
   claim never panics
 
   @first_night <= other.last_night() and other.first_night <= @last_night()

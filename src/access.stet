@@ -51,6 +51,36 @@ pub fn own_itineraries(db: State, user: User) -> List<Found> {
   db.itineraries.all_with_key(it => it.visitor, user.id).keys().filter_map(id => find(db, user, id))
 }
 
+// Returns the same visitor's other itineraries that are approved for any of this one's nights.
+pub fn approvals_in_the_way(db: State, user: User, id: Str) -> List<Found> {
+  claim every found in result {
+    is_in_the_way(db, user, found.id, id) and saved(db, user, found.id) == found.itinerary
+  }
+
+  claim every other_id: Text {
+    if is_in_the_way(db, user, other_id, id) {
+      any found in result { found.id == other_id }
+    }
+  }
+
+  wanted = find(db, user, id) else return []
+  ids = db.itineraries.all_with_key(it => it.visitor, wanted.visitor_id).keys()
+  ids.filter_map(other_id => find(db, user, other_id)).filter(other => {
+    other.id != id
+      and other.itinerary.is_approved()
+      and other.itinerary.plan.shares_a_night(wanted.itinerary.plan)
+  })
+}
+
+pub spec fn is_in_the_way(db: State, user: User, other_id: Str, id: Str) -> Bool {
+  other_id != id
+    and db.itineraries.row(other_id)?.owner == db.itineraries.row(id)?.owner
+    and saved(db, user, id) is some(wanted)
+    and saved(db, user, other_id) is some(other)
+    and other.decision is :approved(_)
+    and other.plan.shares_a_night(wanted.plan)
+}
+
 pub fn all_itineraries(db: State, user: User) -> List<Found> {
   claim succeeds == (user.role >= Role.manager.rank())
   claim if succeeds {

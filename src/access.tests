@@ -7,7 +7,7 @@ import ./itineraries { registered, replan, seen_by }
 import ./main { play }
 import ./people { invited }
 import ./setup { open_site, set_mountain }
-import ./approvals
+import ./approvals { approved }
 
 // This fails if a user can see or change what's another's, or use what's only for managers. It
 // finds each export by itself.
@@ -77,7 +77,7 @@ fn set_up_users(name: Str) -> Customer {
     (invited("clerk-{name}", :manager), invited("left-{name}", :manager))
   set_mountain(admin, hanle())
   _ = admin.send(Server.setup.at_risk(hanle()))
-  _ = registered(user)
+  _ = (registered(user), approved(admin, user))  // The second is in the way of the first.
   Customer {
     people: [user],
     staff: [copy admin, copy clerk],  // They may see every user's data.

@@ -72,6 +72,13 @@ export mutation approve(user: User, edit db: State, edit tx: Tx, seen: Seen<Vers
     :passes => {}
   }
 
+  if access.approvals_in_the_way(db, user, found.id).first() is some(rival) {
+    prove access.is_in_the_way(db, user, rival.id, id)
+    fail calls.invalid(
+      "This itinerary can't be approved, since it shares a night with another that's approved."
+    )
+  }
+
   event = Event { happening: :approved, user_id: user.id, at: tx.now }
   found.itinerary.record(:approved(mountain), event)
   notices.tell(edit tx, found, :approved)
@@ -127,8 +134,10 @@ spec fn may_decide(db: State, user: User, read: Version, now: Moment) -> Bool {
 
 spec fn can_be_approved(db: State, user: User, id: Str) -> Bool {
   itinerary = saved(db, user, id) else return false
-  itinerary.decision is :approved(_)
-    or (db.mountain is some(mountain) and itinerary.plan.verdict(mountain) is :passes)
+  if itinerary.decision is :approved(_) { return true }
+  db.mountain is some(mountain)
+    and itinerary.plan.verdict(mountain) is :passes
+    and every other_id: Text { not access.is_in_the_way(db, user, other_id, id) }
 }
 
 // The brief's own case, from end to end: a manager opens an itinerary, its visitor edits it, and

@@ -16,7 +16,7 @@ with scenarios
 
 // ## What can happen
 
-type Visitor = ann | bo
+type Visitor = ann | bo | cy
 type Way = by_nyoma | by_village | from_delhi | hasty | with_a_gap | direct
 type Site = usual | nyoma_shut | stricter | renamed | lenient | in_china | stricter_in_china
 
@@ -95,6 +95,18 @@ fn Model.today(self) -> Int {
 
 fn Model.is_over(self, trip: Trip) -> Bool { trip.leaving_day() <= @today() }
 fn Model.allows(self, trip: Trip) -> Bool { trip.plan().verdict(@mountain) is :passes }
+
+fn Model.is_double_booked(self, visit: Visit) -> Bool {
+  for day in visit.trip.first_day..visit.trip.leaving_day() {
+    for other in @visits {
+      is_rival =
+        other.id != visit.id and other.visitor == visit.visitor and other.standing is :approved(_)
+      if is_rival and other.trip.first_day <= day < other.trip.leaving_day() { return true }
+    }
+  }
+
+  false
+}
 
 fn Model.status(self, visit: Visit) -> Status {
   is_over = @is_over(visit.trip)
@@ -254,7 +266,7 @@ fn approve(edit model: Model, people: People, i: Int) {
   is_approved = visit.standing is :approved(_)
   may_approve = not visit.has_changed_since
     and not model.is_over(visit.trip)
-    and (is_approved or model.allows(visit.trip))
+    and (is_approved or (model.allows(visit.trip) and not model.is_double_booked(visit)))
   approving = Server.approvals.approve(visit.last_read)
   expect is_accepted(() => people.manager.send(approving)) == may_approve
   if may_approve and not is_approved { model.visits[i].set(:approved(model.mountain)) }
@@ -325,10 +337,12 @@ fn compare(model: Model, people: People) {
 }
 
 // Every history begins with people on the road, so that even a short one has something to upset.
+// Ann's second visit shares nights with her first, so it's left waiting.
 const opening: List<Step> = [
   :register(:bo, :by_nyoma, 0, 1),
   :register(:ann, :by_village, 1, 3),
   :register(:ann, :by_nyoma, 3, 2),
+  :register(:cy, :by_nyoma, 3, 2),
   :approve_all,
   :pass_time(9),
 ]

@@ -86,6 +86,28 @@ export query visitor_email(user: User, now: Now, id: Text) -> Text {
   database.members().get(visitor_id)?.name else ""
 }
 
+pub data Rival { key id: Text, first_night: Date, departure: Date }
+
+// Returns the visitor's approved itineraries that keep this one from being approved.
+export query in_the_way(user: User, db: State, now: Now, id: Text) -> List<Rival> {
+  claim if succeeds {
+    every rival in result {
+      access.is_in_the_way(db, user, rival.id, id)
+        and access.saved(db, user, rival.id) is some(saved)
+        and rival.first_night == saved.plan.first_night
+        and rival.departure == saved.plan.departure()
+    }
+  }
+
+  found = access.itinerary(db, user, id, :see, now)
+  if found.itinerary.is_approved() or found.itinerary.is_over(db.today(now)) { return [] }
+  access.approvals_in_the_way(db, user, id).map(it => Rival {
+    id: it.id,
+    first_night: it.itinerary.plan.first_night,
+    departure: it.itinerary.plan.departure(),
+  })
+}
+
 // An edit is judged by the mountain as it is now, whatever the itinerary was approved under.
 export query to_edit(user: User, db: State, now: Now, id: Text) -> ShownItinerary {
   found = access.itinerary(db, user, id, :change, now)

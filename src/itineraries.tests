@@ -51,6 +51,7 @@ test "a visitor can't see, edit or cancel another's itinerary, and a manager can
     expect bo.send(Server.itineraries.mine()).is_empty()
     expect fetched(bo, id) fails e and e.kind is :not_found
     expect bo.send(Server.itineraries.visitor_email(id)) fails e and e.kind is :not_found
+    expect bo.send(Server.itineraries.in_the_way(id)) fails e and e.kind is :not_found
     expect bo.send(editing) fails e and e.kind is :not_found
     expect bo.send(canceling) fails e and e.kind is :not_found
     expect fetched(anonymous(), id) fails e and e.kind is :signed_out

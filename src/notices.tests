@@ -63,9 +63,9 @@ fn tell_of(edit standing: Standing, take news: Text?) {
   standing = Standing { id: standing.id, news }
 }
 
-// Only the first visit goes by Nyoma.
+// Only the first visit goes by Nyoma. They're far enough apart for both to be approved.
 fn plan_for(visit: Visit) -> Plan {
-  if visit is :first { plan_by() } else { plan_by([leh, leh, leh, chumathang, village]) }
+  if visit is :first { plan_by() } else { plan_by([leh, leh, leh, chumathang, village], from: 30) }
 }
 
 fn take_step(edit standings: List<Standing>, dolma: TestClient, ann: TestClient, step: Step) {

@@ -14,8 +14,9 @@ import ./state { ItineraryRow, State }
 // Someone else's row is saved under `id`, or if `row` is none, the one that's there is removed.
 pub data Secret { id: Text, row: ItineraryRow? }
 
-// The queries that read itineraries. Add a case for each new one. `mine` has a claim of its own,
-// and `visitor_email` reads the store itself, so it's left to src/access.tests.
+// The queries that read itineraries. Add a case for each new one. `mine` and `in_the_way` have
+// claims of their own, and `visitor_email` reads the store itself, so it's left to
+// src/access.tests.
 pub type Query = one(Text) | to_edit(Text) | list | count_waiting | week(Day?) | at_risk(Mountain?)
 
 pub fn queries_keep_the_secret(

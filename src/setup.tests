@@ -44,7 +44,7 @@ test "removing a stop withdraws just the approvals that used it, for good" {
   play(() => {
     (dolma, ann) = (open_site(), joined("Ann"))
     by_nyoma = approved(dolma, ann)
-    by_village = approved(dolma, ann, plan_by([leh, leh, leh, chumathang, village]))
+    by_village = approved(dolma, ann, plan_by([leh, leh, leh, chumathang, village], from: 20))
     expect dolma.send(Server.setup.at_risk(without_nyoma())).map(it => it.id) == [by_nyoma]
 
     set_mountain(dolma, without_nyoma())
@@ -59,12 +59,12 @@ test "a stricter policy reaches those on the way, but not those who have arrived
   play(() => {
     (dolma, ann) = (open_site(), joined("Ann"))
     (arrived, due_today) =
-      (approved(dolma, ann, plan_by(from: 1)), approved(dolma, ann, plan_by(from: 2)))
+      (approved(dolma, ann, plan_by(from: 1)), approved(dolma, joined("Bo"), plan_by(from: 2)))
     wait(24h * 6)
     var stricter = hanle()
     stricter.policy.nightly_climb = 300
     set_mountain(dolma, stricter)
-    expect fetched(ann, due_today).status is :breaks_policy
+    expect fetched(dolma, due_today).status is :breaks_policy
     expect fetched(ann, arrived).status is :approved and fetched(ann, arrived).mountain == hanle()
     expect ann.send(Server.itineraries.to_edit(arrived)).mountain == stricter
     wait(48h)

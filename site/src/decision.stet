@@ -35,7 +35,7 @@ pub view AsLastRead(itinerary: ShownItinerary, children: view()) {
 
 // `deciding_on` stops the first press after any other change, such as another manager's decision.
 // It wouldn't stop a button that has just appeared, so Approve is always drawn.
-pub view DecisionButtons(itinerary: ShownItinerary) {
+pub view DecisionButtons(itinerary: ShownItinerary, has_rival: Bool) {
   live decision = calls.deciding_on(itinerary.version)
   live passes = itinerary.plan.verdict(itinerary.mountain) is :passes
   var is_sending_back = false
@@ -43,7 +43,7 @@ pub view DecisionButtons(itinerary: ShownItinerary) {
   <button on.click={@is_sending_back = true}>"Send back…"</button>
   <button
     class="primary"
-    disabled={itinerary.status is :approved or not @passes}
+    disabled={itinerary.status is :approved or not @passes or has_rival}
     on.click={
       await Server.approvals.approve(@decision.seen)
       toasts.show("{itinerary.visitor}'s itinerary is approved.", kind: :success)

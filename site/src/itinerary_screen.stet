@@ -4,7 +4,7 @@ import locale
 import router
 import time { Date }
 import widgets/dialog
-import ../../src/itineraries { HistoryEntry, ShownItinerary }
+import ../../src/itineraries { HistoryEntry, Rival, ShownItinerary }
 import ../../src/setup
 import ./decision { AsLastRead, DecisionButtons }
 import ./layout { Shell }
@@ -16,15 +16,16 @@ import ./wording
 view ItineraryScreen(id: Text) at "/itineraries/{id}" in Shell {
   live itinerary = await Server.itineraries.one(id)
   live email = await Server.itineraries.visitor_email(id)
+  live rivals = await Server.itineraries.in_the_way(id)
   live today = await Server.setup.today()
 
   <title>"{@itinerary.visitor}'s itinerary"</title>
   <AsLastRead itinerary={@itinerary}>
-    <Details itinerary={@itinerary} email={@email} today={@today}/>
+    <Details itinerary={@itinerary} email={@email} rivals={@rivals} today={@today}/>
   </AsLastRead>
 }
 
-view Details(itinerary: ShownItinerary, email: Str, today: Date) {
+view Details(itinerary: ShownItinerary, email: Str, rivals: List<Rival>, today: Date) {
   live plan = itinerary.plan
   live route = nights.of(@plan, itinerary.mountain)
 
@@ -38,9 +39,12 @@ view Details(itinerary: ShownItinerary, email: Str, today: Date) {
       </p>
     </hgroup>
     if itinerary.may_change { <VisitorButtons itinerary={itinerary}/> }
-    if itinerary.may_decide { <DecisionButtons itinerary={itinerary}/> }
+    if itinerary.may_decide {
+      <DecisionButtons itinerary={itinerary} has_rival={not rivals.is_empty()}/>
+    }
   </header>
   if itinerary.history.last() is some(latest) { <Notice latest={latest}/> }
+  if not rivals.is_empty() { <InTheWay rivals={rivals}/> }
   <Verdict nights={@route}/>
   <div class="workbench">
     <div class="stack">
@@ -99,6 +103,21 @@ view Notice(latest: HistoryEntry) {
     </p>
     else => {}
   }
+}
+
+view InTheWay(rivals: List<Rival>) {
+  <div class="alert warning in-the-way">
+    <div>
+      <strong>"This can't be approved while it shares a night with an approved itinerary:"</strong>
+      for rival in rivals.sorted_by(it => it.first_night) {
+        <p>
+          <a href="/itineraries/{rival.id}">
+            "First night {wording.day_and_year(rival.first_night)}, leaving {wording.day_and_year(rival.departure)}"
+          </a>
+        </p>
+      }
+    </div>
+  </div>
 }
 
 view History(entries: List<HistoryEntry>) {
