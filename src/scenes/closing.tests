@@ -1,0 +1,87 @@
+// A stop is taken off the list after someone has slept there.
+import test_tabs { BrowserTab, css }
+import server/scenarios { checkpoint, wait }
+import ../../share/examples { chumathang, hanle, leh, nyoma, plan_by, village }
+import ../../share/mountain { Mountain, StopId }
+import ../../share/plan { Plan }
+import ../account { joined }
+import ../approvals { approved }
+import ../itineraries { fetched, registered, replan, seen_by }
+import ../main { play }
+import ../setup { open_site, set_mountain }
+
+with scenarios, test_tabs
+
+fn without(ids: [StopId]) -> Mountain {
+  Mountain { ..hanle(), stops: hanle().stops.filter(stop => not ids.has(stop.id)) }
+}
+
+fn offered(tab: BrowserTab, night: Int) -> List<Text> {
+  tab.texts(css(".night:nth-child({night}) option"))
+}
+
+test "someone who has left a stop stays approved when it's taken off the list" {
+  play(() => {
+    (dolma, ann) = (open_site(), joined("ann"))
+    id = approved(dolma, ann, plan_by(from: 1))
+    wait(24h * 5)
+    since = checkpoint()
+    office = dolma.open_tab("/route/edit")
+    office.click("Remove stop 2")
+    wait(5s)
+    expect office.count(css(".at-risk")) == 0
+    office.click("Save")
+    expect not office.texts(css(".stops div")).has("Leh")
+    expect office.has_text(css(".fastest"), "Nobody can reach the observatory")
+
+    wait(1m)
+    expect fetched(ann, id).status is :approved and since.outgoing_calls("MAIL").is_empty()
+    tab = ann.open_tab("/itineraries/{id}")
+    expect tab.texts(css(".place strong"))[..3] == ["Leh", "Leh", "Leh"]
+    expect tab.texts(css(".place .number"))[..3] == ["3,500 m", "3,500 m", "3,500 m"]
+    expect dolma.open_tab("/expected?day=2027-03-03").texts(css("#on-the-way small"))
+      == ["Leh, 3,500 m · arrives Sat, Mar 6"]
+
+    wait(24h)
+    replan(ann, id, Plan { ..plan_by(from: 1), nights_on_site: 4 })
+    expect fetched(ann, id).history.map(it => it.happening) == [:registered, :approved, :unapproved]
+    dolma.send(Server.approvals.approve(seen_by(dolma, id)))
+    expect fetched(ann, id).status is :approved
+  })
+}
+
+test "a stop is missing from the night of the day that it's taken off, and is offered before that" {
+  play(() => {
+    (dolma, ann) = (open_site(), joined("Ann"))
+    id = approved(dolma, ann, plan_by(from: 1))
+    wait(24h * 4)
+    set_mountain(dolma, without([leh, nyoma]))
+    expect fetched(ann, id).history.last()?.happening == :withdrawn
+
+    tab = ann.open_tab("/itineraries/{id}/edit")
+    expect tab.texts(css(".verdict strong")) == ["Incomplete: there's no stop for night 5."]
+    expect tab.texts(css(".earliest dt + dd")) == ["Sat, Mar 6, 2027"]
+    for stop in ["Leh, 3,500 m", "Nyoma, 4,180 m"] {
+      expect [1, 2, 3, 4, 5].map(night => offered(tab, night).has(stop))
+        == [true, true, true, true, false]
+    }
+
+    tab.type("Stop for night 5", "Hanle village, 4,300 m")
+    tab.click("Save")
+    dolma.send(Server.approvals.approve(seen_by(dolma, id)))
+    expect fetched(ann, id).plan == plan_by([leh, leh, leh, chumathang, village], from: 1)
+  })
+}
+
+test "a gap in the past can be filled from a stop that has closed since" {
+  play(() => {
+    (dolma, ann) = (open_site(), joined("Ann"))
+    id = registered(ann, plan_by([leh, none, leh, chumathang, nyoma], from: 1))
+    wait(24h * 4)
+    set_mountain(dolma, without([leh]))
+    tab = ann.open_tab("/itineraries/{id}/edit")
+    tab.click("Fix from night 2")
+    tab.click("Save")
+    expect fetched(ann, id).plan == plan_by(from: 1)
+  })
+}
