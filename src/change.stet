@@ -1,6 +1,7 @@
 // The questions that `State.rules` asks about a change to an itinerary.
 import time { Date }
 import ../share/mountain { Mountain }
+import ../share/plan { Plan }
 import ../share/status { Happening }
 import ./itinerary { Itinerary }
 
@@ -78,4 +79,15 @@ fn Change.is_described_by(self, happening: Happening) -> Bool {
     :sent_back => @keeps_plan() and @now?.decision == :sent_back
     :withdrawn => @undoes_decision()
   }
+}
+
+// Each night that has passed is judged at the altitude that it had, unless its stop is listed `now`.
+pub fn keeps_earlier_nights(plan: Plan, was: Mountain, now: Mountain, today: Date) -> Bool {
+  (had, has) = (plan.altitudes(was), plan.altitudes(now))
+  for i, night in plan.nights {
+    is_listed = now.stops.any(stop => night == stop.id)
+    if plan.date_of(i) < today and not is_listed and has[i] != had[i] { return false }
+  }
+
+  true
 }

@@ -7,7 +7,7 @@ import server/private_rows { Private }
 import server/saved_state
 import server/store
 import ../share/mountain { Mountain }
-import ./change { Change }
+import ./change { Change, keeps_earlier_nights }
 import ./itinerary { Itinerary }
 import ./roles { Role }
 
@@ -172,6 +172,11 @@ pub State is saved_state.Stored {
     kept_none_outdated =
       tx.keeps_rule("a new policy withdraws the approvals that break it", none_outdated)
     proved require kept_none_outdated
+
+    earlier_nights = mountain == before.mountain or earlier_nights_stand(before, after, today)
+    kept_earlier_nights =
+      tx.keeps_rule("taking a stop off the list changes no earlier night", earlier_nights)
+    proved require kept_earlier_nights
   }
 }
 
@@ -197,6 +202,14 @@ fn approvals_stand(state: State, today: Date) -> Bool {
   mountain = state.mountain else return false
   ids = state.itineraries.all().keys()
   ids.all(id => contents(state.itineraries.get(id))?.loses_approval(mountain, today) != true)
+}
+
+fn earlier_nights_stand(before: State, after: State, today: Date) -> Bool {
+  (some(was), some(now)) = (before.mountain, after.mountain) else return true
+  before.itineraries.all().keys().all(id => {
+    itinerary = contents(before.itineraries.get(id)) else return true
+    keeps_earlier_nights(itinerary.plan, was, now, today)
+  })
 }
 
 fn is_sole_approval(state: State, id: Str) -> Bool {

@@ -335,3 +335,15 @@ test "a new policy withdraws the approvals that break it" {
   expect ruling("dolma", saved: approved, day: 16, db => { db.mountain = higher }) == allowed
   expect ruling("dolma", saved: approved, db => { db.mountain = lower }) == allowed
 }
+
+test "taking a stop off the list changes no earlier night" {
+  // Her first night at Leh is on the 10th.
+  shut = Mountain { ..hanle(), stops: hanle().stops.filter(stop => stop.id != leh) }
+  expect ruling("dolma", day: 10, db => { db.mountain = shut }) == allowed
+  expect ruling("dolma", day: 11, db => { db.mountain = shut })
+    == "taking a stop off the list changes no earlier night"
+
+  var surveyed = hanle()
+  for edit stop in surveyed.stops { stop.altitude += 10 }
+  expect ruling("dolma", day: 11, db => { db.mountain = surveyed }) == allowed
+}
