@@ -7,7 +7,6 @@ The brief leaves these open. Each says what the app does until the owner decides
 - **When is a rest required?** Once the climbs since the last rest add up to the manager's figure. Only height above a floor, which the manager also sets, counts. A rest is the required number of nights in a row, none higher than the night before. Going down counts as a rest night, but doesn't cancel what was climbed.
 - **What does a change of policy or stops do to approvals?** It withdraws those that no longer pass, unless the arrival day is already behind. The others stand.
 - **Can a manager make an exception?** No. So if a night that someone has already spent breaks the policy, even a policy that came later, their itinerary can't be approved. The manager still sees them each day, as not approved.
-- **Should closing a stop affect those who have already slept there?** It does. Taking Leh off the list withdraws the approval of someone who left it days ago and arrives tonight, and they can't be approved again unless they name a stop where they didn't sleep. Adding Leh again doesn't help, since it's then a new stop. The alternative is to judge past nights by the stops as they were.
 - **May a visitor rewrite or delete a visit that has begun?** Yes. They can change past nights by hand, and the history says only "Edited". They can also cancel or postpone from the mountain itself, which takes them off each day's list and tells no manager. The alternative is to lock past nights, or to keep a record and mail the managers.
 - **Is someone whose account is disabled still expected?** Yes, until a manager sends their itinerary back.
 - **May a manager approve their own itinerary?** No, so a site's only manager can't have an approved one.
@@ -25,9 +24,10 @@ Who may see and do what:
 The check:
 - Every night is checked against the one before it, and so is the first night at the observatory.
 - A missing night makes an itinerary incomplete.
+- Taking a stop off the list never changes how an earlier night is judged.
 - The night that's marked is the first that breaks the policy.
 - The limit, or the count of rest nights, that's given for a bad night is exactly what it takes to mend that fault.
-- The earliest arrival can be reached within the policy by the listed stops, and no earlier day can.
+- The earliest arrival can be reached within the policy by the stops that count for each night, and no earlier day can.
 
 Approval:
 - Only a complete itinerary that meets the policy is approved.
@@ -48,7 +48,9 @@ Approval:
 - A visitor who is on the way can still correct where they slept. The planner may offer a stop for a past night that has none, but never replaces one that they entered.
 - What's entered in the planner or the route's form stays in that browser, for that account, until it's saved or canceled.
 - Saving an itinerary without changing it isn't an edit.
-- A night at a stop that has been taken off the list is a missing night.
+- A stop that's taken off the list still counts, with its last name and altitude, for nights dated before that day, and the planner offers it for just those. From that day's night on it's a missing night, as is any night at a stop that was taken off before the app kept closed stops.
+- A closed stop doesn't count toward the 30, and its name can go to a new stop. The planner then marks the old one as no longer listed.
+- A new policy, or a listed stop's new altitude, applies to nights that have passed too.
 - A night that's both too high and skips a rest is blamed for the rest first.
 - The night after a missing one isn't checked. Later ones are, as if the visitor were rested, so an itinerary can be incomplete and also have a night marked.
 - The earliest arrival is counted from the itinerary's own first night, and keeps the nights that have passed. If a form's first night has passed and isn't the saved one, it's counted from today. The planner offers no route that would move the arrival to a day that has passed.

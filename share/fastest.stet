@@ -3,10 +3,13 @@
 // route, a night at a time, and drops one only when another has done at least as well.
 import time { Date }
 import ./ascent { Pace, after_night, fault }
-import ./mountain { Altitude, Mountain, Policy, Stop, StopId }
-import ./plan { Nights, Plan, max_nights, stop_for }
+import ./mountain { Altitude, Mountain, Policy, Stop }
+import ./plan { Nights, Plan, days_after, max_nights, stop_for, stops_on }
 
 part proofs/fastest
+
+// Where a search begins: after the first `kept` nights of a visit.
+data Start { first_night: Date, kept: Size, pace: Pace }
 
 data Route { stops: List<Stop>, pace: Pace }
 
@@ -62,24 +65,25 @@ pub fn finish(mountain: Mountain, plan: Plan, kept: Size) -> Plan? {
   }
 
   var pace = Pace {}
-  for at, night in plan.nights[..kept] {
-    invariant pace_on(mountain, plan.nights, at) == pace
+  for at in 0..kept {
+    invariant pace_on(mountain, plan, at) == pace
 
-    proof a_bad_night_is_final(mountain, plan.nights, at + 1, kept)
-    stop = try stop_for(mountain, night)
+    proof a_bad_night_is_final(mountain, plan, at + 1, kept)
+    stop = try plan.stop_at(mountain, at)
     if not may_go(mountain, pace, stop.altitude) { return none }
     pace = after_night(mountain.policy, pace, stop.altitude)
   }
 
-  way_on = try search(mountain, pace, max_nights - kept)
+  start = Start { first_night: plan.first_night, kept, pace }
+  way_on = try search(mountain, start, max_nights - kept)
   nights = try Nights.of(plan.nights[..kept] + way_on.map(stop => some(stop.id)))
   best = Plan { ..plan, nights }
-  proof found_plans_pass(mountain, plan, kept, pace, way_on, best)
+  proof found_plans_pass(mountain, plan, start, way_on, best)
   best
 }
 
 // Returns the fewest stops, up to `room` of them, that lead from `start` to the observatory.
-fn search(mountain: Mountain, start: Pace, room: Size) -> List<Stop>? {
+fn search(mountain: Mountain, start: Start, room: Size) -> List<Stop>? {
   claim if result is some(stops) { stops.size <= room and leads_up(mountain, start, stops) }
   claim every other: List<Stop> {
     if other.size <= room and leads_up(mountain, start, other) {
@@ -87,7 +91,7 @@ fn search(mountain: Mountain, start: Pace, room: Size) -> List<Stop>? {
     }
   }
 
-  var routes: List<Route> = [Route { stops: [], pace: start }]
+  var routes: List<Route> = [Route { stops: [], pace: start.pace }]
   for nights in 0..=room {
     invariant every route in routes {
       route.stops.size == nights and is_real(mountain, start, route)
@@ -104,13 +108,14 @@ fn search(mountain: Mountain, start: Pace, room: Size) -> List<Stop>? {
       return best.stops
     }
 
-    longer = one_night_on(mountain, routes)
+    choices = stops_on(mountain, days_after(start.first_night, start.kept + nights))
+    longer = one_night_on(mountain, routes, choices)
     prove every other: List<Stop> {
       if other.size == nights + 1 and pace_after(mountain, start, other) is some(pace) {
         is_matched(longer, pace)
       }
     } by {
-      stays_matched(mountain, start, routes, longer, other)
+      stays_matched(mountain, start, routes, choices, longer, other)
     }
 
     routes = longer
@@ -119,19 +124,17 @@ fn search(mountain: Mountain, start: Pace, room: Size) -> List<Stop>? {
   none
 }
 
-fn one_night_on(mountain: Mountain, routes: [Route]) -> List<Route> {
+fn one_night_on(mountain: Mountain, routes: [Route], choices: [Stop]) -> List<Route> {
   claim every longer in result {
-    any route in routes { continues(mountain, route, longer) }
+    any route in routes { continues(mountain, route, choices, longer) }
   }
 
-  claim every route in routes { are_tried(mountain, route, mountain.stops, result) }
+  claim every route in routes { are_tried(mountain, route, choices, result) }
 
   var best = List<Route>()
   for done, route in routes {
-    for stop in mountain.stops {
-      invariant every earlier in routes[..done] {
-        are_tried(mountain, earlier, mountain.stops, best)
-      }
+    for stop in choices {
+      invariant every earlier in routes[..done] { are_tried(mountain, earlier, choices, best) }
 
       if not may_go(mountain, route.pace, stop.altitude) { continue }
       pace = after_night(mountain.policy, route.pace, stop.altitude)
@@ -182,36 +185,46 @@ spec fn is_open_to(mountain: Mountain, plan: Plan, today: Date, other: Plan) -> 
     }
 }
 
-// `other` passes the check, and begins with the plan's first `kept` nights.
+// `other` passes the check, sets off with the plan, and begins with the plan's first `kept` nights.
 spec fn carries_on(mountain: Mountain, plan: Plan, kept: Size, other: Plan) -> Bool {
-  other.verdict(mountain) is :passes and begin_alike(plan.nights, other.nights, kept)
+  other.verdict(mountain) is :passes and begin_alike(plan, other, kept)
 }
 
-spec fn begin_alike(nights: [StopId?], other: [StopId?], count: Int) -> Bool {
-  count <= nights.size and count <= other.size and every i in 0..count { nights[i] == other[i] }
+spec fn begin_alike(plan: Plan, other: Plan, count: Int) -> Bool {
+  plan.first_night == other.first_night
+    and count <= plan.nights.size
+    and count <= other.nights.size
+    and every i in 0..count { plan.nights[i] == other.nights[i] }
 }
 
-spec fn leads_up(mountain: Mountain, start: Pace, stops: [Stop]) -> Bool {
+spec fn leads_up(mountain: Mountain, start: Start, stops: [Stop]) -> Bool {
   pace_after(mountain, start, stops) is some(pace) and may_go(mountain, pace, mountain.altitude)
 }
 
-// This is none if one of the stops isn't listed, or a night there would be at fault.
-spec fn pace_after(mountain: Mountain, start: Pace, stops: [Stop]) -> Pace? {
-  stop = stops.last() else return start
+// This is true if `stop` counts for the route's night that follows `earlier` others.
+spec fn is_open(mountain: Mountain, start: Start, earlier: Size, stop: Stop) -> Bool {
+  start.first_night.plus_days(start.kept + earlier) is some(date)
+    and stop_for(mountain, stop.id, date) == stop
+}
+
+// This is none if one of the stops doesn't count for its night, or a night there would be at fault.
+spec fn pace_after(mountain: Mountain, start: Start, stops: [Stop]) -> Pace? {
+  stop = stops.last() else return start.pace
   pace = try pace_after(mountain, start, stops[..stops.size - 1])
-  if not mountain.stops.has(stop) or not may_go(mountain, pace, stop.altitude) { return none }
+  if not is_open(mountain, start, stops.size - 1, stop) { return none }
+  if not may_go(mountain, pace, stop.altitude) { return none }
 
   after_night(mountain.policy, pace, stop.altitude)
 }
 
-spec fn is_real(mountain: Mountain, start: Pace, route: Route) -> Bool {
+spec fn is_real(mountain: Mountain, start: Start, route: Route) -> Bool {
   pace_after(mountain, start, route.stops) == route.pace
 }
 
-spec fn continues(mountain: Mountain, route: Route, longer: Route) -> Bool {
+spec fn continues(mountain: Mountain, route: Route, choices: [Stop], longer: Route) -> Bool {
   longer.stops.last() is some(stop)
     and longer.stops[..longer.stops.size - 1] == route.stops
-    and mountain.stops.has(stop)
+    and choices.has(stop)
     and may_go(mountain, route.pace, stop.altitude)
     and longer.pace == after_night(mountain.policy, route.pace, stop.altitude)
 }
@@ -227,12 +240,17 @@ spec fn are_tried(mountain: Mountain, route: Route, stops: [Stop], found: [Route
 // Nothing is lost by dropping a route, since the one that matched it can copy its next night.
 proof fn stays_matched(
   mountain: Mountain,
-  start: Pace,
+  start: Start,
   routes: [Route],
+  choices: [Stop],
   longer: [Route],
   other: [Stop],
 ) {
-  require every route in routes { are_tried(mountain, route, mountain.stops, longer) }
+  require every route in routes { are_tried(mountain, route, choices, longer) }
+  require if other.last() is some(stop) and is_open(mountain, start, other.size - 1, stop) {
+    choices.has(stop)
+  }
+
   claim if other.size > 0
       and pace_after(mountain, start, other[..other.size - 1]) is some(before)
       and is_matched(routes, before)

@@ -55,7 +55,9 @@ type Few = Int where 1 <= it <= 4
 fn can_arrive(mountain: Mountain, nights: List<StopId?>, room: Int) -> Bool {
   if room < 0 { return false }
   plan_by(nights).verdict(mountain) is :passes
-    or mountain.stops.any(stop => can_arrive(mountain, nights + [some(stop.id)], room - 1))
+    or (mountain.stops + mountain.closed_stops.map(it => it.stop())).any(
+      stop => can_arrive(mountain, nights + [some(stop.id)], room - 1)
+    )
 }
 
 fn small_mountain(gaps: [Few; 4], climb: Few, rest_after: Few, rest: Few) -> Mountain {
@@ -81,6 +83,28 @@ test "the way that's found passes the check, and no shorter one does" (
   found = finish(mountain, plan_by([]), 0)
   if found is some(plan) { expect plan.verdict(mountain) is :passes }
   expect not can_arrive(mountain, [], min(found?.nights.size else 7, 7) - 1)
+}
+
+test "a way up may use a closed stop until the day that it closed, and no shorter one passes" (
+  gaps: [Few; 4],
+  climb: Few,
+  rest_after: Few,
+  rest: Few,
+  days_open: Few,
+) {
+  whole = small_mountain(gaps, climb, rest_after, rest)
+  closing = whole.stops[each(0..3)].id
+  mountain = Mountain { ..whole, stops: whole.stops.filter(stop => stop.id != closing) }.replacing(
+    whole,
+    march(9 + days_open).start_of_day(),
+  )
+  found = finish(mountain, plan_by([], from: 10), 0)
+  if found is some(plan) {
+    expect plan.verdict(whole) is :passes
+    expect (plan.nights.find_last_where(night => night == closing) else -1) < days_open - 1
+  }
+
+  expect not can_arrive(mountain, [], min(found?.nights.size else 6, 6) - 1)
 }
 
 type Move = stay | up | down | blank

@@ -33,6 +33,11 @@ fn are_distinct(stops: [Stop]) -> Bool {
     and Set.of(stops.map(stop => unicode.name_key(stop.name))).size == stops.size
 }
 
+// A stop as it was when it was taken off the list. It still counts for the nights before that day.
+pub data ClosedStop { key id: StopId, name: PlaceName, altitude: Altitude, closed_on: time.Date }
+
+pub fn ClosedStop.stop(self) -> Stop { Stop { id: @id, name: @name, altitude: @altitude } }
+
 // No country in the Himalaya moves its clocks in summer.
 pub table TimeZone | label: Str         | minutes_ahead: Int {
   india            | "India (UTC+5:30)" | 330
@@ -49,6 +54,7 @@ pub data Mountain {
   time_zone: TimeZone = :india,
   policy: Policy,
   stops: Stops,
+  closed_stops: List<ClosedStop> = [],  // Only `replacing` sets these.
 }
 
 pub Mountain is Json
@@ -61,4 +67,18 @@ pub fn Mountain.today(self, now: Moment) -> time.Date {
   time.date(now + 1m * @time_zone.minutes_ahead)
 }
 
-pub fn Mountain.stops_upward(self) -> List<Stop> { @stops.sorted_by(stop => stop.altitude) }
+pub fn Mountain.lists(self, id: StopId?) -> Bool { @stops.any(stop => id == stop.id) }
+
+// Returns what to save when a manager enters this in place of `saved`. Each stop that it leaves out
+// is closed today. Its own `closed_stops` came from the browser, so they're ignored.
+pub fn Mountain.replacing(self, saved: Mountain?, now: Moment) -> Mountain {
+  claim result == Mountain { ..self, closed_stops: result.closed_stops }
+
+  was = saved else return Mountain { ..self, closed_stops: [] }
+  closed_on = @today(now)
+  closing =
+    was.stops.map(it => ClosedStop { id: it.id, name: it.name, altitude: it.altitude, closed_on })
+  Mountain { ..self, closed_stops: (closing + was.closed_stops).filter(it => not @lists(it.id)) }
+}
+
+pub fn upward(stops: [Stop]) -> List<Stop> { stops.sorted_by(stop => stop.altitude) }

@@ -73,23 +73,47 @@ pub fn Plan.within_reach(self, saved: Plan?, today: Day) -> Plan {
   Plan { ..self, first_night: today }
 }
 
-// Returns none if no stop is chosen, or if it's no longer listed.
-pub fn stop_for(mountain: Mountain, night: StopId?) -> Stop? {
+// Returns none if no stop is chosen, or if it was taken off the list on or before `date`.
+pub fn stop_for(mountain: Mountain, night: StopId?, date: Date) -> Stop? {
   claim if result is some(stop) {
-    mountain.stops.has(stop) and night == stop.id
+    night == stop.id
+      and if mountain.lists(night) {
+        mountain.stops.has(stop)
+      } else {
+        any closed in mountain.closed_stops { closed.stop() == stop and date < closed.closed_on }
+      }
   } else {
-    every stop in mountain.stops { night != stop.id }
+    not mountain.lists(night)
+      and every closed in mountain.closed_stops { night != closed.id or closed.closed_on <= date }
   }
 
-  mountain.stops.first_where(stop => night == stop.id)
+  if mountain.stops.first_where(stop => night == stop.id) is some(listed) { return listed }
+  mountain.closed_stops.first_where(it => night == it.id and date < it.closed_on)?.stop()
+}
+
+// Returns the stops that count for the night of `date`.
+pub fn stops_on(mountain: Mountain, date: Date) -> List<Stop> {
+  claim every stop: Stop {
+    result.has(stop) == (stop_for(mountain, stop.id, date) == stop)
+  }
+
+  closed_since = mountain.closed_stops.filter(it => date < it.closed_on).map(it => it.stop())
+  mountain.stops + closed_since.filter(stop => stop_for(mountain, stop.id, date) == stop)
+}
+
+// Returns the stop of a night on the way up, or none if that night is missing.
+pub fn Plan.stop_at(self, mountain: Mountain, night: Int) -> Stop? {
+  claim never panics
+
+  stop_for(mountain, try @nights.get(night), @date_of(night))
 }
 
 // The altitude of each night on the way up, and then of the first night at the observatory.
 pub fn Plan.altitudes(self, mountain: Mountain) -> List<Altitude?> {
   claim result.size == @nights.size + 1 and result[@nights.size] == mountain.altitude
-  claim every i in 0..@nights.size { result[i] == stop_for(mountain, @nights[i])?.altitude }
+  claim every i in 0..@nights.size { result[i] == @stop_at(mountain, i)?.altitude }
 
-  var altitudes = @nights.map(night => stop_for(mountain, night)?.altitude)
+  var altitudes = List.filled_by(@nights.size, i => @stop_at(mountain, i)?.altitude)
   altitudes.push(mountain.altitude)
   altitudes
 }
@@ -108,7 +132,7 @@ pub fn first_break(findings: [Finding]) -> Int? {
 pub type Verdict = passes | incomplete | breaks_policy
 
 pub fn Plan.verdict(self, mountain: Mountain) -> Verdict {
-  claim (result is :incomplete) == @nights.any(night => stop_for(mountain, night) is none)
+  claim (result is :incomplete) == any i in 0..@nights.size { @stop_at(mountain, i) is none }
   claim (result is :passes) == @findings(mountain).all(finding => finding is :fine)
 
   findings = @findings(mountain)

@@ -81,12 +81,12 @@ fn Change.is_described_by(self, happening: Happening) -> Bool {
   }
 }
 
-// Each night that has passed is judged at the altitude that it had, unless its stop is listed `now`.
+// Each night that has passed is judged at the altitude that it had, unless its stop is listed
+// `now`.
 pub fn keeps_earlier_nights(plan: Plan, was: Mountain, now: Mountain, today: Date) -> Bool {
   (had, has) = (plan.altitudes(was), plan.altitudes(now))
   for i, night in plan.nights {
-    is_listed = now.stops.any(stop => night == stop.id)
-    if plan.date_of(i) < today and not is_listed and has[i] != had[i] { return false }
+    if plan.date_of(i) < today and not now.lists(night) and has[i] != had[i] { return false }
   }
 
   true

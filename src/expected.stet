@@ -2,7 +2,7 @@
 import time { Date }
 import server/backend { Now, User }
 import ../share/mountain { Stop }
-import ../share/plan { Day, Plan, days_after, stop_for }
+import ../share/plan { Day, Plan, days_after }
 import ./access { Found }
 import ./approvals { Listing }
 import ./state { State }
@@ -111,7 +111,7 @@ fn guest(db: State, found: Found, date: Date, today: Date) -> Guest? {
 
   night = time.days_between(plan.first_night, date) - (if stage is :arriving { 1 } else { 0 })
   mountain = found.itinerary.mountain(db.listed_mountain(), today)
-  stop = if plan.nights.get(night) is some(choice) { stop_for(mountain, choice) } else { none }
+  stop = plan.stop_at(mountain, night)
   Guest { visit: approvals.listing(db, found, today), stage, stop }
 }
 

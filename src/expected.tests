@@ -1,10 +1,11 @@
 // This plays drawn histories on the real server and on a plain model, and compares them after each
 // step. The model is written from NOTES.md, and numbers its days from March 1. The only rule that
-// it takes from the app is `Plan.verdict`, which is proved.
+// it takes from the app is `ascent.check`, which is proved.
 import calls { Edit, Seen }
 import server/scenarios { TestClient, kill, start, wait }
+import ../share/ascent { Finding }
 import ../share/examples { chumathang, delhi, hanle, leh, march, nyoma, village }
-import ../share/mountain { Mountain }
+import ../share/mountain { Mountain, StopId }
 import ../share/plan { Nights, Plan }
 import ../share/status { Status }
 import ./account { joined, signed_in }
@@ -18,7 +19,17 @@ with scenarios
 
 type Visitor = ann | bo | cy
 type Way = by_nyoma | by_village | from_delhi | hasty | with_a_gap | direct
-type Site = usual | nyoma_shut | stricter | renamed | lenient | in_china | stricter_in_china
+
+type Site =
+  | usual
+  | nyoma_shut
+  | leh_shut
+  | surveyed
+  | stricter
+  | renamed
+  | lenient
+  | in_china
+  | stricter_in_china
 
 table Way.nights(self) -> Nights {
   :by_nyoma   => [leh, leh, leh, chumathang, nyoma]
@@ -34,6 +45,8 @@ fn Site.mountain(self) -> Mountain {
   match self {
     :usual => {}
     :nyoma_shut => mountain = without_nyoma()
+    :leh_shut => mountain = Mountain { ..hanle(), stops: hanle().stops.filter(it => it.id != leh) }
+    :surveyed => for edit stop in mountain.stops { stop.altitude -= 10 }
     :stricter => mountain.policy.nightly_climb = 300
     :renamed => for edit stop in mountain.stops { stop.name = "New {stop.name}" }
     :lenient => mountain.policy.entry_altitude = 4_500
@@ -65,7 +78,10 @@ type Step =
 
 // ## The model
 
-type Standing = undecided | sent_back | approved(Mountain)
+// Every stop that has ever been listed, as it last was, with the day on which it was taken off.
+type Gazetteer = Map<StopId, (Stop, Int?)>
+
+type Standing = undecided | sent_back | approved(Gazetteer)
 
 data Trip { first_day: Int, nights: Nights, stay: Length }
 
@@ -78,7 +94,7 @@ data Visit {
   has_changed_since: Bool = false,
 }
 
-data Model { mountain: Mountain, hours: Int = 9, visits: List<Visit> = [] }
+data Model { mountain: Mountain, stops: Gazetteer, hours: Int = 9, visits: List<Visit> = [] }
 
 fn date(day: Int) -> Date { march(1).plus_days(day) else panic("the days are few") }
 
@@ -94,7 +110,20 @@ fn Model.today(self) -> Int {
 }
 
 fn Model.is_over(self, trip: Trip) -> Bool { trip.leaving_day() <= @today() }
-fn Model.allows(self, trip: Trip) -> Bool { trip.plan().verdict(@mountain) is :passes }
+
+fn Trip.stops(self, known: Gazetteer) -> List<Stop?> {
+  List.filled_by(@nights.size, i => {
+    (stop, taken_off) = try known.get(try @nights[i])
+    if taken_off is some(day) and @first_day + i >= day { none } else { some(copy stop) }
+  })
+}
+
+fn Model.findings(self, trip: Trip) -> List<Finding> {
+  altitudes = trip.stops(@stops).map(stop => stop?.altitude)
+  ascent.check(@mountain.policy, altitudes + [some(@mountain.altitude)])
+}
+
+fn Model.allows(self, trip: Trip) -> Bool { @findings(trip).all(it => it is :fine) }
 
 fn Model.is_double_booked(self, visit: Visit) -> Bool {
   for day in visit.trip.first_day..visit.trip.leaving_day() {
@@ -116,23 +145,20 @@ fn Model.status(self, visit: Visit) -> Status {
 
   if is_over { return :expired }
   if visit.standing is :sent_back { return :sent_back }
-  match visit.trip.plan().verdict(@mountain) {
-    :passes => :awaiting
-    :incomplete => :incomplete
-    :breaks_policy => :breaks_policy
-  }
+  if @findings(visit.trip).has(:missing) { return :incomplete }
+  if @allows(visit.trip) { :awaiting } else { :breaks_policy }
 }
 
 // Says where the visitor is on each day, from their first night to the day that they leave.
 fn Model.diary(self, visit: Visit) -> List<(Stage, Stop?)> {
-  var stops = copy @mountain.stops
+  var stops = copy @stops
   if visit.standing is :approved(as_approved) and visit.trip.arrival_day() < @today() {
-    stops = as_approved.stops
+    stops = as_approved
   }
 
   var diary = List<(Stage, Stop?)>(), last_stop: Stop? = none
-  for night in visit.trip.nights {
-    last_stop = stops.first_where(stop => night == stop.id)
+  for stop in visit.trip.stops(stops) {
+    last_stop = stop
     diary.push((:on_the_way, last_stop))
   }
 
@@ -269,7 +295,7 @@ fn approve(edit model: Model, people: People, i: Int) {
     and (is_approved or (model.allows(visit.trip) and not model.is_double_booked(visit)))
   approving = Server.approvals.approve(visit.last_read)
   expect is_accepted(() => people.manager.send(approving)) == may_approve
-  if may_approve and not is_approved { model.visits[i].set(:approved(model.mountain)) }
+  if may_approve and not is_approved { model.visits[i].set(:approved(model.stops)) }
 }
 
 fn send_back(edit model: Model, people: People, i: Int) {
@@ -289,7 +315,10 @@ fn set_site(edit model: Model, people: People, mountain: Mountain) {
 
   previewed = people.manager.send(Server.setup.at_risk(mountain)).map(it => it.id)
   set_mountain(people.manager, mountain)
+  listed_before = copy model.mountain.stops
   model.mountain = mountain
+  for stop in listed_before { model.stops[stop.id] = (stop, model.today()) }
+  for stop in mountain.stops { model.stops[stop.id] = (stop, none) }
   var withdrawn = List<Text>()
   for i in 0..model.visits.size {
     visit = copy model.visits[i]
@@ -350,7 +379,7 @@ const opening: List<Step> = [
 fn play_history(steps: [Step]) {
   play(() => {
     var people = People { manager: open_site(), visitors: Visitor.all.map(it => joined(it.name)) }
-    var model = Model { mountain: hanle() }
+    var model = Model { mountain: hanle(), stops: Map.of(hanle().stops, it => (it.id, (it, none))) }
     for step in opening { take_step(edit model, people, step) }
     for step in steps {
       take_step(edit model, people, step)
@@ -377,4 +406,11 @@ test "who is expected, and where, agrees with a plain model" (steps: [Step; 30])
 // Going back to India's time is then refused.
 test "a new time zone decides who has arrived, in the same save that changes the policy" {
   play_history([:pass_time(7), :set_site(:stricter_in_china), :set_site(:stricter)])
+}
+
+test "a stop that closes twice counts until the second time, as it was then" {
+  play_history([
+    :set_site(:leh_shut), :next_day, :set_site(:renamed), :approve_all, :next_day,
+    :set_site(:leh_shut), :restart, :set_site(:nyoma_shut), :approve_all,
+  ])
 }

@@ -24,7 +24,8 @@ export query today(_user: User, db: State, now: Now) -> Date { db.today(now) }
 // allow(mass-assignment): nothing is saved.
 export query at_risk(user: User, db: State, now: Now, proposed: Mountain?) -> List<Listing> {
   access.check_manager(user)
-  losers = losing_approval(db, user, proposed else return [], now)
+  mountain = (proposed else return []).replacing(db.mountain, now)
+  losers = losing_approval(db, user, mountain, now)
   losers.map(found => approvals.listing(db, found, db.today(now))).sorted_by(it => it.arrival)
 }
 
@@ -33,7 +34,7 @@ fn losing_approval(db: State, user: User, mountain: Mountain, now: Moment) -> Li
   access.all_itineraries(db, user).filter(found => found.itinerary.loses_approval(mountain, day))
 }
 
-// allow(mass-assignment): a manager may set every field of the Mountain.
+// allow(mass-assignment): a manager may set every field but the closed stops, which `replacing` sets.
 export mutation save(
   user: User,
   edit db: State,
@@ -41,7 +42,8 @@ export mutation save(
   change: Edit<Mountain?>,
 ) -> Mountain? {
   access.check_manager(user)
-  mountain = change.over(db.mountain) else fail calls.invalid("Describe the observatory first.")
+  entered = change.over(db.mountain) else fail calls.invalid("Describe the observatory first.")
+  mountain = entered.replacing(db.mountain, tx.now)
   if mountain.today(tx.now) < db.today(tx.now) {
     fail calls.invalid("It's still yesterday in that time zone. Choose it after midnight there.")
   }

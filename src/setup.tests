@@ -1,6 +1,7 @@
 import server/scenarios { TestClient, anonymous, wait }
 import ./account { joined, signed_in }
-import ../share/examples { chumathang, hanle, leh, nyoma, plan_by, village }
+import ../share/examples { chumathang, hanle, leh, march, nyoma, plan_by, village }
+import ../share/mountain { ClosedStop }
 import ./approvals { approved }
 import ./itineraries { fetched, registered, seen_by }
 import ./main { play }
@@ -52,6 +53,18 @@ test "removing a stop withdraws just the approvals that used it, for good" {
     expect fetched(ann, by_village).status is :approved
     set_mountain(dolma, hanle())
     expect fetched(ann, by_nyoma).status is :awaiting
+  })
+}
+
+test "a manager can't say which stops have closed, or when" {
+  play(() => {
+    (dolma, ann) = (open_site(), joined("Ann"))
+    id = approved(dolma, ann)
+    later = ClosedStop { id: nyoma, name: "Nyoma", altitude: 4_180, closed_on: march(20) }
+    forged = Mountain { ..without_nyoma(), closed_stops: [later] }
+    expect dolma.send(Server.setup.at_risk(forged)).map(it => it.id) == [id]
+    set_mountain(dolma, forged)
+    expect fetched(ann, id).mountain.closed_stops == [ClosedStop { ..later, closed_on: march(1) }]
   })
 }
 

@@ -343,6 +343,11 @@ test "taking a stop off the list changes no earlier night" {
   expect ruling("dolma", day: 11, db => { db.mountain = shut })
     == "taking a stop off the list changes no earlier night"
 
+  closed = shut.replacing(hanle(), march(11).start_of_day())
+  expect ruling("dolma", day: 11, db => { db.mountain = closed }) == allowed
+  expect ruling("dolma", day: 12, db => { db.mountain = closed })
+    == "taking a stop off the list changes no earlier night"
+
   var surveyed = hanle()
   for edit stop in surveyed.stops { stop.altitude += 10 }
   expect ruling("dolma", day: 11, db => { db.mountain = surveyed }) == allowed

@@ -2,7 +2,7 @@
 import time { Date }
 import ../../share/ascent { Finding }
 import ../../share/mountain { Altitude, Mountain }
-import ../../share/plan { Plan, first_break, stop_for }
+import ../../share/plan { Plan, first_break }
 import ./wording { meters }
 
 // A night's class has this name.
@@ -48,7 +48,7 @@ pub fn of(plan: Plan, mountain: Mountain) -> List<Night> {
 fn place(plan: Plan, mountain: Mountain, index: Int) -> Text {
   night = plan.nights.get(index) else return mountain.name
   if night is none { return "No stop chosen" }
-  stop_for(mountain, night)?.name else "No longer listed"
+  plan.stop_at(mountain, index)?.name else "No longer listed"
 }
 
 fn climb(from: Altitude?, to: Altitude?) -> Int? { (try to) - (try from) }

@@ -3,8 +3,8 @@ import editing { Draft }
 import icons { Icon }
 import time { Date }
 import ../../share/fastest
-import ../../share/mountain { Mountain }
-import ../../share/plan { Day, Nights, Plan, max_nights, stop_for }
+import ../../share/mountain { Mountain, Stop, upward }
+import ../../share/plan { Day, Nights, Plan, max_nights, stops_on }
 import ./layout { Field }
 import ./nights
 import ./outlook { Arrivals, NightRow, Place, Verdict }
@@ -40,7 +40,12 @@ pub view Planner(
               if night.is_arrival {
                 <Place night={night}/>
               } else {
-                <StopPicker stops={edit @draft.nights} index={night.index} mountain={mountain}/>
+                <StopPicker
+                  stops={edit @draft.nights}
+                  index={night.index}
+                  date={night.date}
+                  mountain={mountain}
+                />
               }
             </NightRow>
           }
@@ -101,16 +106,17 @@ view VisitFields(edit draft: Draft<Plan>) {
   </section>
 }
 
-view StopPicker(edit stops: Draft<Nights>, index: Int, mountain: Mountain) {
+view StopPicker(edit stops: Draft<Nights>, index: Int, date: Date, mountain: Mountain) {
   live number = index + 1
+  live choices = upward(stops_on(mountain, date))
 
   <select aria-label="Stop for night {@number}" value={edit @stops[index]}>
     <option value="">"Choose a stop…"</option>
-    if @stops[index].value() is some(id) and stop_for(mountain, id) is none {
+    if @stops[index].value() is some(id) and not @choices.any(stop => stop.id == id) {
       <option value={id}>"No longer listed"</option>
     }
-    for stop in mountain.stops_upward() {
-      <option value={stop.id}>"{stop.name}, {meters(stop.altitude)}"</option>
+    for stop in @choices {
+      <option value={stop.id}>{choice_label(stop, mountain)}</option>
     }
   </select>
   <button
@@ -136,6 +142,12 @@ view StopPicker(edit stops: Draft<Nights>, index: Int, mountain: Mountain) {
   >
     <Icon name={icons.x}/>
   </button>
+}
+
+// A closed stop's name can be used again, and the visitor has to be able to tell the two apart.
+fn choice_label(stop: Stop, mountain: Mountain) -> Text {
+  is_replaced = mountain.stops.any(it => it.name == stop.name and it.id != stop.id)
+  "{stop.name}, {meters(stop.altitude)}{if is_replaced { " (no longer listed)" } else { "" }}"
 }
 
 view Suggestions(plan: Plan, mountain: Mountain, today: Date, on.pick: Nights) {

@@ -2,7 +2,7 @@
 import icons { Icon }
 import time
 import ../../share/fastest
-import ../../share/mountain { Mountain, Policy }
+import ../../share/mountain { Mountain, Policy, upward }
 import ../../share/plan { Plan, max_nights }
 import ../../src/account
 import ../../src/setup
@@ -51,11 +51,11 @@ pub view NotSetUp(is_manager: Bool) {
   </div>
 }
 
-// Its date is never shown.
+// Its date is never shown, and mustn't bring back a stop that has closed.
 const undated = Plan { first_night: time.Date { year: 2000, month: 1, day: 1 }, nights_on_site: 1 }
 
 pub view FastestWay(mountain: Mountain) {
-  live best = fastest.finish(mountain, undated, 0)
+  live best = fastest.finish(Mountain { ..mountain, closed_stops: [] }, undated, 0)
 
   <section class="card stack fastest">
     <h2>"The fastest way up"</h2>
@@ -105,7 +105,7 @@ view StopList(mountain: Mountain) {
     <h2>"Overnight stops"</h2>
     if mountain.stops.is_empty() { <p class="empty">"No stops are listed."</p> }
     <ul class="list stops">
-      for stop in mountain.stops_upward().reversed() {
+      for stop in upward(mountain.stops).reversed() {
         <li><div>{stop.name}</div><span class="number">{meters(stop.altitude)}</span></li>
       }
     </ul>

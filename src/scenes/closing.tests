@@ -2,7 +2,7 @@
 import test_tabs { BrowserTab, css }
 import server/scenarios { checkpoint, wait }
 import ../../share/examples { chumathang, hanle, leh, nyoma, plan_by, village }
-import ../../share/mountain { Mountain, StopId }
+import ../../share/mountain { Mountain, Stop, StopId }
 import ../../share/plan { Plan }
 import ../account { joined }
 import ../approvals { approved }
@@ -39,9 +39,11 @@ test "someone who has left a stop stays approved when it's taken off the list" {
     tab = ann.open_tab("/itineraries/{id}")
     expect tab.texts(css(".place strong"))[..3] == ["Leh", "Leh", "Leh"]
     expect tab.texts(css(".place .number"))[..3] == ["3,500 m", "3,500 m", "3,500 m"]
-    expect dolma.open_tab("/expected?day=2027-03-03").texts(css("#on-the-way small"))
-      == ["Leh, 3,500 m · arrives Sat, Mar 6"]
+    office.visit("/expected?day=2027-03-03")
+    expect office.texts(css("#on-the-way small")) == ["Leh, 3,500 m · arrives Sat, Mar 6"]
 
+    office.close()
+    tab.close()
     wait(24h)
     replan(ann, id, Plan { ..plan_by(from: 1), nights_on_site: 4 })
     expect fetched(ann, id).history.map(it => it.happening) == [:registered, :approved, :unapproved]
@@ -83,5 +85,25 @@ test "a gap in the past can be filled from a stop that has closed since" {
     tab.click("Fix from night 2")
     tab.click("Save")
     expect fetched(ann, id).plan == plan_by(from: 1)
+  })
+}
+
+test "a closed stop takes up no room on the list, and its name can go to a new one" {
+  play(() => {
+    (dolma, ann) = (open_site(), joined("Ann"))
+    id = approved(dolma, ann, plan_by(from: 1))
+    wait(24h * 5)
+    camps = List.filled_by(29, i => Stop { id: 100 + i, name: "Camp {i}", altitude: 3_000 })
+    set_mountain(dolma, Mountain {
+      ..hanle(),
+      stops: camps + [Stop { id: 99, name: "Leh", altitude: 100 }],
+    })
+
+    shown = fetched(ann, id)
+    expect shown.status is :approved and shown.mountain.stops.size == 30
+    expect shown.plan.altitudes(shown.mountain) == plan_by().altitudes(hanle())
+    tab = ann.open_tab("/itineraries/{id}/edit")
+    expect tab.texts(css(".night:nth-child(1) option")).filter(it => it.starts_with("Leh"))
+      == ["Leh, 100 m", "Leh, 3,500 m (no longer listed)"]
   })
 }
