@@ -1,0 +1,140 @@
+// A visitor corrects, postpones or cancels a visit that has begun.
+import test_tabs { css }
+import server/scenarios { Checkpoint, TestClient, checkpoint, set_peer, wait }
+import ../../share/examples { chumathang, leh, nyoma, plan_by }
+import ../account { joined }
+import ../approvals { approved }
+import ../expected
+import ../itineraries { fetched, registered, replan, seen_by }
+import ../main { play }
+import ../setup { open_site }
+
+with scenarios, test_tabs
+
+fn texts_at(reader: TestClient, address: Str, selector: Literal) -> List<Text> {
+  tab = reader.open_tab(address)
+  texts = tab.texts(css(selector))
+  tab.close()
+  texts
+}
+
+fn cancel(visitor: TestClient, id: Str) {
+  visitor.send(Server.itineraries.cancel(seen_by(visitor, id)))
+}
+
+fn mails_to_dolma(since: Checkpoint, id: Str) -> Int {
+  wait(1m)
+  sent = since.outgoing_calls("MAIL dolma@example.com")
+  expect sent.all(it => it.body.contains("https://app.example/itineraries/{id}"))
+  sent.size
+}
+
+test "a correction lists each night that it changed, and outlasts a later edit" {
+  play(() => {
+    (dolma, ann) = (open_site(), joined("Ann"))
+    id = registered(ann, plan_by([leh, chumathang, chumathang, chumathang, nyoma], from: 1))
+    wait(24h * 3)
+    replan(ann, id, plan_by(from: 1))
+    expect fetched(dolma, id).status is :awaiting
+    replan(ann, id, plan_by([leh, leh, leh, leh, nyoma], from: 1))
+    expect texts_at(dolma, "/itineraries/{id}", ".history span, .history p") == [
+      "Registered",
+      "Corrected nights that had passed",
+      "Tue, Mar 2: from Chumathang to Leh",
+      "Wed, Mar 3: from Chumathang to Leh",
+      "Edited",
+    ]
+  })
+}
+
+test "postponing from the mountain is a correction, so a cancellation is then kept" {
+  play(() => {
+    (dolma, ann) = (open_site(), joined("Ann"))
+    id = approved(dolma, ann, plan_by(from: 1))
+    wait(24h * 2)
+    replan(ann, id, plan_by(from: 10))
+    expect fetched(dolma, id).status is :awaiting
+    expect texts_at(dolma, "/itineraries/{id}", ".history p")
+      == ["Mon, Mar 1: from Leh to no night", "Tue, Mar 2: from Leh to no night"]
+    cancel(ann, id)
+    expect fetched(dolma, id).status.label == "Canceled"
+  })
+}
+
+test "a visit that's canceled on the way is kept, and nobody can change it or is expected" {
+  play(() => {
+    (dolma, ann, bo) = (open_site(), joined("Ann"), joined("Bo"))
+    id = approved(dolma, ann, plan_by(from: 1))
+    wait(24h * 3)
+    tab = ann.open_tab("/itineraries/{id}")
+    tab.click("Cancel visit")
+    expect tab.has_text(css("dialog"), "Its itinerary is kept")
+    tab.click("Yes, cancel it")
+    expect tab.texts(css("h2, .badge")) == ["Past visits", "Arriving Sat, Mar 6, 2027", "Canceled"]
+    expect texts_at(dolma, "/approvals?pile=past", "td .badge") == ["Canceled"]
+
+    for reader in [ann, dolma] {
+      expect texts_at(reader, "/itineraries/{id}", "h1 .badge, .history span")
+        == ["Canceled", "Registered", "Approved", "Canceled"]
+      expect texts_at(reader, "/itineraries/{id}", "main button, main .button, .earliest")
+        .is_empty()
+    }
+
+    expect fetched(bo, id) fails e and e.kind is :not_found
+    expect dolma.send(Server.expected.week(none)).days
+      .all(day => day.expected.is_empty() and day.unapproved.is_empty())
+
+    seen = seen_by(dolma, id)
+    expect replan(ann, id, plan_by(from: 10)) fails e and e.message.contains("was canceled")
+    expect cancel(ann, id) fails e and e.message.contains("was canceled")
+    for deciding in [Server.approvals.approve(seen), Server.approvals.send_back(seen, "No")] {
+      expect dolma.send(deciding) fails e and e.message.contains("was canceled")
+    }
+  })
+}
+
+test "a visit that's canceled on its first day is deleted, with no mail" {
+  play(() => {
+    (dolma, ann) = (open_site(), joined("Ann"))
+    (id, since) = (approved(dolma, ann, plan_by(from: 1)), checkpoint())
+    tab = ann.open_tab("/itineraries/{id}")
+    tab.click("Cancel visit")
+    expect tab.has_text(css("dialog"), "Its itinerary is deleted")
+    tab.click("Yes, cancel it")
+    expect fetched(dolma, id) fails e and e.kind is :not_found
+    expect mails_to_dolma(since, id) == 0
+  })
+}
+
+test "a manager is mailed a correction, and not an ordinary edit" {
+  play(() => {
+    (_, ann) = (open_site(), joined("Ann"))
+    id = registered(ann, plan_by([leh, chumathang, chumathang, chumathang, nyoma], from: 1))
+    wait(24h * 3)
+    since = checkpoint()
+    replan(ann, id, plan_by(from: 1))
+    expect mails_to_dolma(since, id) == 1
+    replan(ann, id, plan_by([leh, leh, leh, leh, nyoma], from: 1))
+    expect mails_to_dolma(since, id) == 1
+  })
+}
+
+test "a correction and a cancellation are both mailed, though the relay was down for both" {
+  play(() => {
+    (dolma, ann) = (open_site(), joined("Ann"))
+    id = approved(dolma, ann, plan_by(from: 1))
+    wait(24h * 2)
+    set_peer("smtp", :down, optional: true)
+    replan(ann, id, plan_by(from: 10))
+    cancel(ann, id)
+    wait(each(30m, 24h * 4))
+
+    since = checkpoint()
+    set_peer("smtp", :ok)
+    wait(30m)
+    expect mails_to_dolma(since, id) == 2
+    for words in ["Ann corrected", "Ann canceled"] {
+      expect since.outgoing_calls("MAIL dolma@example.com").any(it => it.body.contains(words))
+    }
+  })
+}
