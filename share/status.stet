@@ -21,4 +21,5 @@ pub table Happening | label: Str {
   approved          | "Approved"
   sent_back         | "Sent back"
   withdrawn         | "Approval withdrawn, since the stops or the policy changed"
+  corrected         | "Corrected nights that had passed"
 }

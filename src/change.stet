@@ -68,6 +68,23 @@ pub fn Change.is_recorded(self, user_id: Str, at: Moment) -> Bool {
     and (kept == earlier or replaces_an_edit)
 }
 
+// An edit's entry lists just what it changed of the nights that have passed, and is a correction
+// just if there are any.
+pub fn Change.records_any_correction(self, current: Mountain?, today: Date) -> Bool {
+  (some(was), some(now)) = (@was, @now) else return true
+  if @keeps_plan() { return true }
+  entry = now.history.last() else return false
+  mountain = current else return false
+  entry.corrected_nights == was.corrected_by(now.plan, mountain, today)
+    and (entry.happening is :corrected) == not entry.corrected_nights.is_empty()
+}
+
+pub fn Change.erases_the_past(self, today: Date) -> Bool {
+  @now is none
+    and @was is some(was)
+    and (was.plan.first_night < today or was.history.any(entry => entry.happening is :corrected))
+}
+
 fn Change.is_described_by(self, happening: Happening) -> Bool {
   was = @was else return happening is :registered
   was_approved = was.decision is :approved(_)
@@ -75,6 +92,7 @@ fn Change.is_described_by(self, happening: Happening) -> Bool {
     :registered => false
     :edited => not @keeps_plan() and not was_approved
     :unapproved => not @keeps_plan() and was_approved
+    :corrected => not @keeps_plan()
     :approved => @keeps_plan() and @ends_approved()
     :sent_back => @keeps_plan() and @now?.decision == :sent_back
     :withdrawn => @undoes_decision()

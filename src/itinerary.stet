@@ -3,11 +3,12 @@ import time { Date }
 import ../share/mountain { Mountain }
 import ../share/plan { Plan }
 import ../share/status { Happening, Status }
+import ./correction { CorrectedNight }
 
 // An approval keeps the mountain as it was, so that a later policy doesn't rewrite a past visit.
 pub type Decision = undecided | approved(Mountain) | sent_back
 
-pub data Event { happening: Happening, user_id: Text, at: Moment, note: Text = "" }
+pub data Event { happening: Happening, user_id: Text, at: Moment, note: Text = "", corrected_nights: List<CorrectedNight> = [] }
 
 // `revision` goes up with every change, and is how a manager says which version they read.
 pub data Itinerary {
@@ -42,6 +43,11 @@ pub fn Itinerary.is_over(self, today: Date) -> Bool {
 // Returns the mountain that this itinerary is shown against.
 pub fn Itinerary.mountain(self, current: Mountain, today: Date) -> Mountain {
   if @decision is :approved(as_approved) and @has_arrived(today) { as_approved } else { current }
+}
+
+// Returns what an edit to `plan` would correct. The old places are named as they were shown.
+pub fn Itinerary.corrected_by(self, plan: Plan, current: Mountain, today: Date) -> List<CorrectedNight> {
+  correction.between(@plan, @mountain(current, today), plan, current, today)
 }
 
 pub fn Itinerary.loses_approval(self, mountain: Mountain, today: Date) -> Bool {

@@ -168,6 +168,19 @@ pub State is saved_state.Stored {
     kept_dates = tx.keeps_rule("no date is set in the past", dates)
     proved require kept_dates
 
+    corrections =
+      all_changes(before, after, change => change.records_any_correction(mountain, today))
+    kept_corrections = tx.keeps_rule(
+      "a night that has passed only changes by a correction that lists it",
+      corrections,
+    )
+    proved require kept_corrections
+
+    records = all_changes(before, after, change => not change.erases_the_past(today))
+    kept_records =
+      tx.keeps_rule("an itinerary that has begun or been corrected isn't deleted", records)
+    proved require kept_records
+
     none_outdated = mountain == before.mountain or approvals_stand(after, today)
     kept_none_outdated =
       tx.keeps_rule("a new policy withdraws the approvals that break it", none_outdated)

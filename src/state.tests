@@ -1,10 +1,11 @@
 // These tests break each rule in `State.rules` on purpose. The mutations never do, so nothing else
 // would notice if a rule were weakened or removed. A bad change often breaks several rules, so each
 // test says which one has to refuse it.
-import ../share/examples { hanle, leh, march, plan_by }
+import ../share/examples { chumathang, hanle, leh, march, nyoma, plan_by }
 import ../share/mountain { TimeZone }
 import ../share/plan { Plan }
 import ../share/status { Happening }
+import ./correction { CorrectedNight }
 import ./itinerary { Decision, Event }
 
 fn entry(user_id: Str, happening: Happening, day: Int = 1) -> Event {
@@ -22,7 +23,9 @@ fn registered_by(user_id: Str, plan: Plan = plan_by()) -> Itinerary {
 
 fn edited_by(user_id: Str, was: Itinerary, plan: Plan = plan_by([]), day: Int = 1) -> Itinerary {
   happening = if was.is_approved() { Happening.unapproved } else { Happening.edited }
-  Itinerary { ..next(was, :undecided, entry(user_id, happening, day: day)), plan }
+  corrected_nights = was.corrected_by(plan, hanle(), march(day))
+  event = entry(user_id, if corrected_nights.is_empty() { happening } else { :corrected }, day: day)
+  Itinerary { ..next(was, :undecided, Event { ..event, corrected_nights }), plan }
 }
 
 fn approved_by(user_id: Str, was: Itinerary, mountain: Mountain = hanle()) -> Itinerary {
@@ -240,6 +243,7 @@ test "every change makes a new revision" {
 }
 
 const untrue = "every change is truly recorded in the history"
+const unlisted = "a night that has passed only changes by a correction that lists it"
 
 test "a change adds one entry to the history, with its author and its time" {
   for added in [
@@ -257,7 +261,7 @@ test "a change adds one entry to the history, with its author and its time" {
 }
 
 test "an entry says what really happened" {
-  happening = Happening.all[each(0..6)]
+  happening = Happening.all[each(0..7)]
   for (user_id, was, changed, mountain) in [
     ("ann", pending, edited_by("ann", pending), hanle()),
     ("ann", approved, edited_by("ann", approved), hanle()),
@@ -266,8 +270,9 @@ test "an entry says what really happened" {
     ("dolma", approved, withdrawn_by("dolma", approved), higher),
   ] {
     told = Itinerary { ..changed, history: was.history + [entry(user_id, happening)] }
+    rule = if happening is :corrected and told.plan != was.plan { unlisted } else { untrue }
     expect replacing(user_id, was, told, mountain: mountain)
-      == if told == changed { allowed } else { untrue }
+      == if told == changed { allowed } else { rule }
   }
 
   expect replacing("ann", pending, next(pending, :undecided, entry("ann", happening))) == untrue
@@ -298,8 +303,46 @@ test "no entry is rewritten or dropped, except an edit by the next edit" {
   expect replacing("dolma", edited, hiding_the_edit) == untrue
 }
 
+test "a night that has passed only changes by a correction that lists it" {
+  edited = edited_by("ann", pending, plan_by([leh, chumathang, nyoma]), day: 13)
+  second = CorrectedNight { date: march(11), was: "Leh", now: "Chumathang" }
+  third = CorrectedNight { date: march(12), was: "Leh", now: "Nyoma" }
+  entries: List<(Happening, List<CorrectedNight>, Str)> = [
+    (Happening.corrected, [second, third], allowed),
+    (Happening.edited, [], unlisted),
+    (Happening.edited, [second, third], unlisted),
+    (Happening.corrected, [second], unlisted),
+    (Happening.corrected, [second, CorrectedNight { ..third, was: "Nyoma" }], unlisted),
+  ]
+
+  for (happening, corrected_nights, answer) in entries {
+    event = Event { ..entry("ann", happening, day: 13), corrected_nights }
+    told = Itinerary { ..edited, history: pending.history + [event] }
+    expect replacing("ann", pending, told, day: 13) == answer
+  }
+}
+
+const postponed = edited_by("ann", pending, plan_by(from: 20), day: 11)
+
+test "no later entry takes a correction's place" {
+  edited = edited_by("ann", postponed, plan_by(from: 21), day: 11)
+  expect replacing("ann", postponed, edited, day: 11) == allowed
+  merged = Itinerary { ..edited, history: pending.history + edited.history[2..] }
+  expect replacing("ann", postponed, merged, day: 11) == untrue
+}
+
+test "an itinerary that has begun or been corrected isn't deleted" {
+  rule = "an itinerary that has begun or been corrected isn't deleted"
+  for (saved, day, answer) in [(pending, 10, allowed), (pending, 11, rule), (postponed, 11, rule)] {
+    expect ruling("ann", saved: saved, day: day, db => db.itineraries.remove("1")) == answer
+  }
+}
+
 test "a visit that's over can't be changed" {
-  expect ruling("ann", day: 17, db => db.itineraries.remove("1")) == allowed
+  longer = Plan { ..plan_by(), nights_on_site: 4 }
+  expect replacing("ann", pending, edited_by("ann", pending, longer, day: 17), day: 17) == allowed
+  expect replacing("ann", pending, edited_by("ann", pending, longer, day: 18), day: 18)
+    == "a visit that's over can't be changed"
   expect ruling("ann", day: 18, db => db.itineraries.remove("1"))
     == "a visit that's over can't be changed"
 }
