@@ -36,7 +36,8 @@ Approval:
 - Nobody approves their own itinerary.
 - No visitor is given a second approval for the same night, on the way or on site.
 - A decision stands until the visitor edits or cancels, a manager decides again, or a change of stops or policy withdraws an approval that it breaks.
-- An itinerary's history says truly what was done, by whom and when. No entry is rewritten or dropped, except that a run of edits is one entry.
+- An itinerary's history says truly what was done, by whom and when. No entry is rewritten or dropped, except that a run of ordinary edits is one entry.
+- What an itinerary said of a night that has passed never changes or vanishes without a lasting record that managers can read.
 - Nobody who has yet to arrive holds an approval that today's stops and policy wouldn't allow.
 - Once a visit is over, nobody can change its itinerary.
 - No date can be set in the past, and today's date never goes back.
@@ -45,7 +46,8 @@ Approval:
 - "Today" is the date at the observatory, whose time zone the manager picks. A new zone applies at once, so near midnight it can end a visit. One in which it's still yesterday is refused until midnight there.
 - A night has the date of its evening. The arrival day is the date of the first night at the observatory.
 - An itinerary can be saved while it's incomplete or breaks the policy. One that passes goes to the manager with no further step.
-- A visitor who is on the way can still correct where they slept. The planner may offer a stop for a past night that has none, but never replaces one that they entered.
+- A night has passed when its date is before today. An edit that changes what the itinerary says of such a date is a correction, even if it fills in a missing night or postpones the visit. It has its own entry in the history, which lists each date with the old place and the new, by the names that they had then. An itinerary takes 20 corrections, and after that only other edits.
+- The planner may offer a stop for a past night that has none, but never replaces one that they entered.
 - What's entered in the planner or the route's form stays in that browser, for that account, until it's saved or canceled.
 - Saving an itinerary without changing it isn't an edit.
 - A stop that's taken off the list still counts, with its last name and altitude, for nights dated before that day, and the planner offers it for just those. From that day's night on it's a missing night, as is any night at a stop that was taken off before the app kept closed stops.

@@ -9,7 +9,7 @@ import ../share/mountain { Mountain, StopId }
 import ../share/plan { Nights, Plan }
 import ../share/status { Status }
 import ./account { joined, signed_in }
-import ./itineraries { Version, registered, replan, seen_by }
+import ./itineraries { ShownItinerary, Version, registered, replan, seen_by }
 import ./main { play }
 import ./setup { open_site, set_mountain, without_nyoma }
 
@@ -92,6 +92,7 @@ data Visit {
   standing: Standing = :undecided,
   last_read: Seen<Version>,
   has_changed_since: Bool = false,
+  corrections: List<List<Date>> = [],
 }
 
 data Model { mountain: Mountain, stops: Gazetteer, hours: Int = 9, visits: List<Visit> = [] }
@@ -100,6 +101,17 @@ fn date(day: Int) -> Date { march(1).plus_days(day) else panic("the days are few
 
 fn Trip.arrival_day(self) -> Int { @first_day + @nights.size }
 fn Trip.leaving_day(self) -> Int { @arrival_day() + @stay }
+
+// Says where each night before `today` was spent.
+fn Trip.past(self, today: Int) -> Map<Int, Text> {
+  var past = Map<Int, Text>()
+  places = @nights.map(night => "stop {night else 0}") + List.filled(@stay, Text("on site"))
+  for i, place in places {
+    if @first_day + i < today { past[@first_day + i] = place }
+  }
+
+  past
+}
 
 fn Trip.plan(self) -> Plan {
   Plan { first_night: date(@first_day), nights: @nights, nights_on_site: @stay }
@@ -262,7 +274,11 @@ fn register(edit model: Model, people: People, visitor: Visitor, trip: Trip) {
 
 fn edit_visit(edit model: Model, people: People, i: Int, trip: Trip) {
   visit = copy model.visits[i]
+  (said, says) = (visit.trip.past(model.today()), trip.past(model.today()))
+  changed_days =
+    Set.of(said.keys() + says.keys()).keys().filter(day => said.get(day) != says.get(day))
   may_edit = not model.is_over(visit.trip)
+    and (changed_days.is_empty() or visit.corrections.size < 20)
     and not model.is_over(trip)
     and (trip.first_day >= model.today() or trip.first_day == visit.trip.first_day)
     and (trip.arrival_day() >= model.today() or trip.arrival_day() == visit.trip.arrival_day())
@@ -270,6 +286,10 @@ fn edit_visit(edit model: Model, people: People, i: Int, trip: Trip) {
   expect is_accepted(() => replan(client, visit.id, trip.plan())) == may_edit
   if may_edit and trip != visit.trip {
     model.visits[i].trip = trip
+    if not changed_days.is_empty() {
+      model.visits[i].corrections.push(changed_days.sorted().map(day => date(day)))
+    }
+
     model.visits[i].set(:undecided)
   }
 }
@@ -357,12 +377,19 @@ fn compare(model: Model, people: People) {
     == listings.count(it => it.status is :awaiting)
   for visitor in Visitor.all {
     own = people.visitors[Int(visitor)].send(Server.itineraries.mine())
-    expect own.map(it => (it.version.id, it.plan, it.status)).sorted_by(it => it.0[..])
+    expect own
+        .map(it => (it.version.id, it.plan, it.status, corrections_in(it)))
+        .sorted_by(it => it.0[..])
       == model.visits
         .filter(it => it.visitor == visitor)
-        .map(it => (it.id, it.trip.plan(), model.status(it)))
+        .map(it => (it.id, it.trip.plan(), model.status(it), it.corrections))
         .sorted_by(it => it.0[..])
   }
+}
+
+fn corrections_in(shown: ShownItinerary) -> List<List<Date>> {
+  corrections = shown.history.filter(entry => entry.happening is :corrected)
+  corrections.map(entry => entry.corrected_nights.map(night => night.date))
 }
 
 // Every history begins with people on the road, so that even a short one has something to upset.

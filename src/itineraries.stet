@@ -8,6 +8,7 @@ import ../share/plan { Plan }
 import ../share/status { Happening, Status }
 import ./access { Found }
 import ./account
+import ./correction { CorrectedNight }
 import ./itinerary { Event, Itinerary }
 import ./notices
 import ./state { database, State, row_for }
@@ -15,7 +16,13 @@ import ./state { database, State, row_for }
 // The page sends this back with a decision, to say which version the person was reading.
 pub data Version { id: Text, revision: Int }
 
-pub data HistoryEntry { happening: Happening, name: Text, at: Moment, note: Text }
+pub data HistoryEntry {
+  happening: Happening,
+  name: Text,
+  at: Moment,
+  note: Text,
+  corrected_nights: List<CorrectedNight>,
+}
 
 pub data ShownItinerary {
   version: Version,
@@ -42,6 +49,7 @@ fn shown(db: State, user: User, found: Found, today: Date) -> ShownItinerary {
       name: account.name_of(db, event.user_id),
       at: event.at,
       note: event.note,
+      corrected_nights: event.corrected_nights,
     }),
     may_change: access.refusal(user, found, :change, today) is none,
     may_decide: access.refusal(user, found, :decide, today) is none,
@@ -141,6 +149,8 @@ Registration is backend.Change {
   }
 }
 
+const max_corrections = 20
+
 // allow(mass-assignment): a visitor may set every field of their Plan.
 export mutation update(
   user: User,
@@ -165,14 +175,28 @@ export mutation update(
   var itinerary = access.itinerary(db, user, id, :change, tx.now).itinerary
   plan = change.over(itinerary.plan)
   if plan == itinerary.plan { return plan }
-  check_dates(plan, itinerary.plan, db.today(tx.now))
+  today = db.today(tx.now)
+  check_dates(plan, itinerary.plan, today)
 
-  happening = if itinerary.is_approved() { Happening.unapproved } else { Happening.edited }
+  corrected_nights = itinerary.corrected_by(plan, db.listed_mountain(), today)
+  happening = kind_of_edit(not corrected_nights.is_empty(), itinerary.is_approved())
+  if happening is :corrected and itinerary.corrections() >= max_corrections {
+    fail calls.invalid(
+      "This itinerary has had {max_corrections} corrections, so the nights that have passed can't be changed again."
+    )
+  }
+
   itinerary.plan = plan
-  itinerary.record(:undecided, Event { happening, user_id: user.id, at: tx.now })
+  itinerary.record(:undecided, Event { happening, user_id: user.id, at: tx.now, corrected_nights })
   notices.drop_unsent(edit tx, id)
   db.itineraries.put(id, row_for(user.id, itinerary))
   plan
+}
+
+table kind_of_edit(changes_the_past: Bool, was_approved: Bool) -> Happening {
+  true  | _     => :corrected
+  false | true  => :unapproved
+  false | false => :edited
 }
 
 export mutation cancel(user: User, edit db: State, edit tx: Tx, seen: Seen<Version>) {

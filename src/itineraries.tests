@@ -102,6 +102,25 @@ test "someone who has set off can edit until the visit is over, but not into the
   })
 }
 
+test "an itinerary takes twenty corrections, each with its own entry, and then only other edits" {
+  play(() => {
+    (_, ann) = (open_site(), joined("Ann"))
+    id = registered(ann, plan_by([leh], from: 1))
+    wait(24h)
+    for i in 0..20 {
+      replan(ann, id, plan_by([if i % 2 == 0 { none } else { leh }], from: 1))
+    }
+
+    for refused in [plan_by([none], from: 1), plan_by(from: 10)] {
+      expect replan(ann, id, refused) fails e and e.message.contains("20 corrections")
+    }
+
+    replan(ann, id, plan_by(from: 1))
+    expect fetched(ann, id).history.map(entry => entry.happening)
+      == [Happening.registered] + List.filled(20, Happening.corrected) + [Happening.edited]
+  })
+}
+
 test "a visitor may have twenty visits ahead, whatever is behind them or anyone else has" {
   play(() => {
     (_, ann) = (open_site(), joined("Ann"))

@@ -8,7 +8,13 @@ import ./correction { CorrectedNight }
 // An approval keeps the mountain as it was, so that a later policy doesn't rewrite a past visit.
 pub type Decision = undecided | approved(Mountain) | sent_back
 
-pub data Event { happening: Happening, user_id: Text, at: Moment, note: Text = "", corrected_nights: List<CorrectedNight> = [] }
+pub data Event {
+  happening: Happening,
+  user_id: Text,
+  at: Moment,
+  note: Text = "",
+  corrected_nights: List<CorrectedNight> = [],
+}
 
 // `revision` goes up with every change, and is how a manager says which version they read.
 pub data Itinerary {
@@ -19,6 +25,7 @@ pub data Itinerary {
 }
 
 pub fn Itinerary.is_approved(self) -> Bool { @decision is :approved(_) }
+pub fn Itinerary.corrections(self) -> Int { @history.count(event => event.happening is :corrected) }
 
 // `State.rules` asks some of the same questions as the mutations, so a slip in an answer would fool
 // both. Each therefore has a claim, which counts nights and uses none of a Plan's dates.
@@ -46,7 +53,12 @@ pub fn Itinerary.mountain(self, current: Mountain, today: Date) -> Mountain {
 }
 
 // Returns what an edit to `plan` would correct. The old places are named as they were shown.
-pub fn Itinerary.corrected_by(self, plan: Plan, current: Mountain, today: Date) -> List<CorrectedNight> {
+pub fn Itinerary.corrected_by(
+  self,
+  plan: Plan,
+  current: Mountain,
+  today: Date,
+) -> List<CorrectedNight> {
   correction.between(@plan, @mountain(current, today), plan, current, today)
 }
 
@@ -87,7 +99,7 @@ table status_for(is_over: Bool, decision: Decision, verdict: plan.Verdict) -> St
 pub fn Itinerary.record(edit self, take decision: Decision, take event: Event) {
   claim @decision == decision and @revision == old @revision + 1 and @plan == old @plan
 
-  // A run of edits is one entry, so a visitor can't grow the history without end.
+  // A run of ordinary edits is one entry, so a visitor can't grow the history without end.
   if event.happening is :edited and @history.last()?.happening == :edited { _ = @history.pop() }
   @history.push(event)
   @decision = decision

@@ -101,6 +101,9 @@ view Notice(latest: HistoryEntry) {
     :unapproved => <p class="alert notice">
       "This itinerary was edited after it was approved, so it needs approving again."
     </p>
+    :corrected => <p class="alert notice">
+      "Nights that had passed were corrected, which removes any approval. The history lists them."
+    </p>
     else => {}
   }
 }
@@ -129,6 +132,9 @@ view History(entries: List<HistoryEntry>) {
           <div>
             <span>{entry.happening.label}</span>
             if not entry.note.is_empty() { <p>"“{entry.note}”"</p> }
+            for night in entry.corrected_nights key night.date {
+              <p>"{wording.day(night.date)}: from {night.was} to {night.now}"</p>
+            }
             <small>"{entry.name}, {locale.date_time(entry.at)}"</small>
           </div>
         </li>

@@ -1,13 +1,14 @@
 // A visitor corrects, postpones or cancels a visit that has begun.
 import test_tabs { css }
 import server/scenarios { Checkpoint, TestClient, checkpoint, set_peer, wait }
-import ../../share/examples { chumathang, leh, nyoma, plan_by }
+import ../../share/examples { chumathang, hanle, leh, nyoma, plan_by, village }
+import ../../share/mountain { Mountain }
 import ../account { joined }
 import ../approvals { approved }
 import ../expected
 import ../itineraries { fetched, registered, replan, seen_by }
 import ../main { play }
-import ../setup { open_site }
+import ../setup { open_site, set_mountain }
 
 with scenarios, test_tabs
 
@@ -59,6 +60,25 @@ test "postponing from the mountain is a correction, so a cancellation is then ke
     cancel(ann, id)
     expect fetched(dolma, id).status.label == "Canceled"
   })
+}
+
+test "a correction names a place as it was shown, whatever the stop is called later" {
+  play(() => {
+    (dolma, ann) = (open_site(), joined("Ann"))
+    id = approved(dolma, ann, plan_by(from: 1))
+    wait(24h * 6)
+    set_mountain(dolma, with_prefix("New"))
+    replan(ann, id, plan_by([leh, leh, leh, chumathang, village], from: 1))
+    set_mountain(dolma, with_prefix("Newer"))
+    expect texts_at(dolma, "/itineraries/{id}", ".history p")
+      == ["Fri, Mar 5: from Nyoma to New Hanle village"]
+  })
+}
+
+fn with_prefix(prefix: Str) -> Mountain {
+  var mountain = hanle()
+  for edit stop in mountain.stops { stop.name = "{prefix} {stop.name}" }
+  mountain
 }
 
 test "a visit that's canceled on the way is kept, and nobody can change it or is expected" {
