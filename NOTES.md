@@ -7,7 +7,6 @@ The brief leaves these open. Each says what the app does until the owner decides
 - **When is a rest required?** Once the climbs since the last rest add up to the manager's figure. Only height above a floor, which the manager also sets, counts. A rest is the required number of nights in a row, none higher than the night before. Going down counts as a rest night, but doesn't cancel what was climbed.
 - **What does a change of policy or stops do to approvals?** It withdraws those that no longer pass, unless the arrival day is already behind. The others stand.
 - **Can a manager make an exception?** No. So if a night that someone has already spent breaks the policy, even a policy that came later, their itinerary can't be approved. The manager still sees them each day, as not approved.
-- **May a visitor rewrite or delete a visit that has begun?** Yes. They can change past nights by hand, and the history says only "Edited". They can also cancel or postpone from the mountain itself, which takes them off each day's list and tells no manager. The alternative is to lock past nights, or to keep a record and mail the managers.
 - **Is someone whose account is disabled still expected?** Yes, until a manager sends their itinerary back.
 - **May a manager approve their own itinerary?** No, so a site's only manager can't have an approved one.
 
@@ -39,7 +38,7 @@ Approval:
 - An itinerary's history says truly what was done, by whom and when. No entry is rewritten or dropped, except that a run of ordinary edits is one entry.
 - What an itinerary said of a night that has passed never changes or vanishes without a lasting record that managers can read.
 - Nobody who has yet to arrive holds an approval that today's stops and policy wouldn't allow.
-- Once a visit is over, nobody can change its itinerary.
+- Once a visit is over or canceled, nobody can change its itinerary.
 - No date can be set in the past, and today's date never goes back.
 
 ## Other rules
@@ -62,6 +61,7 @@ Approval:
 - A withdrawn approval doesn't return if the policy is changed back.
 - After its arrival day, an approved itinerary is shown against the stops and the policy that it was approved under.
 - Only approved visitors are counted as expected. The others are listed apart.
-- A visit is over the day after its last night on site. Until then its visitor can cancel it, which deletes it.
+- A visit is over the day after its last night on site. Until then its visitor can cancel it.
+- Canceling keeps an itinerary whose first night has passed, or that has a correction, and deletes any other. One that's kept is shown as Canceled among the past visits, with its history. It isn't approved, is on no day's list, and isn't one of the 20 visits ahead.
 - A visitor is mailed when their itinerary is approved, sent back, or loses its approval to a change of stops or policy. A mail that hasn't gone yet is dropped if the itinerary changes again. Managers aren't mailed.
 - There can be 30 stops. A visit has up to 30 nights on the way and 90 on site, and a visitor can have 20 visits ahead.

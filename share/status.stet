@@ -9,10 +9,11 @@ pub table Status | label: Str          | tone: Literal {
   breaks_policy  | "Breaks the policy" | "danger"
   completed      | "Completed"         | "muted"
   expired        | "Ended unapproved"  | "muted"
+  canceled       | "Canceled"          | "muted"
 }
 
 pub fn Status.is_approved(self) -> Bool { self is :approved | :completed }
-pub fn Status.is_over(self) -> Bool { self is :completed | :expired }
+pub fn Status.is_over(self) -> Bool { self is :completed | :expired | :canceled }
 
 pub table Happening | label: Str {
   registered        | "Registered"
@@ -22,4 +23,5 @@ pub table Happening | label: Str {
   sent_back         | "Sent back"
   withdrawn         | "Approval withdrawn, since the stops or the policy changed"
   corrected         | "Corrected nights that had passed"
+  canceled          | "Canceled"
 }

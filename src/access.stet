@@ -112,14 +112,21 @@ pub fn itinerary(db: State, user: User, id: Str, action: Action, now: Moment) ->
 // Returns why `user` may not do this to an itinerary that they can see. The page's buttons follow
 // it too.
 pub fn refusal(user: User, found: Found, action: Action, today: Date) -> Str? {
-  refusal_for(action, found.visitor_id == user.id, found.itinerary.is_over(today))
+  itinerary = found.itinerary
+  refusal_for(
+    action,
+    found.visitor_id == user.id,
+    itinerary.is_canceled(),
+    itinerary.is_over(today),
+  )
 }
 
 // Only a manager can see an itinerary that isn't their own.
-table refusal_for(action: Action, is_own: Bool, is_over: Bool) -> Str? {
-  :see    | _     | _     => none
-  :change | false | _     => "Only its visitor can change an itinerary."
-  :decide | true  | _     => "You can't decide on your own itinerary."
-  _       | _     | true  => "This visit is over, so its itinerary can't be changed."
-  _       | _     | false => none
+table refusal_for(action: Action, is_own: Bool, is_canceled: Bool, is_over: Bool) -> Str? {
+  :see    | _     | _     | _     => none
+  :change | false | _     | _     => "Only its visitor can change an itinerary."
+  :decide | true  | _     | _     => "You can't decide on your own itinerary."
+  _       | _     | true  | _     => "This visit was canceled, so its itinerary can't be changed."
+  _       | _     | false | true  => "This visit is over, so its itinerary can't be changed."
+  _       | _     | false | false => none
 }

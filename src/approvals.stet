@@ -123,13 +123,15 @@ fn as_it_was_read(db: State, user: User, seen: Seen<Version>, now: Moment) -> Fo
 
 // ## For the proofs
 
-// A manager has read the saved revision of someone else's itinerary, for a visit that isn't over.
+// A manager has read the saved revision of someone else's itinerary, for a visit that isn't over or
+// canceled.
 spec fn may_decide(db: State, user: User, read: Version, now: Moment) -> Bool {
   user.role >= Role.manager.rank()
     and db.itineraries.row(read.id)?.owner != user.id
     and saved(db, user, read.id) is some(itinerary)
     and itinerary.revision == read.revision
     and not itinerary.is_over(db.today(now))
+    and itinerary.decision is not :canceled
 }
 
 spec fn can_be_approved(db: State, user: User, id: Str) -> Bool {

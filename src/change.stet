@@ -5,15 +5,16 @@ import ../share/plan { Plan }
 import ../share/status { Happening }
 import ./itinerary { Itinerary }
 
-// `was` is none if it's being registered, and `now` is none if it's being canceled.
+// `was` is none if it's being registered, and `now` is none if it's being deleted.
 pub data Change { visitor_id: Text, was: Itinerary?, now: Itinerary? }
 
 pub fn Change.keeps_plan(self) -> Bool { @was?.plan == @now?.plan }
 pub fn Change.ends_approved(self) -> Bool { @now?.decision is some(:approved(_)) }
+pub fn Change.cancels(self) -> Bool { @now?.decision == :canceled and @now != @was }
 
 // Sending an itinerary back a second time is a decision too.
 pub fn Change.decides(self) -> Bool {
-  @now is some(now) and now.decision != :undecided and now != @was
+  @now is some(now) and now.decision is :approved(_) | :sent_back and now != @was
 }
 
 // This is true if a decision goes, though the plan that it was about stays.
@@ -42,6 +43,8 @@ pub fn Change.spares_the_past(self, today: Date) -> Bool {
   nights = was.plan.nights.size + was.plan.nights_on_site
   time.days_between(was.plan.first_night, today) < nights or @now == was
 }
+
+pub fn Change.spares_a_cancellation(self) -> Bool { @was?.decision != :canceled or @now == @was }
 
 // Someone who is on the way has dates behind them, and may keep those as they are.
 pub fn Change.sets_no_past_date(self, today: Date) -> Bool {
@@ -86,10 +89,11 @@ pub fn Change.erases_the_past(self, today: Date) -> Bool {
 }
 
 fn Change.is_described_by(self, happening: Happening) -> Bool {
+  if @cancels() { return happening is :canceled and @keeps_plan() }
   was = @was else return happening is :registered
   was_approved = was.decision is :approved(_)
   match happening {
-    :registered => false
+    :registered | :canceled => false
     :edited => not @keeps_plan() and not was_approved
     :unapproved => not @keeps_plan() and was_approved
     :corrected => not @keeps_plan()

@@ -5,6 +5,7 @@ import ../share/mountain { Stop }
 import ../share/plan { Day, Plan, days_after }
 import ./access { Found }
 import ./approvals { Listing }
+import ./itinerary { Itinerary }
 import ./state { State }
 
 pub type Stage = on_the_way | arriving | staying | leaving
@@ -61,7 +62,7 @@ fn roster(db: State, everyone: [Found], date: Date, today: Date) -> Roster {
 
   claim if succeeds {
     every found in everyone {
-      if is_away(found.itinerary.plan, date) { is_on(result, found.id) }
+      if is_away(found.itinerary, date) { is_on(result, found.id) }
     }
   }
 
@@ -72,7 +73,7 @@ fn roster(db: State, everyone: [Found], date: Date, today: Date) -> Roster {
     }
 
     invariant every earlier in everyone[..done] {
-      if is_away(earlier.itinerary.plan, date) {
+      if is_away(earlier.itinerary, date) {
         any it in guests { it.visit.id == earlier.id }
       }
     }
@@ -93,12 +94,15 @@ fn guest(db: State, found: Found, date: Date, today: Date) -> Guest? {
     if result is some(it) {
       stands_for(it, found, date)
     } else {
-      not is_away(found.itinerary.plan, date)
+      not is_away(found.itinerary, date)
     }
   }
 
   plan = found.itinerary.plan
-  if date < plan.first_night or date > plan.departure() { return none }
+  if found.itinerary.is_canceled() or date < plan.first_night or date > plan.departure() {
+    return none
+  }
+
   stage: Stage = if date < plan.arrival() {
     :on_the_way
   } else if date == plan.arrival() {
@@ -121,21 +125,24 @@ spec fn all_belong(db: State, user: User, guests: [Guest], date: Date, are_appro
   every it in guests {
     access.saved(db, user, it.visit.id) is some(saved)
       and (saved.decision is :approved(_)) == are_approved
+      and saved.decision is not :canceled
       and is_placed(it, saved.plan, date)
   }
 }
 
 spec fn leaves_nobody_out(db: State, user: User, roster: Roster) -> Bool {
   every id: Text {
-    if access.saved(db, user, id) is some(saved) and is_away(saved.plan, roster.date) {
+    if access.saved(db, user, id) is some(saved) and is_away(saved, roster.date) {
       is_on(roster, id)
     }
   }
 }
 
-// This is true from the first night to the day that they leave.
-spec fn is_away(plan: Plan, date: Date) -> Bool {
-  0 <= time.days_between(plan.first_night, date) <= plan.nights.size + plan.nights_on_site
+// Unless it's canceled, this is true from the first night to the day that they leave.
+spec fn is_away(itinerary: Itinerary, date: Date) -> Bool {
+  plan = itinerary.plan
+  itinerary.decision is not :canceled
+    and 0 <= time.days_between(plan.first_night, date) <= plan.nights.size + plan.nights_on_site
 }
 
 spec fn is_on(roster: Roster, id: Str) -> Bool {
@@ -159,5 +166,6 @@ spec fn is_placed(it: Guest, plan: Plan, date: Date) -> Bool {
 spec fn stands_for(it: Guest, found: Found, date: Date) -> Bool {
   it.visit.id == found.id
     and it.visit.status.is_approved() == (found.itinerary.decision is :approved(_))
+    and found.itinerary.decision is not :canceled
     and is_placed(it, found.itinerary.plan, date)
 }

@@ -81,7 +81,7 @@ type Step =
 // Every stop that has ever been listed, as it last was, with the day on which it was taken off.
 type Gazetteer = Map<StopId, (Stop, Int?)>
 
-type Standing = undecided | sent_back | approved(Gazetteer)
+type Standing = undecided | sent_back | approved(Gazetteer) | canceled
 
 data Trip { first_day: Int, nights: Nights, stay: Length }
 
@@ -123,6 +123,10 @@ fn Model.today(self) -> Int {
 
 fn Model.is_over(self, trip: Trip) -> Bool { trip.leaving_day() <= @today() }
 
+fn Model.is_closed(self, visit: Visit) -> Bool {
+  visit.standing is :canceled or @is_over(visit.trip)
+}
+
 fn Trip.stops(self, known: Gazetteer) -> List<Stop?> {
   List.filled_by(@nights.size, i => {
     (stop, taken_off) = try known.get(try @nights[i])
@@ -150,6 +154,7 @@ fn Model.is_double_booked(self, visit: Visit) -> Bool {
 }
 
 fn Model.status(self, visit: Visit) -> Status {
+  if visit.standing is :canceled { return :canceled }
   is_over = @is_over(visit.trip)
   if visit.standing is :approved(_) {
     return if is_over { :completed } else { :approved }
@@ -195,6 +200,7 @@ fn Model.listing(self, visit: Visit) -> Listing {
 fn Model.roster(self, day: Int) -> Roster {
   var roster = Roster { date: date(day), expected: [], unapproved: [] }
   for visit in @visits.sorted_by(it => (it.visitor.name, it.id[..])) {
+    if visit.standing is :canceled { continue }
     (stage, stop) = @diary(visit).get(day - visit.trip.first_day) else continue
     edit guests = if visit.standing is :approved(_) { roster.expected } else { roster.unapproved }
     guests.push(Guest { visit: @listing(visit), stage, stop })
@@ -262,7 +268,7 @@ fn Model.picked(self, pick: Pick) -> Int? {
 
 fn register(edit model: Model, people: People, visitor: Visitor, trip: Trip) {
   client = people.visitors[Int(visitor)]
-  ahead = model.visits.count(it => it.visitor == visitor and not model.is_over(it.trip))
+  ahead = model.visits.count(it => it.visitor == visitor and not model.is_closed(it))
   if trip.first_day < model.today() or ahead >= 20 {
     expect registered(client, trip.plan()) fails e and e.kind is :invalid
     return
@@ -277,7 +283,7 @@ fn edit_visit(edit model: Model, people: People, i: Int, trip: Trip) {
   (said, says) = (visit.trip.past(model.today()), trip.past(model.today()))
   changed_days =
     Set.of(said.keys() + says.keys()).keys().filter(day => said.get(day) != says.get(day))
-  may_edit = not model.is_over(visit.trip)
+  may_edit = not model.is_closed(visit)
     and (changed_days.is_empty() or visit.corrections.size < 20)
     and not model.is_over(trip)
     and (trip.first_day >= model.today() or trip.first_day == visit.trip.first_day)
@@ -296,10 +302,15 @@ fn edit_visit(edit model: Model, people: People, i: Int, trip: Trip) {
 
 fn cancel(edit model: Model, people: People, i: Int) {
   visit = copy model.visits[i]
-  (client, may_cancel) = (people.visitors[Int(visit.visitor)], not model.is_over(visit.trip))
+  (client, may_cancel) = (people.visitors[Int(visit.visitor)], not model.is_closed(visit))
   canceling = Server.itineraries.cancel(seen_by(client, visit.id))
   expect is_accepted(() => client.send(canceling)) == may_cancel
-  if may_cancel { _ = model.visits.remove(i) }
+  if not may_cancel { return }
+  if visit.trip.first_day < model.today() or not visit.corrections.is_empty() {
+    model.visits[i].set(:canceled)
+  } else {
+    _ = model.visits.remove(i)
+  }
 }
 
 fn read(edit visit: Visit, people: People) {
@@ -311,7 +322,7 @@ fn approve(edit model: Model, people: People, i: Int) {
   visit = copy model.visits[i]
   is_approved = visit.standing is :approved(_)
   may_approve = not visit.has_changed_since
-    and not model.is_over(visit.trip)
+    and not model.is_closed(visit)
     and (is_approved or (model.allows(visit.trip) and not model.is_double_booked(visit)))
   approving = Server.approvals.approve(visit.last_read)
   expect is_accepted(() => people.manager.send(approving)) == may_approve
@@ -320,7 +331,7 @@ fn approve(edit model: Model, people: People, i: Int) {
 
 fn send_back(edit model: Model, people: People, i: Int) {
   read(edit model.visits[i], people)
-  may_send_back = not model.is_over(model.visits[i].trip)
+  may_send_back = not model.is_closed(model.visits[i])
   sending = Server.approvals.send_back(model.visits[i].last_read, "Think again.")
   expect is_accepted(() => people.manager.send(sending)) == may_send_back
   if may_send_back { model.visits[i].set(:sent_back) }

@@ -33,6 +33,7 @@ pub data ShownItinerary {
   history: List<HistoryEntry>,
   may_change: Bool,
   may_decide: Bool,
+  is_kept_if_canceled: Bool,
 }
 
 fn shown(db: State, user: User, found: Found, today: Date) -> ShownItinerary {
@@ -53,6 +54,7 @@ fn shown(db: State, user: User, found: Found, today: Date) -> ShownItinerary {
     }),
     may_change: access.refusal(user, found, :change, today) is none,
     may_decide: access.refusal(user, found, :decide, today) is none,
+    is_kept_if_canceled: saved.is_kept_if_canceled(today),
   }
 }
 
@@ -108,7 +110,7 @@ export query in_the_way(user: User, db: State, now: Now, id: Text) -> List<Rival
   }
 
   found = access.itinerary(db, user, id, :see, now)
-  if found.itinerary.is_approved() or found.itinerary.is_over(db.today(now)) { return [] }
+  if found.itinerary.is_approved() or not found.itinerary.is_ahead(db.today(now)) { return [] }
   access.approvals_in_the_way(db, user, id).map(it => Rival {
     id: it.id,
     first_night: it.itinerary.plan.first_night,
@@ -137,8 +139,7 @@ Registration is backend.Change {
     _ = db.listed_mountain()
     today = db.today(tx.now)
     check_dates(@plan, none, today)
-    if access.own_itineraries(db, user).count(it => not it.itinerary.is_over(today))
-        >= max_upcoming {
+    if access.own_itineraries(db, user).count(it => it.itinerary.is_ahead(today)) >= max_upcoming {
       fail calls.invalid("You have {max_upcoming} visits ahead already. Cancel one to add another.")
     }
 
@@ -202,16 +203,30 @@ table kind_of_edit(changes_the_past: Bool, was_approved: Bool) -> Happening {
 export mutation cancel(user: User, edit db: State, edit tx: Tx, seen: Seen<Version>) {
   spec id = seen.value.id
   claim if succeeds {
-    access.saved(old db, user, id)?.revision == seen.value.revision
-      and db.itineraries.row(id) is none
+    access.saved(old db, user, id) is some(was)
+      and was.revision == seen.value.revision
+      and if was.plan.first_night < (old db).today(old tx.now)
+          or was.history.any(event => event.happening is :corrected) {
+            access.saved(db, user, id) is some(left)
+              and left.decision is :canceled
+              and left.plan == was.plan
+          } else {
+            db.itineraries.row(id) is none
+          }
   }
 
   claim db.itineraries.differs_only_at(old db.itineraries, id)
 
-  found = access.itinerary(db, user, seen.value.id, :change, tx.now)
+  var found = access.itinerary(db, user, seen.value.id, :change, tx.now)
   seen.check_unchanged(Version { id: found.id, revision: found.itinerary.revision })
   notices.drop_unsent(edit tx, found.id)
-  db.itineraries.remove(found.id)
+  if not found.itinerary.is_kept_if_canceled(db.today(tx.now)) {
+    db.itineraries.remove(found.id)
+    return
+  }
+
+  found.itinerary.record(:canceled, Event { happening: :canceled, user_id: user.id, at: tx.now })
+  db.itineraries.put(found.id, row_for(user.id, found.itinerary))
 }
 
 // Someone who is on the way has dates behind them, so only a date that moves has to be ahead.

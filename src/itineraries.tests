@@ -133,6 +133,18 @@ test "a visitor may have twenty visits ahead, whatever is behind them or anyone 
   })
 }
 
+test "a canceled visit that's kept isn't one of the twenty" {
+  play(() => {
+    (_, ann) = (open_site(), joined("Ann"))
+    ids = List.filled_by(20, _ => registered(ann, plan_by(from: 1)))
+    wait(24h)
+    ann.send(Server.itineraries.cancel(seen_by(ann, ids[0])))
+    _ = registered(ann)
+    expect registered(ann) fails e and e.message.contains("20 visits ahead")
+    expect ann.send(Server.itineraries.mine()).size == 21
+  })
+}
+
 test "an itinerary is registered once, even if it's sent again after a restart" {
   play(() => {
     (_, ann) = (open_site(), joined("Ann"))

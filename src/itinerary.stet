@@ -6,7 +6,7 @@ import ../share/status { Happening, Status }
 import ./correction { CorrectedNight }
 
 // An approval keeps the mountain as it was, so that a later policy doesn't rewrite a past visit.
-pub type Decision = undecided | approved(Mountain) | sent_back
+pub type Decision = undecided | approved(Mountain) | sent_back | canceled
 
 pub data Event {
   happening: Happening,
@@ -25,6 +25,7 @@ pub data Itinerary {
 }
 
 pub fn Itinerary.is_approved(self) -> Bool { @decision is :approved(_) }
+pub fn Itinerary.is_canceled(self) -> Bool { @decision is :canceled }
 pub fn Itinerary.corrections(self) -> Int { @history.count(event => event.happening is :corrected) }
 
 // `State.rules` asks some of the same questions as the mutations, so a slip in an answer would fool
@@ -45,6 +46,12 @@ pub fn Itinerary.is_over(self, today: Date) -> Bool {
   claim result == (nights_behind(@plan, today) >= @plan.nights.size + @plan.nights_on_site)
 
   @plan.last_night() < today
+}
+
+pub fn Itinerary.is_ahead(self, today: Date) -> Bool { not @is_canceled() and not @is_over(today) }
+
+pub fn Itinerary.is_kept_if_canceled(self, today: Date) -> Bool {
+  @plan.first_night < today or @corrections() > 0
 }
 
 // Returns the mountain that this itinerary is shown against.
@@ -74,7 +81,8 @@ pub fn Itinerary.loses_approval(self, mountain: Mountain, today: Date) -> Bool {
 
 pub fn Itinerary.status(self, mountain: Mountain, today: Date) -> Status {
   spec is_over = nights_behind(@plan, today) >= @plan.nights.size + @plan.nights_on_site
-  claim (result is :completed | :expired) == is_over
+  claim (result is :canceled) == (@decision is :canceled)
+  claim (result is :completed | :expired) == (is_over and @decision is not :canceled)
 
   // Nobody is wrongly told that they're approved, and no plan that's ready is kept from the
   // manager.
@@ -86,6 +94,7 @@ pub fn Itinerary.status(self, mountain: Mountain, today: Date) -> Status {
 }
 
 table status_for(is_over: Bool, decision: Decision, verdict: plan.Verdict) -> Status {
+  _     | :canceled    | _              => :canceled
   true  | :approved(_) | _              => :completed
   true  | _            | _              => :expired
   false | :approved(_) | _              => :approved

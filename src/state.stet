@@ -99,7 +99,7 @@ pub State is saved_state.Stored {
     proved require kept_same_visitor
 
     own_plans = all_changes(before, after, change => {
-      change.visitor_id == tx.user_id or change.keeps_plan()
+      change.visitor_id == tx.user_id or (change.keeps_plan() and not change.cancels())
     })
 
     kept_own_plans =
@@ -163,6 +163,10 @@ pub State is saved_state.Stored {
     past_visits = all_changes(before, after, change => change.spares_the_past(today))
     kept_past_visits = tx.keeps_rule("a visit that's over can't be changed", past_visits)
     proved require kept_past_visits
+
+    cancellations = all_changes(before, after, change => change.spares_a_cancellation())
+    kept_cancellations = tx.keeps_rule("a canceled itinerary can't be changed", cancellations)
+    proved require kept_cancellations
 
     dates = all_changes(before, after, change => change.sets_no_past_date(today))
     kept_dates = tx.keeps_rule("no date is set in the past", dates)

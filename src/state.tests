@@ -40,6 +40,10 @@ fn withdrawn_by(user_id: Str, was: Itinerary, day: Int = 1) -> Itinerary {
   next(was, :undecided, entry(user_id, :withdrawn, day: day))
 }
 
+fn canceled_by(user_id: Str, was: Itinerary) -> Itinerary {
+  next(was, :canceled, entry(user_id, :canceled))
+}
+
 const pending = registered_by("ann")
 const approved = approved_by("dolma", pending)
 const sent_back = sent_back_by("dolma", pending)
@@ -125,6 +129,7 @@ test "only its visitor can register, edit or cancel an itinerary" {
     == answer
   expect replacing(user_id, pending, edited_by(user_id, pending)) == answer
   expect ruling(user_id, db => db.itineraries.remove("1")) == answer
+  expect replacing(user_id, approved, canceled_by(user_id, approved)) == answer
 }
 
 test "a stranger can't change an itinerary in any way" {
@@ -261,10 +266,11 @@ test "a change adds one entry to the history, with its author and its time" {
 }
 
 test "an entry says what really happened" {
-  happening = Happening.all[each(0..7)]
+  happening = Happening.all[each(0..8)]
   for (user_id, was, changed, mountain) in [
     ("ann", pending, edited_by("ann", pending), hanle()),
     ("ann", approved, edited_by("ann", approved), hanle()),
+    ("ann", approved, canceled_by("ann", approved), hanle()),
     ("dolma", pending, approved, hanle()),
     ("dolma", pending, sent_back, hanle()),
     ("dolma", approved, withdrawn_by("dolma", approved), higher),
@@ -345,6 +351,15 @@ test "a visit that's over can't be changed" {
     == "a visit that's over can't be changed"
   expect ruling("ann", day: 18, db => db.itineraries.remove("1"))
     == "a visit that's over can't be changed"
+}
+
+test "a canceled itinerary can't be changed" {
+  rule = "a canceled itinerary can't be changed"
+  canceled = canceled_by("ann", approved)
+  expect replacing("ann", canceled, edited_by("ann", canceled)) == rule
+  expect replacing("dolma", canceled, approved_by("dolma", canceled)) == rule
+  expect replacing("dolma", canceled, sent_back_by("dolma", canceled)) == rule
+  expect ruling("ann", saved: canceled, db => db.itineraries.remove("1")) == rule
 }
 
 test "no date is set in the past" {

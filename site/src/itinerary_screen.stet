@@ -50,7 +50,9 @@ view Details(itinerary: ShownItinerary, email: Str, rivals: List<Rival>, today: 
     <div class="stack">
       <section class="card stack">
         <Profile nights={@route}/>
-        <Arrivals plan={@plan} start={@plan} mountain={itinerary.mountain} today={today}/>
+        if itinerary.status is not :canceled {
+          <Arrivals plan={@plan} start={@plan} mountain={itinerary.mountain} today={today}/>
+        }
       </section>
       <History entries={itinerary.history}/>
     </div>
@@ -73,7 +75,11 @@ view VisitorButtons(itinerary: ShownItinerary) {
     on.click={
       is_sure = await dialog.confirm(
         "Cancel this visit?",
-        detail: "Its itinerary is deleted, and the observatory stops expecting you.",
+        detail: if itinerary.is_kept_if_canceled {
+          "Its itinerary is kept as Canceled, the managers are told, and the observatory stops expecting you."
+        } else {
+          "Its itinerary is deleted, and the observatory stops expecting you."
+        },
         accept: "Yes, cancel it",
         decline: "Keep it",
         is_destructive: true,
@@ -104,6 +110,7 @@ view Notice(latest: HistoryEntry) {
     :corrected => <p class="alert notice">
       "Nights that had passed were corrected, which removes any approval. The history lists them."
     </p>
+    :canceled => <p class="alert notice">"This visit was canceled. Its itinerary is kept as a record."</p>
     else => {}
   }
 }

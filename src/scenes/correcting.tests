@@ -58,7 +58,7 @@ test "postponing from the mountain is a correction, so a cancellation is then ke
     expect texts_at(dolma, "/itineraries/{id}", ".history p")
       == ["Mon, Mar 1: from Leh to no night", "Tue, Mar 2: from Leh to no night"]
     cancel(ann, id)
-    expect fetched(dolma, id).status.label == "Canceled"
+    expect fetched(dolma, id).status is :canceled
   })
 }
 

@@ -69,6 +69,17 @@ test "when two managers each approve one at the same moment, just one succeeds" 
   })
 }
 
+test "a canceled itinerary is in nobody's way, and nothing is in its way" {
+  play(() => {
+    (dolma, ann) = (open_site(), joined("Ann"))
+    (first, id) = (approved(dolma, ann, plan_by(from: 1)), registered(ann, plan_by(from: 8)))
+    wait(24h)
+    ann.send(Server.itineraries.cancel(seen_by(ann, first)))
+    approve(dolma, id)
+    expect ann.send(Server.itineraries.in_the_way(first)).is_empty()
+  })
+}
+
 test "the nights of a visit that's over aren't approved again either" {
   play(() => {
     (dolma, ann) = (open_site(), joined("Ann"))
