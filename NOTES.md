@@ -63,5 +63,6 @@ Approval:
 - Only approved visitors are counted as expected. The others are listed apart.
 - A visit is over the day after its last night on site. Until then its visitor can cancel it.
 - Canceling keeps an itinerary whose first night has passed, or that has a correction, and deletes any other. One that's kept is shown as Canceled among the past visits, with its history. It isn't approved, is on no day's list, and isn't one of the 20 visits ahead.
-- A visitor is mailed when their itinerary is approved, sent back, or loses its approval to a change of stops or policy. A mail that hasn't gone yet is dropped if the itinerary changes again. Managers aren't mailed.
+- A visitor is mailed when their itinerary is approved, sent back, or loses its approval to a change of stops or policy. A mail that hasn't gone yet is dropped if the itinerary changes again.
+- Each correction, and each cancellation that's kept, is mailed with a link to every manager and admin whose account is enabled, apart from the visitor. That includes one who has yet to accept their invitation. No later change to the itinerary drops that mail, and it's tried until the relay takes it, unless its reader has been demoted or disabled by then.
 - There can be 30 stops. A visit has up to 30 nights on the way and 90 on site, and a visitor can have 20 visits ahead.

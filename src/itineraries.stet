@@ -190,6 +190,7 @@ export mutation update(
   itinerary.plan = plan
   itinerary.record(:undecided, Event { happening, user_id: user.id, at: tx.now, corrected_nights })
   notices.drop_unsent(edit tx, id)
+  if happening is :corrected { notices.tell_managers(edit tx, user.id, id, :corrected) }
   db.itineraries.put(id, row_for(user.id, itinerary))
   plan
 }
@@ -226,6 +227,7 @@ export mutation cancel(user: User, edit db: State, edit tx: Tx, seen: Seen<Versi
   }
 
   found.itinerary.record(:canceled, Event { happening: :canceled, user_id: user.id, at: tx.now })
+  notices.tell_managers(edit tx, user.id, found.id, :canceled)
   db.itineraries.put(found.id, row_for(user.id, found.itinerary))
 }
 

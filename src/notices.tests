@@ -1,12 +1,13 @@
 import calls { Seen }
-import server/scenarios { TestClient, checkpoint, last_as_reply, set_peer, wait }
+import server/scenarios { TestClient, checkpoint, kill, last_as_reply, set_peer, start, wait }
 import ../share/examples { chumathang, hanle, leh, plan_by, village }
 import ../share/mountain { Mountain }
 import ../share/plan { Plan }
-import ./account { joined }
+import ./account { joined, signed_in }
 import ./approvals { approved }
 import ./itineraries { fetched, registered, replan, seen_by }
 import ./main { play }
+import ./people { invited }
 import ./setup { open_site, set_mountain, without_nyoma }
 
 test "a visitor is mailed each decision on their own itinerary, and no other" with scenarios {
@@ -39,6 +40,68 @@ test "an approval that the relay held up isn't mailed once it has been taken bac
     dolma.send(Server.approvals.send_back(seen_by(dolma, id), "The road is shut."))
     wait(30m)
     expect last_as_reply(since.outgoing_calls("MAIL ann@example.com")).body.contains("sent back")
+  })
+}
+
+test "a correction is mailed to each enabled manager and admin, apart from its visitor"
+    with scenarios {
+  play(() => {
+    (_, _, (pema, _)) = (open_site(), joined("ann"), invited("pema", :manager))
+    signed_in("admin").send(Server.people.set_disabled(invited("left", :manager).1, true))
+    id = registered(pema, plan_by(from: 1))
+    wait(24h)
+    since = checkpoint()
+    replan(pema, id, plan_by())
+    wait(1m)
+    expect since.outgoing_calls("MAIL").size == 2
+    for name in ["dolma", "admin"] {
+      expect last_as_reply(since.outgoing_calls("MAIL {name}@example.com")).body
+        .starts_with("pema corrected nights that had passed.")
+    }
+  })
+}
+
+test "a manager's mail lasts through a restart, but isn't sent once they've left" with scenarios {
+  play(() => {
+    (_, ann, (_, pema_id)) = (open_site(), joined("ann"), invited("pema", :manager))
+    id = registered(ann, plan_by(from: 1))
+    wait(24h)
+    set_peer("smtp", :down)
+    ann.send(Server.itineraries.cancel(seen_by(ann, id)))
+    signed_in("admin").send(
+      each(Server.people.set_role(pema_id, :visitor), Server.people.set_disabled(pema_id, true))
+    )
+    wait(1m)
+    kill()
+    start([])
+
+    since = checkpoint()
+    set_peer("smtp", :ok)
+    wait(30m)
+    expect since.outgoing_calls("MAIL dolma@example.com").size == 1
+    expect since.outgoing_calls("MAIL pema@example.com").is_empty()
+  })
+}
+
+test "an approval that the relay held up isn't mailed after a correction or a kept cancellation"
+    with scenarios {
+  play(() => {
+    (dolma, ann) = (open_site(), joined("ann"))
+    id = registered(ann, plan_by(from: 1))
+    wait(24h)
+    set_peer("smtp", :down)
+    dolma.send(Server.approvals.approve(seen_by(dolma, id)))
+    wait(1m)
+    if each(true, false) {
+      replan(ann, id, plan_by())
+    } else {
+      ann.send(Server.itineraries.cancel(seen_by(ann, id)))
+    }
+
+    since = checkpoint()
+    set_peer("smtp", :ok)
+    wait(30m)
+    expect since.outgoing_calls("MAIL ann@example.com").is_empty()
   })
 }
 

@@ -18,7 +18,7 @@ table pile_of(status: Status) -> Pile {
   :awaiting                                   => :waiting
   :sent_back or :incomplete or :breaks_policy => :with_visitor
   :approved                                   => :approved
-  :completed or :expired or :canceled                  => :past
+  :completed or :expired or :canceled         => :past
 }
 
 view ApprovalsScreen(edit pile: Pile = :waiting) at "/approvals" in Shell {

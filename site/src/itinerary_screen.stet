@@ -110,7 +110,9 @@ view Notice(latest: HistoryEntry) {
     :corrected => <p class="alert notice">
       "Nights that had passed were corrected, which removes any approval. The history lists them."
     </p>
-    :canceled => <p class="alert notice">"This visit was canceled. Its itinerary is kept as a record."</p>
+    :canceled => <p class="alert notice">
+      "This visit was canceled. Its itinerary is kept as a record."
+    </p>
     else => {}
   }
 }
