@@ -36,6 +36,10 @@ fn are_distinct(stops: [Stop]) -> Bool {
 // A stop as it was when it was taken off the list. It still counts for the nights before that day.
 pub data ClosedStop { key id: StopId, name: PlaceName, altitude: Altitude, closed_on: time.Date }
 
+fn Stop.closed_on(self, day: time.Date) -> ClosedStop {
+  ClosedStop { id: @id, name: @name, altitude: @altitude, closed_on: day }
+}
+
 pub fn ClosedStop.stop(self) -> Stop { Stop { id: @id, name: @name, altitude: @altitude } }
 
 // No country in the Himalaya moves its clocks in summer.
@@ -67,17 +71,32 @@ pub fn Mountain.today(self, now: Moment) -> time.Date {
   time.date(now + 1m * @time_zone.minutes_ahead)
 }
 
+pub fn Mountain.listed(self, id: StopId?) -> Stop? { @stops.first_where(stop => id == stop.id) }
+
+pub fn Mountain.closed(self, id: StopId?) -> ClosedStop? {
+  @closed_stops.first_where(stop => id == stop.id)
+}
+
 pub fn Mountain.lists(self, id: StopId?) -> Bool { @stops.any(stop => id == stop.id) }
 
 // Returns what to save when a manager enters this in place of `saved`. Each stop that it leaves out
 // is closed today. Its own `closed_stops` came from the browser, so they're ignored.
 pub fn Mountain.replacing(self, saved: Mountain?, now: Moment) -> Mountain {
   claim result == Mountain { ..self, closed_stops: result.closed_stops }
+  claim every id: StopId? {
+    if saved is some(was) and not @lists(id) {
+      result.closed(id)
+        == if was.listed(id) is some(stop) {
+          some(stop.closed_on(@today(now)))
+        } else {
+          was.closed(id)
+        }
+    }
+  }
 
   was = saved else return Mountain { ..self, closed_stops: [] }
-  closed_on = @today(now)
-  closing =
-    was.stops.map(it => ClosedStop { id: it.id, name: it.name, altitude: it.altitude, closed_on })
+  today = @today(now)
+  closing = was.stops.map(stop => stop.closed_on(today))
   Mountain { ..self, closed_stops: (closing + was.closed_stops).filter(it => not @lists(it.id)) }
 }
 

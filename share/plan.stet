@@ -75,20 +75,32 @@ pub fn Plan.within_reach(self, saved: Plan?, today: Day) -> Plan {
 
 // Returns none if no stop is chosen, or if it was taken off the list on or before `date`.
 pub fn stop_for(mountain: Mountain, night: StopId?, date: Date) -> Stop? {
-  claim if result is some(stop) {
-    night == stop.id
-      and if mountain.lists(night) {
-        mountain.stops.has(stop)
-      } else {
-        any closed in mountain.closed_stops { closed.stop() == stop and date < closed.closed_on }
-      }
+  claim if mountain.lists(night) {
+    result is some(stop) and mountain.stops.has(stop) and night == stop.id
+  } else if mountain.closed(night) is some(closed) and date < closed.closed_on {
+    result == closed.stop() and night == closed.id
   } else {
-    not mountain.lists(night)
-      and every closed in mountain.closed_stops { night != closed.id or closed.closed_on <= date }
+    result is none
   }
 
-  if mountain.stops.first_where(stop => night == stop.id) is some(listed) { return listed }
-  mountain.closed_stops.first_where(it => night == it.id and date < it.closed_on)?.stop()
+  if mountain.listed(night) is some(stop) { return stop }
+  closed = try mountain.closed(night)
+  if date < closed.closed_on { closed.stop() } else { none }
+}
+
+// The harm: taking a stop off the list changes an earlier night, or leaves a later one standing.
+pub proof fn a_stop_counts_until_it_closes(
+  was: Mountain,
+  entered: Mountain,
+  now: Moment,
+  night: StopId?,
+  date: Date,
+) {
+  require not entered.lists(night)
+
+  spec (left, today) = (entered.replacing(was, now), entered.today(now))
+  claim if date < today { stop_for(left, night, date) == stop_for(was, night, date) }
+  claim if date >= today and was.lists(night) { stop_for(left, night, date) is none }
 }
 
 // Returns the stops that count for the night of `date`.

@@ -11,7 +11,7 @@ import ./itineraries { Version }
 import ./itinerary { Event }
 import ./notices
 import ./roles { Role }
-import ./state { State, row_for }
+import ./state { State, has_no_rival, row_for }
 
 pub type Note = Text
   where not it.is_blank() and it.char_count() <= 500, "Say what to change, in up to 500 characters."
@@ -60,6 +60,7 @@ export mutation approve(user: User, edit db: State, edit tx: Tx, seen: Seen<Vers
       and left.decision is :approved(_)
   }
 
+  claim if succeeds { identical(db, old db) or has_no_rival(db, id) }
   claim db.itineraries.differs_only_at(old db.itineraries, id)
 
   var found = as_it_was_read(db, user, seen, tx.now)

@@ -103,12 +103,18 @@ fn Change.is_described_by(self, happening: Happening) -> Bool {
   }
 }
 
-// Each night that has passed is judged at the altitude that it had, unless its stop is listed
+// Each night that has passed has the name and altitude that it had, unless its stop is listed
 // `now`.
 pub fn keeps_earlier_nights(plan: Plan, was: Mountain, now: Mountain, today: Date) -> Bool {
-  (had, has) = (plan.altitudes(was), plan.altitudes(now))
-  for i, night in plan.nights {
-    if plan.date_of(i) < today and not now.lists(night) and has[i] != had[i] { return false }
+  spec passed = min(plan.nights.size, time.days_between(plan.first_night, today))
+  claim result == every i in 0..passed {
+    now.lists(plan.nights[i]) or plan.stop_at(now, i) == plan.stop_at(was, i)
+  }
+
+  for i in 0..min(plan.nights.size, time.days_between(plan.first_night, today)) {
+    if not now.lists(plan.nights[i]) and plan.stop_at(now, i) != plan.stop_at(was, i) {
+      return false
+    }
   }
 
   true

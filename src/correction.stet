@@ -77,7 +77,6 @@ fn name_of(place: Place, mountain: Mountain) -> Text {
 
 // A closed stop is marked, since a listed one may have its name.
 fn stop_name(id: StopId, mountain: Mountain) -> Text {
-  if mountain.stops.first_where(it => it.id == id) is some(listed) { return listed.name }
-  closed = mountain.closed_stops.first_where(it => it.id == id)
-  "{closed?.name else "a stop"} (no longer listed)"
+  if mountain.listed(id) is some(stop) { return stop.name }
+  "{mountain.closed(id)?.name else "a stop"} (no longer listed)"
 }

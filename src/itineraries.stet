@@ -105,7 +105,8 @@ export query in_the_way(user: User, db: State, now: Now, id: Text) -> List<Rival
       access.is_in_the_way(db, user, rival.id, id)
         and access.saved(db, user, rival.id) is some(saved)
         and rival.first_night == saved.plan.first_night
-        and rival.departure == saved.plan.departure()
+        and time.days_between(rival.first_night, rival.departure)
+          == saved.plan.nights.size + saved.plan.nights_on_site
     }
   }
 

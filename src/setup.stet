@@ -3,9 +3,10 @@ import calls { Edit }
 import time { Date }
 import server/backend { Now, Tx, User }
 import ../share/mountain { Mountain }
+import ../share/plan { Plan, a_stop_counts_until_it_closes }
 import ./access
 import ./approvals { Listing }
-import ./change { Change }
+import ./change { Change, keeps_earlier_nights }
 import ./itinerary { Event }
 import ./notices
 import ./state { Itineraries, ItineraryRow, State, change_between, row_for }
@@ -46,6 +47,14 @@ export mutation save(
   mountain = entered.replacing(db.mountain, tx.now)
   if mountain.today(tx.now) < db.today(tx.now) {
     fail calls.invalid("It's still yesterday in that time zone. Choose it after midnight there.")
+  }
+
+  if db.mountain is some(was) {
+    prove every plan: Plan {
+      keeps_earlier_nights(plan, was, mountain, mountain.today(tx.now))
+    } by {
+      closing_suits_the_rules(plan, was, entered, mountain, tx.now)
+    }
   }
 
   for found in losing_approval(db, user, mountain, tx.now) {
@@ -129,4 +138,23 @@ spec fn is_rechecked(
     and left.plan == was.plan
     and left.revision > was.revision
     and left.history == was.history + [Event { happening: :withdrawn, user_id: user.id, at: now }]
+}
+
+proof fn closing_suits_the_rules(
+  plan: Plan,
+  was: Mountain,
+  entered: Mountain,
+  left: Mountain,
+  now: Moment,
+) {
+  require left == entered.replacing(was, now)
+  claim keeps_earlier_nights(plan, was, left, left.today(now))
+
+  prove every i in 0..min(plan.nights.size, time.days_between(plan.first_night, left.today(now))) {
+    left.lists(plan.nights[i]) or plan.stop_at(left, i) == plan.stop_at(was, i)
+  } by {
+    if not entered.lists(plan.nights[i]) and plan.first_night.plus_days(i) is some(date) {
+      a_stop_counts_until_it_closes(was, entered, now, plan.nights[i], date)
+    }
+  }
 }

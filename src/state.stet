@@ -7,6 +7,7 @@ import server/private_rows { Private }
 import server/saved_state
 import server/store
 import ../share/mountain { Mountain }
+import ../share/plan { Plan }
 import ./change { Change, keeps_earlier_nights }
 import ./itinerary { Itinerary }
 import ./roles { Role }
@@ -222,6 +223,14 @@ fn approvals_stand(state: State, today: Date) -> Bool {
 }
 
 fn earlier_nights_stand(before: State, after: State, today: Date) -> Bool {
+  claim if before.mountain is some(was)
+      and after.mountain is some(now)
+      and every plan: Plan { keeps_earlier_nights(plan, was, now, today) } {
+    result
+  }
+
+  claim if before.mountain is none { result }
+
   (some(was), some(now)) = (before.mountain, after.mountain) else return true
   before.itineraries.all().keys().all(id => {
     itinerary = contents(before.itineraries.get(id)) else return true
@@ -229,10 +238,14 @@ fn earlier_nights_stand(before: State, after: State, today: Date) -> Bool {
   })
 }
 
-fn is_sole_approval(state: State, id: Str) -> Bool {
-  claim result == every other: Text {
+pub spec fn has_no_rival(state: State, id: Str) -> Bool {
+  every other: Text {
     other == id or not takes_a_night(state.itineraries.row(other), state.itineraries.row(id))
   }
+}
+
+fn is_sole_approval(state: State, id: Str) -> Bool {
+  claim result == has_no_rival(state, id)
 
   row = state.itineraries.get(id) else return true
   others = state.itineraries.all_with_key(it => it.visitor, row.owner).keys()
