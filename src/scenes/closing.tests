@@ -107,3 +107,25 @@ test "a closed stop takes up no room on the list, and its name can go to a new o
       == ["Leh, 100 m", "Leh, 3,500 m (no longer listed)"]
   })
 }
+
+test "the route's form keeps the closed stops, and doesn't show them" {
+  play(() => {
+    (dolma, ann) = (open_site(), joined("Ann"))
+    id = approved(dolma, ann, plan_by(from: 1))
+    wait(24h * 4)
+    set_mountain(dolma, without([leh]))
+    wait(24h)
+    office = dolma.open_tab("/route/edit")
+    expect office.count(css(".stop")) == 5
+    office.click("Remove stop 1")
+    office.click("Add a stop")
+    office.type("Name of stop 5", "Leh")
+    office.type("Altitude of stop 5", "3520")
+    office.click("Save")
+
+    shown = fetched(ann, id)
+    expect shown.status is :approved and shown.mountain.stops.last()?.name == "Leh"
+    expect shown.mountain.closed_stops.map(it => (it.name, it.altitude, it.closed_on.day))
+      == [("Nyoma", 4_180, 6), ("Leh", 3_500, 5)]
+  })
+}

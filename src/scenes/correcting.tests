@@ -3,7 +3,8 @@ import test_tabs { css }
 import server/scenarios { Checkpoint, TestClient, checkpoint, set_peer, wait }
 import ../../share/examples { chumathang, hanle, leh, nyoma, plan_by, village }
 import ../../share/mountain { Mountain }
-import ../account { joined }
+import ../../share/plan { Plan }
+import ../account { joined, signed_in }
 import ../approvals { approved }
 import ../expected
 import ../itineraries { fetched, registered, replan, seen_by }
@@ -59,6 +60,18 @@ test "postponing from the mountain is a correction, so a cancellation is then ke
       == ["Mon, Mar 1: from Leh to no night", "Tue, Mar 2: from Leh to no night"]
     cancel(ann, id)
     expect fetched(dolma, id).status is :canceled
+  })
+}
+
+test "postponing the longest visit on its last day lists every night before that" {
+  play(() => {
+    (_, ann) = (open_site(), joined("Ann"))
+    plan = Plan { ..plan_by(List.filled(30, some(leh)), from: 1), nights_on_site: 90 }
+    id = registered(ann, plan)
+    wait(24h * 119)
+    replan(signed_in("Ann"), id, Plan { ..plan, first_night: plan.departure() })
+    listed = texts_at(signed_in("Dolma"), "/itineraries/{id}", ".history p")
+    expect listed.size == 119 and listed[118] == "Sun, Jun 27: from Hanle Observatory to no night"
   })
 }
 
