@@ -51,10 +51,11 @@ pub view NotSetUp(is_manager: Bool) {
   </div>
 }
 
-// Its date is never shown, and mustn't bring back a stop that has closed.
+// Its date is never shown.
 const undated = Plan { first_night: time.Date { year: 2000, month: 1, day: 1 }, nights_on_site: 1 }
 
 pub view FastestWay(mountain: Mountain) {
+  // This is for someone who has yet to set off, so no closed stop counts.
   live best = fastest.finish(Mountain { ..mountain, closed_stops: [] }, undated, 0)
 
   <section class="card stack fastest">
