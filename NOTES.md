@@ -1,14 +1,10 @@
 # Notes
 
 ## Open questions
-The brief leaves these open. Each says what the app does until the owner decides otherwise.
+Each says what the app does until the owner decides otherwise.
 
-- **What is the first night checked against?** Sea level. Since visitors fly in to high towns, the policy has an entry altitude that anyone may reach in one day. Someone who lives high up gets no credit for it.
-- **When is a rest required?** Once the climbs since the last rest add up to the manager's figure. Only height above a floor, which the manager also sets, counts. A rest is the required number of nights in a row, none higher than the night before. Going down counts as a rest night, but doesn't cancel what was climbed.
-- **What does a change of policy or stops do to approvals?** It withdraws those that no longer pass, unless the arrival day is already behind. The others stand.
-- **Can a manager make an exception?** No. So if a night that someone has already spent breaks the policy, even a policy that came later, their itinerary can't be approved. The manager still sees them each day, as not approved.
-- **Is someone whose account is disabled still expected?** Yes, until a manager sends their itinerary back.
-- **May a manager approve their own itinerary?** No, so a site's only manager can't have an approved one.
+- **Should renaming a listed stop leave a record?** It leaves none. It's still the same stop, so nights that have passed show its new name, as they take its new altitude. A manager who types another place over a stop's row therefore changes where those nights appear to have been spent, and should remove the stop and add a new one.
+- **Should an approved visit that's over still block another for its nights?** It does, and it can no longer be sent back. So a visitor whose second itinerary began before the first one ended can only have it approved by postponing its first night, which is a correction.
 
 ## Rules that always hold
 Who may see and do what:
@@ -29,10 +25,10 @@ The check:
 - The earliest arrival can be reached within the policy by the stops that count for each night, and no earlier day can.
 
 Approval:
-- Only a complete itinerary that meets the policy is approved.
+- Only a complete itinerary that meets the policy is approved. A manager can make no exception, even for a night that was spent before the policy came.
 - Any edit removes approval.
 - A manager never approves a version that they weren't shown, even if it was edited while they were reading.
-- Nobody approves their own itinerary.
+- Nobody approves their own itinerary, even a site's only manager.
 - No visitor is given a second approval for the same night, on the way or on site.
 - A decision stands until the visitor edits or cancels, a manager decides again, or a change of stops or policy withdraws an approval that it breaks.
 - An itinerary's history says truly what was done, by whom and when. No entry is rewritten or dropped, except that a run of ordinary edits is one entry.
@@ -44,6 +40,8 @@ Approval:
 ## Other rules
 - "Today" is the date at the observatory, whose time zone the manager picks. A new zone applies at once, so near midnight it can end a visit. One in which it's still yesterday is refused until midnight there.
 - A night has the date of its evening. The arrival day is the date of the first night at the observatory.
+- The first night is checked against sea level. Since visitors fly in to high towns, the policy has an entry altitude that anyone may reach in one day. Someone who lives high up gets no credit for it.
+- A rest is due once the climbs since the last rest add up to the manager's figure. Only height above a floor, which the manager also sets, counts. A rest is the required number of nights in a row, none higher than the night before. Going down counts as a rest night, but doesn't cancel what was climbed.
 - An itinerary can be saved while it's incomplete or breaks the policy. One that passes goes to the manager with no further step.
 - A night has passed when its date is before today. An edit that changes what the itinerary says of such a date is a correction, even if it fills in a missing night or postpones the visit. It has its own entry in the history, which lists each date with the old place and the new, by the names that they had then. An itinerary takes 20 corrections, and after that only other edits.
 - The planner may offer a stop for a past night that has none, but never replaces one that they entered.
@@ -58,9 +56,9 @@ Approval:
 - If an itinerary is edited after a manager has opened it, that tab says so in its place until they ask for the new version. A new tab starts with the latest.
 - A manager can send an itinerary back with a note, which also removes any approval. The visitor's next edit asks again.
 - An itinerary that shares a night with an approved one of the same visitor, even one that's over, can be saved and awaits approval. Its screen gives the other's dates. One may start on the day that another leaves, and pairs that an earlier release approved stay so.
-- A withdrawn approval doesn't return if the policy is changed back.
+- A change of policy or stops withdraws the approvals that no longer pass, unless the arrival day is already behind. The others stand. A withdrawn approval doesn't return if the policy is changed back.
 - After its arrival day, an approved itinerary is shown against the stops and the policy that it was approved under.
-- Only approved visitors are counted as expected. The others are listed apart.
+- Only approved visitors are counted as expected. The others are listed apart. Someone whose account is disabled is still expected, until a manager sends their itinerary back.
 - A visit is over the day after its last night on site. Until then its visitor can cancel it.
 - Canceling keeps an itinerary whose first night has passed, or that has a correction, and deletes any other. One that's kept is shown as Canceled among the past visits, with its history. It isn't approved, is on no day's list, and isn't one of the 20 visits ahead.
 - A visitor is mailed when their itinerary is approved, sent back, or loses its approval to a change of stops or policy. A mail that hasn't gone yet is dropped if the itinerary changes again.

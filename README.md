@@ -1,8 +1,8 @@
 # Route Up the Mountain
 
-Visitor registration for a high observatory. The manager lists the overnight stops and sets the site's ascent policy. Astronomers say where they'll sleep on the way up, and as they do, the app marks the first night that breaks the policy, shows the earliest arrival that the stops allow, and offers a route that works. The manager approves itineraries or sends them back, and sees who is expected where each day.
+Visitor registration for a high observatory. The manager lists the overnight stops and sets the site's ascent policy. Astronomers say where they'll sleep on the way up, and as they do, the app marks the first night that breaks the policy, shows the earliest arrival that the stops allow, and offers a route that works. The manager approves itineraries or sends them back, and sees who is expected where each day. A visitor who has set off can still correct, postpone or cancel, but that leaves a record, and the managers are mailed.
 
-It checks the policy that it's given, and isn't medical advice. [NOTES.md](NOTES.md) has the rules, and the questions that the brief left open.
+It checks the policy that it's given, and isn't medical advice. [NOTES.md](NOTES.md) has the rules, and the questions that are still open.
 
 ## Starting it
 
@@ -18,24 +18,29 @@ The proofs are about calls that return. They take Stet's store on trust, and tha
 Of every change that the server can make, now or by a mutation that's added later (src/state.stet):
 - Any edit removes approval.
 - An itinerary is only approved if it's complete and meets the policy as it is then.
+- An itinerary is never given an approval while it shares a night with an approved one of the same visitor.
 - Only a manager approves or sends back, and never their own itinerary.
-- A decision isn't undone while the plan stays, unless it's an approval that the stops or the policy no longer allow and the visitor has yet to arrive.
+- A decision isn't undone while the plan stays, unless its visitor cancels, or it's an approval that the stops or the policy no longer allow and the visitor has yet to arrive.
 - Only a manager changes the stops or the policy, and afterward nobody who has yet to arrive holds an approval that they don't allow.
-- Only its visitor registers, edits or cancels an itinerary, and nobody but they or a manager changes it in any way. Nobody can once the visit is over.
+- Taking a stop off the list changes neither its name nor its altitude for any itinerary's night that has passed.
+- Only its visitor registers, edits or cancels an itinerary, and nobody but they or a manager changes it in any way. Nobody can once the visit is over or canceled.
 - No first night, arrival or last night is moved to a day that has passed, and a new time zone never turns the date back.
-- Each change to an itinerary raises its revision, and puts an entry in its history that says what was done, by whom and when. No entry is rewritten or dropped, except an edit by the next edit. Canceling deletes the itinerary and its whole history.
+- Each change to an itinerary raises its revision, and puts an entry in its history that says what was done, by whom and when. No entry is rewritten or dropped, except an ordinary edit by the next one.
+- An edit is entered as a correction exactly when it changes what the itinerary says of a date that has passed, and the entry lists just those dates (src/correction.stet). The words for each date's old and new place are only tested.
+- An itinerary whose first night has passed, or that has a correction, is never deleted. Canceling keeps just those, and deletes any other with its history (src/itineraries.stet).
 
 Those rules are also checked on every change. They don't cover rows that another release saved. What they mean by today, arrived and losing an approval has claims of its own (share/mountain.stet, src/itinerary.stet).
 
 Of decisions (src/approvals.stet, src/itineraries.stet):
 - An itinerary is shown with the revision that its plan belongs to.
-- Approving and sending back succeed exactly when a manager names the saved revision of someone else's itinerary, for a visit that isn't over. To be approved it also has to pass, or be approved already. Each changes that itinerary alone, and leaves its plan as it was.
+- Approving and sending back succeed exactly when a manager names the saved revision of someone else's itinerary, for a visit that isn't over or canceled. To be approved it also has to pass and share no night with another approved one of its visitor's, or be approved already. Each changes that itinerary alone, and leaves its plan as it was.
 - So if a visitor edits after a manager has opened an itinerary, neither decision succeeds on what was opened. That the page sends the revision which the manager read is only tested. A new mutation that decides would need these claims too, since the rules can't see a request.
 
 Of the check (share/ascent.stet, share/plan.stet):
 - A night is blamed exactly when it's too high after the night before, or skips a rest that's due. The night after a missing one isn't judged.
 - The reason is right, and so is its figure. After the same earlier nights, a night that's too high would pass at the limit and at nothing above it. A rest that's due ends after just the nights that it asks for, though the climb may then be too high.
-- An itinerary is incomplete exactly when a night has no listed stop.
+- An itinerary is incomplete exactly when a night has no stop that counts for its date.
+- A stop that's taken off the list counts as it did for every night before that day, and for none from then on. That the planner offers it for just those nights is only tested.
 - The night that's picked for marking is the first that's blamed (site/src/nights.stet). Drawing it, and putting its reason in words, is only tested.
 - A plan's nights are on consecutive dates from its first, and its arrival and departure follow from them.
 
@@ -43,24 +48,25 @@ Of the earliest arrival (share/fastest.stet):
 - It comes with a plan that passes the check, sets off on the same day and keeps the nights that have passed. No other such plan arrives sooner, and if there's any within 30 nights, one is found.
 - It's never a day that has passed, unless the planned arrival is too.
 - In a form, it's never counted from a night that has passed, unless that's the saved first night (share/plan.stet). That the page passes the right nights to the search is only tested.
-- "Fix from night N" likewise gives the shortest passing plan that keeps the nights before N. Picking N, and not offering a fix that replaces a night already spent, is only tested.
+- "Fix from night N" likewise gives the shortest passing plan that sets off on the same day and keeps the nights before N. Picking N, and not offering a fix that replaces a night already spent, is only tested.
 
 Of who is expected (src/expected.stet):
-- Each day lists just the itineraries that are between their first night and the day of leaving, and counts as expected just the approved ones. It counts itineraries, so someone who has two for the same day counts twice.
+- Each day lists just the itineraries that aren't canceled and are between their first night and the day of leaving, and counts as expected just the approved ones. It counts itineraries, so someone for whom an earlier release approved two for the same night still counts twice.
 - Each is rightly said to be on the way, arriving, staying or leaving, and any stop that's shown is their plan's for that night. That a stop is shown when there is one, with which name and altitude, and that no itinerary is listed twice, is only tested.
 
 Of privacy (src/access.stet, src/privacy.stet):
 - Apart from the server's rules, only one function can look inside a saved itinerary, and it does so just for its visitor or a manager.
 - A visitor's list has all of their own itineraries, and no others.
-- When a visitor opens, edits, cancels or tries to decide on an itinerary, or asks for a manager's lists, the reply or the refusal is the same whatever someone else's itinerary holds, and whether or not it exists. For their own list, registering, and looking up an email address, that's only tested. Nothing checks how long a reply takes.
+- Any itinerary that's said to be in the way of another is the same visitor's, is approved, shares a night with it, and is given its true dates. That none is left out is only tested.
+- When a visitor opens, edits, cancels or tries to decide on an itinerary, or asks for a manager's lists, the reply or the refusal is the same whatever someone else's itinerary holds, and whether or not it exists. For their own list, what's in the way, registering, and looking up an email address, that's only tested. Nothing checks how long a reply takes.
 
 ## What's checked at run time
 That only a manager sets someone else's name is checked on every change. The limits on what's entered, such as 30 stops or 90 nights on site, are checked as each request is read.
 
 ## What's only tested
-That the list of approvals has every itinerary, and that each screen gets the right status, dates and version of the stops for one. Also everything else on the page, mail, accounts, the time zones' offsets, the limit of 20 visits, the preview of a policy's withdrawals, and that a fair registration, edit, cancellation or change of policy succeeds and saves what was sent.
+That the list of approvals has every itinerary, and that each screen gets the right status, dates and version of the stops for one. Also everything else on the page, mail, accounts, the time zones' offsets, the limits of 20 visits and 20 corrections, the preview of a policy's withdrawals, and that a fair registration, edit, cancellation or change of policy succeeds and saves what was sent.
 
-The tests run the real page against the real server, with stale screens, races, lost replies and restarts. Each race is tried in only about a dozen orders. src/expected.tests plays drawn histories of edits, decisions, new policies and passing days, and after each step compares the server's rosters and lists with a plain model's. Other drawn tests interrupt a manager who is reading, press the planner's suggestions for someone on the way, and cut off the mail relay.
+The tests run the real page against the real server, with stale screens, races, lost replies and restarts. Each race is tried in only about a dozen orders. src/expected.tests plays drawn histories of edits, cancellations, decisions, new policies, closed stops and passing days, and after each step compares the server's rosters, lists and corrections with a plain model's. Other drawn tests interrupt a manager who is reading, press the planner's suggestions for someone on the way, and cut off the mail relay.
 
 ## Where things are
 - share/ has the policy, the check and the search, which both sides may use. Start at ascent.stet. share/proofs/ has the search's lemmas.
