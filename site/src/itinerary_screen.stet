@@ -43,6 +43,11 @@ view Details(itinerary: ShownItinerary, email: Str, rivals: List<Rival>, today: 
       <DecisionButtons itinerary={itinerary} has_rival={not rivals.is_empty()}/>
     }
   </header>
+  if has_unread_correction(itinerary.history) {
+    <p class="alert warning notice">
+      "Nights that had passed were corrected, which removes any approval. The history lists them."
+    </p>
+  }
   if itinerary.history.last() is some(latest) { <Notice latest={latest}/> }
   if not rivals.is_empty() { <InTheWay rivals={rivals}/> }
   <Verdict nights={@route}/>
@@ -95,6 +100,12 @@ view VisitorButtons(itinerary: ShownItinerary) {
   <a class="button primary" href="/itineraries/{itinerary.version.id}/edit">"Edit"</a>
 }
 
+// This is true from a correction until a manager next decides.
+fn has_unread_correction(history: [HistoryEntry]) -> Bool {
+  history.last_where(it => it.happening is :corrected | :approved | :sent_back)?.happening
+    == :corrected
+}
+
 // Says why an itinerary has lost its approval, or didn't get one.
 view Notice(latest: HistoryEntry) {
   match latest.happening {
@@ -106,9 +117,6 @@ view Notice(latest: HistoryEntry) {
     </p>
     :unapproved => <p class="alert notice">
       "This itinerary was edited after it was approved, so it needs approving again."
-    </p>
-    :corrected => <p class="alert notice">
-      "Nights that had passed were corrected, which removes any approval. The history lists them."
     </p>
     :canceled => <p class="alert notice">
       "This visit was canceled. Its itinerary is kept as a record."

@@ -49,6 +49,26 @@ test "a correction lists each night that it changed, and outlasts a later edit" 
   })
 }
 
+test "a correction's warning stays through other edits, until a manager decides" {
+  play(() => {
+    (dolma, ann) = (open_site(), joined("Ann"))
+    id = approved(dolma, ann, plan_by(from: 1))
+    wait(24h)
+    replan(ann, id, plan_by(from: 10))
+    replan(ann, id, plan_by(from: 11))
+    for reader in [ann, dolma] {
+      expect texts_at(reader, "/itineraries/{id}", ".notice.warning") == [
+        "Nights that had passed were corrected, which removes any approval. The history lists them.",
+      ]
+    }
+
+    seen = seen_by(dolma, id)
+    dolma.send(each(Server.approvals.approve(seen), Server.approvals.send_back(seen, "No")))
+    replan(ann, id, plan_by(from: 12))
+    expect texts_at(dolma, "/itineraries/{id}", ".notice.warning").is_empty()
+  })
+}
+
 test "postponing from the mountain is a correction, so a cancellation is then kept" {
   play(() => {
     (dolma, ann) = (open_site(), joined("Ann"))
