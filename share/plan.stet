@@ -64,6 +64,14 @@ pub fn Plan.shares_a_night(self, other: Plan) -> Bool {
   @first_night <= other.last_night() and other.first_night <= @last_night()
 }
 
+pub type Place = no_night | on_the_way(StopId?) | on_site
+
+pub fn Plan.place_on(self, date: Date) -> Place {
+  night = time.days_between(@first_night, date)
+  if @nights.get(night) is some(stop) { return :on_the_way(stop) }
+  if 0 <= night < @nights.size + @nights_on_site { :on_site } else { :no_night }
+}
+
 // A draft can name any first night, but only the saved one can be behind its visitor. With any
 // other that has passed, they have yet to set off, and the soonest that they can is today.
 pub fn Plan.within_reach(self, saved: Plan?, today: Day) -> Plan {

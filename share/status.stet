@@ -24,4 +24,8 @@ pub table Happening | label: Str {
   withdrawn         | "Approval withdrawn, since the stops or the policy changed"
   corrected         | "Corrected nights that had passed"
   canceled          | "Canceled"
+  checked_in        | "Checked in"
 }
+
+// A report says how the visitor is getting on, and isn't an edit or a decision.
+pub fn Happening.is_report(self) -> Bool { self is :checked_in }

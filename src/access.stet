@@ -99,7 +99,7 @@ pub fn all_itineraries(db: State, user: User) -> List<Found> {
   db.itineraries.all().keys().filter_map(id => find(db, user, id))
 }
 
-pub type Action = see | change | decide
+pub type Action = see | change | decide | report
 
 // Someone else's itinerary gets the same answer as one that doesn't exist.
 pub fn itinerary(db: State, user: User, id: Str, action: Action, now: Moment) -> Found {
@@ -127,6 +127,7 @@ table refusal_for(action: Action, is_own: Bool, is_canceled: Bool, is_over: Bool
   :change | false | _     | _     => "Only its visitor can change an itinerary."
   :decide | true  | _     | _     => "You can't decide on your own itinerary."
   _       | _     | true  | _     => "This visit was canceled, so its itinerary can't be changed."
+  :report | _     | false | _     => none
   _       | _     | false | true  => "This visit is over, so its itinerary can't be changed."
   _       | _     | false | false => none
 }

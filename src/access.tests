@@ -1,8 +1,10 @@
+import calls { Seen }
 import server/access_test { Customer }
-import server/scenarios { anonymous }
+import server/scenarios { TestClient, anonymous }
 import server/two_worlds
-import ../share/examples { hanle, plan_by }
+import ../share/examples { hanle, leh, march, plan_by }
 import ./account { joined, signed_in }
+import ./check_ins { ShownNight, check_in }
 import ./itineraries { registered, replan, seen_by }
 import ./main { play }
 import ./people { invited }
@@ -33,6 +35,8 @@ test "only a manager can tell what another's email address is" with scenarios {
       () => admin.post_call(Server.people.invite("Ann", "ann@example.com", :visitor)),
       () => admin.post_call(Server.people.invite("Ann", "amy@example.com", :visitor)),
     )
+
+    try_to_report(bo, "nothing")
   })
 }
 
@@ -45,6 +49,7 @@ test "Bo can't tell whether Ann has an itinerary" with scenarios {
     })
 
     replan(bo, registered(bo), plan_by(from: 11))
+    try_to_report(bo, "nothing")
   })
 }
 
@@ -59,7 +64,17 @@ test "Bo can't tell what a manager has decided about Ann's itinerary" with scena
       () => dolma.post_call(Server.approvals.approve(seen)),
       () => dolma.post_call(Server.approvals.send_back(seen, "Nyoma is full.")),
     )
+
+    try_to_report(bo, seen.value.id)
   })
+}
+
+// two_worlds can't make up the arguments for these calls.
+fn try_to_report(outsider: TestClient, id: Str) {
+  night = ShownNight { id, date: march(1), place: :on_the_way(leh) }
+  for client in [copy outsider, anonymous()] {
+    _ = client.post_call(Server.check_ins.add(Seen.of(night)))
+  }
 }
 
 // List what a lower role may use after `except`, so that a route that's added later is refused too.
@@ -78,6 +93,7 @@ fn set_up_users(name: Str) -> Customer {
   set_mountain(admin, hanle())
   _ = admin.send(Server.setup.at_risk(hanle()))
   _ = (registered(user), approved(admin, user))  // The second is in the way of the first.
+  check_in(user, registered(user, plan_by(from: 1)), 1)
   Customer {
     people: [user],
     staff: [copy admin, copy clerk],  // They may see every user's data.

@@ -12,9 +12,14 @@ pub fn Change.keeps_plan(self) -> Bool { @was?.plan == @now?.plan }
 pub fn Change.ends_approved(self) -> Bool { @now?.decision is some(:approved(_)) }
 pub fn Change.cancels(self) -> Bool { @now?.decision == :canceled and @now != @was }
 
+// Only a report may leave all three as they were, by `is_described_by`.
+pub fn Change.keeps_version(self) -> Bool {
+  @keeps_plan() and @was?.decision == @now?.decision and @was?.revision == @now?.revision
+}
+
 // Sending an itinerary back a second time is a decision too.
 pub fn Change.decides(self) -> Bool {
-  @now is some(now) and now.decision is :approved(_) | :sent_back and now != @was
+  @now is some(now) and now.decision is :approved(_) | :sent_back and not @keeps_version()
 }
 
 // This is true if a decision goes, though the plan that it was about stays.
@@ -35,13 +40,13 @@ pub fn Change.earns_any_approval(self, current: Mountain?) -> Bool {
 pub fn Change.advances_revision(self) -> Bool {
   was = @was else return true
   now = @now else return true
-  now.revision > was.revision or now == was
+  now.revision > was.revision or @keeps_version()
 }
 
 pub fn Change.spares_the_past(self, today: Date) -> Bool {
   was = @was else return true
   nights = was.plan.nights.size + was.plan.nights_on_site
-  time.days_between(was.plan.first_night, today) < nights or @now == was
+  time.days_between(was.plan.first_night, today) < nights or @keeps_version()
 }
 
 pub fn Change.spares_a_cancellation(self) -> Bool { @was?.decision != :canceled or @now == @was }
@@ -71,8 +76,8 @@ pub fn Change.is_recorded(self, user_id: Str, at: Moment) -> Bool {
     and (kept == earlier or replaces_an_edit)
 }
 
-// An edit's entry lists just what it changed of the nights that have passed, and is a correction
-// just if there are any.
+// An edit's entry lists just what it changed of the nights that have passed or are checked in, and is
+// a correction just if there are any.
 pub fn Change.records_any_correction(self, current: Mountain?, today: Date) -> Bool {
   (some(was), some(now)) = (@was, @now) else return true
   if @keeps_plan() { return true }
@@ -85,15 +90,45 @@ pub fn Change.records_any_correction(self, current: Mountain?, today: Date) -> B
 pub fn Change.erases_the_past(self, today: Date) -> Bool {
   @now is none
     and @was is some(was)
-    and (was.plan.first_night < today or was.history.any(entry => entry.happening is :corrected))
+    and (was.plan.first_night < today or was.history.any(entry => entry.happening is :corrected | :checked_in))
+}
+
+// A new check-in is for a night that has come, at the plan's place. An older one only stays while the
+// plan has that place.
+pub fn Change.has_true_check_ins(self, today: Date) -> Bool {
+  now = @now else return true
+  now.check_ins.all(it => {
+    is_in_place = now.plan.place_on(it.date) == it.place
+    if @was?.check_ins.has(it) == true {
+      @keeps_plan() or is_in_place
+    } else {
+      is_in_place and now.plan.first_night <= it.date <= min(today, now.plan.arrival())
+    }
+  })
+}
+
+// The check-ins change just as the new entry in the history says.
+pub fn Change.accounts_for_check_ins(self) -> Bool {
+  now = @now else return true
+  was = @was else return now.check_ins.is_empty()
+  if now == was { return true }
+  entry = now.history.last() else return false
+  match (entry.happening, entry.check_in) {
+    (:checked_in, some(made)) =>
+      was.check_ins.all(it => it.date != made.date) and now.check_ins == was.check_ins + [made]
+    (:checked_in, none) => false
+    _ if @keeps_plan() => now.check_ins == was.check_ins
+    _ => now.check_ins == was.check_ins.filter(it => now.plan.place_on(it.date) == it.place)
+  }
 }
 
 fn Change.is_described_by(self, happening: Happening) -> Bool {
+  if @keeps_version() { return happening.is_report() }
   if @cancels() { return happening is :canceled and @keeps_plan() }
   was = @was else return happening is :registered
   was_approved = was.decision is :approved(_)
   match happening {
-    :registered | :canceled => false
+    :registered | :canceled | :checked_in => false
     :edited => not @keeps_plan() and not was_approved
     :unapproved => not @keeps_plan() and was_approved
     :corrected => not @keeps_plan()

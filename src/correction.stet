@@ -1,7 +1,7 @@
 // What an edit changes about the nights that have passed.
 import time { Date }
 import ../share/mountain { Mountain, StopId }
-import ../share/plan { Plan }
+import ../share/plan { Place, Plan }
 
 // The places are in words, so that the record reads the same whatever becomes of the stops.
 pub data CorrectedNight { date: Date, was: Text, now: Text }
@@ -17,21 +17,21 @@ pub fn between(
 ) -> List<CorrectedNight> {
   claim every date: Date {
     (any night in result { night.date == date })
-      == (date < today and place_on(was, date) != place_on(now, date))
+      == (date < today and was.place_on(date) != now.place_on(date))
   }
 
   claim every night in result {
-    night.was == name_of(place_on(was, night.date), was_on)
-      and night.now == name_of(place_on(now, night.date), now_on)
+    night.was == name_of(was.place_on(night.date), was_on)
+      and night.now == name_of(now.place_on(night.date), now_on)
   }
 
   dates = min(was.first_night, now.first_night).through(today)
   dates
-    .filter(date => date < today and place_on(was, date) != place_on(now, date))
+    .filter(date => date < today and was.place_on(date) != now.place_on(date))
     .map(date => CorrectedNight {
       date,
-      was: name_of(place_on(was, date), was_on),
-      now: name_of(place_on(now, date), now_on),
+      was: name_of(was.place_on(date), was_on),
+      now: name_of(now.place_on(date), now_on),
     })
 }
 
@@ -54,16 +54,8 @@ pub proof fn nothing_changes_unlisted(
 
   date = was.date_of(night)
   prove if between(was, mountain, now, mountain, today).is_empty() {
-    place_on(was, date) == place_on(now, date)
+    was.place_on(date) == now.place_on(date)
   }
-}
-
-type Place = no_night | on_the_way(StopId?) | on_site
-
-fn place_on(plan: Plan, date: Date) -> Place {
-  night = time.days_between(plan.first_night, date)
-  if plan.nights.get(night) is some(stop) { return :on_the_way(stop) }
-  if 0 <= night < plan.nights.size + plan.nights_on_site { :on_site } else { :no_night }
 }
 
 fn name_of(place: Place, mountain: Mountain) -> Text {

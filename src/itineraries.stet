@@ -3,6 +3,7 @@ import calls { Edit, Seen }
 import codec
 import time { Date }
 import server/backend { After, Now, Tx, User }
+import ../share/check_in { CheckIn }
 import ../share/mountain { Mountain }
 import ../share/plan { Plan }
 import ../share/status { Happening, Status }
@@ -22,6 +23,7 @@ pub data HistoryEntry {
   at: Moment,
   note: Text,
   corrected_nights: List<CorrectedNight>,
+  check_in: CheckIn?,
 }
 
 pub data ShownItinerary {
@@ -31,6 +33,7 @@ pub data ShownItinerary {
   status: Status,
   mountain: Mountain,
   history: List<HistoryEntry>,
+  check_ins: List<CheckIn>,
   may_change: Bool,
   may_decide: Bool,
   is_kept_if_canceled: Bool,
@@ -51,7 +54,9 @@ fn shown(db: State, user: User, found: Found, today: Date) -> ShownItinerary {
       at: event.at,
       note: event.note,
       corrected_nights: event.corrected_nights,
+      check_in: event.check_in,
     }),
+    check_ins: saved.check_ins,
     may_change: access.refusal(user, found, :change, today) is none,
     may_decide: access.refusal(user, found, :decide, today) is none,
     is_kept_if_canceled: saved.is_kept_if_canceled(today),
@@ -184,11 +189,11 @@ export mutation update(
   happening = kind_of_edit(not corrected_nights.is_empty(), itinerary.is_approved())
   if happening is :corrected and itinerary.corrections() >= max_corrections {
     fail calls.invalid(
-      "This itinerary has had {max_corrections} corrections, so the nights that have passed can't be changed again."
+      "This itinerary has had {max_corrections} corrections, so the nights that have passed or been checked in can't be changed again."
     )
   }
 
-  itinerary.plan = plan
+  itinerary.set_plan(plan)
   itinerary.record(:undecided, Event { happening, user_id: user.id, at: tx.now, corrected_nights })
   notices.drop_unsent(edit tx, id)
   if happening is :corrected { notices.tell_managers(edit tx, user.id, id, :corrected) }
@@ -208,7 +213,7 @@ export mutation cancel(user: User, edit db: State, edit tx: Tx, seen: Seen<Versi
     access.saved(old db, user, id) is some(was)
       and was.revision == seen.value.revision
       and if was.plan.first_night < (old db).today(old tx.now)
-          or was.history.any(event => event.happening is :corrected) {
+          or was.history.any(event => event.happening is :corrected | :checked_in) {
             access.saved(db, user, id) is some(left)
               and left.decision is :canceled
               and left.plan == was.plan

@@ -1,5 +1,6 @@
 // A saved itinerary, and the things that can happen to one.
 import time { Date }
+import ../share/check_in { CheckIn, first_open_night }
 import ../share/mountain { Mountain }
 import ../share/plan { Plan }
 import ../share/status { Happening, Status }
@@ -14,14 +15,17 @@ pub data Event {
   at: Moment,
   note: Text = "",
   corrected_nights: List<CorrectedNight> = [],
+  check_in: CheckIn? = none,
 }
 
-// `revision` goes up with every change, and is how a manager says which version they read.
+// `revision` goes up with every change but a report, and is how a manager says which version they
+// read. `check_ins` are those that stand.
 pub data Itinerary {
   plan: Plan,
   decision: Decision = :undecided,
   revision: Int = 0,
   history: List<Event> = [],
+  check_ins: List<CheckIn> = [],
 }
 
 pub fn Itinerary.is_approved(self) -> Bool { @decision is :approved(_) }
@@ -51,7 +55,7 @@ pub fn Itinerary.is_over(self, today: Date) -> Bool {
 pub fn Itinerary.is_ahead(self, today: Date) -> Bool { not @is_canceled() and not @is_over(today) }
 
 pub fn Itinerary.is_kept_if_canceled(self, today: Date) -> Bool {
-  @plan.first_night < today or @corrections() > 0
+  @plan.first_night < today or @history.any(event => event.happening is :corrected | :checked_in)
 }
 
 // Returns the mountain that this itinerary is shown against.
@@ -66,7 +70,8 @@ pub fn Itinerary.corrected_by(
   current: Mountain,
   today: Date,
 ) -> List<CorrectedNight> {
-  correction.between(@plan, @mountain(current, today), plan, current, today)
+  open_from = first_open_night(@check_ins, today)
+  correction.between(@plan, @mountain(current, today), plan, current, open_from)
 }
 
 pub fn Itinerary.loses_approval(self, mountain: Mountain, today: Date) -> Bool {
@@ -104,7 +109,16 @@ table status_for(is_over: Bool, decision: Decision, verdict: plan.Verdict) -> St
   false | :undecided   | :passes        => :awaiting
 }
 
-// Every change goes through here.
+pub fn Itinerary.check_in_on(self, date: Date) -> CheckIn? {
+  @check_ins.first_where(it => it.date == date)
+}
+
+pub fn Itinerary.set_plan(edit self, take plan: Plan) {
+  @check_ins = @check_ins.filter(it => plan.place_on(it.date) == it.place)
+  @plan = plan
+}
+
+// Every change but a report goes through here.
 pub fn Itinerary.record(edit self, take decision: Decision, take event: Event) {
   claim @decision == decision and @revision == old @revision + 1 and @plan == old @plan
 

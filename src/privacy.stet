@@ -5,6 +5,7 @@ import server/backend { Now, Tx, User }
 import ../share/mountain { Mountain }
 import ../share/plan { Day, Plan }
 import ./approvals { Listing, Note }
+import ./check_ins { ShownNight }
 import ./expected { Week }
 import ./itineraries { ShownItinerary, Version }
 import ./roles { Role }
@@ -102,6 +103,23 @@ pub fn sending_back_keeps_the_secret(
 
   // allow(lost-edit): only the reply matters.
   second = outcome(() => approvals.send_back(user, edit other, edit tx, seen, note))
+  proof_only(identical(first, second))
+}
+
+pub fn checking_in_keeps_the_secret(
+  edit db: State,
+  edit tx: Tx,
+  user: User,
+  secret: Secret,
+  seen: Seen<ShownNight>,
+) -> ProofOnly<Bool> fails nothing {
+  claim result
+
+  var other = with_secret(db, user, secret) else return proof_only(true)
+  first = outcome(() => check_ins.add(user, edit db, edit tx, seen))
+
+  // allow(lost-edit): only the reply matters.
+  second = outcome(() => check_ins.add(user, edit other, edit tx, seen))
   proof_only(identical(first, second))
 }
 

@@ -4,6 +4,7 @@ import server/http
 import ./account
 import ./account_mail
 import ./approvals
+import ./check_ins
 import ./expected
 import ./itineraries
 import ./notices
@@ -23,6 +24,7 @@ pub fn config() -> http.Config {
 pub fn add(edit router: backend.Router) {
   account.add_routes(edit router)
   approvals.add_routes(edit router)
+  check_ins.add_routes(edit router)
   expected.add_routes(edit router)
   itineraries.add_routes(edit router)
   people.add_routes(edit router)

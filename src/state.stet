@@ -154,7 +154,7 @@ pub State is saved_state.Stored {
     proved require kept_single_approvals
 
     revisions = all_changes(before, after, change => change.advances_revision())
-    kept_revisions = tx.keeps_rule("every change makes a new revision", revisions)
+    kept_revisions = tx.keeps_rule("every edit or decision makes a new revision", revisions)
     proved require kept_revisions
 
     histories = all_changes(before, after, change => change.is_recorded(tx.user_id, tx.now))
@@ -162,7 +162,8 @@ pub State is saved_state.Stored {
     proved require kept_histories
 
     past_visits = all_changes(before, after, change => change.spares_the_past(today))
-    kept_past_visits = tx.keeps_rule("a visit that's over can't be changed", past_visits)
+    kept_past_visits =
+      tx.keeps_rule("a visit that's over keeps its plan and its decision", past_visits)
     proved require kept_past_visits
 
     cancellations = all_changes(before, after, change => change.spares_a_cancellation())
@@ -182,9 +183,20 @@ pub State is saved_state.Stored {
     proved require kept_corrections
 
     records = all_changes(before, after, change => not change.erases_the_past(today))
-    kept_records =
-      tx.keeps_rule("an itinerary that has begun or been corrected isn't deleted", records)
+    kept_records = tx.keeps_rule(
+      "an itinerary that has begun, or been corrected or checked in, isn't deleted",
+      records,
+    )
     proved require kept_records
+
+    true_check_ins = all_changes(before, after, change => change.has_true_check_ins(today))
+    kept_true_check_ins =
+      tx.keeps_rule("no check-in stands for a night to come, or for another place", true_check_ins)
+    proved require kept_true_check_ins
+
+    check_ins = all_changes(before, after, change => change.accounts_for_check_ins())
+    kept_check_ins = tx.keeps_rule("a check-in only comes or goes as the history says", check_ins)
+    proved require kept_check_ins
 
     none_outdated = mountain == before.mountain or approvals_stand(after, today)
     kept_none_outdated =

@@ -1,9 +1,10 @@
 // These tests break each rule in `State.rules` on purpose. The mutations never do, so nothing else
 // would notice if a rule were weakened or removed. A bad change often breaks several rules, so each
 // test says which one has to refuse it.
+import ../share/check_in { CheckIn }
 import ../share/examples { chumathang, hanle, leh, march, nyoma, plan_by }
 import ../share/mountain { TimeZone }
-import ../share/plan { Plan }
+import ../share/plan { Place, Plan }
 import ../share/status { Happening }
 import ./correction { CorrectedNight }
 import ./itinerary { Decision, Event }
@@ -14,7 +15,7 @@ fn entry(user_id: Str, happening: Happening, day: Int = 1) -> Event {
 
 // Returns the revision after `was`, with its entry in the history.
 fn next(was: Itinerary, take decision: Decision, event: Event) -> Itinerary {
-  Itinerary { plan: was.plan, decision, revision: was.revision + 1, history: was.history + [event] }
+  Itinerary { ..was, decision, revision: was.revision + 1, history: was.history + [event] }
 }
 
 fn registered_by(user_id: Str, plan: Plan = plan_by()) -> Itinerary {
@@ -25,7 +26,7 @@ fn edited_by(user_id: Str, was: Itinerary, plan: Plan = plan_by([]), day: Int = 
   happening = if was.is_approved() { Happening.unapproved } else { Happening.edited }
   corrected_nights = was.corrected_by(plan, hanle(), march(day))
   event = entry(user_id, if corrected_nights.is_empty() { happening } else { :corrected }, day: day)
-  Itinerary { ..next(was, :undecided, Event { ..event, corrected_nights }), plan }
+  Itinerary { ..next(was, :undecided, Event { ..event, corrected_nights }), plan, check_ins: [] }
 }
 
 fn approved_by(user_id: Str, was: Itinerary, mountain: Mountain = hanle()) -> Itinerary {
@@ -242,9 +243,9 @@ fn deciding_beside(saved: Itinerary, owner: Str, was: Itinerary, decided: Itiner
   ruling_in(tx)
 }
 
-test "every change makes a new revision" {
+test "every edit or decision makes a new revision" {
   edited = Itinerary { ..edited_by("ann", pending), revision: each(0, pending.revision) }
-  expect replacing("ann", pending, edited) == "every change makes a new revision"
+  expect replacing("ann", pending, edited) == "every edit or decision makes a new revision"
 }
 
 const untrue = "every change is truly recorded in the history"
@@ -266,7 +267,7 @@ test "a change adds one entry to the history, with its author and its time" {
 }
 
 test "an entry says what really happened" {
-  happening = Happening.all[each(0..8)]
+  happening = Happening.all[each(0..Happening.all.size)]
   for (user_id, was, changed, mountain) in [
     ("ann", pending, edited_by("ann", pending), hanle()),
     ("ann", approved, edited_by("ann", approved), hanle()),
@@ -337,20 +338,20 @@ test "no later entry takes a correction's place" {
   expect replacing("ann", postponed, merged, day: 11) == untrue
 }
 
-test "an itinerary that has begun or been corrected isn't deleted" {
-  rule = "an itinerary that has begun or been corrected isn't deleted"
+test "an itinerary that has begun, or been corrected or checked in, isn't deleted" {
+  rule = "an itinerary that has begun, or been corrected or checked in, isn't deleted"
   for (saved, day, answer) in [(pending, 10, allowed), (pending, 11, rule), (postponed, 11, rule)] {
     expect ruling("ann", saved: saved, day: day, db => db.itineraries.remove("1")) == answer
   }
 }
 
-test "a visit that's over can't be changed" {
+test "a visit that's over keeps its plan and its decision" {
   longer = Plan { ..plan_by(), nights_on_site: 4 }
   expect replacing("ann", pending, edited_by("ann", pending, longer, day: 17), day: 17) == allowed
   expect replacing("ann", pending, edited_by("ann", pending, longer, day: 18), day: 18)
-    == "a visit that's over can't be changed"
+    == "a visit that's over keeps its plan and its decision"
   expect ruling("ann", day: 18, db => db.itineraries.remove("1"))
-    == "a visit that's over can't be changed"
+    == "a visit that's over keeps its plan and its decision"
 }
 
 test "a canceled itinerary can't be changed" {
@@ -409,4 +410,88 @@ test "taking a stop off the list changes no earlier night" {
   var surveyed = hanle()
   for edit stop in surveyed.stops { stop.altitude += 10 }
   expect ruling("dolma", day: 11, db => { db.mountain = surveyed }) == allowed
+}
+
+// ## Check-ins
+
+// The plan has Leh from the 10th to the 12th, and arrives on the 15th.
+fn checked_in_by(
+  user_id: Str,
+  was: Itinerary,
+  night: Int = 10,
+  place: Place = :on_the_way(leh),
+  day: Int = 10,
+) -> Itinerary {
+  check_in = CheckIn { date: march(night), place, place_name: "", at: march(day).start_of_day() }
+  event = Event { ..entry(user_id, :checked_in, day: day), check_in }
+  Itinerary { ..was, check_ins: was.check_ins + [check_in], history: was.history + [event] }
+}
+
+const at_leh = checked_in_by("ann", approved)
+const misplaced = "no check-in stands for a night to come, or for another place"
+const unaccounted = "a check-in only comes or goes as the history says"
+
+test "only its visitor or a manager checks in, even once the visit is over, but not if it's canceled" {
+  day = each(10, 30)
+  for (user_id, was, answer) in [
+    ("ann", approved, allowed),
+    ("dolma", pending, allowed),
+    ("bo", approved, "only its visitor or a manager can change an itinerary at all"),
+    ("ann", canceled_by("ann", approved), "a canceled itinerary can't be changed"),
+  ] {
+    ruled = replacing(user_id, was, checked_in_by(user_id, was, day: day), day: day)
+    expect ruled == answer
+  }
+}
+
+test "checking in changes no plan, decision or revision" {
+  made = checked_in_by("ann", pending)
+  revised = Itinerary { ..made, revision: made.revision + 1 }
+  for changed in [revised, Itinerary { ..revised, plan: plan_by([leh]) }] {
+    expect replacing("ann", pending, changed, day: 10) == untrue
+  }
+
+  approving = Itinerary {
+    ..checked_in_by("dolma", pending),
+    decision: approved.decision,
+    revision: 9,
+  }
+
+  expect replacing("dolma", pending, approving, day: 10) == untrue
+}
+
+test "no check-in stands for a night to come, or for another place" {
+  for (night, place, day, answer) in [
+    (11, Place.on_the_way(leh), 11, allowed),
+    (11, Place.on_the_way(leh), 10, misplaced),
+    (11, Place.on_the_way(nyoma), 11, misplaced),
+    (9, Place.no_night, 11, misplaced),
+    (15, Place.on_site, 16, allowed),
+    (16, Place.on_site, 16, misplaced),
+  ] {
+    made = checked_in_by("ann", approved, night: night, place: place, day: day)
+    expect replacing("ann", approved, made, day: day) == answer
+  }
+
+  moved = edited_by("ann", at_leh, plan_by([nyoma]), day: 10)
+  expect replacing("ann", at_leh, moved, day: 10) == allowed
+  expect replacing("ann", at_leh, Itinerary { ..moved, check_ins: at_leh.check_ins }, day: 10)
+    == misplaced
+}
+
+test "a check-in only comes or goes as the history says" {
+  expect replacing("ann", at_leh, checked_in_by("ann", at_leh), day: 10) == unaccounted
+  expect replacing("ann", approved, Itinerary { ..at_leh, check_ins: [] }, day: 10) == unaccounted
+
+  edited = edited_by("ann", approved, plan_by([leh]), day: 10)
+  expect replacing("ann", approved, Itinerary { ..edited, check_ins: at_leh.check_ins }, day: 10)
+    == unaccounted
+  expect replacing("ann", at_leh, edited_by("ann", at_leh, plan_by([leh]), day: 10), day: 10)
+    == unaccounted
+}
+
+test "an itinerary that has had a check-in isn't deleted" {
+  saved = Itinerary { ..at_leh, check_ins: each(at_leh.check_ins, []) }
+  expect ruling("ann", saved: saved, day: 10, db => db.itineraries.remove("1"))
+    == "an itinerary that has begun, or been corrected or checked in, isn't deleted"
 }

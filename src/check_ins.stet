@@ -1,0 +1,33 @@
+// Checking in. It leaves the revision alone, so that it stops no decision.
+import calls { Seen }
+import server/backend { Tx, User }
+import ../share/check_in { CheckIn, place_to_confirm }
+import ../share/plan { Day, Place }
+import ./access
+import ./itinerary { Event }
+import ./state { State, row_for }
+
+// A night of an itinerary, as a screen showed it.
+pub data ShownNight { id: Text, date: Day, place: Place }
+
+export mutation add(user: User, edit db: State, edit tx: Tx, seen: Seen<ShownNight>) {
+  var found = access.itinerary(db, user, seen.value.id, :report, tx.now)
+  (plan, date, today) = (found.itinerary.plan, seen.value.date, db.today(tx.now))
+  place = plan.place_on(date)
+  seen.check_unchanged(
+    ShownNight { id: found.id, date, place },
+    message: "The itinerary now has another place for that night. Look again before you check in.",
+  )
+
+  if found.itinerary.check_in_on(date) is not none { return }
+  mountain = found.itinerary.mountain(db.listed_mountain(), today)
+  place_name = place_to_confirm(plan, mountain, date, today) else fail calls.invalid(
+    "Only a night at a stop, or the arrival night, can be checked in, and not before its date."
+  )
+
+  check_in = CheckIn { date, place, place_name, at: tx.now }
+  event = Event { happening: :checked_in, user_id: user.id, at: tx.now, check_in }
+  found.itinerary.check_ins.push(check_in)
+  found.itinerary.history.push(event)
+  db.itineraries.put(found.id, row_for(found.visitor_id, found.itinerary))
+}
