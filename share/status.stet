@@ -25,7 +25,8 @@ pub table Happening | label: Str {
   corrected         | "Corrected nights that had passed"
   canceled          | "Canceled"
   checked_in        | "Checked in"
+  taken_back        | "Took back a check-in"
 }
 
 // A report says how the visitor is getting on, and isn't an edit or a decision.
-pub fn Happening.is_report(self) -> Bool { self is :checked_in }
+pub fn Happening.is_report(self) -> Bool { self is :checked_in | :taken_back }

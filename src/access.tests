@@ -2,9 +2,10 @@ import calls { Seen }
 import server/access_test { Customer }
 import server/scenarios { TestClient, anonymous }
 import server/two_worlds
+import ../share/check_in { CheckIn }
 import ../share/examples { hanle, leh, march, plan_by }
 import ./account { joined, signed_in }
-import ./check_ins { ShownNight, check_in }
+import ./check_ins { ShownCheckIn, ShownNight, checks_in, takes_back }
 import ./itineraries { registered, replan, seen_by }
 import ./main { play }
 import ./people { invited }
@@ -72,8 +73,10 @@ test "Bo can't tell what a manager has decided about Ann's itinerary" with scena
 // two_worlds can't make up the arguments for these calls.
 fn try_to_report(outsider: TestClient, id: Str) {
   night = ShownNight { id, date: march(1), place: :on_the_way(leh) }
+  made = CheckIn { date: march(1), place: night.place, place_name: "Leh", at: Moment.epoch() }
   for client in [copy outsider, anonymous()] {
     _ = client.post_call(Server.check_ins.add(Seen.of(night)))
+    _ = client.post_call(Server.check_ins.take_back(Seen.of(ShownCheckIn { id, check_in: made })))
   }
 }
 
@@ -93,13 +96,16 @@ fn set_up_users(name: Str) -> Customer {
   set_mountain(admin, hanle())
   _ = admin.send(Server.setup.at_risk(hanle()))
   _ = (registered(user), approved(admin, user))  // The second is in the way of the first.
-  check_in(user, registered(user, plan_by(from: 1)), 1)
+  begun = registered(user, plan_by(from: 1))
+  checks_in(user, begun, 1)
+  takes_back(admin, begun, 1)
+  checks_in(user, begun, 1)
   Customer {
     people: [user],
     staff: [copy admin, copy clerk],  // They may see every user's data.
     staff_only: [
       "/_calls/approvals/*", "/_calls/expected/*", "/_calls/people/*", "/_calls/setup/save",
-      "/_calls/setup/to_edit", "/_calls/setup/at_risk",
+      "/_calls/setup/to_edit", "/_calls/setup/at_risk", "/_calls/check_ins/take_back",
     ],
     refused: [(signed_out, "/_calls/account/my_name"), (clerk, only_for_admins)],
     leavers: [(leaver, admin.new_call(Server.people.set_disabled(leaver_id, true)))],

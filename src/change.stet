@@ -107,6 +107,11 @@ pub fn Change.has_true_check_ins(self, today: Date) -> Bool {
   })
 }
 
+// Returns what the new entry in the history says was done.
+pub fn Change.happening(self) -> Happening? {
+  if @now == @was { none } else { @now?.history.last()?.happening }
+}
+
 // The check-ins change just as the new entry in the history says.
 pub fn Change.accounts_for_check_ins(self) -> Bool {
   now = @now else return true
@@ -116,7 +121,9 @@ pub fn Change.accounts_for_check_ins(self) -> Bool {
   match (entry.happening, entry.check_in) {
     (:checked_in, some(made)) =>
       was.check_ins.all(it => it.date != made.date) and now.check_ins == was.check_ins + [made]
-    (:checked_in, none) => false
+    (:taken_back, some(gone)) =>
+      was.check_ins.has(gone) and now.check_ins == was.check_ins.filter(it => it != gone)
+    (:checked_in | :taken_back, none) => false
     _ if @keeps_plan() => now.check_ins == was.check_ins
     _ => now.check_ins == was.check_ins.filter(it => now.plan.place_on(it.date) == it.place)
   }
@@ -128,7 +135,7 @@ fn Change.is_described_by(self, happening: Happening) -> Bool {
   was = @was else return happening is :registered
   was_approved = was.decision is :approved(_)
   match happening {
-    :registered | :canceled | :checked_in => false
+    :registered | :canceled | :checked_in | :taken_back => false
     :edited => not @keeps_plan() and not was_approved
     :unapproved => not @keeps_plan() and was_approved
     :corrected => not @keeps_plan()

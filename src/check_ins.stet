@@ -1,4 +1,4 @@
-// Checking in. It leaves the revision alone, so that it stops no decision.
+// Checking in, and taking that back. Both leave the revision alone, so that they stop no decision.
 import calls { Seen }
 import server/backend { Tx, User }
 import ../share/check_in { CheckIn, place_to_confirm }
@@ -28,6 +28,24 @@ export mutation add(user: User, edit db: State, edit tx: Tx, seen: Seen<ShownNig
   check_in = CheckIn { date, place, place_name, at: tx.now }
   event = Event { happening: :checked_in, user_id: user.id, at: tx.now, check_in }
   found.itinerary.check_ins.push(check_in)
+  found.itinerary.history.push(event)
+  db.itineraries.put(found.id, row_for(found.visitor_id, found.itinerary))
+}
+
+pub data ShownCheckIn { id: Text, check_in: CheckIn }
+
+export mutation take_back(user: User, edit db: State, edit tx: Tx, seen: Seen<ShownCheckIn>) {
+  access.check_manager(user)
+  var found = access.itinerary(db, user, seen.value.id, :report, tx.now)
+  check_in = found.itinerary.check_in_on(seen.value.check_in.date)
+    else fail calls.invalid("That check-in has already gone.")
+  seen.check_unchanged(
+    ShownCheckIn { id: found.id, check_in },
+    message: "That night has been checked in again since. Look again before you take it back.",
+  )
+
+  event = Event { happening: :taken_back, user_id: user.id, at: tx.now, check_in }
+  found.itinerary.check_ins.retain(it => it != check_in)
   found.itinerary.history.push(event)
   db.itineraries.put(found.id, row_for(found.visitor_id, found.itinerary))
 }

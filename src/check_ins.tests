@@ -23,8 +23,17 @@ pub fn night_shown(reader: TestClient, id: Str, day: Int) -> Seen<ShownNight> {
   Seen.of(ShownNight { id, date: march(day), place: fetched(reader, id).plan.place_on(march(day)) })
 }
 
-pub fn check_in(client: TestClient, id: Str, day: Int) {
+pub fn checks_in(client: TestClient, id: Str, day: Int) {
   client.send(Server.check_ins.add(night_shown(client, id, day)))
+}
+
+pub fn check_in_shown(reader: TestClient, id: Str, day: Int) -> Seen<ShownCheckIn> {
+  found = fetched(reader, id).check_ins.first_where(it => it.date == march(day))
+  Seen.of(ShownCheckIn { id, check_in: found else panic("that night isn't checked in") })
+}
+
+pub fn takes_back(manager: TestClient, id: Str, day: Int) {
+  manager.send(Server.check_ins.take_back(check_in_shown(manager, id, day)))
 }
 
 pub fn days_checked_in(reader: TestClient, id: Str) -> List<Int> {
@@ -37,9 +46,9 @@ test "each night up to the arrival takes one check-in from its own date on, and 
     id = approved(dolma, ann, plan_by(from: 1))
     for day in 1..=6 {
       wait_until(day, 23, minute: 59)
-      expect check_in(ann, id, day + 1) fails e and e.kind is :invalid
-      check_in(if day < 6 { ann } else { dolma }, id, day)
-      check_in(ann, id, day)
+      expect checks_in(ann, id, day + 1) fails e and e.kind is :invalid
+      checks_in(if day < 6 { ann } else { dolma }, id, day)
+      checks_in(ann, id, day)
     }
 
     expect fetched(ann, id).status is :approved
@@ -55,7 +64,7 @@ test "each night up to the arrival takes one check-in from its own date on, and 
 
     for day in [7, 10] {
       wait_until(day, 12)
-      expect check_in(ann, id, 7) fails e and e.kind is :invalid
+      expect checks_in(ann, id, 7) fails e and e.kind is :invalid
     }
   })
 }
@@ -77,11 +86,14 @@ test "a missing night takes no check-in, and the others do even once the visit i
     (dolma, ann) = (open_site(), joined("Ann"))
     id = registered(ann, plan_by([leh, none, leh], from: 2))
     wait_until(2, 20)
-    check_in(ann, id, 2)
+    checks_in(ann, id, 2)
     set_mountain(dolma, Mountain { ..hanle(), stops: hanle().stops.filter(it => it.id != leh) })
     wait_until(9, 12)
-    for day in [1, 3, 4] { expect check_in(ann, id, day) fails e and e.kind is :invalid }
-    check_in(ann, id, 5)
+    for day in [1, 3, 4] {
+      expect checks_in(ann, id, day) fails e and e.kind is :invalid
+    }
+
+    checks_in(ann, id, 5)
     expect days_checked_in(ann, id) == [2, 5] and fetched(ann, id).status is :expired
   })
 }
@@ -91,7 +103,7 @@ test "changing tonight's checked-in place is a correction, which removes just th
     (dolma, ann) = (open_site(), joined("Ann"))
     id = approved(dolma, ann, plan_by(from: 1))
     wait_until(4, 18)
-    for day in 1..=4 { check_in(ann, id, day) }
+    for day in 1..=4 { checks_in(ann, id, day) }
     (stale, since) = (night_shown(dolma, id, 4), checkpoint())
     replan(ann, id, plan_by([leh, leh, leh, leh, nyoma], from: 1))
     expect fetched(ann, id).history.last()?.corrected_nights
@@ -101,7 +113,7 @@ test "changing tonight's checked-in place is a correction, which removes just th
     expect since.outgoing_calls("MAIL dolma@example.com").size == 1
 
     expect dolma.send(Server.check_ins.add(stale)) fails e and e.code == "changed_elsewhere"
-    check_in(ann, id, 4)
+    checks_in(ann, id, 4)
     expect fetched(ann, id).check_ins.last()?.place_name == "Leh"
 
     // Tomorrow is still hers to change.
@@ -116,14 +128,46 @@ test "a check-in stops no decision, and its itinerary is kept if it's canceled t
     (dolma, cy) = (open_site(), joined("Cy"))
     id = registered(cy, plan_by(from: 1))
     read = seen_by(dolma, id)
-    check_in(cy, id, 1)
+    checks_in(cy, id, 1)
     dolma.send(Server.approvals.approve(read))
     cy.send(Server.itineraries.cancel(seen_by(cy, id)))
     expect fetched(cy, id).status is :canceled
     wait_until(2, 20)
+    expect takes_back(dolma, id, 1) fails e and e.message.contains("was canceled")
     for client in [cy, dolma] {
-      expect check_in(client, id, 2) fails e and e.message.contains("was canceled")
+      expect checks_in(client, id, 2) fails e and e.message.contains("was canceled")
     }
+  })
+}
+
+test "only a manager takes back a check-in, and only the one that they saw" {
+  play(() => {
+    (dolma, ann) = (open_site(), joined("Ann"))
+    id = approved(dolma, ann, plan_by(from: 1))
+    wait_until(each(2, 12), 20)
+    for day in 1..=2 { checks_in(ann, id, day) }
+    expect takes_back(ann, id, 1) fails e and e.kind is :forbidden
+
+    taking_back = Server.check_ins.take_back(check_in_shown(dolma, id, 1))
+    takes_back(signed_in("admin"), id, 1)
+    expect days_checked_in(ann, id) == [2] and fetched(ann, id).status.is_approved()
+    expect dolma.send(taking_back) fails e and e.message.contains("already gone")
+    wait(1m)
+    checks_in(ann, id, 1)
+    expect dolma.send(taking_back) fails e and e.code == "changed_elsewhere"
+    expect fetched(ann, id).history[2..].map(it => it.happening)
+      == [:checked_in, :checked_in, :taken_back, :checked_in]
+  })
+}
+
+test "a check-in that was taken back still keeps a canceled itinerary" {
+  play(() => {
+    (dolma, ann) = (open_site(), joined("Ann"))
+    id = registered(ann, plan_by(from: 1))
+    checks_in(ann, id, 1)
+    takes_back(dolma, id, 1)
+    ann.send(Server.itineraries.cancel(seen_by(ann, id)))
+    expect fetched(ann, id).status is :canceled
   })
 }
 
@@ -132,7 +176,7 @@ test "a check-in drops no mail that the relay has held up" {
     (dolma, ann) = (open_site(), joined("Ann"))
     set_peer("smtp", :down)
     id = approved(dolma, ann, plan_by(from: 1))
-    check_in(ann, id, 1)
+    checks_in(ann, id, 1)
     wait(1m)
     since = checkpoint()
     set_peer("smtp", :ok)

@@ -198,6 +198,11 @@ pub State is saved_state.Stored {
     kept_check_ins = tx.keeps_rule("a check-in only comes or goes as the history says", check_ins)
     proved require kept_check_ins
 
+    overseers =
+      all_changes(before, after, change => is_manager or change.happening() != :taken_back)
+    kept_overseers = tx.keeps_rule("only a manager takes back a check-in", overseers)
+    proved require kept_overseers
+
     none_outdated = mountain == before.mountain or approvals_stand(after, today)
     kept_none_outdated =
       tx.keeps_rule("a new policy withdraws the approvals that break it", none_outdated)

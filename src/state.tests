@@ -495,3 +495,18 @@ test "an itinerary that has had a check-in isn't deleted" {
   expect ruling("ann", saved: saved, day: 10, db => db.itineraries.remove("1"))
     == "an itinerary that has begun, or been corrected or checked in, isn't deleted"
 }
+
+test "only a manager takes back a check-in, and the entry says which" {
+  entries: List<(Str, CheckIn?, Str)> = [
+    ("dolma", at_leh.check_ins.first(), allowed),
+    ("ann", at_leh.check_ins.first(), "only a manager takes back a check-in"),
+    ("dolma", checked_in_by("ann", approved, night: 11).check_ins.first(), unaccounted),
+    ("dolma", none, unaccounted),
+  ]
+
+  for (user_id, check_in, answer) in entries {
+    event = Event { ..entry(user_id, :taken_back, day: 10), check_in }
+    taken_back = Itinerary { ..at_leh, check_ins: [], history: at_leh.history + [event] }
+    expect replacing(user_id, at_leh, taken_back, day: 10) == answer
+  }
+}
