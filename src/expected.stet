@@ -11,7 +11,7 @@ import ./state { State }
 pub type Stage = on_the_way | arriving | staying | leaving
 
 // `stop` is tonight's for someone on the way, and last night's for someone who is arriving.
-pub data Guest { visit: Listing, stage: Stage, stop: Stop? }
+pub data Guest { visit: Listing, stage: Stage, stop: Stop?, is_checked_in: Bool }
 
 // Only an approved visitor is expected, but the others may turn up all the same.
 pub data Roster { date: Date, expected: List<Guest>, unapproved: List<Guest> }
@@ -116,7 +116,8 @@ fn guest(db: State, found: Found, date: Date, today: Date) -> Guest? {
   night = time.days_between(plan.first_night, date) - (if stage is :arriving { 1 } else { 0 })
   mountain = found.itinerary.mountain(db.listed_mountain(), today)
   stop = plan.stop_at(mountain, night)
-  Guest { visit: approvals.listing(db, found, today), stage, stop }
+  is_checked_in = found.itinerary.check_in_on(date) is not none
+  Guest { visit: approvals.listing(db, found, today), stage, stop, is_checked_in }
 }
 
 // ## For the proofs

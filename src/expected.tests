@@ -203,7 +203,7 @@ fn Model.roster(self, day: Int) -> Roster {
     if visit.standing is :canceled { continue }
     (stage, stop) = @diary(visit).get(day - visit.trip.first_day) else continue
     edit guests = if visit.standing is :approved(_) { roster.expected } else { roster.unapproved }
-    guests.push(Guest { visit: @listing(visit), stage, stop })
+    guests.push(Guest { visit: @listing(visit), stage, stop, is_checked_in: false })
   }
 
   roster

@@ -36,12 +36,15 @@ pub data ShownItinerary {
   check_ins: List<CheckIn>,
   may_change: Bool,
   may_decide: Bool,
+  may_check_in: Bool,
+  may_take_back: Bool,
   is_kept_if_canceled: Bool,
 }
 
 fn shown(db: State, user: User, found: Found, today: Date) -> ShownItinerary {
   saved = found.itinerary
   mountain = saved.mountain(db.listed_mountain(), today)
+  may_report = access.refusal(user, found, :report, today) is none
   ShownItinerary {
     version: Version { id: found.id, revision: saved.revision },
     visitor: account.name_of(db, found.visitor_id),
@@ -59,6 +62,8 @@ fn shown(db: State, user: User, found: Found, today: Date) -> ShownItinerary {
     check_ins: saved.check_ins,
     may_change: access.refusal(user, found, :change, today) is none,
     may_decide: access.refusal(user, found, :decide, today) is none,
+    may_check_in: may_report,
+    may_take_back: may_report and access.is_manager(user),
     is_kept_if_canceled: saved.is_kept_if_canceled(today),
   }
 }

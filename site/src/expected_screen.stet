@@ -7,7 +7,7 @@ import ../../share/plan { Day, days_after }
 import ../../src/expected { Guest, Roster, Stage }
 import ../../src/setup
 import ./layout { Shell }
-import ./outlook { StatusBadge }
+import ./outlook { CheckedIn, StatusBadge }
 import ./route_screen { NotSetUp }
 import ./wording { meters }
 
@@ -111,6 +111,7 @@ view Group(heading: Str, guests: List<Guest>, ...section) {
               <a href="/itineraries/{guest.visit.id}">{guest.visit.visitor}</a>
               <small>{whereabouts(guest)}</small>
             </div>
+            if guest.is_checked_in { <CheckedIn>"Checked in"</CheckedIn> }
             if not guest.visit.status.is_approved() { <StatusBadge status={guest.visit.status}/> }
           </li>
         }

@@ -1,8 +1,10 @@
 // A visitor's own itineraries.
 import icons { Icon }
+import time { Date }
 import ../../src/account
 import ../../src/itineraries { ShownItinerary }
 import ../../src/setup
+import ./checking_in { Tonight }
 import ./layout { Shell }
 import ./nights
 import ./outlook { StatusBadge }
@@ -14,6 +16,7 @@ view ItinerariesScreen() at "/itineraries" in Shell {
   live mine = await Server.itineraries.mine()
   live mountain = await Server.setup.current()
   live is_manager = await Server.account.is_manager()
+  live today = await Server.setup.today()
   live ahead = @mine.filter(it => not it.status.is_over())
   live past = @mine.filter(it => it.status.is_over()).reversed()
 
@@ -34,12 +37,12 @@ view ItinerariesScreen() at "/itineraries" in Shell {
       </p>
     </div>
   }
-  for itinerary in @ahead key itinerary.version.id { <ItineraryCard itinerary={itinerary}/> }
+  for itinerary in @ahead key itinerary.version.id { <ItineraryCard itinerary={itinerary} today={@today}/> }
   if not @past.is_empty() { <h2>"Past visits"</h2> }
-  for itinerary in @past key itinerary.version.id { <ItineraryCard itinerary={itinerary}/> }
+  for itinerary in @past key itinerary.version.id { <ItineraryCard itinerary={itinerary} today={@today}/> }
 }
 
-view ItineraryCard(itinerary: ShownItinerary) {
+view ItineraryCard(itinerary: ShownItinerary, today: Date) {
   live plan = itinerary.plan
 
   <article class="card itinerary">
@@ -54,6 +57,7 @@ view ItineraryCard(itinerary: ShownItinerary) {
         "First night {wording.day(@plan.first_night)} · {wording.nights(@plan.nights_on_site)} on site"
       </p>
       <div><StatusBadge status={itinerary.status}/></div>
+      <Tonight itinerary={itinerary} today={today}/>
     </div>
     <Profile nights={nights.of(@plan, itinerary.mountain)}/>
   </article>

@@ -6,6 +6,7 @@ import time { Date }
 import widgets/dialog
 import ../../src/itineraries { HistoryEntry, Rival, ShownItinerary }
 import ../../src/setup
+import ./checking_in { NightCheckIn }
 import ./decision { AsLastRead, DecisionButtons }
 import ./layout { Shell }
 import ./nights
@@ -48,7 +49,9 @@ view Details(itinerary: ShownItinerary, email: Str, rivals: List<Rival>, today: 
       "Nights that had passed were corrected, which removes any approval. The history lists them."
     </p>
   }
-  if itinerary.history.last() is some(latest) { <Notice latest={latest}/> }
+  if itinerary.history.last_where(it => not it.happening.is_report()) is some(latest) {
+    <Notice latest={latest}/>
+  }
   if not rivals.is_empty() { <InTheWay rivals={rivals}/> }
   <Verdict nights={@route}/>
   <div class="workbench">
@@ -65,7 +68,11 @@ view Details(itinerary: ShownItinerary, email: Str, rivals: List<Rival>, today: 
       <h2>"Night by night"</h2>
       <ol class="nights">
         for night in @route {
-          <NightRow night={night}><Place night={night}/></NightRow>
+          <NightRow night={night}>
+            view check_in() { <NightCheckIn itinerary={itinerary} date={night.date} today={today}/> }
+
+            <Place night={night}/>
+          </NightRow>
         }
       </ol>
     </section>
@@ -149,6 +156,9 @@ view History(entries: List<HistoryEntry>) {
           <div>
             <span>{entry.happening.label}</span>
             if not entry.note.is_empty() { <p>"“{entry.note}”"</p> }
+            if entry.check_in is some(made) {
+              <p>"{wording.day(made.date)} at {made.place_name}"</p>
+            }
             for night in entry.corrected_nights key night.date {
               <p>"{wording.day(night.date)}: from {night.was} to {night.now}"</p>
             }

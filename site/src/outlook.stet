@@ -11,6 +11,10 @@ import ./wording
 
 pub view StatusBadge(status: Status) { <span class="badge {status.tone}">{status.label}</span> }
 
+pub view CheckedIn(children: view()) {
+  <span class="checked-in success"><Icon name={icons.check}/>children()</span>
+}
+
 pub view Verdict(nights: List<Night>) {
   live missing = nights.filter(night => night.mark is :missing).map(night => "{night.index + 1}")
 
@@ -67,12 +71,13 @@ pub view Arrivals(plan: Plan, start: Plan, mountain: Mountain, today: Date) {
 }
 
 // A line in a list of nights. `children` says where it's spent.
-pub view NightRow(night: Night, children: view()) {
+pub view NightRow(night: Night, children: view(), check_in: view() = view() {}) {
   <li class="night {night.mark.name}">
     <span class="night-number">{night.index + 1}</span>
     <time>{wording.day(night.date)}</time>
     <div class="place">children()</div>
     <p class="remark">{night.remark()}</p>
+    check_in()
   </li>
 }
 
