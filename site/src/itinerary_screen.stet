@@ -59,7 +59,7 @@ view Details(itinerary: ShownItinerary, email: Str, rivals: List<Rival>, today: 
       <section class="card stack">
         <Profile nights={@route}/>
         if itinerary.status is not :canceled {
-          <Arrivals plan={@plan} start={@plan} mountain={itinerary.mountain} today={today}/>
+          <Arrivals plan={@plan} start={@plan} mountain={itinerary.mountain} check_ins={itinerary.check_ins} today={today}/>
         }
       </section>
       <History entries={itinerary.history}/>

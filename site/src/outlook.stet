@@ -2,6 +2,7 @@
 import icons { Icon }
 import locale
 import time { Date }
+import ../../share/check_in { CheckIn, first_open_night }
 import ../../share/fastest
 import ../../share/mountain { Mountain }
 import ../../share/plan { Plan }
@@ -44,20 +45,25 @@ pub view Verdict(nights: List<Night>) {
 }
 
 // The earliest arrival is counted from `start`, which is the plan itself once that's saved.
-pub view Arrivals(plan: Plan, start: Plan, mountain: Mountain, today: Date) {
+pub view Arrivals(plan: Plan, start: Plan, mountain: Mountain, check_ins: List<CheckIn>, today: Date) {
+  live open_from = first_open_night(check_ins, today)
+
   <dl class="arrivals">
     <div class="planned">
       <dt>"Planned arrival"</dt>
       <dd>{wording.day_and_year(plan.arrival())}</dd>
       <dd>"After {wording.nights(plan.nights.size)} on the way"</dd>
     </div>
-    if start.arrival() >= today {
+    if start.arrival() >= @open_from {
       <div class="earliest">
         <dt>"Earliest possible arrival"</dt>
-        if fastest.earliest(mountain, start, today) is some(best) {
+        if fastest.earliest(mountain, start, @open_from) is some(best) {
           <dd>{wording.day_and_year(best.arrival())}</dd>
           <dd>"With a first night on {wording.day(best.first_night)}"</dd>
           <dd>{nights.of(best, mountain).map(night => night.place).join(" → ")}</dd>
+        } else if start.first_night <= today < @open_from {
+          <dd>"None"</dd>
+          <dd>"No route within the policy follows from tonight's check-in."</dd>
         } else if start.first_night < today {
           <dd>"None"</dd>
           <dd>"No route within the policy follows from the nights that have passed."</dd>

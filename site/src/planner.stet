@@ -2,12 +2,13 @@
 import editing { Draft }
 import icons { Icon }
 import time { Date }
+import ../../share/check_in { CheckIn, first_open_night }
 import ../../share/fastest
 import ../../share/mountain { Mountain, Stop, upward }
 import ../../share/plan { Day, Nights, Plan, max_nights, stops_on }
 import ./layout { Field }
 import ./nights
-import ./outlook { Arrivals, NightRow, Place, Verdict }
+import ./outlook { Arrivals, CheckedIn, NightRow, Place, Verdict }
 import ./profile { Profile }
 import ./wording { meters }
 
@@ -15,6 +16,7 @@ import ./wording { meters }
 pub view Planner(
   edit draft: Draft<Plan>,
   saved: Plan?,
+  check_ins: List<CheckIn>,
   mountain: Mountain,
   today: Date,
   children: view(),
@@ -37,6 +39,12 @@ pub view Planner(
         <ol class="nights">
           for night in @route {
             <NightRow night={night}>
+              view check_in() {
+                if check_ins.first_where(it => it.date == night.date) is some(made) {
+                  <CheckInRemark made={made} plan={@plan}/>
+                }
+              }
+
               if night.is_arrival {
                 <Place night={night}/>
               } else {
@@ -61,6 +69,7 @@ pub view Planner(
           <Suggestions
             plan={@start}
             mountain={mountain}
+            check_ins={check_ins}
             today={today}
             on.pick={@draft.nights.set(value)}
           />
@@ -71,11 +80,21 @@ pub view Planner(
       <Verdict nights={@route}/>
       <section class="card stack">
         <Profile nights={@route}/>
-        <Arrivals plan={@plan} start={@start} mountain={mountain} today={today}/>
+        <Arrivals plan={@plan} start={@start} mountain={mountain} check_ins={check_ins} today={today}/>
       </section>
       children()
     </aside>
   </div>
+}
+
+view CheckInRemark(made: CheckIn, plan: Plan) {
+  <p class="check-in">
+    if plan.place_on(made.date) == made.place {
+      <CheckedIn>"Checked in"</CheckedIn>
+    } else {
+      <small class="warning">"Saving this removes the check-in at {made.place_name}."</small>
+    }
+  </p>
 }
 
 view VisitFields(edit draft: Draft<Plan>) {
@@ -150,13 +169,14 @@ fn choice_label(stop: Stop, mountain: Mountain) -> Text {
   "{stop.name}, {meters(stop.altitude)}{if is_replaced { " (no longer listed)" } else { "" }}"
 }
 
-view Suggestions(plan: Plan, mountain: Mountain, today: Date, on.pick: Nights) {
+view Suggestions(plan: Plan, mountain: Mountain, check_ins: List<CheckIn>, today: Date, on.pick: Nights) {
   live first_problem = plan.findings(mountain).find_where(finding => finding is not :fine) else 0
 
   if @first_problem > 0
       and fastest.finish(mountain, plan, @first_problem) is some(mended)
       and is_in_time(mended, plan, today)
-      and keeps_spent_nights(mended, plan, today) {
+      and keeps_spent_nights(mended, plan, today)
+      and keeps_check_ins(mended, plan, check_ins) {
     <button
       type="button"
       data-tip="Keep the nights before it, and go on by the fastest way"
@@ -165,9 +185,10 @@ view Suggestions(plan: Plan, mountain: Mountain, today: Date, on.pick: Nights) {
       <Icon name={icons.wrench}/>"Fix from night {@first_problem + 1}"
     </button>
   }
-  if fastest.earliest(mountain, plan, today) is some(best)
+  if fastest.earliest(mountain, plan, first_open_night(check_ins, today)) is some(best)
       and best.nights != plan.nights
-      and is_in_time(best, plan, today) {
+      and is_in_time(best, plan, today)
+      and keeps_check_ins(best, plan, check_ins) {
     <button type="button" on.click={on.pick(best.nights)}>
       <Icon name={icons.route}/>"Use the fastest route"
     </button>
@@ -184,6 +205,11 @@ fn keeps_spent_nights(suggested: Plan, plan: Plan, today: Date) -> Bool {
   }
 
   true
+}
+
+// The visitor may change a checked-in night in the form, but a suggestion may only change it back.
+fn keeps_check_ins(suggested: Plan, plan: Plan, check_ins: [CheckIn]) -> Bool {
+  check_ins.all(it => [it.place, plan.place_on(it.date)].has(suggested.place_on(it.date)))
 }
 
 // The server refuses to move an arrival to a day that has passed.

@@ -34,7 +34,7 @@ view NewItinerary() at "/itineraries/new" in Shell {
       }
     >
       <drafts.Autosave name="new itinerary"/>
-      <Planner draft={edit @draft} saved={none} mountain={mountain} today={@today}>
+      <Planner draft={edit @draft} saved={none} check_ins={[]} mountain={mountain} today={@today}>
         <div class="row">
           <button class="primary">"Register"</button>
           <button
@@ -74,6 +74,7 @@ view EditItinerary(id: Text) at "/itineraries/{id}/edit" in Shell {
     <Planner
       draft={edit @draft}
       saved={@itinerary.plan}
+      check_ins={@itinerary.check_ins}
       mountain={@itinerary.mountain}
       today={@today}
     >

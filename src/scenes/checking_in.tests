@@ -1,7 +1,7 @@
 // A visitor or a manager checks in, through the page.
 import test_tabs { css }
 import server/scenarios { wait }
-import ../../share/examples { chumathang, hanle, leh, nyoma, plan_by }
+import ../../share/examples { chumathang, delhi, hanle, leh, nyoma, plan_by }
 import ../account { joined }
 import ../approvals { approved }
 import ../check_ins { checks_in, days_checked_in, takes_back, wait_until }
@@ -96,5 +96,57 @@ test "a check-in hides no notice, and nor does taking it back" {
     takes_back(dolma, id, 1)
     expect ann.open_tab("/itineraries/{id}").texts(css(".notice"))
       == ["Dolma sent this back: “Nyoma is full.”"]
+  })
+}
+
+test "the earliest arrival and the fastest route keep tonight once it's checked in" {
+  play(() => {
+    (dolma, ann) = (open_site(), joined("Ann"))
+    id = approved(dolma, ann, plan_by([delhi, leh, leh, leh, chumathang, nyoma], from: 1))
+    tab = ann.open_tab("/itineraries/{id}")
+    expect tab.texts(css(".earliest dt + dd")) == ["Sat, Mar 6, 2027"]
+    tab.click("Check in for Mon, Mar 1")
+    expect tab.texts(css(".earliest dt + dd")) == ["Sun, Mar 7, 2027"]
+
+    tab.click("Edit")
+    expect tab.texts(css(".earliest dt + dd")) == ["Sun, Mar 7, 2027"]
+    expect tab.texts(css(".check-in")) == ["Checked in"]
+    tab.click("Repeat night 2")
+    tab.click("Use the fastest route")
+    expect tab.texts(css(".column b"))[..3] == ["Delhi", "Leh", "Leh"]
+    tab.type("Stop for night 1", "Leh, 3,500 m")
+    expect tab.texts(css(".check-in")) == ["Saving this removes the check-in at Delhi."]
+  })
+}
+
+test "a check-in stands when its stop is renamed, and the history keeps the old name" {
+  play(() => {
+    (dolma, ann) = (open_site(), joined("Ann"))
+    id = approved(dolma, ann, plan_by([delhi, leh, leh, leh, chumathang, nyoma], from: 1))
+    checks_in(ann, id, 1)
+    var renamed = hanle()
+    for edit stop in renamed.stops {
+      if stop.id == delhi { stop.name = "New Delhi" }
+    }
+
+    set_mountain(dolma, renamed)
+    tab = ann.open_tab("/itineraries/{id}")
+    expect tab.texts(css(".night:first-child :is(strong, .check-in)"))
+      == ["New Delhi", "Checked in"]
+    expect tab.texts(css(".history p")) == ["Mon, Mar 1 at Delhi"]
+  })
+}
+
+test "no suggestion replaces a checked-in night that breaks the policy, even the arrival night" {
+  play(() => {
+    (_, ann) = (open_site(), joined("Ann"))
+    id = registered(ann, each(plan_by([leh, nyoma], from: 1), plan_by([leh], from: 1)))
+    wait_until(2, 20)
+    tab = ann.open_tab("/itineraries/{id}/edit")
+    expect tab.is_visible("Fix from night 2") and tab.is_visible("Use the fastest route")
+    checks_in(ann, id, 2)
+    tab.reload()
+    expect tab.texts(css(".nights + .row button")) == ["Add a night"]
+    expect tab.texts(css(".earliest dt + dd")).all(it => it == "None")
   })
 }
