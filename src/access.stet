@@ -99,6 +99,11 @@ pub fn all_itineraries(db: State, user: User) -> List<Found> {
   db.itineraries.all().keys().filter_map(id => find(db, user, id))
 }
 
+pub fn overdue_itineraries(db: State, user: User, now: Moment) -> List<Found> {
+  due = db.due_nights(now)
+  all_itineraries(db, user).filter(found => found.itinerary.is_overdue(due))
+}
+
 pub type Action = see | change | decide | report
 
 // Someone else's itinerary gets the same answer as one that doesn't exist.

@@ -106,6 +106,7 @@ fn set_up_users(name: Str) -> Customer {
     staff_only: [
       "/_calls/approvals/*", "/_calls/expected/*", "/_calls/people/*", "/_calls/setup/save",
       "/_calls/setup/to_edit", "/_calls/setup/at_risk", "/_calls/check_ins/take_back",
+      "/_calls/overdue/*",
     ],
     refused: [(signed_out, "/_calls/account/my_name"), (clerk, only_for_admins)],
     leavers: [(leaver, admin.new_call(Server.people.set_disabled(leaver_id, true)))],

@@ -3,7 +3,7 @@ import time { Date }
 import ../share/mountain { Mountain }
 import ../share/plan { Plan }
 import ../share/status { Happening }
-import ./itinerary { Itinerary }
+import ./itinerary { DueNights, Itinerary }
 
 // `was` is none if it's being registered, and `now` is none if it's being deleted.
 pub data Change { visitor_id: Text, was: Itinerary?, now: Itinerary? }
@@ -127,6 +127,15 @@ pub fn Change.accounts_for_check_ins(self) -> Bool {
     _ if @keeps_plan() => now.check_ins == was.check_ins
     _ => now.check_ins == was.check_ins.filter(it => now.plan.place_on(it.date) == it.place)
   }
+}
+
+// This is true if someone stops being overdue, though nothing has settled it.
+pub fn Change.loses_track(self, due: DueNights?) -> Bool {
+  (some(was), some(now)) = (@was, @now) else return false
+  was.is_overdue(due)
+    and not now.is_overdue(due)
+    and @keeps_plan()
+    and @happening() is not some(:checked_in | :canceled)
 }
 
 fn Change.is_described_by(self, happening: Happening) -> Bool {

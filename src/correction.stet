@@ -58,7 +58,7 @@ pub proof fn nothing_changes_unlisted(
   }
 }
 
-fn name_of(place: Place, mountain: Mountain) -> Text {
+pub fn name_of(place: Place, mountain: Mountain) -> Text {
   match place {
     :no_night => "no night"
     :on_site => mountain.name

@@ -118,6 +118,23 @@ pub fn Itinerary.set_plan(edit self, take plan: Plan) {
   @plan = plan
 }
 
+// These begin with the night of `from`, and end before the night of `until`.
+pub data DueNights { from: Date, until: Date }
+
+pub fn Itinerary.is_watched(self) -> Bool {
+  not @is_canceled() and @history.any(event => event.happening is :approved | :checked_in)
+}
+
+// Returns the first unanswered night of someone who is overdue, and none for anyone else.
+pub fn Itinerary.overdue_night(self, due: DueNights?) -> Date? {
+  DueNights { from, until } = try due
+  if not @is_watched() { return none }
+  night = first_open_night(@check_ins, max(@plan.first_night, from))
+  if night < until and night <= @plan.arrival() { night } else { none }
+}
+
+pub fn Itinerary.is_overdue(self, due: DueNights?) -> Bool { @overdue_night(due) is not none }
+
 // Every change but a report goes through here.
 pub fn Itinerary.record(edit self, take decision: Decision, take event: Event) {
   claim @decision == decision and @revision == old @revision + 1 and @plan == old @plan

@@ -8,6 +8,7 @@ import ./approvals { Listing, Note }
 import ./check_ins { ShownNight }
 import ./expected { Week }
 import ./itineraries { ShownItinerary, Version }
+import ./overdue { Absentee }
 import ./roles { Role }
 import ./setup
 import ./state { ItineraryRow, State }
@@ -18,7 +19,7 @@ pub data Secret { id: Text, row: ItineraryRow? }
 // The queries that read itineraries. Add a case for each new one. `mine` and `in_the_way` have
 // claims of their own, and `visitor_email` reads the store itself, so it's left to
 // src/access.tests.
-pub type Query = one(Text) | to_edit(Text) | list | count_waiting | week(Day?) | at_risk(Mountain?)
+pub type Query = one(Text) | to_edit(Text) | list | count_waiting | week(Day?) | at_risk(Mountain?) | overdue | count_overdue
 
 pub fn queries_keep_the_secret(
   db: State,
@@ -137,7 +138,7 @@ fn with_secret(db: State, user: User, secret: Secret) -> State? {
   other
 }
 
-type Reply = itinerary(ShownItinerary) | listings(List<Listing>) | count(Int) | week(Week)
+type Reply = itinerary(ShownItinerary) | listings(List<Listing>) | count(Int) | week(Week) | absentees(List<Absentee>)
 
 fn answer(db: State, user: User, now: Now, query: Query) -> Reply {
   match query {
@@ -147,6 +148,8 @@ fn answer(db: State, user: User, now: Now, query: Query) -> Reply {
     :count_waiting => :count(approvals.count_waiting(user, db, now))
     :week(day) => :week(expected.week(user, db, now, day))
     :at_risk(proposed) => :listings(setup.at_risk(user, db, now, proposed))
+    :overdue => :absentees(overdue.absentees(db, user, now, _ => ""))
+    :count_overdue => :count(overdue.count(user, db, now))
   }
 }
 

@@ -8,6 +8,7 @@ import ./check_ins
 import ./expected
 import ./itineraries
 import ./notices
+import ./overdue
 import ./people
 import ./reset
 import ./setup
@@ -27,6 +28,7 @@ pub fn add(edit router: backend.Router) {
   check_ins.add_routes(edit router)
   expected.add_routes(edit router)
   itineraries.add_routes(edit router)
+  overdue.add_routes(edit router)
   people.add_routes(edit router)
   reset.add_routes(edit router)
   setup.add_routes(edit router)

@@ -61,6 +61,7 @@ export mutation save(
     notices.tell(edit tx, found, :withdrawn)
   }
 
+  db.due_until = db.due_nights(tx.now)?.until
   db.mountain = mountain
   withdraw_approvals(user, edit db.itineraries, mountain, tx.now)
   db.mountain

@@ -9,7 +9,7 @@ import server/store
 import ../share/mountain { Mountain }
 import ../share/plan { Plan }
 import ./change { Change, keeps_earlier_nights }
-import ./itinerary { Itinerary }
+import ./itinerary { DueNights, Itinerary }
 import ./roles { Role }
 
 // A form shows the message that follows each `where`.
@@ -39,6 +39,13 @@ pub type State {
   pub names: store.Table<Text, UserName> = store.Table(),
   pub mountain: Mountain? = none,
   pub itineraries: Itineraries = store.Table(),  // by id
+
+  // The date on which a release with check-ins first ran.
+  pub watched_from: Date? = none,
+
+  // The nights before this one were due when the mountain was last saved. A new time zone may have
+  // put the clock back since.
+  pub due_until: Date? = none,
 }
 
 pub State is store.Tables
@@ -47,6 +54,13 @@ pub fn State.today(self, now: Moment) -> Date {
   claim if @mountain is some(listed) { result == listed.today(now) }
 
   @mountain?.today(now) else time.date(now)
+}
+
+// A night is due at 10:00 the next morning. This is none until the watch has begun.
+pub fn State.due_nights(self, now: Moment) -> DueNights? {
+  by_the_clock = @today(now - 10h)
+  until = if @due_until is some(earlier) { max(earlier, by_the_clock) } else { by_the_clock }
+  DueNights { from: try @watched_from, until: min(until, @today(now)) }
 }
 
 pub fn State.listed_mountain(self) -> Mountain {
@@ -75,9 +89,9 @@ pub State is saved_state.Stored {
   // nothing is saved.
   fn rules(before: State, after: State, edit tx: saved_state.Tx) {
     // A new table won't compile until it's listed here. Give it a rule, or write `name: _`.
-    State { names, mountain, itineraries } = after
+    State { names, mountain, itineraries, watched_from: _, due_until: _ } = after
     is_manager = tx.role >= Role.manager.rank()
-    today = after.today(tx.now)
+    (today, due) = (after.today(tx.now), after.due_nights(tx.now))
 
     only_own_name = names.all_changes(before.names, (member_id, _, _) => member_id == tx.user_id)
     tx.guard_rule("only a manager can set someone else's name", only_own_name or is_manager)
@@ -202,6 +216,22 @@ pub State is saved_state.Stored {
       all_changes(before, after, change => is_manager or change.happening() != :taken_back)
     kept_overseers = tx.keeps_rule("only a manager takes back a check-in", overseers)
     proved require kept_overseers
+
+    stays_due = if before.due_nights(tx.now) is some(was) {
+      due is some(now) and now.from == was.from and now.until >= was.until
+    } else {
+      true
+    }
+
+    kept_stays_due = tx.keeps_rule("a night that's due stays due", stays_due)
+    proved require kept_stays_due
+
+    stays_overdue = all_changes(before, after, change => not change.loses_track(due))
+    kept_stays_overdue = tx.keeps_rule(
+      "only a check-in, a note, an edit or a cancellation ends being overdue",
+      stays_overdue,
+    )
+    proved require kept_stays_overdue
 
     none_outdated = mountain == before.mountain or approvals_stand(after, today)
     kept_none_outdated =

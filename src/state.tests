@@ -510,3 +510,36 @@ test "only a manager takes back a check-in, and the entry says which" {
     expect replacing(user_id, at_leh, taken_back, day: 10) == answer
   }
 }
+
+// ## Overdue
+
+test "a night that's due stays due" {
+  // It's 10:10 on March 2 in India, and 9:40 in Pakistan.
+  before = State { ..in_zone(:india), watched_from: march(1) }
+  moved = State { ..copy before, mountain: in_zone(:pakistan).mountain }
+  for (after, answer) in [
+    (State { ..copy moved, due_until: march(2) }, allowed),
+    (moved, "a night that's due stays due"),
+    (State { ..copy before, watched_from: march(2) }, "a night that's due stays due"),
+    (State { ..copy before, watched_from: none }, "a night that's due stays due"),
+  ] {
+    var tx = saved_state.fake_tx("dolma", march(2).start_of_day() + 280m, Role.manager.rank())
+    saved_state.run_rules(before, after, edit tx)
+    expect ruling_in(tx) == answer
+  }
+}
+
+// The other rules refuse each of these changes first, so this asks the rule's question itself.
+test "only a check-in, a note, an edit or a cancellation ends being overdue" {
+  for (now, is_lost) in [
+    (at_leh, false),
+    (edited_by("ann", approved, plan_by(from: 20)), false),
+    (canceled_by("ann", approved), false),
+    (withdrawn_by("dolma", approved), false),
+    (Itinerary { ..withdrawn_by("dolma", approved), check_ins: at_leh.check_ins }, true),
+    (sent_back, true),
+  ] {
+    change = Change { visitor_id: "ann", was: approved, now }
+    expect change.loses_track(DueNights { from: march(1), until: march(11) }) == is_lost
+  }
+}

@@ -1,0 +1,60 @@
+// Who hasn't been heard from.
+import fields
+import time { Date }
+import unicode
+import server/backend { Now, User }
+import server/rules
+import ../share/check_in { CheckIn }
+import ./access { Found }
+import ./account
+import ./correction
+import ./state { State, database }
+
+// Call this at each start. Nobody could check in before the first, so no earlier night is due.
+pub fn begin_watching() {
+  if database.state().watched_from is not none { return }
+  database.change(rules.no_caller(), (db, tx) => {
+    db.watched_from = db.watched_from else db.today(tx.now)
+  })
+}
+
+// `id` is the itinerary's, and `place` is the unanswered night's.
+pub data Absentee {
+  id: Text,
+  visitor: Text,
+  email: Text,
+  last_check_in: CheckIn?,
+  unanswered: Date,
+  place: Text,
+}
+
+pub Absentee is fields.Fields
+
+export query list(user: User, now: Now) -> List<Absentee> {
+  members = database.members()
+  absentees(database.state(), user, now, id => members.get(id)?.name else "")
+}
+
+export query count(user: User, db: State, now: Now) -> Int {
+  access.overdue_itineraries(db, user, now).size
+}
+
+pub fn absentees(db: State, user: User, now: Moment, email_of: fn(Str) -> Text) -> List<Absentee> {
+  overdue = access.overdue_itineraries(db, user, now)
+  listed = overdue.map(found => absentee(db, found, now, email_of(found.visitor_id)))
+  listed.sorted_by(it => (it.unanswered, unicode.name_key(it.visitor)))
+}
+
+fn absentee(db: State, found: Found, now: Moment, take email: Text) -> Absentee {
+  saved = found.itinerary
+  unanswered = saved.overdue_night(db.due_nights(now)) else panic("they're overdue")
+  mountain = saved.mountain(db.listed_mountain(), db.today(now))
+  Absentee {
+    id: found.id,
+    visitor: account.name_of(db, found.visitor_id),
+    email,
+    last_check_in: saved.check_ins.max_by(it => it.date),
+    unanswered,
+    place: correction.name_of(saved.plan.place_on(unanswered), mountain),
+  }
+}
