@@ -26,7 +26,9 @@ pub table Happening | label: Str {
   canceled          | "Canceled"
   checked_in        | "Checked in"
   taken_back        | "Took back a check-in"
+  noted             | "Wrote a note"
+  unwatched         | "Wrote a note, and stopped watching"
 }
 
 // A report says how the visitor is getting on, and isn't an edit or a decision.
-pub fn Happening.is_report(self) -> Bool { self is :checked_in | :taken_back }
+pub fn Happening.is_report(self) -> Bool { self is :checked_in | :taken_back | :noted | :unwatched }

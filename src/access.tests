@@ -8,6 +8,7 @@ import ./account { joined, signed_in }
 import ./check_ins { ShownCheckIn, ShownNight, checks_in, takes_back }
 import ./itineraries { registered, replan, seen_by }
 import ./main { play }
+import ./overdue
 import ./people { invited }
 import ./setup { open_site, set_mountain }
 import ./approvals { approved }
@@ -77,6 +78,7 @@ fn try_to_report(outsider: TestClient, id: Str) {
   for client in [copy outsider, anonymous()] {
     _ = client.post_call(Server.check_ins.add(Seen.of(night)))
     _ = client.post_call(Server.check_ins.take_back(Seen.of(ShownCheckIn { id, check_in: made })))
+    _ = client.post_call(Server.overdue.write_note(id, "Phoned", false))
   }
 }
 

@@ -129,13 +129,19 @@ pub fn Change.accounts_for_check_ins(self) -> Bool {
   }
 }
 
+pub fn Change.dates_any_note(self, due: DueNights?, today: Date) -> Bool {
+  now = @now else return true
+  if @happening() is not some(:noted | :unwatched) { return now.noted_on == @was?.noted_on }
+  @was?.is_overdue(due) == true and now.noted_on == today
+}
+
 // This is true if someone stops being overdue, though nothing has settled it.
 pub fn Change.loses_track(self, due: DueNights?) -> Bool {
   (some(was), some(now)) = (@was, @now) else return false
   was.is_overdue(due)
     and not now.is_overdue(due)
     and @keeps_plan()
-    and @happening() is not some(:checked_in | :canceled)
+    and @happening() is not some(:checked_in | :noted | :unwatched | :canceled)
 }
 
 fn Change.is_described_by(self, happening: Happening) -> Bool {
@@ -144,7 +150,7 @@ fn Change.is_described_by(self, happening: Happening) -> Bool {
   was = @was else return happening is :registered
   was_approved = was.decision is :approved(_)
   match happening {
-    :registered | :canceled | :checked_in | :taken_back => false
+    :registered | :canceled | :checked_in | :taken_back | :noted | :unwatched => false
     :edited => not @keeps_plan() and not was_approved
     :unapproved => not @keeps_plan() and was_approved
     :corrected => not @keeps_plan()

@@ -26,6 +26,7 @@ pub data Itinerary {
   revision: Int = 0,
   history: List<Event> = [],
   check_ins: List<CheckIn> = [],
+  noted_on: Date? = none,  // The day of a manager's latest note.
 }
 
 pub fn Itinerary.is_approved(self) -> Bool { @decision is :approved(_) }
@@ -122,13 +123,17 @@ pub fn Itinerary.set_plan(edit self, take plan: Plan) {
 pub data DueNights { from: Date, until: Date }
 
 pub fn Itinerary.is_watched(self) -> Bool {
-  not @is_canceled() and @history.any(event => event.happening is :approved | :checked_in)
+  latest = @history.last_where(event => event.happening is :approved | :checked_in | :unwatched)
+  not @is_canceled() and latest?.happening is some(:approved | :checked_in)
 }
 
 // Returns the first unanswered night of someone who is overdue, and none for anyone else.
 pub fn Itinerary.overdue_night(self, due: DueNights?) -> Date? {
   DueNights { from, until } = try due
   if not @is_watched() { return none }
+
+  // A note lasts until 10:00 on the next day, which is when its own day's night is due.
+  if @noted_on is some(day) and day >= until { return none }
   night = first_open_night(@check_ins, max(@plan.first_night, from))
   if night < until and night <= @plan.arrival() { night } else { none }
 }

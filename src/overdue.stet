@@ -1,14 +1,17 @@
-// Who hasn't been heard from.
+// Who hasn't been heard from, and the managers' notes on them.
+import calls
 import fields
 import time { Date }
 import unicode
-import server/backend { Now, User }
+import server/backend { Now, Tx, User }
 import server/rules
 import ../share/check_in { CheckIn }
+import ../share/status { Happening }
 import ./access { Found }
 import ./account
 import ./correction
-import ./state { State, database }
+import ./itinerary { Event }
+import ./state { State, database, row_for }
 
 // Call this at each start. Nobody could check in before the first, so no earlier night is due.
 pub fn begin_watching() {
@@ -57,4 +60,28 @@ fn absentee(db: State, found: Found, now: Moment, take email: Text) -> Absentee 
     unanswered,
     place: correction.name_of(saved.plan.place_on(unanswered), mountain),
   }
+}
+
+pub type Note = Text
+  where not it.is_blank() and it.char_count() <= 500, "Say what you know, in up to 500 characters."
+
+// Like a check-in, this leaves the revision alone.
+export mutation write_note(
+  user: User,
+  edit db: State,
+  edit tx: Tx,
+  id: Text,
+  note: Note,
+  stops_watching: Bool,
+) {
+  access.check_manager(user)
+  var found = access.itinerary(db, user, id, :report, tx.now)
+  if not found.itinerary.is_overdue(db.due_nights(tx.now)) {
+    fail calls.invalid("This visitor isn't overdue now, so the note wasn't saved.")
+  }
+
+  happening: Happening = if stops_watching { :unwatched } else { :noted }
+  found.itinerary.noted_on = db.today(tx.now)
+  found.itinerary.history.push(Event { happening, user_id: user.id, at: tx.now, note })
+  db.itineraries.put(id, row_for(found.visitor_id, found.itinerary))
 }

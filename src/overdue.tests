@@ -117,6 +117,65 @@ test "a closed stop, a disabled account and a time zone that's behind leave some
   })
 }
 
+fn writes_note(manager: TestClient, id: Str, stops_watching: Bool = false) {
+  manager.send(Server.overdue.write_note(id, "Phoned, fine", stops_watching))
+}
+
+test "a note lasts until 10:00 the next day, and Stop watching until the next check-in" {
+  play(() => {
+    (dolma, ann) = (open_site(), joined("Ann"))
+    id = approved(dolma, ann, plan_by(from: 1))
+    wait_until(2, 12)
+    version = fetched(dolma, id).version
+    expect writes_note(ann, id) fails e and e.kind is :forbidden
+    writes_note(dolma, id)
+    expect writes_note(dolma, id) fails e and e.message.contains("isn't overdue")
+    expect fetched(ann, id).status is :approved and fetched(ann, id).version == version
+    wait_until(3, 9, minute: 59)
+    expect overdue_now(dolma).is_empty()
+    wait_until(3, 10)
+    expect overdue_now(dolma) == ["Ann: none, 1 Leh"]
+
+    wait_until(3, 12)
+    writes_note(dolma, id, stops_watching: true)
+    wait_until(4, 20)
+    expect overdue_now(dolma).is_empty()
+    checks_in(ann, id, 4)
+    wait_until(6, 9, minute: 59)
+    expect overdue_now(dolma).is_empty()
+    wait_until(6, 10)
+    expect overdue_now(dolma) == ["Ann: 4 Chumathang, 5 Nyoma"]
+  })
+}
+
+test "a new approval starts the watch again, and an edit or a sending back doesn't" {
+  play(() => {
+    (dolma, ann) = (open_site(), joined("Ann"))
+    id = approved(dolma, ann, plan_by(from: 1))
+    wait_until(2, 12)
+    writes_note(dolma, id, stops_watching: true)
+    wait_until(4, 12)
+    replan(ann, id, Plan { ..plan_by(from: 1), purpose: "Comets" })
+    dolma.send(Server.approvals.send_back(seen_by(dolma, id), "Why?"))
+    expect overdue_now(dolma).is_empty()
+    dolma.send(Server.approvals.approve(seen_by(dolma, id)))
+    expect overdue_now(dolma) == ["Ann: none, 1 Leh"]
+  })
+}
+
+test "a note on a visit that's over, written before 10:00, lasts until 10:00 the next day" {
+  play(() => {
+    dolma = open_site()
+    id = approved(dolma, joined("Ann"), plan_by(from: 1))
+    wait_until(12, 9)
+    writes_note(dolma, id)
+    wait_until(13, 9, minute: 59)
+    expect overdue_now(dolma).is_empty()
+    wait_until(13, 10)
+    expect overdue_now(dolma).size == 1
+  })
+}
+
 test "the list is in the order of the unanswered nights, and then of the names" {
   play(() => {
     dolma = open_site()

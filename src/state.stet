@@ -212,10 +212,19 @@ pub State is saved_state.Stored {
     kept_check_ins = tx.keeps_rule("a check-in only comes or goes as the history says", check_ins)
     proved require kept_check_ins
 
-    overseers =
-      all_changes(before, after, change => is_manager or change.happening() != :taken_back)
-    kept_overseers = tx.keeps_rule("only a manager takes back a check-in", overseers)
+    overseers = all_changes(
+      before,
+      after,
+      change => is_manager or change.happening() is not some(:taken_back | :noted | :unwatched),
+    )
+    kept_overseers =
+      tx.keeps_rule("only a manager takes back a check-in or writes a note", overseers)
     proved require kept_overseers
+
+    notes = all_changes(before, after, change => change.dates_any_note(due, today))
+    kept_notes =
+      tx.keeps_rule("a note is on someone who is overdue, and counts from its day", notes)
+    proved require kept_notes
 
     stays_due = if before.due_nights(tx.now) is some(was) {
       due is some(now) and now.from == was.from and now.until >= was.until

@@ -61,7 +61,7 @@ fn ruling(
   day: Int = 1,
   make_edit: fn(edit State),
 ) -> Text {
-  var before = State { mountain: hanle() }
+  var before = State { mountain: hanle(), watched_from: march(1) }
   before.itineraries.insert("1", Private(owner, saved))
   role = if user_id == "dolma" { Role.manager } else { Role.visitor }
   var after = copy before, tx = saved_state.fake_tx(user_id, march(day).start_of_day(), role.rank())
@@ -499,7 +499,7 @@ test "an itinerary that has had a check-in isn't deleted" {
 test "only a manager takes back a check-in, and the entry says which" {
   entries: List<(Str, CheckIn?, Str)> = [
     ("dolma", at_leh.check_ins.first(), allowed),
-    ("ann", at_leh.check_ins.first(), "only a manager takes back a check-in"),
+    ("ann", at_leh.check_ins.first(), "only a manager takes back a check-in or writes a note"),
     ("dolma", checked_in_by("ann", approved, night: 11).check_ins.first(), unaccounted),
     ("dolma", none, unaccounted),
   ]
@@ -542,4 +542,24 @@ test "only a check-in, a note, an edit or a cancellation ends being overdue" {
     change = Change { visitor_id: "ann", was: approved, now }
     expect change.loses_track(DueNights { from: march(1), until: march(11) }) == is_lost
   }
+}
+
+test "only a manager writes a note, on someone who is overdue, and it counts from its day" {
+  rule = "a note is on someone who is overdue, and counts from its day"
+  happening = each(Happening.noted, Happening.unwatched)
+
+  // These are at 5:30 in the morning, so the night of the 10th isn't due on the 11th.
+  for (user_id, day, noted_on, answer) in [
+    ("dolma", 12, 12, allowed),
+    ("dolma", 30, 30, allowed),
+    ("ann", 12, 12, "only a manager takes back a check-in or writes a note"),
+    ("dolma", 11, 11, rule),
+    ("dolma", 12, 13, rule),
+  ] {
+    history = approved.history + [entry(user_id, happening, day: day)]
+    noted = Itinerary { ..approved, history, noted_on: march(noted_on) }
+    expect replacing(user_id, approved, noted, day: day) == answer
+  }
+
+  expect replacing("ann", approved, Itinerary { ..at_leh, noted_on: march(30) }, day: 10) == rule
 }
