@@ -76,8 +76,8 @@ pub fn Change.is_recorded(self, user_id: Str, at: Moment) -> Bool {
     and (kept == earlier or replaces_an_edit)
 }
 
-// An edit's entry lists just what it changed of the nights that have passed or are checked in, and is
-// a correction just if there are any.
+// An edit's entry lists just what it changed of the nights that have passed or are checked in, and
+// is a correction just if there are any.
 pub fn Change.records_any_correction(self, current: Mountain?, today: Date) -> Bool {
   (some(was), some(now)) = (@was, @now) else return true
   if @keeps_plan() { return true }
@@ -90,11 +90,12 @@ pub fn Change.records_any_correction(self, current: Mountain?, today: Date) -> B
 pub fn Change.erases_the_past(self, today: Date) -> Bool {
   @now is none
     and @was is some(was)
-    and (was.plan.first_night < today or was.history.any(entry => entry.happening is :corrected | :checked_in))
+    and (was.plan.first_night < today
+      or was.history.any(entry => entry.happening is :corrected | :checked_in))
 }
 
-// A new check-in is for a night that has come, at the plan's place. An older one only stays while the
-// plan has that place.
+// A new check-in is for a night that has come, at the plan's place. An older one only stays while
+// the plan has that place.
 pub fn Change.has_true_check_ins(self, today: Date) -> Bool {
   now = @now else return true
   now.check_ins.all(it => {
@@ -135,11 +136,13 @@ pub fn Change.dates_any_note(self, due: DueNights?, today: Date) -> Bool {
   @was?.is_overdue(due) == true and now.noted_on == today
 }
 
+pub fn Change.ends_being_overdue(self, due: DueNights?) -> Bool {
+  @was?.is_overdue(due) == true and @now?.is_overdue(due) != true
+}
+
 // This is true if someone stops being overdue, though nothing has settled it.
 pub fn Change.loses_track(self, due: DueNights?) -> Bool {
-  (some(was), some(now)) = (@was, @now) else return false
-  was.is_overdue(due)
-    and not now.is_overdue(due)
+  @ends_being_overdue(due)
     and @keeps_plan()
     and @happening() is not some(:checked_in | :noted | :unwatched | :canceled)
 }

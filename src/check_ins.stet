@@ -4,6 +4,7 @@ import server/backend { Tx, User }
 import ../share/check_in { CheckIn, place_to_confirm }
 import ../share/plan { Day, Place }
 import ./access
+import ./alarms
 import ./itinerary { Event }
 import ./state { State, row_for }
 
@@ -29,6 +30,7 @@ export mutation add(user: User, edit db: State, edit tx: Tx, seen: Seen<ShownNig
   event = Event { happening: :checked_in, user_id: user.id, at: tx.now, check_in }
   found.itinerary.check_ins.push(check_in)
   found.itinerary.history.push(event)
+  alarms.clear_if_settled(edit db, edit tx, found.id, found.itinerary)
   db.itineraries.put(found.id, row_for(found.visitor_id, found.itinerary))
 }
 

@@ -9,6 +9,7 @@ import ../share/plan { Plan }
 import ../share/status { Happening, Status }
 import ./access { Found }
 import ./account
+import ./alarms
 import ./correction { CorrectedNight }
 import ./itinerary { Event, Itinerary }
 import ./notices
@@ -202,6 +203,7 @@ export mutation update(
   itinerary.record(:undecided, Event { happening, user_id: user.id, at: tx.now, corrected_nights })
   notices.drop_unsent(edit tx, id)
   if happening is :corrected { notices.tell_managers(edit tx, user.id, id, :corrected) }
+  alarms.clear_if_settled(edit db, edit tx, id, itinerary)
   db.itineraries.put(id, row_for(user.id, itinerary))
   plan
 }
@@ -239,6 +241,7 @@ export mutation cancel(user: User, edit db: State, edit tx: Tx, seen: Seen<Versi
 
   found.itinerary.record(:canceled, Event { happening: :canceled, user_id: user.id, at: tx.now })
   notices.tell_managers(edit tx, user.id, found.id, :canceled)
+  alarms.clear_if_settled(edit db, edit tx, found.id, found.itinerary)
   db.itineraries.put(found.id, row_for(user.id, found.itinerary))
 }
 

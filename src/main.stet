@@ -13,14 +13,15 @@ import server/http
 import server/private_rows
 import server/saved_state
 import ./access
+import ./alarms
 import ./overdue
 import ./people
 import ./privacy  // so that its claims are proved
 import ./routes
 import ./state { database }
 
-// Nothing else can look inside a saved itinerary.
-claim never uses private_rows.read_as except [access.open, state.State.rules]
+// Nothing else can look inside a saved itinerary. The sweep returns nothing.
+claim never uses private_rows.read_as except [access.open, state.State.rules, alarms.sweep]
 
 fn main() {
   system.private_file_modes()  // so that this machine's other users can't read what it saves

@@ -1,6 +1,7 @@
 // The mail about itineraries. A visitor is told what a manager has done, since someone on the road
 // may not open the page for days, and mustn't go on believing that they're approved. The managers
-// are told when a visit that has begun is corrected or canceled.
+// are told when a visit that has begun is corrected or canceled. Both are told when the visitor is
+// overdue.
 import error
 import json { Json }
 import smtp
@@ -114,6 +115,56 @@ fn send_alert(mailer: Mailer, site_url: Href, job: jobs.Job<Alert>) {
   news = "{account.name_of(database.state(), alert.visitor_id)} {alert.deed.words}."
   text = with_link(news, site_url, alert.itinerary_id)
   send(mailer, manager, alert.deed.subject, text, job.idempotency_key)
+}
+
+// ## To both
+
+data Alarm { reader_id: Text, visitor_id: Text, itinerary_id: Text }
+
+Alarm is Json { is_saved = true }
+
+data Alarms {}
+
+Alarms is jobs.Queue {
+  name = "alarms"
+  Value = Alarm
+}
+
+// The mail is only sent if this change is saved. A job's owner is its itinerary.
+pub fn tell_overdue(edit tx: Tx, visitor_id: Str, itinerary_id: Str) {
+  for reader in tx.members.list().items.filter(it => is_on_duty(it) or it.id == visitor_id) {
+    Alarms {}.add(edit tx, itinerary_id, Alarm { reader_id: reader.id, visitor_id, itinerary_id })
+  }
+}
+
+pub inline fn drop_overdue(edit tx: Tx, itinerary_id: Str) {
+  Alarms {}.remove_for(edit tx, itinerary_id)
+}
+
+// Runs until the server stops, and outwaits any outage of the relay.
+pub fn send_alarms() {
+  (mailer, site_url) = (mail_settings.mailer(), mail_settings.site_url()) catch _ { return }
+  Alarms {}.run_calls(
+    database,
+    :one_peer,
+    job => send_alarm(mailer, site_url, job),
+    options: jobs.Options { give_up: :not_ever },
+  )
+}
+
+fn send_alarm(mailer: Mailer, site_url: Href, job: jobs.Job<Alarm>) {
+  alarm = job.value
+  reader = database.members().get(alarm.reader_id) else return
+  if reader.id == alarm.visitor_id {
+    news = "You're overdue: a night on your way up has no check-in. Please check in, or tell the observatory where you are."
+    text = with_link(news, site_url, alarm.itinerary_id)
+    send(mailer, reader, "You're overdue to check in", text, job.idempotency_key)
+  } else if is_on_duty(reader) {
+    name = account.name_of(database.state(), alarm.visitor_id)
+    news = "{name} is overdue: a night on their way up has no check-in."
+    text = with_link(news, site_url, alarm.itinerary_id)
+    send(mailer, reader, "A visitor is overdue", text, job.idempotency_key)
+  }
 }
 
 // ## Sending

@@ -9,6 +9,7 @@ import ../share/check_in { CheckIn }
 import ../share/status { Happening }
 import ./access { Found }
 import ./account
+import ./alarms
 import ./correction
 import ./itinerary { Event }
 import ./state { State, database, row_for }
@@ -83,5 +84,6 @@ export mutation write_note(
   happening: Happening = if stops_watching { :unwatched } else { :noted }
   found.itinerary.noted_on = db.today(tx.now)
   found.itinerary.history.push(Event { happening, user_id: user.id, at: tx.now, note })
+  alarms.clear_if_settled(edit db, edit tx, id, found.itinerary)
   db.itineraries.put(id, row_for(found.visitor_id, found.itinerary))
 }

@@ -117,7 +117,7 @@ test "a closed stop, a disabled account and a time zone that's behind leave some
   })
 }
 
-fn writes_note(manager: TestClient, id: Str, stops_watching: Bool = false) {
+pub fn writes_note(manager: TestClient, id: Str, stops_watching: Bool = false) {
   manager.send(Server.overdue.write_note(id, "Phoned, fine", stops_watching))
 }
 

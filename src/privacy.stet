@@ -19,7 +19,15 @@ pub data Secret { id: Text, row: ItineraryRow? }
 // The queries that read itineraries. Add a case for each new one. `mine` and `in_the_way` have
 // claims of their own, and `visitor_email` reads the store itself, so it's left to
 // src/access.tests.
-pub type Query = one(Text) | to_edit(Text) | list | count_waiting | week(Day?) | at_risk(Mountain?) | overdue | count_overdue
+pub type Query =
+  | one(Text)
+  | to_edit(Text)
+  | list
+  | count_waiting
+  | week(Day?)
+  | at_risk(Mountain?)
+  | overdue
+  | count_overdue
 
 pub fn queries_keep_the_secret(
   db: State,
@@ -138,7 +146,12 @@ fn with_secret(db: State, user: User, secret: Secret) -> State? {
   other
 }
 
-type Reply = itinerary(ShownItinerary) | listings(List<Listing>) | count(Int) | week(Week) | absentees(List<Absentee>)
+type Reply =
+  | itinerary(ShownItinerary)
+  | listings(List<Listing>)
+  | count(Int)
+  | week(Week)
+  | absentees(List<Absentee>)
 
 fn answer(db: State, user: User, now: Now, query: Query) -> Reply {
   match query {

@@ -3,6 +3,7 @@ import server/backend
 import server/http
 import ./account
 import ./account_mail
+import ./alarms
 import ./approvals
 import ./check_ins
 import ./expected
@@ -37,6 +38,8 @@ pub fn add(edit router: backend.Router) {
   router.background(() => account_mail.send_links(database))
   router.background(() => notices.send_notices())
   router.background(() => notices.send_alerts())
+  router.background(() => notices.send_alarms())
+  router.background(() => alarms.watch())
 }
 
 // Says who sent each request.

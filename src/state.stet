@@ -46,6 +46,9 @@ pub type State {
   // The nights before this one were due when the mountain was last saved. A new time zone may have
   // put the clock back since.
   pub due_until: Date? = none,
+
+  // By itinerary id, when the mail was queued for someone who is still overdue.
+  pub alarms: store.Table<Text, Moment> = store.Table(),
 }
 
 pub State is store.Tables
@@ -89,7 +92,7 @@ pub State is saved_state.Stored {
   // nothing is saved.
   fn rules(before: State, after: State, edit tx: saved_state.Tx) {
     // A new table won't compile until it's listed here. Give it a rule, or write `name: _`.
-    State { names, mountain, itineraries, watched_from: _, due_until: _ } = after
+    State { names, mountain, itineraries, watched_from: _, due_until: _, alarms } = after
     is_manager = tx.role >= Role.manager.rank()
     (today, due) = (after.today(tx.now), after.due_nights(tx.now))
 
@@ -241,6 +244,15 @@ pub State is saved_state.Stored {
       stays_overdue,
     )
     proved require kept_stays_overdue
+
+    // Otherwise nobody would be mailed the next time.
+    alarms_end = itineraries.all_changes(before.itineraries, (id, old_row, new_row) => {
+      not change_between(old_row, new_row).ends_being_overdue(due) or not alarms.has(id)
+    })
+
+    kept_alarms_end =
+      tx.keeps_rule("an alarm ends when its visitor stops being overdue", alarms_end)
+    proved require kept_alarms_end
 
     none_outdated = mountain == before.mountain or approvals_stand(after, today)
     kept_none_outdated =

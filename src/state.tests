@@ -563,3 +563,16 @@ test "only a manager writes a note, on someone who is overdue, and it counts fro
 
   expect replacing("ann", approved, Itinerary { ..at_leh, noted_on: march(30) }, day: 10) == rule
 }
+
+test "an alarm ends when its visitor stops being overdue" {
+  for (night, keeps_alarm, answer) in [
+    (10, true, allowed),
+    (11, false, allowed),
+    (11, true, "an alarm ends when its visitor stops being overdue"),
+  ] {
+    expect ruling("ann", saved: approved, day: 13, db => {
+      if keeps_alarm { db.alarms.put("1", Moment.epoch()) }
+      db.itineraries.put("1", Private("ann", checked_in_by("ann", approved, night: night, day: 13)))
+    }) == answer
+  }
+}

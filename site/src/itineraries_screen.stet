@@ -37,9 +37,13 @@ view ItinerariesScreen() at "/itineraries" in Shell {
       </p>
     </div>
   }
-  for itinerary in @ahead key itinerary.version.id { <ItineraryCard itinerary={itinerary} today={@today}/> }
+  for itinerary in @ahead key itinerary.version.id {
+    <ItineraryCard itinerary={itinerary} today={@today}/>
+  }
   if not @past.is_empty() { <h2>"Past visits"</h2> }
-  for itinerary in @past key itinerary.version.id { <ItineraryCard itinerary={itinerary} today={@today}/> }
+  for itinerary in @past key itinerary.version.id {
+    <ItineraryCard itinerary={itinerary} today={@today}/>
+  }
 }
 
 view ItineraryCard(itinerary: ShownItinerary, today: Date) {

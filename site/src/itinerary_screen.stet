@@ -59,7 +59,13 @@ view Details(itinerary: ShownItinerary, email: Str, rivals: List<Rival>, today: 
       <section class="card stack">
         <Profile nights={@route}/>
         if itinerary.status is not :canceled {
-          <Arrivals plan={@plan} start={@plan} mountain={itinerary.mountain} check_ins={itinerary.check_ins} today={today}/>
+          <Arrivals
+            plan={@plan}
+            start={@plan}
+            mountain={itinerary.mountain}
+            check_ins={itinerary.check_ins}
+            today={today}
+          />
         }
       </section>
       <History entries={itinerary.history}/>
@@ -69,7 +75,9 @@ view Details(itinerary: ShownItinerary, email: Str, rivals: List<Rival>, today: 
       <ol class="nights">
         for night in @route {
           <NightRow night={night}>
-            view check_in() { <NightCheckIn itinerary={itinerary} date={night.date} today={today}/> }
+            view check_in() {
+              <NightCheckIn itinerary={itinerary} date={night.date} today={today}/>
+            }
 
             <Place night={night}/>
           </NightRow>

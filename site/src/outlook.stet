@@ -45,7 +45,13 @@ pub view Verdict(nights: List<Night>) {
 }
 
 // The earliest arrival is counted from `start`, which is the plan itself once that's saved.
-pub view Arrivals(plan: Plan, start: Plan, mountain: Mountain, check_ins: List<CheckIn>, today: Date) {
+pub view Arrivals(
+  plan: Plan,
+  start: Plan,
+  mountain: Mountain,
+  check_ins: List<CheckIn>,
+  today: Date,
+) {
   live open_from = first_open_night(check_ins, today)
 
   <dl class="arrivals">

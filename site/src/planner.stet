@@ -80,7 +80,13 @@ pub view Planner(
       <Verdict nights={@route}/>
       <section class="card stack">
         <Profile nights={@route}/>
-        <Arrivals plan={@plan} start={@start} mountain={mountain} check_ins={check_ins} today={today}/>
+        <Arrivals
+          plan={@plan}
+          start={@start}
+          mountain={mountain}
+          check_ins={check_ins}
+          today={today}
+        />
       </section>
       children()
     </aside>
@@ -169,7 +175,13 @@ fn choice_label(stop: Stop, mountain: Mountain) -> Text {
   "{stop.name}, {meters(stop.altitude)}{if is_replaced { " (no longer listed)" } else { "" }}"
 }
 
-view Suggestions(plan: Plan, mountain: Mountain, check_ins: List<CheckIn>, today: Date, on.pick: Nights) {
+view Suggestions(
+  plan: Plan,
+  mountain: Mountain,
+  check_ins: List<CheckIn>,
+  today: Date,
+  on.pick: Nights,
+) {
   live first_problem = plan.findings(mountain).find_where(finding => finding is not :fine) else 0
 
   if @first_problem > 0
