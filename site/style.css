@@ -33,3 +33,4 @@ h1 .badge { margin-inline-start: .25rem; letter-spacing: normal; vertical-align:
 }
 .fields { display: grid; grid-template-columns: repeat(auto-fit, minmax(8.5rem, 1fr)); gap: .75rem; align-items: start }
 .nights { display: grid; gap: .15rem; margin-inline: -.6rem; padding: 0; list-style: none }
+.night .check-in { grid-column: -2; justify-content: space-between }

@@ -5,7 +5,8 @@ import ./account { joined, signed_in }
 import ./approvals { approved }
 import ./check_ins { checks_in, takes_back, wait_until }
 import ./itineraries { replan, seen_by }
-import ./main { play, play_from_last_release }
+import ./last_release { play_from_last_release }
+import ./main { play }
 import ./overdue { writes_note }
 import ./people { invited }
 import ./setup { open_site, set_mountain }

@@ -32,18 +32,19 @@ pub data ShownItinerary {
   visitor: Text,
   plan: Plan,
   status: Status,
+  is_overdue: Bool,
   mountain: Mountain,
   history: List<HistoryEntry>,
   check_ins: List<CheckIn>,
   may_change: Bool,
   may_decide: Bool,
   may_check_in: Bool,
-  may_take_back: Bool,
+  may_oversee: Bool,  // That is, take back a check-in or write a note.
   is_kept_if_canceled: Bool,
 }
 
-fn shown(db: State, user: User, found: Found, today: Date) -> ShownItinerary {
-  saved = found.itinerary
+fn shown(db: State, user: User, found: Found, now: Moment) -> ShownItinerary {
+  (saved, today) = (found.itinerary, db.today(now))
   mountain = saved.mountain(db.listed_mountain(), today)
   may_report = access.refusal(user, found, :report, today) is none
   ShownItinerary {
@@ -51,6 +52,7 @@ fn shown(db: State, user: User, found: Found, today: Date) -> ShownItinerary {
     visitor: account.name_of(db, found.visitor_id),
     plan: saved.plan,
     status: saved.status(mountain, today),
+    is_overdue: saved.is_overdue(db.due_nights(now)),
     mountain,
     history: saved.history.map(event => HistoryEntry {
       happening: event.happening,
@@ -64,7 +66,7 @@ fn shown(db: State, user: User, found: Found, today: Date) -> ShownItinerary {
     may_change: access.refusal(user, found, :change, today) is none,
     may_decide: access.refusal(user, found, :decide, today) is none,
     may_check_in: may_report,
-    may_take_back: may_report and access.is_manager(user),
+    may_oversee: may_report and access.is_manager(user),
     is_kept_if_canceled: saved.is_kept_if_canceled(today),
   }
 }
@@ -86,7 +88,7 @@ export query mine(user: User, db: State, now: Now) -> List<ShownItinerary> {
     }
   }
 
-  own = access.own_itineraries(db, user).map(found => shown(db, user, found, db.today(now)))
+  own = access.own_itineraries(db, user).map(found => shown(db, user, found, now))
   own.sorted_by(it => it.plan.arrival())
 }
 
@@ -98,7 +100,7 @@ export query one(user: User, db: State, now: Now, id: Text) -> ShownItinerary {
       and result.version == Version { id, revision: saved.revision }
   }
 
-  shown(db, user, access.itinerary(db, user, id, :see, now), db.today(now))
+  shown(db, user, access.itinerary(db, user, id, :see, now), now)
 }
 
 // Anyone can join under any name, but they've shown that this address is theirs.
@@ -133,7 +135,7 @@ export query in_the_way(user: User, db: State, now: Now, id: Text) -> List<Rival
 // An edit is judged by the mountain as it is now, whatever the itinerary was approved under.
 export query to_edit(user: User, db: State, now: Now, id: Text) -> ShownItinerary {
   found = access.itinerary(db, user, id, :change, now)
-  ShownItinerary { ..shown(db, user, found, db.today(now)), mountain: db.listed_mountain() }
+  ShownItinerary { ..shown(db, user, found, now), mountain: db.listed_mountain() }
 }
 
 // The id is random, since a counter would tell a visitor how many others have registered.

@@ -6,7 +6,8 @@ import ./account { joined, signed_in }
 import ./approvals { approved }
 import ./check_ins { checks_in, days_checked_in, takes_back, wait_until }
 import ./itineraries { fetched, registered, replan, seen_by }
-import ./main { play, play_from_last_release }
+import ./last_release { play_from_last_release }
+import ./main { play }
 import ./setup { open_site, set_mountain }
 import ./people
 

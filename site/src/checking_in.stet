@@ -16,7 +16,7 @@ pub view Tonight(itinerary: ShownItinerary, today: Date) {
       <CheckedIn>"Checked in at {made.place_name} for {wording.day(today)}"</CheckedIn>
     </p>
   } else if open_place(itinerary, today, today) is some(place) {
-    <p class="check-in">
+    <p class="check-in tonight">
       <CheckInButton key={today} itinerary={itinerary} date={today} class="primary">
         <Icon name={icons.map_pin_check}/>"Check in at {place} for {wording.day(today)}"
       </CheckInButton>
@@ -29,7 +29,7 @@ pub view NightCheckIn(itinerary: ShownItinerary, date: Date, today: Date) {
   if check_in_on(itinerary, date) is some(made) {
     <div class="row check-in">
       <CheckedIn>"Checked in"</CheckedIn>
-      if itinerary.may_take_back {
+      if itinerary.may_oversee {
         <TakeBackButton shown={ShownCheckIn { id: itinerary.version.id, check_in: made }}/>
       }
     </div>

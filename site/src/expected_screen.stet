@@ -5,18 +5,22 @@ import locale
 import time { Date }
 import ../../share/plan { Day, days_after }
 import ../../src/expected { Guest, Roster, Stage }
+import ../../src/overdue
 import ../../src/setup
 import ./layout { Shell }
 import ./outlook { CheckedIn, StatusBadge }
+import ./overdue_list { OverdueList }
 import ./route_screen { NotSetUp }
 import ./wording { meters }
 
 view ExpectedScreen(day: Day? = none) at "/expected" in Shell {
   live week = await Server.expected.week(day)
+  live absentees = await Server.overdue.list()
   live mountain = await Server.setup.current()
   live chosen: Date = day else @week.today
 
   <title>"Who is expected"</title>
+  if not @absentees.is_empty() { <OverdueList absentees={@absentees}/> }
   <header>
     <hgroup>
       <h1>"Who is expected"</h1>

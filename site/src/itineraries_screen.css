@@ -4,9 +4,6 @@
 .itinerary a { color: inherit; text-decoration: none }
 .itinerary a::after { content: ""; position: absolute; inset: 0; z-index: 1 }
 
-/* The link covers the card, so the button has to be above it. */
-.itinerary button { position: relative; z-index: 2; height: auto; min-height: 2.75rem; white-space: normal }
-
 @media (min-width: 48rem) {
   .itinerary { grid-template-columns: 20rem minmax(0, 1fr) }
 }

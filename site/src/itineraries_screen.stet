@@ -7,7 +7,7 @@ import ../../src/setup
 import ./checking_in { Tonight }
 import ./layout { Shell }
 import ./nights
-import ./outlook { StatusBadge }
+import ./outlook { OverdueBadge, StatusBadge }
 import ./profile { Profile }
 import ./route_screen { NotSetUp }
 import ./wording
@@ -60,7 +60,10 @@ view ItineraryCard(itinerary: ShownItinerary, today: Date) {
       <p class="muted">
         "First night {wording.day(@plan.first_night)} · {wording.nights(@plan.nights_on_site)} on site"
       </p>
-      <div><StatusBadge status={itinerary.status}/></div>
+      <div>
+        <StatusBadge status={itinerary.status}/>
+        <OverdueBadge is_overdue={itinerary.is_overdue}/>
+      </div>
       <Tonight itinerary={itinerary} today={today}/>
     </div>
     <Profile nights={nights.of(@plan, itinerary.mountain)}/>

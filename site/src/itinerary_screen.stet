@@ -10,7 +10,8 @@ import ./checking_in { NightCheckIn }
 import ./decision { AsLastRead, DecisionButtons }
 import ./layout { Shell }
 import ./nights
-import ./outlook { Arrivals, NightRow, Place, StatusBadge, Verdict }
+import ./outlook { Arrivals, NightRow, OverdueBadge, Place, StatusBadge, Verdict }
+import ./overdue_list { NoteButton }
 import ./profile { Profile }
 import ./wording
 
@@ -32,13 +33,20 @@ view Details(itinerary: ShownItinerary, email: Str, rivals: List<Rival>, today: 
 
   <header>
     <hgroup>
-      <h1>"{itinerary.visitor} " <StatusBadge status={itinerary.status}/></h1>
+      <h1>
+        "{itinerary.visitor} "
+        <StatusBadge status={itinerary.status}/>
+        <OverdueBadge is_overdue={itinerary.is_overdue}/>
+      </h1>
       <p class="email">{email}</p>
       <p>
         if not @plan.purpose.is_blank() { "{@plan.purpose} · " }
         "{wording.nights(@plan.nights_on_site)} on site, leaving {wording.day(@plan.departure())}"
       </p>
     </hgroup>
+    if itinerary.is_overdue and itinerary.may_oversee {
+      <NoteButton id={itinerary.version.id} visitor={itinerary.visitor}/>
+    }
     if itinerary.may_change { <VisitorButtons itinerary={itinerary}/> }
     if itinerary.may_decide {
       <DecisionButtons itinerary={itinerary} has_rival={not rivals.is_empty()}/>

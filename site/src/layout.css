@@ -1,7 +1,8 @@
 .shell > header, .shell > header nav { background: #141a42 }
 nav a { color: #c3c8ee }
 nav a:hover, nav a[aria-current] { background: #ffffff1f; color: white }
-.waiting { padding: 0 .4em; border-radius: 1em; background: #f5c26b; color: #141a42; font-size: .85em; font-weight: 650 }
+.waiting, .overdue-count { padding: 0 .4em; border-radius: 1em; background: #f5c26b; color: #141a42; font-size: .85em; font-weight: 650 }
+.overdue-count { background: #ff8a80 }
 .account { color: inherit; text-decoration: none; flex-wrap: nowrap }
 
 .doorway { display: grid; grid-template-columns: 1.1fr 1fr; min-height: 100dvh }

@@ -8,6 +8,7 @@ import widgets/toasts
 import widgets/tooltips
 import ../../src/account
 import ../../src/approvals
+import ../../src/overdue
 import ./sign_in { SignInAgain }
 
 // Goes around every screen.
@@ -67,8 +68,17 @@ pub view Shell(children: view()) in Layout {
 
 view ManagerLinks() {
   live waiting = Server.approvals.count_waiting()
+  live overdue_count = Server.overdue.count()
 
-  <NavLink section="expected"><Icon name={icons.calendar_days}/>"Expected"</NavLink>
+  <NavLink section="expected">
+    <Icon name={icons.calendar_days}/>
+    <span>
+      "Expected"
+      if @overdue_count is some(count) and count > 0 {
+        " " <span class="overdue-count">{count}<span class="sr-only">" overdue"</span></span>
+      }
+    </span>
+  </NavLink>
   <NavLink section="approvals">
     <Icon name={icons.clipboard_check}/>
     <span>

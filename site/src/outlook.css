@@ -11,7 +11,6 @@
 .missing .night-number { border-style: dashed }
 .place { display: flex; gap: .4rem; align-items: center; justify-content: space-between }
 .remark { grid-column: -2; color: var(--mark); font-size: .82rem }
-.night .check-in { grid-column: -2; justify-content: space-between }
 .checked-in { display: inline-flex; gap: .3rem; align-items: center; font-size: .85rem; font-weight: 600 }
 .fine .remark { color: var(--muted-foreground) }
 .first_break .remark { font-weight: 600 }

@@ -12,6 +12,10 @@ import ./wording
 
 pub view StatusBadge(status: Status) { <span class="badge {status.tone}">{status.label}</span> }
 
+pub view OverdueBadge(is_overdue: Bool) {
+  if is_overdue { " " <span class="badge danger">"Overdue"</span> }
+}
+
 pub view CheckedIn(children: view()) {
   <span class="checked-in success"><Icon name={icons.check}/>children()</span>
 }

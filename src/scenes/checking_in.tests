@@ -38,6 +38,19 @@ test "tonight's check-in takes one press, and the night's row and the day's list
   })
 }
 
+// The picture makes this run in Chromium, which knows what lies on top of the button.
+test "on a phone, the press reaches the button and not the card's link" {
+  play(() => {
+    (_, ann) = (open_site(), joined("Ann"))
+    id = registered(ann, plan_by(from: 1))
+    phone = ann.open_tab("/itineraries")
+    phone.resize(390, 800)
+    phone.screenshot("tonight")
+    phone.click("Check in at Leh for Mon, Mar 1")
+    expect days_checked_in(ann, id) == [1] and phone.address() == "/itineraries"
+  })
+}
+
 test "a manager checks in an earlier night and takes it back, once the visit is over" {
   play(() => {
     (dolma, ann) = (open_site(), joined("Ann"))
