@@ -2,15 +2,18 @@
 // step. The model is written from NOTES.md, and numbers its days from March 1. The only rule that
 // it takes from the app is `ascent.check`, which is proved.
 import calls { Edit, Seen }
-import server/scenarios { TestClient, kill, start, wait }
+import server/scenarios { Checkpoint, TestClient, checkpoint, kill, start, wait }
 import ../share/ascent { Finding }
 import ../share/examples { chumathang, delhi, hanle, leh, march, nyoma, village }
 import ../share/mountain { Mountain, StopId }
 import ../share/plan { Nights, Plan }
 import ../share/status { Status }
 import ./account { joined, signed_in }
-import ./itineraries { ShownItinerary, Version, registered, replan, seen_by }
+import ./alarms { overdue_mails }
+import ./check_ins { ShownCheckIn, ShownNight }
+import ./itineraries { ShownItinerary, Version, fetched, registered, replan, seen_by }
 import ./main { play }
+import ./overdue { writes_note }
 import ./setup { open_site, set_mountain, without_nyoma }
 
 with scenarios
@@ -60,6 +63,7 @@ fn Site.mountain(self) -> Mountain {
 type Pick = Int where 0 <= it <= 5   // Which of the visits a step is about.
 type Lead = Int where -1 <= it <= 3  // The days from today to the first night.
 type Length = Int where 1 <= it <= 3
+type Ago = Int where -1 <= it <= 4    // The days from a night to today.
 type Shifts = Int where 1 <= it <= 9  // Of eight hours, so that the time zone can decide the date.
 
 type Step =
@@ -71,6 +75,10 @@ type Step =
   | approve_all
   | approve_as_last_read(Pick)
   | send_back(Pick)
+  | check_in(Pick, Ago, by_manager: Bool)
+  | check_in_all
+  | take_back(Pick)
+  | note(Pick, stops_watching: Bool)
   | set_site(Site)
   | pass_time(Shifts)
   | next_day
@@ -93,6 +101,12 @@ data Visit {
   last_read: Seen<Version>,
   has_changed_since: Bool = false,
   corrections: List<List<Date>> = [],
+  checked_days: List<Int> = [],
+  was_ever_checked_in: Bool = false,
+  is_watched: Bool = false,
+  noted_day: Int? = none,
+  is_mailed: Bool = false,
+  mails: Int = 0,
 }
 
 data Model { mountain: Mountain, stops: Gazetteer, hours: Int = 9, visits: List<Visit> = [] }
@@ -185,6 +199,22 @@ fn Model.diary(self, visit: Visit) -> List<(Stage, Stop?)> {
   diary
 }
 
+// No step comes between 10:00 in one zone and in another, so the clock alone says what's due.
+fn Model.is_past_ten_on(self, day: Int) -> Bool {
+  @hours * 60 + @mountain.time_zone.minutes_ahead >= (day * 24 + 10) * 60
+}
+
+// This is none unless they're overdue.
+fn Model.unanswered_day(self, visit: Visit) -> Int? {
+  if not visit.is_watched or visit.standing is :canceled { return none }
+  if visit.noted_day is some(day) and not @is_past_ten_on(day + 1) { return none }
+  for day in visit.trip.first_day..=visit.trip.arrival_day() {
+    if @is_past_ten_on(day + 1) and not visit.checked_days.any(it => it >= day) { return day }
+  }
+
+  none
+}
+
 fn Model.listing(self, visit: Visit) -> Listing {
   Listing {
     id: visit.id,
@@ -203,7 +233,8 @@ fn Model.roster(self, day: Int) -> Roster {
     if visit.standing is :canceled { continue }
     (stage, stop) = @diary(visit).get(day - visit.trip.first_day) else continue
     edit guests = if visit.standing is :approved(_) { roster.expected } else { roster.unapproved }
-    guests.push(Guest { visit: @listing(visit), stage, stop, is_checked_in: false })
+    is_checked_in = visit.checked_days.has(day)
+    guests.push(Guest { visit: @listing(visit), stage, stop, is_checked_in })
   }
 
   roster
@@ -212,6 +243,7 @@ fn Model.roster(self, day: Int) -> Roster {
 fn Visit.set(edit self, take standing: Standing) {
   @standing = standing
   @has_changed_since = true
+  if @standing is :approved(_) { @is_watched = true }
 }
 
 // ## Taking a step in both
@@ -252,12 +284,34 @@ fn take_step(edit model: Model, people: People, step: Step) {
       approve(edit model, people, i)
     }
     :send_back(pick) => if model.picked(pick) is some(i) { send_back(edit model, people, i) }
+    :check_in(pick, ago, by_manager) => if model.picked(pick) is some(i) {
+      check_in(edit model, people, i, model.today() - ago, by_manager)
+    }
+    :check_in_all => for i in 0..model.visits.size {
+      check_in(edit model, people, i, model.today(), false)
+    }
+    :take_back(pick) => if model.picked(pick) is some(i) { take_back(edit model.visits[i], people) }
+    :note(pick, stops_watching) => if model.picked(pick) is some(i) {
+      note(edit model, people, i, stops_watching)
+    }
     :set_site(site) => set_site(edit model, people, site.mountain())
     :pass_time(shifts) => pass(edit model, 8 * shifts)
     :next_day => pass(edit model, 24)
     :restart => {
       kill()
       start([])
+    }
+  }
+
+  // A mail takes a few minutes, and only these steps give it any.
+  for i in 0..model.visits.size {
+    is_overdue = model.unanswered_day(model.visits[i]) is not none
+    edit visit = model.visits[i]
+    if not is_overdue {
+      visit.is_mailed = false
+    } else if step is :pass_time(_) | :next_day and not visit.is_mailed {
+      visit.is_mailed = true
+      visit.mails += 1
     }
   }
 }
@@ -280,7 +334,8 @@ fn register(edit model: Model, people: People, visitor: Visitor, trip: Trip) {
 
 fn edit_visit(edit model: Model, people: People, i: Int, trip: Trip) {
   visit = copy model.visits[i]
-  (said, says) = (visit.trip.past(model.today()), trip.past(model.today()))
+  open_day = model.today() + (if visit.checked_days.has(model.today()) { 1 } else { 0 })
+  (said, says) = (visit.trip.past(open_day), trip.past(open_day))
   changed_days =
     Set.of(said.keys() + says.keys()).keys().filter(day => said.get(day) != says.get(day))
   may_edit = not model.is_closed(visit)
@@ -292,6 +347,7 @@ fn edit_visit(edit model: Model, people: People, i: Int, trip: Trip) {
   expect is_accepted(() => replan(client, visit.id, trip.plan())) == may_edit
   if may_edit and trip != visit.trip {
     model.visits[i].trip = trip
+    model.visits[i].checked_days.retain(day => not changed_days.has(day))
     if not changed_days.is_empty() {
       model.visits[i].corrections.push(changed_days.sorted().map(day => date(day)))
     }
@@ -306,7 +362,9 @@ fn cancel(edit model: Model, people: People, i: Int) {
   canceling = Server.itineraries.cancel(seen_by(client, visit.id))
   expect is_accepted(() => client.send(canceling)) == may_cancel
   if not may_cancel { return }
-  if visit.trip.first_day < model.today() or not visit.corrections.is_empty() {
+  if visit.trip.first_day < model.today()
+      or not visit.corrections.is_empty()
+      or visit.was_ever_checked_in {
     model.visits[i].set(:canceled)
   } else {
     _ = model.visits.remove(i)
@@ -335,6 +393,47 @@ fn send_back(edit model: Model, people: People, i: Int) {
   sending = Server.approvals.send_back(model.visits[i].last_read, "Think again.")
   expect is_accepted(() => people.manager.send(sending)) == may_send_back
   if may_send_back { model.visits[i].set(:sent_back) }
+}
+
+fn check_in(edit model: Model, people: People, i: Int, day: Int, by_manager: Bool) {
+  visit = copy model.visits[i]
+  has_place = model.diary(visit).get(day - visit.trip.first_day)
+    is some((:on_the_way, some(_)) | (:arriving, _))
+  is_repeat = visit.checked_days.has(day)
+  may_check_in =
+    visit.standing is not :canceled and day <= model.today() and (has_place or is_repeat)
+  client = if by_manager { people.manager } else { people.visitors[Int(visit.visitor)] }
+  place = visit.trip.plan().place_on(date(day))
+  adding = Server.check_ins.add(Seen.of(ShownNight { id: visit.id, date: date(day), place }))
+  expect is_accepted(() => client.send(adding)) == may_check_in
+  if may_check_in and not is_repeat {
+    model.visits[i] = Visit {
+      ..visit,
+      checked_days: visit.checked_days + [day],
+      was_ever_checked_in: true,
+      is_watched: true,
+    }
+  }
+}
+
+// This takes back the check-in that was made last.
+fn take_back(edit visit: Visit, people: People) {
+  check_in = fetched(people.manager, visit.id).check_ins.last() else return
+  taking_back = Server.check_ins.take_back(Seen.of(ShownCheckIn { id: visit.id, check_in }))
+  may_take_back = visit.standing is not :canceled
+  expect is_accepted(() => people.manager.send(taking_back)) == may_take_back
+  if may_take_back { _ = visit.checked_days.pop() }
+}
+
+fn note(edit model: Model, people: People, i: Int, stops_watching: Bool) {
+  is_overdue = model.unanswered_day(model.visits[i]) is not none
+  expect is_accepted(
+    () => writes_note(people.manager, model.visits[i].id, stops_watching: stops_watching)
+  ) == is_overdue
+  if is_overdue {
+    model.visits[i].noted_day = model.today()
+    model.visits[i].is_watched = not stops_watching
+  }
 }
 
 // The manager's preview has to name just those who then lose their approval.
@@ -398,6 +497,22 @@ fn compare(model: Model, people: People) {
   }
 }
 
+fn compare_overdue(model: Model, people: People, since: Checkpoint) {
+  in_order =
+    model.visits.sorted_by(it => (model.unanswered_day(it) else 0, it.visitor.name, it.id[..]))
+  expected = in_order.filter_map(it => {
+    (it.id, date(try model.unanswered_day(it)), it.checked_days.max().map(day => Day(date(day))))
+  })
+
+  listed = people.manager.send(Server.overdue.list())
+  expect listed.map(it => (it.id, it.unanswered, it.last_check_in?.date)) == expected
+  expect people.manager.send(Server.overdue.count()) == expected.size
+  for visit in model.visits {
+    expect overdue_mails(since, "dolma", visit.id) == visit.mails
+    expect overdue_mails(since, visit.visitor.name, visit.id) == visit.mails
+  }
+}
+
 fn corrections_in(shown: ShownItinerary) -> List<List<Date>> {
   corrections = shown.history.filter(entry => entry.happening is :corrected)
   corrections.map(entry => entry.corrected_nights.map(night => night.date))
@@ -418,6 +533,7 @@ fn play_history(steps: [Step]) {
   play(() => {
     var people = People { manager: open_site(), visitors: Visitor.all.map(it => joined(it.name)) }
     var model = Model { mountain: hanle(), stops: Map.of(hanle().stops, it => (it.id, (it, none))) }
+    since = checkpoint()
     for step in opening { take_step(edit model, people, step) }
     for step in steps {
       take_step(edit model, people, step)
@@ -431,6 +547,7 @@ fn play_history(steps: [Step]) {
       }
 
       compare(model, people)
+      compare_overdue(model, people, since)
     }
   })
 }
@@ -450,5 +567,12 @@ test "a stop that closes twice counts until the second time, as it was then" {
   play_history([
     :set_site(:leh_shut), :next_day, :set_site(:renamed), :approve_all, :next_day,
     :set_site(:leh_shut), :restart, :set_site(:nyoma_shut), :approve_all,
+  ])
+}
+
+test "check-ins, notes and corrections start and end being overdue, with a mail each time" {
+  play_history([
+    :check_in_all, :next_day, :take_back(0), :next_day, :note(0, false), :note(1, true), :next_day,
+    :check_in(1, 1, true), :reroute(1, :from_delhi, 1), :pass_time(9), :cancel(1), :pass_time(9),
   ])
 }
