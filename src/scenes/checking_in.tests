@@ -38,6 +38,20 @@ test "tonight's check-in takes one press, and the night's row and the day's list
   })
 }
 
+test "a phone that was left on My itineraries overnight offers the new night" {
+  play(() => {
+    (_, ann) = (open_site(), joined("Ann"))
+    id = registered(ann, plan_by(from: 1))
+    phone = ann.open_tab("/itineraries")
+    phone.hide()
+    wait_until(2, 20)
+    phone.show()
+    wait(5s)
+    phone.click("Check in at Leh for Tue, Mar 2")
+    expect days_checked_in(ann, id) == [2]
+  })
+}
+
 // The picture makes this run in Chromium, which knows what lies on top of the button.
 test "on a phone, the press reaches the button and not the card's link" {
   play(() => {

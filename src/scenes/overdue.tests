@@ -82,3 +82,18 @@ test "a manager's note takes someone off the list, and hides no notice" {
     expect fetched(ann, id).is_overdue == not stops
   })
 }
+
+test "a note that's being written stays with its visitor when the row above goes" {
+  play(() => {
+    (dolma, ann, bo) = (open_site(), joined("Ann"), joined("Bo"))
+    (anns, bos) = (approved(dolma, ann, plan_by(from: 1)), approved(dolma, bo, plan_by(from: 1)))
+    wait_until(2, 12)
+    office = dolma.open_tab("/")
+    office.click("Write a note on Bo")
+    office.type("What do you know?", "Phoned, fine")
+    checks_in(ann, anns, 1)
+    wait(6m)
+    office.click("Save the note")
+    expect fetched(bo, bos).history.last()?.note == "Phoned, fine"
+  })
+}

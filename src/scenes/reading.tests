@@ -66,7 +66,7 @@ test "the list has only one's own itineraries, by arrival, with the past ones la
       "Past visits",
       "Arriving Sat, Mar 6, 2027",
     ]
-    expect tab.texts(css(".badge")) == ["Approved", "Incomplete", "Completed"]
+    expect tab.texts(css(".badge")) == ["Approved", "Incomplete", "Completed", "Overdue"]
     expect tab.is_visible("First night Mon, Mar 1 · 3 nights on site")
     tab.visit("/itineraries/{bos}")
     expect tab.is_visible("That itinerary can't be found. It may have been canceled.")
