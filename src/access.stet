@@ -100,6 +100,22 @@ pub fn all_itineraries(db: State, user: User) -> List<Found> {
 }
 
 pub fn overdue_itineraries(db: State, user: User, now: Moment) -> List<Found> {
+  claim succeeds == (user.role >= Role.manager.rank())
+  claim if succeeds {
+    every found in result {
+      saved(db, user, found.id) == found.itinerary
+        and found.itinerary.is_overdue(db.due_nights(now))
+    }
+  }
+
+  claim if succeeds {
+    every id: Text {
+      if saved(db, user, id)?.is_overdue(db.due_nights(now)) == true {
+        any found in result { found.id == id }
+      }
+    }
+  }
+
   due = db.due_nights(now)
   all_itineraries(db, user).filter(found => found.itinerary.is_overdue(due))
 }

@@ -11,7 +11,7 @@ import ./itineraries { Version }
 import ./itinerary { Event }
 import ./notices
 import ./roles { Role }
-import ./state { State, has_no_rival, row_for }
+import ./state { State, change_between, has_no_rival, row_for }
 
 pub type Note = Text
   where not it.is_blank() and it.char_count() <= 500, "Say what to change, in up to 500 characters."
@@ -61,6 +61,7 @@ export mutation approve(user: User, edit db: State, edit tx: Tx, seen: Seen<Vers
   }
 
   claim if succeeds { identical(db, old db) or has_no_rival(db, id) }
+  claim change_between((old db).itineraries.row(id), db.itineraries.row(id)).keeps_the_watch()
   claim db.itineraries.differs_only_at(old db.itineraries, id)
 
   var found = as_it_was_read(db, user, seen, tx.now)
@@ -102,6 +103,7 @@ export mutation send_back(
       and left.decision is :sent_back
   }
 
+  claim change_between((old db).itineraries.row(id), db.itineraries.row(id)).keeps_the_watch()
   claim db.itineraries.differs_only_at(old db.itineraries, id)
 
   var found = as_it_was_read(db, user, seen, tx.now)

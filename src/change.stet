@@ -137,7 +137,16 @@ pub fn Change.dates_any_note(self, due: DueNights?, today: Date) -> Bool {
 }
 
 pub fn Change.ends_being_overdue(self, due: DueNights?) -> Bool {
+  claim if @keeps_the_watch() { not result }
+
   @was?.is_overdue(due) == true and @now?.is_overdue(due) != true
+}
+
+pub spec fn Change.keeps_the_watch(self) -> Bool {
+  @keeps_plan()
+    and (every it in (@now?.check_ins else []) { @was?.check_ins.has(it) == true })
+    and @now?.noted_on == @was?.noted_on
+    and (@was?.is_watched() != true or @now?.is_watched() == true)
 }
 
 // This is true if someone stops being overdue, though nothing has settled it.

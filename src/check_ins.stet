@@ -6,12 +6,31 @@ import ../share/plan { Day, Place }
 import ./access
 import ./alarms
 import ./itinerary { Event }
-import ./state { State, row_for }
+import ./state { State, change_between, row_for }
 
 // A night of an itinerary, as a screen showed it.
 pub data ShownNight { id: Text, date: Day, place: Place }
 
 export mutation add(user: User, edit db: State, edit tx: Tx, seen: Seen<ShownNight>) {
+  spec shown = seen.value
+  claim succeeds == may_check_in(old db, user, shown, old tx.now)
+  claim if succeeds {
+    access.saved(old db, user, shown.id) is some(was)
+      and access.saved(db, user, shown.id) is some(left)
+      and left.plan == was.plan
+      and left.decision == was.decision
+      and left.revision == was.revision
+      and if was.check_ins.any(it => it.date == shown.date) {
+        left == was
+      } else {
+        left.check_ins.last() is some(made)
+          and made.date == shown.date
+          and made.place == shown.place
+      }
+  }
+
+  claim db.itineraries.differs_only_at(old db.itineraries, shown.id)
+
   var found = access.itinerary(db, user, seen.value.id, :report, tx.now)
   (plan, date, today) = (found.itinerary.plan, seen.value.date, db.today(tx.now))
   place = plan.place_on(date)
@@ -37,6 +56,10 @@ export mutation add(user: User, edit db: State, edit tx: Tx, seen: Seen<ShownNig
 pub data ShownCheckIn { id: Text, check_in: CheckIn }
 
 export mutation take_back(user: User, edit db: State, edit tx: Tx, seen: Seen<ShownCheckIn>) {
+  spec id = seen.value.id
+  claim change_between((old db).itineraries.row(id), db.itineraries.row(id)).keeps_the_watch()
+  claim db.itineraries.differs_only_at(old db.itineraries, id)
+
   access.check_manager(user)
   var found = access.itinerary(db, user, seen.value.id, :report, tx.now)
   check_in = found.itinerary.check_in_on(seen.value.check_in.date)
@@ -50,4 +73,16 @@ export mutation take_back(user: User, edit db: State, edit tx: Tx, seen: Seen<Sh
   found.itinerary.check_ins.retain(it => it != check_in)
   found.itinerary.history.push(event)
   db.itineraries.put(found.id, row_for(found.visitor_id, found.itinerary))
+}
+
+// ## For the proofs
+
+// It's theirs or they're a manager, it isn't canceled, and the screen showed the plan's place.
+spec fn may_check_in(db: State, user: User, shown: ShownNight, now: Moment) -> Bool {
+  saved = access.saved(db, user, shown.id) else return false
+  if saved.decision is :canceled or saved.plan.place_on(shown.date) != shown.place { return false }
+  if saved.check_ins.any(it => it.date == shown.date) { return true }
+  current = db.mountain else return false
+  today = db.today(now)
+  place_to_confirm(saved.plan, saved.mountain(current, today), shown.date, today) is not none
 }

@@ -44,6 +44,10 @@ pub data ShownItinerary {
 }
 
 fn shown(db: State, user: User, found: Found, now: Moment) -> ShownItinerary {
+  claim if succeeds {
+    result.version.id == found.id and result.plan == found.itinerary.plan
+  }
+
   (saved, today) = (found.itinerary, db.today(now))
   mountain = saved.mountain(db.listed_mountain(), today)
   may_report = access.refusal(user, found, :report, today) is none
@@ -190,10 +194,27 @@ export mutation update(
   var itinerary = access.itinerary(db, user, id, :change, tx.now).itinerary
   plan = change.over(itinerary.plan)
   if plan == itinerary.plan { return plan }
-  today = db.today(tx.now)
-  check_dates(plan, itinerary.plan, today)
+  event = entry_for_edit(itinerary, plan, db.listed_mountain(), db.today(tx.now), user.id, tx.now)
+  notices.drop_unsent(edit tx, id)
+  if event.happening is :corrected { notices.tell_managers(edit tx, user.id, id, :corrected) }
+  itinerary.set_plan(plan)
+  itinerary.record(:undecided, event)
+  alarms.clear_if_settled(edit db, edit tx, id, itinerary)
+  db.itineraries.put(id, row_for(user.id, itinerary))
+  plan
+}
 
-  corrected_nights = itinerary.corrected_by(plan, db.listed_mountain(), today)
+// Fails if the edit isn't allowed.
+fn entry_for_edit(
+  itinerary: Itinerary,
+  plan: Plan,
+  mountain: Mountain,
+  today: Date,
+  user_id: Str,
+  at: Moment,
+) -> Event {
+  check_dates(plan, itinerary.plan, today)
+  corrected_nights = itinerary.corrected_by(plan, mountain, today)
   happening = kind_of_edit(not corrected_nights.is_empty(), itinerary.is_approved())
   if happening is :corrected and itinerary.corrections() >= max_corrections {
     fail calls.invalid(
@@ -201,13 +222,7 @@ export mutation update(
     )
   }
 
-  itinerary.set_plan(plan)
-  itinerary.record(:undecided, Event { happening, user_id: user.id, at: tx.now, corrected_nights })
-  notices.drop_unsent(edit tx, id)
-  if happening is :corrected { notices.tell_managers(edit tx, user.id, id, :corrected) }
-  alarms.clear_if_settled(edit db, edit tx, id, itinerary)
-  db.itineraries.put(id, row_for(user.id, itinerary))
-  plan
+  Event { happening, user_id, at, corrected_nights }
 }
 
 table kind_of_edit(changes_the_past: Bool, was_approved: Bool) -> Happening {

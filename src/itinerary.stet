@@ -71,6 +71,12 @@ pub fn Itinerary.corrected_by(
   current: Mountain,
   today: Date,
 ) -> List<CorrectedNight> {
+  claim every date: Date {
+    (any night in result { night.date == date })
+      == ((date < today or any it in @check_ins { it.date >= date })
+        and @plan.place_on(date) != plan.place_on(date))
+  }
+
   open_from = first_open_night(@check_ins, today)
   correction.between(@plan, @mountain(current, today), plan, current, open_from)
 }
@@ -129,6 +135,19 @@ pub fn Itinerary.is_watched(self) -> Bool {
 
 // Returns the first unanswered night of someone who is overdue, and none for anyone else.
 pub fn Itinerary.overdue_night(self, due: DueNights?) -> Date? {
+  claim (result is not none)
+    == (due is some(nights)
+      and @is_watched()
+      and (@noted_on is none or (@noted_on is some(day) and day < nights.until))
+      and any date: Date { @is_unanswered(date, nights) })
+  claim if result is some(first) and due is some(nights) {
+    @is_unanswered(first, nights) and every date: Date {
+      if @is_unanswered(date, nights) { first <= date }
+    }
+  }
+
+  claim never panics
+
   DueNights { from, until } = try due
   if not @is_watched() { return none }
 
@@ -138,11 +157,25 @@ pub fn Itinerary.overdue_night(self, due: DueNights?) -> Date? {
   if night < until and night <= @plan.arrival() { night } else { none }
 }
 
+// It's a night on the way or the arrival night, it's due, and neither it nor a later one is checked
+// in.
+spec fn Itinerary.is_unanswered(self, date: Date, due: DueNights) -> Bool {
+  0 <= nights_behind(@plan, date) <= @plan.nights.size
+    and due.from <= date < due.until
+    and every it in @check_ins { it.date < date }
+}
+
 pub fn Itinerary.is_overdue(self, due: DueNights?) -> Bool { @overdue_night(due) is not none }
 
 // Every change but a report goes through here.
 pub fn Itinerary.record(edit self, take decision: Decision, take event: Event) {
   claim @decision == decision and @revision == old @revision + 1 and @plan == old @plan
+  claim @check_ins == old @check_ins and @noted_on == old @noted_on
+  claim if (old self).is_watched()
+      and decision is not :canceled
+      and not event.happening.is_report() {
+    @is_watched()
+  }
 
   // A run of ordinary edits is one entry, so a visitor can't grow the history without end.
   if event.happening is :edited and @history.last()?.happening == :edited { _ = @history.pop() }

@@ -12,6 +12,7 @@ import ./account
 import ./alarms
 import ./correction
 import ./itinerary { Event }
+import ./roles { Role }
 import ./state { State, database, row_for }
 
 // Call this at each start. Nobody could check in before the first, so no earlier night is due.
@@ -44,12 +45,30 @@ export query count(user: User, db: State, now: Now) -> Int {
 }
 
 pub fn absentees(db: State, user: User, now: Moment, email_of: fn(Str) -> Text) -> List<Absentee> {
+  claim if succeeds {
+    every it in result {
+      access.saved(db, user, it.id)?.overdue_night(db.due_nights(now)) == it.unanswered
+    }
+  }
+
+  claim if succeeds {
+    every id: Text {
+      if access.saved(db, user, id)?.is_overdue(db.due_nights(now)) == true {
+        any it in result { it.id == id }
+      }
+    }
+  }
+
   overdue = access.overdue_itineraries(db, user, now)
   listed = overdue.map(found => absentee(db, found, now, email_of(found.visitor_id)))
   listed.sorted_by(it => (it.unanswered, unicode.name_key(it.visitor)))
 }
 
 fn absentee(db: State, found: Found, now: Moment, take email: Text) -> Absentee {
+  claim if succeeds {
+    result.id == found.id and found.itinerary.overdue_night(db.due_nights(now)) == result.unanswered
+  }
+
   saved = found.itinerary
   unanswered = saved.overdue_night(db.due_nights(now)) else panic("they're overdue")
   mountain = saved.mountain(db.listed_mountain(), db.today(now))
@@ -75,6 +94,15 @@ export mutation write_note(
   note: Note,
   stops_watching: Bool,
 ) {
+  claim succeeds
+    == (user.role >= Role.manager.rank()
+      and access.saved(old db, user, id)?.is_overdue((old db).due_nights(old tx.now)) == true)
+  claim if succeeds {
+    access.saved(db, user, id)?.is_overdue(db.due_nights(old tx.now)) == false
+  }
+
+  claim db.itineraries.differs_only_at(old db.itineraries, id)
+
   access.check_manager(user)
   var found = access.itinerary(db, user, id, :report, tx.now)
   if not found.itinerary.is_overdue(db.due_nights(tx.now)) {

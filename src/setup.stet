@@ -9,7 +9,7 @@ import ./approvals { Listing }
 import ./change { Change, keeps_earlier_nights }
 import ./itinerary { Event }
 import ./notices
-import ./state { Itineraries, ItineraryRow, State, change_between, row_for }
+import ./state { Itineraries, ItineraryRow, State, approvals_stand, change_between, row_for }
 
 // This is none until a manager has set the site up.
 export query current(_user: User, db: State) -> Mountain? { db.mountain }
@@ -64,6 +64,22 @@ export mutation save(
   db.due_until = db.due_nights(tx.now)?.until
   db.mountain = mountain
   withdraw_approvals(user, edit db.itineraries, mountain, tx.now)
+
+  // The search for these rules gets lost without a step for each.
+  prove approvals_stand(db, mountain.today(tx.now))
+  prove every id: Text {
+    change_between((old db).itineraries.row(id), db.itineraries.row(id)).keeps_the_watch()
+  }
+
+  prove every id: Text {
+    change_between((old db).itineraries.row(id), db.itineraries.row(id)).spares_a_cancellation()
+  }
+
+  prove every id: Text {
+    change_between((old db).itineraries.row(id), db.itineraries.row(id))
+      .dates_any_note(db.due_nights(tx.now), db.today(tx.now))
+  }
+
   db.mountain
 }
 
@@ -107,6 +123,12 @@ spec fn suits_the_rules(change: Change, user: User, mountain: Mountain, now: Mom
     and change.advances_revision()
     and change.is_recorded(user.id, now)
     and change.spares_the_past(today)
+    and change.has_true_check_ins(today)
+    and change.accounts_for_check_ins()
+    and change.spares_a_cancellation()
+    and change.happening() is none | some(:withdrawn)
+    and change.keeps_the_watch()
+    and change.now?.loses_approval(mountain, today) != true
     and (not change.undoes_decision() or change.is_called_for_by(mountain, today))
 }
 
@@ -129,6 +151,8 @@ spec fn is_rechecked(
   mountain: Mountain,
   now: Moment,
 ) -> Bool {
+  opaque
+
   old_row = before else return after is none
   new_row = after else return false
   was = access.open(user, old_row) else return false
@@ -137,6 +161,8 @@ spec fn is_rechecked(
     and access.open(user, new_row) is some(left)
     and left.decision is :undecided
     and left.plan == was.plan
+    and left.check_ins == was.check_ins
+    and left.noted_on == was.noted_on
     and left.revision > was.revision
     and left.history == was.history + [Event { happening: :withdrawn, user_id: user.id, at: now }]
 }

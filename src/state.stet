@@ -61,6 +61,17 @@ pub fn State.today(self, now: Moment) -> Date {
 
 // A night is due at 10:00 the next morning. This is none until the watch has begun.
 pub fn State.due_nights(self, now: Moment) -> DueNights? {
+  // Unless a new time zone has put the clock back, it's under a day since 10:00 on `until`.
+  claim if result is some(due) and @mountain is some(listed) {
+    spec minutes = now.ms().floor_div(60_000) + listed.time_zone.minutes_ahead
+    spec since_ten = minutes - (1_440 * due.until.day_number() + 600)
+    if 600 <= minutes < 2_932_897 * 1_440 {
+      since_ten < 1_440 and (since_ten >= 0 or (@due_until is some(day) and day >= due.until))
+    }
+  }
+
+  claim result?.from == @watched_from
+
   by_the_clock = @today(now - 10h)
   until = if @due_until is some(earlier) { max(earlier, by_the_clock) } else { by_the_clock }
   DueNights { from: try @watched_from, until: min(until, @today(now)) }
@@ -92,7 +103,7 @@ pub State is saved_state.Stored {
   // nothing is saved.
   fn rules(before: State, after: State, edit tx: saved_state.Tx) {
     // A new table won't compile until it's listed here. Give it a rule, or write `name: _`.
-    State { names, mountain, itineraries, watched_from: _, due_until: _, alarms } = after
+    State { names, mountain, itineraries, watched_from: _, due_until: _, alarms: _ } = after
     is_manager = tx.role >= Role.manager.rank()
     (today, due) = (after.today(tx.now), after.due_nights(tx.now))
 
@@ -245,11 +256,7 @@ pub State is saved_state.Stored {
     )
     proved require kept_stays_overdue
 
-    // Otherwise nobody would be mailed the next time.
-    alarms_end = itineraries.all_changes(before.itineraries, (id, old_row, new_row) => {
-      not change_between(old_row, new_row).ends_being_overdue(due) or not alarms.has(id)
-    })
-
+    alarms_end = alarms_end_in_time(before, after, due)
     kept_alarms_end =
       tx.keeps_rule("an alarm ends when its visitor stops being overdue", alarms_end)
     proved require kept_alarms_end
@@ -273,13 +280,27 @@ fn all_changes(before: State, after: State, holds: fn(Change) -> Bool) -> Bool {
   })
 }
 
-// By the claim in main.stet, other modules can use this only in their own claims.
+// By the claim in main.stet, other modules can use this and `approvals_stand` only in their own
+// claims.
 pub fn change_between(old_row: ItineraryRow?, new_row: ItineraryRow?) -> Change {
   visitor_id = old_row?.owner else new_row?.owner else ""
   Change { visitor_id, was: contents(old_row), now: contents(new_row) }
 }
 
-fn approvals_stand(state: State, today: Date) -> Bool {
+// If an alarm outlasted being overdue, nobody would be mailed the next time.
+fn alarms_end_in_time(before: State, after: State, due: DueNights?) -> Bool {
+  claim if every id: Text {
+    change_between(before.itineraries.row(id), after.itineraries.row(id)).keeps_the_watch()
+  } {
+    result
+  }
+
+  after.itineraries.all_changes(before.itineraries, (id, old_row, new_row) => {
+    not change_between(old_row, new_row).ends_being_overdue(due) or not after.alarms.has(id)
+  })
+}
+
+pub fn approvals_stand(state: State, today: Date) -> Bool {
   claim result
     == (state.mountain is some(current) and every id: Text {
       contents(state.itineraries.row(id))?.loses_approval(current, today) != true
