@@ -64,7 +64,7 @@ Of the earliest arrival (share/fastest.stet):
 
 Of who is expected (src/expected.stet):
 - Each day lists just the itineraries that aren't canceled and are between their first night and the day of leaving, and counts as expected just the approved ones. It counts itineraries, so someone for whom an earlier release approved two for the same night still counts twice.
-- Each is rightly said to be on the way, arriving, staying or leaving, and any stop that's shown is their plan's for that night. That a stop is shown when there is one, with which name and altitude, and that no itinerary is listed twice, is only tested.
+- Each is rightly said to be on the way, arriving, staying or leaving, and any stop that's shown is their plan's for that night. That a stop is shown when there is one, with which name and altitude, who is checked in, and that no itinerary is listed twice, is only tested.
 
 Of privacy (src/access.stet, src/privacy.stet):
 - Apart from the server's rules and the job that mails who is overdue, only one function can look inside a saved itinerary, and it does so just for its visitor or a manager.
