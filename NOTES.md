@@ -1,10 +1,7 @@
 # Notes
 
 ## Open questions
-Each says what the app does until the owner decides otherwise.
-
-- **Should a visitor be able to end the watch by canceling or postponing?** They can, as the ticket says, and the managers are mailed the cancellation or the correction. But someone who cancels on the mountain is then never overdue, wherever they are.
-- **May a manager write the note on their own itinerary, and stop its watch?** They may, since a note isn't a decision, and they could check themselves in anyway.
+There are none.
 
 ## Rules that always hold
 Who may see and do what:
@@ -29,6 +26,8 @@ Approval:
 - Only a complete itinerary that meets the policy is approved. A manager can make no exception, even for a night that was spent before the policy came.
 - Any edit removes approval.
 - A manager never approves a version that they weren't shown, even if it was edited while they were reading.
+- The list's button approves nothing that isn't ticked.
+- Each approval is recorded once, even if the button is pressed twice or its reply is lost.
 - Nobody approves their own itinerary, even a site's only manager.
 - No visitor is given a second approval for the same night, on the way or on site.
 - A decision stands until the visitor edits or cancels, a manager decides again, or a change of stops or policy withdraws an approval that it breaks.
@@ -73,6 +72,13 @@ Checking in:
 - Each correction, and each cancellation that's kept, is mailed with a link to every manager and admin whose account is enabled, apart from the visitor. That includes one who has yet to accept their invitation. No later change to the itinerary drops that mail, and it's tried until the relay takes it, unless its reader has been demoted or disabled by then.
 - There can be 30 stops. A visit has up to 30 nights on the way and 90 on site, and a visitor can have 20 visits ahead.
 
+Approving from the list:
+- Under "To approve", a row shows its nights on the way, with a run at one stop given once, or else "Direct". A closed stop and a new one of the same name are two stops. The row says "Corrected" while its itinerary has that warning.
+- The top box ticks or clears just the page that's shown. Ticks last through searching, sorting and paging, and the button counts those that are out of sight. They go once the button has its answer, or on leaving "To approve".
+- The ticked ones are approved in the order that they were ticked, each as if from its own page. So of one visitor's two that share a night, the first is approved. The page says how many were, and names each of the others with the reason.
+- A row that changes while the list is open says "Changed". It's refused, even if the top box ticks it afterward, until its own box is ticked anew or the page has named it as refused.
+- A ticked row that leaves the list isn't counted or approved, and is named after the next press.
+
 Check-ins:
 - Each night on the way, and the arrival night, takes one check-in, from its own date on, even once the visit is over. A missing night takes none. It needs no approval, and making it again adds nothing.
 - It's refused if the screen showed another place, but not if the stop has only been renamed. The history keeps who, when, and the name that the itinerary then showed.
@@ -84,6 +90,9 @@ Overdue:
 - An itinerary is watched once it has ever been approved or checked in, even by a check-in that was taken back, until it's canceled.
 - Each night on the way, missing or not, and the arrival night, is due at 10:00 the next morning at the observatory. It stays due if a new time zone puts the clock back. Nights dated before the first run of a release with check-ins are never due.
 - A watched visitor is overdue while a night is due, and neither it nor a later one is checked in. Statuses, withdrawals and each day's counts still go by the planned dates.
+- While someone is overdue, their card and the top of their itinerary name the latest night that's due, and its place. It has a check-in button unless it's a missing night.
+- A visitor may end being overdue by canceling or postponing, wherever they are.
 - Expected lists each overdue itinerary in the order of its first unanswered night, and then of its visitor's name, whatever its case. The last check-in is the one for the latest night.
 - Each time that someone becomes overdue, they and every enabled manager and admin are mailed once, within 10 minutes. A visitor is mailed even if their account is disabled. The mail is tried until the relay takes it, and dropped if they stop being overdue, or for a manager who has been demoted or disabled by then.
 - A manager's note on someone who is overdue has 1 to 500 characters, and its visitor can read it in the history. They aren't overdue again until 10:00 on the next day, even if it's written before 10:00. With "Stop watching", that itinerary also isn't watched until its next approval or check-in.
+- A manager may write the note on their own itinerary, and stop its watch.
