@@ -3,6 +3,7 @@ import calls { Seen }
 import fields
 import time { Date }
 import server/backend { Now, Tx, User }
+import ../share/mountain { Mountain }
 import ../share/plan { Plan }
 import ../share/status { Status }
 import ./access { Found, saved }
@@ -28,8 +29,34 @@ pub data Listing {
 
 pub Listing is fields.Fields
 
-export query list(user: User, db: State, now: Now) -> List<Listing> {
-  access.all_itineraries(db, user).map(found => listing(db, found, db.today(now)))
+// `way` is blank unless it awaits approval, since no other row shows it.
+pub data Row { visit: Listing, way: Text, has_unread_correction: Bool }
+
+pub Row is fields.Fields
+
+export query list(user: User, db: State, now: Now) -> List<Row> {
+  access.all_itineraries(db, user).map(found => row(db, found, db.today(now)))
+}
+
+fn row(db: State, found: Found, today: Date) -> Row {
+  visit = listing(db, found, today)
+  way = if visit.status is :awaiting { way_up(found.itinerary.plan, db.listed_mountain()) } else { "" }
+  Row { visit, way, has_unread_correction: found.itinerary.has_unread_correction() }
+}
+
+// As in "Leh ×3 → Chumathang → Nyoma". The plan has to be complete.
+fn way_up(plan: Plan, mountain: Mountain) -> Text {
+  if plan.nights.is_empty() { return "Direct" }
+  var runs = List<Text>(), length = 0
+  for i, night in plan.nights {
+    length += 1
+    if plan.nights.get(i + 1) == some(night) { continue }
+    stop = plan.stop_at(mountain, i) else panic("the plan is complete")
+    runs.push(if length == 1 { stop.name } else { "{stop.name} ×{length}" })
+    length = 0
+  }
+
+  runs.join(" → ")
 }
 
 export query count_waiting(user: User, db: State, now: Now) -> Int {

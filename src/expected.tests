@@ -10,6 +10,7 @@ import ../share/plan { Nights, Plan }
 import ../share/status { Status }
 import ./account { joined, signed_in }
 import ./alarms { overdue_mails }
+import ./approvals { Row }
 import ./check_ins { ShownCheckIn, ShownNight }
 import ./itineraries { ShownItinerary, Version, fetched, registered, replan, seen_by }
 import ./main { play }
@@ -101,6 +102,7 @@ data Visit {
   last_read: Seen<Version>,
   has_changed_since: Bool = false,
   corrections: List<List<Date>> = [],
+  has_warning: Bool = false,
   checked_days: List<Int> = [],
   was_ever_checked_in: Bool = false,
   is_watched: Bool = false,
@@ -227,6 +229,21 @@ fn Model.listing(self, visit: Visit) -> Listing {
   }
 }
 
+fn Model.row(self, visit: Visit) -> Row {
+  var runs = List<(Stop, Int)>()
+  for stop in visit.trip.stops(@stops).filter_map(it => it) {
+    if runs.last()?.0 == stop { runs[runs.size - 1].1 += 1 } else { runs.push((stop, 1)) }
+  }
+
+  words = runs.map(((stop, nights)) => "{stop.name} ×{nights}".replace(" ×1", ""))
+  way: Text = if words.is_empty() { "Direct" } else { words.join(" → ") }
+  Row {
+    visit: @listing(visit),
+    way: if @status(visit) is :awaiting { way } else { "" },
+    has_unread_correction: visit.has_warning,
+  }
+}
+
 fn Model.roster(self, day: Int) -> Roster {
   var roster = Roster { date: date(day), expected: [], unapproved: [] }
   for visit in @visits.sorted_by(it => (it.visitor.name, it.id[..])) {
@@ -244,6 +261,7 @@ fn Visit.set(edit self, take standing: Standing) {
   @standing = standing
   @has_changed_since = true
   if @standing is :approved(_) { @is_watched = true }
+  if @standing is :approved(_) | :sent_back { @has_warning = false }
 }
 
 // ## Taking a step in both
@@ -350,6 +368,7 @@ fn edit_visit(edit model: Model, people: People, i: Int, trip: Trip) {
     model.visits[i].checked_days.retain(day => not changed_days.has(day))
     if not changed_days.is_empty() {
       model.visits[i].corrections.push(changed_days.sorted().map(day => date(day)))
+      model.visits[i].has_warning = true
     }
 
     model.visits[i].set(:undecided)
@@ -481,10 +500,10 @@ fn compare(model: Model, people: People) {
     for i, shown_day in shown.days { expect shown_day == model.roster(first_day + i) }
   }
 
-  listings = model.visits.map(visit => model.listing(visit)).sorted_by(it => it.id[..])
-  expect people.manager.send(Server.approvals.list()) == listings
+  rows = model.visits.map(visit => model.row(visit)).sorted_by(it => it.visit.id[..])
+  expect people.manager.send(Server.approvals.list()) == rows
   expect people.manager.send(Server.approvals.count_waiting())
-    == listings.count(it => it.status is :awaiting)
+    == rows.count(it => it.visit.status is :awaiting)
   for visitor in Visitor.all {
     own = people.visitors[Int(visitor)].send(Server.itineraries.mine())
     expect own

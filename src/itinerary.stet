@@ -33,6 +33,12 @@ pub fn Itinerary.is_approved(self) -> Bool { @decision is :approved(_) }
 pub fn Itinerary.is_canceled(self) -> Bool { @decision is :canceled }
 pub fn Itinerary.corrections(self) -> Int { @history.count(event => event.happening is :corrected) }
 
+// This is true from a correction until a manager next decides.
+pub fn Itinerary.has_unread_correction(self) -> Bool {
+  @history.last_where(event => event.happening is :corrected | :approved | :sent_back)?.happening
+    == :corrected
+}
+
 // `State.rules` asks some of the same questions as the mutations, so a slip in an answer would fool
 // both. Each therefore has a claim, which counts nights and uses none of a Plan's dates.
 pub spec fn nights_behind(plan: Plan, today: Date) -> Int {

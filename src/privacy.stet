@@ -4,7 +4,7 @@ import calls { Edit, Seen }
 import server/backend { Now, Tx, User }
 import ../share/mountain { Mountain }
 import ../share/plan { Day, Plan }
-import ./approvals { Listing, Note }
+import ./approvals { Listing, Note, Row }
 import ./check_ins { ShownNight }
 import ./expected { Week }
 import ./itineraries { ShownItinerary, Version }
@@ -148,6 +148,7 @@ fn with_secret(db: State, user: User, secret: Secret) -> State? {
 
 type Reply =
   | itinerary(ShownItinerary)
+  | rows(List<Row>)
   | listings(List<Listing>)
   | count(Int)
   | week(Week)
@@ -157,7 +158,7 @@ fn answer(db: State, user: User, now: Now, query: Query) -> Reply {
   match query {
     :one(id) => :itinerary(itineraries.one(user, db, now, id))
     :to_edit(id) => :itinerary(itineraries.to_edit(user, db, now, id))
-    :list => :listings(approvals.list(user, db, now))
+    :list => :rows(approvals.list(user, db, now))
     :count_waiting => :count(approvals.count_waiting(user, db, now))
     :week(day) => :week(expected.week(user, db, now, day))
     :at_risk(proposed) => :listings(setup.at_risk(user, db, now, proposed))

@@ -3,7 +3,7 @@ import locale
 import extra/data_table
 import widgets/tabs
 import ../../share/status { Status }
-import ../../src/approvals { Listing }
+import ../../src/approvals { Row }
 import ./layout { Shell }
 import ./outlook { StatusBadge }
 
@@ -22,7 +22,7 @@ table pile_of(status: Status) -> Pile {
 }
 
 view ApprovalsScreen(edit pile: Pile = :waiting) at "/approvals" in Shell {
-  live listings = await Server.approvals.list()
+  live rows = await Server.approvals.list()
 
   <title>"Approvals"</title>
   <header>
@@ -39,44 +39,51 @@ view ApprovalsScreen(edit pile: Pile = :waiting) at "/approvals" in Shell {
     on.select={@pile = value}
   >
     view label(tab) {
-      "{tab.label} ({@listings.count(it => pile_of(it.status) == tab)})"
+      "{tab.label} ({@rows.count(it => pile_of(it.visit.status) == tab)})"
     }
   </tabs.Tabs>
   <tabs.Panel id="piles" class="card">
-    <Listings
-      key={@pile}
-      pile={@pile}
-      listings={@listings.filter(it => pile_of(it.status) == @pile)}
-    />
+    <Listings key={@pile} pile={@pile} rows={@rows.filter(it => pile_of(it.visit.status) == @pile)}/>
   </tabs.Panel>
 }
 
-view Listings(pile: Pile, listings: List<Listing>) {
-  live columns = [
-    data_table.column("visitor", "Visitor"),
-    data_table.column("purpose", "Purpose", cell_class: "wrap"),
-    data_table.column("first_night", "First night"),
-    data_table.column("arrival", "Arrives"),
-    data_table.column("departure", "Leaves"),
-    data_table.column("status", "Status", cell_class: "card-top"),
-  ]
+view Listings(pile: Pile, rows: List<Row>) {
   live table = data_table.table(
-    listings,
-    it => it.id,
-    @columns,
-    default_sort: if pile is :past { "-first_night" } else { "first_night" },
+    rows,
+    it => it.visit.id,
+    columns_of(pile),
+    default_sort: if pile is :past { "-visit.first_night" } else { "visit.first_night" },
   )
 
   <data_table.DataTable table={@table} label="Itineraries" empty={pile.if_empty}>
-    view cell(listing, field) {
+    view cell(row, field) {
+      visit = row.visit
       match field {
-        "visitor" => <a class="row-link" href="/itineraries/{listing.id}">{listing.visitor}</a>
-        "status" => <StatusBadge status={listing.status}/>
-        "first_night" => "{locale.date(listing.first_night)}"
-        "arrival" => "{locale.date(listing.arrival)}"
-        "departure" => "{locale.date(listing.departure)}"
-        else => "{@table.cell_text(listing, field)}"
+        "visit.visitor" => <a class="row-link" href="/itineraries/{visit.id}">{visit.visitor}</a>
+        "visit.status" => {
+          <StatusBadge status={visit.status}/>
+          if pile is :waiting and row.has_unread_correction {
+            " " <span class="badge warning">"Corrected"</span>
+          }
+        }
+        "visit.first_night" => "{locale.date(visit.first_night)}"
+        "visit.arrival" => "{locale.date(visit.arrival)}"
+        "visit.departure" => "{locale.date(visit.departure)}"
+        else => "{@table.cell_text(row, field)}"
       }
     }
   </data_table.DataTable>
+}
+
+fn columns_of(pile: Pile) -> List<data_table.Column> {
+  columns = [
+    data_table.column("visit.visitor", "Visitor"),
+    data_table.column("visit.purpose", "Purpose", cell_class: "wrap"),
+    data_table.column("visit.first_night", "First night"),
+    data_table.column("visit.arrival", "Arrives"),
+    data_table.column("visit.departure", "Leaves"),
+    data_table.column("way", "Way up", cell_class: "wrap way"),
+    data_table.column("visit.status", "Status", cell_class: "card-top"),
+  ]
+  columns.filter(it => it.field != "way" or pile is :waiting)
 }

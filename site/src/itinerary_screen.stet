@@ -52,7 +52,7 @@ view Details(itinerary: ShownItinerary, email: Str, rivals: List<Rival>, today: 
       <DecisionButtons itinerary={itinerary} has_rival={not rivals.is_empty()}/>
     }
   </header>
-  if has_unread_correction(itinerary.history) {
+  if itinerary.has_unread_correction {
     <p class="alert warning notice">
       "Nights that had passed were corrected, which removes any approval. The history lists them."
     </p>
@@ -121,12 +121,6 @@ view VisitorButtons(itinerary: ShownItinerary) {
     "Cancel visit"
   </button>
   <a class="button primary" href="/itineraries/{itinerary.version.id}/edit">"Edit"</a>
-}
-
-// This is true from a correction until a manager next decides.
-fn has_unread_correction(history: [HistoryEntry]) -> Bool {
-  history.last_where(it => it.happening is :corrected | :approved | :sent_back)?.happening
-    == :corrected
 }
 
 // Says why an itinerary has lost its approval, or didn't get one.
