@@ -40,7 +40,12 @@ export query list(user: User, db: State, now: Now) -> List<Row> {
 
 fn row(db: State, found: Found, today: Date) -> Row {
   visit = listing(db, found, today)
-  way = if visit.status is :awaiting { way_up(found.itinerary.plan, db.listed_mountain()) } else { "" }
+  way = if visit.status is :awaiting {
+    way_up(found.itinerary.plan, db.listed_mountain())
+  } else {
+    ""
+  }
+
   Row { visit, way, has_unread_correction: found.itinerary.has_unread_correction() }
 }
 
@@ -112,6 +117,39 @@ export mutation approve(user: User, edit db: State, edit tx: Tx, seen: Seen<Vers
   found.itinerary.record(:approved(mountain), event)
   notices.tell(edit tx, found, :approved)
   db.itineraries.put(found.id, row_for(found.visitor_id, found.itinerary))
+}
+
+pub data Refusal { id: Text, reason: Text }
+pub data Tally { approved: List<Text> = [], refused: List<Refusal> = [] }
+
+// Approves each in turn, as `approve` would. A refusal changes nothing, and doesn't stop the rest.
+export mutation approve_each(
+  user: User,
+  edit db: State,
+  edit tx: Tx,
+  ticked: Seen<List<Version>>,
+) -> Tally {
+  access.check_manager(user)
+  var tally = Tally {}
+  for version in ticked.value {
+    approve_anew(user, edit db, edit tx, version) catch calls.CallError(refusal) {
+      tally.refused.push(Refusal { id: version.id, reason: refusal.message })
+      continue
+    }
+
+    tally.approved.push(version.id)
+  }
+
+  tally
+}
+
+fn approve_anew(user: User, edit db: State, edit tx: Tx, version: Version) {
+  found = access.itinerary(db, user, version.id, :see, tx.now) catch _ {
+    fail calls.not_found("This itinerary is gone, since its visitor canceled it.")
+  }
+
+  if found.itinerary.is_approved() { fail calls.invalid("This itinerary was approved already.") }
+  approve(user, edit db, edit tx, Seen.of(version))
 }
 
 // This also takes back an approval.

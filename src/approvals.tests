@@ -1,6 +1,6 @@
 import calls { Edit }
 import tasks
-import server/scenarios { TestClient, kill, start, wait }
+import server/scenarios { Checkpoint, TestClient, checkpoint, kill, last_as_reply, start, wait }
 import ../share/examples { hanle, leh, plan_by }
 import ../share/plan { Plan }
 import ./account { joined, signed_in }
@@ -168,5 +168,92 @@ test "a visitor can't decide on anything, or list everyone" {
     }
 
     expect ann.send(Server.approvals.list()) fails e and e.kind is :forbidden
+  })
+}
+
+// ## Several at once
+
+pub fn versions(reader: TestClient, ids: [Text]) -> Seen<List<Version>> {
+  Seen.of(ids.map(id => fetched(reader, id).version))
+}
+
+pub fn approvers(reader: TestClient, id: Str) -> List<Text> {
+  fetched(reader, id).history.filter(it => it.happening is :approved).map(it => it.name)
+}
+
+pub fn approval_mails(since: Checkpoint, id: Str) -> Int {
+  since.outgoing_calls("MAIL").count(call => {
+    body = last_as_reply([call]).body
+    body.contains("was approved") and body.contains("/itineraries/{id}")
+  })
+}
+
+test "each that can't be approved is given its reason, and the rest are approved and mailed" {
+  play(() => {
+    (dolma, ann, bo) = (open_site(), joined("Ann"), joined("Bo"))
+    ids = [
+      registered(dolma),
+      registered(ann),
+      registered(ann, plan_by(from: 17)),
+      registered(bo, plan_by([leh])),
+      registered(bo),
+      registered(bo),
+      registered(bo, plan_by(from: 20)),
+    ]
+
+    ticked = versions(dolma, ids + [ids[1]])
+    replan(bo, ids[4], plan_by(from: 11))
+    bo.send(Server.itineraries.cancel(seen_by(bo, ids[5])))
+    (unticked, since) = (registered(ann, plan_by(from: 30)), checkpoint())
+    tally = dolma.send(Server.approvals.approve_each(ticked))
+    expect tally.approved == [ids[1], ids[6]]
+    expect tally.refused.map(it => it.id) == [ids[0], ids[2], ids[3], ids[4], ids[5], ids[1]]
+    expect tally.refused.map(it => it.reason) == [
+      "You can't decide on your own itinerary.",
+      "This itinerary can't be approved, since it shares a night with another that's approved.",
+      "This itinerary can't be approved, since it breaks the policy.",
+      "This itinerary changed while you were reading it. Read it again before you decide.",
+      "This itinerary is gone, since its visitor canceled it.",
+      "This itinerary was approved already.",
+    ]
+
+    wait(1m)
+    for id in ids.filter(it => it != ids[5]) + [unticked] {
+      times = tally.approved.count(it => it == id)
+      expect approvers(dolma, id).size == times and approval_mails(since, id) == times
+    }
+  })
+}
+
+test "a visitor's request to approve several is refused, and approves nothing" {
+  play(() => {
+    (dolma, ann, bo) = (open_site(), joined("Ann"), joined("Bo"))
+    ids = [registered(ann), registered(bo)]
+    approving = Server.approvals.approve_each(versions(dolma, ids))
+    expect bo.send(approving) fails e and e.kind is :forbidden
+    expect ids.all(id => fetched(dolma, id).status is :awaiting)
+  })
+}
+
+test "when two managers approve the same party during an edit, each approval is recorded once" {
+  play(() => {
+    (dolma, admin, ann, bo) = (open_site(), signed_in("admin"), joined("Ann"), joined("Bo"))
+    (anns, bos) = (registered(ann), registered(bo))
+    approving = Server.approvals.approve_each(versions(dolma, [anns, bos]))
+    editing = Server.itineraries.update(bos, Edit.of(plan_by(), plan_by(from: 11)))
+    simulate(only: [], () => {
+      counted = tasks
+        .map_index(3, i => if i < 2 {
+          (if i == 0 { dolma } else { admin }).send(approving).approved
+        } else {
+          _ = bo.send(editing)
+          List<Text>()
+        })
+        .flat_map(it => it)
+
+      expect approvers(ann, anns).size == 1 and counted.count(id => id == anns) == 1
+      expect approvers(bo, bos).size == counted.count(id => id == bos) <= 1
+      expect fetched(bo, bos).status is :awaiting
+    })
   })
 }

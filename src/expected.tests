@@ -75,6 +75,7 @@ type Step =
   | approve(Pick)
   | approve_all
   | approve_as_last_read(Pick)
+  | approve_ticked(List<Pick>, reads_first: Bool)
   | send_back(Pick)
   | check_in(Pick, Ago, by_manager: Bool)
   | check_in_all
@@ -301,6 +302,8 @@ fn take_step(edit model: Model, people: People, step: Step) {
     :approve_as_last_read(pick) => if model.picked(pick) is some(i) {
       approve(edit model, people, i)
     }
+    :approve_ticked(picks, reads_first) =>
+      approve_ticked(edit model, people, picks.filter_map(it => model.picked(it)), reads_first)
     :send_back(pick) => if model.picked(pick) is some(i) { send_back(edit model, people, i) }
     :check_in(pick, ago, by_manager) => if model.picked(pick) is some(i) {
       check_in(edit model, people, i, model.today() - ago, by_manager)
@@ -395,15 +398,39 @@ fn read(edit visit: Visit, people: People) {
   visit.has_changed_since = false
 }
 
+fn Model.may_approve(self, visit: Visit) -> Bool {
+  not visit.has_changed_since
+    and not @is_closed(visit)
+    and (visit.standing is :approved(_) or (@allows(visit.trip) and not @is_double_booked(visit)))
+}
+
 fn approve(edit model: Model, people: People, i: Int) {
   visit = copy model.visits[i]
-  is_approved = visit.standing is :approved(_)
-  may_approve = not visit.has_changed_since
-    and not model.is_closed(visit)
-    and (is_approved or (model.allows(visit.trip) and not model.is_double_booked(visit)))
+  (is_approved, may_approve) = (visit.standing is :approved(_), model.may_approve(visit))
   approving = Server.approvals.approve(visit.last_read)
   expect is_accepted(() => people.manager.send(approving)) == may_approve
   if may_approve and not is_approved { model.visits[i].set(:approved(model.stops)) }
+}
+
+fn approve_ticked(edit model: Model, people: People, ticked: [Int], reads_first: Bool) {
+  if reads_first {
+    for i in ticked { read(edit model.visits[i], people) }
+  }
+
+  approving =
+    Server.approvals.approve_each(Seen.of(ticked.map(i => model.visits[i].last_read.value)))
+  var approved = List<Text>(), refused = List<Text>()
+  for i in ticked {
+    if model.visits[i].standing is not :approved(_) and model.may_approve(model.visits[i]) {
+      model.visits[i].set(:approved(model.stops))
+      approved.push(model.visits[i].id)
+    } else {
+      refused.push(model.visits[i].id)
+    }
+  }
+
+  tally = people.manager.send(approving)
+  expect tally.approved == approved and tally.refused.map(it => it.id) == refused
 }
 
 fn send_back(edit model: Model, people: People, i: Int) {
@@ -593,5 +620,15 @@ test "check-ins, notes and corrections start and end being overdue, with a mail 
   play_history([
     :check_in_all, :next_day, :take_back(0), :next_day, :note(0, false), :note(1, true), :next_day,
     :check_in(1, 1, true), :reroute(1, :from_delhi, 1), :pass_time(9), :cancel(1), :pass_time(9),
+  ])
+}
+
+test "a party is approved in the order that it was ticked, and only as it was read" {
+  play_history([
+    :send_back(1),
+    :reroute(0, :from_delhi, 1),
+    :move(3, 2),
+    :approve_ticked([0, 3], false),
+    :approve_ticked([2, 1, 0, 0], true),
   ])
 }
