@@ -30,7 +30,7 @@ pub data Listing {
 pub Listing is fields.Fields
 
 // `way` is blank unless it awaits approval, since no other row shows it.
-pub data Row { visit: Listing, way: Text, has_unread_correction: Bool }
+pub data Row { visit: Listing, revision: Int, way: Text, has_unread_correction: Bool }
 
 pub Row is fields.Fields
 
@@ -46,7 +46,7 @@ fn row(db: State, found: Found, today: Date) -> Row {
     ""
   }
 
-  Row { visit, way, has_unread_correction: found.itinerary.has_unread_correction() }
+  Row { visit, revision: found.itinerary.revision, way, has_unread_correction: found.itinerary.has_unread_correction() }
 }
 
 // As in "Leh ×3 → Chumathang → Nyoma". The plan has to be complete.

@@ -230,7 +230,7 @@ fn Model.listing(self, visit: Visit) -> Listing {
   }
 }
 
-fn Model.row(self, visit: Visit) -> Row {
+fn Model.row(self, visit: Visit, revision: Int) -> Row {
   var runs = List<(Stop, Int)>()
   for stop in visit.trip.stops(@stops).filter_map(it => it) {
     if runs.last()?.0 == stop { runs[runs.size - 1].1 += 1 } else { runs.push((stop, 1)) }
@@ -240,6 +240,7 @@ fn Model.row(self, visit: Visit) -> Row {
   way: Text = if words.is_empty() { "Direct" } else { words.join(" → ") }
   Row {
     visit: @listing(visit),
+    revision,
     way: if @status(visit) is :awaiting { way } else { "" },
     has_unread_correction: visit.has_warning,
   }
@@ -527,7 +528,7 @@ fn compare(model: Model, people: People) {
     for i, shown_day in shown.days { expect shown_day == model.roster(first_day + i) }
   }
 
-  rows = model.visits.map(visit => model.row(visit)).sorted_by(it => it.visit.id[..])
+  rows = model.visits.map(visit => model.row(visit, fetched(people.manager, visit.id).version.revision)).sorted_by(it => it.visit.id[..])
   expect people.manager.send(Server.approvals.list()) == rows
   expect people.manager.send(Server.approvals.count_waiting())
     == rows.count(it => it.visit.status is :awaiting)

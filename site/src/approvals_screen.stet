@@ -6,6 +6,7 @@ import ../../share/status { Status }
 import ../../src/approvals { Row }
 import ./layout { Shell }
 import ./outlook { StatusBadge }
+import ./ticking { TickBar, TickBox }
 
 table Pile     | label: Str     | if_empty: Str {
   waiting      | "To approve"   | "Nothing is waiting for approval."
@@ -28,7 +29,7 @@ view ApprovalsScreen(edit pile: Pile = :waiting) at "/approvals" in Shell {
   <header>
     <hgroup>
       <h1>"Approvals"</h1>
-      <p>"Open an itinerary to read it and decide."</p>
+      <p>"Open an itinerary to read it and decide, or tick several and approve them together."</p>
     </hgroup>
   </header>
   <tabs.Tabs
@@ -42,7 +43,7 @@ view ApprovalsScreen(edit pile: Pile = :waiting) at "/approvals" in Shell {
       "{tab.label} ({@rows.count(it => pile_of(it.visit.status) == tab)})"
     }
   </tabs.Tabs>
-  <tabs.Panel id="piles" class="card">
+  <tabs.Panel id="piles" class="card stack">
     <Listings key={@pile} pile={@pile} rows={@rows.filter(it => pile_of(it.visit.status) == @pile)}/>
   </tabs.Panel>
 }
@@ -54,12 +55,18 @@ view Listings(pile: Pile, rows: List<Row>) {
     columns_of(pile),
     default_sort: if pile is :past { "-visit.first_night" } else { "visit.first_night" },
   )
+  live ticks = ticking.ticks(rows)
 
-  <data_table.DataTable table={@table} label="Itineraries" empty={pile.if_empty}>
+  <data_table.Toolbar table={@table}/>
+  if pile is :waiting { <TickBar ticks={@ticks} page={@table.page.map(it => it.record)}/> }
+  <data_table.Table table={@table} label="Itineraries" empty={pile.if_empty}>
     view cell(row, field) {
       visit = row.visit
       match field {
-        "visit.visitor" => <a class="row-link" href="/itineraries/{visit.id}">{visit.visitor}</a>
+        "visit.visitor" => {
+          if pile is :waiting { <TickBox ticks={@ticks} row={row}/> }
+          <a class="row-link" href="/itineraries/{visit.id}">{visit.visitor}</a>
+        }
         "visit.status" => {
           <StatusBadge status={visit.status}/>
           if pile is :waiting and row.has_unread_correction {
@@ -72,7 +79,8 @@ view Listings(pile: Pile, rows: List<Row>) {
         else => "{@table.cell_text(row, field)}"
       }
     }
-  </data_table.DataTable>
+  </data_table.Table>
+  <data_table.Footer table={@table}/>
 }
 
 fn columns_of(pile: Pile) -> List<data_table.Column> {

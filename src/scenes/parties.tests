@@ -1,17 +1,208 @@
 // A manager approves several itineraries at once, from the list.
 import test_tabs { BrowserTab, css }
-import server/scenarios { wait }
-import ../../share/examples { chumathang, delhi, hanle, leh, nyoma, plan_by, upshi }
+import server/scenarios { TestClient, checkpoint, wait }
+import ../../share/examples { chumathang, delhi, hanle, leh, march, nyoma, plan_by, upshi }
 import ../../share/mountain { Stop }
+import ../../share/plan { Plan }
 import ../account { joined }
-import ../approvals { approved }
-import ../itineraries { registered, replan }
+import ../approvals { approval_mails, approved, approvers }
+import ../expected
+import ../itineraries { fetched, registered, replan, seen_by }
 import ../main { play }
 import ../setup { open_site, set_mountain }
 
 with scenarios, test_tabs
 
 fn ways(tab: BrowserTab) -> List<Text> { tab.texts(css("td.way")) }
+
+fn box(name: Str, first_night: Int = 10) -> Text {
+  "Tick {name}, first night Mar {first_night}, 2027"
+}
+
+const top_box = "All on this page"
+
+fn report(tab: BrowserTab) -> List<Text> { tab.texts(css(".report :is(strong, p)")) }
+
+// Visitor 1 and those after each register the usual way.
+fn party(size: Int, purpose: fn(Int) -> Text) -> List<Text> {
+  List.filled_by(size, i => registered(joined("Visitor{i + 1}"), Plan {
+    ..plan_by(),
+    purpose: purpose(i + 1),
+  }))
+}
+
+fn waiting(manager: TestClient) -> List<Text> {
+  rows = manager.send(Server.approvals.list())
+  rows.filter(it => it.visit.status is :awaiting).map(it => it.visit.visitor).sorted()
+}
+
+test "the button approves those who are ticked, and each gets an entry and a mail" {
+  play(() => {
+    dolma = open_site()
+    ids = ["Ann", "Bo", "Cy"].map(name => registered(joined(name)))
+    _ = registered(joined("Di"), plan_by([leh, leh]))
+    (tab, since) = (dolma.open_tab("/approvals"), checkpoint())
+    expect ways(tab) == List.filled(3, Text("Leh ×3 → Chumathang → Nyoma"))
+    expect tab.is_disabled("Approve")
+    for name in ["Ann", "Cy"] { tab.click(box(name)) }
+    if each(false, true) { tab.double_click("Approve 2") } else { tab.click("Approve 2") }
+    wait(1m)
+    expect report(tab) == ["2 itineraries were approved."] and waiting(dolma) == ["Bo"]
+    for id in [ids[0], ids[2]] {
+      expect approvers(dolma, id) == ["Dolma"] and approval_mails(since, id) == 1
+    }
+
+    expect since.outgoing_calls("MAIL").size == 2
+    arriving = dolma.send(Server.expected.week(march(15))).days[0].expected
+    expect arriving.map(it => (it.visit.visitor, it.stage))
+      == [("Ann", :arriving), ("Cy", :arriving)]
+
+    tab.click("With visitor (1)")
+    expect tab.texts(css(".row-link")) == ["Di"] and ways(tab).is_empty()
+    expect tab.count(css("table input, .tick-bar")) == 0 and not tab.is_visible("Approve")
+  })
+}
+
+test "the top box ticks just the page that's shown" {
+  play(() => {
+    dolma = open_site()
+    _ = party(30, _ => "Workshop")
+    tab = dolma.open_tab("/approvals")
+    shown = tab.texts(css(".row-link"))
+    expect shown.size == 25
+    tab.click(top_box)
+    tab.click("Approve 25")
+    left = tab.texts(css(".row-link")).sorted()
+    expect left.size == 5 and left == waiting(dolma) and not left.any(name => shown.has(name))
+    expect tab.count(css(":is(table, .tick-bar) input:checked")) == 0 and tab.is_disabled("Approve")
+    expect report(tab) == ["25 itineraries were approved."]
+  })
+}
+
+test "ticks last through paging, and the top box clears just the page that's shown" {
+  play(() => {
+    dolma = open_site()
+    _ = party(27, _ => "Workshop")
+    tab = dolma.open_tab("/approvals")
+    tab.click(top_box)
+    tab.click("Next page")
+    expect not tab.is_checked(top_box)
+    last_page = tab.texts(css(".row-link"))
+    tab.click(top_box)
+    expect tab.is_visible("Approve 27")
+    tab.click("Previous page")
+    expect tab.is_checked(top_box)
+    tab.click(top_box)
+    tab.click("Approve 2")
+    expect waiting(dolma).size == 25 and not waiting(dolma).any(name => last_page.has(name))
+  })
+}
+
+test "ticks last through searching and sorting, and a lost reply approves nobody twice" {
+  play(() => {
+    dolma = open_site()
+    ids = party(15, number => if number <= 12 { "Winter school" } else { "Quasars" })
+    (tab, since) = (dolma.open_tab("/approvals"), checkpoint())
+    tab.type("Search", "Winter")
+    wait(1s)
+    tab.click(top_box)
+    tab.type("Search", "")
+    wait(1s)
+    tab.click("Visitor")
+    expect tab.count(css(".row-link")) == 15 and tab.count(css("td input:checked")) == 12
+    tab.click(box("Visitor7"))
+    tab.set_network(:lost_reply(1))
+    tab.click("Approve 11")
+    wait(1m)
+    expect report(tab) == ["11 itineraries were approved."]
+    expect waiting(dolma) == ["Visitor13", "Visitor14", "Visitor15", "Visitor7"]
+    for i, id in ids {
+      times = if i < 12 and i != 6 { 1 } else { 0 }
+      expect approvers(dolma, id).size == times and approval_mails(since, id) == times
+    }
+  })
+}
+
+test "one that's canceled is named, whether or not the page knew, and the rest are approved" {
+  play(() => {
+    (dolma, cy) = (open_site(), joined("Cy"))
+    (anns, bos, cys) = (registered(joined("Ann")), registered(joined("Bo")), registered(cy))
+    (tab, canceling) = (dolma.open_tab("/approvals"), Server.itineraries.cancel(seen_by(cy, cys)))
+    tab.click(top_box)
+    is_overtaken = each(true, false)
+    if is_overtaken {
+      tab.set_network(:late_request(5s))
+      tab.click("Approve 3")
+      cy.send(canceling)
+    } else {
+      cy.send(canceling)
+      wait(15s)
+      tab.click("Approve 2")
+    }
+
+    wait(20s)
+    reason = if is_overtaken {
+      "is gone, since its visitor canceled it"
+    } else {
+      "was no longer waiting for approval"
+    }
+
+    expect report(tab) == [
+      "2 itineraries were approved, and 1 wasn't.",
+      "Cy, first night Mar 10, 2027: This itinerary {reason}.",
+    ]
+
+    expect approvers(dolma, anns) == ["Dolma"] and approvers(dolma, bos) == ["Dolma"]
+  })
+}
+
+test "one that's edited after it was ticked isn't approved, even if the page has the edit" {
+  play(() => {
+    (dolma, ann) = (open_site(), joined("Ann"))
+    (id, _) = (registered(ann), registered(joined("Bo")))
+    tab = dolma.open_tab("/approvals")
+    for name in ["Ann", "Bo"] { tab.click(box(name)) }
+    replan(ann, id, Plan { ..plan_by(), nights_on_site: 4 })
+    wait(each(0s, 15s))
+    tab.click("Approve 2")
+    expect waiting(dolma) == ["Ann"] and report(tab)[0] == "1 itinerary was approved, and 1 wasn't."
+    expect report(tab)[1].contains("changed while you were reading")
+    tab.click(box("Ann"))
+    tab.click("Approve 1")
+    expect waiting(dolma).is_empty() and report(tab) == ["1 itinerary was approved."]
+  })
+}
+
+test "of two that share a night the earlier is approved, and a manager's own isn't" {
+  play(() => {
+    (dolma, ann) = (open_site(), joined("Ann"))
+    _ = (registered(ann, plan_by(from: 11)), registered(ann), registered(dolma))
+    tab = dolma.open_tab("/approvals")
+    for target in [box("Ann", first_night: 11), box("Ann"), box("Dolma")] { tab.click(target) }
+    tab.click("Approve 3")
+    expect report(tab) == [
+      "1 itinerary was approved, and 2 weren't.",
+      "Dolma, first night Mar 10, 2027: You can't decide on your own itinerary.",
+      "Ann, first night Mar 11, 2027: This itinerary can't be approved, since it shares a night with another that's approved.",
+    ]
+  })
+}
+
+// The picture makes this run in Chromium, which knows what lies on top of a box.
+test "on a phone, a press reaches each box and not the row's link" {
+  play(() => {
+    dolma = open_site()
+    _ = party(3, _ => "Winter school")
+    phone = dolma.open_tab("/approvals")
+    phone.resize(390, 800)
+    phone.click(top_box)
+    phone.click(box("Visitor2"))
+    phone.screenshot("party")
+    expect not phone.overflows_horizontally(css("html"))
+    phone.click("Approve 2")
+    expect waiting(dolma) == ["Visitor2"] and phone.address() == "/approvals"
+  })
+}
 
 test "a row gives each run at one stop once, or says Direct" {
   play(() => {
@@ -41,7 +232,7 @@ test "a closed stop and a new one of the same name are two runs" {
   })
 }
 
-test "a corrected itinerary's row says so" {
+test "a corrected itinerary's row says so, and approving it there ends the warning" {
   play(() => {
     (dolma, ann) = (open_site(), joined("Ann"))
     id = approved(dolma, ann, plan_by(from: 1))
@@ -50,5 +241,9 @@ test "a corrected itinerary's row says so" {
     tab = dolma.open_tab("/approvals")
     expect ways(tab) == ["Delhi → Leh ×3 → Chumathang → Nyoma"]
     expect tab.texts(css("td .badge")) == ["Awaiting approval", "Corrected"]
+    tab.click(box("Ann", first_night: 1))
+    tab.click("Approve 1")
+    own = ann.open_tab("/itineraries/{id}")
+    expect own.texts(css("h1 .badge"))[0] == "Approved" and own.count(css(".notice")) == 0
   })
 }

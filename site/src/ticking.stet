@@ -1,0 +1,99 @@
+// Ticking the itineraries that await approval, and approving those together.
+import calls { Seen }
+import icons { Icon }
+import locale
+import extra/data_table/selection
+import ../../src/approvals { Refusal, Row }
+import ../../src/itineraries { Version }
+
+// The table's own selection won't do, since a search clears it.
+pub helper ticks(rows: List<Row>) {
+  var selected = selection.empty<Row>()
+
+  // Each is as it was when it was ticked, so that the server refuses one that has changed since.
+  pub live all = @selected.picked.values().sorted_by(it => it.visit.first_night)
+  pub live listed: Set<Text> = @selected.among(Set.of(rows.map(it => it.visit.id)))
+
+  pub fn set(chosen: [Row], is_ticked: Bool) {
+    @selected.set(chosen.map(row => (row.visit.id, row)), is_ticked)
+  }
+}
+
+pub view TickBox(ticks: ticks, row: Row) {
+  <label class="tick">
+    <input
+      type="checkbox"
+      aria-label="Tick {title(row)}"
+      checked={ticks.listed.has(row.visit.id)}
+      on.change={ticks.set([row], checked)}
+    />
+  </label>
+}
+
+// A visitor may have several rows.
+fn title(row: Row) -> Text {
+  "{row.visit.visitor}, first night {locale.date(row.visit.first_night)}"
+}
+
+data Report { approved: Int, refusals: List<Text> }
+
+fn Report.summary(self) -> Text {
+  approved = "{@approved.with_noun("itinerary was", "itineraries were")} approved"
+  if @refusals.is_empty() { return "{approved}." }
+  "{approved}, and {@refusals.size.with_noun("wasn't", "weren't")}."
+}
+
+// `page` has the rows that are shown.
+pub view TickBar(ticks: ticks, page: List<Row>) {
+  var report: Report? = none
+  live ticked_here = page.count(row => ticks.listed.has(row.visit.id))
+
+  fn approve() {
+    (ticked, listed) = (copy ticks.all, copy ticks.listed)
+    versions = ticked
+      .filter(it => listed.has(it.visit.id))
+      .map(it => Version { id: it.visit.id, revision: it.revision })
+    @report = none
+    tally = await Server.approvals.approve_each(Seen.of(versions))
+    ticks.set(ticked, false)
+    approved = Set.of(tally.approved)
+    @report = Report {
+      approved: approved.size,
+      refusals: ticked.filter(it => not approved.has(it.visit.id)).map(it => why_not(it, tally.refused)),
+    }
+  }
+
+  <div class="row tick-bar">
+    <label>
+      <input
+        type="checkbox"
+        disabled={page.is_empty()}
+        checked={0 < @ticked_here == page.size}
+        indeterminate={0 < @ticked_here < page.size}
+        on.change={ticks.set(page, checked)}
+      />
+      "All on this page"
+    </label>
+    <button class="primary" disabled={ticks.listed.is_empty()} on.click={await approve()}>
+      <Icon name={icons.check}/>
+      if ticks.listed.is_empty() { "Approve" } else { "Approve {ticks.listed.size}" }
+    </button>
+  </div>
+  <div class="report" role="status">
+    if @report is some(report) {
+      <div class="alert {if report.refusals.is_empty() { "success" } else { "warning" }}">
+        <div>
+          <strong>{report.summary()}</strong>
+          for i, refusal in report.refusals key i { <p>{refusal}</p> }
+        </div>
+      </div>
+    }
+  </div>
+}
+
+// The server says nothing of one that had left the list, since that wasn't sent.
+fn why_not(row: Row, refused: [Refusal]) -> Text {
+  reason = refused.first_where(it => it.id == row.visit.id)?.reason
+    else "This itinerary was no longer waiting for approval."
+  "{title(row)}: {reason}"
+}
