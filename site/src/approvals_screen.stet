@@ -55,7 +55,7 @@ view Listings(pile: Pile, rows: List<Row>) {
     columns_of(pile),
     default_sort: if pile is :past { "-visit.first_night" } else { "visit.first_night" },
   )
-  live ticks = ticking.ticks(rows)
+  live ticks = ticking.ticks(if pile is :waiting { rows } else { [] })
 
   <data_table.Toolbar table={@table}/>
   if pile is :waiting { <TickBar ticks={@ticks} page={@table.page.map(it => it.record)}/> }
@@ -72,6 +72,7 @@ view Listings(pile: Pile, rows: List<Row>) {
           if pile is :waiting and row.has_unread_correction {
             " " <span class="badge warning">"Corrected"</span>
           }
+          if pile is :waiting and ticking.has_changed(row) { " " <span class="badge warning">"Changed"</span> }
         }
         "visit.first_night" => "{locale.date(visit.first_night)}"
         "visit.arrival" => "{locale.date(visit.arrival)}"

@@ -6,16 +6,32 @@ import extra/data_table/selection
 import ../../src/approvals { Refusal, Row }
 import ../../src/itineraries { Version }
 
+// The list follows edits as they come, so a row may be newer than the one that was read. By id, this
+// has each row's revision when it was first listed, or when its own box was last ticked. A view's var
+// wouldn't last through Back.
+var revisions_read = Map<Text, Int>()
+
+fn revision_read(row: Row) -> Int { @revisions_read.get(row.visit.id) else row.revision }
+
+pub fn has_changed(row: Row) -> Bool { revision_read(row) != row.revision }
+
 // The table's own selection won't do, since a search clears it.
 pub helper ticks(rows: List<Row>) {
   var selected = selection.empty<Row>()
 
-  // Each is as it was when it was ticked, so that the server refuses one that has changed since.
+  // Each has the revision that was read, so that the server refuses one that has changed since.
   pub live all = @selected.picked.values().sorted_by(it => it.visit.first_night)
   pub live listed: Set<Text> = @selected.among(Set.of(rows.map(it => it.visit.id)))
+  pub live changed = rows.filter(row => has_changed(row))
+
+  task remember {
+    restart on rows
+
+    for row in rows { @revisions_read[row.visit.id] = revision_read(row) }
+  }
 
   pub fn set(chosen: [Row], is_ticked: Bool) {
-    @selected.set(chosen.map(row => (row.visit.id, row)), is_ticked)
+    @selected.set(chosen.map(row => (row.visit.id, Row { ..row, revision: revision_read(row) })), is_ticked)
   }
 }
 
@@ -25,7 +41,10 @@ pub view TickBox(ticks: ticks, row: Row) {
       type="checkbox"
       aria-label="Tick {title(row)}"
       checked={ticks.listed.has(row.visit.id)}
-      on.change={ticks.set([row], checked)}
+      on.change={
+        if checked { @revisions_read[row.visit.id] = row.revision }
+        ticks.set([row], checked)
+      }
     />
   </label>
 }
@@ -57,6 +76,7 @@ pub view TickBar(ticks: ticks, page: List<Row>) {
     tally = await Server.approvals.approve_each(Seen.of(versions))
     ticks.set(ticked, false)
     approved = Set.of(tally.approved)
+    @revisions_read.retain((id, _) => not approved.has(id))
     @report = Report {
       approved: approved.size,
       refusals: ticked.filter(it => not approved.has(it.visit.id)).map(it => why_not(it, tally.refused)),
@@ -79,6 +99,11 @@ pub view TickBar(ticks: ticks, page: List<Row>) {
       if ticks.listed.is_empty() { "Approve" } else { "Approve {ticks.listed.size}" }
     </button>
   </div>
+  if not ticks.changed.is_empty() {
+    <p class="alert warning changed">
+      "Changed since you first saw this list: {locale.list(ticks.changed.map(it => it.visit.visitor))}. To approve a row that has changed, read it again and tick its own box anew."
+    </p>
+  }
   <div class="report" role="status">
     if @report is some(report) {
       <div class="alert {if report.refusals.is_empty() { "success" } else { "warning" }}">

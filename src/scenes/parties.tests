@@ -4,7 +4,7 @@ import server/scenarios { TestClient, checkpoint, wait }
 import ../../share/examples { chumathang, delhi, hanle, leh, march, nyoma, plan_by, upshi }
 import ../../share/mountain { Stop }
 import ../../share/plan { Plan }
-import ../account { joined }
+import ../account { joined, signed_in }
 import ../approvals { approval_mails, approved, approvers }
 import ../expected
 import ../itineraries { fetched, registered, replan, seen_by }
@@ -170,6 +170,100 @@ test "one that's edited after it was ticked isn't approved, even if the page has
     tab.click(box("Ann"))
     tab.click("Approve 1")
     expect waiting(dolma).is_empty() and report(tab) == ["1 itinerary was approved."]
+  })
+}
+
+test "the top box doesn't take in an edit that came while the list was being read" {
+  play(() => {
+    (dolma, ann) = (open_site(), joined("Ann"))
+    (id, _) = (registered(ann), registered(joined("Bo")))
+    tab = dolma.open_tab("/approvals")
+    if each(false, true) { tab.click(box("Ann")) }
+
+    // It may leave the list and come back.
+    if each(false, true) {
+      replan(ann, id, plan_by([leh]))
+      wait(15s)
+    }
+
+    replan(ann, id, plan_by(from: 11))
+    wait(15s)
+    expect tab.texts(css("td .badge")) == ["Awaiting approval", "Awaiting approval", "Changed"]
+    expect tab.has_text(css(".changed"), "Changed since you first saw this list: Ann.")
+    tab.click(top_box)
+    tab.click("Approve 2")
+    expect waiting(dolma) == ["Ann"] and report(tab)[1].contains("changed while you were reading")
+
+    tab.click(box("Ann", first_night: 11))
+    expect not tab.is_visible("Changed") and tab.count(css(".changed")) == 0
+    tab.click("Approve 1")
+    expect waiting(dolma).is_empty()
+  })
+}
+
+test "an edit that arrives after Back isn't approved unread from the list" {
+  play(() => {
+    (dolma, ann) = (open_site(), joined("Ann"))
+    id = registered(ann)
+    tab = dolma.open_tab("/approvals")
+    tab.click("Ann")
+    replan(ann, id, plan_by(from: 11))
+    tab.set_network(:offline)
+    tab.back()
+    expect tab.is_visible(box("Ann"))
+    tab.set_network(:ok)
+    wait(20s)
+    tab.click(top_box)
+    tab.click("Approve 1")
+    expect waiting(dolma) == ["Ann"]
+  })
+}
+
+test "one that the button approved is a new row when an edit brings it back" {
+  play(() => {
+    (dolma, ann) = (open_site(), joined("Ann"))
+    id = registered(ann)
+    tab = dolma.open_tab("/approvals")
+    for from in [11, 12] {
+      tab.click(top_box)
+      tab.click("Approve 1")
+      expect waiting(dolma).is_empty()
+      replan(ann, id, plan_by(from: from))
+      wait(15s)
+    }
+  })
+}
+
+test "one that another manager decides on meanwhile isn't approved over them, or twice" {
+  play(() => {
+    (dolma, admin) = (open_site(), signed_in("admin"))
+    ids = party(3, _ => "Workshop")
+    tab = dolma.open_tab("/approvals")
+    tab.click(top_box)
+    admin.send(Server.approvals.approve(seen_by(admin, ids[0])))
+    admin.send(Server.approvals.send_back(seen_by(admin, ids[1]), "Nyoma is full."))
+    tab.click("Approve 3")
+    expect report(tab)[0] == "1 itinerary was approved, and 2 weren't."
+    expect ids.map(id => approvers(dolma, id).size) == [1, 0, 1]
+  })
+}
+
+test "pressing again after a reply that never came approves nobody twice" {
+  play(() => {
+    dolma = open_site()
+    ids = party(2, _ => "Workshop")
+    (tab, since) = (dolma.open_tab("/approvals"), checkpoint())
+    tab.click(top_box)
+    tab.set_network(:lost_reply(100), optional: true)
+    tab.click("Approve 2")
+    tab.set_network(:offline, optional: true)
+    wait(2m)
+    tab.click("Approve 2")
+    tab.set_network(:ok)
+    wait(1m)
+    for id in ids {
+      expect approvers(dolma, id) == ["Dolma"] and approval_mails(since, id) == 1
+    }
   })
 }
 
