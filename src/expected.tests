@@ -218,6 +218,15 @@ fn Model.unanswered_day(self, visit: Visit) -> Int? {
   none
 }
 
+fn Model.latest_due_day(self, visit: Visit) -> Int? {
+  first = try @unanswered_day(visit)
+  for day in reverse first..=visit.trip.arrival_day() {
+    if @is_past_ten_on(day + 1) { return day }
+  }
+
+  none
+}
+
 fn Model.listing(self, visit: Visit) -> Listing {
   Listing {
     id: visit.id,
@@ -528,7 +537,9 @@ fn compare(model: Model, people: People) {
     for i, shown_day in shown.days { expect shown_day == model.roster(first_day + i) }
   }
 
-  rows = model.visits.map(visit => model.row(visit, fetched(people.manager, visit.id).version.revision)).sorted_by(it => it.visit.id[..])
+  rows = model.visits
+    .map(visit => model.row(visit, fetched(people.manager, visit.id).version.revision))
+    .sorted_by(it => it.visit.id[..])
   expect people.manager.send(Server.approvals.list()) == rows
   expect people.manager.send(Server.approvals.count_waiting())
     == rows.count(it => it.visit.status is :awaiting)
@@ -555,6 +566,8 @@ fn compare_overdue(model: Model, people: People, since: Checkpoint) {
   expect listed.map(it => (it.id, it.unanswered, it.last_check_in?.date)) == expected
   expect people.manager.send(Server.overdue.count()) == expected.size
   for visit in model.visits {
+    expect fetched(people.manager, visit.id).latest_due_night
+      == model.latest_due_day(visit).map(day => date(day))
     expect overdue_mails(since, "dolma", visit.id) == visit.mails
     expect overdue_mails(since, visit.visitor.name, visit.id) == visit.mails
   }

@@ -33,6 +33,7 @@ pub data ShownItinerary {
   plan: Plan,
   status: Status,
   is_overdue: Bool,
+  latest_due_night: Date?,  // None unless they're overdue.
   has_unread_correction: Bool,
   mountain: Mountain,
   history: List<HistoryEntry>,
@@ -58,6 +59,7 @@ fn shown(db: State, user: User, found: Found, now: Moment) -> ShownItinerary {
     plan: saved.plan,
     status: saved.status(mountain, today),
     is_overdue: saved.is_overdue(db.due_nights(now)),
+    latest_due_night: saved.latest_due_night(db.due_nights(now)),
     has_unread_correction: saved.has_unread_correction(),
     mountain,
     history: saved.history.map(event => HistoryEntry {

@@ -2,7 +2,7 @@
 import time { Date }
 import ../share/check_in { CheckIn, first_open_night }
 import ../share/mountain { Mountain }
-import ../share/plan { Plan }
+import ../share/plan { Plan, days_after }
 import ../share/status { Happening, Status }
 import ./correction { CorrectedNight }
 
@@ -172,6 +172,21 @@ spec fn Itinerary.is_unanswered(self, date: Date, due: DueNights) -> Bool {
 }
 
 pub fn Itinerary.is_overdue(self, due: DueNights?) -> Bool { @overdue_night(due) is not none }
+
+// Returns the last unanswered night of someone who is overdue, and none for anyone else.
+pub fn Itinerary.latest_due_night(self, due: DueNights?) -> Date? {
+  claim (result is not none) == @is_overdue(due)
+  claim if result is some(last) and due is some(nights) {
+    @is_unanswered(last, nights) and every date: Date {
+      if @is_unanswered(date, nights) { date <= last }
+    }
+  }
+
+  claim never panics
+
+  if not @is_overdue(due) { return none }
+  min(days_after((try due).until, -1), @plan.arrival())
+}
 
 // Every change but a report goes through here.
 pub fn Itinerary.record(edit self, take decision: Decision, take event: Event) {

@@ -6,6 +6,7 @@ import widgets/dialog
 import ../../share/check_in { CheckIn, place_to_confirm }
 import ../../src/check_ins { ShownCheckIn, ShownNight }
 import ../../src/itineraries { ShownItinerary }
+import ./nights
 import ./outlook { CheckedIn }
 import ./wording
 
@@ -15,10 +16,35 @@ pub view Tonight(itinerary: ShownItinerary, today: Date) {
     <p class="check-in">
       <CheckedIn>"Checked in at {made.place_name} for {wording.day(today)}"</CheckedIn>
     </p>
-  } else if open_place(itinerary, today, today) is some(place) {
-    <p class="check-in tonight">
-      <CheckInButton key={today} itinerary={itinerary} date={today} class="primary">
-        <Icon name={icons.map_pin_check}/>"Check in at {place} for {wording.day(today)}"
+  } else {
+    <NamedCheckIn itinerary={itinerary} date={today} today={today} is_primary={not itinerary.is_overdue}/>
+  }
+}
+
+// For the card and the top of the itinerary of someone who is overdue. They may not have reached
+// tonight's stop.
+pub view DueNight(itinerary: ShownItinerary, today: Date) {
+  date = itinerary.latest_due_night else return
+  night = nights.of(itinerary.plan, itinerary.mountain).first_where(it => it.date == date)
+    else panic("a night that's due is on the way, or is the arrival night")
+
+  <div class="alert danger due-night">
+    <div class="stack">
+      <div>
+        <strong>"The latest night that's due"</strong>
+        <p>"{wording.day(date)} · {night.place}"</p>
+      </div>
+      <NamedCheckIn itinerary={itinerary} date={date} today={today} is_primary/>
+    </div>
+  </div>
+}
+
+// This is drawn only if the night takes a check-in.
+view NamedCheckIn(itinerary: ShownItinerary, date: Date, today: Date, is_primary: Bool) {
+  if open_place(itinerary, date, today) is some(place) {
+    <p class="check-in named">
+      <CheckInButton key={date} itinerary={itinerary} date={date} class={if is_primary { "primary" }}>
+        <Icon name={icons.map_pin_check}/>"Check in at {place} for {wording.day(date)}"
       </CheckInButton>
     </p>
   }

@@ -4,7 +4,7 @@ import time { Date }
 import ../../src/account
 import ../../src/itineraries { ShownItinerary }
 import ../../src/setup
-import ./checking_in { Tonight }
+import ./checking_in { DueNight, Tonight }
 import ./layout { Shell }
 import ./nights
 import ./outlook { OverdueBadge, StatusBadge }
@@ -64,6 +64,7 @@ view ItineraryCard(itinerary: ShownItinerary, today: Date) {
         <StatusBadge status={itinerary.status}/>
         <OverdueBadge is_overdue={itinerary.is_overdue}/>
       </div>
+      <DueNight itinerary={itinerary} today={today}/>
       <Tonight itinerary={itinerary} today={today}/>
     </div>
     <Profile nights={nights.of(@plan, itinerary.mountain)}/>

@@ -6,7 +6,7 @@ import time { Date }
 import widgets/dialog
 import ../../src/itineraries { HistoryEntry, Rival, ShownItinerary }
 import ../../src/setup
-import ./checking_in { NightCheckIn }
+import ./checking_in { DueNight, NightCheckIn }
 import ./decision { AsLastRead, DecisionButtons }
 import ./layout { Shell }
 import ./nights
@@ -31,6 +31,7 @@ view Details(itinerary: ShownItinerary, email: Str, rivals: List<Rival>, today: 
   live plan = itinerary.plan
   live route = nights.of(@plan, itinerary.mountain)
 
+  <DueNight itinerary={itinerary} today={today}/>
   <header>
     <hgroup>
       <h1>

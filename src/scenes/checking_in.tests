@@ -18,7 +18,8 @@ test "tonight's check-in takes one press, and the night's row and the day's list
     _ = registered(ann, plan_by(from: 20))
     wait_until(4, 20)
     phone = ann.open_tab("/")
-    expect phone.texts(css("main button")) == ["Check in at Chumathang for Thu, Mar 4"]
+    expect phone.texts(css("main button"))
+      == ["Check in at Leh for Wed, Mar 3", "Check in at Chumathang for Thu, Mar 4"]
     phone.set_network(each(:ok, :lost_reply(1)))
     phone.click("Check in at Chumathang for Thu, Mar 4")
     wait(10s)

@@ -1,11 +1,11 @@
 // A manager sees who is overdue and writes a note, through the page.
 import test_tabs { css }
-import server/scenarios { wait }
-import ../../share/examples { plan_by }
+import server/scenarios { TestClient, wait }
+import ../../share/examples { leh, plan_by }
 import ../account { joined }
 import ../approvals { approved }
-import ../check_ins { checks_in, wait_until }
-import ../itineraries { fetched, seen_by }
+import ../check_ins { checks_in, days_checked_in, wait_until }
+import ../itineraries { fetched, registered, seen_by }
 import ../main { play }
 import ../setup { open_site }
 
@@ -49,6 +49,73 @@ test "an itinerary says Overdue beside its status, even once the visit is over" 
     }
 
     expect office.is_visible("Write a note on Ann") and not phone.is_visible("Write a note on Ann")
+  })
+}
+
+// Ann checks in on March 1 and 2, and then goes silent.
+fn gone_silent() -> (TestClient, Text) {
+  (dolma, ann) = (open_site(), joined("Ann"))
+  id = approved(dolma, ann, plan_by(from: 1))
+  for day in [1, 2] {
+    wait_until(day, 20)
+    checks_in(ann, id, day)
+  }
+
+  (ann, id)
+}
+
+test "the card and the itinerary offer the latest night that's due, and one press settles it" {
+  play(() => {
+    (ann, id) = gone_silent()
+    (day, hour, due_day, due, place) = each(
+      (5, 9, 3, "Wed, Mar 3", "Leh"),
+      (5, 11, 4, "Thu, Mar 4", "Chumathang"),
+      (12, 11, 6, "Sat, Mar 6", "Hanle Observatory"),
+    )
+    wait_until(day, hour)
+    is_on_card = each(true, false)
+    phone = ann.open_tab(if is_on_card { "/itineraries" } else { "/itineraries/{id}" })
+    button = "Check in at {place} for {due}"
+    expect phone.texts(css(".due-night p")) == ["{due} · {place}", button]
+    expect phone.is_visible("Check in at Nyoma for Fri, Mar 5") == (is_on_card and day == 5)
+
+    phone.click(button)
+    expect days_checked_in(ann, id) == [1, 2, due_day] and not fetched(ann, id).is_overdue
+    expect phone.count(css(".due-night")) == 0
+  })
+}
+
+test "a missing night that's due is named, and has no button" {
+  play(() => {
+    (_, ann) = (open_site(), joined("Ann"))
+    id = registered(ann, plan_by([leh, none, leh], from: 1))
+    checks_in(ann, id, 1)
+    wait_until(3, 11)
+    phone = ann.open_tab(each("/itineraries", "/itineraries/{id}"))
+    expect phone.texts(css(".due-night p")) == ["Tue, Mar 2 · No stop chosen"]
+  })
+}
+
+// The pictures make this run in Chromium, which knows where things are.
+test "on a small phone, the due night's button needs no scrolling, and tonight's doesn't take its place" {
+  play(() => {
+    (ann, id) = gone_silent()
+    wait_until(5, 11)
+    (phone, button) = (ann.open_tab("/itineraries/{id}"), "Check in at Chumathang for Thu, Mar 4")
+    phone.resize(320, 568)
+    phone.screenshot("due_night")
+    on_top = phone.bounding_box(button)
+    expect 0.0 < on_top.y and on_top.y + on_top.height < phone.bounding_box(css("nav")).y
+
+    phone.click("My itineraries")
+    phone.screenshot("due_night_card")
+    pressed = phone.bounding_box(button)
+    phone.click(button)
+    expect days_checked_in(ann, id) == [1, 2, 4] and phone.address() == "/itineraries"
+
+    // Otherwise a second tap would check in at a stop that she hasn't reached.
+    tonight = phone.bounding_box("Check in at Nyoma for Fri, Mar 5")
+    expect tonight.y + tonight.height < pressed.y
   })
 }
 
