@@ -164,3 +164,22 @@ test "a note that's being written stays with its visitor when the row above goes
     expect fetched(bo, bos).history.last()?.note == "Phoned, fine"
   })
 }
+
+// The picture makes this run in Chromium, which knows where things are.
+test "the note's form is laid out the same from the overdue list as from the itinerary" {
+  play(() => {
+    (dolma, ann) = (open_site(), joined("Ann"))
+    id = approved(dolma, ann, plan_by(from: 1))
+    wait_until(2, 12)
+    office = dolma.open_tab("/")
+    office.resize(each(1280, 390), 800)
+    layouts = ["/itineraries/{id}", "/expected"].map(address => {
+      office.visit(address)
+      office.click("Write a note on Ann")
+      office.screenshot("note")
+      office.bounding_boxes(css("dialog form, dialog form *"))
+    })
+
+    expect layouts[0] == layouts[1]
+  })
+}
