@@ -12,7 +12,7 @@ import ./itineraries { Version }
 import ./itinerary { Event }
 import ./notices
 import ./roles { Role }
-import ./state { State, change_between, has_no_rival, row_for }
+import ./state { ItineraryRow, State, change_between, has_no_rival, row_for }
 
 pub type Note = Text
   where not it.is_blank() and it.char_count() <= 500, "Say what to change, in up to 500 characters."
@@ -35,6 +35,17 @@ pub data Row { visit: Listing, revision: Int, way: Text, has_unread_correction: 
 pub Row is fields.Fields
 
 export query list(user: User, db: State, now: Now) -> List<Row> {
+  // A tick names a revision, so the dates that are read beside it have to be that revision's.
+  claim if succeeds {
+    every it in result {
+      saved(db, user, it.visit.id) is some(itinerary)
+        and it.revision == itinerary.revision
+        and it.visit.first_night == itinerary.plan.first_night
+        and it.visit.arrival == itinerary.plan.arrival()
+        and it.visit.departure == itinerary.plan.departure()
+    }
+  }
+
   access.all_itineraries(db, user).map(found => row(db, found, db.today(now)))
 }
 
@@ -46,7 +57,12 @@ fn row(db: State, found: Found, today: Date) -> Row {
     ""
   }
 
-  Row { visit, revision: found.itinerary.revision, way, has_unread_correction: found.itinerary.has_unread_correction() }
+  Row {
+    visit,
+    revision: found.itinerary.revision,
+    way,
+    has_unread_correction: found.itinerary.has_unread_correction(),
+  }
 }
 
 // As in "Leh ×3 → Chumathang → Nyoma". The plan has to be complete.
@@ -129,9 +145,25 @@ export mutation approve_each(
   edit tx: Tx,
   ticked: Seen<List<Version>>,
 ) -> Tally {
+  claim succeeds == (user.role >= Role.manager.rank())
+  claim if succeeds {
+    is_true_tally(result, ticked.value, old db, db, user, old tx.now)
+  }
+
+  claim if succeeds { leaves_none_out(ticked.value, old db, db, user, old tx.now) }
+  claim if succeeds {
+    every id in result.approved { has_no_rival(db, id) }
+  }
+
   access.check_manager(user)
   var tally = Tally {}
-  for version in ticked.value {
+  for done, version in ticked.value {
+    invariant is_true_tally(tally, ticked.value[..done], old db, db, user, old tx.now)
+    invariant leaves_none_out(ticked.value[..done], old db, db, user, old tx.now)
+    invariant identical(db, State { ..old db, itineraries: db.itineraries })
+    invariant tx.now == old tx.now and tx.user_id == old tx.user_id and tx.role == old tx.role
+    invariant every id in tally.approved { has_no_rival(db, id) }
+
     approve_anew(user, edit db, edit tx, version) catch calls.CallError(refusal) {
       tally.refused.push(Refusal { id: version.id, reason: refusal.message })
       continue
@@ -144,6 +176,26 @@ export mutation approve_each(
 }
 
 fn approve_anew(user: User, edit db: State, edit tx: Tx, version: Version) {
+  spec id = version.id
+  claim succeeds
+    == (may_decide(old db, user, version, old tx.now)
+      and can_be_approved(old db, user, id)
+      and saved(old db, user, id)?.is_approved() == false)
+  claim if fails { fails calls.CallError and identical(db, old db) }
+  claim if succeeds {
+    gains_an_approval(
+      old db,
+      (old db).itineraries.row(id),
+      db.itineraries.row(id),
+      user,
+      old tx.now,
+    ) and has_no_rival(db, id)
+  }
+
+  claim db.itineraries.differs_only_at(old db.itineraries, id)
+  claim identical(db, State { ..old db, itineraries: db.itineraries })
+  claim tx.now == old tx.now and tx.user_id == old tx.user_id and tx.role == old tx.role
+
   found = access.itinerary(db, user, version.id, :see, tx.now) catch _ {
     fail calls.not_found("This itinerary is gone, since its visitor canceled it.")
   }
@@ -208,6 +260,64 @@ spec fn can_be_approved(db: State, user: User, id: Str) -> Bool {
   db.mountain is some(mountain)
     and itinerary.plan.verdict(mountain) is :passes
     and every other_id: Text { not access.is_in_the_way(db, user, other_id, id) }
+}
+
+// Each that's ticked is counted once. Those that are said to be approved were ticked at their saved
+// revision and have gained one approval, and no other itinerary has changed.
+spec fn is_true_tally(
+  tally: Tally,
+  ticked: [Version],
+  was: State,
+  db: State,
+  user: User,
+  now: Moment,
+) -> Bool {
+  tally.approved.size + tally.refused.size == ticked.size
+    and (every it in ticked {
+      tally.approved.has(it.id) or any refusal in tally.refused { refusal.id == it.id }
+    })
+    and every id: Text {
+      if tally.approved.has(id) {
+        (any it in ticked {
+          it.id == id and it.revision == saved(was, user, id)?.revision
+        }) and gains_an_approval(was, was.itineraries.row(id), db.itineraries.row(id), user, now)
+      } else {
+        identical(db.itineraries.row(id), was.itineraries.row(id))
+      }
+    }
+}
+
+// None that was ticked at its saved revision is left that could still be approved.
+spec fn leaves_none_out(ticked: [Version], was: State, db: State, user: User, now: Moment) -> Bool {
+  every it in ticked {
+    if may_decide(was, user, it, now) and can_be_approved(db, user, it.id) {
+      saved(db, user, it.id)?.is_approved() == true
+    }
+  }
+}
+
+// It could be approved and wasn't. Now it is, with one more entry in its history.
+spec fn gains_an_approval(
+  db: State,
+  before: ItineraryRow?,
+  after: ItineraryRow?,
+  user: User,
+  now: Moment,
+) -> Bool {
+  (some(old_row), some(new_row), some(mountain)) = (before, after, db.mountain) else return false
+  (some(was), some(left)) =
+    (access.open(user, old_row), access.open(user, new_row)) else return false
+  new_row.owner == old_row.owner
+    and old_row.owner != user.id
+    and was.decision is :undecided | :sent_back
+    and not was.is_over(db.today(now))
+    and was.plan.verdict(mountain) is :passes
+    and left.decision == :approved(mountain)
+    and left.plan == was.plan
+    and left.check_ins == was.check_ins
+    and left.noted_on == was.noted_on
+    and left.revision > was.revision
+    and left.history == was.history + [Event { happening: :approved, user_id: user.id, at: now }]
 }
 
 // The brief's own case, from end to end: a manager opens an itinerary, its visitor edits it, and

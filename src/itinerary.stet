@@ -163,6 +163,13 @@ pub fn Itinerary.overdue_night(self, due: DueNights?) -> Date? {
   if night < until and night <= @plan.arrival() { night } else { none }
 }
 
+// The harm: someone checks in for the night that they're offered, and is still overdue.
+pub proof fn the_latest_due_night_settles_it(was: Itinerary, left: Itinerary, due: DueNights?) {
+  require left.plan == was.plan
+  require any it in left.check_ins { it.date == was.latest_due_night(due) }
+  claim not left.is_overdue(due)
+}
+
 // It's a night on the way or the arrival night, it's due, and neither it nor a later one is checked
 // in.
 spec fn Itinerary.is_unanswered(self, date: Date, due: DueNights) -> Bool {

@@ -97,6 +97,23 @@ pub fn approving_keeps_the_secret(
   proof_only(identical(first, second))
 }
 
+pub fn approving_several_keeps_the_secret(
+  edit db: State,
+  edit tx: Tx,
+  user: User,
+  secret: Secret,
+  ticked: Seen<List<Version>>,
+) -> ProofOnly<Bool> fails nothing {
+  claim result
+
+  var other = with_secret(db, user, secret) else return proof_only(true)
+  first = outcome(() => approvals.approve_each(user, edit db, edit tx, ticked))
+
+  // allow(lost-edit): only the reply matters.
+  second = outcome(() => approvals.approve_each(user, edit other, edit tx, ticked))
+  proof_only(identical(first, second))
+}
+
 pub fn sending_back_keeps_the_secret(
   edit db: State,
   edit tx: Tx,

@@ -44,7 +44,11 @@ view ApprovalsScreen(edit pile: Pile = :waiting) at "/approvals" in Shell {
     }
   </tabs.Tabs>
   <tabs.Panel id="piles" class="card stack">
-    <Listings key={@pile} pile={@pile} rows={@rows.filter(it => pile_of(it.visit.status) == @pile)}/>
+    <Listings
+      key={@pile}
+      pile={@pile}
+      rows={@rows.filter(it => pile_of(it.visit.status) == @pile)}
+    />
   </tabs.Panel>
 }
 
@@ -58,7 +62,9 @@ view Listings(pile: Pile, rows: List<Row>) {
   live ticks = ticking.ticks(if pile is :waiting { rows } else { [] })
 
   <data_table.Toolbar table={@table}/>
-  if pile is :waiting { <TickBar ticks={@ticks} page={@table.page.map(it => it.record)}/> }
+  if pile is :waiting {
+    <TickBar ticks={@ticks} page={@table.page.map(it => it.record)}/>
+  }
   <data_table.Table table={@table} label="Itineraries" empty={pile.if_empty}>
     view cell(row, field) {
       visit = row.visit
@@ -72,7 +78,9 @@ view Listings(pile: Pile, rows: List<Row>) {
           if pile is :waiting and row.has_unread_correction {
             " " <span class="badge warning">"Corrected"</span>
           }
-          if pile is :waiting and ticking.has_changed(row) { " " <span class="badge warning">"Changed"</span> }
+          if pile is :waiting and ticking.has_changed(row) {
+            " " <span class="badge warning">"Changed"</span>
+          }
         }
         "visit.first_night" => "{locale.date(visit.first_night)}"
         "visit.arrival" => "{locale.date(visit.arrival)}"

@@ -17,7 +17,12 @@ pub view Tonight(itinerary: ShownItinerary, today: Date) {
       <CheckedIn>"Checked in at {made.place_name} for {wording.day(today)}"</CheckedIn>
     </p>
   } else {
-    <NamedCheckIn itinerary={itinerary} date={today} today={today} is_primary={not itinerary.is_overdue}/>
+    <NamedCheckIn
+      itinerary={itinerary}
+      date={today}
+      today={today}
+      is_primary={not itinerary.is_overdue}
+    />
   }
 }
 
@@ -43,7 +48,12 @@ pub view DueNight(itinerary: ShownItinerary, today: Date) {
 view NamedCheckIn(itinerary: ShownItinerary, date: Date, today: Date, is_primary: Bool) {
   if open_place(itinerary, date, today) is some(place) {
     <p class="check-in named">
-      <CheckInButton key={date} itinerary={itinerary} date={date} class={if is_primary { "primary" }}>
+      <CheckInButton
+        key={date}
+        itinerary={itinerary}
+        date={date}
+        class={if is_primary { "primary" }}
+      >
         <Icon name={icons.map_pin_check}/>"Check in at {place} for {wording.day(date)}"
       </CheckInButton>
     </p>

@@ -6,9 +6,9 @@ import extra/data_table/selection
 import ../../src/approvals { Refusal, Row }
 import ../../src/itineraries { Version }
 
-// The list follows edits as they come, so a row may be newer than the one that was read. By id, this
-// has each row's revision when it was first listed, or when its own box was last ticked. A view's var
-// wouldn't last through Back.
+// The list follows edits as they come, so a row may be newer than the one that was read. By id,
+// this has each row's revision when it was first listed, or when its own box was last ticked. A
+// view's var wouldn't last through Back.
 var revisions_read = Map<Text, Int>()
 
 fn revision_read(row: Row) -> Int { @revisions_read.get(row.visit.id) else row.revision }
@@ -31,7 +31,10 @@ pub helper ticks(rows: List<Row>) {
   }
 
   pub fn set(chosen: [Row], is_ticked: Bool) {
-    @selected.set(chosen.map(row => (row.visit.id, Row { ..row, revision: revision_read(row) })), is_ticked)
+    @selected.set(
+      chosen.map(row => (row.visit.id, Row { ..row, revision: revision_read(row) })),
+      is_ticked,
+    )
   }
 }
 
@@ -73,13 +76,17 @@ pub view TickBar(ticks: ticks, page: List<Row>) {
       .filter(it => listed.has(it.visit.id))
       .map(it => Version { id: it.visit.id, revision: it.revision })
     @report = none
+
+    // allow(unchecked-edit): these are the revisions that were read, which no refresh changes.
     tally = await Server.approvals.approve_each(Seen.of(versions))
     ticks.set(ticked, false)
     approved = Set.of(tally.approved)
     @revisions_read.retain((id, _) => not approved.has(id))
     @report = Report {
       approved: approved.size,
-      refusals: ticked.filter(it => not approved.has(it.visit.id)).map(it => why_not(it, tally.refused)),
+      refusals: ticked
+        .filter(it => not approved.has(it.visit.id))
+        .map(it => why_not(it, tally.refused)),
     }
   }
 
