@@ -134,6 +134,7 @@ fn one_night_on(mountain: Mountain, routes: [Route], choices: [Stop]) -> List<Ro
   var best = List<Route>()
   for done, route in routes {
     for stop in choices {
+      // Keeping a better route never loses what an earlier one led to.
       invariant every earlier in routes[..done] { are_tried(mountain, earlier, choices, best) }
 
       if not may_go(mountain, route.pace, stop.altitude) { continue }

@@ -177,6 +177,7 @@ proof fn closing_suits_the_rules(
   require left == entered.replacing(was, now)
   claim keeps_earlier_nights(plan, was, left, left.today(now))
 
+  // Each night that has passed is before the day on which its stop closes.
   prove every i in 0..min(plan.nights.size, time.days_between(plan.first_night, left.today(now))) {
     left.lists(plan.nights[i]) or plan.stop_at(left, i) == plan.stop_at(was, i)
   } by {
