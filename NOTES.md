@@ -74,7 +74,7 @@ Checking in:
 
 Approving from the list:
 - Under "To approve", a row shows its nights on the way, with a run at one stop given once, or else "Direct". A closed stop and a new one of the same name are two stops. The row says "Corrected" while its itinerary has that warning.
-- The top box ticks or clears just the page that's shown. Ticks last through searching, sorting and paging, and the button counts those that are out of sight. They go once the button has its answer, or on leaving "To approve".
+- The top box ticks or clears just the page that's shown. Ticks last through searching, sorting and paging, and the button counts those that are out of sight. They go once the button has its answer, or on leaving "To approve", even to open a row.
 - The ticked ones are approved in the order of their first nights, each as if from its own page. So of one visitor's two that share a night, the earlier is approved. The page says how many were, and names each of the others with the reason.
 - A row that has changed since that tab first listed it says "Changed". It's refused, even if the top box ticks it afterward, until its own box is ticked anew or the page is reloaded. Once the button has approved it, it counts as new if it comes back.
 - A ticked row that leaves the list isn't counted or approved, and is named after the next press.

@@ -1,8 +1,8 @@
 # Route Up the Mountain
 
-Visitor registration for a high observatory. The manager lists the overnight stops and sets the site's ascent policy. Astronomers say where they'll sleep on the way up, and as they do, the app marks the first night that breaks the policy, shows the earliest arrival that the stops allow, and offers a route that works. The manager approves itineraries or sends them back, and sees who is expected where each day. A visitor who has set off can still correct, postpone or cancel, but that leaves a record, and the managers are mailed.
+Visitor registration for a high observatory. The manager lists the overnight stops and sets the site's ascent policy. Astronomers say where they'll sleep on the way up, and as they do, the app marks the first night that breaks the policy, shows the earliest arrival that the stops allow, and offers a route that works. The manager approves itineraries, singly or a whole party from the list, or sends them back, and sees who is expected where each day. A visitor who has set off can still correct, postpone or cancel, but that leaves a record, and the managers are mailed.
 
-Visitors check in each night on the way up, or a manager does it for them. Someone who hasn't been heard from by 10:00 the next morning is overdue: they head the managers' list, and they and the managers are mailed.
+Visitors check in each night on the way up, or a manager does it for them. Someone who hasn't been heard from by 10:00 the next morning is overdue: they head the managers' list, they and the managers are mailed, and their own page offers the latest night that's due.
 
 It checks the policy that it's given, and isn't medical advice. [NOTES.md](NOTES.md) has the rules, and the questions that are still open.
 
@@ -12,7 +12,7 @@ It checks the policy that it's given, and isn't medical advice. [NOTES.md](NOTES
 
 That needs Node 22.15 or later. Open http://127.0.0.1:8081, sign in, and press "Set up the route". Anyone can join as a visitor, with a code that's mailed to them, and `stet run` prints the mail. An admin appoints managers under People, and can demote or disable any other admin.
 
-`stet prove --thorough` and `stet test --thorough --scripts` check it, and two tests need Chromium. After changing a saved type, run `stet accept`.
+`stet prove --thorough` and `stet test --thorough --scripts` check it, and five tests need Chromium. After changing a saved type, run `stet accept`.
 
 ## What's proved
 The proofs are about calls that return. They take Stet's store on trust, and that it says truly who is calling and when.
@@ -40,11 +40,15 @@ Of decisions (src/approvals.stet, src/itineraries.stet):
 - An itinerary is shown with the revision that its plan belongs to.
 - Approving and sending back succeed exactly when a manager names the saved revision of someone else's itinerary, for a visit that isn't over or canceled. To be approved it also has to pass and share no night with another approved one of its visitor's, or be approved already. Each changes that itinerary alone, and leaves its plan as it was.
 - So if a visitor edits after a manager has opened an itinerary, neither decision succeeds on what was opened. That the page sends the revision which the manager read is only tested. A new mutation that decides would need these claims too, since the rules can't see a request.
+- A request to approve several succeeds exactly for a manager. It changes no itinerary but those that it reports as approved. Each of those was named at its saved revision, wasn't approved before, and gains just one entry in its history, so a repeated request records nothing twice.
+- One that can't be approved doesn't stop the rest: none that was named at its saved revision is left that could still be approved, and each that isn't approved is reported. The reasons' words, the order and the mail are only tested.
+- A row of the list has the revision that its dates belong to. Its way up and its "Corrected" are only tested, and so is that the page sends just the ticked rows, at the revisions that were read.
 
 Of check-ins and who is overdue (src/check_ins.stet, src/itinerary.stet, src/overdue.stet):
 - Checking in succeeds exactly when the visitor or a manager names the plan's place for a night that has come, and that isn't missing or after the arrival, on an itinerary that isn't canceled. It records that date and place. Making it again changes nothing. That the page sends the place which it showed, and the name that's kept, are only tested.
 - Someone who is watched is overdue exactly when a night on the way or the arrival night is due, neither it nor a later one is checked in, and no note is still running. A night is due from 10:00 the next morning (src/state.stet). Who is watched, and the date of the first run, are only tested.
 - The managers' list has everyone who is overdue and nobody else, each with their first unanswered night. Its order, names, addresses, places and last check-ins are only tested.
+- The night that's picked for someone who is overdue is their last unanswered one, and a check-in for it ends being overdue. Showing it, with its place and its button, is only tested.
 - A manager can write a note on just those who are overdue, and it takes them off the list.
 
 Of the check (share/ascent.stet, share/plan.stet):
@@ -70,7 +74,7 @@ Of privacy (src/access.stet, src/privacy.stet):
 - Apart from the server's rules and the job that mails who is overdue, only one function can look inside a saved itinerary, and it does so just for its visitor or a manager.
 - A visitor's list has all of their own itineraries, and no others.
 - Any itinerary that's said to be in the way of another is the same visitor's, is approved, shares a night with it, and is given its true dates. That none is left out is only tested.
-- When a visitor opens, edits, cancels, checks in or tries to decide on an itinerary, or asks for a manager's lists, the reply or the refusal is the same whatever someone else's itinerary holds, and whether or not it exists. For their own list, what's in the way, registering, trying to take back a check-in or write a note, and looking up an email address, that's only tested. Nothing checks how long a reply takes.
+- When a visitor opens, edits, cancels, checks in or tries to decide on one itinerary or several, or asks for a manager's lists, the reply or the refusal is the same whatever someone else's itinerary holds, and whether or not it exists. For their own list, what's in the way, registering, trying to take back a check-in or write a note, and looking up an email address, that's only tested. Nothing checks how long a reply takes.
 
 ## What's checked at run time
 That only a manager sets someone else's name is checked on every change. The limits on what's entered, such as 30 stops or 90 nights on site, are checked as each request is read.
@@ -85,7 +89,7 @@ The tests run the real page against the real server, with stale screens, races, 
 - src/ is the server, and src/scenes/ has the tests that go through the page.
 - site/ is the page, which starts in site/src/app.stet.
 
-The page uses Stet's look, data table, tabs, dialogs, drafts, toasts, tooltips, avatars and icons. It leaves out two parts that might have fitted: combobox, since a plain select does for 30 stops, and extra/sortable, since a night's place in the list is its date. The nights and the stops are short lists in a fixed order, so they aren't data tables.
+The page uses Stet's look, data table, tabs, dialogs, drafts, toasts, tooltips, avatars and icons. It leaves out two parts that might have fitted: combobox, since a plain select does for 30 stops, and extra/sortable, since a night's place in the list is its date. The nights and the stops are short lists in a fixed order, so they aren't data tables. "To approve" draws its own tick boxes over the data table's `selection` module, since the table's own ticks are cleared by a search.
 
 ## Putting it online
 Stet's pages are experimental, and `stet doc KNOWN.pages` lists their known bugs.
