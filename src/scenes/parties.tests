@@ -219,6 +219,26 @@ test "an edit that arrives after Back isn't approved unread from the list" {
   })
 }
 
+test "no tick comes back by itself after a reload or Back" {
+  play(() => {
+    dolma = open_site()
+    _ = registered(joined("Ann"))
+    tab = dolma.open_tab("/approvals")
+    tab.click(each(box("Ann"), top_box))
+    wait(5s)
+    if each(true, false) {
+      tab.reload()
+    } else {
+      tab.click("Ann")
+      tab.back()
+    }
+
+    wait(5s)
+    expect not tab.is_checked(box("Ann")) and not tab.is_checked(top_box)
+    expect tab.is_disabled("Approve")
+  })
+}
+
 test "one that the button approved is a new row when an edit brings it back" {
   play(() => {
     (dolma, ann) = (open_site(), joined("Ann"))
