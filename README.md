@@ -12,7 +12,7 @@ It checks the policy that it's given, and isn't medical advice. [NOTES.md](NOTES
 
 That needs Node 22.15 or later. Open http://127.0.0.1:8081, sign in, and press "Set up the route". Anyone can join as a visitor, with a code that's mailed to them, and `stet run` prints the mail. An admin appoints managers under People, and can demote or disable any other admin.
 
-`stet prove --thorough` and `stet test --thorough --scripts` check it, and five tests need Chromium. After changing a saved type, run `stet accept`.
+`stet prove --thorough` and `stet test --thorough --scripts` check it, and a few tests need Chromium. After changing a saved type, run `stet accept`.
 
 ## What's proved
 The proofs are about calls that return. They take Stet's store on trust, and that it says truly who is calling and when.
