@@ -40,3 +40,40 @@ Each was tried, and is as NOTES.md says or allows.
 - **If a stop closes on the day that someone sleeps there, they can't check in for it.** Once overdue, Ann's card says "Thu, Mar 4 · No longer listed", without the name that the managers' list gives, and its one button is for tonight's stop.
 - **Someone on site who extends their stay after the policy has tightened can't be approved again.** Their past nights break the new policy, so "At the observatory" says "Nobody is expected", and they're listed as not approved.
 - **A visitor who is sent back after an approval, and stays at home, becomes overdue** unless they cancel.
+
+## 2027-01-08, of a91ff9d
+A second review, which looked where the first didn't. Three more bugs, all seen in the page, in Chromium. None was found in the server. The code is the same, so the four above are still open.
+
+What was tried:
+- The built server: upgrades from the data of three earlier releases, with mail waiting, and going back again. A relay with TLS, a wrong login and an untrusted certificate. A manager's address that bounces, defers or is slow, with 40 mails waiting for it, which held up nobody else's. Odd values of ADMIN_EMAIL and SITE_URL, two servers on one folder, and 5,000 itineraries.
+- Scenes, partly in Chromium: Cancel and reloads in the long forms, suggestions after the arrival day, the lists' search, invitations, a manager who is demoted with a page open, and dialogs that are overtaken by a change. Also a check-in with no signal, a full disk or a power cut, a server's clock that jumps, altitudes such as "3,500", far time zones, and 16 nights on a phone.
+- Not tried: backups, since this machine lacks the tool that `stet deploy docker` needs.
+
+### Bugs
+Each starts afresh on March 1, 2027, at the Hanle example, with Dolma as a manager.
+
+**1. Cancel in the planner leaves a changed first night behind, and the next Save stores it.**
+- Input: Ann is approved for Leh ×3, Chumathang and Nyoma from March 10. She opens Edit, enters March 20 under "Or must arrive on", repeats night 1, and presses Cancel. She opens Edit again, changes only "Nights on site" to 4, and saves.
+- Right: the form opens with the saved plan, and her first night stays March 10. NOTES.md says that what's entered stays "until it's saved or canceled".
+- Seen: it opens with a first night of March 15, under "You typed this earlier, and it hasn't been saved". She never typed that date, and the form showed March 14 when she canceled. Saving moves her whole visit by five days. "Plan a visit" keeps a first night after Cancel too.
+- On the way, it loses check-ins. Ann is approved for Leh ×5, Chumathang and Nyoma from March 1, and checks in on March 1 and 2. On March 3 she tries March 12 there, repeats night 3, and cancels. The next day, in a new tab, she changes only "Nights on site". Her first night becomes March 5, both check-ins go with no warning, and a correction records March 1 to 3 "from Leh to no night".
+
+**2. The planner's suggestions replace a night at the observatory that has passed.**
+- Input: Ann registers Leh ×3 and Chumathang from March 1, so her night at the observatory on March 5 is marked as too high. It isn't checked in. On March 6 she opens Edit, presses "Fix from night 5" or "Use the fastest route", and saves.
+- Right: neither is offered, as when the night that was spent too high is at a stop. README.md says that the search "keeps the nights that have passed", and NOTES.md that the planner never replaces a past night's stop "that they entered".
+- Seen: March 5 becomes Nyoma, a stop that she never named, and the form says "Every night meets the policy", with no word that a past night has changed. It awaits approval, with a correction "from Hanle Observatory to Nyoma".
+- It also reaches someone who kept the policy. Ann is approved for the usual way from March 1, and last checks in on March 5. At 08:00 on March 7 Dolma lowers "After climbing" to 600 m. Both buttons then move Ann's March 6, and that coming night, from the observatory to Nyoma.
+- A test in src/scenes/planning.tests expects both buttons in the first case, so this may have been meant. If so, it's README.md and NOTES.md that are wrong.
+
+**3. Searching Approvals for what a row's Status says can find nothing.**
+- Input: Ann's row under "To approve" says "Awaiting approval" and "Corrected". Bo's, under "With visitor", says "Breaks the policy". Dolma searches each tab for those words.
+- Right: the row is found, as it is for "Sent back" and "Incomplete".
+- Seen: "No results" for each of the three, and for "Ended unapproved" under "Past". So a manager who searches for "Corrected" before ticking a whole party is told that there are none.
+
+### For the owner to decide
+Each was tried, and is as NOTES.md says or allows.
+- **Removing a stop silently stalls the itineraries that await approval.** Dolma removes Nyoma, and adds it again before saving. The form warns of nothing. Ann's becomes Incomplete and leaves "To approve", with no mail and no entry in its history, so each waits for the other. Should the form name these too, and their visitors be mailed?
+- **Someone who arrives late can't always say so.** Ann was due on March 6, arrives on the 7th, and has a signal on the 8th. Adding her extra night at Nyoma is refused, since it "would move your arrival to a day that has passed". With one night on site, her visit is Completed on the 7th while she's still on the road. It can't be edited, and a new one is checked from sea level, so it can't be approved.
+- **Anyone who joins can flood the managers' mail.** Registering for tonight, checking in and canceling, over and over, sent a manager 1,000 mails in six seconds. It also left 1,000 rows under "Past" that nobody can delete. The overdue mail goes to the same inbox.
+- **Two itineraries for the same night have the same check-in button.** If Ann presses the one on her unapproved spare, she's overdue on the approved one the next morning.
+- **Every admin that ADMIN_EMAIL adds is named "Admin",** and nobody who has joined can be renamed. So a history can't say which of two approved.
