@@ -1,9 +1,10 @@
 // What's entered in a long form lasts until it's saved or canceled.
 import test_tabs { BrowserTab, css }
-import server/scenarios { wait }
-import ../../share/examples { chumathang, leh, plan_by, village }
+import server/scenarios { TestClient, wait }
+import ../../share/examples { chumathang, leh, march, plan_by, village }
 import ../../share/plan { Plan }
 import ../account { joined }
+import ../approvals { approved }
 import ../itineraries { fetched, registered }
 import ../main { play }
 import ../setup { open_site }
@@ -88,6 +89,55 @@ test "Cancel throws away what was entered" {
     tab.click("Cancel")
     tab.visit(address)
     expect tab.screen() == at_first
+  })
+}
+
+// Returns the same tab or a new one, at `address`.
+fn reopened(tab: BrowserTab, visitor: TestClient, address: Str) -> BrowserTab {
+  wait(2s)
+  if each(true, false) {
+    tab.visit(address)
+    return tab
+  }
+
+  if each(true, false) { tab.close() }
+  visitor.open_tab(address)
+}
+
+test "after Cancel, Edit has the saved first night, and not one that was counted back" {
+  play(() => {
+    (dolma, ann) = (open_site(), joined("Ann"))
+    id = approved(dolma, ann)
+    canceled = ann.open_tab("/itineraries/{id}")
+    canceled.click("Edit")
+    at_first = canceled.screen()
+    canceled.type("Or must arrive on", "2027-03-20")
+    canceled.click("Repeat night 1")
+    canceled.click("Cancel")
+
+    tab = reopened(canceled, ann, "/itineraries/{id}/edit")
+    expect tab.value("First night") == "2027-03-10" and tab.count(css(".night select")) == 5
+    expect tab.screen() == at_first
+    tab.type("Nights on site", "4")
+    tab.click("Save")
+    saved = fetched(ann, id).plan
+    expect saved == Plan { ..plan_by(), nights_on_site: 4 } and saved.arrival() == march(15)
+  })
+}
+
+test "after Cancel, Plan a visit starts from today, and not from a night that was counted back" {
+  play(() => {
+    (_, ann) = (open_site(), joined("Ann"))
+    canceled = ann.open_tab("/itineraries")
+    canceled.click("Plan a visit")
+    at_first = canceled.screen()
+    canceled.type("Or must arrive on", "2027-03-20")
+    canceled.click("Use the fastest route")
+    canceled.click("Cancel")
+
+    tab = reopened(canceled, ann, "/itineraries/new")
+    expect tab.value("First night") == "2027-03-01" and tab.count(css(".night select")) == 1
+    expect tab.value("Stop for night 1") == "" and tab.screen() == at_first
   })
 }
 
