@@ -37,6 +37,9 @@ Approval:
 - Once a visit is over, nobody can change its plan or its decision. Once it's canceled, nobody can change its itinerary at all.
 - No date can be set in the past, and today's date never goes back.
 
+The forms:
+- Nothing from a canceled form is ever saved.
+
 Checking in:
 - No check-in stands for a night still to come, or for a place other than the one that was confirmed.
 - Checking in never changes a plan or a decision, and nor does taking one back or writing a note.
@@ -51,7 +54,7 @@ Checking in:
 - A night has passed when its date is before today. An edit that changes what the itinerary says of such a date is a correction, even if it fills in a missing night or postpones the visit. Once tonight is checked in, it counts as having passed for this, in the history's words and the mail's too. It has its own entry in the history, which lists each date with the old place and the new, by the names that they had then. An itinerary takes 20 corrections, and after that only other edits.
 - A corrected itinerary shows a warning until a manager next approves it or sends it back.
 - The planner may offer a stop for a past night that has none, but never replaces one that they entered, or a night that's checked in.
-- What's entered in the planner or the route's form stays in that browser, for that account, until it's saved or canceled.
+- What's entered in the planner or the route's form stays in that browser, for that account, until it's saved or canceled. After Cancel, Edit opens with the saved plan and "Plan a visit" afresh, in any tab that has no unsaved entries of its own.
 - Saving an itinerary without changing it isn't an edit.
 - A stop that's taken off the list still counts, with its last name and altitude, for nights dated before that day, and the planner offers it for just those. From that day's night on it's a missing night, as is any night at a stop that was taken off before the app kept closed stops.
 - A renamed stop is the same stop. Renaming leaves no record, and nights that have passed show the new name. So to list another place, remove the stop and add a new one.

@@ -1,6 +1,7 @@
 // A plan's fields, beside a check that follows them as they're filled in.
 import editing { Draft }
 import icons { Icon }
+import notices
 import time { Date }
 import ../../share/check_in { CheckIn, first_open_night }
 import ../../share/fastest
@@ -12,15 +13,19 @@ import ./outlook { Arrivals, CheckedIn, NightRow, Place, Verdict }
 import ./profile { Profile }
 import ./wording { meters }
 
-// `saved` is none for a new visit, and `children` has the form's buttons.
+// `saved` is none for a new visit, and `children` goes above the form's buttons.
 pub view Planner(
   edit draft: Draft<Plan>,
   saved: Plan?,
   check_ins: List<CheckIn>,
   mountain: Mountain,
   today: Date,
-  children: view(),
+  on.cancel,
+  children: view() = view() {},
 ) {
+  // Telescope time is usually fixed, so it's the first night that has to move.
+  var fixed_arrival: Date? = none
+
   // The check needs only the nights, so it doesn't wait for the other fields.
   live plan = Plan {
     first_night: @draft.first_night.value() else today,
@@ -31,9 +36,26 @@ pub view Planner(
   live route = nights.of(@plan, mountain)
   live start = @plan.within_reach(saved, today)
 
+  // Only the visitor's own changes call this. A task that followed the nights would also run when
+  // the form is reset, and leave a new draft behind.
+  fn count_back() {
+    first_night = (@fixed_arrival else return).plus_days(-@draft.nights.size) else return
+    @draft.first_night.set(Day.of(first_night) else return)
+  }
+
+  // This isn't in the draft, so a reset misses it. After a reload it's quoted in a notice.
+  fn forget_arrival() {
+    @fixed_arrival = none
+    for notice in notices.all {
+      if notice.kind is :text_removed and Date.parse(notice.quote) is not none {
+        notice.choose(:dismiss)
+      }
+    }
+  }
+
   <div class="workbench">
     <div class="stack">
-      <VisitFields draft={edit @draft}/>
+      <VisitFields draft={edit @draft} fixed_arrival={edit @fixed_arrival} on.fix_arrival={count_back()}/>
       <section class="card stack">
         <h2>"Where you'll sleep"</h2>
         <ol class="nights">
@@ -53,6 +75,7 @@ pub view Planner(
                   index={night.index}
                   date={night.date}
                   mountain={mountain}
+                  on.add_or_remove={count_back()}
                 />
               }
             </NightRow>
@@ -62,7 +85,10 @@ pub view Planner(
           <button
             type="button"
             disabled={@plan.nights.size >= max_nights}
-            on.click={_ = @draft.nights.add()}
+            on.click={
+              _ = @draft.nights.add()
+              count_back()
+            }
           >
             <Icon name={icons.plus}/>"Add a night"
           </button>
@@ -71,7 +97,10 @@ pub view Planner(
             mountain={mountain}
             check_ins={check_ins}
             today={today}
-            on.pick={@draft.nights.set(value)}
+            on.pick={
+              @draft.nights.set(value)
+              count_back()
+            }
           />
         </div>
       </section>
@@ -89,6 +118,19 @@ pub view Planner(
         />
       </section>
       children()
+      <div class="row">
+        <button class="primary">{if saved is none { "Register" } else { "Save" }}</button>
+        <button
+          type="button"
+          on.click={
+            form.reset()
+            forget_arrival()
+            on.cancel()
+          }
+        >
+          "Cancel"
+        </button>
+      </div>
     </aside>
   </div>
 }
@@ -103,17 +145,7 @@ view CheckInRemark(made: CheckIn, plan: Plan) {
   </p>
 }
 
-view VisitFields(edit draft: Draft<Plan>) {
-  // Telescope time is usually fixed, so it's the first night that has to move.
-  var fixed_arrival: Date? = none
-
-  task count_back {
-    restart on @fixed_arrival, @draft.nights.size
-
-    first_night = (@fixed_arrival else return).plus_days(-@draft.nights.size) else return
-    @draft.first_night.set(Day.of(first_night) else return)
-  }
-
+view VisitFields(edit draft: Draft<Plan>, edit fixed_arrival: Date?, on.fix_arrival) {
   <section class="card stack">
     <h2>"Your visit"</h2>
     <Field label="Observing program or purpose (optional)" value={edit @draft.purpose}/>
@@ -125,13 +157,13 @@ view VisitFields(edit draft: Draft<Plan>) {
         on.change={@fixed_arrival = none}
         required
       />
-      <Field label="Or must arrive on" type="date" value={edit @fixed_arrival}/>
+      <Field label="Or must arrive on" type="date" value={edit @fixed_arrival} on.change={on.fix_arrival()}/>
       <Field label="Nights on site" type="number" value={edit @draft.nights_on_site} required/>
     </div>
   </section>
 }
 
-view StopPicker(edit stops: Draft<Nights>, index: Int, date: Date, mountain: Mountain) {
+view StopPicker(edit stops: Draft<Nights>, index: Int, date: Date, mountain: Mountain, on.add_or_remove) {
   live number = index + 1
   live choices = upward(stops_on(mountain, date))
 
@@ -150,7 +182,10 @@ view StopPicker(edit stops: Draft<Nights>, index: Int, date: Date, mountain: Mou
     aria-label="Repeat night {@number}"
     data-tip="Stay here another night"
     disabled={@stops.size >= max_nights}
-    on.click={@stops.insert(index, copy @stops[index])}
+    on.click={
+      @stops.insert(index, copy @stops[index])
+      on.add_or_remove()
+    }
   >
     <Icon name={icons.copy_plus}/>
   </button>
@@ -163,7 +198,10 @@ view StopPicker(edit stops: Draft<Nights>, index: Int, date: Date, mountain: Mou
     class="ghost icon"
     aria-label="Remove night {@number}"
     data-tip="Remove this night"
-    on.click={_ = @stops.remove(index)}
+    on.click={
+      _ = @stops.remove(index)
+      on.add_or_remove()
+    }
   >
     <Icon name={icons.x}/>
   </button>

@@ -34,20 +34,14 @@ view NewItinerary() at "/itineraries/new" in Shell {
       }
     >
       <drafts.Autosave name="new itinerary"/>
-      <Planner draft={edit @draft} saved={none} check_ins={[]} mountain={mountain} today={@today}>
-        <div class="row">
-          <button class="primary">"Register"</button>
-          <button
-            type="button"
-            on.click={
-              form.reset()
-              router.return_to("/itineraries")
-            }
-          >
-            "Cancel"
-          </button>
-        </div>
-      </Planner>
+      <Planner
+        draft={edit @draft}
+        saved={none}
+        check_ins={[]}
+        mountain={mountain}
+        today={@today}
+        on.cancel={router.return_to("/itineraries")}
+      />
     </form>
   } else {
     <NotSetUp is_manager={@is_manager}/>
@@ -77,22 +71,11 @@ view EditItinerary(id: Text) at "/itineraries/{id}/edit" in Shell {
       check_ins={@itinerary.check_ins}
       mountain={@itinerary.mountain}
       today={@today}
+      on.cancel={router.return_to("/itineraries/{id}")}
     >
       if @itinerary.status is :approved {
         <p class="alert warning">"This itinerary is approved. Saving any change removes that."</p>
       }
-      <div class="row">
-        <button class="primary">"Save"</button>
-        <button
-          type="button"
-          on.click={
-            form.reset()
-            router.return_to("/itineraries/{id}")
-          }
-        >
-          "Cancel"
-        </button>
-      </div>
     </Planner>
   </form>
 }

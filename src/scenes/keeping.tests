@@ -92,16 +92,20 @@ test "Cancel throws away what was entered" {
   })
 }
 
-// Returns the same tab or a new one, at `address`.
+// Returns the same tab or a new one, at the form's `address`.
 fn reopened(tab: BrowserTab, visitor: TestClient, address: Str) -> BrowserTab {
   wait(2s)
-  if each(true, false) {
-    tab.visit(address)
-    return tab
+  match each("forward", "address", "second tab", "only tab") {
+    "forward" => tab.forward()
+    "address" => tab.visit(address)
+    "second tab" => return visitor.open_tab(address)
+    else => {
+      tab.close()
+      return visitor.open_tab(address)
+    }
   }
 
-  if each(true, false) { tab.close() }
-  visitor.open_tab(address)
+  tab
 }
 
 test "after Cancel, Edit has the saved first night, and not one that was counted back" {
@@ -113,6 +117,7 @@ test "after Cancel, Edit has the saved first night, and not one that was counted
     at_first = canceled.screen()
     canceled.type("Or must arrive on", "2027-03-20")
     canceled.click("Repeat night 1")
+    if each(false, true) { step_away(canceled) }
     canceled.click("Cancel")
 
     tab = reopened(canceled, ann, "/itineraries/{id}/edit")
@@ -138,6 +143,19 @@ test "after Cancel, Plan a visit starts from today, and not from a night that wa
     tab = reopened(canceled, ann, "/itineraries/new")
     expect tab.value("First night") == "2027-03-01" and tab.count(css(".night select")) == 1
     expect tab.value("Stop for night 1") == "" and tab.screen() == at_first
+  })
+}
+
+test "a form that's canceled with no network keeps no arrival to count back from" {
+  play(() => {
+    (_, ann) = (open_site(), joined("Ann"))
+    id = registered(ann)
+    tab = ann.open_tab("/itineraries/{id}/edit")
+    tab.type("Or must arrive on", "2027-03-20")
+    tab.click("Repeat night 1")
+    tab.set_network(:offline)
+    tab.click("Cancel")
+    expect tab.value("First night") == "2027-03-10" and tab.value("Or must arrive on") == ""
   })
 }
 

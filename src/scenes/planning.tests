@@ -51,7 +51,12 @@ test "with a fixed arrival, the first night moves to make room" {
     (_, ann) = (open_site(), joined("Ann"))
     tab = start_planning(ann)
     tab.type("Or must arrive on", "2027-03-20")
+    expect tab.value("First night") == "2027-03-19"
     tab.click("Use the fastest route")
+    expect tab.value("First night") == "2027-03-15"
+    tab.click("Add a night")
+    expect tab.value("First night") == "2027-03-14"
+    tab.click("Remove night 6")
     expect tab.value("First night") == "2027-03-15"
     tab.click("Repeat night 1")
     tab.click("Register")
