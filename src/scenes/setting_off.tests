@@ -1,0 +1,90 @@
+// The planner, for a visitor who has set off.
+import test_tabs { BrowserTab, css }
+import server/scenarios { TestClient, wait }
+import ../../share/examples { chumathang, leh, march, nyoma, plan_by }
+import ../../share/plan { Nights }
+import ../account { joined }
+import ../approvals { approved }
+import ../check_ins { checks_in, days_checked_in, wait_until }
+import ../itineraries { fetched }
+import ../main { play }
+import ../setup { open_site }
+
+with scenarios, test_tabs
+
+const must_arrive = "Or must arrive on"
+const slow_way: Nights = [leh, leh, leh, leh, leh, chumathang, nyoma]
+
+pub fn warnings(tab: BrowserTab) -> List<Text> { tab.texts(css(".lost-check-ins p")) }
+
+// Returns Ann and her itinerary on March 3. She has checked in on March 1 and 2.
+fn two_nights_in() -> (TestClient, Text) {
+  (dolma, ann) = (open_site(), joined("Ann"))
+  id = approved(dolma, ann, plan_by(slow_way, from: 1))
+  for day in [1, 2] {
+    wait_until(day, 20)
+    checks_in(ann, id, day)
+  }
+
+  wait_until(3, 12)
+  (ann, id)
+}
+
+test "on the way there's no arrival to count back from, and the fastest route keeps the check-ins" {
+  play(() => {
+    (ann, id) = two_nights_in()
+    tab = ann.open_tab("/itineraries/{id}/edit")
+    expect not tab.is_visible(must_arrive)
+    tab.click("Use the fastest route")
+    expect warnings(tab).is_empty()
+    tab.click("Save")
+
+    saved = fetched(ann, id)
+    expect saved.plan == plan_by(from: 1) and saved.plan.arrival() == march(6)
+    expect days_checked_in(ann, id) == [1, 2]
+    expect saved.history.all(it => it.happening is not :corrected)
+  })
+}
+
+test "the form names the check-ins that a new first night would remove" {
+  play(() => {
+    (ann, id) = two_nights_in()
+    tab = ann.open_tab("/itineraries/{id}/edit")
+    tab.type("First night", "2027-03-03")
+    expect warnings(tab) == [
+      "Saving this removes the check-in at Leh for Mon, Mar 1.",
+      "Saving this removes the check-in at Leh for Tue, Mar 2.",
+    ]
+
+    tab.type("First night", "2027-03-01")
+    expect not tab.screen().contains("removes the check-in")
+  })
+}
+
+test "an arrival can be fixed on the day of the first night, until that is checked in" {
+  play(() => {
+    (dolma, ann) = (open_site(), joined("Ann"))
+    id = approved(dolma, ann, plan_by(from: 1))
+    wait_until(1, 15)
+    expect ann.open_tab("/itineraries/{id}/edit").is_visible(must_arrive)
+    checks_in(ann, id, 1)
+    expect not ann.open_tab("/itineraries/{id}/edit").is_visible(must_arrive)
+  })
+}
+
+test "an arrival that was fixed in a form that's still open has no effect once she has set off" {
+  play(() => {
+    (dolma, ann) = (open_site(), joined("Ann"))
+    id = approved(dolma, ann, plan_by(from: 1))
+    wait_until(1, 23, minute: 59)
+    tab = ann.open_tab("/itineraries/{id}/edit")
+    tab.type(must_arrive, each("2027-03-06", "2027-03-08"))
+    if each(true, false) { checks_in(dolma, id, 1) } else { wait(1m) }
+    wait(15s)
+    expect not tab.is_visible(must_arrive) and tab.value("First night") == "2027-03-01"
+
+    tab.click("Repeat night 2")
+    tab.click("Save")
+    expect fetched(ann, id).plan == plan_by([leh, leh, leh, leh, chumathang, nyoma], from: 1)
+  })
+}
