@@ -1,13 +1,15 @@
 // Whatever a visitor does in the planner, in any order.
 import test_tabs { BrowserTab, css }
-import server/scenarios { wait }
-import ../../share/examples { march, plan_by }
-import ../../share/plan { Plan }
+import server/scenarios { TestClient, wait }
+import ../../share/examples { chumathang, delhi, leh, march, nyoma, plan_by }
+import ../../share/plan { Nights, Plan }
 import ../account { joined }
 import ../approvals { approved }
-import ../itineraries { fetched }
+import ../check_ins { checks_in, wait_until }
+import ../itineraries { fetched, registered }
 import ../main { play }
 import ../setup { open_site }
+import ./setting_off { warnings }
 
 with scenarios, test_tabs
 
@@ -88,5 +90,85 @@ test "whatever was done before Cancel, the form next opens as it first did" (
     tab.click(if is_new { "Register" } else { "Save" })
     untouched = if is_new { Plan { ..plan_by([none], from: 1), purpose: "" } } else { plan_by() }
     expect ann.send(Server.itineraries.mine())[0].plan == Plan { ..untouched, nights_on_site: 5 }
+  })
+}
+
+// ## On the way
+
+type Way = slow | by_delhi
+
+table nights_of(way: Way) -> Nights {
+  :slow     => [leh, leh, leh, leh, leh, chumathang, nyoma]
+  :by_delhi => [delhi, leh, leh, leh, chumathang, nyoma, nyoma]
+}
+
+type Today = Int where 1 <= it <= 8
+
+// Returns Ann and her itinerary. She set off on March 1, and has checked in on those of `days` that
+// have come.
+fn under_way(way: Way, today: Today, days: [Today]) -> (TestClient, Text) {
+  (_, ann) = (open_site(), joined("Ann"))
+  id = registered(ann, plan_by(nights_of(way), from: 1))
+  wait_until(today, 20)
+  for day in days {
+    if day <= today { checks_in(ann, id, day) }
+  }
+
+  (ann, id)
+}
+
+// With none of these does the visitor say where they were on any night.
+type Help = must_arrive(DayInMarch) | suggestion(is_last: Bool)
+
+test "the planner's help changes no place that was given for a spent night" (
+  helps: [Help; 3],
+  way: Way,
+  today: Today,
+  days: [Today; 2],
+) {
+  set_time_limit(5m)
+  play(() => {
+    (ann, id) = under_way(way, today, days)
+    was = fetched(ann, id)
+    tab = ann.open_tab("/itineraries/{id}/edit")
+    for help in helps {
+      take_step(tab, match help {
+        :must_arrive(day) => :must_arrive(day)
+        :suggestion(is_last) => :suggestion(is_last)
+      })
+    }
+
+    tab.click("Save")
+    saved = fetched(ann, id)
+    expect saved.check_ins == was.check_ins
+    for day in 1..today {
+      given = was.plan.place_on(march(day))
+      if given != :on_the_way(none) { expect saved.plan.place_on(march(day)) == given }
+    }
+  })
+}
+
+test "the form names just the check-ins that saving removes" (
+  steps: [Step; 3],
+  way: Way,
+  today: Today,
+  days: [Today; 3],
+) {
+  set_time_limit(5m)
+  play(() => {
+    (ann, id) = under_way(way, today, days)
+    made = fetched(ann, id).check_ins.sorted_by(it => it.date)
+    tab = ann.open_tab("/itineraries/{id}/edit")
+    for step in steps { take_step(tab, step) }
+    warned = warnings(tab)
+    tab.click("Save")
+    if tab.address().ends_with("/edit") { return }  // It would set a date in the past.
+
+    removed = made.filter(it => not fetched(ann, id).check_ins.has(it))
+    expect warned.size == removed.size
+    for i, it in removed {
+      expect warned[i].contains(" at {it.place_name} ")
+        and warned[i].ends_with("Mar {it.date.day}.")
+    }
   })
 }
