@@ -26,15 +26,26 @@ pub view Planner(
   // Telescope time is usually fixed, so it's the first night that has to move.
   var fixed_arrival: Date? = none
 
-  // The check needs only the nights, so it doesn't wait for the other fields.
+  // The check needs only the nights, so it doesn't wait for a field that's blank.
   live plan = Plan {
     first_night: @draft.first_night.value() else today,
     nights: @draft.nights.value() else [],
-    nights_on_site: 1,
+    nights_on_site: @draft.nights_on_site.value() else 1,
   }
 
   live route = nights.of(@plan, mountain)
   live start = @plan.within_reach(saved, today)
+  live has_set_off = saved is some(was) and was.first_night < first_open_night(check_ins, today)
+
+  // They may set off while the form is open, and a fixed arrival mustn't move a night that's spent.
+  task undo_count_back {
+    run while @has_set_off
+
+    if @fixed_arrival is not none and saved is some(was) {
+      @fixed_arrival = none
+      @draft.first_night.set(was.first_night)
+    }
+  }
 
   // Only the visitor's own changes call this. A task that followed the nights would also run when
   // the form is reset, and leave a new draft behind.
@@ -55,7 +66,12 @@ pub view Planner(
 
   <div class="workbench">
     <div class="stack">
-      <VisitFields draft={edit @draft} fixed_arrival={edit @fixed_arrival} on.fix_arrival={count_back()}/>
+      <VisitFields
+        draft={edit @draft}
+        fixed_arrival={edit @fixed_arrival}
+        has_set_off={@has_set_off}
+        on.fix_arrival={count_back()}
+      />
       <section class="card stack">
         <h2>"Where you'll sleep"</h2>
         <ol class="nights">
@@ -117,9 +133,12 @@ pub view Planner(
           today={today}
         />
       </section>
+      <LostCheckIns check_ins={check_ins} plan={@plan}/>
       children()
       <div class="row">
-        <button class="primary">{if saved is none { "Register" } else { "Save" }}</button>
+        <button class="primary">
+          {if saved is none { "Register" } else { "Save" }}
+        </button>
         <button
           type="button"
           on.click={
@@ -145,7 +164,29 @@ view CheckInRemark(made: CheckIn, plan: Plan) {
   </p>
 }
 
-view VisitFields(edit draft: Draft<Plan>, edit fixed_arrival: Date?, on.fix_arrival) {
+// These are named apart from the rows, since the plan may no longer have their dates.
+view LostCheckIns(check_ins: List<CheckIn>, plan: Plan) {
+  live lost = check_ins.filter(it => plan.place_on(it.date) != it.place).sorted_by(it => it.date)
+
+  if not @lost.is_empty() {
+    <div class="alert warning lost-check-ins" role="status">
+      <div>
+        for made in @lost key made.date {
+          <p>
+            "Saving this removes the check-in at {made.place_name} for {wording.day(made.date)}."
+          </p>
+        }
+      </div>
+    </div>
+  }
+}
+
+view VisitFields(
+  edit draft: Draft<Plan>,
+  edit fixed_arrival: Date?,
+  has_set_off: Bool,
+  on.fix_arrival,
+) {
   <section class="card stack">
     <h2>"Your visit"</h2>
     <Field label="Observing program or purpose (optional)" value={edit @draft.purpose}/>
@@ -157,13 +198,26 @@ view VisitFields(edit draft: Draft<Plan>, edit fixed_arrival: Date?, on.fix_arri
         on.change={@fixed_arrival = none}
         required
       />
-      <Field label="Or must arrive on" type="date" value={edit @fixed_arrival} on.change={on.fix_arrival()}/>
+      if not has_set_off {
+        <Field
+          label="Or must arrive on"
+          type="date"
+          value={edit @fixed_arrival}
+          on.change={on.fix_arrival()}
+        />
+      }
       <Field label="Nights on site" type="number" value={edit @draft.nights_on_site} required/>
     </div>
   </section>
 }
 
-view StopPicker(edit stops: Draft<Nights>, index: Int, date: Date, mountain: Mountain, on.add_or_remove) {
+view StopPicker(
+  edit stops: Draft<Nights>,
+  index: Int,
+  date: Date,
+  mountain: Mountain,
+  on.add_or_remove,
+) {
   live number = index + 1
   live choices = upward(stops_on(mountain, date))
 
