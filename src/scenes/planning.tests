@@ -154,12 +154,12 @@ test "a night at a stop that's no longer listed can be kept or moved" {
 test "no route is offered that would move the arrival to a day that has passed" {
   play(() => {
     (_, ann) = (open_site(), joined("Ann"))
-    id = registered(ann, plan_by([leh, leh, leh, chumathang], from: 1))
+    id = registered(ann, plan_by([leh, leh, leh, chumathang, none, none], from: 1))
     wait(24h * 5)
     tab = ann.open_tab("/itineraries/{id}/edit")
-    expect tab.is_visible("Use the fastest route") and tab.is_visible("Fix from night 5")
+    expect tab.is_visible("Fix from night 5")
 
-    // Both of those routes arrive on the 6th, which is now yesterday.
+    // That route arrives on the 6th, which is now yesterday.
     wait(24h)
     tab.reload()
     expect not tab.is_visible("Use the fastest route") and not tab.is_visible("Fix from night 5")

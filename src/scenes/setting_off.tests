@@ -1,14 +1,15 @@
 // The planner, for a visitor who has set off.
 import test_tabs { BrowserTab, css }
 import server/scenarios { TestClient, wait }
-import ../../share/examples { chumathang, leh, march, nyoma, plan_by }
+import ../../share/examples { chumathang, hanle, leh, march, nyoma, plan_by }
 import ../../share/plan { Nights }
 import ../account { joined }
 import ../approvals { approved }
 import ../check_ins { checks_in, days_checked_in, wait_until }
-import ../itineraries { fetched }
+import ../correction { CorrectedNight }
+import ../itineraries { fetched, registered }
 import ../main { play }
-import ../setup { open_site }
+import ../setup { open_site, set_mountain }
 
 with scenarios, test_tabs
 
@@ -86,5 +87,58 @@ test "an arrival that was fixed in a form that's still open has no effect once s
     tab.click("Repeat night 2")
     tab.click("Save")
     expect fetched(ann, id).plan == plan_by([leh, leh, leh, leh, chumathang, nyoma], from: 1)
+  })
+}
+
+pub fn suggestions(tab: BrowserTab) -> List<Text> {
+  tab.texts(css(".nights + .row button")).filter(it => it != "Add a night")
+}
+
+// March 5, at the observatory, is too high.
+const hasty_way: Nights = [leh, leh, leh, chumathang]
+
+test "a suggestion may change tonight from the observatory to a stop" {
+  play(() => {
+    (_, ann) = (open_site(), joined("Ann"))
+    id = registered(ann, plan_by(hasty_way, from: 1))
+    wait_until(5, 12)
+    tab = ann.open_tab("/itineraries/{id}/edit")
+    tab.click(each("Fix from night 5", "Use the fastest route"))
+    tab.click("Save")
+    saved = fetched(ann, id)
+    expect saved.plan == plan_by(from: 1)
+    expect saved.history.map(it => it.happening) == [:registered, :edited]
+  })
+}
+
+test "once a night at the observatory has passed, only the visitor can correct it" {
+  play(() => {
+    (_, ann) = (open_site(), joined("Ann"))
+    id = registered(ann, plan_by(hasty_way, from: 1))
+    wait_until(6, 12)
+    tab = ann.open_tab("/itineraries/{id}/edit")
+    expect suggestions(tab).is_empty()
+
+    tab.click("Add a night")
+    tab.type("Stop for night 5", "Nyoma, 4,180 m")
+    tab.click("Save")
+    expect fetched(ann, id).history.last()?.corrected_nights
+      == [CorrectedNight { date: march(5), was: "Hanle Observatory", now: "Nyoma" }]
+  })
+}
+
+test "a stricter policy brings no suggestion for someone who has slept at the observatory" {
+  play(() => {
+    (dolma, ann) = (open_site(), joined("Ann"))
+    id = approved(dolma, ann, plan_by(from: 1))
+    wait_until(5, 20)
+    checks_in(ann, id, 5)
+    wait_until(7, 8)
+    var stricter = hanle()
+    stricter.policy.rest_after = 600
+    set_mountain(dolma, stricter)
+    tab = ann.open_tab("/itineraries/{id}/edit")
+    expect tab.is_visible("Night 6 is the first to break the policy.")
+    expect suggestions(tab).is_empty()
   })
 }
