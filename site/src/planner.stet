@@ -4,13 +4,13 @@ import icons { Icon }
 import notices
 import time { Date }
 import ../../share/check_in { CheckIn, first_open_night }
-import ../../share/fastest
 import ../../share/mountain { Mountain, Stop, upward }
 import ../../share/plan { Day, Nights, Plan, max_nights, stops_on }
 import ./layout { Field }
 import ./nights
 import ./outlook { Arrivals, CheckedIn, NightRow, Place, Verdict }
 import ./profile { Profile }
+import ./suggestions { fastest_route, fix_from }
 import ./wording { meters }
 
 // `saved` is none for a new visit, and `children` goes above the form's buttons.
@@ -277,10 +277,7 @@ view Suggestions(
   live first_problem = plan.findings(mountain).find_where(finding => finding is not :fine) else 0
 
   if @first_problem > 0
-      and fastest.finish(mountain, plan, @first_problem) is some(mended)
-      and is_in_time(mended, plan, today)
-      and keeps_spent_nights(mended, plan, today)
-      and keeps_check_ins(mended, plan, check_ins) {
+      and fix_from(@first_problem, plan, mountain, check_ins, today) is some(mended) {
     <button
       type="button"
       data-tip="Keep the nights before it, and go on by the fastest way"
@@ -289,34 +286,9 @@ view Suggestions(
       <Icon name={icons.wrench}/>"Fix from night {@first_problem + 1}"
     </button>
   }
-  if fastest.earliest(mountain, plan, first_open_night(check_ins, today)) is some(best)
-      and best.nights != plan.nights
-      and is_in_time(best, plan, today)
-      and keeps_check_ins(best, plan, check_ins) {
+  if fastest_route(plan, mountain, check_ins, today) is some(best) {
     <button type="button" on.click={on.pick(best.nights)}>
       <Icon name={icons.route}/>"Use the fastest route"
     </button>
   }
-}
-
-// Only the visitor knows where they slept. A fix may fill a gap, but mustn't replace what they
-// said.
-fn keeps_spent_nights(suggested: Plan, plan: Plan, today: Date) -> Bool {
-  for i, stop in plan.nights {
-    if plan.date_of(i) < today and stop is not none and suggested.nights.get(i) != some(stop) {
-      return false
-    }
-  }
-
-  true
-}
-
-// The visitor may change a checked-in night in the form, but a suggestion may only change it back.
-fn keeps_check_ins(suggested: Plan, plan: Plan, check_ins: [CheckIn]) -> Bool {
-  check_ins.all(it => [it.place, plan.place_on(it.date)].has(suggested.place_on(it.date)))
-}
-
-// The server refuses to move an arrival to a day that has passed.
-fn is_in_time(suggested: Plan, plan: Plan, today: Date) -> Bool {
-  suggested.arrival() >= today or suggested.arrival() == plan.arrival()
 }

@@ -1,7 +1,8 @@
 // Whatever a visitor does in the planner, in any order.
-import test_tabs { BrowserTab, css }
+import test_tabs { BrowserTab }
 import server/scenarios { TestClient, wait }
-import ../../share/examples { chumathang, delhi, leh, march, nyoma, plan_by }
+import ../../share/check_in { place_to_confirm }
+import ../../share/examples { chumathang, delhi, hanle, leh, march, nyoma, plan_by }
 import ../../share/plan { Nights, Plan }
 import ../account { joined }
 import ../approvals { approved }
@@ -9,7 +10,7 @@ import ../check_ins { checks_in, wait_until }
 import ../itineraries { fetched, registered }
 import ../main { play }
 import ../setup { open_site }
-import ./setting_off { warnings }
+import ./setting_off { suggestions, warnings }
 
 with scenarios, test_tabs
 
@@ -39,7 +40,7 @@ fn take_step(tab: BrowserTab, step: Step) {
     :remove(row) => click_if_offered(tab, "Remove night {row}")
     :choose_upshi(row) => type_if_offered(tab, "Stop for night {row}", "Upshi, 3,400 m")
     :suggestion(is_last) => {
-      offered = tab.texts(css(".nights + .row button"))[1..].list()
+      offered = suggestions(tab)
       if (if is_last { offered.last() } else { offered.first() }) is some(it) { tab.click(it) }
     }
     :reload => tab.reload()
@@ -95,11 +96,13 @@ test "whatever was done before Cancel, the form next opens as it first did" (
 
 // ## On the way
 
-type Way = slow | by_delhi
+type Way = slow | by_delhi | hasty | with_a_gap
 
 table nights_of(way: Way) -> Nights {
-  :slow     => [leh, leh, leh, leh, leh, chumathang, nyoma]
-  :by_delhi => [delhi, leh, leh, leh, chumathang, nyoma, nyoma]
+  :slow       => [leh, leh, leh, leh, leh, chumathang, nyoma]
+  :by_delhi   => [delhi, leh, leh, leh, chumathang, nyoma, nyoma]
+  :hasty      => [leh, leh, leh, chumathang]
+  :with_a_gap => [leh, leh, none, chumathang, nyoma]
 }
 
 type Today = Int where 1 <= it <= 8
@@ -108,10 +111,13 @@ type Today = Int where 1 <= it <= 8
 // have come.
 fn under_way(way: Way, today: Today, days: [Today]) -> (TestClient, Text) {
   (_, ann) = (open_site(), joined("Ann"))
-  id = registered(ann, plan_by(nights_of(way), from: 1))
+  plan = Plan { ..plan_by(nights_of(way), from: 1), nights_on_site: 5 }
+  id = registered(ann, plan)
   wait_until(today, 20)
   for day in days {
-    if day <= today { checks_in(ann, id, day) }
+    if place_to_confirm(plan, hanle(), march(day), march(today)) is not none {
+      checks_in(ann, id, day)
+    }
   }
 
   (ann, id)
