@@ -54,7 +54,7 @@ Checking in:
 - An itinerary can be saved while it's incomplete or breaks the policy. One that passes goes to the manager with no further step.
 - A night has passed when its date is before today. An edit that changes what the itinerary says of such a date is a correction, even if it fills in a missing night or postpones the visit. Once tonight is checked in, it counts as having passed for this, in the history's words and the mail's too. It has its own entry in the history, which lists each date with the old place and the new, by the names that they had then. An itinerary takes 20 corrections, and after that only other edits.
 - A corrected itinerary shows a warning until a manager next approves it or sends it back.
-- The planner may offer a stop for a past night that has none, but never replaces one that they entered, or a night that's checked in.
+- The planner may offer a stop for a past night that has none, but never replaces a past night at a stop or at the observatory, or a night that's checked in. The visitor can correct any night by hand.
 - Once the saved first night has passed or is checked in, "Or must arrive on" isn't offered and has no effect. If an open form has a date there by then, its first night goes back to the saved one. A first night that was counted back earlier, in a form that was left unsaved, comes back like one that was typed. The visitor can always type a new first night.
 - The planner names each check-in that saving would remove, by date and place, even if the plan no longer has that date.
 - What's entered in the planner or the route's form stays in that browser, for that account, until it's saved or canceled. After Cancel, Edit opens with the saved plan and "Plan a visit" afresh, in any tab that has no unsaved entries of its own.

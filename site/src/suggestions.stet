@@ -17,32 +17,35 @@ pub fn fix_from(
   claim if result is some(mended) { is_harmless(mended, plan, check_ins, today) }
 
   mended = try fastest.finish(mountain, plan, night)
-  if not keeps_spent_nights(mended, plan, today) { return none }
-  if is_in_time(mended, plan, today) and keeps_check_ins(mended, plan, check_ins) {
-    mended
-  } else {
-    none
-  }
+  if may_offer(mended, plan, check_ins, today) { mended } else { none }
 }
 
 pub fn fastest_route(plan: Plan, mountain: Mountain, check_ins: [CheckIn], today: Date) -> Plan? {
   claim if result is some(best) { is_harmless(best, plan, check_ins, today) }
 
   best = try fastest.earliest(mountain, plan, first_open_night(check_ins, today))
-  if best.nights == plan.nights { return none }
-  if is_in_time(best, plan, today) and keeps_check_ins(best, plan, check_ins) { best } else { none }
+  if best.nights != plan.nights and may_offer(best, plan, check_ins, today) { best } else { none }
 }
 
-// Only the visitor knows where they slept. A fix may fill a gap, but mustn't replace what they
-// said.
-fn keeps_spent_nights(suggested: Plan, plan: Plan, today: Date) -> Bool {
-  for i, stop in plan.nights {
-    if plan.date_of(i) < today and stop is not none and suggested.nights.get(i) != some(stop) {
-      return false
+fn may_offer(suggested: Plan, plan: Plan, check_ins: [CheckIn], today: Date) -> Bool {
+  keeps_past_nights(suggested, plan, today)
+    and keeps_check_ins(suggested, plan, check_ins)
+    and is_in_time(suggested, plan, today)
+}
+
+// Only the visitor knows where they slept. A suggestion may fill a gap, but mustn't replace what
+// they said, whether that's a stop or the observatory.
+fn keeps_past_nights(suggested: Plan, plan: Plan, today: Date) -> Bool {
+  claim result == every date: Date {
+    if date < today and plan.place_on(date) is :on_the_way(some(_)) | :on_site {
+      suggested.place_on(date) == plan.place_on(date)
     }
   }
 
-  true
+  plan.first_night.through(plan.last_night()).all(date => {
+    given = plan.place_on(date)
+    date >= today or given is :on_the_way(none) or suggested.place_on(date) == given
+  })
 }
 
 // The visitor may change a checked-in night in the form, but a suggestion may only change it back.
