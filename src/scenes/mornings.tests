@@ -1,0 +1,83 @@
+// Which night an itinerary's card is about, before 10:00 and after.
+import test_tabs { BrowserTab, css }
+import server/scenarios { TestClient, wait }
+import ../../share/examples { plan_by }
+import ../../share/plan { Plan }
+import ../account { joined }
+import ../approvals { approved }
+import ../check_ins { checks_in, days_checked_in, wait_until }
+import ../itineraries { fetched }
+import ../main { play }
+import ../setup { open_site }
+
+with scenarios, test_tabs
+
+// Returns Ann and her approved itinerary, on the evening of her last check-in.
+fn last_heard_on(day: Int, plan: Plan = plan_by(from: 1)) -> (TestClient, Text) {
+  (dolma, ann) = (open_site(), joined("Ann"))
+  id = approved(dolma, ann, plan)
+  wait_until(day, 20)
+  checks_in(ann, id, day)
+  (ann, id)
+}
+
+fn buttons(tab: BrowserTab) -> List<Text> { tab.texts(css("article button")) }
+
+test "in the morning the card offers last night, so silence that evening raises the alarm" {
+  play(() => {
+    (ann, id) = last_heard_on(3)
+    wait_until(5, 7)
+    phone = ann.open_tab("/itineraries")
+    expect buttons(phone) == ["Check in at Chumathang for Thu, Mar 4"]
+    phone.double_click("Check in at Chumathang for Thu, Mar 4")
+    wait(5s)
+    expect days_checked_in(ann, id) == [3, 4] and buttons(phone).is_empty()
+    expect phone.texts(css(".check-in")) == ["Checked in at Chumathang for Thu, Mar 4"]
+    phone.close()
+
+    wait_until(5, 9, minute: 59)
+    left_open = ann.open_tab("/itineraries")
+    expect buttons(left_open).is_empty()
+    wait(75s)
+    expect buttons(left_open) == ["Check in at Nyoma for Fri, Mar 5"]
+    left_open.close()
+
+    wait_until(6, 9, minute: 59)
+    expect not fetched(ann, id).is_overdue
+    wait(1m)
+    expect fetched(ann, id).is_overdue
+  })
+}
+
+test "in the morning someone who is overdue is offered the night that's due and last night" {
+  play(() => {
+    (ann, _) = last_heard_on(2)
+    wait_until(5, 7)
+    expect buttons(ann.open_tab("/itineraries"))
+      == ["Check in at Leh for Wed, Mar 3", "Check in at Chumathang for Thu, Mar 4"]
+  })
+}
+
+fn short_visit() -> Plan { Plan { ..plan_by(from: 2), nights_on_site: 1 } }
+
+test "on the first morning only the itinerary's own page offers the coming night" {
+  play(() => {
+    (dolma, ann) = (open_site(), joined("Ann"))
+    id = approved(dolma, ann, short_visit())
+    wait_until(2, 7)
+    expect buttons(ann.open_tab("/itineraries")).is_empty()
+    expect ann.open_tab("/itineraries/{id}").is_visible("Check in for Tue, Mar 2")
+  })
+}
+
+test "the card of a visit that's over offers last night" {
+  play(() => {
+    (ann, id) = last_heard_on(6, short_visit())
+    wait_until(8, 7)
+    phone = ann.open_tab("/itineraries")
+    expect phone.texts(css("h2, .badge"))
+      == ["Past visits", "Arriving Sun, Mar 7, 2027", "Completed"]
+    phone.click("Check in at Hanle Observatory for Sun, Mar 7")
+    expect days_checked_in(ann, id) == [6, 7]
+  })
+}
