@@ -1,14 +1,15 @@
 // Which night an itinerary's card is about, before 10:00 and after.
 import test_tabs { BrowserTab, css }
 import server/scenarios { TestClient, wait }
-import ../../share/examples { plan_by }
+import ../../share/examples { hanle, leh, nyoma, plan_by }
+import ../../share/mountain { Mountain }
 import ../../share/plan { Plan }
 import ../account { joined }
 import ../approvals { approved }
 import ../check_ins { checks_in, days_checked_in, wait_until }
-import ../itineraries { fetched }
+import ../itineraries { fetched, registered }
 import ../main { play }
-import ../setup { open_site }
+import ../setup { open_site, set_mountain }
 
 with scenarios, test_tabs
 
@@ -79,5 +80,58 @@ test "the card of a visit that's over offers last night" {
       == ["Past visits", "Arriving Sun, Mar 7, 2027", "Completed"]
     phone.click("Check in at Hanle Observatory for Sun, Mar 7")
     expect days_checked_in(ann, id) == [6, 7]
+  })
+}
+
+type DayInMarch = Int where 2 <= it <= 8
+type Days = List<DayInMarch> where it.size <= 2
+
+table Time             | hour: Int | minute: Int {
+  midnight             | 0         | 0
+  dawn                 | 6         | 0
+  just_before_ten      | 9         | 59
+  ten                  | 10        | 0
+  just_before_midnight | 23        | 59
+}
+
+fn days_in(texts: [Text]) -> List<Int> {
+  texts.map(it => it.cut_last(' ').1?.to_int() else panic("it ends with a date"))
+}
+
+test "at any time, a card offers or names just the night that the visitor can have reached" (
+  today: DayInMarch,
+  time: Time,
+  confirmed: Days,
+) {
+  set_time_limit(5m)
+  play(() => {
+    (_, ann) = (open_site(), joined("Ann"))
+    id = registered(ann, Plan { ..plan_by([leh, nyoma, none], from: 3), nights_on_site: 1 })
+    wait_until(today, time.hour, minute: time.minute)
+    open = [3, 4, 6].filter(day => day <= today)  // March 5 is a missing night.
+    done = open.filter(day => confirmed.any(it => it == day))
+    for day in done { checks_in(ann, id, day) }
+
+    nights = if time.hour < 10 { [today - 1, today].list() } else { [Int(today)].list() }
+    named = nights.filter(day => done.has(day)).max()
+    phone = ann.open_tab("/itineraries")
+    expect days_in(phone.texts(css(".checked-in")))
+      == if named is some(day) { [day].list() } else { [] }
+    expect days_in(phone.texts(css("article > .stack > .check-in button")))
+      == nights[..1].filter(day => named is none and open.has(day))
+
+    // The harm: a button confirms a night before its day's journey can have begun.
+    if time.hour < 10 { expect days_in(buttons(phone)).all(day => day < today) }
+  })
+}
+
+test "when a new time zone makes it morning again, last night is offered once, and tonight isn't" {
+  play(() => {
+    (dolma, ann) = (open_site(), joined("Ann"))
+    _ = approved(dolma, ann, plan_by(from: 1))
+    wait_until(2, 10, minute: 10)
+    set_mountain(dolma, Mountain { ..hanle(), time_zone: :pakistan })
+    phone = ann.open_tab("/itineraries")
+    expect phone.is_visible("Overdue") and buttons(phone) == ["Check in at Leh for Mon, Mar 1"]
   })
 }
