@@ -87,7 +87,8 @@ Approving from the list:
 
 Check-ins:
 - Each night on the way, and the arrival night, takes one check-in, from its own date on, even once the visit is over. A missing night takes none. It needs no approval, and making it again adds nothing.
-- It's refused if the screen showed another place, but not if the stop has only been renamed. The history keeps who, when, and the name that the itinerary then showed.
+- From 10:00 at the observatory, an itinerary's card offers tonight's check-in, or says that it's made. Before 10:00 it never offers the coming night. It offers last night, if that takes a check-in and neither it nor tonight has one, even if the visit is over. Otherwise it names the later of the two that's checked in, if any. The itinerary's own page offers each night from its date on.
+- A check-in is refused if the screen showed another place, but not if the stop has only been renamed. The history keeps who, when, and the name that the itinerary then showed.
 - Changing a checked-in night's place removes that check-in. Closing its stop doesn't, even if that makes it a missing night.
 - Taking a check-in back is refused if it's no longer the one that the manager's screen showed.
 - A check-in, taking one back and a note don't stop a decision by a manager who is reading, hide a notice, or drop the mail about a decision. Each ends a run of edits in the history.

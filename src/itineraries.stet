@@ -34,6 +34,7 @@ pub data ShownItinerary {
   status: Status,
   is_overdue: Bool,
   latest_due_night: Date?,  // None unless they're overdue.
+  current_night: Date,      // The one that its card offers.
   has_unread_correction: Bool,
   mountain: Mountain,
   history: List<HistoryEntry>,
@@ -60,6 +61,7 @@ fn shown(db: State, user: User, found: Found, now: Moment) -> ShownItinerary {
     status: saved.status(mountain, today),
     is_overdue: saved.is_overdue(db.due_nights(now)),
     latest_due_night: saved.latest_due_night(db.due_nights(now)),
+    current_night: db.current_night(now),
     has_unread_correction: saved.has_unread_correction(),
     mountain,
     history: saved.history.map(event => HistoryEntry {

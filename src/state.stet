@@ -59,6 +59,9 @@ pub fn State.today(self, now: Moment) -> Date {
   @mountain?.today(now) else time.date(now)
 }
 
+// This is last night until 10:00 at the observatory, and tonight from then on.
+pub fn State.current_night(self, now: Moment) -> Date { @today(now - 10h) }
+
 // A night is due at 10:00 the next morning. This is none until the watch has begun.
 pub fn State.due_nights(self, now: Moment) -> DueNights? {
   // Unless a new time zone has put the clock back, it's under a day since 10:00 on `until`.
@@ -72,7 +75,7 @@ pub fn State.due_nights(self, now: Moment) -> DueNights? {
 
   claim result?.from == @watched_from
 
-  by_the_clock = @today(now - 10h)
+  by_the_clock = @current_night(now)
   until = if @due_until is some(earlier) { max(earlier, by_the_clock) } else { by_the_clock }
   DueNights { from: try @watched_from, until: min(until, @today(now)) }
 }

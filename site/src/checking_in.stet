@@ -10,16 +10,19 @@ import ./nights
 import ./outlook { CheckedIn }
 import ./wording
 
-// For an itinerary's card.
-pub view Tonight(itinerary: ShownItinerary, today: Date) {
-  if check_in_on(itinerary, today) is some(made) {
+// For an itinerary's card. If a new time zone has put the clock back, its night may be due
+// already, and then DueNight has the button.
+pub view CurrentNight(itinerary: ShownItinerary, today: Date) {
+  live night = itinerary.current_night
+
+  if itinerary.check_ins.max_by(it => it.date) is some(made) and made.date >= @night {
     <p class="check-in">
-      <CheckedIn>"Checked in at {made.place_name} for {wording.day(today)}"</CheckedIn>
+      <CheckedIn>"Checked in at {made.place_name} for {wording.day(made.date)}"</CheckedIn>
     </p>
-  } else {
+  } else if itinerary.latest_due_night != @night {
     <NamedCheckIn
       itinerary={itinerary}
-      date={today}
+      date={@night}
       today={today}
       is_primary={not itinerary.is_overdue}
     />

@@ -4,7 +4,7 @@ import time { Date }
 import ../../src/account
 import ../../src/itineraries { ShownItinerary }
 import ../../src/setup
-import ./checking_in { DueNight, Tonight }
+import ./checking_in { CurrentNight, DueNight }
 import ./layout { Shell }
 import ./nights
 import ./outlook { OverdueBadge, StatusBadge }
@@ -65,7 +65,7 @@ view ItineraryCard(itinerary: ShownItinerary, today: Date) {
         <OverdueBadge is_overdue={itinerary.is_overdue}/>
       </div>
       <DueNight itinerary={itinerary} today={today}/>
-      <Tonight itinerary={itinerary} today={today}/>
+      <CurrentNight itinerary={itinerary} today={today}/>
     </div>
     <Profile nights={nights.of(@plan, itinerary.mountain)}/>
   </article>

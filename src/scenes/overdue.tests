@@ -77,7 +77,7 @@ test "the card and the itinerary offer the latest night that's due, and one pres
     phone = ann.open_tab(if is_on_card { "/itineraries" } else { "/itineraries/{id}" })
     button = "Check in at {place} for {due}"
     expect phone.texts(css(".due-night p")) == ["{due} · {place}", button]
-    expect phone.is_visible("Check in at Nyoma for Fri, Mar 5") == (is_on_card and day == 5)
+    expect phone.is_visible("Check in at Nyoma for Fri, Mar 5") == (is_on_card and due_day == 4)
 
     phone.click(button)
     expect days_checked_in(ann, id) == [1, 2, due_day] and not fetched(ann, id).is_overdue
