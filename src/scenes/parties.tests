@@ -287,6 +287,78 @@ test "pressing again after a reply that never came approves nobody twice" {
   })
 }
 
+fn already_approved(name: Str) -> Text {
+  "{name}, first night Mar 10, 2027: This itinerary was already approved."
+}
+
+test "one that another manager approved is named apart, whether or not the page knew" {
+  play(() => {
+    (dolma, admin) = (open_site(), signed_in("admin"))
+    ids = ["Ann", "Bo", "Cy", "Di"].map(name => registered(joined(name)))
+    tab = dolma.open_tab("/approvals")
+    tab.click(top_box)
+    has_learned = each(true, false)
+    if not has_learned {
+      tab.set_network(:late_request(1s))
+      tab.click("Approve 4")
+    }
+
+    admin.send(Server.approvals.approve(seen_by(admin, ids[0])))
+    admin.send(Server.approvals.send_back(seen_by(admin, ids[3]), "Nyoma is full."))
+    wait(15s)
+    if has_learned { tab.click("Approve 2") }
+    reason = if has_learned {
+      "was no longer waiting for approval"
+    } else {
+      "changed while you were reading it. Read it again before you decide"
+    }
+
+    expect report(tab) == [
+      "2 itineraries were approved, and 1 wasn't.",
+      "Di, first night Mar 10, 2027: This itinerary {reason}.",
+      already_approved("Ann"),
+    ]
+  })
+}
+
+test "one that she approved in another tab isn't counted either way" {
+  play(() => {
+    dolma = open_site()
+    ids = ["Ann", "Bo", "Cy"].map(name => registered(joined(name)))
+    tab = dolma.open_tab("/approvals")
+    tab.click(top_box)
+    dolma.open_tab("/itineraries/{ids[0]}").click("Approve")
+    wait(15s)
+    tab.click("Approve 2")
+    expect report(tab) == ["2 itineraries were approved.", already_approved("Ann")]
+  })
+}
+
+test "those that an earlier press approved, though its replies were lost, are named apart" {
+  play(() => {
+    dolma = open_site()
+    ids = ["Ann", "Bo", "Cy"].map(name => registered(joined(name)))
+    tab = dolma.open_tab("/approvals")
+    for name in ["Ann", "Bo"] { tab.click(box(name)) }
+    tab.set_network(:lost_reply(100), optional: true)
+    tab.click("Approve 2")
+    wait(2m)
+    tab.set_network(:ok)
+    wait(15s)
+    tab.click(box("Cy"))
+
+    // The first press is stopped, to say that the earlier try was saved.
+    for _ in 0..2 {
+      tab.click("Approve 1")
+      wait(2s)
+    }
+
+    expect report(tab)
+      == ["1 itinerary was approved.", already_approved("Ann"), already_approved("Bo")]
+    for id in ids { expect approvers(dolma, id) == ["Dolma"] }
+  })
+}
+
 test "of two that share a night the earlier is approved, and a manager's own isn't" {
   play(() => {
     (dolma, ann) = (open_site(), joined("Ann"))
