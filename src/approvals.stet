@@ -155,6 +155,11 @@ export mutation approve_each(
     every id in result.approved { has_no_rival(db, id) }
   }
 
+  // The harm: a manager is told that an itinerary which is approved couldn't be.
+  claim if succeeds {
+    every it in result.refused { saved(old db, user, it.id)?.is_approved() != true }
+  }
+
   access.check_manager(user)
   var tally = Tally {}
   for done, version in ticked.value {

@@ -433,3 +433,68 @@ test "a corrected itinerary's row says so, and approving it there ends the warni
     expect own.texts(css("h1 .badge"))[0] == "Approved" and own.count(css(".notice")) == 0
   })
 }
+
+// ## Whatever happens to the ticked ones meanwhile
+
+type Deed = approve | send_back | edit_it | cancel
+type Deeds = List<(Visitor, Deed)> where it.size <= 3
+type Visitor = Int where 0 <= it <= 2
+
+// A deed that the server refuses changes nothing.
+fn carry_out(deeds: Deeds, admin: TestClient, visitors: [(TestClient, Text)]) {
+  for (who, deed) in deeds {
+    (visitor, id) = visitors[who]
+    shown = fetched(admin, id) catch _ { continue }
+    seen = seen_by(admin, id)
+    match deed {
+      :approve => admin.send(Server.approvals.approve(seen))
+      :send_back => admin.send(Server.approvals.send_back(seen, "Nyoma is full."))
+      :edit_it => replan(visitor, id, Plan { ..shown.plan, purpose: "{shown.plan.purpose}!" })
+      :cancel => visitor.send(Server.itineraries.cancel(seen))
+    }
+  }
+}
+
+test "the report says of each ticked itinerary whether it's approved, whoever did it and when" (
+  known: Deeds,
+  unknown: Deeds,
+  approved_later: Visitor?,
+) {
+  set_time_limit(5m)
+  play(() => {
+    (dolma, admin) = (open_site(), signed_in("admin"))
+    names = ["Ann", "Bo", "Cy"]
+    visitors = names.map(name => joined(name)).map(it => (copy it, registered(it)))
+    _ = registered(joined("Di"))  // So that there's always one to approve.
+    tab = dolma.open_tab("/approvals")
+    tab.click(top_box)
+    carry_out(known, admin, visitors)
+    wait(15s)
+    tab.set_network(:late_request(1s))
+    tab.click(css(".tick-bar button"))
+    carry_out(unknown, admin, visitors)
+    wait(15s)
+    if approved_later is some(who) { carry_out([(who, :approve)], admin, visitors) }
+    wait(15s)
+
+    standing = dolma.send(Server.approvals.list()).filter(it => it.visit.status is :approved)
+    hers = standing.filter(it => approvers(dolma, it.visit.id).has("Dolma"))
+    (lines, unapproved) = (report(tab), 4 - standing.size)
+    expect lines[0].starts_with("{hers.size} itinerar")
+    expect if unapproved == 0 {
+      lines[0].ends_with("approved.")
+    } else {
+      lines[0].contains(", and {unapproved} w")
+    }
+
+    for name in names {
+      own = lines.filter(it => it.starts_with(name))
+      if hers.any(it => it.visit.visitor == name) {
+        expect own.is_empty()
+      } else {
+        expect own.size == 1
+        expect (own[0] == already_approved(name)) == standing.any(it => it.visit.visitor == name)
+      }
+    }
+  })
+}
