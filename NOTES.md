@@ -27,6 +27,7 @@ Approval:
 - Any edit removes approval.
 - A manager never approves a version that they weren't shown, even if it was edited while they were reading.
 - The list's button approves nothing that isn't ticked.
+- The list never reports an approved itinerary as not approved.
 - Each approval is recorded once, even if the button is pressed twice or its reply is lost.
 - Nobody approves their own itinerary, even a site's only manager.
 - No visitor is given a second approval for the same night, on the way or on site.
@@ -82,8 +83,9 @@ Approving from the list:
 - Under "To approve", a row shows its nights on the way, with a run at one stop given once, or else "Direct". A closed stop and a new one of the same name are two stops. The row says "Corrected" while its itinerary has that warning.
 - The top box ticks or clears just the page that's shown. Ticks last through searching, sorting and paging, and the button counts those that are out of sight. They go once the button has its answer, or on leaving "To approve", even to open a row.
 - The ticked ones are approved in the order of their first nights, each as if from its own page. So of one visitor's two that share a night, the earlier is approved. The page says how many were, and names each of the others with the reason.
+- A ticked one that was already approved, by anyone or by an earlier press, is named apart, and is in neither count. So is one that's approved while the report is still shown. If there are no others, no count is given.
 - A row that has changed since that tab first listed it says "Changed". It's refused, even if the top box ticks it afterward, until its own box is ticked anew or the page is reloaded. Once the button has approved it, it counts as new if it comes back.
-- A ticked row that leaves the list isn't counted or approved, and is named after the next press.
+- A ticked row that leaves the list isn't counted by the button or approved, and is named after the next press.
 
 Check-ins:
 - Each night on the way, and the arrival night, takes one check-in, from its own date on, even once the visit is over. A missing night takes none. It needs no approval, and making it again adds nothing.

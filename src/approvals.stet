@@ -136,7 +136,12 @@ export mutation approve(user: User, edit db: State, edit tx: Tx, seen: Seen<Vers
 }
 
 pub data Refusal { id: Text, reason: Text }
-pub data Tally { approved: List<Text> = [], refused: List<Refusal> = [] }
+
+pub data Tally {
+  approved: List<Text> = [],
+  already_approved: List<Text> = [],
+  refused: List<Refusal> = [],
+}
 
 // Approves each in turn, as `approve` would. A refusal changes nothing, and doesn't stop the rest.
 export mutation approve_each(
@@ -168,26 +173,32 @@ export mutation approve_each(
     invariant identical(db, State { ..old db, itineraries: db.itineraries })
     invariant tx.now == old tx.now and tx.user_id == old tx.user_id and tx.role == old tx.role
     invariant every id in tally.approved { has_no_rival(db, id) }
+    invariant every it in tally.refused { saved(old db, user, it.id)?.is_approved() != true }
 
-    approve_anew(user, edit db, edit tx, version) catch calls.CallError(refusal) {
+    is_new = approve_anew(user, edit db, edit tx, version) catch calls.CallError(refusal) {
       tally.refused.push(Refusal { id: version.id, reason: refusal.message })
       continue
     }
 
-    tally.approved.push(version.id)
+    if is_new { tally.approved.push(version.id) } else { tally.already_approved.push(version.id) }
   }
 
   tally
 }
 
-fn approve_anew(user: User, edit db: State, edit tx: Tx, version: Version) {
+// Returns false if it's approved already.
+fn approve_anew(user: User, edit db: State, edit tx: Tx, version: Version) -> Bool {
   spec id = version.id
+  spec was_approved = saved(old db, user, id)?.is_approved() == true
   claim succeeds
-    == (may_decide(old db, user, version, old tx.now)
-      and can_be_approved(old db, user, id)
-      and saved(old db, user, id)?.is_approved() == false)
+    == (was_approved
+      or (may_decide(old db, user, version, old tx.now) and can_be_approved(old db, user, id)))
   claim if fails { fails calls.CallError and identical(db, old db) }
   claim if succeeds {
+    result == not was_approved and (result or identical(db, old db))
+  }
+
+  claim if succeeds and result {
     gains_an_approval(
       old db,
       (old db).itineraries.row(id),
@@ -205,8 +216,9 @@ fn approve_anew(user: User, edit db: State, edit tx: Tx, version: Version) {
     fail calls.not_found("This itinerary is gone, since its visitor canceled it.")
   }
 
-  if found.itinerary.is_approved() { fail calls.invalid("This itinerary was approved already.") }
+  if found.itinerary.is_approved() { return false }
   approve(user, edit db, edit tx, Seen.of(version))
+  true
 }
 
 // This also takes back an approval.
@@ -268,7 +280,8 @@ spec fn can_be_approved(db: State, user: User, id: Str) -> Bool {
 }
 
 // Each that's ticked is counted once. Those that are said to be approved were ticked at their saved
-// revision and have gained one approval, and no other itinerary has changed.
+// revision and have gained one approval, and no other itinerary has changed. Those that are said to
+// be approved already are approved.
 spec fn is_true_tally(
   tally: Tally,
   ticked: [Version],
@@ -277,10 +290,13 @@ spec fn is_true_tally(
   user: User,
   now: Moment,
 ) -> Bool {
-  tally.approved.size + tally.refused.size == ticked.size
+  tally.approved.size + tally.already_approved.size + tally.refused.size == ticked.size
     and (every it in ticked {
-      tally.approved.has(it.id) or any refusal in tally.refused { refusal.id == it.id }
+      tally.approved.has(it.id)
+        or tally.already_approved.has(it.id)
+        or any refusal in tally.refused { refusal.id == it.id }
     })
+    and (every id in tally.already_approved { saved(db, user, id)?.is_approved() == true })
     and every id: Text {
       if tally.approved.has(id) {
         (any it in ticked {

@@ -206,15 +206,14 @@ test "each that can't be approved is given its reason, and the rest are approved
     bo.send(Server.itineraries.cancel(seen_by(bo, ids[5])))
     (unticked, since) = (registered(ann, plan_by(from: 30)), checkpoint())
     tally = dolma.send(Server.approvals.approve_each(ticked))
-    expect tally.approved == [ids[1], ids[6]]
-    expect tally.refused.map(it => it.id) == [ids[0], ids[2], ids[3], ids[4], ids[5], ids[1]]
+    expect tally.approved == [ids[1], ids[6]] and tally.already_approved == [ids[1]]
+    expect tally.refused.map(it => it.id) == [ids[0], ids[2], ids[3], ids[4], ids[5]]
     expect tally.refused.map(it => it.reason) == [
       "You can't decide on your own itinerary.",
       "This itinerary can't be approved, since it shares a night with another that's approved.",
       "This itinerary can't be approved, since it breaks the policy.",
       "This itinerary changed while you were reading it. Read it again before you decide.",
       "This itinerary is gone, since its visitor canceled it.",
-      "This itinerary was approved already.",
     ]
 
     wait(1m)

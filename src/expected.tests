@@ -429,9 +429,11 @@ fn approve_ticked(edit model: Model, people: People, ticked: [Int], reads_first:
 
   approving =
     Server.approvals.approve_each(Seen.of(ticked.map(i => model.visits[i].last_read.value)))
-  var approved = List<Text>(), refused = List<Text>()
+  var approved = List<Text>(), already_approved = List<Text>(), refused = List<Text>()
   for i in ticked {
-    if model.visits[i].standing is not :approved(_) and model.may_approve(model.visits[i]) {
+    if model.visits[i].standing is :approved(_) {
+      already_approved.push(model.visits[i].id)
+    } else if model.may_approve(model.visits[i]) {
       model.visits[i].set(:approved(model.stops))
       approved.push(model.visits[i].id)
     } else {
@@ -441,6 +443,7 @@ fn approve_ticked(edit model: Model, people: People, ticked: [Int], reads_first:
 
   tally = people.manager.send(approving)
   expect tally.approved == approved and tally.refused.map(it => it.id) == refused
+  expect tally.already_approved == already_approved
 }
 
 fn send_back(edit model: Model, people: People, i: Int) {

@@ -48,11 +48,14 @@ view ApprovalsScreen(edit pile: Pile = :waiting) at "/approvals" in Shell {
       key={@pile}
       pile={@pile}
       rows={@rows.filter(it => pile_of(it.visit.status) == @pile)}
+      approved_ids={Set.of(
+        @rows.filter(it => it.visit.status.is_approved()).map(it => it.visit.id)
+      )}
     />
   </tabs.Panel>
 }
 
-view Listings(pile: Pile, rows: List<Row>) {
+view Listings(pile: Pile, rows: List<Row>, approved_ids: Set<Text>) {
   live table = data_table.table(
     rows,
     it => it.visit.id,
@@ -63,7 +66,7 @@ view Listings(pile: Pile, rows: List<Row>) {
 
   <data_table.Toolbar table={@table}/>
   if pile is :waiting {
-    <TickBar ticks={@ticks} page={@table.page.map(it => it.record)}/>
+    <TickBar ticks={@ticks} page={@table.page.map(it => it.record)} approved_ids={approved_ids}/>
   }
   <data_table.Table table={@table} label="Itineraries" empty={pile.if_empty}>
     view cell(row, field) {

@@ -5,4 +5,5 @@
 .tick-bar { justify-content: space-between }
 .tick-bar label { padding-block: .6rem }
 .report:empty { position: absolute }
-.report p { margin-top: .25rem }
+.report { display: grid; gap: .5rem }
+.report p:not(:first-child) { margin-top: .25rem }

@@ -57,16 +57,13 @@ fn title(row: Row) -> Text {
   "{row.visit.visitor}, first night {locale.date(row.visit.first_night)}"
 }
 
-data Report { approved: Int, refusals: List<Text> }
+// A ticked itinerary that the press didn't approve. `reason` is shown only while nobody else has.
+data Skipped { key id: Text, title: Text, was_approved: Bool, reason: Text }
 
-fn Report.summary(self) -> Text {
-  approved = "{@approved.with_noun("itinerary was", "itineraries were")} approved"
-  if @refusals.is_empty() { return "{approved}." }
-  "{approved}, and {@refusals.size.with_noun("wasn't", "weren't")}."
-}
+data Report { approved: Int, skipped: List<Skipped> }
 
-// `page` has the rows that are shown.
-pub view TickBar(ticks: ticks, page: List<Row>) {
+// `page` has the rows that are shown, and `approved_ids` has every itinerary that's approved.
+pub view TickBar(ticks: ticks, page: List<Row>, approved_ids: Set<Text>) {
   var report: Report? = none
   live ticked_here = page.count(row => ticks.listed.has(row.visit.id))
 
@@ -82,11 +79,15 @@ pub view TickBar(ticks: ticks, page: List<Row>) {
     ticks.set(ticked, false)
     approved = Set.of(tally.approved)
     @revisions_read.retain((id, _) => not approved.has(id))
+    already_approved = Set.of(tally.already_approved)
     @report = Report {
       approved: approved.size,
-      refusals: ticked
-        .filter(it => not approved.has(it.visit.id))
-        .map(it => why_not(it, tally.refused)),
+      skipped: ticked.filter(it => not approved.has(it.visit.id)).map(it => Skipped {
+        id: it.visit.id,
+        title: title(it),
+        was_approved: already_approved.has(it.visit.id),
+        reason: why_not(it, tally.refused),
+      }),
     }
   }
 
@@ -112,20 +113,45 @@ pub view TickBar(ticks: ticks, page: List<Row>) {
     </p>
   }
   <div class="report" role="status">
-    if @report is some(report) {
-      <div class="alert {if report.refusals.is_empty() { "success" } else { "warning" }}">
-        <div>
-          <strong>{report.summary()}</strong>
-          for i, refusal in report.refusals key i { <p>{refusal}</p> }
-        </div>
-      </div>
-    }
+    if @report is some(report) { <Outcome report={report} approved_ids={approved_ids}/> }
   </div>
 }
 
 // The server says nothing of one that had left the list, since that wasn't sent.
 fn why_not(row: Row, refused: [Refusal]) -> Text {
-  reason = refused.first_where(it => it.id == row.visit.id)?.reason
+  refused.first_where(it => it.id == row.visit.id)?.reason
     else "This itinerary was no longer waiting for approval."
-  "{title(row)}: {reason}"
+}
+
+// The list knows of those that weren't sent, and of any that's approved while this is shown.
+view Outcome(report: Report, approved_ids: Set<Text>) {
+  var approved_at_first = approved_ids  // A later edit doesn't change what the press found.
+
+  fn is_approved(it: Skipped) -> Bool {
+    it.was_approved or @approved_at_first.has(it.id) or approved_ids.has(it.id)
+  }
+
+  live refused = report.skipped.filter(it => not is_approved(it))
+  live already_approved = report.skipped.filter(it => is_approved(it))
+
+  if report.approved > 0 or not @refused.is_empty() {
+    <div class="alert {if @refused.is_empty() { "success" } else { "warning" }}">
+      <div>
+        <strong>{summary(report.approved, @refused.size)}</strong>
+        for it in @refused { <p>"{it.title}: {it.reason}"</p> }
+      </div>
+    </div>
+  }
+  if not @already_approved.is_empty() {
+    <div class="alert">
+      <div>
+        for it in @already_approved { <p>"{it.title}: This itinerary was already approved."</p> }
+      </div>
+    </div>
+  }
+}
+
+fn summary(approved: Int, refused: Int) -> Text {
+  done = "{approved.with_noun("itinerary was", "itineraries were")} approved"
+  if refused == 0 { "{done}." } else { "{done}, and {refused.with_noun("wasn't", "weren't")}." }
 }

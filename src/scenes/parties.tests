@@ -263,7 +263,7 @@ test "one that another manager decides on meanwhile isn't approved over them, or
     admin.send(Server.approvals.approve(seen_by(admin, ids[0])))
     admin.send(Server.approvals.send_back(seen_by(admin, ids[1]), "Nyoma is full."))
     tab.click("Approve 3")
-    expect report(tab)[0] == "1 itinerary was approved, and 2 weren't."
+    expect report(tab)[0] == "1 itinerary was approved, and 1 wasn't."
     expect ids.map(id => approvers(dolma, id).size) == [1, 0, 1]
   })
 }
@@ -356,6 +356,50 @@ test "those that an earlier press approved, though its replies were lost, are na
     expect report(tab)
       == ["1 itinerary was approved.", already_approved("Ann"), already_approved("Bo")]
     for id in ids { expect approvers(dolma, id) == ["Dolma"] }
+  })
+}
+
+test "if every ticked one was already approved, the page doesn't say that none was" {
+  play(() => {
+    (dolma, admin) = (open_site(), signed_in("admin"))
+    id = registered(joined("Ann"))
+    tab = dolma.open_tab("/approvals")
+    tab.click(top_box)
+    admin.send(Server.approvals.approve(seen_by(admin, id)))
+    tab.click("Approve 1")
+    expect report(tab) == [already_approved("Ann")]
+  })
+}
+
+test "one that was already approved is still named so after an edit brings it back" {
+  play(() => {
+    (dolma, admin, ann) = (open_site(), signed_in("admin"), joined("Ann"))
+    (id, _) = (registered(ann), registered(joined("Bo")))
+    tab = dolma.open_tab("/approvals")
+    tab.click(top_box)
+    admin.send(Server.approvals.approve(seen_by(admin, id)))
+    wait(15s)
+    tab.click("Approve 1")
+    replan(ann, id, plan_by(from: 11))
+    wait(15s)
+    expect report(tab) == ["1 itinerary was approved.", already_approved("Ann")]
+    expect tab.texts(css(".row-link")) == ["Ann"]
+  })
+}
+
+test "one that has lost its approval by the time of the answer isn't called approved" {
+  play(() => {
+    (dolma, admin, ann) = (open_site(), signed_in("admin"), joined("Ann"))
+    (id, _) = (registered(ann), registered(joined("Bo")))
+    tab = dolma.open_tab("/approvals")
+    tab.click(top_box)
+    admin.send(Server.approvals.approve(seen_by(admin, id)))
+    wait(15s)
+    tab.set_network(:late_request(1s))
+    tab.click("Approve 1")
+    ann.send(Server.itineraries.cancel(seen_by(ann, id)))
+    wait(15s)
+    expect report(tab)[0] == "1 itinerary was approved, and 1 wasn't."
   })
 }
 
