@@ -15,7 +15,7 @@ That needs Node 22.15 or later. Open http://127.0.0.1:8081, sign in, and press "
 `stet prove --thorough` and `stet test --thorough --scripts` check it, and a few tests need Chromium. After changing a saved type, run `stet accept`.
 
 ## What's proved
-The proofs cover the server's rules and the check of each night. **What the page shows and sends is only tested, and so is all mail.** So it's proved that the server approves only the versions that a request names, but not that the page names the ones which the manager read or ticked, or reports the answer rightly. [REVIEWS.md](REVIEWS.md) has the bugs that were found there.
+The proofs cover the server's rules, the check of each night and the planner's suggestions. **What the page shows and sends is only tested, and so is all mail.** So it's proved that the server approves only the versions that a request names, but not that the page names the ones which the manager read or ticked, or reports the answer rightly. [REVIEWS.md](REVIEWS.md) has the bugs that were found there.
 
 The proofs say what an answer is, and not that one always comes. They trust Stet's store to keep what's saved, and to say truly who is calling and when.
 
@@ -45,8 +45,9 @@ Decisions (src/approvals.stet, src/itineraries.stet):
 - So does approving, if the itinerary also passes the check and shares no night with another that's approved for its visitor, or is approved already.
 - A decision changes that itinerary alone, and leaves its plan as it was.
 - So if a visitor edits after a manager has opened an itinerary, neither decision succeeds on the version that was opened. Any new way to decide would need its own proof of this.
-- Only a manager can approve several at once. That changes just the itineraries that the reply calls approved. Each was named at its latest version, wasn't approved before, and gains one entry in its history, so a repeat records nothing twice.
+- Only a manager can approve several at once. That changes just the itineraries that the reply calls newly approved. Each was named at its latest version, wasn't approved before, and gains one entry in its history, so a repeat records nothing twice.
 - One that can't be approved doesn't stop the rest, and the reply lists it. Its reason, and which of two that overlap is approved, are only tested.
+- The reply never lists as refused one that was approved beforehand, and each that it calls already approved is approved. The page's report, which also covers rows that it didn't send, is only tested.
 
 Check-ins and who is overdue (src/check_ins.stet, src/itinerary.stet, src/overdue.stet):
 - Checking in succeeds exactly when the visitor or a manager names the plan's place for a night that has come, unless that night is missing or after the arrival, or the visit is canceled. It records that date and place, and making it again changes nothing. The name that's kept for the place is only tested.
@@ -65,11 +66,12 @@ The check (share/ascent.stet, share/plan.stet):
 - A plan's nights are on consecutive dates from its first, and its arrival and departure follow from them.
 
 The search for the earliest arrival (share/fastest.stet):
-- It finds a plan that passes the check, sets off on the same day, and keeps the nights that have passed or are checked in (share/check_in.stet). No other such plan arrives sooner, and if there's any within 30 nights, one is found.
+- It finds a plan that passes the check, sets off on the same day, and keeps the nights on the way that have passed or are checked in (share/check_in.stet). No other such plan arrives sooner, and if there's any within 30 nights, one is found.
 - Its arrival is never a day that has passed, unless the planned arrival is too.
 - For a form, it's never counted from a night that has passed, unless that's the saved first night (share/plan.stet).
 - "Fix from night N" likewise finds the shortest passing plan that sets off on the same day and keeps the nights before N.
-- What the planner gives the search, and does with its answer, is only tested. So it isn't proved that pressing a suggestion keeps the nights that have passed or are checked in.
+- Neither suggestion changes a past night that the plan has at a stop or at the observatory, undoes a check-in that the plan keeps, or moves the arrival to a day that has passed (site/src/suggestions.stet). That one is offered whenever it could be is only tested.
+- Which plan the form gives them, and what it does with their answer, is only tested. So is "Or must arrive on".
 
 Who is expected (src/expected.stet):
 - Each day lists just the itineraries that aren't canceled and are between their first night and the day of leaving, and just the approved ones are expected. Someone for whom an earlier release approved two for the same night counts twice.
@@ -87,9 +89,9 @@ Privacy (src/access.stet, src/privacy.stet):
 That only a manager sets someone else's name is checked on every change. The limits on what's entered, such as 30 stops or 90 nights on site, are checked as each request is read.
 
 ## What's only tested
-That the list of approvals has every itinerary, and that each screen gets the right status, dates and version of the stops for one. Also the page, mail, including when and how often it goes for someone who is overdue, accounts, the time zones' offsets, the limits of 20 visits and 20 corrections, the preview of a policy's withdrawals, and that a fair registration, edit, cancellation, taking back or change of policy succeeds and saves what was sent.
+That the list of approvals has every itinerary, and that each screen gets the right status, dates and version of the stops for one. Also the page, including Cancel, the warning of lost check-ins and the night that a card offers. Also mail, including when and how often it goes for someone who is overdue, accounts, the time zones' offsets, the limits of 20 visits and 20 corrections, the preview of a policy's withdrawals, and that a fair registration, edit, cancellation, taking back or change of policy succeeds and saves what was sent.
 
-The tests run the real page against the real server, with stale screens, races, lost replies and restarts. Each race is tried in only about a dozen orders. src/expected.tests plays drawn histories of edits, cancellations, decisions, check-ins, notes, new policies, closed stops and passing days, and after each step compares the server's rosters, lists, corrections and overdue mail with a plain model's. Other drawn tests interrupt a manager who is reading, press the planner's suggestions for someone on the way, and cut off the mail relay. The upgrade's tests use this release's server, with the watch not begun, in place of the last release.
+The tests run the real page against the real server, with stale screens, races, lost replies and restarts. Each race is tried in only about a dozen orders. src/expected.tests plays drawn histories of edits, cancellations, decisions, check-ins, notes, new policies, closed stops and passing days, and after each step compares the server's rosters, lists, corrections and overdue mail with a plain model's. Other drawn tests interrupt a manager who is reading, use the planner before Cancel and for someone on the way, read a card at different hours, change ticked itineraries around a manager's press, and cut off the mail relay. The upgrade's tests use this release's server, with the watch not begun, in place of the last release.
 
 ## Where things are
 - share/ has the policy, the check and the search, which both sides may use. Start at ascent.stet. share/proofs/ has the search's lemmas.
