@@ -1,6 +1,6 @@
 // The mountain and the plans that the tests share.
 import time { Date }
-import ./mountain { Mountain, Policy, Stop }
+import ./mountain { Mountain, Policy, Stop, StopId }
 import ./plan { Nights, Plan }
 
 pub const delhi = 1
@@ -32,6 +32,10 @@ pub fn hanle() -> Mountain {
       Stop { id: upshi, name: "Upshi", altitude: 3_400 },
     ],
   }
+}
+
+pub fn hanle_without(ids: [StopId]) -> Mountain {
+  Mountain { ..hanle(), stops: hanle().stops.filter(stop => not ids.has(stop.id)) }
 }
 
 // A scene starts on Monday, March 1.

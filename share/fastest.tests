@@ -1,4 +1,6 @@
-import ./examples { chumathang, delhi, hanle, leh, march, nyoma, plan_by, upshi, village }
+import ./examples {
+  chumathang, delhi, hanle, hanle_without, leh, march, nyoma, plan_by, upshi, village,
+}
 import ./mountain { StopId }
 
 test "the fastest way up rests at Leh, and keeps the rest of the plan" {
@@ -22,8 +24,7 @@ test "there's no going on from a night that's missing or at fault" {
 }
 
 test "there's no way up across a gap that's wider than a night's climb" {
-  stops = hanle().stops.filter(stop => stop.id != chumathang)
-  expect finish(Mountain { ..hanle(), stops }, plan_by([]), 0) is none
+  expect finish(hanle_without([chumathang]), plan_by([]), 0) is none
   expect finish(Mountain { ..hanle(), stops: [] }, plan_by([]), 0) is none
 }
 

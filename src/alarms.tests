@@ -4,7 +4,7 @@ import ../share/plan { Plan }
 import ./account { joined, signed_in }
 import ./approvals { approved }
 import ./check_ins { checks_in, takes_back, wait_until }
-import ./itineraries { replan, seen_by }
+import ./itineraries { cancels, replan }
 import ./last_release { play_from_last_release }
 import ./main { play }
 import ./overdue { writes_note }
@@ -121,7 +121,7 @@ test "a mail that has waited is dropped once they're no longer overdue" {
       :check_in => checks_in(ann, id, 1)
       :note => writes_note(dolma, id)
       :postpone => replan(ann, id, plan_by(from: 10))
-      :cancel => ann.send(Server.itineraries.cancel(seen_by(ann, id)))
+      :cancel => cancels(ann, id)
     }
 
     since = checkpoint()

@@ -1,19 +1,28 @@
 import calls { Edit }
 import tasks
 import server/scenarios { Checkpoint, TestClient, checkpoint, kill, last_as_reply, start, wait }
-import ../share/examples { hanle, leh, plan_by }
+import ../share/examples { hanle, hanle_without, leh, nyoma, plan_by }
 import ../share/plan { Plan }
 import ./account { joined, signed_in }
-import ./itineraries { fetched, registered, replan, seen_by }
+import ./itineraries { cancels, fetched, registered, replan, seen_by }
 import ./main { play }
-import ./setup { open_site, without_nyoma }
+import ./setup { open_site }
 
 with scenarios
+
+// Like `sends_back` and `cancels`, this acts on the version that's saved now.
+pub fn approves(manager: TestClient, id: Str) {
+  manager.send(Server.approvals.approve(seen_by(manager, id)))
+}
+
+pub fn sends_back(manager: TestClient, id: Str, note: Note) {
+  manager.send(Server.approvals.send_back(seen_by(manager, id), note))
+}
 
 // Registers a plan and approves it, and returns its id.
 pub fn approved(manager: TestClient, visitor: TestClient, plan: Plan = plan_by()) -> Text {
   id = registered(visitor, plan)
-  manager.send(Server.approvals.approve(seen_by(manager, id)))
+  approves(manager, id)
   id
 }
 
@@ -91,7 +100,7 @@ test "when a new policy races an approval, the approval is refused or withdrawn"
     (dolma, admin, ann) = (open_site(), signed_in("admin"), joined("Ann"))
     id = registered(ann)
     approving = Server.approvals.approve(seen_by(dolma, id))
-    saving = Server.setup.save(Edit.of(some(hanle()), some(without_nyoma())))
+    saving = Server.setup.save(Edit.of(some(hanle()), some(hanle_without([nyoma]))))
     simulate(only: [], () => {
       statuses = tasks.map_index(2, i => if i == 0 {
         dolma.post_call(approving).status()
@@ -137,7 +146,7 @@ test "sending back takes away an approval, and an edit asks again" {
   play(() => {
     (dolma, ann) = (open_site(), joined("Ann"))
     id = approved(dolma, ann)
-    dolma.send(Server.approvals.send_back(seen_by(dolma, id), "Nyoma is full."))
+    sends_back(dolma, id, "Nyoma is full.")
     expect fetched(ann, id).status is :sent_back
     replan(ann, id, plan_by(from: 11))
     expect fetched(ann, id).status is :awaiting
@@ -153,8 +162,7 @@ test "nothing is approved that's incomplete, breaks the policy, is one's own or 
 
     id = registered(ann, plan_by(from: 1))
     wait(24h * 8)
-    expect dolma.send(Server.approvals.approve(seen_by(dolma, id))) fails e
-      and e.message.contains("is over")
+    expect approves(dolma, id) fails e and e.message.contains("is over")
   })
 }
 
@@ -203,7 +211,7 @@ test "each that can't be approved is given its reason, and the rest are approved
 
     ticked = versions(dolma, ids + [ids[1]])
     replan(bo, ids[4], plan_by(from: 11))
-    bo.send(Server.itineraries.cancel(seen_by(bo, ids[5])))
+    cancels(bo, ids[5])
     (unticked, since) = (registered(ann, plan_by(from: 30)), checkpoint())
     tally = dolma.send(Server.approvals.approve_each(ticked))
     expect tally.approved == [ids[1], ids[6]] and tally.already_approved == [ids[1]]

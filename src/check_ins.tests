@@ -1,13 +1,12 @@
 import calls { Edit }
 import tasks
 import server/scenarios { TestClient, checkpoint, set_peer, wait }
-import ../share/examples { chumathang, hanle, leh, march, nyoma, plan_by }
-import ../share/mountain { Mountain }
+import ../share/examples { chumathang, hanle_without, leh, march, nyoma, plan_by }
 import ../share/status { Happening }
 import ./account { joined, signed_in }
 import ./approvals { approved }
 import ./correction { CorrectedNight }
-import ./itineraries { fetched, registered, replan, seen_by }
+import ./itineraries { cancels, fetched, registered, replan, seen_by }
 import ./main { play }
 import ./setup { open_site, set_mountain }
 
@@ -87,7 +86,7 @@ test "a missing night takes no check-in, and the others do even once the visit i
     id = registered(ann, plan_by([leh, none, leh], from: 2))
     wait_until(2, 20)
     checks_in(ann, id, 2)
-    set_mountain(dolma, Mountain { ..hanle(), stops: hanle().stops.filter(it => it.id != leh) })
+    set_mountain(dolma, hanle_without([leh]))
     wait_until(9, 12)
     for day in [1, 3, 4] {
       expect checks_in(ann, id, day) fails e and e.kind is :invalid
@@ -130,7 +129,7 @@ test "a check-in stops no decision, and its itinerary is kept if it's canceled t
     read = seen_by(dolma, id)
     checks_in(cy, id, 1)
     dolma.send(Server.approvals.approve(read))
-    cy.send(Server.itineraries.cancel(seen_by(cy, id)))
+    cancels(cy, id)
     expect fetched(cy, id).status is :canceled
     wait_until(2, 20)
     expect takes_back(dolma, id, 1) fails e and e.message.contains("was canceled")
@@ -166,7 +165,7 @@ test "a check-in that was taken back still keeps a canceled itinerary" {
     id = registered(ann, plan_by(from: 1))
     checks_in(ann, id, 1)
     takes_back(dolma, id, 1)
-    ann.send(Server.itineraries.cancel(seen_by(ann, id)))
+    cancels(ann, id)
     expect fetched(ann, id).status is :canceled
   })
 }

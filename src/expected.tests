@@ -1,10 +1,10 @@
 // This plays drawn histories on the real server and on a plain model, and compares them after each
 // step. The model is written from NOTES.md, and numbers its days from March 1. The only rule that
 // it takes from the app is `ascent.check`, which is proved.
-import calls { Edit, Seen }
+import calls { Seen }
 import server/scenarios { Checkpoint, TestClient, checkpoint, kill, start, wait }
 import ../share/ascent { Finding }
-import ../share/examples { chumathang, delhi, hanle, leh, march, nyoma, village }
+import ../share/examples { chumathang, delhi, hanle, hanle_without, leh, march, nyoma, village }
 import ../share/mountain { Mountain, StopId }
 import ../share/plan { Nights, Plan }
 import ../share/status { Status }
@@ -12,10 +12,10 @@ import ./account { joined, signed_in }
 import ./alarms { overdue_mails }
 import ./approvals { Row }
 import ./check_ins { ShownCheckIn, ShownNight }
-import ./itineraries { ShownItinerary, Version, fetched, registered, replan, seen_by }
+import ./itineraries { ShownItinerary, Version, cancels, fetched, registered, replan, seen_by }
 import ./main { play }
 import ./overdue { writes_note }
-import ./setup { open_site, set_mountain, without_nyoma }
+import ./setup { open_site, set_mountain }
 
 with scenarios
 
@@ -48,8 +48,8 @@ fn Site.mountain(self) -> Mountain {
   var mountain = hanle()
   match self {
     :usual => {}
-    :nyoma_shut => mountain = without_nyoma()
-    :leh_shut => mountain = Mountain { ..hanle(), stops: hanle().stops.filter(it => it.id != leh) }
+    :nyoma_shut => mountain = hanle_without([nyoma])
+    :leh_shut => mountain = hanle_without([leh])
     :surveyed => for edit stop in mountain.stops { stop.altitude -= 10 }
     :stricter => mountain.policy.nightly_climb = 300
     :renamed => for edit stop in mountain.stops { stop.name = "New {stop.name}" }
@@ -391,8 +391,7 @@ fn edit_visit(edit model: Model, people: People, i: Int, trip: Trip) {
 fn cancel(edit model: Model, people: People, i: Int) {
   visit = copy model.visits[i]
   (client, may_cancel) = (people.visitors[Int(visit.visitor)], not model.is_closed(visit))
-  canceling = Server.itineraries.cancel(seen_by(client, visit.id))
-  expect is_accepted(() => client.send(canceling)) == may_cancel
+  expect is_accepted(() => cancels(client, visit.id)) == may_cancel
   if not may_cancel { return }
   if visit.trip.first_day < model.today()
       or not visit.corrections.is_empty()

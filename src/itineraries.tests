@@ -22,6 +22,10 @@ pub fn replan(visitor: TestClient, id: Str, plan: Plan) {
   _ = visitor.send(Server.itineraries.update(id, Edit.of(fetched(visitor, id).plan, plan)))
 }
 
+pub fn cancels(visitor: TestClient, id: Str) {
+  visitor.send(Server.itineraries.cancel(seen_by(visitor, id)))
+}
+
 test "an itinerary's status follows its nights" {
   play(() => {
     (_, ann) = (open_site(), joined("Ann"))
@@ -97,8 +101,7 @@ test "someone who has set off can edit until the visit is over, but not into the
     wait(24h)
     expect fetched(ann, id).status is :expired and not fetched(ann, id).may_change
     expect replan(ann, id, plan_by()) fails e and e.message.contains("is over")
-    expect ann.send(Server.itineraries.cancel(seen_by(ann, id))) fails e
-      and e.message.contains("is over")
+    expect cancels(ann, id) fails e and e.message.contains("is over")
   })
 }
 
@@ -138,7 +141,7 @@ test "a canceled visit that's kept isn't one of the twenty" {
     (_, ann) = (open_site(), joined("Ann"))
     ids = List.filled_by(20, _ => registered(ann, plan_by(from: 1)))
     wait(24h)
-    ann.send(Server.itineraries.cancel(seen_by(ann, ids[0])))
+    cancels(ann, ids[0])
     _ = registered(ann)
     expect registered(ann) fails e and e.message.contains("20 visits ahead")
     expect ann.send(Server.itineraries.mine()).size == 21

@@ -1,14 +1,12 @@
-import calls { Seen }
 import server/scenarios { TestClient, checkpoint, kill, last_as_reply, set_peer, start, wait }
-import ../share/examples { chumathang, hanle, leh, plan_by, village }
-import ../share/mountain { Mountain }
+import ../share/examples { chumathang, hanle, hanle_without, leh, nyoma, plan_by, village }
 import ../share/plan { Plan }
 import ./account { joined, signed_in }
-import ./approvals { approved }
-import ./itineraries { fetched, registered, replan, seen_by }
+import ./approvals { approved, approves, sends_back }
+import ./itineraries { cancels, fetched, registered, replan }
 import ./main { play }
 import ./people { invited }
-import ./setup { open_site, set_mountain, without_nyoma }
+import ./setup { open_site, set_mountain }
 
 test "a visitor is mailed each decision on their own itinerary, and no other" with scenarios {
   play(() => {
@@ -19,9 +17,9 @@ test "a visitor is mailed each decision on their own itinerary, and no other" wi
     since = checkpoint()
     id = approved(dolma, ann)
     expect_mail(since, 1, "was approved. It's the one that arrives on 2027-03-15.")
-    set_mountain(dolma, without_nyoma())
+    set_mountain(dolma, hanle_without([nyoma]))
     expect_mail(since, 2, "lost its approval")
-    dolma.send(Server.approvals.send_back(seen_by(dolma, id), "Try the village."))
+    sends_back(dolma, id, "Try the village.")
     expect_mail(since, 3, "was sent back")
     expect_mail(since, 3, "https://app.example/itineraries/{id}")
     expect since.outgoing_calls("MAIL bo@example.com").is_empty()
@@ -37,7 +35,7 @@ test "an approval that the relay held up isn't mailed once it has been taken bac
 
     since = checkpoint()
     set_peer("smtp", :ok)
-    dolma.send(Server.approvals.send_back(seen_by(dolma, id), "The road is shut."))
+    sends_back(dolma, id, "The road is shut.")
     wait(30m)
     expect last_as_reply(since.outgoing_calls("MAIL ann@example.com")).body.contains("sent back")
   })
@@ -67,7 +65,7 @@ test "a manager's mail lasts through a restart, but isn't sent once they've left
     id = registered(ann, plan_by(from: 1))
     wait(24h)
     set_peer("smtp", :down)
-    ann.send(Server.itineraries.cancel(seen_by(ann, id)))
+    cancels(ann, id)
     signed_in("admin").send(
       each(Server.people.set_role(pema_id, :visitor), Server.people.set_disabled(pema_id, true))
     )
@@ -90,13 +88,9 @@ test "an approval that the relay held up isn't mailed after a correction or a ke
     id = registered(ann, plan_by(from: 1))
     wait(24h)
     set_peer("smtp", :down)
-    dolma.send(Server.approvals.approve(seen_by(dolma, id)))
+    approves(dolma, id)
     wait(1m)
-    if each(true, false) {
-      replan(ann, id, plan_by())
-    } else {
-      ann.send(Server.itineraries.cancel(seen_by(ann, id)))
-    }
+    if each(true, false) { replan(ann, id, plan_by()) } else { cancels(ann, id) }
 
     since = checkpoint()
     set_peer("smtp", :ok)
@@ -136,16 +130,16 @@ fn take_step(edit standings: List<Standing>, dolma: TestClient, ann: TestClient,
   saved = fetched(ann, standing.id)
   match step.act {
     :approve => {
-      dolma.send(Server.approvals.approve(Seen.of(saved.version)))
+      approves(dolma, standing.id)
       if saved.status is not :approved { tell_of(edit standing, "was approved") }
     }
     :send_back => {
-      dolma.send(Server.approvals.send_back(Seen.of(saved.version), "No."))
+      sends_back(dolma, standing.id, "No.")
       tell_of(edit standing, "was sent back")
     }
     :withdraw => {
-      shut = saved.plan.nights.last() else panic("both plans have nights")
-      set_mountain(dolma, Mountain { ..hanle(), stops: hanle().stops.filter(it => shut != it.id) })
+      some(some(shut)) = saved.plan.nights.last() else panic("both plans end at a stop")
+      set_mountain(dolma, hanle_without([shut]))
       set_mountain(dolma, hanle())
       if saved.status is :approved { tell_of(edit standing, "lost its approval") }
     }
@@ -154,7 +148,7 @@ fn take_step(edit standings: List<Standing>, dolma: TestClient, ann: TestClient,
       tell_of(edit standing, none)
     }
     :cancel => {
-      ann.send(Server.itineraries.cancel(Seen.of(saved.version)))
+      cancels(ann, standing.id)
       standing = Standing { id: registered(ann, plan_for(step.visit)) }
     }
   }

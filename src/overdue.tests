@@ -1,11 +1,11 @@
 import server/scenarios { TestClient, kill, start }
-import ../share/examples { hanle, leh, nyoma, plan_by }
+import ../share/examples { hanle, hanle_without, leh, nyoma, plan_by }
 import ../share/mountain { Mountain }
 import ../share/plan { Plan }
 import ./account { joined, signed_in }
-import ./approvals { approved }
+import ./approvals { approved, approves, sends_back }
 import ./check_ins { checks_in, days_checked_in, takes_back, wait_until }
-import ./itineraries { fetched, registered, replan, seen_by }
+import ./itineraries { cancels, fetched, registered, replan }
 import ./last_release { play_from_last_release }
 import ./main { play }
 import ./setup { open_site, set_mountain }
@@ -96,7 +96,7 @@ test "an itinerary is only watched from an approval or a check-in, until it's ca
     _ = registered(bo, plan_by(from: 1))
     canceled = approved(dolma, cy, plan_by(from: 1))
     checks_in(cy, canceled, 1)
-    cy.send(Server.itineraries.cancel(seen_by(cy, canceled)))
+    cancels(cy, canceled)
     checks_in(di, registered(di, plan_by([leh, none], from: 1)), 1)
     wait_until(each(3, 12), 10)
     expect overdue_now(dolma) == ["Di: 1 Leh, 2 no stop"]
@@ -110,9 +110,8 @@ test "a closed stop, a disabled account and a time zone that's behind leave some
     wait_until(2, 10, minute: 10)
     people = dolma.send(Server.people.list()).filter(it => it.name == "Ann")
     dolma.send(Server.people.set_disabled(people[0].id, true))
-    stops = hanle().stops.filter(it => it.id != leh)
     for _ in 0..2 {
-      set_mountain(dolma, Mountain { ..hanle(), stops, time_zone: :pakistan })
+      set_mountain(dolma, Mountain { ..hanle_without([leh]), time_zone: :pakistan })
       expect overdue_now(dolma) == ["Ann: none, 1 Leh (no longer listed)"]
     }
   })
@@ -157,9 +156,9 @@ test "a new approval starts the watch again, and an edit or a sending back doesn
     writes_note(dolma, id, stops_watching: true)
     wait_until(4, 12)
     replan(ann, id, Plan { ..plan_by(from: 1), purpose: "Comets" })
-    dolma.send(Server.approvals.send_back(seen_by(dolma, id), "Why?"))
+    sends_back(dolma, id, "Why?")
     expect overdue_now(dolma).is_empty()
-    dolma.send(Server.approvals.approve(seen_by(dolma, id)))
+    approves(dolma, id)
     expect overdue_now(dolma) == ["Ann: none, 1 Leh"]
   })
 }

@@ -1,6 +1,6 @@
 import server/scenarios { TestClient, anonymous, wait }
 import ./account { joined, signed_in }
-import ../share/examples { chumathang, hanle, leh, march, nyoma, plan_by, village }
+import ../share/examples { chumathang, hanle, hanle_without, leh, march, nyoma, plan_by, village }
 import ../share/mountain { ClosedStop }
 import ./approvals { approved }
 import ./itineraries { fetched, registered, seen_by }
@@ -20,10 +20,6 @@ pub fn set_mountain(manager: TestClient, mountain: Mountain) {
   _ = manager.send(Server.setup.save(Edit.of(manager.send(Server.setup.current()), some(mountain))))
 }
 
-pub fn without_nyoma() -> Mountain {
-  Mountain { ..hanle(), stops: hanle().stops.filter(stop => stop.id != nyoma) }
-}
-
 test "a visitor can't change the site, and a stranger can't read it" {
   play(() => {
     saving = Server.setup.save(Edit.of(none, some(hanle())))
@@ -34,7 +30,7 @@ test "a visitor can't change the site, and a stranger can't read it" {
 
 test "one manager's save doesn't overwrite another's" {
   play(() => {
-    set_mountain(open_site(), without_nyoma())
+    set_mountain(open_site(), hanle_without([nyoma]))
     late = Edit.of(some(hanle()), some(Mountain { ..hanle(), altitude: 4_400 }))
     expect signed_in("admin").send(Server.setup.save(late)) fails e
       and e.code == "changed_elsewhere"
@@ -46,9 +42,9 @@ test "removing a stop withdraws just the approvals that used it, for good" {
     (dolma, ann) = (open_site(), joined("Ann"))
     by_nyoma = approved(dolma, ann)
     by_village = approved(dolma, ann, plan_by([leh, leh, leh, chumathang, village], from: 20))
-    expect dolma.send(Server.setup.at_risk(without_nyoma())).map(it => it.id) == [by_nyoma]
+    expect dolma.send(Server.setup.at_risk(hanle_without([nyoma]))).map(it => it.id) == [by_nyoma]
 
-    set_mountain(dolma, without_nyoma())
+    set_mountain(dolma, hanle_without([nyoma]))
     expect fetched(ann, by_nyoma).status is :incomplete
     expect fetched(ann, by_village).status is :approved
     set_mountain(dolma, hanle())
@@ -61,7 +57,7 @@ test "a manager can't say which stops have closed, or when" {
     (dolma, ann) = (open_site(), joined("Ann"))
     id = approved(dolma, ann)
     later = ClosedStop { id: nyoma, name: "Nyoma", altitude: 4_180, closed_on: march(20) }
-    forged = Mountain { ..without_nyoma(), closed_stops: [later] }
+    forged = Mountain { ..hanle_without([nyoma]), closed_stops: [later] }
     expect dolma.send(Server.setup.at_risk(forged)).map(it => it.id) == [id]
     set_mountain(dolma, forged)
     expect fetched(ann, id).mountain.closed_stops == [ClosedStop { ..later, closed_on: march(1) }]

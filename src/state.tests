@@ -2,7 +2,7 @@
 // would notice if a rule were weakened or removed. A bad change often breaks several rules, so each
 // test says which one has to refuse it.
 import ../share/check_in { CheckIn }
-import ../share/examples { chumathang, hanle, leh, march, nyoma, plan_by }
+import ../share/examples { chumathang, hanle, hanle_without, leh, march, nyoma, plan_by }
 import ../share/mountain { TimeZone }
 import ../share/plan { Place, Plan }
 import ../share/status { Happening }
@@ -397,7 +397,7 @@ test "a new policy withdraws the approvals that break it" {
 
 test "taking a stop off the list changes no earlier night" {
   // Her first night at Leh is on the 10th.
-  shut = Mountain { ..hanle(), stops: hanle().stops.filter(stop => stop.id != leh) }
+  shut = hanle_without([leh])
   expect ruling("dolma", day: 10, db => { db.mountain = shut }) == allowed
   expect ruling("dolma", day: 11, db => { db.mountain = shut })
     == "taking a stop off the list changes no earlier night"

@@ -3,9 +3,9 @@ import test_tabs { css }
 import server/scenarios { wait }
 import ../../share/examples { chumathang, delhi, hanle, leh, nyoma, plan_by }
 import ../account { joined }
-import ../approvals { approved }
+import ../approvals { approved, sends_back }
 import ../check_ins { checks_in, days_checked_in, takes_back, wait_until }
-import ../itineraries { fetched, registered, replan, seen_by }
+import ../itineraries { fetched, registered, replan }
 import ../main { play }
 import ../setup { open_site, set_mountain }
 
@@ -119,7 +119,7 @@ test "a check-in hides no notice, and nor does taking it back" {
   play(() => {
     (dolma, ann) = (open_site(), joined("Ann"))
     id = registered(ann, plan_by(from: 1))
-    dolma.send(Server.approvals.send_back(seen_by(dolma, id), "Nyoma is full."))
+    sends_back(dolma, id, "Nyoma is full.")
     checks_in(ann, id, 1)
     takes_back(dolma, id, 1)
     expect ann.open_tab("/itineraries/{id}").texts(css(".notice"))

@@ -1,20 +1,16 @@
 // A stop is taken off the list after someone has slept there.
 import test_tabs { BrowserTab, css }
 import server/scenarios { checkpoint, wait }
-import ../../share/examples { chumathang, hanle, leh, nyoma, plan_by, village }
-import ../../share/mountain { Mountain, Stop, StopId }
+import ../../share/examples { chumathang, hanle, hanle_without, leh, nyoma, plan_by, village }
+import ../../share/mountain { Mountain, Stop }
 import ../../share/plan { Plan }
 import ../account { joined }
-import ../approvals { approved }
-import ../itineraries { fetched, registered, replan, seen_by }
+import ../approvals { approved, approves }
+import ../itineraries { fetched, registered, replan }
 import ../main { play }
 import ../setup { open_site, set_mountain }
 
 with scenarios, test_tabs
-
-fn without(ids: [StopId]) -> Mountain {
-  Mountain { ..hanle(), stops: hanle().stops.filter(stop => not ids.has(stop.id)) }
-}
 
 fn offered(tab: BrowserTab, night: Int) -> List<Text> {
   tab.texts(css(".night:nth-child({night}) option"))
@@ -47,7 +43,7 @@ test "someone who has left a stop stays approved when it's taken off the list" {
     wait(24h)
     replan(ann, id, Plan { ..plan_by(from: 1), nights_on_site: 4 })
     expect fetched(ann, id).history.map(it => it.happening) == [:registered, :approved, :unapproved]
-    dolma.send(Server.approvals.approve(seen_by(dolma, id)))
+    approves(dolma, id)
     expect fetched(ann, id).status is :approved
   })
 }
@@ -57,7 +53,7 @@ test "a stop is missing from the night of the day that it's taken off, and is of
     (dolma, ann) = (open_site(), joined("Ann"))
     id = approved(dolma, ann, plan_by(from: 1))
     wait(24h * 4)
-    set_mountain(dolma, without([leh, nyoma]))
+    set_mountain(dolma, hanle_without([leh, nyoma]))
     expect fetched(ann, id).history.last()?.happening == :withdrawn
 
     tab = ann.open_tab("/itineraries/{id}/edit")
@@ -70,7 +66,7 @@ test "a stop is missing from the night of the day that it's taken off, and is of
 
     tab.type("Stop for night 5", "Hanle village, 4,300 m")
     tab.click("Save")
-    dolma.send(Server.approvals.approve(seen_by(dolma, id)))
+    approves(dolma, id)
     expect fetched(ann, id).plan == plan_by([leh, leh, leh, chumathang, village], from: 1)
   })
 }
@@ -80,7 +76,7 @@ test "a gap in the past can be filled from a stop that has closed since" {
     (dolma, ann) = (open_site(), joined("Ann"))
     id = registered(ann, plan_by([leh, none, leh, chumathang, nyoma], from: 1))
     wait(24h * 4)
-    set_mountain(dolma, without([leh]))
+    set_mountain(dolma, hanle_without([leh]))
     tab = ann.open_tab("/itineraries/{id}/edit")
     tab.click("Fix from night 2")
     tab.click("Save")
@@ -113,7 +109,7 @@ test "the route's form keeps the closed stops, and doesn't show them" {
     (dolma, ann) = (open_site(), joined("Ann"))
     id = approved(dolma, ann, plan_by(from: 1))
     wait(24h * 4)
-    set_mountain(dolma, without([leh]))
+    set_mountain(dolma, hanle_without([leh]))
     wait(24h)
     office = dolma.open_tab("/route/edit")
     expect office.count(css(".stop")) == 5

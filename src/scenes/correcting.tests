@@ -7,7 +7,7 @@ import ../../share/plan { Plan }
 import ../account { joined, signed_in }
 import ../approvals { approved }
 import ../expected
-import ../itineraries { fetched, registered, replan, seen_by }
+import ../itineraries { cancels, fetched, registered, replan, seen_by }
 import ../main { play }
 import ../setup { open_site, set_mountain }
 
@@ -18,10 +18,6 @@ fn texts_at(reader: TestClient, address: Str, selector: Literal) -> List<Text> {
   texts = tab.texts(css(selector))
   tab.close()
   texts
-}
-
-fn cancel(visitor: TestClient, id: Str) {
-  visitor.send(Server.itineraries.cancel(seen_by(visitor, id)))
 }
 
 fn mails_to_dolma(since: Checkpoint, id: Str) -> Int {
@@ -78,7 +74,7 @@ test "postponing from the mountain is a correction, so a cancellation is then ke
     expect fetched(dolma, id).status is :awaiting
     expect texts_at(dolma, "/itineraries/{id}", ".history p")
       == ["Mon, Mar 1: from Leh to no night", "Tue, Mar 2: from Leh to no night"]
-    cancel(ann, id)
+    cancels(ann, id)
     expect fetched(dolma, id).status is :canceled
   })
 }
@@ -139,7 +135,7 @@ test "a visit that's canceled on the way is kept, and nobody can change it or is
 
     seen = seen_by(dolma, id)
     expect replan(ann, id, plan_by(from: 10)) fails e and e.message.contains("was canceled")
-    expect cancel(ann, id) fails e and e.message.contains("was canceled")
+    expect cancels(ann, id) fails e and e.message.contains("was canceled")
     for deciding in [Server.approvals.approve(seen), Server.approvals.send_back(seen, "No")] {
       expect dolma.send(deciding) fails e and e.message.contains("was canceled")
     }
@@ -179,7 +175,7 @@ test "a correction and a cancellation are both mailed, though the relay was down
     wait(24h * 2)
     set_peer("smtp", :down, optional: true)
     replan(ann, id, plan_by(from: 10))
-    cancel(ann, id)
+    cancels(ann, id)
     wait(each(30m, 24h * 4))
 
     since = checkpoint()

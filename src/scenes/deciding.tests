@@ -3,8 +3,8 @@ import test_tabs { BrowserTab, css }
 import server/scenarios { wait }
 import ../../share/examples { leh, plan_by }
 import ../account { joined, sign_in_by_form, signed_in }
-import ../approvals { approved }
-import ../itineraries { fetched, registered, replan, seen_by }
+import ../approvals { approved, sends_back }
+import ../itineraries { fetched, registered, replan }
 import ../main { play }
 import ../people { invited }
 import ../setup { open_site }
@@ -88,7 +88,7 @@ test "another manager's decision stops the first press" {
     (dolma, ann) = (open_site(), joined("Ann"))
     id = registered(ann)
     tab = dolma.open_tab("/itineraries/{id}")
-    signed_in("admin").send(Server.approvals.send_back(seen_by(dolma, id), "The road is shut."))
+    sends_back(signed_in("admin"), id, "The road is shut.")
     wait(15s)
     tab.click("Approve")
     expect tab.has_text(css("body"), "has changed since") and fetched(ann, id).status is :sent_back

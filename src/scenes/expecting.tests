@@ -1,13 +1,13 @@
 // A manager sees who is expected, through the page.
 import test_tabs { css }
 import server/scenarios { wait }
-import ../../share/examples { leh, plan_by }
+import ../../share/examples { hanle_without, leh, nyoma, plan_by }
 import ../account { joined, signed_in }
 import ../approvals { approved }
 import ../expected
 import ../itineraries { registered, replan }
 import ../main { play }
-import ../setup { open_site, set_mountain, without_nyoma }
+import ../setup { open_site, set_mountain }
 
 with scenarios, test_tabs
 
@@ -88,7 +88,7 @@ test "a visit stays as it was approved, though its stop is later taken off the l
     dolma = open_site()
     _ = approved(dolma, joined("Ann"), plan_by(from: 1))
     wait(24h * 8)
-    set_mountain(dolma, without_nyoma())
+    set_mountain(dolma, hanle_without([nyoma]))
     tab = dolma.open_tab("/expected?day=2027-03-06")
     expect tab.texts(css("#on-site small")) == ["Arriving from Nyoma"]
     tab.visit("/approvals?pile=past")

@@ -3,9 +3,9 @@ import test_tabs { css }
 import server/scenarios { TestClient, wait }
 import ../../share/examples { leh, plan_by }
 import ../account { joined }
-import ../approvals { approved }
+import ../approvals { approved, sends_back }
 import ../check_ins { checks_in, days_checked_in, wait_until }
-import ../itineraries { fetched, registered, seen_by }
+import ../itineraries { fetched, registered }
 import ../main { play }
 import ../setup { open_site }
 
@@ -123,7 +123,7 @@ test "a manager's note takes someone off the list, and hides no notice" {
   play(() => {
     (dolma, ann) = (open_site(), joined("Ann"))
     id = approved(dolma, ann, plan_by(from: 1))
-    dolma.send(Server.approvals.send_back(seen_by(dolma, id), "Nyoma is full."))
+    sends_back(dolma, id, "Nyoma is full.")
     wait_until(2, 12)
     (office, stops) = (dolma.open_tab(each("/", "/itineraries/{id}")), each(false, true))
     office.click("Write a note on Ann")

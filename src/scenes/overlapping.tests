@@ -1,27 +1,23 @@
 // A visitor has more than one itinerary for the same nights.
 import tasks
 import test_tabs { css }
-import server/scenarios { TestClient, wait }
+import server/scenarios { wait }
 import ../../share/examples { plan_by }
 import ../account { joined, signed_in }
-import ../approvals { approved }
+import ../approvals { approved, approves, sends_back }
 import ../expected
-import ../itineraries { fetched, registered, replan, seen_by }
+import ../itineraries { cancels, fetched, registered, replan, seen_by }
 import ../main { play }
 import ../setup { open_site }
 
 with scenarios, test_tabs
-
-fn approve(manager: TestClient, id: Str) {
-  manager.send(Server.approvals.approve(seen_by(manager, id)))
-}
 
 test "a second itinerary for the same night waits, and says which one is in the way" {
   play(() => {
     (dolma, ann) = (open_site(), joined("Ann"))
     first = approved(dolma, ann, plan_by(from: 1))
     id = registered(ann, plan_by(from: 8))
-    expect approve(dolma, id) fails e and e.message.contains("shares a night")
+    expect approves(dolma, id) fails e and e.message.contains("shares a night")
     expect fetched(ann, id).status is :awaiting
     _ = approved(dolma, joined("Bo"), plan_by(from: 1))
 
@@ -61,8 +57,8 @@ test "when two managers each approve one at the same moment, just one succeeds" 
       winner = if statuses[0] == 200 { 0 } else { 1 }
       expect march_6.expected.map(it => (it.visit.id, it.stage)) == [(ids[winner], :arriving)]
 
-      dolma.send(Server.approvals.send_back(seen_by(dolma, ids[winner]), "Take the other."))
-      approve(admin, ids[1 - winner])
+      sends_back(dolma, ids[winner], "Take the other.")
+      approves(admin, ids[1 - winner])
     })
 
     expect dolma.open_tab("/expected").texts(css(".on-site"))[5] == "1 on site"
@@ -74,8 +70,8 @@ test "a canceled itinerary is in nobody's way, and nothing is in its way" {
     (dolma, ann) = (open_site(), joined("Ann"))
     (first, id) = (approved(dolma, ann, plan_by(from: 1)), registered(ann, plan_by(from: 8)))
     wait(24h)
-    ann.send(Server.itineraries.cancel(seen_by(ann, first)))
-    approve(dolma, id)
+    cancels(ann, first)
+    approves(dolma, id)
     expect ann.send(Server.itineraries.in_the_way(first)).is_empty()
   })
 }
@@ -86,6 +82,6 @@ test "the nights of a visit that's over aren't approved again either" {
     (first, id) = (approved(dolma, ann, plan_by(from: 1)), registered(ann, plan_by(from: 8)))
     wait(24h * 8)
     expect fetched(ann, first).status is :completed
-    expect approve(dolma, id) fails e and e.message.contains("shares a night")
+    expect approves(dolma, id) fails e and e.message.contains("shares a night")
   })
 }

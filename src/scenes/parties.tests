@@ -1,13 +1,15 @@
 // A manager approves several itineraries at once, from the list.
 import test_tabs { BrowserTab, css }
 import server/scenarios { TestClient, checkpoint, wait }
-import ../../share/examples { chumathang, delhi, hanle, leh, march, nyoma, plan_by, upshi }
+import ../../share/examples {
+  chumathang, delhi, hanle, hanle_without, leh, march, nyoma, plan_by, upshi,
+}
 import ../../share/mountain { Stop }
 import ../../share/plan { Plan }
 import ../account { joined, signed_in }
-import ../approvals { approval_mails, approved, approvers }
+import ../approvals { approval_mails, approved, approvers, approves, sends_back }
 import ../expected
-import ../itineraries { fetched, registered, replan, seen_by }
+import ../itineraries { cancels, fetched, registered, replan, seen_by }
 import ../main { play }
 import ../setup { open_site, set_mountain }
 
@@ -260,8 +262,8 @@ test "one that another manager decides on meanwhile isn't approved over them, or
     ids = party(3, _ => "Workshop")
     tab = dolma.open_tab("/approvals")
     tab.click(top_box)
-    admin.send(Server.approvals.approve(seen_by(admin, ids[0])))
-    admin.send(Server.approvals.send_back(seen_by(admin, ids[1]), "Nyoma is full."))
+    approves(admin, ids[0])
+    sends_back(admin, ids[1], "Nyoma is full.")
     tab.click("Approve 3")
     expect report(tab)[0] == "1 itinerary was approved, and 1 wasn't."
     expect ids.map(id => approvers(dolma, id).size) == [1, 0, 1]
@@ -303,8 +305,8 @@ test "one that another manager approved is named apart, whether or not the page 
       tab.click("Approve 4")
     }
 
-    admin.send(Server.approvals.approve(seen_by(admin, ids[0])))
-    admin.send(Server.approvals.send_back(seen_by(admin, ids[3]), "Nyoma is full."))
+    approves(admin, ids[0])
+    sends_back(admin, ids[3], "Nyoma is full.")
     wait(15s)
     if has_learned { tab.click("Approve 2") }
     reason = if has_learned {
@@ -365,7 +367,7 @@ test "if every ticked one was already approved, the page doesn't say that none w
     id = registered(joined("Ann"))
     tab = dolma.open_tab("/approvals")
     tab.click(top_box)
-    admin.send(Server.approvals.approve(seen_by(admin, id)))
+    approves(admin, id)
     tab.click("Approve 1")
     expect report(tab) == [already_approved("Ann")]
   })
@@ -377,7 +379,7 @@ test "one that was already approved is still named so after an edit brings it ba
     (id, _) = (registered(ann), registered(joined("Bo")))
     tab = dolma.open_tab("/approvals")
     tab.click(top_box)
-    admin.send(Server.approvals.approve(seen_by(admin, id)))
+    approves(admin, id)
     wait(15s)
     tab.click("Approve 1")
     replan(ann, id, plan_by(from: 11))
@@ -393,11 +395,11 @@ test "one that has lost its approval by the time of the answer isn't called appr
     (id, _) = (registered(ann), registered(joined("Bo")))
     tab = dolma.open_tab("/approvals")
     tab.click(top_box)
-    admin.send(Server.approvals.approve(seen_by(admin, id)))
+    approves(admin, id)
     wait(15s)
     tab.set_network(:late_request(1s))
     tab.click("Approve 1")
-    ann.send(Server.itineraries.cancel(seen_by(ann, id)))
+    cancels(ann, id)
     wait(15s)
     expect report(tab)[0] == "1 itinerary was approved, and 1 wasn't."
   })
@@ -453,8 +455,7 @@ test "a closed stop and a new one of the same name are two runs" {
     (dolma, ann) = (open_site(), joined("Ann"))
     id = registered(ann, plan_by(from: 1))
     wait(24h)
-    var moved = hanle()
-    moved.stops.retain(stop => stop.id != leh)
+    var moved = hanle_without([leh])
     moved.stops.push(Stop { id: 7, name: "Leh", altitude: 3_500 })
     set_mountain(dolma, moved)
     replan(ann, id, plan_by([leh, 7, 7, chumathang, nyoma, nyoma], from: 1))
@@ -489,12 +490,11 @@ fn carry_out(deeds: Deeds, admin: TestClient, visitors: [(TestClient, Text)]) {
   for (who, deed) in deeds {
     (visitor, id) = visitors[who]
     shown = fetched(admin, id) catch _ { continue }
-    seen = seen_by(admin, id)
     match deed {
-      :approve => admin.send(Server.approvals.approve(seen))
-      :send_back => admin.send(Server.approvals.send_back(seen, "Nyoma is full."))
+      :approve => approves(admin, id)
+      :send_back => sends_back(admin, id, "Nyoma is full.")
       :edit_it => replan(visitor, id, Plan { ..shown.plan, purpose: "{shown.plan.purpose}!" })
-      :cancel => visitor.send(Server.itineraries.cancel(seen))
+      :cancel => cancels(visitor, id)
     }
   }
 }

@@ -1,12 +1,12 @@
 // A visitor plans a way up, through the page.
 import test_tabs { BrowserTab, css }
 import server/scenarios { TestClient, wait }
-import ../../share/examples { chumathang, delhi, leh, march, nyoma, plan_by }
+import ../../share/examples { chumathang, delhi, hanle_without, leh, march, nyoma, plan_by }
 import ../account { joined }
-import ../approvals { approved }
-import ../itineraries { fetched, registered, seen_by }
+import ../approvals { approved, approves }
+import ../itineraries { fetched, registered }
 import ../main { play }
-import ../setup { open_site, set_mountain, without_nyoma }
+import ../setup { open_site, set_mountain }
 
 with scenarios, test_tabs
 
@@ -122,7 +122,7 @@ test "an edit removes an approval that came while the form was open" {
     tab = ann.open_tab("/itineraries/{id}")
     tab.click("Edit")
     tab.click("Repeat night 5")
-    dolma.send(Server.approvals.approve(seen_by(dolma, id)))
+    approves(dolma, id)
     wait(15s)
     expect tab.is_visible("This itinerary is approved. Saving any change removes that.")
 
@@ -137,7 +137,7 @@ test "a night at a stop that's no longer listed can be kept or moved" {
   play(() => {
     (dolma, ann) = (open_site(), joined("Ann"))
     id = approved(dolma, ann)
-    set_mountain(dolma, without_nyoma())
+    set_mountain(dolma, hanle_without([nyoma]))
     tab = ann.open_tab("/itineraries/{id}/edit")
     tab.type("Nights on site", "4")
     tab.click("Save")

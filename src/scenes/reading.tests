@@ -1,12 +1,14 @@
 // A visitor reads their itineraries, through the page.
 import test_tabs { css }
 import server/scenarios { TestClient, wait }
-import ../../share/examples { chumathang, delhi, leh, nyoma, plan_by, upshi, village }
+import ../../share/examples {
+  chumathang, delhi, hanle_without, leh, nyoma, plan_by, upshi, village,
+}
 import ../account { joined }
 import ../approvals { approved }
 import ../itineraries { registered }
 import ../main { play }
-import ../setup { open_site, set_mountain, without_nyoma }
+import ../setup { open_site, set_mountain }
 
 with scenarios, test_tabs
 
@@ -77,7 +79,7 @@ test "an open itinerary shows at once that its stop has been taken off the list"
   play(() => {
     (dolma, ann) = (open_site(), joined("Ann"))
     tab = ann.open_tab("/itineraries/{approved(dolma, ann)}")
-    set_mountain(dolma, without_nyoma())
+    set_mountain(dolma, hanle_without([nyoma]))
     wait(15s)
     expect tab.has_text(css(".notice"), "lost its approval")
     expect tab.texts(css(".verdict strong")) == ["Incomplete: there's no stop for night 5."]
