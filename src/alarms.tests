@@ -7,21 +7,18 @@ import ./check_ins { checks_in, takes_back, wait_until }
 import ./itineraries { cancels, replan }
 import ./last_release { play_from_last_release }
 import ./main { play }
+import ./notices { mails }
 import ./overdue { writes_note }
 import ./people { invited }
 import ./setup { open_site, set_mountain }
 
 with scenarios
 
-pub fn overdue_mails(since: Checkpoint, name: Str, id: Str) -> Int {
-  since.outgoing_calls("MAIL {name}@example.com").count(it => {
-    it.body.contains("overdue") and it.body.contains("https://app.example/itineraries/{id}")
-  })
-}
-
 // Ann, Dolma and the admin have each had that many.
 fn expect_mails(since: Checkpoint, id: Str, count: Int) {
-  for name in ["ann", "dolma", "admin"] { expect overdue_mails(since, name, id) == count }
+  for name in ["ann", "dolma", "admin"] {
+    expect mails(since, to: name, about: id, saying: "overdue") == count
+  }
 }
 
 test "the visitor and the managers are mailed by 10:10, and once however long it lasts" {
@@ -33,10 +30,10 @@ test "the visitor and the managers are mailed by 10:10, and once however long it
     since = checkpoint()
     for day in 1..=3 { checks_in(ann, id, day) }
     wait_until(5, 9, minute: 59)
-    expect since.outgoing_calls("MAIL").is_empty()
+    expect mails(since) == 0
     wait(11m)
     expect_mails(since, id, 1)
-    expect since.outgoing_calls("MAIL").size == 3
+    expect mails(since) == 3
 
     var stricter = hanle()
     stricter.policy.nightly_climb = 400
@@ -88,7 +85,9 @@ test "a manager who is overdue gets one mail" {
     (dolma, since) = (open_site(), checkpoint())
     id = approved(signed_in("admin"), dolma, plan_by(from: 1))
     wait_until(2, 12)
-    expect overdue_mails(since, "dolma", id) == 1 and overdue_mails(since, "admin", id) == 1
+    for name in ["dolma", "admin"] {
+      expect mails(since, to: name, about: id, saying: "overdue") == 1
+    }
   })
 }
 
@@ -104,7 +103,7 @@ test "a mail waits for the relay, unless its reader is no longer a manager" {
     set_peer("smtp", :ok)
     wait(15m)
     expect_mails(since, id, 1)
-    expect overdue_mails(since, "pema", id) == 0
+    expect mails(since, to: "pema", about: id, saying: "overdue") == 0
   })
 }
 
@@ -158,6 +157,8 @@ test "whatever fails at 10:00, everyone is mailed" {
     wait(58s)
     simulate(() => wait(5s))
     wait(30m)
-    for name in ["ann", "dolma", "admin"] { expect overdue_mails(since, name, id) >= 1 }
+    for name in ["ann", "dolma", "admin"] {
+      expect mails(since, to: name, about: id, saying: "overdue") >= 1
+    }
   })
 }

@@ -1,11 +1,12 @@
 import calls { Edit }
 import tasks
-import server/scenarios { Checkpoint, TestClient, checkpoint, kill, last_as_reply, start, wait }
+import server/scenarios { TestClient, checkpoint, kill, start, wait }
 import ../share/examples { hanle, hanle_without, leh, nyoma, plan_by }
 import ../share/plan { Plan }
 import ./account { joined, signed_in }
 import ./itineraries { cancels, fetched, registered, replan, seen_by }
 import ./main { play }
+import ./notices { mails }
 import ./setup { open_site }
 
 with scenarios
@@ -189,13 +190,6 @@ pub fn approvers(reader: TestClient, id: Str) -> List<Text> {
   fetched(reader, id).history.filter(it => it.happening is :approved).map(it => it.name)
 }
 
-pub fn approval_mails(since: Checkpoint, id: Str) -> Int {
-  since.outgoing_calls("MAIL").count(call => {
-    body = last_as_reply([call]).body
-    body.contains("was approved") and body.contains("/itineraries/{id}")
-  })
-}
-
 test "each that can't be approved is given its reason, and the rest are approved and mailed" {
   play(() => {
     (dolma, ann, bo) = (open_site(), joined("Ann"), joined("Bo"))
@@ -227,7 +221,8 @@ test "each that can't be approved is given its reason, and the rest are approved
     wait(1m)
     for id in ids.filter(it => it != ids[5]) + [unticked] {
       times = tally.approved.count(it => it == id)
-      expect approvers(dolma, id).size == times and approval_mails(since, id) == times
+      expect approvers(dolma, id).size == times
+      expect mails(since, about: id, saying: "was approved") == times
     }
   })
 }

@@ -8,6 +8,7 @@ import ./approvals { approved }
 import ./correction { CorrectedNight }
 import ./itineraries { cancels, fetched, registered, replan, seen_by }
 import ./main { play }
+import ./notices { mails }
 import ./setup { open_site, set_mountain }
 
 with scenarios
@@ -109,7 +110,7 @@ test "changing tonight's checked-in place is a correction, which removes just th
       == [CorrectedNight { date: march(4), was: "Chumathang", now: "Leh" }]
     expect fetched(ann, id).status is :breaks_policy and days_checked_in(ann, id) == [1, 2, 3]
     wait(1m)
-    expect since.outgoing_calls("MAIL dolma@example.com").size == 1
+    expect mails(since, to: "dolma") == 1
 
     expect dolma.send(Server.check_ins.add(stale)) fails e and e.code == "changed_elsewhere"
     checks_in(ann, id, 4)
@@ -180,7 +181,7 @@ test "a check-in drops no mail that the relay has held up" {
     since = checkpoint()
     set_peer("smtp", :ok)
     wait(10m)
-    expect since.outgoing_calls("MAIL Ann@example.com").size == 1
+    expect mails(since, to: "Ann") == 1
   })
 }
 

@@ -9,11 +9,11 @@ import ../share/mountain { Mountain, StopId }
 import ../share/plan { Nights, Plan }
 import ../share/status { Status }
 import ./account { joined, signed_in }
-import ./alarms { overdue_mails }
 import ./approvals { Row }
 import ./check_ins { ShownCheckIn, ShownNight }
 import ./itineraries { ShownItinerary, Version, cancels, fetched, registered, replan, seen_by }
 import ./main { play }
+import ./notices { mails }
 import ./overdue { writes_note }
 import ./setup { open_site, set_mountain }
 
@@ -570,8 +570,9 @@ fn compare_overdue(model: Model, people: People, since: Checkpoint) {
   for visit in model.visits {
     expect fetched(people.manager, visit.id).latest_due_night
       == model.latest_due_day(visit).map(day => date(day))
-    expect overdue_mails(since, "dolma", visit.id) == visit.mails
-    expect overdue_mails(since, visit.visitor.name, visit.id) == visit.mails
+    for name in ["dolma", visit.visitor.name] {
+      expect mails(since, to: name, about: visit.id, saying: "overdue") == visit.mails
+    }
   }
 }
 

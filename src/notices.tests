@@ -1,4 +1,6 @@
-import server/scenarios { TestClient, checkpoint, kill, last_as_reply, set_peer, start, wait }
+import server/scenarios {
+  Checkpoint, TestClient, checkpoint, kill, last_as_reply, set_peer, start, wait,
+}
 import ../share/examples { chumathang, hanle, hanle_without, leh, nyoma, plan_by, village }
 import ../share/plan { Plan }
 import ./account { joined, signed_in }
@@ -7,6 +9,14 @@ import ./itineraries { cancels, fetched, registered, replan }
 import ./main { play }
 import ./people { invited }
 import ./setup { open_site, set_mountain }
+
+// Counts the mails that the relay has taken. `to` is a name, and `about` is the id of the itinerary
+// that a mail links to. Whichever is left out matches any mail.
+pub fn mails(since: Checkpoint, to: Str? = none, about: Str? = none, saying: Str = "") -> Int {
+  sent = since.outgoing_calls(if to is some(name) { "MAIL {name}@example.com" } else { "MAIL" })
+  link: Text = if about is some(id) { "https://app.example/itineraries/{id}" } else { "" }
+  sent.count(it => it.body.contains(saying) and it.body.contains(link))
+}
 
 test "a visitor is mailed each decision on their own itinerary, and no other" with scenarios {
   play(() => {
@@ -22,7 +32,7 @@ test "a visitor is mailed each decision on their own itinerary, and no other" wi
     sends_back(dolma, id, "Try the village.")
     expect_mail(since, 3, "was sent back")
     expect_mail(since, 3, "https://app.example/itineraries/{id}")
-    expect since.outgoing_calls("MAIL bo@example.com").is_empty()
+    expect mails(since, to: "bo") == 0
   })
 }
 
@@ -51,7 +61,7 @@ test "a correction is mailed to each enabled manager and admin, apart from its v
     since = checkpoint()
     replan(pema, id, plan_by())
     wait(1m)
-    expect since.outgoing_calls("MAIL").size == 2
+    expect mails(since) == 2
     for name in ["dolma", "admin"] {
       expect last_as_reply(since.outgoing_calls("MAIL {name}@example.com")).body
         .starts_with("pema corrected nights that had passed.")
@@ -76,8 +86,8 @@ test "a manager's mail lasts through a restart, but isn't sent once they've left
     since = checkpoint()
     set_peer("smtp", :ok)
     wait(30m)
-    expect since.outgoing_calls("MAIL dolma@example.com").size == 1
-    expect since.outgoing_calls("MAIL pema@example.com").is_empty()
+    expect mails(since, to: "dolma") == 1
+    expect mails(since, to: "pema") == 0
   })
 }
 
@@ -95,11 +105,11 @@ test "an approval that the relay held up isn't mailed after a correction or a ke
     since = checkpoint()
     set_peer("smtp", :ok)
     wait(30m)
-    expect since.outgoing_calls("MAIL ann@example.com").is_empty()
+    expect mails(since, to: "ann") == 0
   })
 }
 
-fn expect_mail(since: scenarios.Checkpoint, count: Int, in_latest: Str) {
+fn expect_mail(since: Checkpoint, count: Int, in_latest: Str) {
   wait(20s)
   sent = since.outgoing_calls("MAIL ann@example.com")
   expect sent.size == count and last_as_reply(sent).body.contains(in_latest)

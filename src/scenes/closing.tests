@@ -8,6 +8,7 @@ import ../account { joined }
 import ../approvals { approved, approves }
 import ../itineraries { fetched, registered, replan }
 import ../main { play }
+import ../notices { mails }
 import ../setup { open_site, set_mountain }
 
 with scenarios, test_tabs
@@ -31,7 +32,7 @@ test "someone who has left a stop stays approved when it's taken off the list" {
     expect office.has_text(css(".fastest"), "Nobody can reach the observatory")
 
     wait(1m)
-    expect fetched(ann, id).status is :approved and since.outgoing_calls("MAIL").is_empty()
+    expect fetched(ann, id).status is :approved and mails(since) == 0
     tab = ann.open_tab("/itineraries/{id}")
     expect tab.texts(css(".place strong"))[..3] == ["Leh", "Leh", "Leh"]
     expect tab.texts(css(".place .number"))[..3] == ["3,500 m", "3,500 m", "3,500 m"]

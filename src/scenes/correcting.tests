@@ -1,6 +1,6 @@
 // A visitor corrects, postpones or cancels a visit that has begun.
 import test_tabs { css }
-import server/scenarios { Checkpoint, TestClient, checkpoint, set_peer, wait }
+import server/scenarios { TestClient, checkpoint, set_peer, wait }
 import ../../share/examples { chumathang, hanle, leh, nyoma, plan_by, village }
 import ../../share/mountain { Mountain }
 import ../../share/plan { Plan }
@@ -9,6 +9,7 @@ import ../approvals { approved }
 import ../expected
 import ../itineraries { cancels, fetched, registered, replan, seen_by }
 import ../main { play }
+import ../notices { mails }
 import ../setup { open_site, set_mountain }
 
 with scenarios, test_tabs
@@ -18,13 +19,6 @@ fn texts_at(reader: TestClient, address: Str, selector: Literal) -> List<Text> {
   texts = tab.texts(css(selector))
   tab.close()
   texts
-}
-
-fn mails_to_dolma(since: Checkpoint, id: Str) -> Int {
-  wait(1m)
-  sent = since.outgoing_calls("MAIL dolma@example.com")
-  expect sent.all(it => it.body.contains("https://app.example/itineraries/{id}"))
-  sent.size
 }
 
 test "a correction lists each night that it changed, and outlasts a later edit" {
@@ -151,7 +145,8 @@ test "a visit that's canceled on its first day is deleted, with no mail" {
     expect tab.has_text(css("dialog"), "Its itinerary is deleted")
     tab.click("Yes, cancel it")
     expect fetched(dolma, id) fails e and e.kind is :not_found
-    expect mails_to_dolma(since, id) == 0
+    wait(1m)
+    expect mails(since, to: "dolma") == 0
   })
 }
 
@@ -162,9 +157,11 @@ test "a manager is mailed a correction, and not an ordinary edit" {
     wait(24h * 3)
     since = checkpoint()
     replan(ann, id, plan_by(from: 1))
-    expect mails_to_dolma(since, id) == 1
+    wait(1m)
+    expect mails(since, to: "dolma") == mails(since, to: "dolma", about: id) == 1
     replan(ann, id, plan_by([leh, leh, leh, leh, nyoma], from: 1))
-    expect mails_to_dolma(since, id) == 1
+    wait(1m)
+    expect mails(since, to: "dolma") == mails(since, to: "dolma", about: id) == 1
   })
 }
 
@@ -180,10 +177,10 @@ test "a correction and a cancellation are both mailed, though the relay was down
 
     since = checkpoint()
     set_peer("smtp", :ok)
-    wait(30m)
-    expect mails_to_dolma(since, id) == 2
+    wait(31m)
+    expect mails(since, to: "dolma") == mails(since, to: "dolma", about: id) == 2
     for words in ["Ann corrected", "Ann canceled"] {
-      expect since.outgoing_calls("MAIL dolma@example.com").any(it => it.body.contains(words))
+      expect mails(since, to: "dolma", saying: words) == 1
     }
   })
 }

@@ -1,5 +1,5 @@
 // A manager decides on itineraries, through the page.
-import test_tabs { BrowserTab, css }
+import test_tabs { css }
 import server/scenarios { wait }
 import ../../share/examples { leh, plan_by }
 import ../account { joined, sign_in_by_form, signed_in }
@@ -8,6 +8,7 @@ import ../itineraries { fetched, registered, replan }
 import ../main { play }
 import ../people { invited }
 import ../setup { open_site }
+import ./helpers { end_sessions, try_to_approve }
 
 with scenarios, test_tabs
 
@@ -127,17 +128,6 @@ test "an edit that arrives while the manager signs in again isn't approved unrea
     try_to_approve(tab)
     expect fetched(ann, id).status is :awaiting
   })
-}
-
-pub fn try_to_approve(tab: BrowserTab) {
-  if tab.is_visible("Approve") and tab.is_enabled("Approve") { tab.click("Approve") }
-}
-
-// This waits for their open tabs to find out.
-pub fn end_sessions(user_id: Str) {
-  admin = signed_in("admin")
-  for is_disabled in [true, false] { admin.send(Server.people.set_disabled(user_id, is_disabled)) }
-  wait(40s)
 }
 
 test "an edit that overtakes a slow approval isn't approved" {

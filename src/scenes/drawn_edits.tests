@@ -1,16 +1,15 @@
 // Whatever a visitor does in the planner, in any order.
 import test_tabs { BrowserTab }
-import server/scenarios { TestClient, wait }
+import server/scenarios { wait }
 import ../../share/check_in { place_to_confirm }
 import ../../share/examples { chumathang, delhi, hanle, leh, march, nyoma, plan_by }
 import ../../share/plan { Nights, Plan }
 import ../account { joined }
 import ../approvals { approved }
-import ../check_ins { checks_in, wait_until }
-import ../itineraries { fetched, registered }
+import ../itineraries { fetched }
 import ../main { play }
 import ../setup { open_site }
-import ./setting_off { suggestions, warnings }
+import ./helpers { ann_checked_in, suggestions, warnings }
 
 with scenarios, test_tabs
 
@@ -98,29 +97,21 @@ test "whatever was done before Cancel, the form next opens as it first did" (
 
 type Way = slow | by_delhi | hasty | with_a_gap
 
-table nights_of(way: Way) -> Nights {
+table Way.nights(self) -> Nights {
   :slow       => [leh, leh, leh, leh, leh, chumathang, nyoma]
   :by_delhi   => [delhi, leh, leh, leh, chumathang, nyoma, nyoma]
   :hasty      => [leh, leh, leh, chumathang]
   :with_a_gap => [leh, leh, none, chumathang, nyoma]
 }
 
+fn Way.plan(self) -> Plan { Plan { ..plan_by(@nights(), from: 1), nights_on_site: 5 } }
+
 type Today = Int where 1 <= it <= 8
 
-// Returns Ann and her itinerary. She set off on March 1, and has checked in on those of `days` that
-// have come.
-fn under_way(way: Way, today: Today, days: [Today]) -> (TestClient, Text) {
-  (_, ann) = (open_site(), joined("Ann"))
-  plan = Plan { ..plan_by(nights_of(way), from: 1), nights_on_site: 5 }
-  id = registered(ann, plan)
-  wait_until(today, 20)
-  for day in days {
-    if place_to_confirm(plan, hanle(), march(day), march(today)) is not none {
-      checks_in(ann, id, day)
-    }
-  }
-
-  (ann, id)
+// Returns those of `days` that can be checked in by `today`.
+fn Way.open_among(self, days: [Today], today: Today) -> List<Int> {
+  open = days.filter(it => place_to_confirm(@plan(), hanle(), march(it), march(today)) is not none)
+  open.map(it => Int(it))
 }
 
 // With none of these does the visitor say where they were on any night.
@@ -134,7 +125,8 @@ test "the planner's help changes no place that was given for a spent night" (
 ) {
   set_time_limit(5m)
   play(() => {
-    (ann, id) = under_way(way, today, days)
+    confirmed = way.open_among(days, today)
+    (ann, id) = ann_checked_in(confirmed, way.plan(), all_on: today, is_approved: false)
     was = fetched(ann, id)
     tab = ann.open_tab("/itineraries/{id}/edit")
     for help in helps {
@@ -162,7 +154,8 @@ test "the form names just the check-ins that saving removes" (
 ) {
   set_time_limit(5m)
   play(() => {
-    (ann, id) = under_way(way, today, days)
+    confirmed = way.open_among(days, today)
+    (ann, id) = ann_checked_in(confirmed, way.plan(), all_on: today, is_approved: false)
     made = fetched(ann, id).check_ins.sorted_by(it => it.date)
     tab = ann.open_tab("/itineraries/{id}/edit")
     for step in steps { take_step(tab, step) }

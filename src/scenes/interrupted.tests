@@ -8,7 +8,7 @@ import ../itineraries { fetched, registered, replan }
 import ../main { play }
 import ../people { invited }
 import ../setup { open_site }
-import ./deciding { end_sessions, try_to_approve }
+import ./helpers { end_sessions, try_to_approve }
 
 with scenarios, test_tabs
 

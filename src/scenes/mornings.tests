@@ -1,6 +1,6 @@
 // Which night an itinerary's card is about, before 10:00 and after.
 import test_tabs { BrowserTab, css }
-import server/scenarios { TestClient, wait }
+import server/scenarios { wait }
 import ../../share/examples { hanle, leh, nyoma, plan_by }
 import ../../share/mountain { Mountain }
 import ../../share/plan { Plan }
@@ -10,23 +10,15 @@ import ../check_ins { checks_in, days_checked_in, wait_until }
 import ../itineraries { fetched, registered }
 import ../main { play }
 import ../setup { open_site, set_mountain }
+import ./helpers { ann_checked_in }
 
 with scenarios, test_tabs
-
-// Returns Ann and her approved itinerary, on the evening of her last check-in.
-fn last_heard_on(day: Int, plan: Plan = plan_by(from: 1)) -> (TestClient, Text) {
-  (dolma, ann) = (open_site(), joined("Ann"))
-  id = approved(dolma, ann, plan)
-  wait_until(day, 20)
-  checks_in(ann, id, day)
-  (ann, id)
-}
 
 fn buttons(tab: BrowserTab) -> List<Text> { tab.texts(css("article button")) }
 
 test "in the morning the card offers last night, so silence that evening raises the alarm" {
   play(() => {
-    (ann, id) = last_heard_on(3)
+    (ann, id) = ann_checked_in([3])
     wait_until(5, 7)
     phone = ann.open_tab("/itineraries")
     expect buttons(phone) == ["Check in at Chumathang for Thu, Mar 4"]
@@ -52,7 +44,7 @@ test "in the morning the card offers last night, so silence that evening raises 
 
 test "in the morning someone who is overdue is offered the night that's due and last night" {
   play(() => {
-    (ann, _) = last_heard_on(2)
+    (ann, _) = ann_checked_in([2])
     wait_until(5, 7)
     expect buttons(ann.open_tab("/itineraries"))
       == ["Check in at Leh for Wed, Mar 3", "Check in at Chumathang for Thu, Mar 4"]
@@ -73,7 +65,7 @@ test "on the first morning only the itinerary's own page offers the coming night
 
 test "the card of a visit that's over offers last night" {
   play(() => {
-    (ann, id) = last_heard_on(6, short_visit())
+    (ann, id) = ann_checked_in([6], short_visit())
     wait_until(8, 7)
     phone = ann.open_tab("/itineraries")
     expect phone.texts(css("h2, .badge"))

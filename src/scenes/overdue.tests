@@ -1,6 +1,6 @@
 // A manager sees who is overdue and writes a note, through the page.
 import test_tabs { css }
-import server/scenarios { TestClient, wait }
+import server/scenarios { wait }
 import ../../share/examples { leh, plan_by }
 import ../account { joined }
 import ../approvals { approved, sends_back }
@@ -8,6 +8,7 @@ import ../check_ins { checks_in, days_checked_in, wait_until }
 import ../itineraries { fetched, registered }
 import ../main { play }
 import ../setup { open_site }
+import ./helpers { ann_checked_in }
 
 with scenarios, test_tabs
 
@@ -52,21 +53,9 @@ test "an itinerary says Overdue beside its status, even once the visit is over" 
   })
 }
 
-// Ann checks in on March 1 and 2, and then goes silent.
-fn gone_silent() -> (TestClient, Text) {
-  (dolma, ann) = (open_site(), joined("Ann"))
-  id = approved(dolma, ann, plan_by(from: 1))
-  for day in [1, 2] {
-    wait_until(day, 20)
-    checks_in(ann, id, day)
-  }
-
-  (ann, id)
-}
-
 test "the card and the itinerary offer the latest night that's due, and one press settles it" {
   play(() => {
-    (ann, id) = gone_silent()
+    (ann, id) = ann_checked_in([1, 2])
     (day, hour, due_day, due, place) = each(
       (5, 9, 3, "Wed, Mar 3", "Leh"),
       (5, 11, 4, "Thu, Mar 4", "Chumathang"),
@@ -99,7 +88,7 @@ test "a missing night that's due is named, and has no button" {
 // The pictures make this run in Chromium, which knows where things are.
 test "on a small phone, the due night's button needs no scrolling, and tonight's doesn't take its place" {
   play(() => {
-    (ann, id) = gone_silent()
+    (ann, id) = ann_checked_in([1, 2])
     wait_until(5, 11)
     (phone, button) = (ann.open_tab("/itineraries/{id}"), "Check in at Chumathang for Thu, Mar 4")
     phone.resize(320, 568)

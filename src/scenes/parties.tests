@@ -7,10 +7,11 @@ import ../../share/examples {
 import ../../share/mountain { Stop }
 import ../../share/plan { Plan }
 import ../account { joined, signed_in }
-import ../approvals { approval_mails, approved, approvers, approves, sends_back }
+import ../approvals { approved, approvers, approves, sends_back }
 import ../expected
 import ../itineraries { cancels, fetched, registered, replan, seen_by }
 import ../main { play }
+import ../notices { mails }
 import ../setup { open_site, set_mountain }
 
 with scenarios, test_tabs
@@ -51,10 +52,11 @@ test "the button approves those who are ticked, and each gets an entry and a mai
     wait(1m)
     expect report(tab) == ["2 itineraries were approved."] and waiting(dolma) == ["Bo"]
     for id in [ids[0], ids[2]] {
-      expect approvers(dolma, id) == ["Dolma"] and approval_mails(since, id) == 1
+      expect approvers(dolma, id) == ["Dolma"]
+      expect mails(since, about: id, saying: "was approved") == 1
     }
 
-    expect since.outgoing_calls("MAIL").size == 2
+    expect mails(since) == 2
     arriving = dolma.send(Server.expected.week(march(15))).days[0].expected
     expect arriving.map(it => (it.visit.visitor, it.stage))
       == [("Ann", :arriving), ("Cy", :arriving)]
@@ -120,7 +122,8 @@ test "ticks last through searching and sorting, and a lost reply approves nobody
     expect waiting(dolma) == ["Visitor13", "Visitor14", "Visitor15", "Visitor7"]
     for i, id in ids {
       times = if i < 12 and i != 6 { 1 } else { 0 }
-      expect approvers(dolma, id).size == times and approval_mails(since, id) == times
+      expect approvers(dolma, id).size == times
+      expect mails(since, about: id, saying: "was approved") == times
     }
   })
 }
@@ -284,7 +287,8 @@ test "pressing again after a reply that never came approves nobody twice" {
     tab.set_network(:ok)
     wait(1m)
     for id in ids {
-      expect approvers(dolma, id) == ["Dolma"] and approval_mails(since, id) == 1
+      expect approvers(dolma, id) == ["Dolma"]
+      expect mails(since, about: id, saying: "was approved") == 1
     }
   })
 }

@@ -1,6 +1,6 @@
 // The planner, for a visitor who has set off.
-import test_tabs { BrowserTab, css }
-import server/scenarios { TestClient, wait }
+import test_tabs
+import server/scenarios { wait }
 import ../../share/examples { chumathang, hanle, leh, march, nyoma, plan_by }
 import ../../share/plan { Nights }
 import ../account { joined }
@@ -10,30 +10,17 @@ import ../correction { CorrectedNight }
 import ../itineraries { fetched, registered }
 import ../main { play }
 import ../setup { open_site, set_mountain }
+import ./helpers { ann_checked_in, suggestions, warnings }
 
 with scenarios, test_tabs
 
 const must_arrive = "Or must arrive on"
 const slow_way: Nights = [leh, leh, leh, leh, leh, chumathang, nyoma]
 
-pub fn warnings(tab: BrowserTab) -> List<Text> { tab.texts(css(".lost-check-ins p")) }
-
-// Returns Ann and her itinerary on March 3. She has checked in on March 1 and 2.
-fn two_nights_in() -> (TestClient, Text) {
-  (dolma, ann) = (open_site(), joined("Ann"))
-  id = approved(dolma, ann, plan_by(slow_way, from: 1))
-  for day in [1, 2] {
-    wait_until(day, 20)
-    checks_in(ann, id, day)
-  }
-
-  wait_until(3, 12)
-  (ann, id)
-}
-
 test "on the way there's no arrival to count back from, and the fastest route keeps the check-ins" {
   play(() => {
-    (ann, id) = two_nights_in()
+    (ann, id) = ann_checked_in([1, 2], plan_by(slow_way, from: 1))
+    wait_until(3, 12)
     tab = ann.open_tab("/itineraries/{id}/edit")
     expect not tab.is_visible(must_arrive)
     tab.click("Use the fastest route")
@@ -49,7 +36,8 @@ test "on the way there's no arrival to count back from, and the fastest route ke
 
 test "the form names the check-ins that a new first night would remove" {
   play(() => {
-    (ann, id) = two_nights_in()
+    (ann, id) = ann_checked_in([1, 2], plan_by(slow_way, from: 1))
+    wait_until(3, 12)
     tab = ann.open_tab("/itineraries/{id}/edit")
     tab.type("First night", "2027-03-03")
     expect warnings(tab) == [
@@ -88,10 +76,6 @@ test "an arrival that was fixed in a form that's still open has no effect once s
     tab.click("Save")
     expect fetched(ann, id).plan == plan_by([leh, leh, leh, leh, chumathang, nyoma], from: 1)
   })
-}
-
-pub fn suggestions(tab: BrowserTab) -> List<Text> {
-  tab.texts(css(".nights + .row button")).filter(it => it != "Add a night")
 }
 
 // March 5, at the observatory, is too high.
