@@ -91,7 +91,7 @@ That only a manager sets someone else's name is checked on every change. The lim
 ## What's only tested
 That the list of approvals has every itinerary, and that each screen gets the right status, dates and version of the stops for one. Also the page, including Cancel, the warning of lost check-ins and the night that a card offers. Also mail, including when and how often it goes for someone who is overdue, accounts, the time zones' offsets, the limits of 20 visits and 20 corrections, the preview of a policy's withdrawals, and that a fair registration, edit, cancellation, taking back or change of policy succeeds and saves what was sent.
 
-The tests run the real page against the real server, with stale screens, races, lost replies and restarts. Each race is tried in only about a dozen orders. src/expected.tests plays drawn histories of edits, cancellations, decisions, check-ins, notes, new policies, closed stops and passing days, and after each step compares the server's rosters, lists, corrections and overdue mail with a plain model's. Other drawn tests interrupt a manager who is reading, use the planner before Cancel and for someone on the way, read a card at different hours, change ticked itineraries around a manager's press, and cut off the mail relay. The upgrade's tests use this release's server, with the watch not begun, in place of the last release.
+The tests run the real page against the real server, with stale screens, races, lost replies and restarts. Each race is tried in only about a dozen orders. src/model.tests plays drawn histories of edits, cancellations, decisions, check-ins, notes, new policies, closed stops and passing days, and after each step compares the server's rosters, lists, corrections and overdue mail with a plain model's. Other drawn tests interrupt a manager who is reading, use the planner before Cancel and for someone on the way, read a card at different hours, change ticked itineraries around a manager's press, and cut off the mail relay. The upgrade's tests use this release's server, with the watch not begun, in place of the last release.
 
 ## Where things are
 - share/ has the policy, the check and the search, which both sides may use. Start at ascent.stet. share/proofs/ has the search's lemmas.

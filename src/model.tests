@@ -1,16 +1,18 @@
-// This plays drawn histories on the real server and on a plain model, and compares them after each
-// step. The model is written from NOTES.md, and numbers its days from March 1. The only rule that
-// it takes from the app is `ascent.check`, which is proved.
+// A plain model of the whole server. This plays drawn histories on both, and compares them after
+// each step. The model is written from NOTES.md, and numbers its days from March 1. The only rule
+// that it takes from the app is `ascent.check`, which is proved.
 import calls { Seen }
+import time { Date }
 import server/scenarios { Checkpoint, TestClient, checkpoint, kill, start, wait }
 import ../share/ascent { Finding }
 import ../share/examples { chumathang, delhi, hanle, hanle_without, leh, march, nyoma, village }
-import ../share/mountain { Mountain, StopId }
-import ../share/plan { Nights, Plan }
+import ../share/mountain { Mountain, Stop, StopId }
+import ../share/plan { Day, Nights, Plan }
 import ../share/status { Status }
 import ./account { joined, signed_in }
-import ./approvals { Row }
+import ./approvals { Listing, Row }
 import ./check_ins { ShownCheckIn, ShownNight }
+import ./expected { Guest, Roster, Stage }
 import ./itineraries { ShownItinerary, Version, cancels, fetched, registered, replan, seen_by }
 import ./main { play }
 import ./notices { mails }
@@ -615,7 +617,7 @@ fn play_history(steps: [Step]) {
   })
 }
 
-test "who is expected, and where, agrees with a plain model" (steps: [Step; 30]) {
+test "the server agrees with a plain model after each step" (steps: [Step; 30]) {
   set_time_limit(5m)
   play_history(steps)
 }
