@@ -1,10 +1,11 @@
 import server/scenarios {
   Checkpoint, TestClient, checkpoint, kill, last_as_reply, set_peer, start, wait,
 }
-import ../share/examples { chumathang, hanle, hanle_without, leh, nyoma, plan_by, village }
+import ../share/examples { chumathang, hanle, hanle_without, leh, nyoma, plan_by, upshi, village }
 import ../share/plan { Plan }
 import ./account { joined, signed_in }
 import ./approvals { approved, approves, sends_back }
+import ./check_ins { wait_until }
 import ./itineraries { cancels, fetched, registered, replan }
 import ./main { play }
 import ./people { invited }
@@ -106,6 +107,96 @@ test "an approval that the relay held up isn't mailed after a correction or a ke
     set_peer("smtp", :ok)
     wait(30m)
     expect mails(since, to: "ann") == 0
+  })
+}
+
+// Returns the subject and the text of each mail to `name`.
+fn inbox(since: Checkpoint, name: Str) -> List<(Text, Text)> {
+  since.outgoing_calls("MAIL {name}@example.com").map(it => (it.header("subject"), it.body))
+}
+
+fn linked(subject: Str, news: Str, id: Str) -> (Text, Text) {
+  (subject, "{news}\n\nSee where it stands now:\nhttps://app.example/itineraries/{id}\n")
+}
+
+test "each kind of mail lasts through an outage and a restart, and goes once to its own readers"
+    with scenarios {
+  play(() => {
+    (dolma, ann, bo, cy) = (open_site(), joined("Ann"), joined("Bo"), joined("Cy"))
+    (anns, bos) = (registered(ann), registered(bo, plan_by(from: 1)))
+    cys = approved(dolma, cy, plan_by(from: 1))
+    wait_until(2, 9)
+    set_peer("smtp", :down)
+    approves(dolma, anns)
+    replan(bo, bos, plan_by([upshi, leh, leh, chumathang, nyoma], from: 1))
+    wait_until(2, 11)
+    kill()
+    since = checkpoint()
+    start([])
+    set_peer("smtp", :ok)
+    wait(3h)
+
+    approval = "Your itinerary was approved. It's the one that arrives on 2027-03-15."
+    expect inbox(since, "Ann") == [linked("Your itinerary was approved", approval, anns)]
+    reminder = "You're overdue: a night on your way up has no check-in. Please check in, or tell the observatory where you are."
+    expect inbox(since, "Cy") == [linked("You're overdue to check in", reminder, cys)]
+    for name in ["dolma", "admin"] {
+      expect inbox(since, name).sorted() == [
+        linked(
+          "A visitor corrected nights that had passed",
+          "Bo corrected nights that had passed.",
+          bos,
+        ),
+        linked(
+          "A visitor is overdue",
+          "Cy is overdue: a night on their way up has no check-in.",
+          cys,
+        ),
+      ]
+    }
+
+    expect mails(since) == 6
+  })
+}
+
+test "the mail about a correction outwaits an outage of five days" with scenarios {
+  play(() => {
+    (_, bo) = (open_site(), joined("Bo"))
+    id = registered(bo, plan_by(from: 1))
+    wait_until(2, 9)
+    set_peer("smtp", :down)
+    replan(bo, id, plan_by([upshi, leh, leh, chumathang, nyoma], from: 1))
+    wait(24h * 5)
+    since = checkpoint()
+    set_peer("smtp", :ok)
+    wait(3h)
+    for name in ["dolma", "admin"] {
+      expect mails(since, to: name, about: id, saying: "Bo corrected") == 1
+    }
+
+    expect mails(since) == 2
+  })
+}
+
+test "the mail about a lost approval outwaits an outage of 40 hours, but not one of 80"
+    with scenarios {
+  play(() => {
+    (dolma, ann) = (open_site(), joined("Ann"))
+    since = checkpoint()
+    id = approved(dolma, ann, plan_by(from: 20))
+    wait(1m)
+    expect mails(since, to: "Ann", saying: "was approved") == 1
+    set_peer("smtp", :down)
+    set_mountain(dolma, hanle_without([nyoma]))
+    outage = each(40h, 80h)
+    wait(outage)
+
+    back_up = checkpoint()
+    set_peer("smtp", :ok, optional: true)
+    wait(3h)
+    subject = "Your itinerary lost its approval, since the stops or the policy changed"
+    withdrawal = linked(subject, "{subject}. It's the one that arrives on 2027-03-25.", id)
+    expect inbox(back_up, "Ann") == if outage == 40h { [withdrawal].list() } else { [] }
   })
 }
 

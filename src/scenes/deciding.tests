@@ -158,3 +158,16 @@ test "a visitor reads why their itinerary was sent back" {
     expect tab.texts(css("h1 .badge")) == ["Sent back"] and not tab.is_visible("Approve")
   })
 }
+
+test "a note of over 500 characters sends nothing back" {
+  play(() => {
+    (dolma, ann) = (open_site(), joined("Ann"))
+    id = approved(dolma, ann, plan_by(from: 1))
+    office = dolma.open_tab("/itineraries/{id}")
+    office.click("Send back…")
+    office.type("What should Ann change?", "x".repeat(501))
+    office.click("Send back")
+    expect office.is_visible("Say what to change, in up to 500 characters.")
+    expect fetched(ann, id).history.map(it => it.happening) == [:registered, :approved]
+  })
+}

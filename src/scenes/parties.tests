@@ -409,6 +409,30 @@ test "one that has lost its approval by the time of the answer isn't called appr
   })
 }
 
+test "a manager's own is refused, and is named as approved once someone else approves it" {
+  play(() => {
+    dolma = open_site()
+    id = registered(dolma)
+    tab = dolma.open_tab("/approvals")
+    tab.click(box("Dolma"))
+    tab.click("Approve 1")
+    refused: List<Text> = [
+      "0 itineraries were approved, and 1 wasn't.",
+      "Dolma, first night Mar 10, 2027: You can't decide on your own itinerary.",
+    ]
+
+    expect report(tab) == refused
+    approves(signed_in("admin"), id)
+    wait(15s)
+    expect report(tab) == [already_approved("Dolma")]
+
+    // Only an approval that the press found is still named once it has gone.
+    replan(dolma, id, plan_by(from: 11))
+    wait(15s)
+    expect report(tab) == refused
+  })
+}
+
 test "of two that share a night the earlier is approved, and a manager's own isn't" {
   play(() => {
     (dolma, ann) = (open_site(), joined("Ann"))

@@ -65,6 +65,22 @@ test "with a fixed arrival, the first night moves to make room" {
   })
 }
 
+test "typing a first night blanks the fixed arrival, which then moves nothing" {
+  play(() => {
+    (dolma, ann) = (open_site(), joined("Ann"))
+    id = approved(dolma, ann)
+    tab = ann.open_tab("/itineraries/{id}/edit")
+    tab.type("Or must arrive on", "2027-03-20")
+    expect tab.value("First night") == "2027-03-15"
+    tab.type("First night", "2027-03-12")
+    expect tab.value("Or must arrive on") == ""
+    tab.click("Repeat night 1")
+    expect tab.value("First night") == "2027-03-12"
+    tab.click("Save")
+    expect fetched(ann, id).plan.arrival() == march(18)
+  })
+}
+
 test "a fixed arrival that's too soon isn't called possible" {
   play(() => {
     (_, ann) = (open_site(), joined("Ann"))

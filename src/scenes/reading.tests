@@ -6,6 +6,7 @@ import ../../share/examples {
 }
 import ../account { joined }
 import ../approvals { approved }
+import ../check_ins { checks_in, wait_until }
 import ../itineraries { registered }
 import ../main { play }
 import ../setup { open_site, set_mountain }
@@ -109,6 +110,24 @@ test "on the way, the earliest arrival keeps the nights that have passed, until 
     expect earliest_shown(ann, id) == ["Mon, Mar 8, 2027"]
     wait(24h)
     expect earliest_shown(ann, id).is_empty()
+  })
+}
+
+test "with no route left, the reason is tonight's check-in until that night has passed" {
+  play(() => {
+    (_, ann) = (open_site(), joined("Ann"))
+    id = registered(ann, plan_by([leh, nyoma, nyoma, nyoma, nyoma], from: 1))
+    wait_until(2, 20)
+    expect earliest_shown(ann, id) == ["Sat, Mar 6, 2027"]
+    checks_in(ann, id, 2)
+    tab = ann.open_tab("/itineraries/{id}")
+    expect tab.texts(css(".earliest dd"))
+      == ["None", "No route within the policy follows from tonight's check-in."]
+    tab.close()
+
+    wait_until(3, 1)
+    expect ann.open_tab("/itineraries/{id}").texts(css(".earliest dd"))
+      == ["None", "No route within the policy follows from the nights that have passed."]
   })
 }
 

@@ -1,5 +1,5 @@
 // The planner, for a visitor who has set off.
-import test_tabs
+import test_tabs { css }
 import server/scenarios { wait }
 import ../../share/examples { chumathang, hanle, leh, march, nyoma, plan_by }
 import ../../share/plan { Nights }
@@ -47,6 +47,21 @@ test "the form names the check-ins that a new first night would remove" {
 
     tab.type("First night", "2027-03-01")
     expect not tab.screen().contains("removes the check-in")
+  })
+}
+
+test "a row and the warning above Save name the same check-in, until its night is changed back" {
+  play(() => {
+    (ann, id) = ann_checked_in([1, 2], all_on: 2)
+    tab = ann.open_tab("/itineraries/{id}/edit")
+    tab.type("Stop for night 2", "Upshi, 3,400 m")
+    expect tab.texts(css(".night .check-in"))
+      == ["Checked in", "Saving this removes the check-in at Leh."]
+    expect warnings(tab) == ["Saving this removes the check-in at Leh for Tue, Mar 2."]
+
+    tab.type("Stop for night 2", "Leh, 3,500 m")
+    expect tab.texts(css(".night .check-in")) == ["Checked in", "Checked in"]
+    expect tab.count(css(".lost-check-ins")) == 0
   })
 }
 
