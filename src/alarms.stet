@@ -1,9 +1,10 @@
-// Mailing the visitor and the managers, once each time that someone becomes overdue.
+// An alarm is the mark, in `State.alarms`, on an itinerary whose visitor is overdue. Raising one
+// queues the mail, so that goes once each time that someone becomes overdue.
 import server/backend { Tx }
 import server/jobs
 import server/private_rows
 import ./itinerary { Itinerary }
-import ./notices
+import ./itinerary_mail
 import ./state { State, database }
 
 // Runs until the server stops. The mail has to go within 10 minutes, and this leaves it half of
@@ -18,7 +19,7 @@ pub fn sweep(edit db: State, edit tx: Tx) {
     is_overdue = row.read(it => it.read(private_rows.read_as(it.owner))?.is_overdue(due) == true)
     if is_overdue and not db.alarms.has(id) {
       db.alarms.insert(id, tx.now)
-      notices.tell_overdue(edit tx, visitor_id, id)
+      itinerary_mail.queue_overdue(edit tx, visitor_id, id)
     }
   }
 }
@@ -28,5 +29,5 @@ pub fn sweep(edit db: State, edit tx: Tx) {
 pub fn clear_if_settled(edit db: State, edit tx: Tx, id: Str, itinerary: Itinerary) {
   if itinerary.is_overdue(db.due_nights(tx.now)) { return }
   db.alarms.remove(id)
-  notices.drop_overdue(edit tx, id)
+  itinerary_mail.drop_overdue(edit tx, id)
 }

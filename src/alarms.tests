@@ -5,9 +5,9 @@ import ./account { joined, signed_in }
 import ./approvals { approved }
 import ./check_ins { checks_in, takes_back, wait_until }
 import ./itineraries { cancels, replan }
+import ./itinerary_mail { mails }
 import ./last_release { play_from_last_release }
 import ./main { play }
-import ./notices { mails }
 import ./overdue { writes_note }
 import ./people { invited }
 import ./setup { open_site, set_mountain }

@@ -10,7 +10,7 @@ import ./access { Found, saved }
 import ./account
 import ./itineraries { Version }
 import ./itinerary { Event }
-import ./notices
+import ./itinerary_mail
 import ./roles { Role }
 import ./state { ItineraryRow, State, change_between, has_no_rival, row_for }
 
@@ -131,7 +131,7 @@ export mutation approve(user: User, edit db: State, edit tx: Tx, seen: Seen<Vers
 
   event = Event { happening: :approved, user_id: user.id, at: tx.now }
   found.itinerary.record(:approved(mountain), event)
-  notices.tell(edit tx, found, :approved)
+  itinerary_mail.queue_decision(edit tx, found, :approved)
   db.itineraries.put(found.id, row_for(found.visitor_id, found.itinerary))
 }
 
@@ -243,7 +243,7 @@ export mutation send_back(
   var found = as_it_was_read(db, user, seen, tx.now)
   event = Event { happening: :sent_back, user_id: user.id, at: tx.now, note }
   found.itinerary.record(:sent_back, event)
-  notices.tell(edit tx, found, :sent_back)
+  itinerary_mail.queue_decision(edit tx, found, :sent_back)
   db.itineraries.put(found.id, row_for(found.visitor_id, found.itinerary))
 }
 

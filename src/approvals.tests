@@ -5,8 +5,8 @@ import ../share/examples { hanle, hanle_without, leh, nyoma, plan_by }
 import ../share/plan { Plan }
 import ./account { joined, signed_in }
 import ./itineraries { cancels, fetched, registered, replan, seen_by }
+import ./itinerary_mail { mails }
 import ./main { play }
-import ./notices { mails }
 import ./setup { open_site }
 
 with scenarios

@@ -12,7 +12,7 @@ import ./account
 import ./alarms
 import ./correction { CorrectedNight }
 import ./itinerary { Event, Itinerary }
-import ./notices
+import ./itinerary_mail
 import ./state { database, State, row_for }
 
 // The page sends this back with a decision, to say which version the person was reading.
@@ -201,8 +201,11 @@ export mutation update(
   plan = change.over(itinerary.plan)
   if plan == itinerary.plan { return plan }
   event = entry_for_edit(itinerary, plan, db.listed_mountain(), db.today(tx.now), user.id, tx.now)
-  notices.drop_unsent(edit tx, id)
-  if event.happening is :corrected { notices.tell_managers(edit tx, user.id, id, :corrected) }
+  itinerary_mail.drop_decision(edit tx, id)
+  if event.happening is :corrected {
+    itinerary_mail.queue_record(edit tx, user.id, id, :corrected)
+  }
+
   itinerary.set_plan(plan)
   itinerary.record(:undecided, event)
   alarms.clear_if_settled(edit db, edit tx, id, itinerary)
@@ -256,14 +259,14 @@ export mutation cancel(user: User, edit db: State, edit tx: Tx, seen: Seen<Versi
 
   var found = access.itinerary(db, user, seen.value.id, :change, tx.now)
   seen.check_unchanged(Version { id: found.id, revision: found.itinerary.revision })
-  notices.drop_unsent(edit tx, found.id)
+  itinerary_mail.drop_decision(edit tx, found.id)
   if not found.itinerary.is_kept_if_canceled(db.today(tx.now)) {
     db.itineraries.remove(found.id)
     return
   }
 
   found.itinerary.record(:canceled, Event { happening: :canceled, user_id: user.id, at: tx.now })
-  notices.tell_managers(edit tx, user.id, found.id, :canceled)
+  itinerary_mail.queue_record(edit tx, user.id, found.id, :canceled)
   alarms.clear_if_settled(edit db, edit tx, found.id, found.itinerary)
   db.itineraries.put(found.id, row_for(user.id, found.itinerary))
 }

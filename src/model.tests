@@ -14,8 +14,8 @@ import ./approvals { Listing, Row }
 import ./check_ins { ShownCheckIn, ShownNight }
 import ./expected { Guest, Roster, Stage }
 import ./itineraries { ShownItinerary, Version, cancels, fetched, registered, replan, seen_by }
+import ./itinerary_mail { mails }
 import ./main { play }
-import ./notices { mails }
 import ./overdue { writes_note }
 import ./setup { open_site, set_mountain }
 

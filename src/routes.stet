@@ -8,7 +8,7 @@ import ./approvals
 import ./check_ins
 import ./expected
 import ./itineraries
-import ./notices
+import ./itinerary_mail
 import ./overdue
 import ./people
 import ./reset
@@ -36,9 +36,7 @@ pub fn add(edit router: backend.Router) {
   backend.add_sign_out(edit router, database)
   router.background(() => account_mail.send_codes(database))
   router.background(() => account_mail.send_links(database))
-  router.background(() => notices.send_notices())
-  router.background(() => notices.send_alerts())
-  router.background(() => notices.send_alarms())
+  itinerary_mail.send_in_background(edit router)
   router.background(() => alarms.watch())
 }
 

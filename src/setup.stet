@@ -8,7 +8,7 @@ import ./access
 import ./approvals { Listing }
 import ./change { Change, keeps_earlier_nights }
 import ./itinerary { Event }
-import ./notices
+import ./itinerary_mail
 import ./state { Itineraries, ItineraryRow, State, approvals_stand, change_between, row_for }
 
 // This is none until a manager has set the site up.
@@ -58,7 +58,7 @@ export mutation save(
   }
 
   for found in losing_approval(db, user, mountain, tx.now) {
-    notices.tell(edit tx, found, :withdrawn)
+    itinerary_mail.queue_decision(edit tx, found, :withdrawn)
   }
 
   db.due_until = db.due_nights(tx.now)?.until

@@ -47,7 +47,7 @@ pub type State {
   // put the clock back since.
   pub due_until: Date? = none,
 
-  // By itinerary id, when the mail was queued for someone who is still overdue.
+  // By itinerary id, when someone who is still overdue was found to be (src/alarms.stet).
   pub alarms: store.Table<Text, Moment> = store.Table(),
 }
 

@@ -7,8 +7,8 @@ import ../../share/plan { Plan }
 import ../account { joined }
 import ../approvals { approved, approves }
 import ../itineraries { fetched, registered, replan }
+import ../itinerary_mail { mails }
 import ../main { play }
-import ../notices { mails }
 import ../setup { open_site, set_mountain }
 
 with scenarios, test_tabs

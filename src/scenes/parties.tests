@@ -10,8 +10,8 @@ import ../account { joined, signed_in }
 import ../approvals { approved, approvers, approves, sends_back }
 import ../expected
 import ../itineraries { cancels, fetched, registered, replan, seen_by }
+import ../itinerary_mail { mails }
 import ../main { play }
-import ../notices { mails }
 import ../setup { open_site, set_mountain }
 
 with scenarios, test_tabs

@@ -206,6 +206,17 @@ fn expect_mail(since: Checkpoint, count: Int, in_latest: Str) {
   expect sent.size == count and last_as_reply(sent).body.contains(in_latest)
 }
 
+test "mail that an earlier release left waiting is found under the same name, and can be read" {
+  expect [DecisionQueue.name, RecordQueue.name, OverdueQueue.name]
+    == ["notices", "alerts", "alarms"]
+  decision = `{"visitor_id":"v","itinerary_id":"i","arrival":"2027-03-15","news":"sent_back"}`
+  expect json.decode_saved<DecisionMail>(decision).news is :sent_back
+  record = `{"manager_id":"m","visitor_id":"v","itinerary_id":"i","deed":"canceled"}`
+  expect json.decode_saved<RecordMail>(record).deed is :canceled
+  overdue = `{"reader_id":"m","visitor_id":"v","itinerary_id":"i"}`
+  expect json.decode_saved<OverdueMail>(overdue).reader_id == "m"
+}
+
 // ## A relay that comes and goes
 
 type Act = approve | send_back | withdraw | edit_plan | cancel
