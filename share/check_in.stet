@@ -7,6 +7,13 @@ import ./plan { Day, Place, Plan, days_after }
 // `place_name` is what the place was called `at` that time.
 pub data CheckIn { date: Day, place: Place, place_name: Text, at: Moment }
 
+pub fn check_in_on(check_ins: [CheckIn], date: Date) -> CheckIn? {
+  check_ins.first_where(it => it.date == date)
+}
+
+// Saving a plan removes the check-ins that don't fit it.
+pub fn CheckIn.fits(self, plan: Plan) -> Bool { plan.place_on(@date) == @place }
+
 // Returns the name of the night's place, or none if that night takes no check-in today.
 pub fn place_to_confirm(plan: Plan, mountain: Mountain, date: Date, today: Date) -> Text? {
   spec number = time.days_between(plan.first_night, date)

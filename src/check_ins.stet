@@ -1,7 +1,7 @@
 // Checking in, and taking that back. Both leave the revision alone, so that they stop no decision.
 import calls { Seen }
 import server/backend { Tx, User }
-import ../share/check_in { CheckIn, place_to_confirm }
+import ../share/check_in { CheckIn, check_in_on, place_to_confirm }
 import ../share/plan { Day, Place }
 import ./access
 import ./alarms
@@ -39,7 +39,7 @@ export mutation add(user: User, edit db: State, edit tx: Tx, seen: Seen<ShownNig
     message: "The itinerary now has another place for that night. Look again before you check in.",
   )
 
-  if found.itinerary.check_in_on(date) is not none { return }
+  if check_in_on(found.itinerary.check_ins, date) is not none { return }
   mountain = found.itinerary.mountain(db.listed_mountain(), today)
   place_name = place_to_confirm(plan, mountain, date, today) else fail calls.invalid(
     "Only a night at a stop, or the arrival night, can be checked in, and not before its date."
@@ -62,7 +62,7 @@ export mutation take_back(user: User, edit db: State, edit tx: Tx, seen: Seen<Sh
 
   access.check_manager(user)
   var found = access.itinerary(db, user, seen.value.id, :report, tx.now)
-  check_in = found.itinerary.check_in_on(seen.value.check_in.date)
+  check_in = check_in_on(found.itinerary.check_ins, seen.value.check_in.date)
     else fail calls.invalid("That check-in has already gone.")
   seen.check_unchanged(
     ShownCheckIn { id: found.id, check_in },

@@ -1,6 +1,7 @@
 // Who is expected where, day by day.
 import time { Date }
 import server/backend { Now, User }
+import ../share/check_in { check_in_on }
 import ../share/mountain { Stop }
 import ../share/plan { Day, Plan, days_after }
 import ./access { Found }
@@ -116,7 +117,7 @@ fn guest(db: State, found: Found, date: Date, today: Date) -> Guest? {
   night = time.days_between(plan.first_night, date) - (if stage is :arriving { 1 } else { 0 })
   mountain = found.itinerary.mountain(db.listed_mountain(), today)
   stop = plan.stop_at(mountain, night)
-  is_checked_in = found.itinerary.check_in_on(date) is not none
+  is_checked_in = check_in_on(found.itinerary.check_ins, date) is not none
   Guest { visit: approvals.listing(db, found, today), stage, stop, is_checked_in }
 }
 

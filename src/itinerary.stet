@@ -122,12 +122,8 @@ table status_for(is_over: Bool, decision: Decision, verdict: plan.Verdict) -> St
   false | :undecided   | :passes        => :awaiting
 }
 
-pub fn Itinerary.check_in_on(self, date: Date) -> CheckIn? {
-  @check_ins.first_where(it => it.date == date)
-}
-
 pub fn Itinerary.set_plan(edit self, take plan: Plan) {
-  @check_ins = @check_ins.filter(it => plan.place_on(it.date) == it.place)
+  @check_ins = @check_ins.filter(it => it.fits(plan))
   @plan = plan
 }
 

@@ -3,7 +3,7 @@ import calls
 import icons { Icon }
 import time { Date }
 import widgets/dialog
-import ../../share/check_in { CheckIn, place_to_confirm }
+import ../../share/check_in { check_in_on, place_to_confirm }
 import ../../src/check_ins { ShownCheckIn, ShownNight }
 import ../../src/itineraries { ShownItinerary }
 import ./nights
@@ -65,7 +65,7 @@ view NamedCheckIn(itinerary: ShownItinerary, date: Date, today: Date, is_primary
 
 // For a night's row.
 pub view NightCheckIn(itinerary: ShownItinerary, date: Date, today: Date) {
-  if check_in_on(itinerary, date) is some(made) {
+  if check_in_on(itinerary.check_ins, date) is some(made) {
     <div class="row check-in">
       <CheckedIn>"Checked in"</CheckedIn>
       if itinerary.may_oversee {
@@ -84,10 +84,6 @@ pub view NightCheckIn(itinerary: ShownItinerary, date: Date, today: Date) {
       </CheckInButton>
     </div>
   }
-}
-
-fn check_in_on(itinerary: ShownItinerary, date: Date) -> CheckIn? {
-  itinerary.check_ins.first_where(it => it.date == date)
 }
 
 fn open_place(itinerary: ShownItinerary, date: Date, today: Date) -> Text? {

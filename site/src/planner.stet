@@ -3,7 +3,7 @@ import editing { Draft }
 import icons { Icon }
 import notices
 import time { Date }
-import ../../share/check_in { CheckIn, first_open_night }
+import ../../share/check_in { CheckIn, check_in_on, first_open_night }
 import ../../share/mountain { Mountain, Stop, upward }
 import ../../share/plan { Day, Nights, Plan, max_nights, stops_on }
 import ./layout { Field }
@@ -35,6 +35,7 @@ pub view Planner(
 
   live route = nights.of(@plan, mountain)
   live start = @plan.within_reach(saved, today)
+  live lost = check_ins.filter(it => not it.fits(@plan))
   live has_set_off = saved is some(was) and was.first_night < first_open_night(check_ins, today)
 
   // They may set off while the form is open, and a fixed arrival mustn't move a night that's spent.
@@ -78,8 +79,8 @@ pub view Planner(
           for night in @route {
             <NightRow night={night}>
               view check_in() {
-                if check_ins.first_where(it => it.date == night.date) is some(made) {
-                  <CheckInRemark made={made} plan={@plan}/>
+                if check_in_on(check_ins, night.date) is some(made) {
+                  <CheckInRemark made={made} is_lost={@lost.has(made)}/>
                 }
               }
 
@@ -133,7 +134,7 @@ pub view Planner(
           today={today}
         />
       </section>
-      <LostCheckIns check_ins={check_ins} plan={@plan}/>
+      <LostCheckIns lost={@lost}/>
       children()
       <div class="row">
         <button class="primary">
@@ -154,24 +155,22 @@ pub view Planner(
   </div>
 }
 
-view CheckInRemark(made: CheckIn, plan: Plan) {
+view CheckInRemark(made: CheckIn, is_lost: Bool) {
   <p class="check-in">
-    if plan.place_on(made.date) == made.place {
-      <CheckedIn>"Checked in"</CheckedIn>
-    } else {
+    if is_lost {
       <small class="warning">"Saving this removes the check-in at {made.place_name}."</small>
+    } else {
+      <CheckedIn>"Checked in"</CheckedIn>
     }
   </p>
 }
 
 // These are named apart from the rows, since the plan may no longer have their dates.
-view LostCheckIns(check_ins: List<CheckIn>, plan: Plan) {
-  live lost = check_ins.filter(it => plan.place_on(it.date) != it.place).sorted_by(it => it.date)
-
-  if not @lost.is_empty() {
+view LostCheckIns(lost: List<CheckIn>) {
+  if not lost.is_empty() {
     <div class="alert warning lost-check-ins" role="status">
       <div>
-        for made in @lost key made.date {
+        for made in lost.sorted_by(it => it.date) key made.date {
           <p>
             "Saving this removes the check-in at {made.place_name} for {wording.day(made.date)}."
           </p>
