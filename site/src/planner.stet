@@ -1,13 +1,13 @@
 // A plan's fields, beside a check that follows them as they're filled in.
 import editing { Draft }
 import icons { Icon }
-import notices
 import time { Date }
-import ../../share/check_in { CheckIn, check_in_on, first_open_night }
+import ../../share/check_in { CheckIn, check_in_on }
 import ../../share/mountain { Mountain, Stop, upward }
-import ../../share/plan { Day, Nights, Plan, max_nights, stops_on }
+import ../../share/plan { Nights, Plan, max_nights, stops_on }
+import ./fixed_arrival { DateFields, FixedArrival }
 import ./layout { Field }
-import ./nights
+import ./nights { Night }
 import ./outlook { Arrivals, CheckedIn, NightRow, Place, Verdict }
 import ./profile { Profile }
 import ./suggestions { fastest_route, fix_from }
@@ -23,8 +23,7 @@ pub view Planner(
   on.cancel,
   children: view() = view() {},
 ) {
-  // Telescope time is usually fixed, so it's the first night that has to move.
-  var fixed_arrival: Date? = none
+  var arrival = FixedArrival.blank()
 
   // The check needs only the nights, so it doesn't wait for a field that's blank.
   live plan = Plan {
@@ -36,91 +35,28 @@ pub view Planner(
   live route = nights.of(@plan, mountain)
   live start = @plan.within_reach(saved, today)
   live lost = check_ins.filter(it => not it.fits(@plan))
-  live has_set_off = saved is some(was) and was.first_night < first_open_night(check_ins, today)
-
-  // They may set off while the form is open, and a fixed arrival mustn't move a night that's spent.
-  task undo_count_back {
-    run while @has_set_off
-
-    if @fixed_arrival is not none and saved is some(was) {
-      @fixed_arrival = none
-      @draft.first_night.set(was.first_night)
-    }
-  }
-
-  // Only the visitor's own changes call this. A task that followed the nights would also run when
-  // the form is reset, and leave a new draft behind.
-  fn count_back() {
-    first_night = (@fixed_arrival else return).plus_days(-@draft.nights.size) else return
-    @draft.first_night.set(Day.of(first_night) else return)
-  }
-
-  // This isn't in the draft, so a reset misses it. After a reload it's quoted in a notice.
-  fn forget_arrival() {
-    @fixed_arrival = none
-    for notice in notices.all {
-      if notice.kind is :text_removed and Date.parse(notice.quote) is not none {
-        notice.choose(:dismiss)
-      }
-    }
-  }
 
   <div class="workbench">
     <div class="stack">
-      <VisitFields
-        draft={edit @draft}
-        fixed_arrival={edit @fixed_arrival}
-        has_set_off={@has_set_off}
-        on.fix_arrival={count_back()}
+      <VisitFields draft={edit @draft}>
+        <DateFields
+          draft={edit @draft}
+          arrival={edit @arrival}
+          saved={saved}
+          check_ins={check_ins}
+          today={today}
+        />
+      </VisitFields>
+      <NightFields
+        stops={edit @draft.nights}
+        route={@route}
+        start={@start}
+        mountain={mountain}
+        check_ins={check_ins}
+        lost={@lost}
+        today={today}
+        on.resize={@arrival.count_back(edit @draft)}
       />
-      <section class="card stack">
-        <h2>"Where you'll sleep"</h2>
-        <ol class="nights">
-          for night in @route {
-            <NightRow night={night}>
-              view check_in() {
-                if check_in_on(check_ins, night.date) is some(made) {
-                  <CheckInRemark made={made} is_lost={@lost.has(made)}/>
-                }
-              }
-
-              if night.is_arrival {
-                <Place night={night}/>
-              } else {
-                <StopPicker
-                  stops={edit @draft.nights}
-                  index={night.index}
-                  date={night.date}
-                  mountain={mountain}
-                  on.add_or_remove={count_back()}
-                />
-              }
-            </NightRow>
-          }
-        </ol>
-        <div class="row">
-          <button
-            type="button"
-            disabled={@plan.nights.size >= max_nights}
-            on.click={
-              _ = @draft.nights.add()
-              count_back()
-            }
-          >
-            <Icon name={icons.plus}/>"Add a night"
-          </button>
-          <Suggestions
-            plan={@start}
-            mountain={mountain}
-            check_ins={check_ins}
-            today={today}
-            on.pick={
-              @draft.nights.set(value)
-              count_back()
-            }
-          />
-        </div>
-      </section>
     </div>
     <aside class="stack">
       <Verdict nights={@route}/>
@@ -136,22 +72,105 @@ pub view Planner(
       </section>
       <LostCheckIns lost={@lost}/>
       children()
-      <div class="row">
-        <button class="primary">
-          {if saved is none { "Register" } else { "Save" }}
-        </button>
-        <button
-          type="button"
-          on.click={
-            form.reset()
-            forget_arrival()
-            on.cancel()
-          }
-        >
-          "Cancel"
-        </button>
-      </div>
+      <Buttons
+        is_new={saved is none}
+        on.cancel={
+          @arrival.forget()
+          on.cancel()
+        }
+      />
     </aside>
+  </div>
+}
+
+// `children` are the fields for its dates.
+view VisitFields(edit draft: Draft<Plan>, children: view()) {
+  <section class="card stack">
+    <h2>"Your visit"</h2>
+    <Field label="Observing program or purpose (optional)" value={edit @draft.purpose}/>
+    <div class="fields">
+      children()
+      <Field label="Nights on site" type="number" value={edit @draft.nights_on_site} required/>
+    </div>
+  </section>
+}
+
+// The suggestions go on from `start`. `on.resize` follows each press that may change how many
+// nights there are.
+view NightFields(
+  edit stops: Draft<Nights>,
+  route: List<Night>,
+  start: Plan,
+  mountain: Mountain,
+  check_ins: List<CheckIn>,
+  lost: List<CheckIn>,
+  today: Date,
+  on.resize,
+) {
+  <section class="card stack">
+    <h2>"Where you'll sleep"</h2>
+    <ol class="nights">
+      for night in route {
+        <NightRow night={night}>
+          view check_in() {
+            if check_in_on(check_ins, night.date) is some(made) {
+              <CheckInRemark made={made} is_lost={lost.has(made)}/>
+            }
+          }
+
+          if night.is_arrival {
+            <Place night={night}/>
+          } else {
+            <StopPicker
+              stops={edit @stops}
+              index={night.index}
+              date={night.date}
+              mountain={mountain}
+              on.resize={on.resize()}
+            />
+          }
+        </NightRow>
+      }
+    </ol>
+    <div class="row">
+      <button
+        type="button"
+        disabled={start.nights.size >= max_nights}
+        on.click={
+          _ = @stops.add()
+          on.resize()
+        }
+      >
+        <Icon name={icons.plus}/>"Add a night"
+      </button>
+      <Suggestions
+        plan={start}
+        mountain={mountain}
+        check_ins={check_ins}
+        today={today}
+        on.pick={
+          @stops.set(value)
+          on.resize()
+        }
+      />
+    </div>
+  </section>
+}
+
+view Buttons(is_new: Bool, on.cancel) {
+  <div class="row">
+    <button class="primary">
+      {if is_new { "Register" } else { "Save" }}
+    </button>
+    <button
+      type="button"
+      on.click={
+        form.reset()
+        on.cancel()
+      }
+    >
+      "Cancel"
+    </button>
   </div>
 }
 
@@ -180,43 +199,7 @@ view LostCheckIns(lost: List<CheckIn>) {
   }
 }
 
-view VisitFields(
-  edit draft: Draft<Plan>,
-  edit fixed_arrival: Date?,
-  has_set_off: Bool,
-  on.fix_arrival,
-) {
-  <section class="card stack">
-    <h2>"Your visit"</h2>
-    <Field label="Observing program or purpose (optional)" value={edit @draft.purpose}/>
-    <div class="fields">
-      <Field
-        label="First night"
-        type="date"
-        value={edit @draft.first_night}
-        on.change={@fixed_arrival = none}
-        required
-      />
-      if not has_set_off {
-        <Field
-          label="Or must arrive on"
-          type="date"
-          value={edit @fixed_arrival}
-          on.change={on.fix_arrival()}
-        />
-      }
-      <Field label="Nights on site" type="number" value={edit @draft.nights_on_site} required/>
-    </div>
-  </section>
-}
-
-view StopPicker(
-  edit stops: Draft<Nights>,
-  index: Int,
-  date: Date,
-  mountain: Mountain,
-  on.add_or_remove,
-) {
+view StopPicker(edit stops: Draft<Nights>, index: Int, date: Date, mountain: Mountain, on.resize) {
   live number = index + 1
   live choices = upward(stops_on(mountain, date))
 
@@ -237,7 +220,7 @@ view StopPicker(
     disabled={@stops.size >= max_nights}
     on.click={
       @stops.insert(index, copy @stops[index])
-      on.add_or_remove()
+      on.resize()
     }
   >
     <Icon name={icons.copy_plus}/>
@@ -253,7 +236,7 @@ view StopPicker(
     data-tip="Remove this night"
     on.click={
       _ = @stops.remove(index)
-      on.add_or_remove()
+      on.resize()
     }
   >
     <Icon name={icons.x}/>
