@@ -17,7 +17,8 @@ import ./state { ItineraryRow, State, change_between, has_no_rival, row_for }
 pub type Note = Text
   where not it.is_blank() and it.char_count() <= 500, "Say what to change, in up to 500 characters."
 
-pub data Listing {
+// What any of a manager's lists says of a visit.
+pub data VisitSummary {
   id: Text,
   visitor: Text,
   purpose: Text,
@@ -27,14 +28,20 @@ pub data Listing {
   status: Status,
 }
 
-pub Listing is fields.Fields
+pub VisitSummary is fields.Fields
 
-// `way` is blank unless it awaits approval, since no other row shows it.
-pub data Row { visit: Listing, revision: Int, way: Text, has_unread_correction: Bool }
+// An itinerary as the Approvals screen lists it. `way` is blank unless it awaits approval, since no
+// other shows that.
+pub data ListedItinerary {
+  visit: VisitSummary,
+  revision: Int,
+  way: Text,
+  has_unread_correction: Bool,
+}
 
-pub Row is fields.Fields
+pub ListedItinerary is fields.Fields
 
-export query list(user: User, db: State, now: Now) -> List<Row> {
+export query list(user: User, db: State, now: Now) -> List<ListedItinerary> {
   // A tick names a revision, so the dates that are read beside it have to be that revision's.
   claim if succeeds {
     every it in result {
@@ -46,18 +53,18 @@ export query list(user: User, db: State, now: Now) -> List<Row> {
     }
   }
 
-  access.all_itineraries(db, user).map(found => row(db, found, db.today(now)))
+  access.all_itineraries(db, user).map(found => listed(db, found, db.today(now)))
 }
 
-fn row(db: State, found: Found, today: Date) -> Row {
-  visit = listing(db, found, today)
+fn listed(db: State, found: Found, today: Date) -> ListedItinerary {
+  visit = summary(db, found, today)
   way = if visit.status is :awaiting {
     way_up(found.itinerary.plan, db.listed_mountain())
   } else {
     ""
   }
 
-  Row {
+  ListedItinerary {
     visit,
     revision: found.itinerary.revision,
     way,
@@ -82,12 +89,12 @@ fn way_up(plan: Plan, mountain: Mountain) -> Text {
 
 export query count_waiting(user: User, db: State, now: Now) -> Int {
   access.all_itineraries(db, user)
-    .count(found => listing(db, found, db.today(now)).status is :awaiting)
+    .count(found => summary(db, found, db.today(now)).status is :awaiting)
 }
 
-pub fn listing(db: State, found: Found, today: Date) -> Listing {
+pub fn summary(db: State, found: Found, today: Date) -> VisitSummary {
   plan = found.itinerary.plan
-  Listing {
+  VisitSummary {
     id: found.id,
     visitor: account.name_of(db, found.visitor_id),
     purpose: plan.purpose,

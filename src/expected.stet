@@ -5,14 +5,14 @@ import ../share/check_in { check_in_on }
 import ../share/mountain { Stop }
 import ../share/plan { Day, Plan, days_after }
 import ./access { Found }
-import ./approvals { Listing }
+import ./approvals { VisitSummary }
 import ./itinerary { Itinerary }
 import ./state { State }
 
 pub type Stage = on_the_way | arriving | staying | leaving
 
 // `stop` is tonight's for someone on the way, and last night's for someone who is arriving.
-pub data Guest { visit: Listing, stage: Stage, stop: Stop?, is_checked_in: Bool }
+pub data Guest { visit: VisitSummary, stage: Stage, stop: Stop?, is_checked_in: Bool }
 
 // Only an approved visitor is expected, but the others may turn up all the same.
 pub data Roster { date: Date, expected: List<Guest>, unapproved: List<Guest> }
@@ -118,7 +118,7 @@ fn guest(db: State, found: Found, date: Date, today: Date) -> Guest? {
   mountain = found.itinerary.mountain(db.listed_mountain(), today)
   stop = plan.stop_at(mountain, night)
   is_checked_in = check_in_on(found.itinerary.check_ins, date) is not none
-  Guest { visit: approvals.listing(db, found, today), stage, stop, is_checked_in }
+  Guest { visit: approvals.summary(db, found, today), stage, stop, is_checked_in }
 }
 
 // ## For the proofs

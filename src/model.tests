@@ -10,7 +10,7 @@ import ../share/mountain { Mountain, Stop, StopId }
 import ../share/plan { Day, Nights, Plan }
 import ../share/status { Status }
 import ./account { joined, signed_in }
-import ./approvals { Listing, Row }
+import ./approvals { ListedItinerary, VisitSummary }
 import ./check_ins { ShownCheckIn, ShownNight }
 import ./expected { Guest, Roster, Stage }
 import ./itineraries { ShownItinerary, Version, cancels, fetched, registered, replan, seen_by }
@@ -229,8 +229,8 @@ fn Model.latest_due_day(self, visit: Visit) -> Int? {
   none
 }
 
-fn Model.listing(self, visit: Visit) -> Listing {
-  Listing {
+fn Model.summary(self, visit: Visit) -> VisitSummary {
+  VisitSummary {
     id: visit.id,
     visitor: visit.visitor.name,
     purpose: "",
@@ -241,7 +241,7 @@ fn Model.listing(self, visit: Visit) -> Listing {
   }
 }
 
-fn Model.row(self, visit: Visit, revision: Int) -> Row {
+fn Model.listed(self, visit: Visit, revision: Int) -> ListedItinerary {
   var runs = List<(Stop, Int)>()
   for stop in visit.trip.stops(@stops).filter_map(it => it) {
     if runs.last()?.0 == stop { runs[runs.size - 1].1 += 1 } else { runs.push((stop, 1)) }
@@ -249,8 +249,8 @@ fn Model.row(self, visit: Visit, revision: Int) -> Row {
 
   words = runs.map(((stop, nights)) => "{stop.name} ×{nights}".replace(" ×1", ""))
   way: Text = if words.is_empty() { "Direct" } else { words.join(" → ") }
-  Row {
-    visit: @listing(visit),
+  ListedItinerary {
+    visit: @summary(visit),
     revision,
     way: if @status(visit) is :awaiting { way } else { "" },
     has_unread_correction: visit.has_warning,
@@ -264,7 +264,7 @@ fn Model.roster(self, day: Int) -> Roster {
     (stage, stop) = @diary(visit).get(day - visit.trip.first_day) else continue
     edit guests = if visit.standing is :approved(_) { roster.expected } else { roster.unapproved }
     is_checked_in = visit.checked_days.has(day)
-    guests.push(Guest { visit: @listing(visit), stage, stop, is_checked_in })
+    guests.push(Guest { visit: @summary(visit), stage, stop, is_checked_in })
   }
 
   roster
@@ -542,7 +542,7 @@ fn compare(model: Model, people: People) {
   }
 
   rows = model.visits
-    .map(visit => model.row(visit, fetched(people.manager, visit.id).version.revision))
+    .map(visit => model.listed(visit, fetched(people.manager, visit.id).version.revision))
     .sorted_by(it => it.visit.id[..])
   expect people.manager.send(Server.approvals.list()) == rows
   expect people.manager.send(Server.approvals.count_waiting())

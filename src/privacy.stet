@@ -4,7 +4,7 @@ import calls { Edit, Seen }
 import server/backend { Now, Tx, User }
 import ../share/mountain { Mountain }
 import ../share/plan { Day, Plan }
-import ./approvals { Listing, Note, Row }
+import ./approvals { ListedItinerary, Note, VisitSummary }
 import ./check_ins { ShownNight }
 import ./expected { Week }
 import ./itineraries { ShownItinerary, Version }
@@ -165,8 +165,8 @@ fn with_secret(db: State, user: User, secret: Secret) -> State? {
 
 type Reply =
   | itinerary(ShownItinerary)
-  | rows(List<Row>)
-  | listings(List<Listing>)
+  | rows(List<ListedItinerary>)
+  | summaries(List<VisitSummary>)
   | count(Int)
   | week(Week)
   | absentees(List<Absentee>)
@@ -178,7 +178,7 @@ fn answer(db: State, user: User, now: Now, query: Query) -> Reply {
     :list => :rows(approvals.list(user, db, now))
     :count_waiting => :count(approvals.count_waiting(user, db, now))
     :week(day) => :week(expected.week(user, db, now, day))
-    :at_risk(proposed) => :listings(setup.at_risk(user, db, now, proposed))
+    :at_risk(proposed) => :summaries(setup.at_risk(user, db, now, proposed))
     :overdue => :absentees(overdue.absentees(db, user, now, _ => ""))
     :count_overdue => :count(overdue.count(user, db, now))
   }

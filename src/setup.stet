@@ -5,7 +5,7 @@ import server/backend { Now, Tx, User }
 import ../share/mountain { Mountain }
 import ../share/plan { Plan, a_stop_counts_until_it_closes }
 import ./access
-import ./approvals { Listing }
+import ./approvals { VisitSummary }
 import ./change { Change, keeps_earlier_nights }
 import ./itinerary { Event }
 import ./itinerary_mail
@@ -23,11 +23,11 @@ export query today(_user: User, db: State, now: Now) -> Date { db.today(now) }
 
 // Returns the itineraries that would lose their approval if this were saved.
 // allow(mass-assignment): nothing is saved.
-export query at_risk(user: User, db: State, now: Now, proposed: Mountain?) -> List<Listing> {
+export query at_risk(user: User, db: State, now: Now, proposed: Mountain?) -> List<VisitSummary> {
   access.check_manager(user)
   mountain = (proposed else return []).replacing(db.mountain, now)
   losers = losing_approval(db, user, mountain, now)
-  losers.map(found => approvals.listing(db, found, db.today(now))).sorted_by(it => it.arrival)
+  losers.map(found => approvals.summary(db, found, db.today(now))).sorted_by(it => it.arrival)
 }
 
 fn losing_approval(db: State, user: User, mountain: Mountain, now: Moment) -> List<access.Found> {

@@ -3,7 +3,7 @@ import locale
 import extra/data_table
 import widgets/tabs
 import ../../share/status { Status }
-import ../../src/approvals { Row }
+import ../../src/approvals { ListedItinerary }
 import ./layout { Shell }
 import ./outlook { StatusBadge }
 import ./ticking { TickBar, TickBox }
@@ -44,7 +44,7 @@ view ApprovalsScreen(edit pile: Pile = :waiting) at "/approvals" in Shell {
     }
   </tabs.Tabs>
   <tabs.Panel id="piles" class="card stack">
-    <Listings
+    <PileTable
       key={@pile}
       pile={@pile}
       rows={@rows.filter(it => pile_of(it.visit.status) == @pile)}
@@ -55,7 +55,7 @@ view ApprovalsScreen(edit pile: Pile = :waiting) at "/approvals" in Shell {
   </tabs.Panel>
 }
 
-view Listings(pile: Pile, rows: List<Row>, approved_ids: Set<Text>) {
+view PileTable(pile: Pile, rows: List<ListedItinerary>, approved_ids: Set<Text>) {
   live table = data_table.table(
     rows,
     it => it.visit.id,

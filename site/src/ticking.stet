@@ -3,7 +3,7 @@ import calls { Seen }
 import icons { Icon }
 import locale
 import extra/data_table/selection
-import ../../src/approvals { Refusal, Row }
+import ../../src/approvals { ListedItinerary, Refusal }
 import ../../src/itineraries { Version }
 
 // The list follows edits as they come, so a row may be newer than the one that was read. By id,
@@ -11,13 +11,15 @@ import ../../src/itineraries { Version }
 // view's var wouldn't last through Back.
 var revisions_read = Map<Text, Int>()
 
-fn revision_read(row: Row) -> Int { @revisions_read.get(row.visit.id) else row.revision }
+fn revision_read(row: ListedItinerary) -> Int {
+  @revisions_read.get(row.visit.id) else row.revision
+}
 
-pub fn has_changed(row: Row) -> Bool { revision_read(row) != row.revision }
+pub fn has_changed(row: ListedItinerary) -> Bool { revision_read(row) != row.revision }
 
 // The table's own selection won't do, since a search clears it.
-pub helper ticks(rows: List<Row>) {
-  var selected = selection.empty<Row>()
+pub helper ticks(rows: List<ListedItinerary>) {
+  var selected = selection.empty<ListedItinerary>()
 
   // Each has the revision that was read, so that the server refuses one that has changed since.
   pub live all = @selected.picked.values().sorted_by(it => it.visit.first_night)
@@ -30,15 +32,15 @@ pub helper ticks(rows: List<Row>) {
     for row in rows { @revisions_read[row.visit.id] = revision_read(row) }
   }
 
-  pub fn set(chosen: [Row], is_ticked: Bool) {
+  pub fn set(chosen: [ListedItinerary], is_ticked: Bool) {
     @selected.set(
-      chosen.map(row => (row.visit.id, Row { ..row, revision: revision_read(row) })),
+      chosen.map(row => (row.visit.id, ListedItinerary { ..row, revision: revision_read(row) })),
       is_ticked,
     )
   }
 }
 
-pub view TickBox(ticks: ticks, row: Row) {
+pub view TickBox(ticks: ticks, row: ListedItinerary) {
   <label class="tick">
     <input
       type="checkbox"
@@ -53,7 +55,7 @@ pub view TickBox(ticks: ticks, row: Row) {
 }
 
 // A visitor may have several rows.
-fn title(row: Row) -> Text {
+fn title(row: ListedItinerary) -> Text {
   "{row.visit.visitor}, first night {locale.date(row.visit.first_night)}"
 }
 
@@ -63,7 +65,7 @@ data Skipped { key id: Text, title: Text, was_approved: Bool, reason: Text }
 data Report { approved: Int, skipped: List<Skipped> }
 
 // `page` has the rows that are shown, and `approved_ids` has every itinerary that's approved.
-pub view TickBar(ticks: ticks, page: List<Row>, approved_ids: Set<Text>) {
+pub view TickBar(ticks: ticks, page: List<ListedItinerary>, approved_ids: Set<Text>) {
   var report: Report? = none
   live ticked_here = page.count(row => ticks.listed.has(row.visit.id))
 
@@ -118,7 +120,7 @@ pub view TickBar(ticks: ticks, page: List<Row>, approved_ids: Set<Text>) {
 }
 
 // The server says nothing of one that had left the list, since that wasn't sent.
-fn why_not(row: Row, refused: [Refusal]) -> Text {
+fn why_not(row: ListedItinerary, refused: [Refusal]) -> Text {
   refused.first_where(it => it.id == row.visit.id)?.reason
     else "This itinerary was no longer waiting for approval."
 }
