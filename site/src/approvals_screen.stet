@@ -4,6 +4,7 @@ import extra/data_table
 import widgets/tabs
 import ../../share/status { Status }
 import ../../src/approvals { ListedItinerary }
+import ./approving { LastPress }
 import ./layout { Shell }
 import ./outlook { StatusBadge }
 import ./ticking { TickBar, TickBox }
@@ -44,29 +45,29 @@ view ApprovalsScreen(edit pile: Pile = :waiting) at "/approvals" in Shell {
     }
   </tabs.Tabs>
   <tabs.Panel id="piles" class="card stack">
-    <PileTable
-      key={@pile}
-      pile={@pile}
-      rows={@rows.filter(it => pile_of(it.visit.status) == @pile)}
-      approved_ids={Set.of(
-        @rows.filter(it => it.visit.status.is_approved()).map(it => it.visit.id)
-      )}
-    />
+    <PileTable key={@pile} pile={@pile} everyone={@rows}/>
   </tabs.Panel>
 }
 
-view PileTable(pile: Pile, rows: List<ListedItinerary>, approved_ids: Set<Text>) {
+view PileTable(pile: Pile, everyone: List<ListedItinerary>) {
+  live rows = everyone.filter(it => pile_of(it.visit.status) == pile)
   live table = data_table.table(
-    rows,
+    @rows,
     it => it.visit.id,
     columns_of(pile),
     default_sort: if pile is :past { "-visit.first_night" } else { "visit.first_night" },
   )
-  live ticks = ticking.ticks(if pile is :waiting { rows } else { [] })
+  live ticks = ticking.ticks(if pile is :waiting { @rows } else { [] })
+  live approver = approving.approver(@ticks, everyone)
 
   <data_table.Toolbar table={@table}/>
   if pile is :waiting {
-    <TickBar ticks={@ticks} page={@table.page.map(it => it.record)} approved_ids={approved_ids}/>
+    <TickBar
+      ticks={@ticks}
+      page={@table.page.map(it => it.record)}
+      on.approve={await @approver.press()}
+    />
+    <LastPress outcome={@approver.outcome}/>
   }
   <data_table.Table table={@table} label="Itineraries" empty={pile.if_empty}>
     view cell(row, field) {

@@ -4,6 +4,3 @@
 
 .tick-bar { justify-content: space-between }
 .tick-bar label { padding-block: .6rem }
-.report:empty { position: absolute }
-.report { display: grid; gap: .5rem }
-.report p:not(:first-child) { margin-top: .25rem }
