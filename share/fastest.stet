@@ -13,35 +13,36 @@ data Start { first_night: Date, kept: Size, pace: Pace }
 
 data Route { stops: List<Stop>, pace: Pace }
 
-// Returns the plan that sets off when this one does and arrives soonest. Nights that have passed
-// stay as they are.
-pub fn earliest(mountain: Mountain, plan: Plan, today: Date) -> Plan? {
+// Returns the plan that sets off when this one does and arrives soonest. The nights before
+// `open_from` are spent, and stay as they are. That's the `first_open_night`, so it's today, or
+// tomorrow once tonight is checked in.
+pub fn earliest(mountain: Mountain, plan: Plan, open_from: Date) -> Plan? {
   claim if result is some(best) {
-    is_open_to(mountain, plan, today, best) and best == Plan { ..plan, nights: best.nights }
+    is_open_to(mountain, plan, open_from, best) and best == Plan { ..plan, nights: best.nights }
   }
 
   claim every other: Plan {
-    if is_open_to(mountain, plan, today, other) {
+    if is_open_to(mountain, plan, open_from, other) {
       result is some(best) and best.nights.size <= other.nights.size
     }
   }
 
   // The harms: someone whose plan passes is told that they can't make it, or someone on the way is
-  // promised a day that has gone.
+  // promised an arrival on a night that's spent.
   claim if plan.verdict(mountain) is :passes {
     result is some(best) and best.arrival() <= plan.arrival()
   }
 
-  claim if result is some(best) and plan.arrival() >= today { best.arrival() >= today }
+  claim if result is some(best) and plan.arrival() >= open_from { best.arrival() >= open_from }
 
-  passed = time.days_between(plan.first_night, today).clamp(0, plan.nights.size)
+  spent = time.days_between(plan.first_night, open_from).clamp(0, plan.nights.size)
   prove every other: Plan {
-    if is_open_to(mountain, plan, today, other) { carries_on(mountain, plan, passed, other) }
+    if is_open_to(mountain, plan, open_from, other) { carries_on(mountain, plan, spent, other) }
   } by {
-    prove if passed > 0 { other.nights[passed - 1] == plan.nights[passed - 1] }
+    prove if spent > 0 { other.nights[spent - 1] == plan.nights[spent - 1] }
   }
 
-  finish(mountain, plan, passed)
+  finish(mountain, plan, spent)
 }
 
 // Keeps the plan's first `kept` nights, and goes on from there by the fastest way. Returns none if
@@ -175,12 +176,12 @@ fn is_as_good(pace: Pace, other: Pace) -> Bool {
 
 // ## For the proofs
 
-// `other` passes the check, sets off with `plan`, and has each of its nights that's before today.
-spec fn is_open_to(mountain: Mountain, plan: Plan, today: Date, other: Plan) -> Bool {
+// `other` passes the check, sets off with `plan`, and has each of its nights before `open_from`.
+spec fn is_open_to(mountain: Mountain, plan: Plan, open_from: Date, other: Plan) -> Bool {
   other.verdict(mountain) is :passes
     and other.first_night == plan.first_night
     and every i in 0..plan.nights.size {
-      if i < time.days_between(plan.first_night, today) {
+      if i < time.days_between(plan.first_night, open_from) {
         i < other.nights.size and other.nights[i] == plan.nights[i]
       }
     }

@@ -66,6 +66,22 @@ pub fn Plan.shares_a_night(self, other: Plan) -> Bool {
 
 pub type Place = no_night | on_the_way(StopId?) | on_site
 
+// The words for a place, in a correction and in the list of who is overdue.
+pub fn Place.name_on(self, mountain: Mountain) -> Text {
+  match self {
+    :no_night => "no night"
+    :on_site => mountain.name
+    :on_the_way(none) => "no stop"
+    :on_the_way(some(id)) => stop_name(id, mountain)
+  }
+}
+
+// A closed stop is marked, since a listed one may have its name.
+fn stop_name(id: StopId, mountain: Mountain) -> Text {
+  if mountain.listed(id) is some(stop) { return stop.name }
+  "{mountain.closed(id)?.name else "a stop"} (no longer listed)"
+}
+
 pub fn Plan.place_on(self, date: Date) -> Place {
   night = time.days_between(@first_night, date)
   if @nights.get(night) is some(stop) { return :on_the_way(stop) }

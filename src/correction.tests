@@ -1,12 +1,12 @@
 import ../share/examples { chumathang, hanle, leh, march, nyoma, plan_by, village }
 
 // The plans set off on March 10.
-fn listed(was: Plan, now: Plan, today: Int, mountain: Mountain = hanle()) -> List<Text> {
-  between(was, mountain, now, mountain, march(today))
+fn listed(was: Plan, now: Plan, open_from: Int, mountain: Mountain = hanle()) -> List<Text> {
+  between(was, mountain, now, mountain, march(open_from))
     .map(it => "{it.date.day}: {it.was} > {it.now}")
 }
 
-test "tonight hasn't passed" {
+test "the first open night isn't spent" {
   by_village = plan_by([leh, leh, leh, chumathang, village])
   expect listed(plan_by(), by_village, 14).is_empty()
   expect listed(plan_by(), by_village, 15) == ["14: Nyoma > Hanle village"]

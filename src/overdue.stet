@@ -10,7 +10,6 @@ import ../share/status { Happening }
 import ./access { Found }
 import ./account
 import ./alarms
-import ./correction
 import ./itinerary { Event }
 import ./roles { Role }
 import ./state { State, database, row_for }
@@ -78,7 +77,7 @@ fn absentee(db: State, found: Found, now: Moment, take email: Text) -> Absentee 
     email,
     last_check_in: saved.check_ins.max_by(it => it.date),
     unanswered,
-    place: correction.name_of(saved.plan.place_on(unanswered), mountain),
+    place: saved.plan.place_on(unanswered).name_on(mountain),
   }
 }
 

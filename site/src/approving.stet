@@ -71,7 +71,9 @@ fn Outcome.in_light_of(self, everyone: [ListedItinerary]) -> Outcome {
 // The region is always there, so that a screen reader hears what appears in it.
 pub view LastPress(outcome: Outcome?) {
   <div class="report" role="status">
-    if outcome is some(known) { <OutcomeLines approved={known.approved} left_out={known.left_out}/> }
+    if outcome is some(known) {
+      <OutcomeLines approved={known.approved} left_out={known.left_out}/>
+    }
   </div>
 }
 
