@@ -3,10 +3,10 @@ import ../share/examples { hanle, plan_by }
 import ../share/plan { Plan }
 import ./account { joined, signed_in }
 import ./approvals { approved }
+import ./before_check_ins { play_from_before_check_ins, upgrade_to_check_ins }
 import ./check_ins { checks_in, takes_back, wait_until }
 import ./itineraries { cancels, replan }
 import ./itinerary_mail { mails }
-import ./last_release { play_from_last_release }
 import ./main { play }
 import ./overdue { writes_note }
 import ./people { invited }
@@ -131,12 +131,11 @@ test "a mail that has waited is dropped once they're no longer overdue" {
 }
 
 test "a server that was stopped at 10:00 mails within 10 minutes of starting" {
-  play_from_last_release(() => {
+  play_from_before_check_ins(() => {
     (dolma, ann) = (open_site(), joined("ann"))
     (id, since) = (approved(dolma, ann, plan_by(from: 1)), checkpoint())
     wait_until(4, 12)
-    kill()
-    start(["RELEASE=this"])
+    upgrade_to_check_ins()
     wait_until(5, 9)
     kill()
     wait_until(5, 15)

@@ -16,4 +16,5 @@ pub fn scene_settings() -> List<Text> {
   ]
 }
 
-pub fn this_release() -> u8 { main() }
+// For src/before_check_ins.tests, since `main` is private.
+pub fn real_main() -> u8 { main() }

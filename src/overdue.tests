@@ -4,9 +4,9 @@ import ../share/mountain { Mountain }
 import ../share/plan { Plan }
 import ./account { joined, signed_in }
 import ./approvals { approved, approves, sends_back }
+import ./before_check_ins { play_from_before_check_ins, upgrade_to_check_ins }
 import ./check_ins { checks_in, days_checked_in, takes_back, wait_until }
 import ./itineraries { cancels, fetched, registered, replan }
-import ./last_release { play_from_last_release }
 import ./main { play }
 import ./setup { open_site, set_mountain }
 import ./people
@@ -190,15 +190,14 @@ test "the list is in the order of the unanswered nights, and then of the names" 
   })
 }
 
-test "no night is due that's dated before this release first ran" {
-  play_from_last_release(() => {
+test "no night is due that's dated before a release with check-ins first ran" {
+  play_from_before_check_ins(() => {
     dolma = open_site()
     _ = approved(dolma, joined("Ann"), plan_by(from: 1))
     set_mountain(dolma, Mountain { ..hanle(), altitude: 3_500 })
     _ = approved(dolma, joined("Bo"), Plan { ..plan_by([], from: 1), nights_on_site: 1 })
     wait_until(4, 12)
-    kill()
-    start(["RELEASE=this"])
+    upgrade_to_check_ins()
     expect overdue_now(dolma).is_empty()
 
     wait_until(5, 9)
