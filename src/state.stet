@@ -4,7 +4,7 @@ import calls
 import time { Date }
 import server/members
 import server/private_rows { Private }
-import server/saved_state
+import server/saved_state { Tx }
 import server/store
 import ../share/mountain { Mountain }
 import ../share/plan { Plan }
@@ -103,178 +103,226 @@ pub State is saved_state.Stored {
   staff_role = Role.manager.rank()  // The lowest rank for an export that takes `Staff`.
 
   // This runs after every change, whichever mutation, job or sign-up made it. If a rule is broken,
-  // nothing is saved.
-  fn rules(before: State, after: State, edit tx: saved_state.Tx) {
-    // A new table won't compile until it's listed here. Give it a rule, or write `name: _`.
-    State { names, mountain, itineraries, watched_from: _, due_until: _, alarms: _ } = after
-    is_manager = tx.role >= Role.manager.rank()
-    (today, due) = (after.today(tx.now), after.due_nights(tx.now))
+  // nothing is saved, and the log names the first.
+  fn rules(before: State, after: State, edit tx: Tx) {
+    // A new table won't compile until it's listed here. Give it a rule below, if it needs one.
+    State { names: _, mountain: _, itineraries: _, watched_from: _, due_until: _, alarms: _ } =
+      after
+    (is_manager, today) = (tx.role >= Role.manager.rank(), after.today(tx.now))
 
-    only_own_name = names.all_changes(before.names, (member_id, _, _) => member_id == tx.user_id)
-    tx.guard_rule("only a manager can set someone else's name", only_own_name or is_manager)
+    // Otherwise a new time zone could reopen a visit that's over, or undo an arrival. Keep this one
+    // here: a function only passes on the `proved require` lines below if it has one of its own.
+    date_never_goes_back = tx.keeps_rule("the date never goes back", today >= before.today(tx.now))
+    proved require date_never_goes_back
 
-    kept_mountain = tx.keeps_rule(
-      "only a manager can change the stops or the policy",
-      is_manager or mountain == before.mountain,
-    )
-    proved require kept_mountain
+    access_rules(before, after, edit tx, is_manager)
+    approval_rules(before, after, edit tx, is_manager, today)
+    history_rules(before, after, edit tx)
+    rules_on_the_past(before, after, edit tx, today)
+    check_in_rules(before, after, edit tx, is_manager, today)
+    overdue_rules(before, after, edit tx, today)
+    policy_rules(before, after, edit tx, today)
+  }
+}
 
-    // Otherwise a new time zone could reopen a visit that's over, or undo an arrival.
-    kept_date = tx.keeps_rule("the date never goes back", today >= before.today(tx.now))
-    proved require kept_date
+// ## The rules, by subject
+// `keeps_rule` checks a rule on every change, and the `proved require` after it has that rule
+// proved of every mutation and job. Keep them apart, since what's in a `proved require` never runs.
 
-    same_visitor = itineraries.all_changes(before.itineraries, (_, old_row, new_row) => {
+fn access_rules(before: State, after: State, edit tx: Tx, is_manager: Bool) {
+  // This is the one rule that's checked and not proved.
+  tx.guard_rule(
+    "only a manager can set someone else's name",
+    after.names.all_changes(before.names, (id, _, _) => id == tx.user_id) or is_manager,
+  )
+
+  managers_set_the_policy = tx.keeps_rule(
+    "only a manager can change the stops or the policy",
+    is_manager or after.mountain == before.mountain,
+  )
+  proved require managers_set_the_policy
+
+  visitor_stays_the_same = tx.keeps_rule(
+    "an itinerary never changes hands",
+    after.itineraries.all_changes(before.itineraries, (_, old_row, new_row) => {
       old_row is none or new_row is none or old_row?.owner == new_row?.owner
-    })
+    }),
+  )
+  proved require visitor_stays_the_same
 
-    kept_same_visitor = tx.keeps_rule("an itinerary never changes hands", same_visitor)
-    proved require kept_same_visitor
-
-    own_plans = all_changes(before, after, change => {
+  visitors_own_their_plans = tx.keeps_rule(
+    "only its visitor can register, edit or cancel an itinerary",
+    all_changes(before, after, change => {
       change.visitor_id == tx.user_id or (change.keeps_plan() and not change.cancels())
-    })
+    }),
+  )
+  proved require visitors_own_their_plans
 
-    kept_own_plans =
-      tx.keeps_rule("only its visitor can register, edit or cancel an itinerary", own_plans)
-    proved require kept_own_plans
-
-    no_strangers = all_changes(before, after, change => {
+  strangers_change_nothing = tx.keeps_rule(
+    "only its visitor or a manager can change an itinerary at all",
+    all_changes(before, after, change => {
       change.visitor_id == tx.user_id or is_manager or change.now == change.was
-    })
+    }),
+  )
+  proved require strangers_change_nothing
+}
 
-    kept_no_strangers =
-      tx.keeps_rule("only its visitor or a manager can change an itinerary at all", no_strangers)
-    proved require kept_no_strangers
+fn approval_rules(before: State, after: State, edit tx: Tx, is_manager: Bool, today: Date) {
+  edits_remove_approval = tx.keeps_rule(
+    "any edit removes approval",
+    all_changes(before, after, change => change.keeps_plan() or not change.ends_approved()),
+  )
+  proved require edits_remove_approval
 
-    edits =
-      all_changes(before, after, change => { change.keeps_plan() or not change.ends_approved() })
-
-    kept_edits = tx.keeps_rule("any edit removes approval", edits)
-    proved require kept_edits
-
-    deciders = all_changes(before, after, change => {
+  another_manager_decides = tx.keeps_rule(
+    "only a manager decides, and never on their own itinerary",
+    all_changes(before, after, change => {
       not change.decides() or (is_manager and change.visitor_id != tx.user_id)
-    })
+    }),
+  )
+  proved require another_manager_decides
 
-    kept_deciders =
-      tx.keeps_rule("only a manager decides, and never on their own itinerary", deciders)
-    proved require kept_deciders
+  decisions_stand = tx.keeps_rule(
+    "only an edit or a policy that it breaks undoes a decision",
+    all_changes(before, after, change => {
+      not change.undoes_decision()
+        or (is_manager and change.is_called_for_by(after.mountain, today))
+    }),
+  )
+  proved require decisions_stand
 
-    withdrawals = all_changes(before, after, change => {
-      not change.undoes_decision() or (is_manager and change.is_called_for_by(mountain, today))
-    })
+  approvals_are_earned = tx.keeps_rule(
+    "only a complete itinerary that meets the policy is approved",
+    all_changes(before, after, change => change.earns_any_approval(after.mountain)),
+  )
+  proved require approvals_are_earned
 
-    kept_withdrawals =
-      tx.keeps_rule("only an edit or a policy that it breaks undoes a decision", withdrawals)
-    proved require kept_withdrawals
-
-    approvals = all_changes(before, after, change => { change.earns_any_approval(mountain) })
-
-    kept_approvals =
-      tx.keeps_rule("only a complete itinerary that meets the policy is approved", approvals)
-    proved require kept_approvals
-
-    // Only a new approval is tested, so pairs that an earlier release approved can stay.
-    single_approvals = itineraries.all_changes(before.itineraries, (id, old_row, new_row) => {
+  // Only a new approval is tested, so pairs that an earlier release approved can stay.
+  no_night_is_approved_twice = tx.keeps_rule(
+    "no visitor is given a second approval for the same night",
+    after.itineraries.all_changes(before.itineraries, (id, old_row, new_row) => {
       change = change_between(old_row, new_row)
       not (change.decides() and change.ends_approved()) or is_sole_approval(after, id)
-    })
+    }),
+  )
+  proved require no_night_is_approved_twice
+}
 
-    kept_single_approvals =
-      tx.keeps_rule("no visitor is given a second approval for the same night", single_approvals)
-    proved require kept_single_approvals
+fn history_rules(before: State, after: State, edit tx: Tx) {
+  revisions_advance = tx.keeps_rule(
+    "every edit or decision makes a new revision",
+    all_changes(before, after, change => change.advances_revision()),
+  )
+  proved require revisions_advance
 
-    revisions = all_changes(before, after, change => change.advances_revision())
-    kept_revisions = tx.keeps_rule("every edit or decision makes a new revision", revisions)
-    proved require kept_revisions
+  changes_are_recorded = tx.keeps_rule(
+    "every change is truly recorded in the history",
+    all_changes(before, after, change => change.is_recorded(tx.user_id, tx.now)),
+  )
+  proved require changes_are_recorded
+}
 
-    histories = all_changes(before, after, change => change.is_recorded(tx.user_id, tx.now))
-    kept_histories = tx.keeps_rule("every change is truly recorded in the history", histories)
-    proved require kept_histories
+fn rules_on_the_past(before: State, after: State, edit tx: Tx, today: Date) {
+  past_visits_are_fixed = tx.keeps_rule(
+    "a visit that's over keeps its plan and its decision",
+    all_changes(before, after, change => change.spares_the_past(today)),
+  )
+  proved require past_visits_are_fixed
 
-    past_visits = all_changes(before, after, change => change.spares_the_past(today))
-    kept_past_visits =
-      tx.keeps_rule("a visit that's over keeps its plan and its decision", past_visits)
-    proved require kept_past_visits
+  cancellations_are_final = tx.keeps_rule(
+    "a canceled itinerary can't be changed",
+    all_changes(before, after, change => change.spares_a_cancellation()),
+  )
+  proved require cancellations_are_final
 
-    cancellations = all_changes(before, after, change => change.spares_a_cancellation())
-    kept_cancellations = tx.keeps_rule("a canceled itinerary can't be changed", cancellations)
-    proved require kept_cancellations
+  new_dates_are_ahead = tx.keeps_rule(
+    "no date is set in the past",
+    all_changes(before, after, change => change.sets_no_past_date(today)),
+  )
+  proved require new_dates_are_ahead
 
-    dates = all_changes(before, after, change => change.sets_no_past_date(today))
-    kept_dates = tx.keeps_rule("no date is set in the past", dates)
-    proved require kept_dates
+  corrections_are_listed = tx.keeps_rule(
+    "a night that has passed only changes by a correction that lists it",
+    all_changes(before, after, change => change.records_any_correction(after.mountain, today)),
+  )
+  proved require corrections_are_listed
 
-    corrections =
-      all_changes(before, after, change => change.records_any_correction(mountain, today))
-    kept_corrections = tx.keeps_rule(
-      "a night that has passed only changes by a correction that lists it",
-      corrections,
-    )
-    proved require kept_corrections
+  begun_visits_are_kept = tx.keeps_rule(
+    "an itinerary that has begun, or been corrected or checked in, isn't deleted",
+    all_changes(before, after, change => not change.erases_the_past(today)),
+  )
+  proved require begun_visits_are_kept
+}
 
-    records = all_changes(before, after, change => not change.erases_the_past(today))
-    kept_records = tx.keeps_rule(
-      "an itinerary that has begun, or been corrected or checked in, isn't deleted",
-      records,
-    )
-    proved require kept_records
+fn check_in_rules(before: State, after: State, edit tx: Tx, is_manager: Bool, today: Date) {
+  check_ins_are_true = tx.keeps_rule(
+    "no check-in stands for a night to come, or for another place",
+    all_changes(before, after, change => change.has_true_check_ins(today)),
+  )
+  proved require check_ins_are_true
 
-    true_check_ins = all_changes(before, after, change => change.has_true_check_ins(today))
-    kept_true_check_ins =
-      tx.keeps_rule("no check-in stands for a night to come, or for another place", true_check_ins)
-    proved require kept_true_check_ins
+  check_ins_match_the_history = tx.keeps_rule(
+    "a check-in only comes or goes as the history says",
+    all_changes(before, after, change => change.accounts_for_check_ins()),
+  )
+  proved require check_ins_match_the_history
 
-    check_ins = all_changes(before, after, change => change.accounts_for_check_ins())
-    kept_check_ins = tx.keeps_rule("a check-in only comes or goes as the history says", check_ins)
-    proved require kept_check_ins
+  managers_take_back_and_note = tx.keeps_rule(
+    "only a manager takes back a check-in or writes a note",
+    all_changes(before, after, change => {
+      is_manager or change.happening() is not some(:taken_back | :noted | :unwatched)
+    }),
+  )
+  proved require managers_take_back_and_note
+}
 
-    overseers = all_changes(
-      before,
-      after,
-      change => is_manager or change.happening() is not some(:taken_back | :noted | :unwatched),
-    )
-    kept_overseers =
-      tx.keeps_rule("only a manager takes back a check-in or writes a note", overseers)
-    proved require kept_overseers
+fn overdue_rules(before: State, after: State, edit tx: Tx, today: Date) {
+  due = after.due_nights(tx.now)
 
-    notes = all_changes(before, after, change => change.dates_any_note(due, today))
-    kept_notes =
-      tx.keeps_rule("a note is on someone who is overdue, and counts from its day", notes)
-    proved require kept_notes
+  notes_are_on_the_overdue = tx.keeps_rule(
+    "a note is on someone who is overdue, and counts from its day",
+    all_changes(before, after, change => change.dates_any_note(due, today)),
+  )
+  proved require notes_are_on_the_overdue
 
-    stays_due = if before.due_nights(tx.now) is some(was) {
+  due_nights_stay_due = tx.keeps_rule(
+    "a night that's due stays due",
+    if before.due_nights(tx.now) is some(was) {
       due is some(now) and now.from == was.from and now.until >= was.until
     } else {
       true
-    }
+    },
+  )
+  proved require due_nights_stay_due
 
-    kept_stays_due = tx.keeps_rule("a night that's due stays due", stays_due)
-    proved require kept_stays_due
+  nobody_overdue_is_forgotten = tx.keeps_rule(
+    "only a check-in, a note, an edit or a cancellation ends being overdue",
+    all_changes(before, after, change => not change.loses_track(due)),
+  )
+  proved require nobody_overdue_is_forgotten
 
-    stays_overdue = all_changes(before, after, change => not change.loses_track(due))
-    kept_stays_overdue = tx.keeps_rule(
-      "only a check-in, a note, an edit or a cancellation ends being overdue",
-      stays_overdue,
-    )
-    proved require kept_stays_overdue
-
-    alarms_end = alarms_end_in_time(before, after, due)
-    kept_alarms_end =
-      tx.keeps_rule("an alarm ends when its visitor stops being overdue", alarms_end)
-    proved require kept_alarms_end
-
-    none_outdated = mountain == before.mountain or approvals_stand(after, today)
-    kept_none_outdated =
-      tx.keeps_rule("a new policy withdraws the approvals that break it", none_outdated)
-    proved require kept_none_outdated
-
-    earlier_nights = mountain == before.mountain or earlier_nights_stand(before, after, today)
-    kept_earlier_nights =
-      tx.keeps_rule("taking a stop off the list changes no earlier night", earlier_nights)
-    proved require kept_earlier_nights
-  }
+  alarms_end_once_settled = tx.keeps_rule(
+    "an alarm ends when its visitor stops being overdue",
+    alarms_end_in_time(before, after, due),
+  )
+  proved require alarms_end_once_settled
 }
+
+fn policy_rules(before: State, after: State, edit tx: Tx, today: Date) {
+  outdated_approvals_go = tx.keeps_rule(
+    "a new policy withdraws the approvals that break it",
+    after.mountain == before.mountain or approvals_stand(after, today),
+  )
+  proved require outdated_approvals_go
+
+  closing_spares_earlier_nights = tx.keeps_rule(
+    "taking a stop off the list changes no earlier night",
+    after.mountain == before.mountain or earlier_nights_stand(before, after, today),
+  )
+  proved require closing_spares_earlier_nights
+}
+
+// ## What the rules ask
 
 // Tests each itinerary that has changed. By the claim in main.stet, only the rules can call this.
 fn all_changes(before: State, after: State, holds: fn(Change) -> Bool) -> Bool {
